@@ -1,0 +1,46 @@
+// Where a building is, as people write it and as a point on the map.
+import json { Json }
+import unicode
+
+pub type Name = Text
+  where it.char_count() <= 100 and not spelling_key(it).is_empty(),
+    "needs a letter or a digit, and at most 100 characters"
+
+pub type Pincode = Int where 600_000 <= it <= 699_999
+
+// A lane's name is only unique within its postal area.
+pub data Lane is Json { pincode: Pincode, name: Name }
+pub type LaneKey = (Int, Text)
+
+pub fn Lane.key(self) -> LaneKey { (@pincode, spelling_key(@name)) }
+
+// What's left of a name without its case, spaces and punctuation. A gap between two digits is
+// kept, since doors 1/23 and 12/3 are different buildings.
+pub fn spelling_key(name: Str) -> Text {
+  var key = "", follows_digit = false, follows_gap = false
+  for letter in unicode.name_key(name).chars {
+    if is_gap(letter) {
+      follows_gap = true
+      continue
+    }
+
+    if follows_digit and follows_gap and letter.is_digit() { key.push('/') }
+    key.push_char(letter)
+    follows_digit = letter.is_digit()
+    follows_gap = false
+  }
+
+  key
+}
+
+fn is_gap(letter: Char) -> Bool {
+  letter.is_space()
+    or unicode.is_punctuation_or_symbol(letter)
+    or unicode.is_default_ignorable(letter)
+    or not unicode.is_printable(letter)
+}
+
+// These take in the Chennai metropolitan area, and catch a pair that was given the wrong way round.
+pub type Latitude = F64 where 12.4 <= it <= 13.6
+pub type Longitude = F64 where 79.5 <= it <= 80.4
+pub data Location is Json { latitude: Latitude, longitude: Longitude }

@@ -1,0 +1,13 @@
+test "case, spaces and punctuation don't make another address" {
+  expect spelling_key(each("12/A", "12-a", " 12 A ", "12a.", "12\u{200b}A", "12\u{a0}A")) == "12a"
+  expect spelling_key("T.T.K. Road") == spelling_key("ttk road")
+}
+
+test "doors whose digits are grouped differently stay apart" {
+  expect spelling_key("1/23") == spelling_key("1 - 23")
+  expect spelling_key("1/23") != spelling_key(each("12/3", "123"))
+}
+
+test "a Tamil name keeps its vowel signs" { expect spelling_key("கோயில் தெரு") == "கோயில்தெரு" }
+
+test "a name needs more than punctuation" { expect Name.of(each("", " ", "--")) is none }

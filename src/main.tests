@@ -1,0 +1,33 @@
+// These tests run the real server on a simulated network, disk and clock, and cover every route.
+import server/access_test { Customer }
+import server/request_search
+import server/scenarios { day, wait }
+import ./scenes { log_in, register, sign_up }
+
+with scenarios
+
+pub fn with_server(scene: fn()) { scenarios.run(main, scene) }
+
+fn set_up_customer(name: Str) -> Customer {
+  (caretaker, spare) = (sign_up(name), log_in(name))
+  expect register(caretaker, name).status() == 201
+  Customer { people: [caretaker], leavers: [(spare, spare.new_request("POST", "/logout", ""))] }
+}
+
+test "each route keeps caretakers apart" {
+  set_time_limit(5m)
+  access_test.run(with_server, set_up_customer)
+}
+
+test "no sequence of requests breaks a rule" (seed: request_search.Seed) {
+  request_search.run(with_server, seed, set_up_customer)
+}
+
+test "an old session needs the password to delete the account" {
+  with_server(() => {
+    ann = sign_up("ann")
+    wait(day)
+    expect ann.delete("/me").status() == 403
+    expect ann.call("DELETE", "/me", `{"password":"ann password"}`).status() == 204
+  })
+}
