@@ -4,11 +4,20 @@ import json { Json }
 import server/http { Created, Reply, Request, Response, SignedIn }
 import server/saved_state { Tx }
 import server/verbs { Verbs }
+import ./access
 import ./address { Lane, Location, Name }
-import ./state { database, Building, State }
-import ./tank { Liters, Residents, Tank, TankSize }
+import ./calendar
+import ./pages { Page, Paging }
+import ./state { Building, State, database }
+import ./tank { Days, Liters, Residents, Tank, TankSize, days_of_supply }
 
-pub fn add_routes(edit router: http.Router<Text>) { router.write("POST /buildings", register) }
+pub fn add_routes(edit router: http.Router<Text>) {
+  router.write("POST /buildings", register)
+  router.read("GET /buildings", list)
+  router.read("GET /buildings/:id", show)
+  router.write("PUT /buildings/:id/tank", report_tank)
+  router.write("DELETE /buildings/:id", remove)
+}
 
 data TankReport is Json { size_liters: TankSize, level_liters: Liters, residents: Residents }
 
@@ -20,6 +29,13 @@ fn TankReport.tank(self, now: Moment) -> Tank {
   Tank { size: @size_liters, residents: @residents, level: @level_liters, as_of: now }
 }
 
+data Estimate is Json {
+  level_liters: Liters,
+  room_liters: Liters,
+  days_of_supply: Days,
+  runs_dry_at: Text,
+}
+
 data BuildingView is Json {
   id: Text,
   name: Text,
@@ -27,17 +43,31 @@ data BuildingView is Json {
   lane: Lane,
   location: Location,
   tank: TankReport,
+  tank_as_of: Text,
+  estimate: Estimate,
 }
 
-fn view(id: Str, building: Building) -> BuildingView {
+fn view(id: Str, building: Building, now: Moment) -> BuildingView {
   Building { name, door, lane, location, tank, .. } = building
-  report = TankReport {
-    size_liters: tank.size,
-    level_liters: tank.level,
-    residents: tank.residents,
+  BuildingView {
+    id,
+    name,
+    door,
+    lane,
+    location,
+    tank: TankReport {
+      size_liters: tank.size,
+      level_liters: tank.level,
+      residents: tank.residents,
+    },
+    tank_as_of: calendar.local_text(tank.as_of),
+    estimate: Estimate {
+      level_liters: tank.level_at(now),
+      room_liters: tank.room_at(now),
+      days_of_supply: days_of_supply(tank.level_at(now), tank.residents),
+      runs_dry_at: calendar.local_text(tank.runs_dry_at()),
+    },
   }
-
-  BuildingView { id, name, door, lane, location, tank: report }
 }
 
 data NewBuilding is Json {
@@ -66,7 +96,37 @@ fn register(caller: SignedIn<Text>, request: Request, new: NewBuilding) -> Respo
     }
 
     state.buildings.insert(id, building)
-    Created(view(id, building)).respond()
+    Created(view(id, building, tx.now)).respond()
+  })
+}
+
+fn list(caller: SignedIn<Text>, request: Request, paging: Paging) -> Page<BuildingView> {
+  now = Clock.now()
+  database.read(request, state => {
+    own = state.buildings.all_with_key(it => it.caretaker, caller.id)
+    Page.of(own.page(paging.from, paging.limit, (id, building) => view(id, building, now)))
+  })
+}
+
+fn show(caller: SignedIn<Text>, request: Request, id: Str) -> BuildingView {
+  now = Clock.now()
+  database.read(request, state => view(id, access.building(state, caller, id), now))
+}
+
+fn report_tank(caller: SignedIn<Text>, request: Request, id: Str, report: TankReport) -> Response {
+  database.write(request, caller, (state, tx) => {
+    var building = access.building(state, caller, id)
+    building.tank = report.tank(tx.now)
+    state.buildings.put(id, building)
+    http.json_of(200, view(id, building, tx.now))
+  })
+}
+
+fn remove(caller: SignedIn<Text>, request: Request, id: Str) -> Response {
+  database.write(request, caller, (state, _) => {
+    _ = access.building(state, caller, id)
+    state.buildings.remove(id)
+    http.empty(204)
   })
 }
 

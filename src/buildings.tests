@@ -31,3 +31,32 @@ test "a caretaker who leaves frees their addresses, and nobody else's" {
     expect scenes.register(bo, "1").status() == 201 and scenes.register(bo, "2").status() == 409
   })
 }
+
+test "the estimate falls as time passes, and starts again from each report" {
+  with_server(() => {
+    ann = sign_up("ann")
+    path = "/buildings/{scenes.register(ann, "1", level: 5_400).text_at("id")}"
+    expect ann.get(path).text_at("estimate.runs_dry_at").starts_with("2027-03-03T14:30")
+
+    wait(12h)
+    later = ann.get(path)
+    expect later.int_at("estimate.level_liters") == 4_050
+    expect later.int_at("estimate.room_liters") == 1_950
+    expect later.json_at("estimate.days_of_supply") == "1.50"
+
+    report = ann.put("{path}/tank", `{"size_liters":6000,"level_liters":1350,"residents":10}`)
+    expect report.text_at("estimate.runs_dry_at").starts_with("2027-03-03T02:30")
+  })
+}
+
+test "a caretaker lists and removes only their own buildings" {
+  with_server(() => {
+    (ann, bo) = (sign_up("ann"), sign_up("bo"))
+    path = "/buildings/{scenes.register(ann, "1").text_at("id")}"
+    expect ann.get("/buildings").int_at("items.size") == 1
+    expect bo.get("/buildings").int_at("items.size") == 0
+    expect bo.delete(path).status() == 404
+    expect ann.delete(path).status() == 204
+    expect ann.get(path).status() == 404
+  })
+}

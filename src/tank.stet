@@ -10,3 +10,39 @@ pub type Residents = Int where 1 <= it <= max_residents
 // `level` is what the tank held at the time `as_of`.
 pub data Tank { size: TankSize, residents: Residents, level: Liters, as_of: Moment }
   where level <= size
+
+// Every resident counts as using the same, so that a day of supply means the same everywhere.
+pub const daily_liters_per_resident = 135
+
+const seconds_per_day = 86_400
+
+// The estimated level. A time before `as_of` gets the level that was known then.
+pub fn Tank.level_at(self, time: Moment) -> Liters {
+  claim result <= @level
+  claim if time <= @as_of { result == @level }
+
+  seconds = max((time - @as_of).seconds(), 0)
+  max(@level - seconds * @residents * daily_liters_per_resident / seconds_per_day, 0)
+}
+
+pub fn Tank.room_at(self, time: Moment) -> Liters { @size - @level_at(time) }
+
+// So water that fits when a day is booked still fits when it arrives.
+pub proof fn room_only_grows(tank: Tank, earlier: Moment, later: Moment) {
+  require earlier <= later
+
+  claim tank.room_at(earlier) <= tank.room_at(later)
+}
+
+// When the tank runs dry if no more water comes.
+pub fn Tank.runs_dry_at(self) -> Moment {
+  seconds = (@level * seconds_per_day).ceil_div(@residents * daily_liters_per_resident)
+  @as_of + Duration.from_seconds(seconds)
+}
+
+pub type Days = Decimal(2)
+
+// How long some water lasts, rounded down.
+pub fn days_of_supply(liters: Int, residents: Residents) -> Days {
+  Days.units(liters * 100 / (residents * daily_liters_per_resident))
+}

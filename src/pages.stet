@@ -1,0 +1,14 @@
+// How every list is asked for and sent.
+import json { Json }
+import server/http
+import server/store
+
+pub type PageSize = Int where 1 <= it <= 200
+pub data Paging is http.Query { from: Text = "", limit: PageSize = 50 }
+
+pub data Page<T> { items: List<T>, next: Text? }
+pub Page<T: Json> is Json { writes_null = true }
+
+pub fn Page.of<T: Owned + Copy>(take page: store.Page<T>) -> Page<T> {
+  Page { items: page.items, next: page.next }
+}
