@@ -1,13 +1,17 @@
-// Signing up, logging in and leaving.
+// Signing up, logging in and leaving, and appointing dispatchers.
+import error
 import server/account
 import server/http { Anyone, NoLimit, Request, Response, SignedIn }
 import server/members
 import server/verbs { Verbs }
+import ./access { Admin }
 import ./buildings
 import ./state { database }
 
 pub fn add_routes(edit router: http.Router<Text>) {
   router.write("POST /logout", log_out)
+  router.write("PUT /dispatchers/:name", appoint)
+  router.write("DELETE /dispatchers/:name", dismiss)
 
   // These hash a password, so they get a longer time limit.
   router.with(members.slow, group => {
@@ -36,4 +40,25 @@ fn log_out(caller: SignedIn<Text>, request: Request) -> Response {
 fn leave(caller: SignedIn<Text>, request: Request) -> Response {
   password = account.password_if_sent(request)
   members.delete_account(request, caller, password, database, password_grace: 600s)
+}
+
+fn appoint(admin: Admin, request: Request, name: Str) -> Response {
+  set_role(admin, request, name, access.dispatcher_role)
+}
+
+fn dismiss(admin: Admin, request: Request, name: Str) -> Response {
+  set_role(admin, request, name, 0)
+}
+
+fn set_role(admin: Admin, request: Request, name: Str, role: Int) -> Response {
+  database.write(request, admin.caller, (_, tx) => {
+    member = error.found(tx.members.any_by_name(name))
+    if member.role >= access.admin_role {
+      fail error.conflict("an admin's role can't be changed", code: "is_admin")
+    }
+
+    members.set_role(edit tx, member.id, role, members.allowed_by_app(), database)
+    if role < member.role { tx.withhold_stored_responses(member.id) }
+    http.empty(204)
+  })
 }

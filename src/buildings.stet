@@ -4,7 +4,7 @@ import json { Json }
 import server/http { Created, Reply, Request, Response, SignedIn }
 import server/saved_state { Tx }
 import server/verbs { Verbs }
-import ./access
+import ./access { Member }
 import ./address { Lane, Location, Name }
 import ./calendar
 import ./pages { Page, Paging }
@@ -78,8 +78,8 @@ data NewBuilding is Json {
   tank: TankReport,
 }
 
-fn register(caller: SignedIn<Text>, request: Request, new: NewBuilding) -> Response {
-  database.write(request, caller, (state, tx) => {
+fn register(member: Member, request: Request, new: NewBuilding) -> Response {
+  database.write(request, member.caller, (state, tx) => {
     NewBuilding { name, door, lane, location, tank: report } = new
     building = Building {
       caretaker: tx.user_id,
@@ -100,31 +100,38 @@ fn register(caller: SignedIn<Text>, request: Request, new: NewBuilding) -> Respo
   })
 }
 
-fn list(caller: SignedIn<Text>, request: Request, paging: Paging) -> Page<BuildingView> {
+fn list(member: Member, request: Request, paging: Paging) -> Page<BuildingView> {
   now = Clock.now()
   database.read(request, state => {
-    own = state.buildings.all_with_key(it => it.caretaker, caller.id)
-    Page.of(own.page(paging.from, paging.limit, (id, building) => view(id, building, now)))
+    Page.of(
+      if access.sees_every_building(member) {
+        state.buildings.all()
+          .page(paging.from, paging.limit, (id, building) => view(id, building, now))
+      } else {
+        own = state.buildings.all_with_key(it => it.caretaker, member.caller.id)
+        own.page(paging.from, paging.limit, (id, building) => view(id, building, now))
+      }
+    )
   })
 }
 
-fn show(caller: SignedIn<Text>, request: Request, id: Str) -> BuildingView {
+fn show(member: Member, request: Request, id: Str) -> BuildingView {
   now = Clock.now()
-  database.read(request, state => view(id, access.building(state, caller, id), now))
+  database.read(request, state => view(id, access.building(state, member, id), now))
 }
 
-fn report_tank(caller: SignedIn<Text>, request: Request, id: Str, report: TankReport) -> Response {
-  database.write(request, caller, (state, tx) => {
-    var building = access.building(state, caller, id)
+fn report_tank(member: Member, request: Request, id: Str, report: TankReport) -> Response {
+  database.write(request, member.caller, (state, tx) => {
+    var building = access.building(state, member, id)
     building.tank = report.tank(tx.now)
     state.buildings.put(id, building)
     http.json_of(200, view(id, building, tx.now))
   })
 }
 
-fn remove(caller: SignedIn<Text>, request: Request, id: Str) -> Response {
-  database.write(request, caller, (state, _) => {
-    _ = access.building(state, caller, id)
+fn remove(member: Member, request: Request, id: Str) -> Response {
+  database.write(request, member.caller, (state, _) => {
+    _ = access.building(state, member, id)
     state.buildings.remove(id)
     http.empty(204)
   })

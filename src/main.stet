@@ -10,6 +10,7 @@ import server/config
 import server/http
 import server/members
 import server/saved_state
+import ./access
 import ./accounts
 import ./buildings
 import ./state { database }
@@ -32,14 +33,17 @@ fn main() {
 
   http_config = http.Config {
     max_body: 65_536,
+    staff_role: access.dispatcher_role,
     logged_params: ["id"],  // The log shows each write's :id, so it mustn't be a secret.
   }
 
   // Check the settings first, since opening the data may upgrade it, and that can't be undone.
   http_config.validate(host)
   with saved_state.Store = database.open() {
+    members.add_admin_from_env("ADMIN_NAME", "ADMIN_PASSWORD", database, role: access.admin_role)
+
     // Up to four cores serve requests. They share what's provided above, and each has its own
-    // copy of anything that's created inside this call (`stet doc SERVICE.cores`).
+    // copy of anything that's created inside this call.
     cores.each(config.core_count(port), _ => {
       http.serve(
         host,

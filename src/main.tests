@@ -6,12 +6,19 @@ import ./scenes { log_in, register, sign_up }
 
 with scenarios
 
-pub fn with_server(scene: fn()) { scenarios.run(main, scene) }
+pub fn with_server(scene: fn()) {
+  scenarios.run(main, settings: ["ADMIN_NAME=admin", "ADMIN_PASSWORD=admin password"], scene)
+}
 
 fn set_up_customer(name: Str) -> Customer {
   (caretaker, spare) = (sign_up(name), log_in(name))
   expect register(caretaker, name).status() == 201
-  Customer { people: [caretaker], leavers: [(spare, spare.new_request("POST", "/logout", ""))] }
+  Customer {
+    people: [caretaker],
+    staff: [log_in("admin")],
+    staff_only: ["/dispatchers/*"],
+    leavers: [(spare, spare.new_request("POST", "/logout", ""))],
+  }
 }
 
 test "each route keeps caretakers apart" {

@@ -1,6 +1,7 @@
 // The stored data, and the rules that every change to it has to pass.
 import server/saved_state { Tx }
 import server/store
+import ./access
 import ./address { Lane, Location, Name }
 import ./tank { Tank }
 
@@ -40,9 +41,10 @@ pub State is saved_state.Stored {
     // A new table won't compile until it's listed here. Give it a rule, or write `name: _`.
     State { buildings } = after
 
+    is_dispatcher = tx.role >= access.dispatcher_role
     only_own = buildings.all_old_rows(before.buildings, row => row.caretaker == tx.user_id)
       and buildings.all_new_values(before.buildings, row => row.caretaker, id => id == tx.user_id)
-    tx.guard_rule("a caretaker changes only their own buildings", only_own)
+    tx.guard_rule("a caretaker changes only their own buildings", is_dispatcher or only_own)
 
     within_quota = buildings.count_by(it => it.caretaker, tx.user_id) <= 200
     tx.guard_rule(
