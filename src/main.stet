@@ -13,11 +13,13 @@ import server/saved_state
 import ./access
 import ./accounts
 import ./buildings
+import ./fleet
 import ./state { database }
 
 fn add_routes(edit router: http.Router<Text>) {
   accounts.add_routes(edit router)
   buildings.add_routes(edit router)
+  fleet.add_routes(edit router)
   router.health("/healthz", () => true)
 }
 

@@ -13,17 +13,20 @@ pub fn with_server(scene: fn()) {
 fn set_up_customer(name: Str) -> Customer {
   (caretaker, spare) = (sign_up(name), log_in(name))
   expect register(caretaker, name).status() == 201
+  admin = log_in("admin")
+  point = scenes.add_point(admin)
+  _ = scenes.add_tanker(admin, point, "TN {point}")
   Customer {
     people: [caretaker],
-    staff: [log_in("admin")],
-    staff_only: ["/dispatchers/*"],
+    staff: [admin],
+    staff_only: ["/dispatchers/*", "/filling-points/*", "/tankers/*", "PUT DELETE /narrow-lanes/*"],
     leavers: [(spare, spare.new_request("POST", "/logout", ""))],
   }
 }
 
 test "each route keeps caretakers apart" {
   set_time_limit(5m)
-  access_test.run(with_server, set_up_customer)
+  access_test.run(with_server, set_up_customer, [:shared("GET /narrow-lanes")])
 }
 
 test "no sequence of requests breaks a rule" (seed: request_search.Seed) {

@@ -28,3 +28,46 @@ pub fn register(
     .object("tank", tank)
   caretaker.post("/buildings", body.finish())
 }
+
+// Returns the id of what a request created.
+pub fn created(reply: Reply) -> Text {
+  expect reply.status() == 201
+  reply.text_at("id")
+}
+
+// By default it's 2.2 km north of the buildings.
+pub fn add_point(dispatcher: TestClient, latitude: F64 = 13.054) -> Text {
+  location = json.object().put("latitude", latitude).put("longitude", 80.27)
+  created(
+    dispatcher.post(
+      "/filling-points",
+      json.object().put("name", "Royapettah").object("location", location).finish(),
+    )
+  )
+}
+
+pub fn tanker_json(
+  point: Str,
+  plate: Str,
+  capacity: Int = 9_000,
+  width: Int = 240,
+  in_service: Bool = true,
+) -> Text {
+  json.object()
+    .put("plate", plate)
+    .put("capacity_liters", capacity)
+    .put("width_cm", width)
+    .put("filling_point", point)
+    .put("in_service", in_service)
+    .finish()
+}
+
+pub fn add_tanker(
+  dispatcher: TestClient,
+  point: Str,
+  plate: Str,
+  capacity: Int = 9_000,
+  width: Int = 240,
+) -> Text {
+  created(dispatcher.post("/tankers", tanker_json(point, plate, capacity, width)))
+}

@@ -1,8 +1,9 @@
 // The stored data, and the rules that every change to it has to pass.
+import json { Json }
 import server/saved_state { Tx }
 import server/store
 import ./access
-import ./address { Lane, Location, Name }
+import ./address { Lane, LaneKey, Location, Name }
 import ./tank { Tank }
 
 pub data Building {
@@ -26,8 +27,36 @@ pub BuildingIndexes is store.Indexes<Text, Building> {
   }
 }
 
+pub data FillingPoint is Json { name: Name, location: Location }
+
+pub type Capacity = Int where 500 <= it <= 50_000
+pub type Width = Int where 1 <= it <= 10_000
+
+pub data Tanker is Json {
+  plate: Name,
+  capacity_liters: Capacity,
+  width_cm: Width,
+  filling_point: Text,
+  in_service: Bool = true,
+}
+
+pub data TankerIndexes { plate: store.Index<Text>, filling_point: store.Index<Text> }
+
+pub TankerIndexes is store.Indexes<Text, Tanker> {
+  fn add_keys(edit self, _id: Text, tanker: Tanker) {
+    @plate.add_unique(address.spelling_key(tanker.plate))
+    @filling_point.add(tanker.filling_point)
+  }
+}
+
+// `width_cm` is that of the widest tanker that gets through. A lane with no entry takes any tanker.
+pub data NarrowLane is Json { lane: Lane, width_cm: Width }
+
 pub type State {
   pub buildings: store.Table<Text, Building, store.InMemory, BuildingIndexes> = store.Table(),
+  pub filling_points: store.Table<Text, FillingPoint> = store.Table(),
+  pub tankers: store.Table<Text, Tanker, store.InMemory, TankerIndexes> = store.Table(),
+  pub narrow_lanes: store.Table<LaneKey, NarrowLane> = store.Table(),
 }
 
 pub State is store.Tables
@@ -39,12 +68,17 @@ pub State is saved_state.Stored {
 
   fn rules(before: State, after: State, edit tx: Tx) {
     // A new table won't compile until it's listed here. Give it a rule, or write `name: _`.
-    State { buildings } = after
+    State { buildings, filling_points, tankers, narrow_lanes } = after
 
     is_dispatcher = tx.role >= access.dispatcher_role
     only_own = buildings.all_old_rows(before.buildings, row => row.caretaker == tx.user_id)
       and buildings.all_new_values(before.buildings, row => row.caretaker, id => id == tx.user_id)
     tx.guard_rule("a caretaker changes only their own buildings", is_dispatcher or only_own)
+
+    same_fleet = filling_points.all_changes(before.filling_points, (_, _, _) => false)
+      and tankers.all_changes(before.tankers, (_, _, _) => false)
+      and narrow_lanes.all_changes(before.narrow_lanes, (_, _, _) => false)
+    tx.guard_rule("only dispatchers change the fleet", is_dispatcher or same_fleet)
 
     within_quota = buildings.count_by(it => it.caretaker, tx.user_id) <= 200
     tx.guard_rule(

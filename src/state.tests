@@ -28,3 +28,9 @@ test "a caretaker has at most 200 buildings" {
   expect broken_rule("ann", state => add_buildings(edit state, 200))
     == "You have too many buildings."
 }
+
+test "only dispatchers change the fleet" {
+  point = FillingPoint { name: "Mine", location: samples.mylapore }
+  expect broken_rule("ann", state => state.filling_points.insert("mine", point))
+    == "only dispatchers change the fleet"
+}

@@ -1,0 +1,36 @@
+import server/scenarios
+import ./main { with_server }
+import ./scenes { log_in, sign_up, tanker_json }
+
+with scenarios
+
+test "a tanker needs a known filling point and a plate of its own" {
+  with_server(() => {
+    admin = log_in("admin")
+    point = scenes.add_point(admin)
+    id = scenes.add_tanker(admin, point, "TN 09 AB 1234")
+    expect admin.post("/tankers", tanker_json(point, "tn09-ab-1234")).text_at("error")
+      == "plate_taken"
+    expect admin.post("/tankers", tanker_json("nowhere", "TN 2")).status() == 400
+    expect admin.post("/tankers", tanker_json(point, "TN 2", capacity: 0)).status() == 400
+
+    expect admin.put("/tankers/{id}", tanker_json(point, "TN 09 AB 1234", capacity: 6_000)).status()
+      == 200
+    expect admin.get("/tankers").int_at("items.0.capacity_liters") == 6_000
+    expect admin.get("/tankers").int_at("items.size") == 1
+  })
+}
+
+test "a narrow lane has one entry however it's spelled, which caretakers can read" {
+  with_server(() => {
+    (admin, ann) = (log_in("admin"), sign_up("ann"))
+    expect admin.put("/narrow-lanes/600004/Mada%20Street", `{"width_cm":220}`).status() == 200
+    expect admin.put("/narrow-lanes/600004/mada-street", `{"width_cm":200}`).status() == 200
+    lanes = ann.get("/narrow-lanes")
+    expect lanes.int_at("items.size") == 1 and lanes.int_at("items.0.width_cm") == 200
+
+    expect ann.delete("/narrow-lanes/600004/MadaStreet").status() == 403
+    expect admin.delete("/narrow-lanes/600004/MadaStreet").status() == 204
+    expect ann.get("/narrow-lanes").int_at("items.size") == 0
+  })
+}
