@@ -1,0 +1,103 @@
+// Shares out too little water, so that buildings end as near as possible to equal days of supply.
+//
+// Picture a line drawn at some amount of water per resident. Every building below it is brought up
+// to it, as far as its tank has room, and one above it gets nothing. The line is set as high as the
+// water allows. So as it falls, the buildings that would have had the most lose theirs first.
+import ./tank { Liters, Residents, max_liters, max_residents }
+
+// `held` is in the tank or already on its way, and `room` is what the tank can take on top of that.
+pub data Need { held: Liters, room: Liters, residents: Residents }
+
+// The line counts in these parts of a liter per resident. They're so small that one more never
+// adds over a liter to any building.
+const steps_per_liter = max_residents
+
+// Here, every tank is full.
+const top_line = 2 * max_liters * steps_per_liter
+
+type Line = Int where 0 <= it <= top_line
+
+fn share_at(need: Need, line: Line) -> Liters {
+  (line * need.residents / steps_per_liter - need.held).clamp(0, need.room)
+}
+
+fn total_at(needs: [Need], line: Line) -> Int { needs.sum(need => Int(share_at(need, line))) }
+
+fn highest_line(needs: [Need], water: Size) -> Line {
+  claim total_at(needs, result) <= water
+  claim result == top_line or total_at(needs, result + 1) > water
+
+  if total_at(needs, top_line) <= water { return top_line }
+
+  var low: Line = 0, high: Line = top_line
+  while high - low > 1 {
+    invariant low < high and total_at(needs, low) <= water < total_at(needs, high)
+
+    middle = (low + high) / 2
+    if total_at(needs, middle) <= water { low = middle } else { high = middle }
+  }
+
+  low
+}
+
+// Returns the liters that each building gets.
+pub fn ration(needs: [Need], water: Size) -> List<Liters> {
+  claim result.size == needs.size
+  claim result.sum() <= water
+  claim every i, need in needs { result[i] <= need.room }
+
+  // Nobody is cut while there's enough, and a shortage leaves less than a liter a building unused.
+  claim every i, need in needs {
+    if result[i] < need.room {
+      needs.sum(each => each.room) > water and result.sum() + needs.size > water
+    }
+  }
+
+  // No building gets water that takes it past one that was cut, in liters per resident. The 1
+  // allows for rounding down to whole liters.
+  claim every i, cut in needs {
+    every j, served in needs {
+      if result[i] < cut.room and result[j] > 0 {
+        (served.held + result[j]) * cut.residents < (cut.held + result[i] + 1) * served.residents
+      }
+    }
+  }
+
+  line = highest_line(needs, water)
+  proof leaves_little_unused(needs, line)
+  prove every cut in needs {
+    every served in needs { is_fair(cut, served, line) }
+  } by {
+    line_is_fair(cut, served, line)
+  }
+
+  needs.map(need => share_at(need, line))
+}
+
+spec fn is_fair(cut: Need, served: Need, line: Line) -> Bool {
+  if share_at(cut, line) < cut.room and share_at(served, line) > 0 {
+    (served.held + share_at(served, line)) * cut.residents
+      < (cut.held + share_at(cut, line) + 1) * served.residents
+  }
+}
+
+proof fn line_is_fair(cut: Need, served: Need, line: Line) {
+  claim is_fair(cut, served, line)
+
+  prove if share_at(cut, line) < cut.room {
+    line * cut.residents < (cut.held + share_at(cut, line) + 1) * steps_per_liter
+  }
+
+  prove if share_at(served, line) > 0 {
+    (served.held + share_at(served, line)) * steps_per_liter <= line * served.residents
+  }
+}
+
+proof fn leaves_little_unused(needs: [Need], line: Line) {
+  claim if line < top_line {
+    needs.sum(need => Int(share_at(need, line + 1)))
+      <= needs.sum(need => Int(share_at(need, line))) + needs.size
+  }
+
+  if needs.size > 0 { leaves_little_unused(needs[..needs.size - 1], line) }
+}
