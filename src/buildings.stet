@@ -132,6 +132,7 @@ fn report_tank(member: Member, request: Request, id: Str, report: TankReport) ->
 fn remove(member: Member, request: Request, id: Str) -> Response {
   database.write(request, member.caller, (state, _) => {
     _ = access.building(state, member, id)
+    state.requests.remove(id)
     state.buildings.remove(id)
     http.empty(204)
   })
@@ -140,6 +141,7 @@ fn remove(member: Member, request: Request, id: Str) -> Response {
 // Deletes the buildings of a member who has left. The library calls it as that member.
 pub fn remove_member(edit state: State, edit tx: Tx, _member_id: Str) {
   for id in state.buildings.all_with_key(it => it.caretaker, tx.user_id).keys() {
+    state.requests.remove(id)
     state.buildings.remove(id)
   }
 }

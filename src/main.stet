@@ -14,11 +14,13 @@ import ./access
 import ./accounts
 import ./buildings
 import ./fleet
+import ./requests
 import ./state { database }
 
 fn add_routes(edit router: http.Router<Text>) {
   accounts.add_routes(edit router)
   buildings.add_routes(edit router)
+  requests.add_routes(edit router)
   fleet.add_routes(edit router)
   router.health("/healthz", () => true)
 }

@@ -12,14 +12,20 @@ pub fn with_server(scene: fn()) {
 
 fn set_up_customer(name: Str) -> Customer {
   (caretaker, spare) = (sign_up(name), log_in(name))
-  expect register(caretaker, name).status() == 201
+  _ = scenes.ask_for(caretaker, name)
   admin = log_in("admin")
   point = scenes.add_point(admin)
   _ = scenes.add_tanker(admin, point, "TN {point}")
   Customer {
     people: [caretaker],
     staff: [admin],
-    staff_only: ["/dispatchers/*", "/filling-points/*", "/tankers/*", "PUT DELETE /narrow-lanes/*"],
+    staff_only: [
+      "/dispatchers/*",
+      "/filling-points/*",
+      "/tankers/*",
+      "/queue",
+      "PUT DELETE /narrow-lanes/*",
+    ],
     leavers: [(spare, spare.new_request("POST", "/logout", ""))],
   }
 }

@@ -71,3 +71,16 @@ pub fn add_tanker(
 ) -> Text {
   created(dispatcher.post("/tankers", tanker_json(point, plate, capacity, width)))
 }
+
+// Registers a building and asks for water for it. Returns its id.
+pub fn ask_for(
+  caretaker: TestClient,
+  door: Str,
+  level: Int = 0,
+  size: Int = 6_000,
+  lane: Str = "Mada Street",
+) -> Text {
+  id = created(register(caretaker, door, level, size, lane))
+  expect caretaker.post("/buildings/{id}/request", "").status() == 201
+  id
+}

@@ -27,6 +27,10 @@ pub BuildingIndexes is store.Indexes<Text, Building> {
   }
 }
 
+// A request is to fill a building's tank, and is kept under the building's id, so that none can
+// have two. Tickets give the order of asking, which times wouldn't if the clock were set back.
+pub data WaterRequest { ticket: Int, asked_at: Moment }
+
 pub data FillingPoint is Json { name: Name, location: Location }
 
 pub type Capacity = Int where 500 <= it <= 50_000
@@ -54,6 +58,8 @@ pub data NarrowLane is Json { lane: Lane, width_cm: Width }
 
 pub type State {
   pub buildings: store.Table<Text, Building, store.InMemory, BuildingIndexes> = store.Table(),
+  pub requests: store.Table<Text, WaterRequest> = store.Table(),
+  pub last_ticket: Int = 0,
   pub filling_points: store.Table<Text, FillingPoint> = store.Table(),
   pub tankers: store.Table<Text, Tanker, store.InMemory, TankerIndexes> = store.Table(),
   pub narrow_lanes: store.Table<LaneKey, NarrowLane> = store.Table(),
@@ -63,12 +69,21 @@ pub State is store.Tables
 
 pub const database = saved_state.Database<State>.new()
 
+// These are for an id that was read from another row, or has been checked.
+pub fn State.building(self, id: Str) -> Building {
+  @buildings.get(id) else panic("the building is missing")
+}
+
+pub fn State.request(self, id: Str) -> WaterRequest {
+  @requests.get(id) else panic("the request is missing")
+}
+
 pub State is saved_state.Stored {
   keeps_members = true
 
   fn rules(before: State, after: State, edit tx: Tx) {
     // A new table won't compile until it's listed here. Give it a rule, or write `name: _`.
-    State { buildings, filling_points, tankers, narrow_lanes } = after
+    State { buildings, requests, last_ticket, filling_points, tankers, narrow_lanes } = after
 
     is_dispatcher = tx.role >= access.dispatcher_role
     only_own = buildings.all_old_rows(before.buildings, row => row.caretaker == tx.user_id)
@@ -79,6 +94,15 @@ pub State is saved_state.Stored {
       and tankers.all_changes(before.tankers, (_, _, _) => false)
       and narrow_lanes.all_changes(before.narrow_lanes, (_, _, _) => false)
     tx.guard_rule("only dispatchers change the fleet", is_dispatcher or same_fleet)
+
+    keeps_order = last_ticket >= before.last_ticket
+      and requests.all_changes(before.requests, (_, was, now) => match (was, now) {
+        (some(first), some(second)) => second.ticket == first.ticket
+        (none, some(new)) => before.last_ticket < new.ticket <= last_ticket
+        (_, none) => true
+      })
+
+    tx.guard_rule("no request gets an earlier ticket", keeps_order)
 
     within_quota = buildings.count_by(it => it.caretaker, tx.user_id) <= 200
     tx.guard_rule(

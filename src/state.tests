@@ -34,3 +34,9 @@ test "only dispatchers change the fleet" {
   expect broken_rule("ann", state => state.filling_points.insert("mine", point))
     == "only dispatchers change the fleet"
 }
+
+test "no request gets an earlier ticket" {
+  early = WaterRequest { ticket: 0, asked_at: dawn }
+  expect broken_rule("ann", state => state.requests.put("a", early))
+    == "no request gets an earlier ticket"
+}

@@ -46,3 +46,9 @@ pub type Days = Decimal(2)
 pub fn days_of_supply(liters: Int, residents: Residents) -> Days {
   Days.units(liters * 100 / (residents * daily_liters_per_resident))
 }
+
+// Puts buildings in the order of their days of supply. The scale is large enough that two only tie
+// if theirs are exactly equal.
+pub fn supply_rank(liters: Int, residents: Residents) -> Int {
+  liters * max_residents * max_residents / residents
+}

@@ -16,3 +16,12 @@ test "a tank runs dry in the second that its estimate reaches zero" (
   expect tank.level_at(tank.runs_dry_at()) == 0
   if level > 0 { expect tank.level_at(tank.runs_dry_at() - 1s) > 0 }
 }
+
+test "ranks are in the order of water per resident" (
+  a: Liters,
+  in_a: Residents,
+  b: Liters,
+  in_b: Residents,
+) {
+  expect (supply_rank(a, in_a) < supply_rank(b, in_b)) == (a * in_b < b * in_a)
+}

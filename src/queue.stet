@@ -1,0 +1,44 @@
+// The buildings that are waiting for water, and the order that they're in.
+import ./state { State, WaterRequest }
+import ./tank { Liters, Residents }
+
+// Opens a request for the building, unless it has one.
+pub fn ask(edit state: State, building: Str, now: Moment) {
+  claim state.requests.has(building)
+
+  // Asking twice changes nothing at all.
+  claim if (old state).requests.has(building) { identical(state, old state) }
+
+  // Withdrawing and asking again gets a later ticket than any that was given out before.
+  claim if not (old state).requests.has(building) {
+    state.requests.row(building) is some(request) and request.ticket > (old state).last_ticket
+  }
+
+  if state.requests.has(building) { return }
+  state.last_ticket += 1
+  state.requests.insert(building, WaterRequest { ticket: state.last_ticket, asked_at: now })
+}
+
+// All that a building's place depends on.
+pub data Standing { held: Liters, residents: Residents, ticket: Int }
+
+// The lowest goes first: the fewest days of supply, and then whoever asked first.
+pub fn Standing.rank(self) -> (Int, Int) { (tank.supply_rank(@held, @residents), @ticket) }
+
+pub fn standing(state: State, building: Str, now: Moment) -> Standing {
+  found = state.building(building).tank
+  request = state.request(building)
+  Standing { held: found.level_at(now), residents: found.residents, ticket: request.ticket }
+}
+
+// The waiting buildings, from first to last.
+pub fn in_order(state: State, now: Moment) -> List<Text> {
+  ranked = state.requests.all().keys().map(id => (standing(state, id, now).rank(), id))
+  ranked.sorted().map(((_, id)) => id)
+}
+
+// The first place is 1.
+pub fn place(state: State, building: Str, now: Moment) -> Int {
+  own = standing(state, building, now).rank()
+  1 + state.requests.all().keys().count(id => standing(state, id, now).rank() < own)
+}
