@@ -44,3 +44,24 @@ fn is_gap(letter: Char) -> Bool {
 pub type Latitude = F64 where 12.4 <= it <= 13.6
 pub type Longitude = F64 where 79.5 <= it <= 80.4
 pub data Location is Json { latitude: Latitude, longitude: Longitude }
+
+// A location on a flat map, which over one city is right to within 1%.
+pub data Position { north: Meters, east: Meters }
+pub type Meters = Int where -100_000 <= it <= 100_000
+
+// The map's middle is 13°N 80°E, and the factors are the meters in a degree there.
+pub fn Location.position(self) -> Position {
+  Position {
+    north: whole_meters((@latitude - 13.0) * 110_630.0),
+    east: whole_meters((@longitude - 80.0) * 108_480.0),
+  }
+}
+
+fn whole_meters(meters: F64) -> Meters {
+  meters.round().to_int() else panic("a location is finite")
+}
+
+pub fn Position.squared_meters_to(self, other: Position) -> Size {
+  (north, east) = (@north - other.north, @east - other.east)
+  north * north + east * east
+}

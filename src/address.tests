@@ -11,3 +11,9 @@ test "doors whose digits are grouped differently stay apart" {
 test "a Tamil name keeps its vowel signs" { expect spelling_key("கோயில் தெரு") == "கோயில்தெரு" }
 
 test "a name needs more than punctuation" { expect Name.of(each("", " ", "--")) is none }
+
+test "Chennai Central is 15 km from the airport" {
+  central = Location { latitude: 13.0827, longitude: 80.2757 }.position()
+  airport = Location { latitude: 12.9941, longitude: 80.1709 }.position()
+  expect 14_950 < central.squared_meters_to(airport).isqrt() < 15_050
+}
