@@ -13,6 +13,7 @@ import server/saved_state
 import ./access
 import ./accounts
 import ./buildings
+import ./days
 import ./fleet
 import ./requests
 import ./state { database }
@@ -22,6 +23,7 @@ fn add_routes(edit router: http.Router<Text>) {
   buildings.add_routes(edit router)
   requests.add_routes(edit router)
   fleet.add_routes(edit router)
+  days.add_routes(edit router)
   router.health("/healthz", () => true)
 }
 

@@ -16,6 +16,7 @@ fn set_up_customer(name: Str) -> Customer {
   admin = log_in("admin")
   point = scenes.add_point(admin)
   _ = scenes.add_tanker(admin, point, "TN {point}")
+  _ = scenes.allow(admin, point, 9_000)
   Customer {
     people: [caretaker],
     staff: [admin],
@@ -24,6 +25,7 @@ fn set_up_customer(name: Str) -> Customer {
       "/filling-points/*",
       "/tankers/*",
       "/queue",
+      "/days/*",
       "PUT DELETE /narrow-lanes/*",
     ],
     leavers: [(spare, spare.new_request("POST", "/logout", ""))],

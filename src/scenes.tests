@@ -2,6 +2,10 @@
 import json
 import server/scenarios { Reply, TestClient, anonymous, as_user }
 
+// A scene starts on this day, just after 14:30 in Chennai.
+pub const today = "2027-03-01"
+pub const tomorrow = "2027-03-02"
+
 pub fn sign_up(name: Str) -> TestClient {
   as_user(name).with_login(anonymous().post("/join", "name={name}&password={name}+password", :form))
 }
@@ -83,4 +87,8 @@ pub fn ask_for(
   id = created(register(caretaker, door, level, size, lane))
   expect caretaker.post("/buildings/{id}/request", "").status() == 201
   id
+}
+
+pub fn allow(dispatcher: TestClient, point: Str, liters: Int, day: Str = today) -> Reply {
+  dispatcher.put("/days/{day}/allowances/{point}", json.object().put("liters", liters).finish())
 }

@@ -1,5 +1,6 @@
 // The stored data, and the rules that every change to it has to pass.
 import json { Json }
+import time { Date }
 import server/saved_state { Tx }
 import server/store
 import ./access
@@ -33,6 +34,7 @@ pub data WaterRequest { ticket: Int, asked_at: Moment }
 
 pub data FillingPoint is Json { name: Name, location: Location }
 
+pub type Allowance = Int where 0 <= it <= 1_000_000_000
 pub type Capacity = Int where 500 <= it <= 50_000
 pub type Width = Int where 1 <= it <= 10_000
 
@@ -61,6 +63,7 @@ pub type State {
   pub requests: store.Table<Text, WaterRequest> = store.Table(),
   pub last_ticket: Int = 0,
   pub filling_points: store.Table<Text, FillingPoint> = store.Table(),
+  pub allowances: store.Table<(Date, Text), Allowance> = store.Table(),  // by day and filling point
   pub tankers: store.Table<Text, Tanker, store.InMemory, TankerIndexes> = store.Table(),
   pub narrow_lanes: store.Table<LaneKey, NarrowLane> = store.Table(),
 }
@@ -78,12 +81,22 @@ pub fn State.request(self, id: Str) -> WaterRequest {
   @requests.get(id) else panic("the request is missing")
 }
 
+pub fn State.filling_point(self, id: Str) -> FillingPoint {
+  @filling_points.get(id) else panic("the filling point is missing")
+}
+
+// A filling point has no water on a day until a dispatcher says so.
+pub fn State.allowance(self, day: Date, point: Str) -> Allowance {
+  @allowances.get((day, point)) else 0
+}
+
 pub State is saved_state.Stored {
   keeps_members = true
 
   fn rules(before: State, after: State, edit tx: Tx) {
     // A new table won't compile until it's listed here. Give it a rule, or write `name: _`.
-    State { buildings, requests, last_ticket, filling_points, tankers, narrow_lanes } = after
+    State { buildings, requests, last_ticket, filling_points, allowances, tankers, narrow_lanes } =
+      after
 
     is_dispatcher = tx.role >= access.dispatcher_role
     only_own = buildings.all_old_rows(before.buildings, row => row.caretaker == tx.user_id)
@@ -91,9 +104,10 @@ pub State is saved_state.Stored {
     tx.guard_rule("a caretaker changes only their own buildings", is_dispatcher or only_own)
 
     same_fleet = filling_points.all_changes(before.filling_points, (_, _, _) => false)
+      and allowances.all_changes(before.allowances, (_, _, _) => false)
       and tankers.all_changes(before.tankers, (_, _, _) => false)
       and narrow_lanes.all_changes(before.narrow_lanes, (_, _, _) => false)
-    tx.guard_rule("only dispatchers change the fleet", is_dispatcher or same_fleet)
+    tx.guard_rule("only dispatchers change the fleet or an allowance", is_dispatcher or same_fleet)
 
     keeps_order = last_ticket >= before.last_ticket
       and requests.all_changes(before.requests, (_, was, now) => match (was, now) {

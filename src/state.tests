@@ -29,10 +29,10 @@ test "a caretaker has at most 200 buildings" {
     == "You have too many buildings."
 }
 
-test "only dispatchers change the fleet" {
+test "only dispatchers change the fleet or an allowance" {
   point = FillingPoint { name: "Mine", location: samples.mylapore }
   expect broken_rule("ann", state => state.filling_points.insert("mine", point))
-    == "only dispatchers change the fleet"
+    == "only dispatchers change the fleet or an allowance"
 }
 
 test "no request gets an earlier ticket" {
