@@ -18,3 +18,6 @@ pub fn closes(day: Date) -> Moment { day.start_of_day() - utc_offset + closing_t
 
 // The one day that can be booked, which is today until closing time and tomorrow after it.
 pub fn current_day(now: Moment) -> Date { time.date(now + utc_offset + (24h - closing_time)) }
+
+// The earliest that a tanker could start a trip.
+pub fn next_start(now: Moment) -> Moment { max(now.round_up(1m), opens(current_day(now))) }

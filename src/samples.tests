@@ -1,7 +1,13 @@
 // Rows that the tests of the stored data share.
+import time { Date }
+import server/saved_state
 import ./address { Lane, Location }
-import ./state { Building }
+import ./booking
+import ./queue
+import ./state { Building, FillingPoint, State, Tanker }
 import ./tank { Liters, Tank }
+
+pub const monday = Date { year: 2027, month: 3, day: 1 }
 
 // 06:00 in Chennai on 2027-03-01.
 pub const dawn = Moment.from_seconds(1_803_861_000)
@@ -16,4 +22,40 @@ pub fn building(caretaker: Str, door: Str, level: Liters = 0) -> Building {
     location: mylapore,
     tank: Tank { size: 6_000, residents: 20, level, as_of: dawn },
   }
+}
+
+// One filling point, with one tanker of 9,000 liters.
+pub fn town(allowance: Int = 100_000) -> State {
+  var state = State {}
+  state.filling_points.insert("point", FillingPoint { name: "Royapettah", location: mylapore })
+  state.allowances.insert((monday, "point"), allowance)
+  state.tankers.insert("tanker", Tanker {
+    plate: "TN 1",
+    capacity_liters: 9_000,
+    width_cm: 240,
+    filling_point: "point",
+  })
+
+  state
+}
+
+// Adds one of Ann's buildings, with an open request.
+pub fn add_waiting(edit state: State, id: Str, level: Liters) {
+  state.buildings.insert(id, building("ann", id, level))
+  queue.ask(edit state, id, dawn)
+}
+
+pub fn book_at(edit state: State, now: Moment) {
+  var tx = saved_state.fake_tx("dev", now, role: 1)
+  booking.book(edit state, edit tx)
+}
+
+// Each trip's stops, in the order that the trips start.
+pub fn booked(state: State) -> List<Text> {
+  trips = state.trips.all().values().sorted_by(trip => trip.starts)
+  trips.map(trip => trip.stops.map(stop => "{stop.building}={stop.liters}").join(" "))
+}
+
+pub fn cuts_of(state: State, id: Str) -> List<Text> {
+  state.allotment(monday, id).cuts.map(cut => "{cut.liters} {cut.reason.code()}")
 }

@@ -5,7 +5,9 @@ import server/saved_state { Tx }
 import server/store
 import ./access
 import ./address { Lane, LaneKey, Location, Name }
+import ./cuts { Allotment }
 import ./tank { Tank }
+import ./trip { Trip }
 
 pub data Building {
   caretaker: Text,
@@ -58,6 +60,20 @@ pub TankerIndexes is store.Indexes<Text, Tanker> {
 // `width_cm` is that of the widest tanker that gets through. A lane with no entry takes any tanker.
 pub data NarrowLane is Json { lane: Lane, width_cm: Width }
 
+pub data TripIndexes {
+  point_day: store.Index<(Date, Text)>,
+  building_day: store.Index<(Date, Text)>,
+  unsent: store.Index<Text>,  // by tanker
+}
+
+pub TripIndexes is store.Indexes<Text, Trip> {
+  fn add_keys(edit self, _id: Text, trip: Trip) {
+    @point_day.add((trip.day, trip.filling_point))
+    @unsent.add(trip.tanker)
+    for stop in trip.stops { @building_day.add((trip.day, stop.building)) }
+  }
+}
+
 pub type State {
   pub buildings: store.Table<Text, Building, store.InMemory, BuildingIndexes> = store.Table(),
   pub requests: store.Table<Text, WaterRequest> = store.Table(),
@@ -66,6 +82,8 @@ pub type State {
   pub allowances: store.Table<(Date, Text), Allowance> = store.Table(),  // by day and filling point
   pub tankers: store.Table<Text, Tanker, store.InMemory, TankerIndexes> = store.Table(),
   pub narrow_lanes: store.Table<LaneKey, NarrowLane> = store.Table(),
+  pub trips: store.Table<Text, Trip, store.InMemory, TripIndexes> = store.Table(),
+  pub allotments: store.Table<(Date, Text), Allotment> = store.Table(),  // by day and building
 }
 
 pub State is store.Tables
@@ -90,13 +108,38 @@ pub fn State.allowance(self, day: Date, point: Str) -> Allowance {
   @allowances.get((day, point)) else 0
 }
 
+// A building that wasn't waiting on a day wanted nothing.
+pub fn State.allotment(self, day: Date, building: Str) -> Allotment {
+  @allotments.get((day, building)) else Allotment {}
+}
+
+pub fn State.lane_width(self, lane: Lane) -> Width? {
+  @narrow_lanes.read(lane.key(), narrow => narrow.width_cm)
+}
+
+pub fn State.tankers_in_service(self, point: Str) -> List<(Text, Tanker)> {
+  @tankers
+    .all_with_key(it => it.filling_point, point)
+    .to_list()
+    .filter(((_, tanker)) => tanker.in_service)
+}
+
 pub State is saved_state.Stored {
   keeps_members = true
 
   fn rules(before: State, after: State, edit tx: Tx) {
     // A new table won't compile until it's listed here. Give it a rule, or write `name: _`.
-    State { buildings, requests, last_ticket, filling_points, allowances, tankers, narrow_lanes } =
-      after
+    State {
+      buildings,
+      requests,
+      last_ticket,
+      filling_points,
+      allowances,
+      tankers,
+      narrow_lanes,
+      trips: _,
+      allotments: _,
+    } = after
 
     is_dispatcher = tx.role >= access.dispatcher_role
     only_own = buildings.all_old_rows(before.buildings, row => row.caretaker == tx.user_id)

@@ -1,0 +1,39 @@
+// What a building would have had on a day, and why it got less.
+import ./tank { Days, Liters }
+
+// `wanted` is what would have filled the tank. What the cuts leave of it is on that day's trips.
+pub data Allotment { wanted: Size = 0, cuts: List<Cut> = [] }
+
+pub data Cut { at: Moment, liters: Liters, reason: Reason }
+
+pub type Reason = rationed(Shortage) | no_tanker | lane_too_narrow | nearly_full | not_sent
+
+// `limit` is the most days of supply that any building was brought up to. `before` and `after` are
+// this building's, without its share and with it.
+pub data Shortage { filling_point: Text, allowance: Int, limit: Days, before: Days, after: Days }
+
+pub fn Reason.code(self) -> Str {
+  match self {
+    :rationed(_) => "rationed"
+    :no_tanker => "no_tanker"
+    :lane_too_narrow => "lane_too_narrow"
+    :nearly_full => "nearly_full"
+    :not_sent => "not_sent"
+  }
+}
+
+pub fn Reason.explanation(self) -> Text {
+  match self {
+    :rationed(shortage) => shortage.explanation()
+    :no_tanker => "No tanker that fits the lane has time to bring it. Buildings with fewer days of supply go first."
+    :lane_too_narrow => "The lane is too narrow for the tanker."
+    :nearly_full => "The tank is over nine tenths full, so the request waits for a later booking."
+    :not_sent => "The day ended before the tanker was sent."
+  }
+}
+
+fn Shortage.explanation(self) -> Text {
+  "The allowance of {@allowance.with_commas()} liters at {@filling_point} isn't enough for everyone, "
+    + "so no building that it serves is filled past {@limit} days of supply. "
+    + "This one has {@before} days, and {@after} with its share."
+}

@@ -1,0 +1,18 @@
+// One journey of one tanker, from its filling point and back.
+import time { Date }
+import ./tank { Liters }
+
+// `arrives` begins the stop's arrival period.
+pub data Stop { building: Text, liters: Liters, arrives: Moment }
+
+// No building has two stops on one trip.
+pub data Trip {
+  day: Date,
+  filling_point: Text,
+  tanker: Text,
+  starts: Moment,
+  returns: Moment,
+  stops: List<Stop>,
+}
+
+pub fn Trip.liters(self) -> Int { @stops.sum(stop => Int(stop.liters)) }
