@@ -21,12 +21,7 @@ pub fn book(edit state: State, edit tx: Tx) {
   var buildings = List<Text>(), applicants = List<Applicant>()
   for id in queue.in_order(state, start) {
     building = state.building(id)
-    need = Need {
-      held: building.tank.level_at(start),
-      room: building.tank.room_at(start),
-      residents: building.tank.residents,
-    }
-
+    need = state.need(id, start)
     state.allotments.put((day, id), Allotment { wanted: need.room })
     if need.room * 10 < building.tank.size {
       record_cut(edit state, day, id, Cut { at: tx.now, liters: need.room, reason: :nearly_full })
@@ -155,7 +150,7 @@ pub fn explain_shares(
 
 pub fn record_cut(edit state: State, day: Date, building: Str, cut: Cut) {
   if cut.liters == 0 { return }
-  if not state.allotments.update((day, building), allotment => allotment.cuts.push(cut)) {
+  if not state.allotments.update((day, building), allotment => allotment.add(cut)) {
     panic("only a building with an allotment is cut")
   }
 }

@@ -4,13 +4,26 @@ import ./tank { Days, Liters }
 // `wanted` is what would have filled the tank. What the cuts leave of it is on that day's trips.
 pub data Allotment { wanted: Size = 0, cuts: List<Cut> = [] }
 
-pub data Cut { at: Moment, liters: Liters, reason: Reason }
+pub data Cut { at: Moment, liters: Size, reason: Reason }
 
 pub type Reason = rationed(Shortage) | no_tanker | lane_too_narrow | nearly_full | not_sent
 
 // `limit` is the most days of supply that any building was brought up to. `before` and `after` are
 // this building's, without its share and with it.
 pub data Shortage { filling_point: Text, allowance: Int, limit: Days, before: Days, after: Days }
+
+// Cuts in a row for the same reason become one, as when a fall takes from two of a building's
+// stops.
+pub fn Allotment.add(edit self, take cut: Cut) {
+  claim @cuts.sum(each => each.liters) == (old @cuts).sum(each => each.liters) + cut.liters
+
+  if edit @cuts.last() is some(last) and last.reason == cut.reason {
+    last.liters += cut.liters
+    last.at = cut.at
+  } else {
+    @cuts.push(cut)
+  }
+}
 
 pub fn Reason.code(self) -> Str {
   match self {

@@ -6,7 +6,8 @@ import server/http { Request, Response }
 import server/verbs { Verbs }
 import ./access { Dispatcher }
 import ./calendar
-import ./state { database, Allowance, State }
+import ./revisions
+import ./state { Allowance, State, database }
 
 pub fn add_routes(edit router: http.Router<Text>) {
   router.read("GET /days/:day", show)
@@ -52,6 +53,7 @@ fn set_allowance(
     }
 
     state.allowances.put((day, id), new.liters)
+    revisions.fit_to_allowance(edit state, day, id, tx.now)
     http.json_of(200, point_day(state, day, id))
   })
 }

@@ -6,8 +6,9 @@ import server/store
 import ./access
 import ./address { Lane, LaneKey, Location, Name }
 import ./cuts { Allotment }
+import ./rationing { Need }
 import ./tank { Tank }
-import ./trip { Trip }
+import ./trip { Stop, Trip }
 
 pub data Building {
   caretaker: Text,
@@ -63,14 +64,18 @@ pub data NarrowLane is Json { lane: Lane, width_cm: Width }
 pub data TripIndexes {
   point_day: store.Index<(Date, Text)>,
   building_day: store.Index<(Date, Text)>,
-  unsent: store.Index<Text>,  // by tanker
+  unsent: store.Index<Text>,      // by tanker
+  awaited_by: store.Index<Text>,  // by building
 }
 
 pub TripIndexes is store.Indexes<Text, Trip> {
   fn add_keys(edit self, _id: Text, trip: Trip) {
     @point_day.add((trip.day, trip.filling_point))
     @unsent.add(trip.tanker)
-    for stop in trip.stops { @building_day.add((trip.day, stop.building)) }
+    for stop in trip.stops {
+      @building_day.add((trip.day, stop.building))
+      @awaited_by.add(stop.building)
+    }
   }
 }
 
@@ -103,6 +108,8 @@ pub fn State.filling_point(self, id: Str) -> FillingPoint {
   @filling_points.get(id) else panic("the filling point is missing")
 }
 
+pub fn State.trip(self, id: Str) -> Trip { @trips.get(id) else panic("the trip is missing") }
+
 // A filling point has no water on a day until a dispatcher says so.
 pub fn State.allowance(self, day: Date, point: Str) -> Allowance {
   @allowances.get((day, point)) else 0
@@ -122,6 +129,26 @@ pub fn State.tankers_in_service(self, point: Str) -> List<(Text, Tanker)> {
     .all_with_key(it => it.filling_point, point)
     .to_list()
     .filter(((_, tanker)) => tanker.in_service)
+}
+
+// A stop, as its building sees it.
+pub data Visit { trip: Text, tanker: Text, stop: Stop }
+
+// The stops that a building is still waiting for, in the order that they arrive.
+pub fn State.awaited_visits(self, building: Str) -> List<Visit> {
+  var visits = List<Visit>()
+  for id in @trips.all_with_key(it => it.awaited_by, building).keys() {
+    visit =
+      @trips.read(id, trip => Visit { trip: id, tanker: trip.tanker, stop: trip.stop_at(building) })
+    visits.push(visit else panic("an indexed trip is missing"))
+  }
+
+  visits.sorted_by(visit => visit.stop.arrives)
+}
+
+pub fn State.need(self, building: Str, time: Moment) -> Need {
+  tank = @buildings.read(building, row => row.tank) else panic("the building is missing")
+  Need { held: tank.level_at(time), room: tank.room_at(time), residents: tank.residents }
 }
 
 pub State is saved_state.Stored {

@@ -16,3 +16,7 @@ pub data Trip {
 }
 
 pub fn Trip.liters(self) -> Int { @stops.sum(stop => Int(stop.liters)) }
+
+pub fn Trip.stop_at(self, building: Str) -> Stop {
+  @stops.first_where(stop => stop.building == building) else panic("the trip doesn't stop there")
+}
