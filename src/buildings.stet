@@ -8,6 +8,7 @@ import ./access { Member }
 import ./address { Lane, Location, Name }
 import ./calendar
 import ./pages { Page, Paging }
+import ./revisions
 import ./state { Building, State, database }
 import ./tank { Days, Liters, Residents, Tank, TankSize, days_of_supply }
 
@@ -125,14 +126,15 @@ fn report_tank(member: Member, request: Request, id: Str, report: TankReport) ->
     var building = access.building(state, member, id)
     building.tank = report.tank(tx.now)
     state.buildings.put(id, building)
+    revisions.fit_to_room(edit state, id, tx.now)
     http.json_of(200, view(id, building, tx.now))
   })
 }
 
 fn remove(member: Member, request: Request, id: Str) -> Response {
-  database.write(request, member.caller, (state, _) => {
+  database.write(request, member.caller, (state, tx) => {
     _ = access.building(state, member, id)
-    state.requests.remove(id)
+    revisions.withdraw(edit state, id, tx.now)
     state.buildings.remove(id)
     http.empty(204)
   })
@@ -141,7 +143,7 @@ fn remove(member: Member, request: Request, id: Str) -> Response {
 // Deletes the buildings of a member who has left. The library calls it as that member.
 pub fn remove_member(edit state: State, edit tx: Tx, _member_id: Str) {
   for id in state.buildings.all_with_key(it => it.caretaker, tx.user_id).keys() {
-    state.requests.remove(id)
+    revisions.withdraw(edit state, id, tx.now)
     state.buildings.remove(id)
   }
 }

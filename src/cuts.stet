@@ -6,7 +6,15 @@ pub data Allotment { wanted: Size = 0, cuts: List<Cut> = [] }
 
 pub data Cut { at: Moment, liters: Size, reason: Reason }
 
-pub type Reason = rationed(Shortage) | no_tanker | lane_too_narrow | nearly_full | not_sent
+pub type Reason =
+  | rationed(Shortage)
+  | no_tanker
+  | lane_too_narrow
+  | nearly_full
+  | not_sent
+  | less_room
+  | tanker_changed
+  | withdrawn
 
 // `limit` is the most days of supply that any building was brought up to. `before` and `after` are
 // this building's, without its share and with it.
@@ -32,6 +40,9 @@ pub fn Reason.code(self) -> Str {
     :lane_too_narrow => "lane_too_narrow"
     :nearly_full => "nearly_full"
     :not_sent => "not_sent"
+    :less_room => "less_room"
+    :tanker_changed => "tanker_changed"
+    :withdrawn => "withdrawn"
   }
 }
 
@@ -42,6 +53,9 @@ pub fn Reason.explanation(self) -> Text {
     :lane_too_narrow => "The lane is too narrow for the tanker."
     :nearly_full => "The tank is over nine tenths full, so the request waits for a later booking."
     :not_sent => "The day ended before the tanker was sent."
+    :less_room => "The tank has less room than was estimated when the delivery was booked."
+    :tanker_changed => "The tanker can no longer make the trip."
+    :withdrawn => "The request was withdrawn."
   }
 }
 

@@ -7,7 +7,8 @@ import server/verbs { Verbs }
 import ./access { Dispatcher, Member }
 import ./address { Lane, Name, Pincode }
 import ./pages { Page, Paging }
-import ./state { database, FillingPoint, NarrowLane, State, Tanker, Width }
+import ./revisions
+import ./state { FillingPoint, NarrowLane, State, Tanker, Width, database }
 
 pub fn add_routes(edit router: http.Router<Text>) {
   // allow(mass-assignment): dispatchers set every field
@@ -72,9 +73,10 @@ fn add_tanker(dispatcher: Dispatcher, request: Request, tanker: Tanker) -> Respo
 }
 
 fn change_tanker(dispatcher: Dispatcher, request: Request, id: Str, tanker: Tanker) -> Response {
-  database.write(request, dispatcher, (state, _) => {
+  database.write(request, dispatcher, (state, tx) => {
     if not state.tankers.has(id) { fail error.not_found() }
     save_tanker(edit state, id, tanker)
+    revisions.fit_to_tanker(edit state, id, tx.now)
     http.json_of(200, TankerView { id, tanker: Flat(tanker) })
   })
 }
@@ -111,8 +113,9 @@ fn set_lane(
   width: LaneWidth,
 ) -> Response {
   narrow = NarrowLane { lane: lane_in_path(pincode, name), width_cm: width.width_cm }
-  database.write(request, dispatcher, (state, _) => {
+  database.write(request, dispatcher, (state, tx) => {
     state.narrow_lanes.put(narrow.lane.key(), narrow)
+    revisions.fit_to_lane(edit state, narrow.lane, tx.now)
     http.json_of(200, narrow)
   })
 }

@@ -6,7 +6,8 @@ import server/verbs { Verbs }
 import ./access { Dispatcher, Member }
 import ./calendar
 import ./queue
-import ./state { database, State }
+import ./revisions
+import ./state { State, database }
 import ./tank { Days, days_of_supply }
 
 pub fn add_routes(edit router: http.Router<Text>) {
@@ -59,10 +60,10 @@ fn show(member: Member, request: Request, id: Str) -> QueueEntry {
 }
 
 fn withdraw(member: Member, request: Request, id: Str) -> Response {
-  database.write(request, member.caller, (state, _) => {
+  database.write(request, member.caller, (state, tx) => {
     _ = access.building(state, member, id)
     if not state.requests.has(id) { fail error.not_found("the building has no open request") }
-    state.requests.remove(id)
+    revisions.withdraw(edit state, id, tx.now)
     http.empty(204)
   })
 }

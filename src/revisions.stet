@@ -1,12 +1,14 @@
 // Cuts what's already booked when the facts change. Whatever is left keeps its arrival period.
 import time { Date }
+import ./address { Lane }
 import ./booking { explain_shares, record_cut }
 import ./calendar
 import ./cuts { Cut, Reason }
 import ./loads { fits_lane }
 import ./rationing { Need, ration }
-import ./state { State, Visit }
+import ./state { State }
 import ./tank { Liters }
+import ./trip { Visit }
 
 // Shares what's left of an allowance among the buildings that are booked on it.
 pub fn fit_to_allowance(edit state: State, day: Date, point: Str, now: Moment) {
@@ -27,6 +29,60 @@ pub fn fit_to_allowance(edit state: State, day: Date, point: Str, now: Moment) {
       left -= kept
     }
   }
+}
+
+// After a new report, each stop keeps what will still fit on top of the earlier ones. Once one is
+// cut, the tank will be full, so the later ones aren't worth making.
+pub fn fit_to_room(edit state: State, building: Str, now: Moment) {
+  tank = state.building(building).tank
+  var coming = 0, is_full = false
+  for visit in state.awaited_visits(building) {
+    room = if is_full { 0 } else { tank.room_at(visit.stop.arrives) - coming }
+    if visit.stop.liters > room {
+      cut_to(edit state, visit, room, :less_room, now)
+      is_full = true
+    }
+
+    coming += visit.stop.liters
+  }
+}
+
+// Cancels the trips that a tanker can no longer make, and its stops in lanes that it no longer
+// fits.
+pub fn fit_to_tanker(edit state: State, id: Str, now: Moment) {
+  tanker = state.tanker(id)
+  for (trip_id, trip) in state.trips.all_with_key(it => it.unsent, id).to_list() {
+    can_go = tanker.in_service
+      and tanker.filling_point == trip.filling_point
+      and trip.liters() <= tanker.capacity_liters
+    for stop in trip.stops {
+      visit = trip.visit(trip_id, stop)
+      if can_go {
+        fit_to_width(edit state, visit, now)
+      } else {
+        cut_to(edit state, visit, 0, :tanker_changed, now)
+      }
+    }
+  }
+}
+
+pub fn fit_to_lane(edit state: State, lane: Lane, now: Moment) {
+  for building in state.buildings.all_by(it => it.address).under(lane.key()).keys() {
+    for visit in state.awaited_visits(building) { fit_to_width(edit state, visit, now) }
+  }
+}
+
+fn fit_to_width(edit state: State, visit: Visit, now: Moment) {
+  lane_width = state.lane_width(state.building(visit.stop.building).lane)
+  if not fits_lane(state.tanker(visit.tanker).width_cm, lane_width) {
+    cut_to(edit state, visit, 0, :lane_too_narrow, now)
+  }
+}
+
+// Closes the building's request, if it has one, and gives up what was booked for it.
+pub fn withdraw(edit state: State, building: Str, now: Moment) {
+  for visit in state.awaited_visits(building) { cut_to(edit state, visit, 0, :withdrawn, now) }
+  state.requests.remove(building)
 }
 
 // A stop that's cut to nothing is dropped, and so is a trip with no stops.

@@ -1,4 +1,5 @@
 import ./samples { add_waiting, book_at, booked, cuts_of, dawn, monday, town }
+import ./state { NarrowLane, Tanker }
 
 // The buildings have no, one and two days of supply.
 fn booked_town() -> State {
@@ -54,4 +55,47 @@ test "a fall after booking gives the same shares as one before it" (
 
 fn liters_booked(state: State, id: Str) -> Int {
   state.awaited_visits(id).sum(visit => Int(visit.stop.liters))
+}
+
+test "a fuller tank loses its latest stop first, and an emptier one loses nothing" {
+  var state = booked_town()
+  expect state.buildings.update("b", building => { building.tank.level = 0 })
+  fit_to_room(edit state, "b", dawn)
+  expect cuts_of(state, "b").is_empty()
+
+  // By the first arrival, its residents will have used another 65 liters.
+  expect state.buildings.update("b", building => { building.tank.level = 5_000 })
+  fit_to_room(edit state, "b", dawn)
+  expect booked(state) == ["a=6000 b=1065", "c=600"]
+  expect cuts_of(state, "b") == ["2235 less_room"]
+}
+
+fn after_tanker_change(change: fn(edit Tanker)) -> State {
+  var state = booked_town()
+  expect state.tankers.update("tanker", change)
+  fit_to_tanker(edit state, "tanker", dawn)
+  state
+}
+
+test "a tanker keeps only the trips that it can still make" {
+  expect booked(after_tanker_change(tanker => { tanker.capacity_liters = 12_000 })).size == 2
+  expect booked(after_tanker_change(tanker => { tanker.capacity_liters = 8_999 }))
+    == ["c=600 b=300"]
+  expect booked(after_tanker_change(tanker => { tanker.filling_point = "other" })).is_empty()
+  broken_down = after_tanker_change(tanker => { tanker.in_service = false })
+  expect cuts_of(broken_down, "b") == ["3300 tanker_changed"] and broken_down.requests.has("b")
+}
+
+test "a lane that turns out to be too narrow loses its stops" {
+  var state = booked_town()
+  lane = state.building("a").lane
+  state.narrow_lanes.put(lane.key(), NarrowLane { lane, width_cm: 239 })
+  fit_to_lane(edit state, lane, dawn)
+  expect booked(state).is_empty() and cuts_of(state, "a") == ["6000 lane_too_narrow"]
+}
+
+test "withdrawing leaves the neighbors' stops alone" {
+  var state = booked_town()
+  withdraw(edit state, "b", dawn)
+  expect booked(state) == ["a=6000", "c=600"] and not state.requests.has("b")
 }

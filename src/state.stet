@@ -8,7 +8,7 @@ import ./address { Lane, LaneKey, Location, Name }
 import ./cuts { Allotment }
 import ./rationing { Need }
 import ./tank { Tank }
-import ./trip { Stop, Trip }
+import ./trip { Trip, Visit }
 
 pub data Building {
   caretaker: Text,
@@ -108,6 +108,10 @@ pub fn State.filling_point(self, id: Str) -> FillingPoint {
   @filling_points.get(id) else panic("the filling point is missing")
 }
 
+pub fn State.tanker(self, id: Str) -> Tanker {
+  @tankers.get(id) else panic("the tanker is missing")
+}
+
 pub fn State.trip(self, id: Str) -> Trip { @trips.get(id) else panic("the trip is missing") }
 
 // A filling point has no water on a day until a dispatcher says so.
@@ -131,15 +135,11 @@ pub fn State.tankers_in_service(self, point: Str) -> List<(Text, Tanker)> {
     .filter(((_, tanker)) => tanker.in_service)
 }
 
-// A stop, as its building sees it.
-pub data Visit { trip: Text, tanker: Text, stop: Stop }
-
 // The stops that a building is still waiting for, in the order that they arrive.
 pub fn State.awaited_visits(self, building: Str) -> List<Visit> {
   var visits = List<Visit>()
   for id in @trips.all_with_key(it => it.awaited_by, building).keys() {
-    visit =
-      @trips.read(id, trip => Visit { trip: id, tanker: trip.tanker, stop: trip.stop_at(building) })
+    visit = @trips.read(id, trip => trip.visit(id, trip.stop_at(building)))
     visits.push(visit else panic("an indexed trip is missing"))
   }
 

@@ -20,3 +20,8 @@ pub fn Trip.liters(self) -> Int { @stops.sum(stop => Int(stop.liters)) }
 pub fn Trip.stop_at(self, building: Str) -> Stop {
   @stops.first_where(stop => stop.building == building) else panic("the trip doesn't stop there")
 }
+
+// A stop, as its building sees it.
+pub data Visit { trip: Text, tanker: Text, stop: Stop }
+
+pub fn Trip.visit(self, id: Str, stop: Stop) -> Visit { Visit { trip: id, tanker: @tanker, stop } }
