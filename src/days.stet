@@ -5,22 +5,37 @@ import time { Date }
 import server/http { Request, Response }
 import server/verbs { Verbs }
 import ./access { Dispatcher }
+import ./booking
 import ./calendar
+import ./pages { Page, Paging }
 import ./revisions
 import ./state { Allowance, State, database }
+import ./views { BuildingDay, TripView }
 
 pub fn add_routes(edit router: http.Router<Text>) {
   router.read("GET /days/:day", show)
   router.write("PUT /days/:day/allowances/:id", set_allowance)
+  router.write("POST /days/:day/bookings", book)
+  router.read("GET /days/:day/bookings", list_bookings)
+  router.read("GET /days/:day/trips", list_trips)
 }
 
-data PointDay is Json { filling_point: Text, name: Text, allowance_liters: Allowance }
+data PointDay is Json {
+  filling_point: Text,
+  name: Text,
+  allowance_liters: Allowance,
+  booked_liters: Int,
+  trips: Int,
+}
 
 fn point_day(state: State, day: Date, id: Str) -> PointDay {
+  trips = state.trips_from(day, id)
   PointDay {
     filling_point: id,
     name: state.filling_point(id).name,
     allowance_liters: state.allowance(day, id),
+    booked_liters: trips.sum(((_, trip)) => trip.liters()),
+    trips: trips.size,
   }
 }
 
@@ -55,5 +70,35 @@ fn set_allowance(
     state.allowances.put((day, id), new.liters)
     revisions.fit_to_allowance(edit state, day, id, tx.now)
     http.json_of(200, point_day(state, day, id))
+  })
+}
+
+fn book(dispatcher: Dispatcher, request: Request, day: Date) -> Response {
+  database.write(request, dispatcher, (state, tx) => {
+    if day != calendar.current_day(tx.now) {
+      fail error.conflict(
+        "today can be booked until 20:00, and tomorrow from then on",
+        code: "not_current_day",
+      )
+    }
+
+    booking.book(edit state, edit tx)
+    http.json_of(200, day_view(state, day))
+  })
+}
+
+fn list_bookings(_: Dispatcher, request: Request, day: Date, paging: Paging) -> Page<BuildingDay> {
+  database.read(request, state => {
+    rows = state.allotments.all().under(day)
+    Page.of(
+      rows.page(paging.from, paging.limit, ((_, id), _) => views.building_day(state, day, id))
+    )
+  })
+}
+
+fn list_trips(_: Dispatcher, request: Request, day: Date, paging: Paging) -> Page<TripView> {
+  database.read(request, state => {
+    rows = state.trips.all_by(it => it.start).under(day)
+    Page.of(rows.page(paging.from, paging.limit, (id, trip) => views.trip_view(state, id, trip)))
   })
 }

@@ -17,6 +17,7 @@ fn set_up_customer(name: Str) -> Customer {
   point = scenes.add_point(admin)
   _ = scenes.add_tanker(admin, point, "TN {point}")
   _ = scenes.allow(admin, point, 9_000)
+  _ = admin.post("/days/{scenes.today}/bookings", "")
   Customer {
     people: [caretaker],
     staff: [admin],

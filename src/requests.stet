@@ -1,6 +1,7 @@
 // The routes by which caretakers ask for water and see where they stand.
 import error
 import json { Json }
+import time { Date }
 import server/http { Request, Response }
 import server/verbs { Verbs }
 import ./access { Dispatcher, Member }
@@ -9,11 +10,13 @@ import ./queue
 import ./revisions
 import ./state { State, database }
 import ./tank { Days, days_of_supply }
+import ./views { BuildingDay }
 
 pub fn add_routes(edit router: http.Router<Text>) {
   router.write("POST /buildings/:id/request", ask)
   router.read("GET /buildings/:id/request", show)
   router.write("DELETE /buildings/:id/request", withdraw)
+  router.read("GET /buildings/:id/days/:day", show_day)
   router.read("GET /queue", show_queue)
 }
 
@@ -65,6 +68,13 @@ fn withdraw(member: Member, request: Request, id: Str) -> Response {
     if not state.requests.has(id) { fail error.not_found("the building has no open request") }
     revisions.withdraw(edit state, id, tx.now)
     http.empty(204)
+  })
+}
+
+fn show_day(member: Member, request: Request, id: Str, day: Date) -> BuildingDay {
+  database.read(request, state => {
+    _ = access.building(state, member, id)
+    views.building_day(state, day, id)
   })
 }
 

@@ -13,7 +13,7 @@ import ./trip { Visit }
 // Shares what's left of an allowance among the buildings that are booked on it.
 pub fn fit_to_allowance(edit state: State, day: Date, point: Str, now: Moment) {
   var booked = Map<Text, Int>()
-  for trip in state.trips.all_with_key(it => it.point_day, (day, point)).values() {
+  for (_, trip) in state.trips_from(day, point) {
     for stop in trip.stops { booked.get_or_insert(stop.building, 0) += stop.liters }
   }
 

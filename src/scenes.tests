@@ -92,3 +92,43 @@ pub fn ask_for(
 pub fn allow(dispatcher: TestClient, point: Str, liters: Int, day: Str = today) -> Reply {
   dispatcher.put("/days/{day}/allowances/{point}", json.object().put("liters", liters).finish())
 }
+
+// One filling point and tanker, and two neighbors with no and one day of supply, booked on one trip
+// with 5,400 and 2,700 liters.
+pub data Street {
+  admin: TestClient,
+  ann: TestClient,
+  point: Text,
+  tanker: Text,
+  dry: Text,
+  wetter: Text,
+}
+
+pub fn booked_street() -> Street {
+  (admin, ann) = (log_in("admin"), sign_up("ann"))
+  point = add_point(admin)
+  tanker = add_tanker(admin, point, "TN 09 AB 1234")
+
+  // One liter is used before the booking starts, at the next whole minute.
+  (dry, wetter) = (ask_for(ann, "1", size: 5_400), ask_for(ann, "2", level: 2_701, size: 5_400))
+  street = Street { admin, ann, point, tanker, dry, wetter }
+  street.allow(20_000)
+  street.book()
+  street
+}
+
+pub fn Street.allow(self, liters: Int, day: Str = today) {
+  expect allow(@admin, @point, liters, day).status() == 200
+}
+
+pub fn Street.book(self, day: Str = today) {
+  expect @admin.post("/days/{day}/bookings", "").status() == 200
+}
+
+pub fn Street.day_of(self, building: Str, day: Str = today) -> Reply {
+  @ann.get("/buildings/{building}/days/{day}")
+}
+
+pub fn Street.liters(self, day: Str = today) -> List<Int> {
+  [@dry, @wetter].map(id => @day_of(id, day).int_at("booked_liters"))
+}

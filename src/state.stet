@@ -62,6 +62,7 @@ pub TankerIndexes is store.Indexes<Text, Tanker> {
 pub data NarrowLane is Json { lane: Lane, width_cm: Width }
 
 pub data TripIndexes {
+  start: store.Index<(Date, Moment)>,
   point_day: store.Index<(Date, Text)>,
   building_day: store.Index<(Date, Text)>,
   unsent: store.Index<Text>,      // by tanker
@@ -70,6 +71,7 @@ pub data TripIndexes {
 
 pub TripIndexes is store.Indexes<Text, Trip> {
   fn add_keys(edit self, _id: Text, trip: Trip) {
+    @start.add((trip.day, trip.starts))
     @point_day.add((trip.day, trip.filling_point))
     @unsent.add(trip.tanker)
     for stop in trip.stops {
@@ -137,13 +139,24 @@ pub fn State.tankers_in_service(self, point: Str) -> List<(Text, Tanker)> {
 
 // The stops that a building is still waiting for, in the order that they arrive.
 pub fn State.awaited_visits(self, building: Str) -> List<Visit> {
-  var visits = List<Visit>()
-  for id in @trips.all_with_key(it => it.awaited_by, building).keys() {
-    visit = @trips.read(id, trip => trip.visit(id, trip.stop_at(building)))
-    visits.push(visit else panic("an indexed trip is missing"))
-  }
+  @visits(@trips.all_with_key(it => it.awaited_by, building).keys(), building)
+}
+
+pub fn State.visits_on(self, day: Date, building: Str) -> List<Visit> {
+  @visits(@trips.all_with_key(it => it.building_day, (day, building)).keys(), building)
+}
+
+fn State.visits(self, trip_ids: [Text], building: Str) -> List<Visit> {
+  visits = trip_ids.map(id => {
+    @trips.read(id, trip => trip.visit(id, trip.stop_at(building)))
+      else panic("the trip is missing")
+  })
 
   visits.sorted_by(visit => visit.stop.arrives)
+}
+
+pub fn State.trips_from(self, day: Date, point: Str) -> List<(Text, Trip)> {
+  @trips.all_with_key(it => it.point_day, (day, point)).to_list()
 }
 
 pub fn State.need(self, building: Str, time: Moment) -> Need {

@@ -25,3 +25,5 @@ pub fn Trip.stop_at(self, building: Str) -> Stop {
 pub data Visit { trip: Text, tanker: Text, stop: Stop }
 
 pub fn Trip.visit(self, id: Str, stop: Stop) -> Visit { Visit { trip: id, tanker: @tanker, stop } }
+
+pub fn total_liters(visits: [Visit]) -> Int { visits.sum(visit => Int(visit.stop.liters)) }
