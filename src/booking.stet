@@ -10,19 +10,21 @@ import ./queue
 import ./rationing { Need }
 import ./state { State }
 import ./tank { Liters, days_of_supply }
-import ./trip { Stop, Trip }
+import ./trip { Stop, Trip, total_liters }
 
-// Books the current day afresh, in place of whatever was booked before.
+// Books the current day afresh, in place of every trip that hasn't been sent.
 pub fn book(edit state: State, edit tx: Tx) {
   day = calendar.current_day(tx.now)
   start = calendar.next_start(tx.now)
+  waiting = queue.in_order(state, start).filter(id => not is_covered(state, id))
   unbook(edit state, day, tx.now)
 
   var buildings = List<Text>(), applicants = List<Applicant>()
-  for id in queue.in_order(state, start) {
+  for id in waiting {
     building = state.building(id)
     need = state.need(id, start)
-    state.allotments.put((day, id), Allotment { wanted: need.room })
+    sent = total_liters(state.visits_on(day, id))
+    state.allotments.put((day, id), Allotment { wanted: sent + need.room })
     if need.room * 10 < building.tank.size {
       record_cut(edit state, day, id, Cut { at: tx.now, liters: need.room, reason: :nearly_full })
       continue
@@ -58,6 +60,13 @@ pub fn book(edit state: State, edit tx: Tx) {
   for group in groups { book_group(edit state, edit tx, day, group) }
 }
 
+// Whether all that the building asked for is already on its way.
+fn is_covered(state: State, building: Str) -> Bool {
+  visits = state.awaited_visits(building)
+  last = visits.last() else return false
+  visits.all(visit => visit.is_sent) and not state.allotment(last.day, building).falls_short()
+}
+
 // The allotments of `day` are about to be replaced, so only an earlier day's need a cut.
 fn unbook(edit state: State, day: Date, now: Moment) {
   for (id, trip) in state.trips.all_by(it => it.unsent).to_list() {
@@ -74,14 +83,14 @@ fn unbook(edit state: State, day: Date, now: Moment) {
 }
 
 fn source_at(state: State, day: Date, point: Str, start: Moment) -> Source {
-  vehicles = state.tankers_in_service(point).map(((_, tanker)) => Vehicle {
-    capacity: tanker.capacity_liters,
-    width: tanker.width_cm,
-    free_at: start,
+  vehicles = state.tankers_in_service(point).map(((id, tanker)) => {
+    latest = state.trips.all_by(it => it.due_back).under(id).reversed().limit(1).values()
+    free_at = if latest is [trip] { max(start, trip.due_back()) } else { start }
+    Vehicle { capacity: tanker.capacity_liters, width: tanker.width_cm, free_at }
   })
 
   position = state.filling_point(point).location.position()
-  Source { position, water: state.allowance(day, point), vehicles, closes: calendar.closes(day) }
+  Source { position, water: state.water_left(day, point), vehicles, closes: calendar.closes(day) }
 }
 
 // A filling point and those whom it serves. `buildings` has the id of each applicant.
@@ -141,10 +150,10 @@ pub fn explain_shares(
     if share > 0 { limit = max(limit, after[at]) }
   }
 
-  (filling_point, allowance) = (state.filling_point(point).name, state.allowance(day, point))
+  (filling_point, water) = (state.filling_point(point).name, state.water_left(day, point))
   List.filled_by(needs.size, at => {
     before = days_of_supply(needs[at].held, needs[at].residents)
-    Reason.rationed(Shortage { filling_point, allowance, limit, before, after: after[at] })
+    Reason.rationed(Shortage { filling_point, water, limit, before, after: after[at] })
   })
 }
 

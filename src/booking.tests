@@ -10,9 +10,9 @@ test "a shortage is shared by days of supply, and each cut is explained" {
   expect booked(state) == ["a=5400 b=2700"]
   expect cuts_of(state, each("a", "b", "c")) == ["600 rationed"]
   expect state.allotment(monday, "b").cuts[0].reason.explanation()
-    == "The allowance of 8,100 liters at Royapettah isn't enough for everyone, so no building "
-      + "that it serves is filled past 2.00 days of supply. This one has 1.00 days, and 2.00 "
-      + "with its share."
+    == "Royapettah has 8,100 liters of its allowance to share, which isn't enough for everyone, "
+      + "so that water takes no building past 2.00 days of supply. "
+      + "This one has 1.00 days, and 2.00 with its share."
 }
 
 test "booking again replaces the trips and their cuts" {

@@ -143,7 +143,7 @@ fn remove(member: Member, request: Request, id: Str) -> Response {
 // Deletes the buildings of a member who has left. The library calls it as that member.
 pub fn remove_member(edit state: State, edit tx: Tx, _member_id: Str) {
   for id in state.buildings.all_with_key(it => it.caretaker, tx.user_id).keys() {
-    revisions.withdraw(edit state, id, tx.now)
+    revisions.abandon(edit state, id, tx.now)
     state.buildings.remove(id)
   }
 }

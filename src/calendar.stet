@@ -20,4 +20,4 @@ pub fn closes(day: Date) -> Moment { day.start_of_day() - utc_offset + closing_t
 pub fn current_day(now: Moment) -> Date { time.date(now + utc_offset + (24h - closing_time)) }
 
 // The earliest that a tanker could start a trip.
-pub fn next_start(now: Moment) -> Moment { max(now.round_up(1m), opens(current_day(now))) }
+pub fn next_start(now: Moment) -> Moment { max(now.round_down(1m), opens(current_day(now))) }

@@ -18,7 +18,7 @@ pub type Reason =
 
 // `limit` is the most days of supply that any building was brought up to. `before` and `after` are
 // this building's, without its share and with it.
-pub data Shortage { filling_point: Text, allowance: Int, limit: Days, before: Days, after: Days }
+pub data Shortage { filling_point: Text, water: Int, limit: Days, before: Days, after: Days }
 
 // Cuts in a row for the same reason become one, as when a fall takes from two of a building's
 // stops.
@@ -31,6 +31,14 @@ pub fn Allotment.add(edit self, take cut: Cut) {
   } else {
     @cuts.push(cut)
   }
+}
+
+// Whether the tank will still want water once its stops have been made.
+pub fn Allotment.falls_short(self) -> Bool {
+  @cuts.any(cut => match cut.reason {
+    :rationed(_) | :no_tanker | :lane_too_narrow | :not_sent | :tanker_changed => true
+    :nearly_full | :less_room | :withdrawn => false
+  })
 }
 
 pub fn Reason.code(self) -> Str {
@@ -60,7 +68,7 @@ pub fn Reason.explanation(self) -> Text {
 }
 
 fn Shortage.explanation(self) -> Text {
-  "The allowance of {@allowance.with_commas()} liters at {@filling_point} isn't enough for everyone, "
-    + "so no building that it serves is filled past {@limit} days of supply. "
+  "{@filling_point} has {@water.with_commas()} liters of its allowance to share, which isn't enough "
+    + "for everyone, so that water takes no building past {@limit} days of supply. "
     + "This one has {@before} days, and {@after} with its share."
 }

@@ -25,6 +25,7 @@ data PointDay is Json {
   name: Text,
   allowance_liters: Allowance,
   booked_liters: Int,
+  drawn_liters: Int,
   trips: Int,
 }
 
@@ -35,6 +36,7 @@ fn point_day(state: State, day: Date, id: Str) -> PointDay {
     name: state.filling_point(id).name,
     allowance_liters: state.allowance(day, id),
     booked_liters: trips.sum(((_, trip)) => trip.liters()),
+    drawn_liters: state.drawn(day, id),
     trips: trips.size,
   }
 }
@@ -88,10 +90,11 @@ fn book(dispatcher: Dispatcher, request: Request, day: Date) -> Response {
 }
 
 fn list_bookings(_: Dispatcher, request: Request, day: Date, paging: Paging) -> Page<BuildingDay> {
+  now = Clock.now()
   database.read(request, state => {
     rows = state.allotments.all().under(day)
     Page.of(
-      rows.page(paging.from, paging.limit, ((_, id), _) => views.building_day(state, day, id))
+      rows.page(paging.from, paging.limit, ((_, id), _) => views.building_day(state, day, id, now))
     )
   })
 }

@@ -29,8 +29,8 @@ test "neighbors share a trip, and each is told only of their own delivery" {
     expect trips.text_at("items.0.stops.1.address.door") == "2"
 
     own = street.day_of(street.dry)
-    expect own.text_at("deliveries.0.arrival.from") == "2027-03-01T15:00:00+05:30"
-    expect own.text_at("deliveries.0.arrival.until") == "2027-03-01T16:00:00+05:30"
+    expect own.text_at("deliveries.0.arrival.from") == "2027-03-01T14:59:00+05:30"
+    expect own.text_at("deliveries.0.arrival.until") == "2027-03-01T15:59:00+05:30"
     expect street.liters() == [5_400, 2_700] and not own.contains(street.wetter)
   })
 }
@@ -72,7 +72,7 @@ test "tomorrow is booked from closing time, by the levels expected in the mornin
 
     wait(6h)
     street.book(tomorrow)
-    expect street.liters() == [0, 0] and street.liters(tomorrow) == [5_400, 4_442]
+    expect street.liters() == [0, 0] and street.liters(tomorrow) == [5_400, 4_443]
     expect street.day_of(street.dry, tomorrow).contains("2027-03-02T06:29:00+05:30")
   })
 }

@@ -14,6 +14,7 @@ import ./access
 import ./accounts
 import ./buildings
 import ./days
+import ./dispatch
 import ./fleet
 import ./requests
 import ./state { database }
@@ -24,6 +25,7 @@ fn add_routes(edit router: http.Router<Text>) {
   requests.add_routes(edit router)
   fleet.add_routes(edit router)
   days.add_routes(edit router)
+  dispatch.add_routes(edit router)
   router.health("/healthz", () => true)
 }
 

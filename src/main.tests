@@ -26,6 +26,7 @@ fn set_up_customer(name: Str) -> Customer {
       "/filling-points/*",
       "/tankers/*",
       "/queue",
+      "/trips/*",
       "/days/*",
       "PUT DELETE /narrow-lanes/*",
     ],

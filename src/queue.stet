@@ -26,9 +26,8 @@ pub data Standing { held: Liters, residents: Residents, ticket: Int }
 pub fn Standing.rank(self) -> (Int, Int) { (tank.supply_rank(@held, @residents), @ticket) }
 
 pub fn standing(state: State, building: Str, now: Moment) -> Standing {
-  found = state.building(building).tank
-  request = state.request(building)
-  Standing { held: found.level_at(now), residents: found.residents, ticket: request.ticket }
+  need = state.need(building, now)
+  Standing { held: need.held, residents: need.residents, ticket: state.request(building).ticket }
 }
 
 // The waiting buildings, from first to last.

@@ -72,9 +72,10 @@ fn withdraw(member: Member, request: Request, id: Str) -> Response {
 }
 
 fn show_day(member: Member, request: Request, id: Str, day: Date) -> BuildingDay {
+  now = Clock.now()
   database.read(request, state => {
     _ = access.building(state, member, id)
-    views.building_day(state, day, id)
+    views.building_day(state, day, id, now)
   })
 }
 

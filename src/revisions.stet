@@ -1,4 +1,5 @@
 // Cuts what's already booked when the facts change. Whatever is left keeps its arrival period.
+import error
 import time { Date }
 import ./address { Lane }
 import ./booking { explain_shares, record_cut }
@@ -14,16 +15,18 @@ import ./trip { Visit }
 pub fn fit_to_allowance(edit state: State, day: Date, point: Str, now: Moment) {
   var booked = Map<Text, Int>()
   for (_, trip) in state.trips_from(day, point) {
+    if trip.is_sent() { continue }
     for stop in trip.stops { booked.get_or_insert(stop.building, 0) += stop.liters }
   }
 
   start = calendar.next_start(now)
   needs = booked.map((id, liters) => Need { ..state.need(id, start), room: liters })
-  shares = ration(needs, state.allowance(day, point))
+  shares = ration(needs, state.water_left(day, point))
   reasons = explain_shares(state, day, point, needs, shares)
   for at, building in booked.keys() {
     var left = shares[at]
     for visit in state.awaited_visits(building) {
+      if visit.is_sent { continue }
       kept = min(visit.stop.liters, left)
       cut_to(edit state, visit, kept, reasons[at], now)
       left -= kept
@@ -68,7 +71,9 @@ pub fn fit_to_tanker(edit state: State, id: Str, now: Moment) {
 
 pub fn fit_to_lane(edit state: State, lane: Lane, now: Moment) {
   for building in state.buildings.all_by(it => it.address).under(lane.key()).keys() {
-    for visit in state.awaited_visits(building) { fit_to_width(edit state, visit, now) }
+    for visit in state.awaited_visits(building) {
+      if not visit.is_sent { fit_to_width(edit state, visit, now) }
+    }
   }
 }
 
@@ -79,13 +84,24 @@ fn fit_to_width(edit state: State, visit: Visit, now: Moment) {
   }
 }
 
-// Closes the building's request, if it has one, and gives up what was booked for it.
+// This is refused once a tanker has been sent. Otherwise its water could arrive unrecorded, and the
+// building could ask again as if it were still dry.
 pub fn withdraw(edit state: State, building: Str, now: Moment) {
+  if state.awaited_visits(building).any(visit => visit.is_sent) {
+    fail error.conflict("water is already on its way to the building", code: "on_its_way")
+  }
+
+  abandon(edit state, building, now)
+}
+
+// Closes the building's request, if it has one, and gives up all of its stops.
+pub fn abandon(edit state: State, building: Str, now: Moment) {
   for visit in state.awaited_visits(building) { cut_to(edit state, visit, 0, :withdrawn, now) }
   state.requests.remove(building)
 }
 
-// A stop that's cut to nothing is dropped, and so is a trip with no stops.
+// A stop that's cut to nothing is dropped, and so is a trip with no stops. But once a trip is sent
+// its stops stay, since the driver may already have made them.
 fn cut_to(edit state: State, visit: Visit, kept: Liters, reason: Reason, now: Moment) {
   require kept <= visit.stop.liters
 
@@ -96,7 +112,7 @@ fn cut_to(edit state: State, visit: Visit, kept: Liters, reason: Reason, now: Mo
     if stop.building == building { stop.liters = kept }
   }
 
-  trip.stops.retain(stop => stop.liters > 0)
+  if not trip.is_sent() { trip.stops.retain(stop => stop.liters > 0) }
 
   record_cut(edit state, trip.day, building, Cut {
     at: now,

@@ -108,9 +108,7 @@ pub fn booked_street() -> Street {
   (admin, ann) = (log_in("admin"), sign_up("ann"))
   point = add_point(admin)
   tanker = add_tanker(admin, point, "TN 09 AB 1234")
-
-  // One liter is used before the booking starts, at the next whole minute.
-  (dry, wetter) = (ask_for(ann, "1", size: 5_400), ask_for(ann, "2", level: 2_701, size: 5_400))
+  (dry, wetter) = (ask_for(ann, "1", size: 5_400), ask_for(ann, "2", level: 2_700, size: 5_400))
   street = Street { admin, ann, point, tanker, dry, wetter }
   street.allow(20_000)
   street.book()

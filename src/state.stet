@@ -65,15 +65,23 @@ pub data TripIndexes {
   start: store.Index<(Date, Moment)>,
   point_day: store.Index<(Date, Text)>,
   building_day: store.Index<(Date, Text)>,
-  unsent: store.Index<Text>,      // by tanker
-  awaited_by: store.Index<Text>,  // by building
+  unsent: store.Index<Text>,              // by tanker
+  on_road: store.Index<Text>,             // by tanker
+  due_back: store.Index<(Text, Moment)>,  // by tanker, once it has been sent
+  awaited_by: store.Index<Text>,          // by building
 }
 
 pub TripIndexes is store.Indexes<Text, Trip> {
   fn add_keys(edit self, _id: Text, trip: Trip) {
     @start.add((trip.day, trip.starts))
     @point_day.add((trip.day, trip.filling_point))
-    @unsent.add(trip.tanker)
+    if trip.is_sent() {
+      @due_back.add((trip.tanker, trip.due_back()))
+      @on_road.add_unique(trip.tanker)
+    } else {
+      @unsent.add(trip.tanker)
+    }
+
     for stop in trip.stops {
       @building_day.add((trip.day, stop.building))
       @awaited_by.add(stop.building)
@@ -159,9 +167,21 @@ pub fn State.trips_from(self, day: Date, point: Str) -> List<(Text, Trip)> {
   @trips.all_with_key(it => it.point_day, (day, point)).to_list()
 }
 
+pub fn State.drawn(self, day: Date, point: Str) -> Int {
+  @trips_from(day, point).sum(((_, trip)) => Int(trip.departure?.liters else 0))
+}
+
+// An allowance may fall below what has already been drawn.
+pub fn State.water_left(self, day: Date, point: Str) -> Size {
+  max(@allowance(day, point) - @drawn(day, point), 0)
+}
+
+// Water that's on its way counts as if it were in the tank. Water that's only booked doesn't.
 pub fn State.need(self, building: Str, time: Moment) -> Need {
   tank = @buildings.read(building, row => row.tank) else panic("the building is missing")
-  Need { held: tank.level_at(time), room: tank.room_at(time), residents: tank.residents }
+  coming = trip.total_liters(@awaited_visits(building).filter(visit => visit.is_sent))
+  room = max(tank.room_at(time) - coming, 0)
+  Need { held: tank.size - room, room, residents: tank.residents }
 }
 
 pub State is saved_state.Stored {

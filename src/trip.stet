@@ -13,6 +13,17 @@ pub data Trip {
   starts: Moment,
   returns: Moment,
   stops: List<Stop>,
+  departure: Departure? = none,
+}
+
+// `liters` is what the tanker was filled with, which stays the same if a stop is cut later.
+pub data Departure { at: Moment, liters: Liters }
+
+pub fn Trip.is_sent(self) -> Bool { @departure is not none }
+
+// A tanker that was sent late is back late.
+pub fn Trip.due_back(self) -> Moment {
+  @returns + ((@departure?.at else @starts) - @starts).round_down(1m)
 }
 
 pub fn Trip.liters(self) -> Int { @stops.sum(stop => Int(stop.liters)) }
@@ -22,8 +33,10 @@ pub fn Trip.stop_at(self, building: Str) -> Stop {
 }
 
 // A stop, as its building sees it.
-pub data Visit { trip: Text, tanker: Text, stop: Stop }
+pub data Visit { trip: Text, day: Date, tanker: Text, is_sent: Bool, stop: Stop }
 
-pub fn Trip.visit(self, id: Str, stop: Stop) -> Visit { Visit { trip: id, tanker: @tanker, stop } }
+pub fn Trip.visit(self, id: Str, stop: Stop) -> Visit {
+  Visit { trip: id, day: @day, tanker: @tanker, is_sent: @is_sent(), stop }
+}
 
 pub fn total_liters(visits: [Visit]) -> Int { visits.sum(visit => Int(visit.stop.liters)) }

@@ -5,7 +5,7 @@ import ./address { Lane, Location }
 import ./calendar { local_text }
 import ./cuts { Cut }
 import ./state { State }
-import ./trip { Stop, Trip }
+import ./trip { Stop, Trip, Visit }
 
 pub data Period is Json { from: Text, until: Text }
 
@@ -24,7 +24,14 @@ fn cut_view(cut: Cut) -> CutView {
   }
 }
 
-pub data Delivery is Json { liters: Int, arrival: Period, plate: Text }
+pub type Status = booked | missed | on_its_way
+
+fn status(visit: Visit, now: Moment) -> Status {
+  if visit.is_sent { return :on_its_way }
+  if now < calendar.closes(visit.day) { :booked } else { :missed }
+}
+
+pub data Delivery is Json { status: Status, liters: Int, arrival: Period, plate: Text }
 
 // One building's day. It says nothing of the neighbors who share its trips.
 pub data BuildingDay is Json {
@@ -36,7 +43,7 @@ pub data BuildingDay is Json {
   cuts: List<CutView>,
 }
 
-pub fn building_day(state: State, day: Date, building: Str) -> BuildingDay {
+pub fn building_day(state: State, day: Date, building: Str, now: Moment) -> BuildingDay {
   (allotment, visits) = (state.allotment(day, building), state.visits_on(day, building))
   BuildingDay {
     building,
@@ -44,6 +51,7 @@ pub fn building_day(state: State, day: Date, building: Str) -> BuildingDay {
     wanted_liters: allotment.wanted,
     booked_liters: trip.total_liters(visits),
     deliveries: visits.map(visit => Delivery {
+      status: status(visit, now),
       liters: visit.stop.liters,
       arrival: arrival_period(visit.stop),
       plate: state.tanker(visit.tanker).plate,
@@ -64,6 +72,7 @@ pub data TripView is Json {
   filling_point: Text,
   starts: Text,
   returns: Text,
+  sent_at: Text?,
   liters: Int,
   stops: List<StopView>,
 }
@@ -75,7 +84,8 @@ pub fn trip_view(state: State, id: Str, trip: Trip) -> TripView {
     plate: state.tanker(trip.tanker).plate,
     filling_point: trip.filling_point,
     starts: local_text(trip.starts),
-    returns: local_text(trip.returns),
+    returns: local_text(trip.due_back()),
+    sent_at: trip.departure.map(departure => local_text(departure.at)),
     liters: trip.liters(),
     stops: trip.stops.map(stop => StopView {
       building: stop.building,

@@ -1,0 +1,59 @@
+// The routes by which dispatchers send trips out.
+import error
+import json { Json }
+import server/http { Request, Response }
+import server/verbs { Verbs }
+import ./access { Dispatcher }
+import ./calendar
+import ./state { database, State }
+import ./trip { Departure }
+import ./views { TripView, trip_view }
+
+pub fn add_routes(edit router: http.Router<Text>) {
+  router.read("GET /trips", list_on_road)
+  router.read("GET /trips/:id", show)
+  router.write("POST /trips/:id/departure", depart)
+}
+
+data Trips is Json { items: List<TripView> }
+
+// There's at most one for each tanker.
+fn list_on_road(_: Dispatcher, request: Request) -> Trips {
+  database.read(request, state => {
+    on_road = state.trips.all_by(it => it.on_road).to_list()
+    Trips { items: on_road.map(((id, trip)) => trip_view(state, id, trip)) }
+  })
+}
+
+fn show(_: Dispatcher, request: Request, id: Str) -> TripView {
+  database.read(request, state => trip_view(state, id, error.found(state.trips.get(id))))
+}
+
+fn depart(dispatcher: Dispatcher, request: Request, id: Str) -> Response {
+  database.write(request, dispatcher, (state, tx) => {
+    send(edit state, id, tx.now)
+    http.json_of(200, trip_view(state, id, state.trip(id)))
+  })
+}
+
+// From here on the trip's water counts as drawn, so neither rationing nor booking takes it back.
+pub fn send(edit state: State, id: Str, now: Moment) {
+  var trip = error.found(state.trips.get(id))
+  if trip.is_sent() {
+    fail error.conflict("the trip has already been sent", code: "already_sent")
+  }
+
+  if now >= calendar.closes(trip.day) { fail error.conflict("that day is over", code: "day_over") }
+
+  // An early tanker could find nobody waiting, and less room than was estimated.
+  if now < trip.starts {
+    fail error.conflict("the trip isn't due to start yet", code: "too_early")
+  }
+
+  if state.trips.count_by(it => it.on_road, trip.tanker) > 0 {
+    fail error.conflict("record the tanker's earlier deliveries first", code: "tanker_on_road")
+  }
+
+  trip.departure = Departure { at: now, liters: trip.liters() }
+  state.trips.put(id, trip)
+}
