@@ -89,6 +89,7 @@ fn register(member: Member, request: Request, new: NewBuilding) -> Response {
       lane,
       location,
       tank: report.tank(tx.now),
+      reported_at: tx.now,
     }
 
     id = tx.new_id()
@@ -125,6 +126,7 @@ fn report_tank(member: Member, request: Request, id: Str, report: TankReport) ->
   database.write(request, member.caller, (state, tx) => {
     var building = access.building(state, member, id)
     building.tank = report.tank(tx.now)
+    building.reported_at = tx.now
     state.buildings.put(id, building)
     revisions.fit_to_room(edit state, id, tx.now)
     http.json_of(200, view(id, building, tx.now))

@@ -15,6 +15,7 @@ pub type Reason =
   | less_room
   | tanker_changed
   | withdrawn
+  | not_delivered
 
 // `limit` is the most days of supply that any building was brought up to. `before` and `after` are
 // this building's, without its share and with it.
@@ -36,7 +37,8 @@ pub fn Allotment.add(edit self, take cut: Cut) {
 // Whether the tank will still want water once its stops have been made.
 pub fn Allotment.falls_short(self) -> Bool {
   @cuts.any(cut => match cut.reason {
-    :rationed(_) | :no_tanker | :lane_too_narrow | :not_sent | :tanker_changed => true
+    :rationed(_) | :no_tanker | :lane_too_narrow | :not_sent | :tanker_changed | :not_delivered =>
+      true
     :nearly_full | :less_room | :withdrawn => false
   })
 }
@@ -51,6 +53,7 @@ pub fn Reason.code(self) -> Str {
     :less_room => "less_room"
     :tanker_changed => "tanker_changed"
     :withdrawn => "withdrawn"
+    :not_delivered => "not_delivered"
   }
 }
 
@@ -64,6 +67,7 @@ pub fn Reason.explanation(self) -> Text {
     :less_room => "The tank has less room than was estimated when the delivery was booked."
     :tanker_changed => "The tanker can no longer make the trip."
     :withdrawn => "The request was withdrawn."
+    :not_delivered => "The tanker delivered less than was booked."
   }
 }
 

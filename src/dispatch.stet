@@ -1,11 +1,13 @@
-// The routes by which dispatchers send trips out.
+// The routes by which dispatchers send trips out and record their deliveries.
 import error
 import json { Json }
 import server/http { Request, Response }
 import server/verbs { Verbs }
 import ./access { Dispatcher }
 import ./calendar
-import ./state { database, State }
+import ./revisions
+import ./state { State, database }
+import ./tank { Liters }
 import ./trip { Departure }
 import ./views { TripView, trip_view }
 
@@ -13,6 +15,7 @@ pub fn add_routes(edit router: http.Router<Text>) {
   router.read("GET /trips", list_on_road)
   router.read("GET /trips/:id", show)
   router.write("POST /trips/:id/departure", depart)
+  router.write("POST /trips/:id/deliveries", record_delivery)
 }
 
 data Trips is Json { items: List<TripView> }
@@ -56,4 +59,41 @@ pub fn send(edit state: State, id: Str, now: Moment) {
 
   trip.departure = Departure { at: now, liters: trip.liters() }
   state.trips.put(id, trip)
+}
+
+// `at` is when the water went in, if that wasn't just now.
+pub data DeliveryNote is Json { building: Text, liters: Liters, at: Moment? = none }
+
+fn record_delivery(
+  dispatcher: Dispatcher,
+  request: Request,
+  id: Str,
+  note: DeliveryNote,
+) -> Response {
+  database.write(request, dispatcher, (state, tx) => {
+    deliver(edit state, id, note, tx.now)
+    http.json_of(200, trip_view(state, id, state.trip(id)))
+  })
+}
+
+pub fn deliver(edit state: State, id: Str, note: DeliveryNote, now: Moment) {
+  trip = error.found(state.trips.get(id))
+  departure = trip.departure else fail error.conflict("the trip hasn't been sent", code: "not_sent")
+  stop = trip.stops.first_where(each => each.building == note.building)
+    else fail error.bad_request("the trip doesn't stop at that building", code: "unknown_stop")
+  if stop.delivered is not none {
+    fail error.conflict("that delivery is already recorded", code: "already_delivered")
+  }
+
+  others = trip.stops.filter(each => each.building != note.building)
+  if note.liters + others.sum(each => Int(each.delivered else each.liters)) > departure.liters {
+    fail error.conflict("the tanker didn't have that much for this stop", code: "over_load")
+  }
+
+  // Times are shown in whole seconds.
+  if note.at is some(at) and not (departure.at.round_down(1s) <= at <= now) {
+    fail error.bad_request("the time has to be between the departure and now", code: "bad_time")
+  }
+
+  revisions.record_delivery(edit state, trip.visit(id, stop), note.liters, note.at else now, now)
 }

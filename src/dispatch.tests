@@ -1,3 +1,4 @@
+import json
 import tasks
 import server/scenarios { Reply, wait }
 import ./main { with_server }
@@ -65,5 +66,76 @@ test "two dispatchers send a trip once, even as its allowance falls" {
     expect statuses.sorted() == [200, 200, 409]
     drawn = street.admin.get("/days/{today}").int_at("filling_points.0.drawn_liters")
     expect street.liters() == if drawn == 8_100 { [5_400, 2_700] } else { [4_050, 1_350] }
+  })
+}
+
+fn record(street: Street, path: Str, building: Str, liters: Liters, at: Moment? = none) -> Reply {
+  street.admin.post("{path}/deliveries", json.encode(DeliveryNote { building, liters, at }))
+}
+
+fn level(street: Street, building: Str) -> Int {
+  street.ann.get("/buildings/{building}").int_at("estimate.level_liters")
+}
+
+fn is_waiting(street: Street, building: Str) -> Bool {
+  street.ann.get("/buildings/{building}/request").status() == 200
+}
+
+test "a delivery raises the estimate once, and closes the request unless it fell short" {
+  with_server(() => {
+    street = booked_street()
+    (path, dry, wetter) = (trip_path(street), street.dry, street.wetter)
+    expect record(street, path, dry, 5_400).text_at("error") == "not_sent"
+    _ = send_trip(street, path)
+    expect record(street, path, dry, 5_401).text_at("error") == "over_load"
+    expect record(street, path, "other", 1).text_at("error") == "unknown_stop"
+    for off in [-1h, 1h] {
+      expect record(street, path, dry, 1, Clock.now() + off).text_at("error") == "bad_time"
+    }
+
+    expect record(street, path, dry, 2_000).status() == 200
+    expect record(street, path, dry, 2_000).text_at("error") == "already_delivered"
+    expect level(street, dry) == 2_000 and is_waiting(street, dry)
+    expect street.day_of(dry).text_at("cuts.0.reason") == "not_delivered"
+
+    expect record(street, path, wetter, 2_700).status() == 200
+    expect level(street, wetter) == 5_400 and not is_waiting(street, wetter)
+    expect street.admin.get("/trips").int_at("items.size") == 0
+  })
+}
+
+test "a rationed building stays in the queue after its delivery" {
+  with_server(() => {
+    street = booked_street()
+    street.allow(5_400)
+    _ = send_trip(street, trip_path(street))
+    expect record(street, trip_path(street), street.dry, 4_050).status() == 200
+    expect is_waiting(street, street.dry)
+  })
+}
+
+test "water isn't counted twice if the caretaker reports it before the dispatcher does" {
+  with_server(() => {
+    street = booked_street()
+    street.allow(2_000)
+    _ = send_trip(street, trip_path(street))
+    wait(1h)
+    _ = street.ann.put(
+      "/buildings/{street.dry}/tank",
+      `{"size_liters":5400,"level_liters":1950,"residents":20}`,
+    )
+    expect record(street, trip_path(street), street.dry, 2_000, Clock.now() - 20m).status() == 200
+    expect level(street, street.dry) == 1_950
+  })
+}
+
+test "a caretaker who leaves doesn't keep a tanker on the road" {
+  with_server(() => {
+    street = booked_street()
+    _ = send_trip(street, trip_path(street))
+    expect street.ann.delete("/me").status() == 204
+    wait(1m)
+    expect street.admin.get("/trips").int_at("items.size") == 0
+    expect not street.admin.get(trip_path(street)).contains("Mada Street")
   })
 }

@@ -1,4 +1,5 @@
 // These tests run the real server on a simulated network, disk and clock, and cover every route.
+import json
 import server/access_test { Customer }
 import server/request_search
 import server/scenarios { day, wait }
@@ -12,12 +13,26 @@ pub fn with_server(scene: fn()) {
 
 fn set_up_customer(name: Str) -> Customer {
   (caretaker, spare) = (sign_up(name), log_in(name))
-  _ = scenes.ask_for(caretaker, name)
+  building = scenes.ask_for(caretaker, name, size: 30_000)
   admin = log_in("admin")
   point = scenes.add_point(admin)
-  _ = scenes.add_tanker(admin, point, "TN {point}")
-  _ = scenes.allow(admin, point, 9_000)
+  for number in 0..2 { _ = scenes.add_tanker(admin, point, "TN {number} {point}") }
+  _ = scenes.allow(admin, point, 25_000)
   _ = admin.post("/days/{scenes.today}/bookings", "")
+
+  // One of the building's trips is made, and the rest stay booked.
+  trips = admin.get("/days/{scenes.today}/trips")
+  for at in 0..trips.int_at("items.size") {
+    if not trips.json_at("items.{at}").contains(building) { continue }
+    path = "/trips/{trips.text_at("items.{at}.id")}"
+    if admin.post("{path}/departure", "").status() != 200 { continue }
+    _ = admin.post(
+      "{path}/deliveries",
+      json.object().put("building", building).put("liters", 1_000).finish(),
+    )
+    break
+  }
+
   Customer {
     people: [caretaker],
     staff: [admin],
@@ -36,7 +51,12 @@ fn set_up_customer(name: Str) -> Customer {
 
 test "each route keeps caretakers apart" {
   set_time_limit(5m)
-  access_test.run(with_server, set_up_customer, [:shared("GET /narrow-lanes")])
+  access_test.run(with_server, set_up_customer, [
+    :shared("GET /narrow-lanes"),
+
+    // One booking covers every building, so its liters depend on the neighbors.
+    :shared_reply("GET /buildings/:id/days/:day"),
+  ])
 }
 
 test "no sequence of requests breaks a rule" (seed: request_search.Seed) {

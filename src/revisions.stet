@@ -7,7 +7,7 @@ import ./calendar
 import ./cuts { Cut, Reason }
 import ./loads { fits_lane }
 import ./rationing { Need, ration }
-import ./state { State }
+import ./state { Building, State }
 import ./tank { Liters }
 import ./trip { Visit }
 
@@ -48,6 +48,8 @@ pub fn fit_to_room(edit state: State, building: Str, now: Moment) {
 
     coming += visit.stop.liters
   }
+
+  if is_full and state.awaited_visits(building).is_empty() { state.requests.remove(building) }
 }
 
 // Cancels the trips that a tanker can no longer make, and its stops in lanes that it no longer
@@ -96,8 +98,40 @@ pub fn withdraw(edit state: State, building: Str, now: Moment) {
 
 // Closes the building's request, if it has one, and gives up all of its stops.
 pub fn abandon(edit state: State, building: Str, now: Moment) {
-  for visit in state.awaited_visits(building) { cut_to(edit state, visit, 0, :withdrawn, now) }
+  for visit in state.awaited_visits(building) {
+    cut_to(edit state, visit, 0, :withdrawn, now)
+    if visit.is_sent { mark_delivered(edit state, visit, 0) }
+  }
+
   state.requests.remove(building)
+}
+
+// Records that `liters` went into the tank at `time`. The request is closed by the building's last
+// stop, unless a cut has left it short.
+pub fn record_delivery(edit state: State, visit: Visit, liters: Liters, time: Moment, now: Moment) {
+  cut_to(edit state, visit, min(liters, visit.stop.liters), :not_delivered, now)
+  mark_delivered(edit state, visit, liters)
+
+  // A level that was reported after the delivery already includes it.
+  id = visit.stop.building
+  building = state.building(id)
+  if building.reported_at <= time {
+    state.buildings.put(id, Building {
+      ..building,
+      tank: building.tank.after_delivery(liters, time),
+    })
+  }
+
+  fit_to_room(edit state, id, now)
+  if state.awaited_visits(id).is_empty() and not state.allotment(visit.day, id).falls_short() {
+    state.requests.remove(id)
+  }
+}
+
+fn mark_delivered(edit state: State, visit: Visit, liters: Liters) {
+  var trip = state.trip(visit.trip)
+  trip.stop_at(visit.stop.building).delivered = liters
+  state.trips.put(visit.trip, trip)
 }
 
 // A stop that's cut to nothing is dropped, and so is a trip with no stops. But once a trip is sent
@@ -108,9 +142,7 @@ fn cut_to(edit state: State, visit: Visit, kept: Liters, reason: Reason, now: Mo
   if kept == visit.stop.liters { return }
   building = visit.stop.building
   var trip = state.trip(visit.trip)
-  for edit stop in trip.stops {
-    if stop.building == building { stop.liters = kept }
-  }
+  trip.stop_at(building).liters = kept
 
   if not trip.is_sent() { trip.stops.retain(stop => stop.liters > 0) }
 

@@ -21,6 +21,7 @@ pub fn building(caretaker: Str, door: Str, level: Liters = 0) -> Building {
     lane: Lane { pincode: 600_004, name: "Mada Street" },
     location: mylapore,
     tank: Tank { size: 6_000, residents: 20, level, as_of: dawn },
+    reported_at: dawn,
   }
 }
 

@@ -17,6 +17,7 @@ pub data Building {
   lane: Lane,
   location: Location,
   tank: Tank,
+  reported_at: Moment,
 }
 
 pub data BuildingIndexes { caretaker: store.Index<Text>, address: store.Index<(Int, Text, Text)> }
@@ -77,14 +78,14 @@ pub TripIndexes is store.Indexes<Text, Trip> {
     @point_day.add((trip.day, trip.filling_point))
     if trip.is_sent() {
       @due_back.add((trip.tanker, trip.due_back()))
-      @on_road.add_unique(trip.tanker)
+      if trip.stops.any(stop => stop.delivered is none) { @on_road.add_unique(trip.tanker) }
     } else {
       @unsent.add(trip.tanker)
     }
 
     for stop in trip.stops {
       @building_day.add((trip.day, stop.building))
-      @awaited_by.add(stop.building)
+      if stop.delivered is none { @awaited_by.add(stop.building) }
     }
   }
 }

@@ -34,6 +34,11 @@ pub proof fn room_only_grows(tank: Tank, earlier: Moment, later: Moment) {
   claim tank.room_at(earlier) <= tank.room_at(later)
 }
 
+// The level can only pass the tank's size if the estimate was too high, and then the tank is full.
+pub fn Tank.after_delivery(self, liters: Liters, time: Moment) -> Tank {
+  Tank { ..self, level: min(@level_at(time) + liters, @size), as_of: max(time, @as_of) }
+}
+
 // When the tank runs dry if no more water comes.
 pub fn Tank.runs_dry_at(self) -> Moment {
   seconds = (@level * seconds_per_day).ceil_div(@residents * daily_liters_per_resident)

@@ -2,8 +2,9 @@
 import time { Date }
 import ./tank { Liters }
 
-// `arrives` begins the stop's arrival period.
-pub data Stop { building: Text, liters: Liters, arrives: Moment }
+// `arrives` begins the stop's arrival period. `liters` is what's assigned to it, and `delivered` is
+// what really went in.
+pub data Stop { building: Text, liters: Liters, arrives: Moment, delivered: Liters? = none }
 
 // No building has two stops on one trip.
 pub data Trip {
@@ -28,7 +29,7 @@ pub fn Trip.due_back(self) -> Moment {
 
 pub fn Trip.liters(self) -> Int { @stops.sum(stop => Int(stop.liters)) }
 
-pub fn Trip.stop_at(self, building: Str) -> Stop {
+pub fn Trip.stop_at(self, building: Str) -> edit Stop {
   @stops.first_where(stop => stop.building == building) else panic("the trip doesn't stop there")
 }
 

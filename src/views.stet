@@ -5,6 +5,7 @@ import ./address { Lane, Location }
 import ./calendar { local_text }
 import ./cuts { Cut }
 import ./state { State }
+import ./tank { Liters }
 import ./trip { Stop, Trip, Visit }
 
 pub data Period is Json { from: Text, until: Text }
@@ -24,14 +25,21 @@ fn cut_view(cut: Cut) -> CutView {
   }
 }
 
-pub type Status = booked | missed | on_its_way
+pub type Status = booked | missed | on_its_way | done
 
 fn status(visit: Visit, now: Moment) -> Status {
+  if visit.stop.delivered is not none { return :done }
   if visit.is_sent { return :on_its_way }
   if now < calendar.closes(visit.day) { :booked } else { :missed }
 }
 
-pub data Delivery is Json { status: Status, liters: Int, arrival: Period, plate: Text }
+pub data Delivery is Json {
+  status: Status,
+  liters: Int,
+  delivered_liters: Liters?,
+  arrival: Period,
+  plate: Text,
+}
 
 // One building's day. It says nothing of the neighbors who share its trips.
 pub data BuildingDay is Json {
@@ -53,6 +61,7 @@ pub fn building_day(state: State, day: Date, building: Str, now: Moment) -> Buil
     deliveries: visits.map(visit => Delivery {
       status: status(visit, now),
       liters: visit.stop.liters,
+      delivered_liters: visit.stop.delivered,
       arrival: arrival_period(visit.stop),
       plate: state.tanker(visit.tanker).plate,
     }),
@@ -63,7 +72,13 @@ pub fn building_day(state: State, day: Date, building: Str, now: Moment) -> Buil
 pub data Address is Json { name: Text, door: Text, lane: Lane, location: Location }
 
 // A building that has since been removed has no address.
-pub data StopView is Json { building: Text, address: Address?, liters: Int, arrival: Period }
+pub data StopView is Json {
+  building: Text,
+  address: Address?,
+  liters: Int,
+  delivered_liters: Liters?,
+  arrival: Period,
+}
 
 pub data TripView is Json {
   id: Text,
@@ -96,6 +111,7 @@ pub fn trip_view(state: State, id: Str, trip: Trip) -> TripView {
         location: row.location,
       }),
       liters: stop.liters,
+      delivered_liters: stop.delivered,
       arrival: arrival_period(stop),
     }),
   }
