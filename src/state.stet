@@ -7,6 +7,7 @@ import ./access
 import ./address { Lane, LaneKey, Location, Name }
 import ./cuts { Allotment }
 import ./rationing { Need }
+import ./safety
 import ./tank { Tank }
 import ./trip { Trip, Visit }
 
@@ -201,6 +202,8 @@ pub State is saved_state.Stored {
       trips: _,
       allotments: _,
     } = after
+
+    safety.guard_bookings(before, after, edit tx)
 
     is_dispatcher = tx.role >= access.dispatcher_role
     only_own = buildings.all_old_rows(before.buildings, row => row.caretaker == tx.user_id)

@@ -1,0 +1,129 @@
+// The rules about bookings that every change has to pass. They work from the stored rows and share
+// no arithmetic with the code that books, apart from a tank's estimate.
+import time { Date }
+import server/saved_state { Tx }
+import server/store
+import ./state { State }
+import ./trip { Trip }
+
+pub fn guard_bookings(before: State, after: State, edit tx: Tx) {
+  Touched { buildings, building_days, point_days, tankers } = touched_by_change(before, after)
+  tx.guard_rule("a trip fits its tanker", tankers.all(id => loads_fit(after, id)))
+  tx.guard_rule("a tanker has one trip at a time", tankers.all(id => trips_are_apart(after, id)))
+  tx.guard_rule("deliveries fit the tank", buildings.all(id => deliveries_fit(after, id)))
+  tx.guard_rule("a tanker fits the lane", buildings.all(id => tankers_fit(after, id)))
+  tx.guard_rule(
+    "bookings fit the allowance",
+    point_days.all(((day, id)) => water_suffices(after, day, id)),
+  )
+  tx.guard_rule(
+    "every cut is explained",
+    building_days.all(((day, id)) => cuts_add_up(after, day, id)),
+  )
+}
+
+fn loads_fit(state: State, tanker: Str) -> Bool {
+  unsent = state.trips.all_with_key(it => it.unsent, tanker).values()
+  on_road = state.trips.all_with_key(it => it.on_road, tanker).values()
+  (unsent + on_road).all(trip => {
+    load: Int = trip.departure?.liters else state.tanker(tanker).capacity_liters
+    trip.stops.sum(stop => Int(stop.liters)) <= load
+  })
+}
+
+fn trips_are_apart(state: State, tanker: Str) -> Bool {
+  trips = state.trips.all_with_key(it => it.unsent, tanker).values().sorted_by(trip => trip.starts)
+  for at in 1..trips.size {
+    if trips[at].starts < trips[at - 1].returns { return false }
+  }
+
+  true
+}
+
+fn deliveries_fit(state: State, building: Str) -> Bool {
+  visits = state.awaited_visits(building)
+  tank = state.buildings.read(building, row => row.tank) else return visits.is_empty()
+  var coming = 0
+  for visit in visits {
+    coming += visit.stop.liters
+    if coming > tank.room_at(visit.stop.arrives) { return false }
+  }
+
+  true
+}
+
+fn tankers_fit(state: State, building: Str) -> Bool {
+  lane = state.buildings.read(building, row => row.lane.key()) else return true
+  narrow = state.narrow_lanes.get(lane) else return true
+  state.awaited_visits(building)
+    .all(visit => visit.is_sent or state.tanker(visit.tanker).width_cm <= narrow.width_cm)
+}
+
+fn water_suffices(state: State, day: Date, point: Str) -> Bool {
+  trips = state.trips_from(day, point)
+  used = trips.sum(((_, trip)) => if trip.departure is some(sent) {
+    Int(sent.liters)
+  } else {
+    trip.liters()
+  })
+
+  used <= state.allowance(day, point) or trips.all(((_, trip)) => trip.is_sent())
+}
+
+fn cuts_add_up(state: State, day: Date, building: Str) -> Bool {
+  allotment = state.allotment(day, building)
+  booked = state.visits_on(day, building).sum(visit => Int(visit.stop.liters))
+  booked + allotment.cuts.sum(cut => Int(cut.liters)) == allotment.wanted
+}
+
+// Whatever a change could have made unsafe, so that the rules needn't read the rest.
+data Touched {
+  buildings: Set<Text> = Set(),
+  building_days: Set<(Date, Text)> = Set(),
+  point_days: Set<(Date, Text)> = Set(),
+  tankers: Set<Text> = Set(),
+}
+
+fn touched_by_change(before: State, after: State) -> Touched {
+  var touched = Touched {}
+  touched.buildings.extend(changed_keys(before.buildings, after.buildings))
+  touched.building_days.extend(changed_keys(before.allotments, after.allotments))
+  touched.point_days.extend(changed_keys(before.allowances, after.allowances))
+  touched.tankers.extend(changed_keys(before.tankers, after.tankers))
+  for id in touched.tankers.keys() {
+    for trip in after.trips.all_with_key(it => it.unsent, id).values() { touched.add_trip(trip) }
+  }
+
+  for lane in changed_keys(before.narrow_lanes, after.narrow_lanes) {
+    touched.buildings.extend(after.buildings.all_by(it => it.address).under(lane).keys())
+  }
+
+  for id in changed_keys(before.trips, after.trips) {
+    if before.trips.get(id) is some(trip) { touched.add_trip(trip) }
+    if after.trips.get(id) is some(trip) { touched.add_trip(trip) }
+  }
+
+  touched
+}
+
+fn Touched.add_trip(edit self, trip: Trip) {
+  @tankers.add(trip.tanker)
+  @point_days.add((trip.day, trip.filling_point))
+  for stop in trip.stops {
+    @buildings.add(stop.building)
+    @building_days.add((trip.day, stop.building))
+  }
+}
+
+fn changed_keys<K: store.SavedKey, V: Copy + Owned + Equal, By: store.Indexes<K, V>>(
+  before: store.Table<K, V, store.InMemory, By>,
+  after: store.Table<K, V, store.InMemory, By>,
+) -> List<K> {
+  var keys = List<K>()
+  _ = after.all_changes(before, (key, _, _) => {
+    keys.push(key)
+    true
+  })
+
+  keys
+}

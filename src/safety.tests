@@ -1,0 +1,58 @@
+// These break each rule on purpose, as only a bug could.
+import ./samples { add_waiting, book_at, dawn, monday, town }
+import ./state { NarrowLane }
+
+// Starts from two dry neighbors, whose 12,000 liters are on two trips of one tanker.
+fn broken_rule(make_edit: fn(edit State)) -> Text? {
+  var before = town()
+  for id in ["a", "b"] { add_waiting(edit before, id, 0) }
+  book_at(edit before, dawn)
+  var after = copy before, tx = saved_state.fake_tx("dev", dawn, role: 1)
+  make_edit(edit after)
+  saved_state.run_rules(before, after, edit tx)
+  tx.broken_rule.map(rule => "{rule.text()}")
+}
+
+fn edit_second_trip(edit state: State, change: fn(edit Trip)) {
+  expect state.trips.update(state.trips.all_by(it => it.start).keys()[1], change)
+}
+
+test "a trip fits its tanker" {
+  expect broken_rule(state => {
+    _ = state.tankers.update("tanker", tanker => { tanker.capacity_liters = 8_999 })
+  }) == "a trip fits its tanker"
+}
+
+test "a tanker has one trip at a time" {
+  expect broken_rule(state => edit_second_trip(edit state, trip => { trip.starts -= 1m }))
+    == "a tanker has one trip at a time"
+}
+
+test "deliveries fit the tank, over all of its trips" {
+  rule = "deliveries fit the tank"
+  expect broken_rule(state => edit_second_trip(edit state, trip => { trip.stops[0].liters += 1 }))
+    == rule
+  expect broken_rule(state => {
+    _ = state.buildings.update("b", row => { row.tank.size = 5_999 })
+  }) == rule
+
+  expect broken_rule(state => state.buildings.remove("a")) == rule
+}
+
+test "a tanker fits the lane" {
+  expect broken_rule(state => {
+    lane = state.building("a").lane
+    state.narrow_lanes.put(lane.key(), NarrowLane { lane, width_cm: 239 })
+  }) == "a tanker fits the lane"
+}
+
+test "bookings fit the allowance" {
+  expect broken_rule(state => state.allowances.put((monday, "point"), 12_000)) is none
+  expect broken_rule(state => state.allowances.put((monday, "point"), 11_999))
+    == "bookings fit the allowance"
+}
+
+test "every cut is explained" {
+  expect broken_rule(state => edit_second_trip(edit state, trip => { trip.stops[0].liters -= 1 }))
+    == "every cut is explained"
+}
