@@ -218,7 +218,7 @@ pub State is saved_state.Stored {
 
     keeps_order = last_ticket >= before.last_ticket
       and requests.all_changes(before.requests, (_, was, now) => match (was, now) {
-        (some(first), some(second)) => second.ticket == first.ticket
+        (some(first), some(second)) => second.ticket >= first.ticket
         (none, some(new)) => before.last_ticket < new.ticket <= last_ticket
         (_, none) => true
       })

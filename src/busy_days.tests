@@ -1,0 +1,158 @@
+// Runs days of random work in a small, crowded town, and checks the rules after every step.
+import error
+import random { Rng }
+import server/saved_state
+import ./address { Lane, Location }
+import ./calendar
+import ./dispatch { DeliveryNote }
+import ./queue
+import ./revisions
+import ./samples { book_at, dawn }
+import ./state { Building, FillingPoint, NarrowLane, State, Tanker }
+import ./tank { Tank }
+import ./trip { total_liters }
+
+const building_count = 10
+const tanker_count = 3
+const point_count = 2
+
+type Step = report | ask | withdraw | allow | book | send | deliver | change_tanker | narrow_lane
+
+fn any_location(edit rng: Rng) -> Location {
+  Location { latitude: 13.0 + F64(rng.below(30)) / 1000.0, longitude: 80.27 }
+}
+
+fn any_lane(edit rng: Rng) -> Lane { Lane { pincode: 600_004, name: "Lane {rng.below(3)}" } }
+
+fn any_tank(edit rng: Rng, now: Moment) -> Tank {
+  size = 1 + rng.below(20_000)
+  Tank { size, residents: 1 + rng.below(100), level: rng.below(size + 1), as_of: now }
+}
+
+fn any_tanker(edit rng: Rng, plate: Str) -> Tanker {
+  Tanker {
+    plate,
+    capacity_liters: 3_000 * (1 + rng.below(4)),
+    width_cm: 200 + rng.below(3),
+    filling_point: "{rng.below(point_count)}",
+    in_service: rng.below(8) > 0,
+  }
+}
+
+fn any_town(edit rng: Rng) -> State {
+  var state = State {}
+  for at in 0..point_count {
+    state.filling_points.insert("{at}", FillingPoint {
+      name: "{at}",
+      location: any_location(edit rng),
+    })
+  }
+
+  for at in 0..tanker_count { state.tankers.insert("{at}", any_tanker(edit rng, "{at}")) }
+  for at in 0..building_count {
+    (lane, location, tank) = (any_lane(edit rng), any_location(edit rng), any_tank(edit rng, dawn))
+    state.buildings.insert("{at}", Building {
+      ..samples.building("ann", "{at}"),
+      lane,
+      location,
+      tank,
+    })
+
+    queue.ask(edit state, "{at}", dawn)
+  }
+
+  state
+}
+
+fn take_step(edit state: State, edit rng: Rng, step: Step, now: Moment) {
+  id = "{rng.below(building_count)}"
+  match step {
+    :report => {
+      state.buildings.put(id, Building {
+        ..state.building(id),
+        tank: any_tank(edit rng, now),
+        reported_at: now,
+      })
+
+      revisions.fit_to_room(edit state, id, now)
+    }
+    :ask => queue.ask(edit state, id, now)
+    :withdraw => withdraw_and_ask_again(edit state, id, now)
+    :allow => change_allowance(edit state, "{rng.below(point_count)}", rng.below(60_000), now)
+    :book => book_at(edit state, now)
+    :send => for trip in state.trips.all_by(it => it.unsent).keys() {
+      dispatch.send(edit state, trip, now) catch error.Error { status: 409, .. } {}
+    }
+    :deliver => for (trip_id, trip) in state.trips.all_by(it => it.on_road).to_list() {
+      stop = trip.stops.first_where(each => each.delivered is none) else panic("it's on the road")
+      liters = if rng.below(4) == 0 { rng.below(stop.liters + 1) } else { stop.liters }
+      dispatch.deliver(edit state, trip_id, DeliveryNote { building: stop.building, liters }, now)
+    }
+    :change_tanker => {
+      tanker = "{rng.below(tanker_count)}"
+      state.tankers.put(tanker, any_tanker(edit rng, tanker))
+      revisions.fit_to_tanker(edit state, tanker, now)
+    }
+    :narrow_lane => {
+      lane = any_lane(edit rng)
+      state.narrow_lanes.put(lane.key(), NarrowLane { lane, width_cm: 200 + rng.below(5) })
+      revisions.fit_to_lane(edit state, lane, now)
+    }
+  }
+}
+
+fn withdraw_and_ask_again(edit state: State, id: Str, now: Moment) {
+  if not state.requests.has(id) { return }
+  place = queue.place(state, id, now)
+  revisions.withdraw(edit state, id, now) catch error.Error { status: 409, .. } {}
+  queue.ask(edit state, id, now)
+  expect queue.place(state, id, now) >= place
+}
+
+// Whoever is cut has to end with as much for each resident as anyone who still gets water.
+fn change_allowance(edit state: State, point: Str, liters: Int, now: Moment) {
+  day = calendar.current_day(now)
+  before = copy state
+  state.allowances.put((day, point), liters)
+  revisions.fit_to_allowance(edit state, day, point, now)
+
+  var least_of_cut = F64.infinity(), most_of_served = 0.0
+  for (id, building) in state.buildings.all().to_list() {
+    supply =
+      building.tank.level_at(calendar.next_start(now)) + total_liters(state.awaited_visits(id))
+    (kept, residents) = (unsent_liters(state, id, point), F64(building.tank.residents))
+    if kept < unsent_liters(before, id, point) {
+      least_of_cut = min(least_of_cut, F64(supply + 1) / residents)
+    }
+
+    if kept > 0 {
+      most_of_served = max(most_of_served, F64(supply) / residents)
+    }
+  }
+
+  expect most_of_served < least_of_cut
+}
+
+fn unsent_liters(state: State, id: Str, point: Str) -> Int {
+  total_liters(
+    state.awaited_visits(id)
+      .filter(visit => not visit.is_sent and state.trip(visit.trip).filling_point == point)
+  )
+}
+
+test "no run of reports, bookings, falls and deliveries breaks a rule" (seed: u64) {
+  set_time_limit(120s)
+  var rng = random.new(seed), now = dawn
+  var state = any_town(edit rng)
+  for _ in 0..200 {
+    // Now and then the clock is set back.
+    now += (rng.below(2_000) - 200) * 1s
+    before = copy state
+    step = Step.all[rng.below(Step.all.size)]
+    take_step(edit state, edit rng, step, now)
+
+    var tx = saved_state.fake_tx("dev", now, role: 1)
+    saved_state.run_rules(before, state, edit tx)
+    expect tx.broken_rule.map(rule => "{rule.text()}") == none
+  }
+}
