@@ -14,10 +14,14 @@ import ./views { BuildingDay, TripView }
 
 pub fn add_routes(edit router: http.Router<Text>) {
   router.read("GET /days/:day", show)
-  router.write("PUT /days/:day/allowances/:id", set_allowance)
-  router.write("POST /days/:day/bookings", book)
   router.read("GET /days/:day/bookings", list_bookings)
   router.read("GET /days/:day/trips", list_trips)
+
+  // These can work through the whole queue, which takes more CPU time than a request usually gets.
+  router.with(http.Options { time_limit: 5m }, group => {
+    group.write("PUT /days/:day/allowances/:id", set_allowance)
+    group.write("POST /days/:day/bookings", book)
+  })
 }
 
 data PointDay is Json {
