@@ -18,6 +18,8 @@ fn set_up_customer(name: Str) -> Customer {
   point = scenes.add_point(admin)
   for number in 0..2 { _ = scenes.add_tanker(admin, point, "TN {number} {point}") }
   _ = scenes.allow(admin, point, 25_000)
+  _ = admin.put("/narrow-lanes/600004/mada-street", `{"width_cm":200}`)
+  _ = admin.delete("/narrow-lanes/600004/mada-street")
   _ = admin.post("/days/{scenes.today}/bookings", "")
 
   // One of the building's trips is made, and the rest stay booked.

@@ -49,6 +49,7 @@ pub fn fit_to_room(edit state: State, building: Str, now: Moment) {
     coming += visit.stop.liters
   }
 
+  // With no room for anything that was booked, the building no longer needs water.
   if is_full and state.awaited_visits(building).is_empty() { state.requests.remove(building) }
 }
 

@@ -182,6 +182,8 @@ pub fn State.water_left(self, day: Date, point: Str) -> Size {
 pub fn State.need(self, building: Str, time: Moment) -> Need {
   tank = @buildings.read(building, row => row.tank) else panic("the building is missing")
   coming = trip.total_liters(@awaited_visits(building).filter(visit => visit.is_sent))
+
+  // What is coming only has to fit by the time that it arrives.
   room = max(tank.room_at(time) - coming, 0)
   Need { held: tank.size - room, room, residents: tank.residents }
 }

@@ -109,7 +109,10 @@ fn main() {
   }
 
   // This runs by the real clock, so don't let the day close partway through.
-  while day_at(Clock.now()) != day_at(Clock.now() + 45s) { _ = tasks.sleep(1s) }
+  while day_at(Clock.now()) != day_at(Clock.now() + 45s) {
+    if tasks.sleep(1s) is not :woke { panic("the script was canceled") }
+  }
+
   day = day_at(Clock.now())
   for point in points { _ = allow(admin, day, point, 900_000) }
 
