@@ -84,10 +84,12 @@ spec fn is_fair(cut: Need, served: Need, line: Line) -> Bool {
 proof fn line_is_fair(cut: Need, served: Need, line: Line) {
   claim is_fair(cut, served, line)
 
+  // A building that was cut is less than a liter short of the line.
   prove if share_at(cut, line) < cut.room {
     line * cut.residents < (cut.held + share_at(cut, line) + 1) * steps_per_liter
   }
 
+  // One that got any water is no higher than the line.
   prove if share_at(served, line) > 0 {
     (served.held + share_at(served, line)) * steps_per_liter <= line * served.residents
   }
