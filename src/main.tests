@@ -62,6 +62,7 @@ test "each route keeps caretakers apart" {
 }
 
 test "no sequence of requests breaks a rule" (seed: request_search.Seed) {
+  set_time_limit(5m)
   request_search.run(with_server, seed, set_up_customer)
 }
 
