@@ -1,0 +1,144 @@
+// Buildings that lie near more than one filling point.
+import ./address { Lane, Latitude, Location }
+import ./queue
+import ./revisions
+import ./samples { book_at, cuts_of, dawn, monday }
+import ./state { Building, FillingPoint, NarrowLane, State, Tanker, Width }
+import ./tank { Liters, Residents, Tank, TankSize }
+import ./trip
+
+const noon = dawn + 6h
+
+// Each tanker carries 9,000 liters.
+fn add_point(
+  edit state: State,
+  id: Str,
+  latitude: Latitude,
+  liters: Int,
+  tankers: Int = 1,
+  width: Width = 240,
+) {
+  location = Location { latitude, longitude: 80.25 }
+  state.filling_points.insert(id, FillingPoint { name: id, location })
+  state.allowances.insert((monday, id), liters)
+  for number in 0..tankers {
+    plate = "{id} {number}"
+    state.tankers.insert(plate, Tanker {
+      plate,
+      capacity_liters: 9_000,
+      width_cm: width,
+      filling_point: id,
+    })
+  }
+}
+
+// Each building has a lane to itself.
+fn ask(
+  edit state: State,
+  id: Str,
+  size: TankSize = 9_000,
+  level: Liters = 0,
+  residents: Residents = 20,
+  latitude: Latitude = 13.04,
+  lane_width: Width? = none,
+) {
+  lane = Lane { pincode: 600_004, name: id }
+  if lane_width is some(width_cm) {
+    state.narrow_lanes.put(lane.key(), NarrowLane { lane, width_cm })
+  }
+
+  state.buildings.insert(id, Building {
+    ..samples.building("ann", id),
+    lane,
+    location: Location { latitude, longitude: 80.25 },
+    tank: Tank { size, residents, level, as_of: noon },
+  })
+
+  queue.ask(edit state, id, noon)
+}
+
+fn liters_from(state: State, building: Str, point: Str) -> Int {
+  visits = state.visits_on(monday, building)
+  trip.total_liters(visits.filter(visit => state.trip(visit.trip).filling_point == point))
+}
+
+// The liters that are booked from the points A and B.
+fn booked(state: State, building: Str) -> (Int, Int) {
+  (liters_from(state, building, "A"), liters_from(state, building, "B"))
+}
+
+fn total(state: State, building: Str) -> Int {
+  trip.total_liters(state.visits_on(monday, building))
+}
+
+test "an empty building gets the water of both points before a stocked neighbor gets any" {
+  var state = State {}
+  add_point(edit state, "A", 13.05, 5_000)
+  add_point(edit state, "B", 13.03, 5_000)
+  ask(edit state, "dry", size: 20_000, residents: 100)
+  ask(edit state, "stocked", level: 4_000, residents: 5)
+  book_at(edit state, noon)
+
+  expect booked(state, "dry") == (5_000, 5_000) and cuts_of(state, "dry") == ["10000 rationed"]
+  expect booked(state, "stocked") == (0, 0) and cuts_of(state, "stocked") == ["5000 rationed"]
+}
+
+test "equal neighbors get equal shares of two points' water" {
+  var state = State {}
+  add_point(edit state, "A", 13.05, 4_500)
+  add_point(edit state, "B", 13.03, 4_500)
+  for id in ["x", "y", "z"] { ask(edit state, id) }
+  book_at(edit state, noon)
+
+  id = each("x", "y", "z")
+  expect total(state, id) == 3_000 and cuts_of(state, id) == ["6000 rationed"]
+}
+
+// Only A's tanker fits the lane of y.
+fn booked_with_narrow_lane() -> State {
+  var state = State {}
+  add_point(edit state, "A", 13.05, 8_000, width: 190)
+  add_point(edit state, "B", 13.03, 4_000)
+  ask(edit state, "x")
+  ask(edit state, "y", lane_width: 200)
+  book_at(edit state, noon)
+  state
+}
+
+test "a building that both points can serve leaves enough for one that only one can" {
+  state = booked_with_narrow_lane()
+  expect booked(state, "x") == (2_000, 4_000) and booked(state, "y") == (6_000, 0)
+}
+
+fn arrivals(state: State) -> List<Moment> {
+  ["x", "y"].flat_map(id => state.visits_on(monday, id).map(visit => visit.stop.arrives))
+}
+
+test "a fall counts what other points bring, and leaves their trips alone" {
+  before = booked_with_narrow_lane()
+  var state = copy before
+  state.allowances.put((monday, "A"), 5_000)
+  revisions.fit_to_allowance(edit state, monday, "A", noon)
+
+  expect booked(state, "x") == (500, 4_000) and booked(state, "y") == (4_500, 0)
+  expect arrivals(state) == arrivals(before)
+  expect cuts_of(state, each("x", "y")) == ["3000 rationed", "1500 rationed"]
+}
+
+test "with enough water and tankers, a building is served from the nearest point" {
+  var state = State {}
+  add_point(edit state, "A", 13.05, 50_000)
+  add_point(edit state, "B", 13.03, 50_000)
+  ask(edit state, "x", size: 6_000, latitude: 13.045)
+  book_at(edit state, noon)
+  expect booked(state, "x") == (6_000, 0) and state.visits_on(monday, "x").size == 1
+}
+
+test "a point that's out of reach doesn't make up a shortage" {
+  var state = State {}
+  add_point(edit state, "A", 13.05, 2_000)
+  add_point(edit state, "B", 13.2, 50_000)
+  ask(edit state, "x", size: 6_000)
+  book_at(edit state, noon)
+  expect booked(state, "x") == (2_000, 0) and cuts_of(state, "x") == ["4000 rationed"]
+}
