@@ -13,17 +13,17 @@ pub data Need { held: Liters, room: Liters, residents: Residents }
 const steps_per_liter = max_residents
 
 // Here, every tank is full.
-const top_line = 2 * max_liters * steps_per_liter
+pub const top_line = 2 * max_liters * steps_per_liter
 
-type Line = Int where 0 <= it <= top_line
+pub type Line = Int where 0 <= it <= top_line
 
-fn share_at(need: Need, line: Line) -> Liters {
+pub fn share_at(need: Need, line: Line) -> Liters {
   (line * need.residents / steps_per_liter - need.held).clamp(0, need.room)
 }
 
 fn total_at(needs: [Need], line: Line) -> Int { needs.sum(need => Int(share_at(need, line))) }
 
-fn highest_line(needs: [Need], water: Size) -> Line {
+pub fn highest_line(needs: [Need], water: Size) -> Line {
   claim total_at(needs, result) <= water
   claim result == top_line or total_at(needs, result + 1) > water
 
