@@ -2,14 +2,13 @@
 import time { Date }
 import server/saved_state { Tx }
 import ./calendar
-import ./catchment
 import ./cuts { Allotment, Cut, Reason, Shortage }
-import ./loads { Vehicle }
+import ./loads { Load, Vehicle }
 import ./plan { Applicant, Source, plan_day }
 import ./queue
 import ./rationing { Need }
 import ./state { State }
-import ./tank { Liters, days_of_supply }
+import ./tank { Days }
 import ./trip { Stop, Trip, total_liters }
 
 // Books the current day afresh, in place of every trip that hasn't been sent.
@@ -46,18 +45,30 @@ pub fn book(edit state: State, edit tx: Tx) {
     :lane_too_narrow
   }
 
-  var groups = List.filled_by(points.size, at => Group { point: points[at], source: sources[at] })
-  for at, choice in catchment.assign(sources, applicants) {
-    if choice is some(chosen) {
-      groups[chosen].buildings.push(buildings[at])
-      groups[chosen].applicants.push(applicants[at])
-    } else {
-      cut = Cut { at: tx.now, liters: applicants[at].need.room, reason: no_source }
-      record_cut(edit state, day, buildings[at], cut)
-    }
+  planned = plan_day(sources, applicants)
+  for at, point in points {
+    add_trips(edit state, edit tx, day, point, planned.loads[at], buildings)
   }
 
-  for group in groups { book_group(edit state, edit tx, day, group) }
+  shortages = List.filled_by(points.size, at => {
+    served = planned.loads[at].flat_map(load => load.drops.map(drop => drop.order))
+    days = served.map(each => applicants[each].need.days_with(planned.outcomes[each].carried))
+    shortage_at(state, day, points[at], days)
+  })
+
+  for at, outcome in planned.outcomes {
+    lack = outcome.lack else continue
+    reason: Reason = match lack {
+      :source => no_source
+      :tankers => :no_tanker
+      :water(source) => {
+        elsewhere = state.unsent_elsewhere(buildings[at], points[source])
+        shortages[source].reason(applicants[at].need, outcome.carried, elsewhere)
+      }
+    }
+
+    record_cut(edit state, day, buildings[at], Cut { at: tx.now, liters: outcome.cut, reason })
+  }
 }
 
 // Whether all that the building asked for is already on its way.
@@ -93,19 +104,17 @@ fn source_at(state: State, day: Date, point: Str, start: Moment) -> Source {
   Source { position, water: state.water_left(day, point), vehicles, closes: calendar.closes(day) }
 }
 
-// A filling point and those whom it serves. `buildings` has the id of each applicant.
-data Group {
-  point: Text,
-  source: Source,
-  buildings: List<Text> = [],
-  applicants: List<Applicant> = [],
-}
-
-fn book_group(edit state: State, edit tx: Tx, day: Date, group: Group) {
-  Group { point, source, buildings, applicants } = group
-  planned = plan_day(source, applicants)
+// `buildings` has the id of each applicant.
+fn add_trips(
+  edit state: State,
+  edit tx: Tx,
+  day: Date,
+  point: Str,
+  loads: [Load],
+  buildings: [Text],
+) {
   tankers = state.tankers_in_service(point)
-  for load in planned.loads {
+  for load in loads {
     stops = load.drops.map(drop => Stop {
       building: buildings[drop.order],
       liters: drop.liters,
@@ -123,38 +132,25 @@ fn book_group(edit state: State, edit tx: Tx, day: Date, group: Group) {
 
     state.trips.insert(tx.new_id(), trip)
   }
+}
 
-  needs = applicants.map(each => each.need)
-  reasons = explain_shares(state, day, point, needs, planned.outcomes.map(each => each.carried))
-  for at, outcome in planned.outcomes {
-    rationed = Cut { at: tx.now, liters: outcome.rationed, reason: reasons[at] }
-    uncarried = Cut { at: tx.now, liters: outcome.uncarried, reason: :no_tanker }
-    for cut in [rationed, uncarried] { record_cut(edit state, day, buildings[at], cut) }
+// What everyone who is rationed at a filling point is told of it.
+pub type PointShortage { filling_point: Text, water: Int, limit: Days }
+
+// `served` has the days of supply that each building which gets its water ends with.
+pub fn shortage_at(state: State, day: Date, point: Str, served: [Days]) -> PointShortage {
+  PointShortage {
+    filling_point: state.filling_point(point).name,
+    water: state.water_left(day, point),
+    limit: served.max() else 0,
   }
 }
 
-// What to tell each building, if its share leaves it short.
-pub fn explain_shares(
-  state: State,
-  day: Date,
-  point: Str,
-  needs: [Need],
-  shares: [Liters],
-) -> List<Reason> {
-  after = List.filled_by(
-    needs.size,
-    at => days_of_supply(needs[at].held + shares[at], needs[at].residents),
-  )
-  var limit: tank.Days = 0
-  for at, share in shares {
-    if share > 0 { limit = max(limit, after[at]) }
-  }
-
-  (filling_point, water) = (state.filling_point(point).name, state.water_left(day, point))
-  List.filled_by(needs.size, at => {
-    before = days_of_supply(needs[at].held, needs[at].residents)
-    Reason.rationed(Shortage { filling_point, water, limit, before, after: after[at] })
-  })
+// `share` is all that the building is booked, of which `elsewhere` is from other points.
+pub fn PointShortage.reason(self, need: Need, share: Int, elsewhere: Int) -> Reason {
+  PointShortage { filling_point, water, limit } = self
+  (before, after) = (need.days_with(0), need.days_with(share))
+  :rationed(Shortage { filling_point, water, limit, before, after, elsewhere })
 }
 
 pub fn record_cut(edit state: State, day: Date, building: Str, cut: Cut) {

@@ -17,9 +17,17 @@ pub type Reason =
   | withdrawn
   | not_delivered
 
-// `limit` is the most days of supply that any building was brought up to. `before` and `after` are
-// this building's, without its share and with it.
-pub data Shortage { filling_point: Text, water: Int, limit: Days, before: Days, after: Days }
+// `limit` is the most days of supply that any building ends with, of those that the point serves.
+// `before` and `after` are this building's, without its share and with it. That share includes
+// `elsewhere` liters from other points.
+pub data Shortage {
+  filling_point: Text,
+  water: Int,
+  limit: Days,
+  before: Days,
+  after: Days,
+  elsewhere: Int = 0,
+}
 
 // Cuts in a row for the same reason become one, as when a fall takes from two of a building's
 // stops.
@@ -72,7 +80,13 @@ pub fn Reason.explanation(self) -> Text {
 }
 
 fn Shortage.explanation(self) -> Text {
+  others = if @elsewhere == 0 {
+    ""
+  } else {
+    " That includes {@elsewhere.with_commas()} liters from other filling points."
+  }
+
   "{@filling_point} has {@water.with_commas()} liters of its allowance to share, which isn't enough "
     + "for everyone, so that water takes no building past {@limit} days of supply. "
-    + "This one has {@before} days, and {@after} with its share."
+    + "This one has {@before} days, and {@after} with its share.{others}"
 }

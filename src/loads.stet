@@ -25,6 +25,8 @@ pub data Vehicle { capacity: Capacity, width: Width, free_at: Moment }
 pub data Drop { order: Size, liters: Liters, arrives: Moment }
 pub data Load { vehicle: Size, starts: Moment, returns: Moment, drops: List<Drop> }
 
+pub fn Load.liters(self) -> Int { @drops.sum(drop => Int(drop.liters)) }
+
 pub fn fits_lane(tanker_width: Width, lane_width: Width?) -> Bool {
   lane_width is not some(width) or tanker_width <= width
 }

@@ -1,4 +1,5 @@
 import ./samples { dawn }
+import ./tank { Liters }
 
 fn applicant(held: Liters, room: Liters, lane_width: Width? = none) -> Applicant {
   Applicant {
@@ -15,8 +16,10 @@ fn outcomes(water: Size, applicants: [Applicant], day: Duration = 14h) -> List<(
     Vehicle { capacity: 1_000, width: 160, free_at: dawn },
   ]
   source = Source { position: Position { north: 0, east: 0 }, water, vehicles, closes: dawn + day }
-  plan_day(source, applicants).outcomes
-    .map(each => (Int(each.carried), Int(each.rationed), Int(each.uncarried)))
+  plan_day([source], applicants).outcomes.map(each => {
+    (carried, cut) = (Int(each.carried), Int(each.cut))
+    if each.lack is some(:water(_)) { (carried, cut, 0) } else { (carried, 0, cut) }
+  })
 }
 
 test "with enough water and tankers, every tank is filled" {

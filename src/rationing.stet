@@ -3,17 +3,22 @@
 // Picture a line drawn at some amount of water per resident. Every building below it is brought up
 // to it, as far as its tank has room, and one above it gets nothing. The line is set as high as the
 // water allows. So as it falls, the buildings that would have had the most lose theirs first.
-import ./tank { Liters, Residents, max_liters, max_residents }
+import ./tank { Days, Liters, Residents, days_of_supply, max_liters, max_residents }
+
+// This can be more than a tank holds, since what's booked only has to fit by the time it arrives.
+pub type Supply = Int where 0 <= it <= 2 * max_liters
 
 // `held` is in the tank or already on its way, and `room` is what the tank can take on top of that.
-pub data Need { held: Liters, room: Liters, residents: Residents }
+pub data Need { held: Supply, room: Liters, residents: Residents }
+
+pub fn Need.days_with(self, liters: Int) -> Days { days_of_supply(@held + liters, @residents) }
 
 // The line counts in these parts of a liter per resident. They're so small that one more never
 // adds over a liter to any building.
 const steps_per_liter = max_residents
 
 // Here, every tank is full.
-pub const top_line = 2 * max_liters * steps_per_liter
+pub const top_line = 3 * max_liters * steps_per_liter
 
 pub type Line = Int where 0 <= it <= top_line
 

@@ -28,6 +28,8 @@ test "equal buildings get equal shares, even if a liter is left" {
 test "the extremes" {
   expect ration([], 1_000).is_empty()
   expect ration([need(max_liters, max_liters, 1)], max_liters) == [max_liters]
+  expect ration([Need { ..need(0, max_liters, 1), held: 2 * max_liters }], max_liters)
+    == [max_liters]
   expect ration([need(0, max_liters, max_residents), need(0, max_liters, 1)], 10_001) == [10_000, 1]
 }
 

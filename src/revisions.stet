@@ -2,7 +2,7 @@
 import error
 import time { Date }
 import ./address { Lane }
-import ./booking { explain_shares, record_cut }
+import ./booking { record_cut, shortage_at }
 import ./calendar
 import ./cuts { Cut, Reason }
 import ./loads { fits_lane }
@@ -11,7 +11,8 @@ import ./state { Building, State }
 import ./tank { Liters }
 import ./trip { Visit }
 
-// Shares what's left of an allowance among the buildings that are booked on it.
+// Shares what's left of an allowance among the buildings that are booked on it. What they're booked
+// from other points counts toward their supply, and isn't cut.
 pub fn fit_to_allowance(edit state: State, day: Date, point: Str, now: Moment) {
   var booked = Map<Text, Int>()
   for (_, trip) in state.trips_from(day, point) {
@@ -20,15 +21,22 @@ pub fn fit_to_allowance(edit state: State, day: Date, point: Str, now: Moment) {
   }
 
   start = calendar.next_start(now)
-  needs = booked.map((id, liters) => Need { ..state.need(id, start), room: liters })
+  needs = booked.map((id, liters) => {
+    need = state.need(id, start)
+    Need { ..need, held: need.held + state.unsent_elsewhere(id, point), room: liters }
+  })
+
   shares = ration(needs, state.water_left(day, point))
-  reasons = explain_shares(state, day, point, needs, shares)
+  served = List.filled_by(needs.size, at => at).filter(at => shares[at] > 0)
+  shortage = shortage_at(state, day, point, served.map(at => needs[at].days_with(shares[at])))
   for at, building in booked.keys() {
+    elsewhere = state.unsent_elsewhere(building, point)
+    reason = shortage.reason(state.need(building, start), shares[at] + elsewhere, elsewhere)
     var left = shares[at]
     for visit in state.awaited_visits(building) {
-      if visit.is_sent { continue }
+      if visit.is_sent or visit.filling_point != point { continue }
       kept = min(visit.stop.liters, left)
-      cut_to(edit state, visit, kept, reasons[at], now)
+      cut_to(edit state, visit, kept, reason, now)
       left -= kept
     }
   }

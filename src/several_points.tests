@@ -81,6 +81,14 @@ test "an empty building gets the water of both points before a stocked neighbor 
 
   expect booked(state, "dry") == (5_000, 5_000) and cuts_of(state, "dry") == ["10000 rationed"]
   expect booked(state, "stocked") == (0, 0) and cuts_of(state, "stocked") == ["5000 rationed"]
+  expect state.allotment(monday, "dry").cuts[0].reason
+    .explanation()
+    .ends_with(
+      " has 5,000 liters of its allowance to share, which isn't enough for everyone, "
+        + "so that water takes no building past 0.74 days of supply. "
+        + "This one has 0.00 days, and 0.74 with its share. "
+        + "That includes 5,000 liters from other filling points."
+    )
 }
 
 test "equal neighbors get equal shares of two points' water" {
@@ -123,6 +131,21 @@ test "a fall counts what other points bring, and leaves their trips alone" {
   expect booked(state, "x") == (500, 4_000) and booked(state, "y") == (4_500, 0)
   expect arrivals(state) == arrivals(before)
   expect cuts_of(state, each("x", "y")) == ["3000 rationed", "1500 rationed"]
+}
+
+test "a fall can count more water than the largest tank holds" {
+  var state = State {}
+  add_point(edit state, "A", 13.05, 9_000)
+  add_point(edit state, "B", 13.03, 9_000)
+  ask(edit state, "x", size: 1_000_000, residents: 10_000)
+  book_at(edit state, noon)
+
+  // Its residents will have made room by the time that the tankers come.
+  expect state.buildings.update("x", building => { building.tank.level = 999_000 })
+  revisions.fit_to_room(edit state, "x", noon)
+  state.allowances.put((monday, "A"), 5_000)
+  revisions.fit_to_allowance(edit state, monday, "A", noon)
+  expect booked(state, "x") == (5_000, 9_000)
 }
 
 test "with enough water and tankers, a building is served from the nearest point" {

@@ -123,6 +123,7 @@ fn expect_true_figures(state: State, all: [Served], building: Served, shortage: 
   expect shortage.water == state.allowance(monday, point)
   expect shortage.before == building.days(building.tank.level)
   expect shortage.after == building.days(building.supply())
+  expect shortage.elsewhere == building.liters.values().sum() - building.from(point)
   most = all.filter(each => each.from(point) > 0).map(each => each.days(each.supply())).max()
   expect shortage.limit == (most else 0)
 }

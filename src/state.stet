@@ -165,6 +165,12 @@ fn State.visits(self, trip_ids: [Text], building: Str) -> List<Visit> {
   visits.sorted_by(visit => visit.stop.arrives)
 }
 
+// The liters that a building is booked on the unsent trips of every other filling point.
+pub fn State.unsent_elsewhere(self, building: Str, point: Str) -> Int {
+  visits = @awaited_visits(building)
+  trip.total_liters(visits.filter(visit => not visit.is_sent and visit.filling_point != point))
+}
+
 pub fn State.trips_from(self, day: Date, point: Str) -> List<(Text, Trip)> {
   @trips.all_with_key(it => it.point_day, (day, point)).to_list()
 }

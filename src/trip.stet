@@ -34,10 +34,24 @@ pub fn Trip.stop_at(self, building: Str) -> edit Stop {
 }
 
 // A stop, as its building sees it.
-pub data Visit { trip: Text, day: Date, tanker: Text, is_sent: Bool, stop: Stop }
+pub data Visit {
+  trip: Text,
+  day: Date,
+  filling_point: Text,
+  tanker: Text,
+  is_sent: Bool,
+  stop: Stop,
+}
 
 pub fn Trip.visit(self, id: Str, stop: Stop) -> Visit {
-  Visit { trip: id, day: @day, tanker: @tanker, is_sent: @is_sent(), stop }
+  Visit {
+    trip: id,
+    day: @day,
+    filling_point: @filling_point,
+    tanker: @tanker,
+    is_sent: @is_sent(),
+    stop,
+  }
 }
 
 pub fn total_liters(visits: [Visit]) -> Int { visits.sum(visit => Int(visit.stop.liters)) }

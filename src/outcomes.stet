@@ -1,0 +1,93 @@
+// What a day's loads leave each building short of, and why.
+import ./loads { Load, carried_for }
+import ./plan { Applicant, Source }
+import ./tank { Liters }
+
+// What became of the room in one tank. `lack` is none if nothing was cut.
+pub data Outcome { carried: Liters, cut: Liters, lack: Lack? }
+
+pub type Lack =
+  | source  // No tanker anywhere fits the lane.
+  // Every source in reach is rationed to this building's days, or fewer. This is one.
+  | water(Size)
+  | tankers  // A source in reach has water that would be due to this building.
+
+pub fn of(
+  sources: [Source],
+  applicants: [Applicant],
+  reaches: [List<Size>],
+  timetable: [List<Load>],
+) -> List<Outcome> {
+  claim result.size == applicants.size
+  claim every i, outcome in result {
+    timetable.sum(loads => carried_for(loads, i)) == outcome.carried
+      and outcome.carried + outcome.cut == applicants[i].need.room
+  }
+
+  liters = carried(timetable, applicants.size)
+  ends = ends_of_day(sources, applicants, reaches, timetable, liters)
+  List.filled_by(applicants.size, at => {
+    cut = Liters(applicants[at].need.room - liters[at])
+    lack = if cut == 0 {
+      none
+    } else {
+      some(lack_of(at, applicants[at], liters[at], reaches[at], ends))
+    }
+
+    Outcome { carried: liters[at], cut, lack }
+  })
+}
+
+// The liters that each of `count` applicants gets from all of the sources.
+pub fn carried(timetable: [List<Load>], count: Size) -> List<Liters> {
+  claim result.size == count
+  claim every i, liters in result { timetable.sum(loads => carried_for(loads, i)) == liters }
+
+  var liters = List.filled(count, Liters(0))
+  for loads in timetable {
+    for load in loads {
+      for drop in load.drops { liters[drop.order] += drop.liters }
+    }
+  }
+
+  liters
+}
+
+// How a source ends the day. `top_rank` is that of the best-supplied applicant that it has
+// `served`.
+data End { has_water: Bool, served: Set<Size>, top_rank: Int }
+
+fn ends_of_day(
+  sources: [Source],
+  applicants: [Applicant],
+  reaches: [List<Size>],
+  timetable: [List<Load>],
+  carried: [Liters],
+) -> List<End> {
+  // Rounding may leave a liter for each building that's cut.
+  var rounding = List.filled(sources.size, 0)
+  for at, applicant in applicants {
+    if carried[at] == applicant.need.room { continue }
+    for source in reaches[at] { rounding[source] += 1 }
+  }
+
+  List.filled_by(sources.size, source => {
+    drops = timetable[source].flat_map(load => load.drops)
+    ranks = drops.map(drop => applicants[drop.order].rank_with(carried[drop.order]))
+    End {
+      has_water: sources[source].water - drops.sum(drop => Int(drop.liters)) > rounding[source],
+      served: Set.of(drops.map(drop => drop.order)),
+      top_rank: ranks.max() else 0,
+    }
+  })
+}
+
+fn lack_of(at: Size, applicant: Applicant, carried: Liters, reach: [Size], ends: [End]) -> Lack {
+  nearest = reach.first() else return :source
+  next_rank = applicant.rank_with(carried + 1)
+  if reach.any(source => ends[source].has_water or ends[source].top_rank >= next_rank) {
+    return :tankers
+  }
+
+  :water(reach.first_where(source => ends[source].served.has(at)) else nearest)
+}
