@@ -148,6 +148,17 @@ test "a fall can count more water than the largest tank holds" {
   expect booked(state, "x") == (5_000, 9_000)
 }
 
+test "idle tankers at the next point serve those whom the nearest point's can't" {
+  var state = State {}
+  add_point(edit state, "A", 13.05, 500_000)
+  add_point(edit state, "B", 13.06, 500_000, tankers: 10)
+  for number in 0..30 { ask(edit state, "{number}", residents: 40) }
+  book_at(edit state, noon)
+  for number in 0..30 {
+    expect total(state, "{number}") == 9_000 and cuts_of(state, "{number}").is_empty()
+  }
+}
+
 test "with enough water and tankers, a building is served from the nearest point" {
   var state = State {}
   add_point(edit state, "A", 13.05, 50_000)
