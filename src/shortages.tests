@@ -17,8 +17,8 @@ fn any_location(edit rng: Rng) -> Location {
 
 fn lane(number: Int) -> Lane { Lane { pincode: 600_004, name: "Lane {number}" } }
 
-// Each point has `fleet` tankers of each width that it has at all.
-fn any_town(edit rng: Rng, fleet: Int) -> State {
+// A point has a number from `fleets` of each width of tanker. The levels are reported at `now`.
+fn any_town(edit rng: Rng, fleets: [Int], now: Moment) -> State {
   var state = State {}
   state.narrow_lanes.put(lane(0).key(), NarrowLane { lane: lane(0), width_cm: 200 })
   (points, buildings) = (1 + rng.below(5), 1 + rng.below(24))
@@ -27,8 +27,7 @@ fn any_town(edit rng: Rng, fleet: Int) -> State {
     state.filling_points.insert(id, FillingPoint { name: id, location: any_location(edit rng) })
     state.allowances.put((monday, id), rng.below(4) * rng.below(6_000 * buildings / points))
     for (width_cm, capacity_liters) in [(240, 12_000), (190, 4_000)] {
-      if rng.below(4) == 0 { continue }
-      for number in 0..fleet {
+      for number in 0..fleets[rng.below(fleets.size)] {
         plate = "{point} {width_cm} {number}"
         state.tankers.insert(plate, Tanker { plate, capacity_liters, width_cm, filling_point: id })
       }
@@ -40,9 +39,9 @@ fn any_town(edit rng: Rng, fleet: Int) -> State {
   for at in 0..buildings {
     size = 1_000 + rng.below(19_000)
     tank = if are_alike {
-      Tank { size: 9_000, residents: 20, level: 0, as_of: dawn }
+      Tank { size: 9_000, residents: 20, level: 0, as_of: now }
     } else {
-      Tank { size, residents: 1 + rng.below(100), level: rng.below(size * 8 / 10), as_of: dawn }
+      Tank { size, residents: 1 + rng.below(100), level: rng.below(size * 8 / 10), as_of: now }
     }
 
     state.buildings.insert("{at}", Building {
@@ -52,7 +51,7 @@ fn any_town(edit rng: Rng, fleet: Int) -> State {
       tank,
     })
 
-    queue.ask(edit state, "{at}", dawn)
+    queue.ask(edit state, "{at}", now)
   }
 
   state
@@ -134,19 +133,19 @@ fn expect_stored_rules(before: State, after: State) {
   expect tx.broken_rule.map(rule => "{rule.text()}") == none
 }
 
-fn booked_town(edit rng: Rng, fleet: Int) -> State {
-  before = any_town(edit rng, fleet)
+fn booked_town(edit rng: Rng, fleets: [Int], now: Moment) -> State {
+  before = any_town(edit rng, fleets, now)
   var state = copy before
-  book_at(edit state, dawn)
+  book_at(edit state, now)
   expect_stored_rules(before, state)
   state
 }
 
-const ample_fleet = 25
+const ample_fleets = [0, 25, 25, 25]
 
 test "nobody is cut while a point in reach has water left, or takes another further" (seed: u64) {
   var rng = random.new(seed)
-  state = booked_town(edit rng, ample_fleet)
+  state = booked_town(edit rng, ample_fleets, dawn)
   all = served(state)
   for building in all {
     expect building.liters.all((point, _) => building.reach.has(point))
@@ -167,9 +166,40 @@ test "nobody is cut while a point in reach has water left, or takes another furt
   }
 }
 
+// Whether a tanker that fits could fill up and be at the building by 20:00, after its other trips.
+fn has_time(state: State, point: Str, id: Str, now: Moment) -> Bool {
+  building = state.building(id)
+  journey = 20m + meters(state, point, building).ceil_div(250) * 1m
+  tankers_that_fit(state, point, building).any(tanker => {
+    trips = state.trips.all_with_key(it => it.unsent, tanker).values()
+    busy = trips.sum(trip => (trip.returns - trip.starts).seconds()) * 1s
+    now + busy + journey <= dawn + 14h
+  })
+}
+
+test "nobody is cut while a point in reach has a tanker, and water that's due to them" (seed: u64) {
+  var rng = random.new(seed)
+  now = dawn + 8h + rng.below(360) * 1m
+  state = booked_town(edit rng, [0, 1, 1, 2, 6], now)
+  all = served(state)
+  for building in all {
+    expect building.liters.all((point, _) => building.reach.has(point))
+    if not building.is_cut() or building.reach.is_empty() { continue }
+
+    due = building.reach.filter(point => {
+      has_water(state, all, point) or favors_another(all, point, building)
+    })
+
+    expect due.all(point => not has_time(state, point, building.id, now))
+    [cut] = state.allotment(monday, building.id).cuts else panic("it should have one cut")
+    expect cut.reason.code() == if due.is_empty() { "rationed" } else { "no_tanker" }
+    if cut.reason is :rationed(shortage) { expect_true_figures(state, all, building, shortage) }
+  }
+}
+
 test "a fall cuts the best-supplied, counting all of their water, at that point alone" (seed: u64) {
   var rng = random.new(seed)
-  booked = booked_town(edit rng, ample_fleet)
+  booked = booked_town(edit rng, ample_fleets, dawn)
   (before, point) = (served(booked), "0")
   water = rng.below(before.sum(each => each.from(point)) + 1)
   var state = copy booked
