@@ -61,6 +61,7 @@ pub fn book(edit state: State, edit tx: Tx) {
     reason: Reason = match lack {
       :source => no_source
       :tankers => :no_tanker
+      :tankers_at(source) => :no_tanker_at(state.filling_point(points[source]).name)
       :water(source) => {
         elsewhere = state.unsent_elsewhere(buildings[at], points[source])
         shortages[source].reason(applicants[at].need, outcome.carried, elsewhere)

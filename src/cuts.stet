@@ -16,6 +16,7 @@ pub type Reason =
   | tanker_changed
   | withdrawn
   | not_delivered
+  | no_tanker_at(Text)  // a filling point's name
 
 // `limit` is the most days of supply that any building ends with, of those that the point serves.
 // `before` and `after` are this building's, without its share and with it. That share includes
@@ -45,8 +46,13 @@ pub fn Allotment.add(edit self, take cut: Cut) {
 // Whether the tank will still want water once its stops have been made.
 pub fn Allotment.falls_short(self) -> Bool {
   @cuts.any(cut => match cut.reason {
-    :rationed(_) | :no_tanker | :lane_too_narrow | :not_sent | :tanker_changed | :not_delivered =>
-      true
+    :rationed(_)
+      | :no_tanker
+      | :no_tanker_at(_)
+      | :lane_too_narrow
+      | :not_sent
+      | :tanker_changed
+      | :not_delivered => true
     :nearly_full | :less_room | :withdrawn => false
   })
 }
@@ -54,7 +60,7 @@ pub fn Allotment.falls_short(self) -> Bool {
 pub fn Reason.code(self) -> Str {
   match self {
     :rationed(_) => "rationed"
-    :no_tanker => "no_tanker"
+    :no_tanker | :no_tanker_at(_) => "no_tanker"
     :lane_too_narrow => "lane_too_narrow"
     :nearly_full => "nearly_full"
     :not_sent => "not_sent"
@@ -69,6 +75,7 @@ pub fn Reason.explanation(self) -> Text {
   match self {
     :rationed(shortage) => shortage.explanation()
     :no_tanker => "No tanker that fits the lane has time to bring it. Buildings with fewer days of supply go first."
+    :no_tanker_at(point) => "No tanker from {point} that fits the lane has time to bring it. The filling points in reach whose tankers do have time have no water to spare."
     :lane_too_narrow => "The lane is too narrow for the tanker."
     :nearly_full => "The tank is over nine tenths full, so the request waits for a later booking."
     :not_sent => "The day ended before the tanker was sent."

@@ -35,6 +35,33 @@ fn travel_time(from: Position, to: Position) -> Duration {
   from.squared_meters_to(to).isqrt().ceil_div(meters_per_minute) * 1m
 }
 
+// The latest that a tanker can start to fill, and still arrive by `closes`.
+pub fn last_start(source: Position, stop: Position, closes: Moment) -> Moment {
+  closes - filling_time - travel_time(source, stop)
+}
+
+// Times the loads afresh, with each tanker's following one another. `position` finds an order's.
+pub fn retime(
+  source: Position,
+  vehicles: [Vehicle],
+  edit loads: List<Load>,
+  position: fn(Size) -> Position,
+) {
+  var free_at = vehicles.map(vehicle => vehicle.free_at)
+  for edit load in loads {
+    load.starts = free_at[load.vehicle]
+    var here = source, leaves = load.starts + filling_time
+    for edit drop in load.drops {
+      drop.arrives = leaves + travel_time(here, position(drop.order))
+      here = position(drop.order)
+      leaves = drop.arrives + unloading_time
+    }
+
+    load.returns = leaves + travel_time(here, source)
+    free_at[load.vehicle] = load.returns
+  }
+}
+
 pub spec fn liters_for(drops: [Drop], order: Int) -> Int {
   drops.sum(drop => if drop.order == order { drop.liters } else { 0 })
 }
@@ -120,10 +147,10 @@ fn choose_vehicle(
   demand: Int,
   closes: Moment,
 ) -> Size? {
-  last_start = closes - filling_time - travel_time(source, order.position)
+  latest = last_start(source, order.position, closes)
   able = List
     .filled_by(vehicles.size, at => Size(at))
-    .filter(at => free_at[at] <= last_start and fits_lane(vehicles[at].width, order.lane_width))
+    .filter(at => free_at[at] <= latest and fits_lane(vehicles[at].width, order.lane_width))
   able.min_by(at => (free_at[at], max(demand - vehicles[at].capacity, 0), vehicles[at].capacity))
 }
 

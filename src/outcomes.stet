@@ -10,7 +10,8 @@ pub type Lack =
   | source  // No tanker anywhere fits the lane.
   // Every source in reach is rationed to this building's days, or fewer. This is one.
   | water(Size)
-  | tankers  // A source in reach has water that would be due to this building.
+  | tankers           // No tanker in reach has time.
+  | tankers_at(Size)  // Some do, but none at this source, whose water would be due to the building.
 
 pub fn of(
   sources: [Source],
@@ -55,7 +56,7 @@ pub fn carried(timetable: [List<Load>], count: Size) -> List<Liters> {
 
 // How a source ends the day. `top_rank` is that of the best-supplied applicant that it has
 // `served`.
-data End { has_water: Bool, served: Set<Size>, top_rank: Int }
+data End { left: Source, has_water: Bool, served: Set<Size>, top_rank: Int }
 
 fn ends_of_day(
   sources: [Source],
@@ -74,8 +75,10 @@ fn ends_of_day(
   List.filled_by(sources.size, source => {
     drops = timetable[source].flat_map(load => load.drops)
     ranks = drops.map(drop => applicants[drop.order].rank_with(carried[drop.order]))
+    left = sources[source].after(timetable[source])
     End {
-      has_water: sources[source].water - drops.sum(drop => Int(drop.liters)) > rounding[source],
+      left,
+      has_water: left.water > rounding[source],
       served: Set.of(drops.map(drop => drop.order)),
       top_rank: ranks.max() else 0,
     }
@@ -85,8 +88,13 @@ fn ends_of_day(
 fn lack_of(at: Size, applicant: Applicant, carried: Liters, reach: [Size], ends: [End]) -> Lack {
   nearest = reach.first() else return :source
   next_rank = applicant.rank_with(carried + 1)
-  if reach.any(source => ends[source].has_water or ends[source].top_rank >= next_rank) {
-    return :tankers
+  due = reach.filter(source => ends[source].has_water or ends[source].top_rank >= next_rank)
+  if due.first_where(source => not ends[source].left.has_time_for(applicant)) is some(busy) {
+    return if reach.any(source => ends[source].left.has_time_for(applicant)) {
+      :tankers_at(busy)
+    } else {
+      :tankers
+    }
   }
 
   :water(reach.first_where(source => ends[source].served.has(at)) else nearest)

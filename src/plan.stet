@@ -1,15 +1,28 @@
 // A day at every filling point: the water is rationed, and the shares are packed into loads.
 import ./address { Position }
 import ./catchment
-import ./loads { Load, Order, Packing, Vehicle, carried_for, pack }
+import ./loads { Load, Vehicle, carried_for, fits_lane, last_start }
 import ./outcomes { Outcome }
 import ./rationing { Need }
-import ./sharing { Grant, Link, Member }
+import ./schedule { schedule }
 import ./state { Width }
 import ./tank { supply_rank }
 
 pub data Applicant { need: Need, position: Position, lane_width: Width? }
 pub data Source { position: Position, water: Size, vehicles: List<Vehicle>, closes: Moment }
+
+// What's left of a source's water and of its tankers' time, once they've made these loads.
+pub fn Source.after(self, loads: [Load]) -> Source {
+  var left = Source { ..self, water: @water - loads.sum(load => load.liters()) }
+  for load in loads { left.vehicles[load.vehicle].free_at = load.returns }
+  left
+}
+
+// Whether a tanker that fits the applicant's lane has time for a trip to it.
+pub fn Source.has_time_for(self, applicant: Applicant) -> Bool {
+  latest = last_start(@position, applicant.position, @closes)
+  @vehicles.any(each => each.free_at <= latest and fits_lane(each.width, applicant.lane_width))
+}
 
 // Orders applicants by the days of supply that they'd have with these liters.
 pub fn Applicant.rank_with(self, liters: Int) -> Int {
@@ -56,48 +69,4 @@ spec fn is_safe(plan: Plan, sources: [Source], applicants: [Applicant]) -> Bool 
       plan.loads.sum(loads => carried_for(loads, i)) == outcome.carried
         and outcome.carried + outcome.cut == applicants[i].need.room
     })
-}
-
-// Each round packs the whole day again, and gains less than the one before.
-const extra_rounds = 3
-
-// If the tankers can't carry a building's share, as when only one small one fits its lane, that
-// water is offered to the buildings that were rationed.
-fn schedule(sources: [Source], applicants: [Applicant], reaches: [List<Size>]) -> Timetable {
-  var limits = applicants.map(each => each.need.room), loads: Timetable = []
-  for _ in 0..=extra_rounds {
-    members = List.filled_by(applicants.size, at => Member {
-      building: at,
-      need: Need { ..applicants[at].need, room: limits[at] },
-      links: reaches[at].map(source => Link { source, limit: limits[at] }),
-    })
-
-    grants = sharing.share(members, sources.map(source => source.water))
-    packings = List.filled_by(sources.size, at => pack_grants(sources[at], applicants, grants[at]))
-    loads = packings.map(packing => packing.loads)
-    if packings.all(packing => packing.left.sum() == 0) { break }
-
-    carried = outcomes.carried(loads, applicants.size)
-    for source, packing in packings {
-      for at, grant in grants[source] {
-        if packing.left[at] > 0 { limits[grant.building] = carried[grant.building] }
-      }
-    }
-  }
-
-  loads
-}
-
-fn pack_grants(source: Source, applicants: [Applicant], grants: [Grant]) -> Packing {
-  orders = grants.map(grant => {
-    Applicant { need, position, lane_width } = applicants[grant.building]
-    Order { position, lane_width, held: need.held, residents: need.residents, liters: grant.liters }
-  })
-
-  var packing = pack(source.position, source.vehicles, orders, source.closes)
-  for edit load in packing.loads {
-    for edit drop in load.drops { drop.order = grants[drop.order].building }
-  }
-
-  packing
 }

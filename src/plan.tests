@@ -38,3 +38,9 @@ test "water that no tanker can take up a narrow lane goes to a building that was
   expect outcomes(8_000, applicants) == [(4_000, 5_000, 0), (4_000, 5_000, 0)]
   expect outcomes(8_000, applicants, day: 1h) == [(1_000, 0, 8_000), (7_000, 2_000, 0)]
 }
+
+test "a tanker's last trip also takes the water that it has no time to bring to another" {
+  far = Applicant { ..applicant(0, 9_000), position: Position { north: -2_500, east: 0 } }
+  outcome = outcomes(8_000, [applicant(0, 9_000), far], day: 40m)
+  expect outcome == [(7_000, 2_000, 0), (1_000, 0, 8_000)]
+}

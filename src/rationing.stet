@@ -11,6 +11,10 @@ pub type Supply = Int where 0 <= it <= 2 * max_liters
 // `held` is in the tank or already on its way, and `room` is what the tank can take on top of that.
 pub data Need { held: Supply, room: Liters, residents: Residents }
 
+pub fn Need.after(self, liters: Liters) -> Need {
+  Need { ..self, held: @held + liters, room: @room - liters }
+}
+
 pub fn Need.days_with(self, liters: Int) -> Days { days_of_supply(@held + liters, @residents) }
 
 // The line counts in these parts of a liter per resident. They're so small that one more never

@@ -159,6 +159,19 @@ test "idle tankers at the next point serve those whom the nearest point's can't"
   }
 }
 
+test "where one point lacks tankers and the other water, a cut says so" {
+  var state = State {}
+  add_point(edit state, "A", 13.05, 500_000)
+  add_point(edit state, "B", 13.06, 4_000)
+  ask(edit state, "x", size: 200_000)
+  book_at(edit state, noon)
+
+  expect booked(state, "x") == (99_000, 4_000) and cuts_of(state, "x") == ["97000 no_tanker"]
+  expect state.allotment(monday, "x").cuts[0].reason.explanation()
+    == "No tanker from A that fits the lane has time to bring it. "
+      + "The filling points in reach whose tankers do have time have no water to spare."
+}
+
 test "with enough water and tankers, a building is served from the nearest point" {
   var state = State {}
   add_point(edit state, "A", 13.05, 50_000)

@@ -8,8 +8,9 @@ import graph
 import ./rationing { Line, Need, highest_line, share_at, top_line }
 import ./tank { Liters }
 
-// A building may draw up to `limit` on a source, and does draw `liters`.
-pub data Link { source: Size, limit: Liters, liters: Liters = 0 }
+// A building may draw up to `limit` on a source, and does draw `liters`. It already has stops for
+// the liters that are `booked`, so it would rather draw those than any others.
+pub data Link { source: Size, limit: Liters, booked: Liters = 0, liters: Liters = 0 }
 
 // A building's links are in the order that it prefers them.
 pub data Member { building: Size, need: Need, links: List<Link> }
@@ -81,13 +82,21 @@ fn Group.draw_to_one_line(edit self) -> Short? {
   none
 }
 
-// Everyone draws on their first source before anyone draws on another.
+// Everyone draws what they have booked, and then on their first source, before anyone draws more.
 fn Group.draw_preferred(edit self, line: Line) {
+  @draw_each(line, (_, link) => link.booked)
+  @draw_each(line, (place, link) => if place == 0 { link.limit - link.liters } else { 0 })
+}
+
+fn Group.draw_each(edit self, line: Line, most: fn(Int, Link) -> Int) {
   for edit member in @members {
-    share = share_at(member.need, line)
-    edit link = member.links[0]
-    link.liters = min(min(share, link.limit), @spare[link.source])
-    @spare[link.source] -= link.liters
+    var want = share_at(member.need, line) - member.drawn()
+    for place, edit link in member.links {
+      liters = min(min(want, most(place, link)), @spare[link.source])
+      link.liters += liters
+      @spare[link.source] -= liters
+      want -= liters
+    }
   }
 }
 
@@ -167,7 +176,7 @@ fn Group.split(self, short: Short, edit grants: List<List<Grant>>) -> List<Group
         links.push(Link { ..link, liters: 0 })
       } else {
         add_grant(edit grants, member.building, link)
-        need = Need { ..need, held: need.held + link.liters, room: need.room - link.liters }
+        need = need.after(link.liters)
       }
     }
 

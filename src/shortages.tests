@@ -193,7 +193,12 @@ test "nobody is cut while a point in reach has a tanker, and water that's due to
     expect due.all(point => not has_time(state, point, building.id, now))
     [cut] = state.allotment(monday, building.id).cuts else panic("it should have one cut")
     expect cut.reason.code() == if due.is_empty() { "rationed" } else { "no_tanker" }
-    if cut.reason is :rationed(shortage) { expect_true_figures(state, all, building, shortage) }
+    match cut.reason {
+      :rationed(shortage) => expect_true_figures(state, all, building, shortage)
+      :no_tanker_at(point) => expect due.has(point)
+        and building.reach.any(each => has_time(state, each, building.id, now))
+      else => expect building.reach.all(each => not has_time(state, each, building.id, now))
+    }
   }
 }
 

@@ -1,0 +1,201 @@
+// Finds the day's loads, by rationing the water and packing it in turn.
+//
+// Only packing shows what a source's tankers have time for. So each round keeps the stops of the
+// tankers that ran out of time, and the next rations the water again, with those tankers able to
+// serve only those stops. What they left then goes by other tankers, or to other buildings. The
+// liters on a kept stop can still rise and fall, so rationing has the last word on who gets what.
+import ./loads { Load, Order, fits_lane, pack }
+import ./plan { Applicant, Source, Timetable }
+import ./rationing { Need, ration }
+import ./sharing { Grant, Link, Member }
+import ./tank { Liters }
+import ./outcomes
+
+// `reaches` has the sources that may serve each applicant, nearest first.
+//
+// A stop that's rationed to nothing gives its tanker time back, so the rounds could go in a circle.
+// After `max_rounds`, the loads stand as they are, and what's left of the day is planned on top.
+pub fn schedule(
+  sources: [Source],
+  applicants: [Applicant],
+  reaches: [List<Size>],
+  max_rounds: Int = 200,
+) -> Timetable {
+  var fixed: Timetable = List.filled(sources.size, List<Load>())
+  loop {
+    left = List.filled_by(sources.size, at => sources[at].after(fixed[at]))
+    last = run_rounds(left, after(applicants, fixed), reaches, max_rounds)
+    for at, edit loads in fixed { loads.extend(last.loads[at]) }
+    if last.is_settled { return fixed }
+  }
+}
+
+fn run_rounds(
+  sources: [Source],
+  applicants: [Applicant],
+  reaches: [List<Size>],
+  max_rounds: Int,
+) -> Round {
+  var round = next_round(sources, applicants, reaches, List.filled(sources.size, List<Load>()))
+  for _ in 1..max_rounds {
+    if round.is_settled { break }
+    round = next_round(sources, applicants, reaches, round.kept)
+  }
+
+  round
+}
+
+// The applicants as they'd be once these loads were delivered.
+fn after(applicants: [Applicant], loads: Timetable) -> List<Applicant> {
+  carried = outcomes.carried(loads, applicants.size)
+  List.filled_by(applicants.size, at => Applicant {
+    ..applicants[at],
+    need: applicants[at].need.after(carried[at]),
+  })
+}
+
+// `kept` are those of the `loads` that the next round starts from. A round is settled if the
+// tankers had all of the time that its rationing counted on, and no more.
+data Round { loads: Timetable, kept: Timetable, is_settled: Bool }
+
+fn next_round(
+  sources: [Source],
+  applicants: [Applicant],
+  reaches: [List<Size>],
+  kept: Timetable,
+) -> Round {
+  served = after(applicants, kept)
+  fullest =
+    List.filled_by(sources.size, at => kept[at].map(load => topped_up(sources[at], served, load)))
+  grants = sharing.share(
+    members(sources, applicants, reaches, kept, fullest),
+    sources.map(source => source.water),
+  )
+
+  var round = Round { loads: [], kept: [], is_settled: true }
+  for at, source in sources {
+    var due = Map.of(grants[at], grant => (grant.building, grant.liters))
+    refilled = refill(source, applicants, fullest[at], edit due)
+    (packed, stranded) = pack_rest(source.after(refilled), served, due)
+    spent = packed.filter(load => {
+      stranded.any(
+        each => fits_lane(source.vehicles[load.vehicle].width, applicants[each].lane_width)
+      )
+    })
+
+    if not stranded.is_empty() or stop_count(refilled) < stop_count(kept[at]) {
+      round.is_settled = false
+    }
+
+    round.loads.push(refilled + packed)
+    round.kept.push(refilled + spent)
+  }
+
+  round
+}
+
+fn stop_count(loads: [Load]) -> Int { loads.sum(load => load.drops.size) }
+
+// The most that a kept load could bring to each of its stops, if its spare room is shared fairly.
+fn topped_up(source: Source, served: [Applicant], load: Load) -> Load {
+  spare = source.vehicles[load.vehicle].capacity - load.liters()
+  extras = ration(load.drops.map(drop => served[drop.order].need), spare)
+  var full = copy load
+  for at, edit drop in full.drops { drop.liters += extras[at] }
+  full
+}
+
+// An applicant may draw freely on a source that has a tanker with time for it, and on any other
+// only for its kept stops.
+fn members(
+  sources: [Source],
+  applicants: [Applicant],
+  reaches: [List<Size>],
+  kept: Timetable,
+  fullest: Timetable,
+) -> List<Member> {
+  var all = List.filled_by(applicants.size, at => Member {
+    building: at,
+    need: applicants[at].need,
+    links: [],
+  })
+
+  sources_left = List.filled_by(sources.size, at => sources[at].after(kept[at]))
+  (booked, most) = (
+    kept.map(loads => liters_by_applicant(loads)),
+    fullest.map(loads => liters_by_applicant(loads)),
+  )
+  for at, edit member in all {
+    room = member.need.room
+    for source in reaches[at] {
+      limit = if sources_left[source].has_time_for(applicants[at]) {
+        room
+      } else {
+        min(most[source].get(at) else 0, room)
+      }
+
+      if limit > 0 {
+        member.links.push(Link { source, limit, booked: booked[source].get(at) else 0 })
+      }
+    }
+  }
+
+  all
+}
+
+fn liters_by_applicant(loads: [Load]) -> Map<Size, Int> {
+  var liters = Map<Size, Int>()
+  for load in loads {
+    for drop in load.drops { liters.get_or_insert(drop.order, 0) += drop.liters }
+  }
+
+  liters
+}
+
+// Moves as much of what's `due` to each applicant as will fit onto its kept stops. A stop that gets
+// nothing is dropped, and the later ones are brought forward.
+fn refill(
+  source: Source,
+  applicants: [Applicant],
+  take fullest: List<Load>,
+  edit due: Map<Size, Liters>,
+) -> List<Load> {
+  for edit load in fullest {
+    for edit drop in load.drops {
+      edit liters = due.get_or_insert(drop.order, 0)
+      drop.liters = min(drop.liters, liters)
+      liters -= drop.liters
+    }
+
+    load.drops.retain(drop => drop.liters > 0)
+  }
+
+  fullest.retain(load => not load.drops.is_empty())
+  loads.retime(source.position, source.vehicles, edit fullest, order => applicants[order].position)
+  fullest
+}
+
+// Returns the new loads, and the applicants for whom no tanker had time to carry all that's `due`.
+fn pack_rest(
+  source: Source,
+  applicants: [Applicant],
+  due: Map<Size, Liters>,
+) -> (List<Load>, List<Size>) {
+  ordered_by = due.keys()
+  orders = due.map((at, liters) => {
+    Applicant { need, position, lane_width } = applicants[at]
+    Order { position, lane_width, held: need.held, residents: need.residents, liters }
+  })
+
+  var packing = pack(source.position, source.vehicles, orders, source.closes)
+  for edit load in packing.loads {
+    for edit drop in load.drops { drop.order = ordered_by[drop.order] }
+  }
+
+  var stranded = List<Size>()
+  for at, liters in packing.left {
+    if liters > 0 { stranded.push(ordered_by[at]) }
+  }
+
+  (packing.loads, stranded)
+}
