@@ -72,26 +72,54 @@ fn next_round(
     sources.map(source => source.water),
   )
 
-  var round = Round { loads: [], kept: [], is_settled: true }
-  for at, source in sources {
-    var due = Map.of(grants[at], grant => (grant.building, grant.liters))
-    refilled = refill(source, applicants, fullest[at], edit due)
-    (packed, stranded) = pack_rest(source.after(refilled), served, due)
-    spent = packed.filter(load => {
-      stranded.any(
-        each => fits_lane(source.vehicles[load.vehicle].width, applicants[each].lane_width)
-      )
-    })
-
-    if not stranded.is_empty() or stop_count(refilled) < stop_count(kept[at]) {
+  attempts =
+    List.filled_by(sources.size, at => attempt(sources[at], served, fullest[at], grants[at]))
+  loads = attempts.map(each => each.refilled + each.packed)
+  waits = must_wait(after(applicants, loads), reaches, attempts)
+  var round = Round { loads, kept: [], is_settled: true }
+  for at, each in attempts {
+    round.kept.push(if waits[at] { each.refilled } else { each.refilled + each.spent(applicants) })
+    if not each.stranded.is_empty() or stop_count(each.refilled) < stop_count(kept[at]) {
       round.is_settled = false
     }
-
-    round.loads.push(refilled + packed)
-    round.kept.push(refilled + spent)
   }
 
   round
+}
+
+// One source's try at carrying its grants. The kept loads are `refilled`, and the rest is `packed`
+// onto what's `left` of the source after them. No tanker had time for those who are `stranded`.
+data Attempt { refilled: List<Load>, left: Source, packed: List<Load>, stranded: List<Size> }
+
+fn attempt(source: Source, applicants: [Applicant], fullest: [Load], grants: [Grant]) -> Attempt {
+  var due = Map.of(grants, grant => (grant.building, grant.liters))
+  refilled = refill(source, applicants, fullest, edit due)
+  left = source.after(refilled)
+  (packed, stranded) = pack_rest(left, applicants, due)
+  Attempt { refilled, left, packed, stranded }
+}
+
+// The new loads of the tankers that ran out of time.
+fn Attempt.spent(self, applicants: [Applicant]) -> List<Load> {
+  @packed.filter(load => {
+    width = @left.vehicles[load.vehicle].width
+    @stranded.any(at => fits_lane(width, applicants[at].lane_width))
+  })
+}
+
+// Which sources can't keep their new loads yet, because someone who was stranded elsewhere may turn
+// to them, and is drier than any of their own who were. So one source always goes ahead.
+fn must_wait(applicants: [Applicant], reaches: [List<Size>], attempts: [Attempt]) -> List<Bool> {
+  driest = attempts.map(each => each.stranded.map(at => applicants[at].rank_with(0)).min())
+  var waits = List.filled(attempts.size, false)
+  for at in attempts.flat_map(each => each.stranded) {
+    for source in reaches[at] {
+      is_drier = driest[source] is some(rank) and applicants[at].rank_with(0) < rank
+      if is_drier and attempts[source].left.has_time_for(applicants[at]) { waits[source] = true }
+    }
+  }
+
+  waits
 }
 
 fn stop_count(loads: [Load]) -> Int { loads.sum(load => load.drops.size) }

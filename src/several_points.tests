@@ -159,6 +159,19 @@ test "idle tankers at the next point serve those whom the nearest point's can't"
   }
 }
 
+test "when every tanker is busy, the driest go first, whichever point they're nearer" {
+  var state = State {}
+  add_point(edit state, "A", 13.05, 500_000)
+  add_point(edit state, "B", 13.03, 500_000)
+  for number in 0..20 {
+    ask(edit state, "dry {number}", latitude: 13.041)
+    ask(edit state, "stocked {number}", size: 18_000, level: 9_000, latitude: 13.039)
+  }
+
+  book_at(edit state, noon)
+  for number in 0..20 { expect total(state, "dry {number}") == 9_000 }
+}
+
 test "where one point lacks tankers and the other water, a cut says so" {
   var state = State {}
   add_point(edit state, "A", 13.05, 500_000)
