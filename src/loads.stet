@@ -1,7 +1,7 @@
 // Combines neighbors' orders into the loads of one filling point's tankers, and times them.
 import ./address { Position }
 import ./state { Capacity, Width }
-import ./tank { Liters, Residents, supply_rank }
+import ./tank { Liters, Residents, max_liters, supply_rank }
 
 const neighbor_meters = 1_000
 const filling_time = 20m
@@ -10,13 +10,15 @@ const unloading_time = 15m
 // This is 15 km/h in a straight line, which allows for traffic and for roads that bend.
 const meters_per_minute = 250
 
-// `liters` is what's to be carried, and `held` is what the building has without it.
+// `liters` is what's to be carried, and `held` is what the building has without it. An order that
+// `gives_way` comes after all those that don't.
 pub data Order {
   position: Position,
   lane_width: Width?,
   held: Liters,
   residents: Residents,
   liters: Liters,
+  gives_way: Bool = false,
 }
 
 pub data Vehicle { capacity: Capacity, width: Width, free_at: Moment }
@@ -128,9 +130,13 @@ pub fn pack(source: Position, vehicles: [Vehicle], orders: [Order], closes: Mome
 // An order that has liters left to carry.
 data Waiter { order: Size, position: Position, rank: Int }
 
+// No tank holds enough to rank this high.
+const give_way_rank = supply_rank(max_liters + 1, 1)
+
 fn waiter(orders: [Order], left: [Liters], at: Size) -> Waiter {
-  Order { position, held, residents, liters, .. } = orders[at]
-  Waiter { order: at, position, rank: supply_rank(held + liters - left[at], residents) }
+  Order { position, held, residents, liters, gives_way, .. } = orders[at]
+  rank = supply_rank(held + liters - left[at], residents)
+  Waiter { order: at, position, rank: if gives_way { give_way_rank + rank } else { rank } }
 }
 
 fn are_neighbors(a: Position, b: Position) -> Bool {

@@ -54,6 +54,33 @@ pub fn carried(timetable: [List<Load>], count: Size) -> List<Liters> {
   liters
 }
 
+// Whether each applicant has a source in reach with water and a tanker to spare. It's none unless
+// one of those is served by a source that had no time for an applicant who was cut.
+pub fn could_give_way(
+  sources: [Source],
+  applicants: [Applicant],
+  reaches: [List<Size>],
+  timetable: [List<Load>],
+) -> List<Bool>? {
+  liters = carried(timetable, applicants.size)
+  ends = ends_of_day(sources, applicants, reaches, timetable, liters)
+  has_choice = List.filled_by(applicants.size, at => reaches[at].any(source => {
+    ends[source].has_water and ends[source].left.has_time_for(applicants[at])
+  }))
+
+  serves_chooser = ends.map(end => end.served.any(at => has_choice[at]))
+  for at, applicant in applicants {
+    if liters[at] == applicant.need.room { continue }
+    for source in reaches[at] {
+      if serves_chooser[source] and not ends[source].left.has_time_for(applicant) {
+        return has_choice
+      }
+    }
+  }
+
+  none
+}
+
 // How a source ends the day. `top_rank` is that of the best-supplied applicant that it has
 // `served`.
 data End { left: Source, has_water: Bool, served: Set<Size>, top_rank: Int }

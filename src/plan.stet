@@ -8,7 +8,8 @@ import ./schedule { schedule }
 import ./state { Width }
 import ./tank { supply_rank }
 
-pub data Applicant { need: Need, position: Position, lane_width: Width? }
+// One that `gives_way` only gets a tanker that no other needs.
+pub data Applicant { need: Need, position: Position, lane_width: Width?, gives_way: Bool = false }
 pub data Source { position: Position, water: Size, vehicles: List<Vehicle>, closes: Moment }
 
 // What's left of a source's water and of its tankers' time, once they've made these loads.
@@ -38,7 +39,7 @@ pub fn plan_day(sources: [Source], applicants: [Applicant]) -> Plan {
   claim is_safe(result, sources, applicants)
 
   reaches = applicants.map(applicant => catchment.sources_in_reach(sources, applicant))
-  loads = schedule(sources, applicants, reaches)
+  loads = best_loads(sources, applicants, reaches)
 
   // Nothing is proved of the flow that shares the water, so what comes of it is checked.
   for at, source in sources {
@@ -46,6 +47,24 @@ pub fn plan_day(sources: [Source], applicants: [Applicant]) -> Plan {
   }
 
   Plan { loads, outcomes: outcomes.of(sources, applicants, reaches, loads) }
+}
+
+// A building can take a busy tanker from one that has no other, while its own next choice stands
+// idle. If so, the day is planned again with all who have such a choice giving way. That may be
+// more than the idle tankers can serve, so the plan that leaves the driest buildings better off is
+// kept.
+fn best_loads(sources: [Source], applicants: [Applicant], reaches: [List<Size>]) -> Timetable {
+  first = schedule(sources, applicants, reaches)
+  choosers = outcomes.could_give_way(sources, applicants, reaches, first) else return first
+  yielding =
+    List.filled_by(applicants.size, at => Applicant { ..applicants[at], gives_way: choosers[at] })
+  second = schedule(sources, yielding, reaches)
+  if driest_first(applicants, second) > driest_first(applicants, first) { second } else { first }
+}
+
+fn driest_first(applicants: [Applicant], loads: Timetable) -> List<Int> {
+  carried = outcomes.carried(loads, applicants.size)
+  List.filled_by(applicants.size, at => applicants[at].rank_with(carried[at])).sorted()
 }
 
 fn fits(loads: [Load], source: Source) -> Bool {

@@ -211,8 +211,8 @@ fn pack_rest(
 ) -> (List<Load>, List<Size>) {
   ordered_by = due.keys()
   orders = due.map((at, liters) => {
-    Applicant { need, position, lane_width } = applicants[at]
-    Order { position, lane_width, held: need.held, residents: need.residents, liters }
+    Applicant { need, position, lane_width, gives_way } = applicants[at]
+    Order { position, lane_width, held: need.held, residents: need.residents, liters, gives_way }
   })
 
   var packing = pack(source.position, source.vehicles, orders, source.closes)

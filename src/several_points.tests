@@ -172,6 +172,29 @@ test "when every tanker is busy, the driest go first, whichever point they're ne
   for number in 0..20 { expect total(state, "dry {number}") == 9_000 }
 }
 
+test "those whom idle tankers can serve leave a busy one to those whom only it can" {
+  var state = State {}
+  add_point(edit state, "A", 13.05, 500_000, width: 190)
+  add_point(edit state, "B", 13.06, 500_000, tankers: 10)
+  for number in 0..20 { ask(edit state, "wide {number}") }
+  for number in 0..10 { ask(edit state, "narrow {number}", lane_width: 200) }
+  book_at(edit state, noon)
+  for id in state.buildings.all().keys() { expect total(state, id) == 9_000 }
+}
+
+test "nobody gives way to a better-supplied building if that would leave them dry" {
+  var state = State {}
+  add_point(edit state, "A", 13.05, 500_000, width: 190)
+  add_point(edit state, "B", 13.06, 9_000)
+  for number in 0..11 {
+    ask(edit state, "wide {number}")
+    ask(edit state, "narrow {number}", size: 18_000, level: 9_000, lane_width: 200)
+  }
+
+  book_at(edit state, noon)
+  for number in 0..11 { expect total(state, "wide {number}") == 9_000 }
+}
+
 test "where one point lacks tankers and the other water, a cut says so" {
   var state = State {}
   add_point(edit state, "A", 13.05, 500_000)
