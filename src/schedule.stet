@@ -36,10 +36,12 @@ fn run_rounds(
   reaches: [List<Size>],
   max_rounds: Int,
 ) -> Round {
-  var round = next_round(sources, applicants, reaches, List.filled(sources.size, List<Load>()))
-  for _ in 1..max_rounds {
+  var round = Round { loads: [], kept: List.filled(sources.size, List<Load>()), is_settled: false }
+  for number in 0..max_rounds {
+    // Two buildings could go on taking turns at their nearest source's last trip.
+    moves_back = number < max_rounds / 4
+    round = next_round(sources, applicants, reaches, round.kept, moves_back)
     if round.is_settled { break }
-    round = next_round(sources, applicants, reaches, round.kept)
   }
 
   round
@@ -63,6 +65,7 @@ fn next_round(
   applicants: [Applicant],
   reaches: [List<Size>],
   kept: Timetable,
+  moves_back: Bool,
 ) -> Round {
   served = after(applicants, kept)
   fullest =
@@ -70,6 +73,7 @@ fn next_round(
   grants = sharing.share(
     members(sources, applicants, reaches, kept, fullest),
     sources.map(source => source.water),
+    moves_back,
   )
 
   attempts =

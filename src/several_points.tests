@@ -217,6 +217,21 @@ test "with enough water and tankers, a building is served from the nearest point
   expect booked(state, "x") == (6_000, 0) and state.visits_on(monday, "x").size == 1
 }
 
+test "water that can't get up a narrow lane brings buildings back to their nearest point" {
+  var state = State {}
+  add_point(edit state, "A", 13.05, 500_000, width: 190)
+  add_point(edit state, "B", 13.02, 500_000)
+  for number in 0..10 {
+    plate = "A wide {number}"
+    state.tankers.insert(plate, Tanker { ..state.tanker("B 0"), plate, filling_point: "A" })
+  }
+
+  ask(edit state, "narrow", size: 500_000, residents: 5_000, lane_width: 200)
+  for number in 0..12 { ask(edit state, "{number}") }
+  book_at(edit state, noon)
+  for number in 0..12 { expect booked(state, "{number}") == (9_000, 0) }
+}
+
 test "a point that's out of reach doesn't make up a shortage" {
   var state = State {}
   add_point(edit state, "A", 13.05, 2_000)

@@ -17,13 +17,19 @@ pub data Member { building: Size, need: Need, links: List<Link> }
 
 pub data Grant { building: Size, liters: Liters }
 
-// Returns what each source gives, in order of building. `water` is what each has.
-pub fn share(take members: List<Member>, take water: List<Size>) -> List<List<Grant>> {
+// Returns what each source gives, in order of building. `water` is what each has. With
+// `moves_back`, a member gives up what it has booked elsewhere if its first source has water to
+// spare.
+pub fn share(
+  take members: List<Member>,
+  water: [Size],
+  moves_back: Bool = true,
+) -> List<List<Grant>> {
   var grants = List.filled(water.size, List<Grant>())
   var groups: List<Group> = [Group.new(members, water)]
   while groups.pop() is some(next) {
     var group = next
-    if group.draw_to_one_line() is some(short) {
+    if group.draw_to_one_line(moves_back) is some(short) {
       groups.append(group.split(short, edit grants))
     } else {
       for member in group.members {
@@ -62,11 +68,16 @@ data Short { members: List<Bool>, sources: List<Bool> }
 
 // Brings every member up to the same line, or else returns the part of the group that's shorter of
 // water than the rest.
-fn Group.draw_to_one_line(edit self) -> Short? {
+fn Group.draw_to_one_line(edit self, moves_back: Bool) -> Short? {
   line = highest_line(@members.map(member => member.need), @spare.sum())
   @draw_preferred(line)
   if @draw_up_to(line) is some(short) { return short }
-  if line == top_line or @has_only_rounding_left() { return none }
+  if line == top_line {
+    while moves_back and @move_to_first_sources() {}
+    return none
+  }
+
+  if @has_only_rounding_left() { return none }
 
   // What rounding leaves has gathered at one source, where it may be enough for a higher line. If
   // it isn't, drawing it and giving it back spreads it out.
@@ -100,12 +111,38 @@ fn Group.draw_each(edit self, line: Line, most: fn(Int, Link) -> Int) {
   }
 }
 
+// Returns whether any water moved.
+fn Group.move_to_first_sources(edit self) -> Bool {
+  var has_moved = false
+  for edit member in @members {
+    for place in 1..member.links.size {
+      (first, other) = (member.links[0], member.links[place])
+      liters = min(min(other.liters, first.limit - first.liters), @spare[first.source])
+      if liters == 0 { continue }
+
+      member.links[0].liters += liters
+      @spare[first.source] -= liters
+      member.links[place].liters -= liters
+      @spare[other.source] += liters
+      has_moved = true
+    }
+  }
+
+  has_moved
+}
+
 // Draws as much of each member's share as can be had, and returns who is short, if anyone is.
-//
-// This is a maximum flow, in which a member's want of water passes to a source, and from one that's
-// empty on to a member who could draw elsewhere. The shortest paths are taken first, so a member is
-// only moved off a source for one who has no other.
+// Booked liters are only moved to another source if nothing else will do.
 fn Group.draw_up_to(edit self, line: Line) -> Short? {
+  short = try @flow_up_to(line, link => max(link.liters - link.booked, 0))
+  if @members.all(member => member.links.all(link => link.booked == 0)) { return short }
+  @flow_up_to(line, link => link.liters)
+}
+
+// This is a maximum flow, in which a member's want of water passes to a source, and from one that's
+// empty on to a member whose `movable` liters could be drawn elsewhere. The shortest paths are
+// taken first, so a member is only moved off a source for one who has no other.
+fn Group.flow_up_to(edit self, line: Line, movable: fn(Link) -> Int) -> Short? {
   wants = @members.map(member => share_at(member.need, line) - member.drawn())
   if wants.sum() == 0 { return none }
 
@@ -115,7 +152,7 @@ fn Group.draw_up_to(edit self, line: Line) -> Short? {
   for at, member in @members {
     for link in member.links {
       edges.extend([(first_member + at, link.source), (link.source, first_member + at)])
-      capacities.extend([u32(link.limit - link.liters), u32(link.liters)])
+      capacities.extend([u32(link.limit - link.liters), u32(movable(link))])
     }
   }
 

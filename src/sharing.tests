@@ -36,6 +36,18 @@ test "what a link can't take goes to the others" {
   expect shares([8_000], [[Link { source: 0, limit: 1_000 }], on([0])]) == [[1_000], [7_000]]
 }
 
+test "booked water comes first, unless the preferred source has some to spare" {
+  moved: List<Link> = on([0]) + [Link { source: 1, limit: 9_000, booked: 9_000 }]
+  expect shares([9_000, 50_000], [moved, on([0, 1])]) == [[0, 9_000], [9_000, 0]]
+  expect shares([18_000, 50_000], [moved, on([0, 1])]) == [[9_000, 0], [9_000, 0]]
+}
+
+test "booked water is the last to be moved" {
+  booked: List<Link> = [Link { source: 0, limit: 9_000, booked: 9_000 }] + on([1])
+  expect shares([18_000, 9_000], [booked, on([0, 1]), on([0])])
+    == [[9_000, 0], [0, 9_000], [9_000, 0]]
+}
+
 test "rounding leaves no source more than a liter for each of its own buildings" {
   crowd = List.filled(10, on([0]))
   expect shares([1_000, 109], crowd + [on([1])])[9..] == [[100, 0], [0, 109]]

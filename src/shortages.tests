@@ -184,6 +184,14 @@ test "nobody is cut while a point in reach has a tanker, and water that's due to
   all = served(state)
   for building in all {
     expect building.liters.all((point, _) => building.reach.has(point))
+
+    // Time for one last trip isn't enough, since it may be wanted for another building.
+    if building.reach.first() is some(nearest)
+        and has_water(state, all, nearest)
+        and has_time(state, nearest, building.id, now + 3h) {
+      expect building.liters.keys() == [nearest]
+    }
+
     if not building.is_cut() or building.reach.is_empty() { continue }
 
     due = building.reach.filter(point => {
