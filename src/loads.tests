@@ -64,6 +64,13 @@ test "nothing arrives after closing" {
   expect summary([vehicle()], [order(3_000)], closes: dawn + 29m).is_empty()
 }
 
+test "without its first load, a tanker's day starts as if that had never been ordered" {
+  orders = [order(9_000, north: 9_000), order(3_000, held: 1), order(3_000, held: 2, north: 3_000)]
+  var later = copy pack(source, [vehicle()], orders, dusk).loads[1..]
+  retime(source, [vehicle()], edit later, at => orders[at].position)
+  expect later == pack(source, [vehicle()], [order(0), orders[1], orders[2]], dusk).loads
+}
+
 type Few = Int where 0 <= it <= 12
 
 test "every load keeps to its lanes and its day, and its tanker is free" (

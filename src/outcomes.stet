@@ -6,12 +6,12 @@ import ./tank { Liters }
 // What became of the room in one tank. `lack` is none if nothing was cut.
 pub data Outcome { carried: Liters, cut: Liters, lack: Lack? }
 
+// The numbers are positions among the sources.
 pub type Lack =
-  | source  // No tanker anywhere fits the lane.
-  // Every source in reach is rationed to this building's days, or fewer. This is one.
-  | water(Size)
+  | source            // No tanker anywhere fits the lane.
+  | water(Size)       // Every source in reach has run out, and this is the one to name.
   | tankers           // No tanker in reach has time.
-  | tankers_at(Size)  // Some do, but none at this source, whose water would be due to the building.
+  | tankers_at(Size)  // Some do, but none at this source, which has water that's due to it.
 
 pub fn of(
   sources: [Source],
@@ -112,6 +112,8 @@ fn ends_of_day(
   })
 }
 
+// Water is due to an applicant if it's left unbooked, or takes another further. Only a lack of
+// tankers can keep that from it.
 fn lack_of(at: Size, applicant: Applicant, carried: Liters, reach: [Size], ends: [End]) -> Lack {
   nearest = reach.first() else return :source
   next_rank = applicant.rank_with(carried + 1)

@@ -5,11 +5,11 @@
 // serve only those stops. What they left then goes by other tankers, or to other buildings. The
 // liters on a kept stop can still rise and fall, so rationing has the last word on who gets what.
 import ./loads { Load, Order, fits_lane, pack }
+import ./outcomes
 import ./plan { Applicant, Source, Timetable }
 import ./rationing { Need, ration }
 import ./sharing { Grant, Link, Member }
 import ./tank { Liters }
-import ./outcomes
 
 // `reaches` has the sources that may serve each applicant, nearest first.
 //
@@ -111,8 +111,9 @@ fn Attempt.spent(self, applicants: [Applicant]) -> List<Load> {
   })
 }
 
-// Which sources can't keep their new loads yet, because someone who was stranded elsewhere may turn
-// to them, and is drier than any of their own who were. So one source always goes ahead.
+// A source can't keep its new loads yet if someone who was stranded elsewhere may turn to it, and
+// is drier than all whom it stranded itself. The source that stranded the driest of all never
+// waits.
 fn must_wait(applicants: [Applicant], reaches: [List<Size>], attempts: [Attempt]) -> List<Bool> {
   driest = attempts.map(each => each.stranded.map(at => applicants[at].rank_with(0)).min())
   var waits = List.filled(attempts.size, false)
@@ -129,6 +130,7 @@ fn must_wait(applicants: [Applicant], reaches: [List<Size>], attempts: [Attempt]
 fn stop_count(loads: [Load]) -> Int { loads.sum(load => load.drops.size) }
 
 // The most that a kept load could bring to each of its stops, if its spare room is shared fairly.
+// `served` counts the kept loads as delivered.
 fn topped_up(source: Source, served: [Applicant], load: Load) -> Load {
   spare = source.vehicles[load.vehicle].capacity - load.liters()
   extras = ration(load.drops.map(drop => served[drop.order].need), spare)

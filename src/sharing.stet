@@ -139,6 +139,9 @@ fn Group.draw_up_to(edit self, line: Line) -> Short? {
   @flow_up_to(line, link => link.liters)
 }
 
+// What flows along an edge is added to a link, or taken from it.
+data Move { member: Size, link: Size, sign: Int }
+
 // This is a maximum flow, in which a member's want of water passes to a source, and from one that's
 // empty on to a member whose `movable` liters could be drawn elsewhere. The shortest paths are
 // taken first, so a member is only moved off a source for one who has no other.
@@ -149,10 +152,19 @@ fn Group.flow_up_to(edit self, line: Line, movable: fn(Link) -> Int) -> Short? {
   // The nodes are the sources, the members and then the two ends.
   (first_member, start) = (@spare.size, @spare.size + @members.size)
   var edges = List<(Int, Int)>(), capacities = List<u32>()
+  var moves = List<Move>()
   for at, member in @members {
-    for link in member.links {
-      edges.extend([(first_member + at, link.source), (link.source, first_member + at)])
-      capacities.extend([u32(link.limit - link.liters), u32(movable(link))])
+    // Leaving out the edges that can carry nothing makes this much faster.
+    if wants[at] == 0 and member.links.all(link => movable(link) == 0) { continue }
+    for place, link in member.links {
+      edges.push((first_member + at, link.source))
+      capacities.push(u32(link.limit - link.liters))
+      moves.push(Move { member: at, link: place, sign: 1 })
+      if movable(link) == 0 { continue }
+
+      edges.push((link.source, first_member + at))
+      capacities.push(u32(movable(link)))
+      moves.push(Move { member: at, link: place, sign: -1 })
     }
   }
 
@@ -168,15 +180,11 @@ fn Group.flow_up_to(edit self, line: Line, movable: fn(Link) -> Int) -> Short? {
 
   network = graph.Network.from_edges(start + 2, edges) else panic("every edge joins two nodes")
   flow = network.max_flow(start, start + 1, capacities)
-  var edge = 0
-  for edit member in @members {
-    for edit link in member.links {
-      link.liters += Int(flow.edge_flows[edge]) - Int(flow.edge_flows[edge + 1])
-      edge += 2
-    }
+  for edge, move in moves {
+    @members[move.member].links[move.link].liters += move.sign * flow.edge_flows[edge]
   }
 
-  for source, edit spare in @spare { spare -= flow.edge_flows[edge + wants.size + source] }
+  for source, edit spare in @spare { spare -= flow.edge_flows[moves.size + wants.size + source] }
 
   if flow.total == wants.sum() { return none }
   Short {
