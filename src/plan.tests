@@ -44,3 +44,8 @@ test "a tanker's last trip also takes the water that it has no time to bring to 
   outcome = outcomes(8_000, [applicant(0, 9_000), far], day: 40m)
   expect outcome == [(7_000, 2_000, 0), (1_000, 0, 8_000)]
 }
+
+test "when small shares take too many stops, fewer and larger ones use more of the water" {
+  carried = outcomes(40_000, List.filled(200, applicant(0, 9_000))).sum(((liters, _, _)) => liters)
+  expect carried > 40_000 - 200
+}

@@ -82,7 +82,20 @@ fn next_round(
   waits = must_wait(after(applicants, loads), reaches, attempts)
   var round = Round { loads, kept: [], is_settled: true }
   for at, each in attempts {
-    round.kept.push(if waits[at] { each.refilled } else { each.refilled + each.spent(applicants) })
+    var spent = if waits[at] { List<Load>() } else { each.spent(applicants) }
+
+    // Larger shares are less even, so they're only for when no other tanker could help.
+    has_help = spent.size < each.packed.size or each.stranded.any(one => {
+      reaches[one].any(other => other != at and attempts[other].left.has_time_for(applicants[one]))
+    })
+
+    if not spent.is_empty() and not has_help {
+      round.loads[at] = each.refilled
+      spent = each.with_larger_shares(served, after(applicants, round.loads))
+      round.loads[at].extend(spent)
+    }
+
+    round.kept.push(each.refilled + spent)
     if not each.stranded.is_empty() or stop_count(each.refilled) < stop_count(kept[at]) {
       round.is_settled = false
     }
@@ -91,16 +104,22 @@ fn next_round(
   round
 }
 
-// One source's try at carrying its grants. The kept loads are `refilled`, and the rest is `packed`
-// onto what's `left` of the source after them. No tanker had time for those who are `stranded`.
-data Attempt { refilled: List<Load>, left: Source, packed: List<Load>, stranded: List<Size> }
+// One source's try at carrying its grants. The kept loads are `refilled`, and what's still `due` is
+// `packed` onto what's `left` of the source. No tanker had time for those who are `stranded`.
+data Attempt {
+  refilled: List<Load>,
+  due: Map<Size, Liters>,
+  left: Source,
+  packed: List<Load>,
+  stranded: List<Size>,
+}
 
 fn attempt(source: Source, applicants: [Applicant], fullest: [Load], grants: [Grant]) -> Attempt {
   var due = Map.of(grants, grant => (grant.building, grant.liters))
   refilled = refill(source, applicants, fullest, edit due)
   left = source.after(refilled)
   (packed, stranded) = pack_rest(left, applicants, due)
-  Attempt { refilled, left, packed, stranded }
+  Attempt { refilled, due, left, packed, stranded }
 }
 
 // The new loads of the tankers that ran out of time.
@@ -110,6 +129,36 @@ fn Attempt.spent(self, applicants: [Applicant]) -> List<Load> {
     @stranded.any(at => fits_lane(width, applicants[at].lane_width))
   })
 }
+
+// Each of these packs the source's whole day again, and gains less than the one before.
+const extra_packings = 3
+
+// Small shares take many stops. So the water that was stranded is offered to those who weren't, for
+// as long as the tankers then carry more. `others` counts every load but these as delivered.
+fn Attempt.with_larger_shares(self, served: [Applicant], others: [Applicant]) -> List<Load> {
+  var best = copy @packed, stranded = copy @stranded
+  var needs = Map.of(@due.keys(), at => (at, others[at].need))
+  water = @due.values().sum(liters => Int(liters))
+  for _ in 0..extra_packings {
+    carried = liters_by_applicant(best)
+    for at in stranded {
+      needs[at] = Need { ..others[at].need, room: carried.get(at) else 0 }
+    }
+
+    (ids, shares) = (needs.keys(), ration(needs.values(), water))
+    if stranded.is_empty() or shares.sum(liters => Int(liters)) <= total(best) { break }
+
+    due = Map.of_pairs(List.filled_by(ids.size, at => (ids[at], shares[at])))
+    (packed, still_stranded) = pack_rest(@left, served, due)
+    if total(packed) <= total(best) { break }
+    best = packed
+    stranded = still_stranded
+  }
+
+  best
+}
+
+fn total(loads: [Load]) -> Int { loads.sum(load => load.liters()) }
 
 // A source can't keep its new loads yet if someone who was stranded elsewhere may turn to it, and
 // is drier than all whom it stranded itself. The source that stranded the driest of all never
