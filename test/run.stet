@@ -131,6 +131,17 @@ fn main() {
     if not (half * 99 / 100 <= kept <= half) { panic("{kept} liters are booked of {half}") }
   }
 
+  // Half of the points now lack tankers and the rest water, which takes the most rounds to plan.
+  for at, point in points {
+    _ = allow(admin, day, point, if at % 2 == 0 { 9_000_000 } else { 300_000 })
+  }
+
+  began_again = Clock.monotonic()
+  _ = admin.post_json<Day>("/days/{day}/bookings", "\{}")
+  took = Clock.monotonic() - began_again
+  Console.print("booked again in {took}")
+  if took > 20s { panic("booking is too slow") }
+
   // The bookings are really on the disk.
   rationed = admin.get_json<Day>("/days/{day}")
   _ = exec.stop(server, :kill, 0s)
