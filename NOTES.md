@@ -1,28 +1,22 @@
 # Notes
 
 ## Open questions
-- **How far should a shortage be shared?** Rationing is exact among the buildings that one filling
-  point serves. Booking evens things out only roughly between points, and only where that adds at
-  most 5 km to a journey. So two parts of the city can end at different days of supply.
-  The choice of point goes by water, so one's spare tankers don't help another until a dispatcher
-  moves them.
-- **How much does a resident use?** The spec doesn't say. Everyone counts as 135 liters a day, the
-  Indian planning norm for cities, so a building gains nothing by using its water faster.
-- **Who checks what caretakers report?** Nobody does. Anyone may sign up, and levels, residents and
-  addresses are taken on trust. Dispatchers can see, correct and remove any building.
-- **How long should past days be kept?** For now, forever. They're held in memory, so a city-sized
-  service will need a limit.
+None.
 
 ## Rules that must always hold
 1. A trip is never assigned more than its tanker carries.
-2. A building is never assigned more than its tank is estimated to have room for.
+2. A building is never assigned more than its tank is estimated to have room for, however many
+   points serve it.
 3. Asking twice never improves a building's place.
-4. Rationing cuts the best-supplied buildings first.
+4. Rationing cuts the best-supplied buildings first, whichever point in reach the water comes from.
 5. No water is booked beyond a filling point's allowance for the day.
-6. Every liter that's cut from a delivery is explained.
+6. Every liter that's cut from a delivery is explained, with a true reason and figures.
 7. A tanker is never booked into a lane that's too narrow for it, or for two trips at once.
+8. Booking cuts nobody while a point in reach has both water and a tanker to spare for them.
 
 ## Other rules
+- Every resident counts as 135 liters a day. Anyone may sign up, and reports are taken on trust, but
+  dispatchers can see, correct and remove any building. Past days are kept forever.
 - An address is a PIN code, a lane and a door, and can be registered once. Case, spaces and
   punctuation don't count, but "St" and "Street" differ, here and in the list of narrow lanes.
 - A caretaker has at most 200 buildings, each in the Chennai area with up to 1,000,000 liters and
@@ -38,11 +32,25 @@
   20:00, and tomorrow from then on. A trip that isn't sent by 20:00 lapses.
 - Times allow 20 minutes to fill, 15 at each stop, and 15 km/h in a straight line. An arrival period
   lasts an hour, and doesn't move if the tanker is sent late.
-- A load goes to the neediest building, and is filled up for the neediest within 1 km of it. An order
-  may be split between loads. A load leaves part full if no neighbor needs the rest, and there's no
-  smallest delivery.
+- A building's reach is every filling point no more than 5 km further off than the nearest that has
+  water left and a tanker that fits its lane. Several of them may serve it on one day, each by its
+  own tankers. With enough water and tankers at the nearest, it's served from there.
+- Where a point has a tanker with time for a building that's cut, its water takes no other building
+  to more days of supply. Rounding may leave it a liter for each building in reach that's cut.
+- When tankers are short, the driest buildings go first, whichever point they're nearer. But those
+  whom idle tankers elsewhere can serve go last, if that leaves the driest buildings better off.
+  They all do or none does, so a plan isn't always the most that the tankers could carry.
+- If small shares would take more stops than the tankers have time for, and no other point can help,
+  fewer buildings get larger ones, so that more of the water is delivered.
+- A booking gives a building one reason. It's `no_tanker` if a point in reach has water left, or
+  takes another building further, and has no tanker with time. Otherwise it's `rationed`, and names
+  the nearest point that serves the building, or the nearest in reach. Its days count all its water.
+- A load goes to the neediest building, and is filled up for the neediest within 1 km of it. An
+  order may be split between loads. A load leaves part full if no neighbor needs the rest, and
+  there's no smallest delivery.
 - A fall in the allowance, a fuller tank, a withdrawal, a changed tanker or a narrower lane cuts
-  bookings at once, and the rest keep their periods. A fall is shared among those who are booked.
+  bookings at once, and the rest keep their periods. A fall cuts only that point's unsent trips.
+  It's shared among those who are booked on them, counting what other points bring them.
 - New requests, a higher allowance and freed water wait until a dispatcher books again. That may
   move any unsent delivery, and replaces that day's cuts for the buildings that it considers.
 - A trip can't be sent before it's due to start, or before the tanker's earlier deliveries are
