@@ -1,4 +1,4 @@
-import server/scenarios { wait }
+import server/scenarios { anonymous, wait }
 import ./main { with_server }
 import ./scenes { sign_up }
 
@@ -10,6 +10,20 @@ test "an address is registered once, however it's spelled and whoever asks" {
     expect scenes.register(ann, "12/A").status() == 201
     expect scenes.register(bo, "12-a", lane: "MADA  STREET.").text_at("error") == "address_taken"
     expect scenes.register(bo, "12/A", lane: "Tank Street").status() == 201
+  })
+}
+
+test "only a member can register a building, and it's theirs alone" {
+  with_server(() => {
+    (ann, bo) = (sign_up("ann"), sign_up("bo"))
+    expect scenes.register(anonymous(), "1").status() == 401
+    path = "/buildings/{scenes.created(scenes.register(ann, "1"))}"
+    expect ann.get(path).status() == 200 and bo.get(path).status() == 404
+
+    // Registering the same address neither takes the building nor shows whose it is.
+    refused = scenes.register(bo, "1")
+    expect refused.status() == 409 and not refused.contains("ann")
+    expect ann.get(path).status() == 200 and bo.get("/buildings").int_at("items.size") == 0
   })
 }
 

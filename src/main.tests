@@ -13,13 +13,16 @@ pub fn with_server(scene: fn()) {
 
 fn set_up_customer(name: Str) -> Customer {
   (caretaker, spare) = (sign_up(name), log_in(name))
-  building = scenes.ask_for(caretaker, name, size: 30_000)
+
+  // An address can only be registered once. To send this again, the access test varies each `name`
+  // that has the customer's in it, so the lane needs one.
+  building = scenes.ask_for(caretaker, name, size: 30_000, lane: "{name} Street")
   admin = log_in("admin")
   point = scenes.add_point(admin)
   for number in 0..2 { _ = scenes.add_tanker(admin, point, "TN {number} {point}") }
   _ = scenes.allow(admin, point, 25_000)
-  _ = admin.put("/narrow-lanes/600004/mada-street", `{"width_cm":200}`)
-  _ = admin.delete("/narrow-lanes/600004/mada-street")
+  _ = admin.put("/narrow-lanes/600004/{name}-street", `{"width_cm":200}`)
+  _ = admin.delete("/narrow-lanes/600004/{name}-street")
   _ = admin.post("/days/{scenes.today}/bookings", "")
 
   // One of the building's trips is made, and the rest stay booked.
