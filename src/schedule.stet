@@ -4,11 +4,12 @@
 // tankers that ran out of time, and the next rations the water again, with those tankers able to
 // serve only those stops. What they left then goes by other tankers, or to other buildings. The
 // liters on a kept stop can still rise and fall, so rationing has the last word on who gets what.
+import ./flow { Link, Member }
 import ./loads { Load, Order, fits_lane, pack }
 import ./outcomes
 import ./plan { Applicant, Source, Timetable }
 import ./rationing { Need, ration }
-import ./sharing { Grant, Link, Member }
+import ./sharing { Grants }
 import ./tank { Liters }
 
 // `reaches` has the sources that may serve each applicant, nearest first.
@@ -114,8 +115,8 @@ data Attempt {
   stranded: List<Size>,
 }
 
-fn attempt(source: Source, applicants: [Applicant], fullest: [Load], grants: [Grant]) -> Attempt {
-  var due = Map.of(grants, grant => (grant.building, grant.liters))
+fn attempt(source: Source, applicants: [Applicant], fullest: [Load], grants: Grants) -> Attempt {
+  var due = copy grants
   refilled = refill(source, applicants, fullest, edit due)
   left = source.after(refilled)
   (packed, stranded) = pack_rest(left, applicants, due)
@@ -197,11 +198,7 @@ fn members(
   kept: Timetable,
   fullest: Timetable,
 ) -> List<Member> {
-  var all = List.filled_by(applicants.size, at => Member {
-    building: at,
-    need: applicants[at].need,
-    links: [],
-  })
+  var all = List.filled_by(applicants.size, at => Member { need: applicants[at].need, links: [] })
 
   sources_left = List.filled_by(sources.size, at => sources[at].after(kept[at]))
   (booked, most) = (

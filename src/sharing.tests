@@ -5,10 +5,10 @@ fn on(sources: [Size]) -> List<Link> { sources.map(source => Link { source, limi
 
 // The liters that each dry building gets from each source.
 fn shares(water: List<Size>, links: [List<Link>]) -> List<List<Int>> {
-  members = List.filled_by(links.size, at => Member { building: at, need: dry, links: links[at] })
+  members = List.filled_by(links.size, at => Member { need: dry, links: links[at] })
   var liters = List.filled(links.size, List.filled(water.size, 0))
   for source, grants in share(members, water) {
-    for grant in grants { liters[grant.building][source] += grant.liters }
+    for building, given in grants { liters[building][source] += given }
   }
 
   liters
@@ -65,7 +65,6 @@ test "buildings that can all draw on every source are rationed as if there were 
   // A tank's water and its room add up to its size.
   needs = wanted.map(((need, _)) => Need { ..need, held: min(need.held, 1_000_000 - need.room) })
   members = List.filled_by(wanted.size, building => Member {
-    building,
     need: needs[building],
     links: List.filled_by(4, at => Link {
       source: (wanted[building].1 + at) % 4,
@@ -75,8 +74,8 @@ test "buildings that can all draw on every source are rationed as if there were 
 
   var liters = List.filled(needs.size, Liters(0))
   for source, grants in share(members, water.map(each => Size(each))) {
-    expect grants.sum(grant => Int(grant.liters)) <= water[source]
-    for grant in grants { liters[grant.building] += grant.liters }
+    expect grants.values().sum(given => Int(given)) <= water[source]
+    for building, given in grants { liters[building] += given }
   }
 
   expect liters == rationing.ration(needs, water.sum(each => Int(each)))
