@@ -14,7 +14,17 @@ pub data Link { source: Size, limit: Liters, booked: Liters = 0, liters: Liters 
 // A building's links are in the order that it prefers them.
 pub data Member { need: Need, links: List<Link> }
 
-pub fn Member.drawn(self) -> Int { @links.sum(link => Int(link.liters)) }
+pub fn Member.drawn(self) -> Int {
+  claim result == @total()
+
+  @links.sum(link => Int(link.liters))
+}
+
+pub spec fn Member.total(self) -> Int { @links.sum(link => link.liters) }
+
+pub spec fn Member.from(self, source: Int) -> Int {
+  @links.sum(link => if link.source == source { link.liters } else { 0 })
+}
 
 // What it lacks of its share at a line. This is negative if it has more.
 pub fn Member.want(self, line: Line) -> Int { share_at(@need, line) - @drawn() }
@@ -29,8 +39,108 @@ pub data Group { members: List<Size>, sources: List<Bool> }
 // The members that can't all be brought up to a line, and the sources that they've emptied.
 pub data Short { members: List<Bool>, sources: List<Bool> }
 
+pub spec fn is_in(marks: [Bool], at: Int) -> Bool { 0 <= at < marks.size and marks[at] }
+
+// All of a source's water, whether it's drawn or not.
+pub spec fn Network.water(self, source: Int) -> Int {
+  (@spare.get(source) else 0) + @members.sum(member => member.from(source))
+}
+
+pub spec fn Network.has_group(self, group: Group) -> Bool {
+  group.sources.size == @spare.size and every at in group.members { at < @members.size }
+}
+
+// Only the liters that it draws on these sources have changed.
+pub spec fn Member.is_redrawn(self, was: Member, sources: [Bool]) -> Bool {
+  @need == was.need and @links.size == was.links.size and every place, link in @links {
+    link.source == was.links[place].source
+      and link.limit == was.links[place].limit
+      and (is_in(sources, link.source) or link.liters == was.links[place].liters)
+  }
+}
+
+// Only the group's links have changed, and no water has been made or lost.
+pub spec fn Network.is_redrawn(self, was: Network, group: Group) -> Bool {
+  @members.size == was.members.size
+    and @spare.size == was.spare.size
+    and (every at, member in @members {
+      member.is_redrawn(was.members[at], group.sources)
+        and (group.members.has(at) or member == was.members[at])
+    })
+    and every source, spare in @spare {
+      @water(source) == was.water(source)
+        and (is_in(group.sources, source) or spare == was.spare[source])
+    }
+}
+
+// These sources don't take it past the line.
+pub spec fn Member.is_under(self, line: Line, sources: [Bool]) -> Bool {
+  every link in @links {
+    if is_in(sources, link.source) and link.liters > 0 { @total() <= share_at(@need, line) }
+  }
+}
+
+pub spec fn Network.is_under(self, line: Line, group: Group) -> Bool {
+  @has_group(group) and every at in group.members { @members[at].is_under(line, group.sources) }
+}
+
+// It's redrawn toward the line, and nobody has less than they had.
+pub spec fn Network.is_raised(self, was: Network, line: Line, group: Group) -> Bool {
+  @is_redrawn(was, group)
+    and @is_under(line, group)
+    and every at, member in @members { member.total() >= was.members[at].total() }
+}
+
+pub spec fn Network.has_link(self, at: Size, place: Size, group: Group) -> Bool {
+  group.members.has(at)
+    and at < @members.size
+    and place < @members[at].links.size
+    and is_in(group.sources, @members[at].links[place].source)
+}
+
+// The short sources are empty, and only short members draw on them. Those are no higher than the
+// line, and can't draw more anywhere else in the group. Every other member has reached the line.
+pub spec fn Network.is_divided(self, short: Short, line: Line, group: Group) -> Bool {
+  @has_group(group)
+    and short.members.size == @members.size
+    and short.sources.size == @spare.size
+    and (every source, spare in @spare {
+      if short.sources[source] { group.sources[source] and spare == 0 }
+    })
+    and every at in group.members {
+      if short.members[at] {
+        @members[at].total() <= share_at(@members[at].need, line)
+          and every link in @members[at].links {
+            if is_in(group.sources, link.source) and link.liters < link.limit {
+              short.sources[link.source]
+            }
+          }
+      } else {
+        @members[at].total() >= share_at(@members[at].need, line)
+          and every link in @members[at].links {
+            if is_in(short.sources, link.source) { link.liters == 0 }
+          }
+      }
+    }
+}
+
 // Adds to what a member draws on one link, or takes from it if `liters` is negative.
-pub fn Network.add(edit self, at: Size, place: Size, liters: Int) {
+pub fn Network.add(edit self, at: Size, place: Size, liters: Int, group: Group) {
+  proved require @has_link(at, place, group)
+  proved require 0 <= @members[at].links[place].liters + liters <= @members[at].links[place].limit
+  proved require @spare.get(@members[at].links[place].source) is some(spare) and liters <= spare
+  claim @is_redrawn(old self, group)
+  claim every other, member in @members { other == at or member == (old @members)[other] }
+  claim @members[at].total() == (old @members)[at].total() + liters
+  claim every other, link in @members[at].links {
+    link.liters == (old @members)[at].links[other].liters + if other == place { liters } else { 0 }
+  }
+
+  claim every source, spare in @spare {
+    spare
+      == (old @spare)[source] - if source == @members[at].links[place].source { liters } else { 0 }
+  }
+
   edit link = @members[at].links[place]
   @spare[link.source] -= liters
   link.liters += liters
@@ -38,34 +148,70 @@ pub fn Network.add(edit self, at: Size, place: Size, liters: Int) {
 
 // Draws up to `most` on one link, as far as its limit and the source's water allow. Returns how
 // much that was.
-pub fn Network.draw(edit self, at: Size, place: Size, most: Int) -> Int {
-  link = @members[at].links[place]
-  liters = min(min(most, link.limit - link.liters), @spare[link.source])
+pub fn Network.draw(edit self, at: Size, place: Size, most: Int, line: Line, group: Group) -> Int {
+  proved require @has_link(at, place, group) and @is_under(line, group)
+  proved require most <= 0 or @members[at].total() + most <= share_at(@members[at].need, line)
+  claim @is_raised(old self, line, group)
+  claim 0 <= result <= max(most, 0) and @members[at].total() == (old @members)[at].total() + result
+
+  liters = min(most, @drawable(at, place))
   if liters <= 0 { return 0 }
-  @add(at, place, liters)
+  @add(at, place, liters, group)
   liters
 }
 
+fn Network.drawable(self, at: Size, place: Size) -> Int {
+  link = @members[at].links[place]
+  min(link.limit - link.liters, @spare[link.source])
+}
+
 // Moves up to `most` from one of a member's links to another. Returns how much that was.
-pub fn Network.move(edit self, at: Size, from: Size, to: Size, most: Int) -> Int {
-  liters = @draw(at, to, min(most, @members[at].links[from].liters))
-  @add(at, from, -liters)
+pub fn Network.move(
+  edit self,
+  at: Size,
+  from: Size,
+  to: Size,
+  most: Int,
+  line: Line,
+  group: Group,
+) -> Int {
+  proved require @has_link(at, from, group) and @has_link(at, to, group) and @is_under(line, group)
+  claim @is_raised(old self, line, group)
+  claim every other, member in @members { member.total() == (old @members)[other].total() }
+
+  liters = min(min(most, @members[at].links[from].liters), @drawable(at, to))
+  if liters <= 0 { return 0 }
+  @add(at, to, liters, group)
+  @add(at, from, -liters, group)
   liters
 }
 
 // Draws as much of each member's share as can be had, and returns who is short. Booked liters are
 // only moved to another source if nothing else will do.
 pub fn Network.draw_up_to(edit self, group: Group, line: Line) -> Short {
+  proved require @is_under(line, group)
+  claim @is_raised(old self, line, group) and @is_divided(result, line, group)
+
   short = @flow_up_to(group, line, keeps_booked: true)
-  if not short.members.has(true) { return short }
+  if not short.sources.has(true) { return short }
   @flow_up_to(group, line, keeps_booked: false)
 }
 
 fn Network.flow_up_to(edit self, group: Group, line: Line, keeps_booked: Bool) -> Short {
+  proved require @is_under(line, group)
+  claim @is_raised(old self, line, group)
+  claim if not keeps_booked or not result.sources.has(true) { @is_divided(result, line, group) }
+
   loop {
+    invariant @is_raised(old self, line, group)
+
     var search = @search(group, line, keeps_booked)
     if not search.has_water { return search.reached }
-    for at in group.members { @pull(at, line, edit search) }
+    for at in group.members {
+      invariant @is_raised(old self, line, group) and search.is_inside(self, group)
+
+      @pull(at, line, group, edit search)
+    }
   }
 }
 
@@ -83,11 +229,38 @@ data Search {
   keeps_booked: Bool,
 }
 
+spec fn Search.is_inside(self, network: Network, group: Group) -> Bool {
+  @reached.members.size == network.members.size
+    and @reached.sources.size == group.sources.size
+    and (every source, is_reached in @reached.sources {
+      if is_reached { group.sources[source] }
+    })
+    and every exits in @exits {
+      every exit in exits { network.has_link(exit.member, exit.place, group) }
+    }
+}
+
+// A member that's reached is no higher than the line, and has led the search to every source that
+// it could draw more on.
+spec fn Search.has_followed(self, member: Member, line: Line, group: Group) -> Bool {
+  member.total() <= share_at(member.need, line) and every link in member.links {
+    if is_in(group.sources, link.source) and link.liters < link.limit {
+      is_in(@reached.sources, link.source)
+    }
+  }
+}
+
 fn Link.movable(self, keeps_booked: Bool) -> Int {
   if keeps_booked { max(@liters - @booked, 0) } else { @liters }
 }
 
 fn Network.search(self, group: Group, line: Line, keeps_booked: Bool) -> Search {
+  proved require @is_under(line, group)
+  claim result.is_inside(self, group)
+  claim if not result.has_water and (not keeps_booked or not result.reached.sources.has(true)) {
+    @is_divided(result.reached, line, group)
+  }
+
   var search = Search {
     reached: Short {
       members: List.filled(@members.size, false),
@@ -101,8 +274,43 @@ fn Network.search(self, group: Group, line: Line, keeps_booked: Bool) -> Search 
 
   var depth: Size = 0
   loop {
+    invariant search.is_inside(self, group)
+    invariant if depth == 0 {
+      every is_reached in search.reached.sources { not is_reached }
+    }
+
+    invariant every at in group.members {
+      if search.reached.members[at] {
+        search.has_followed(@members[at], line, group)
+      } else {
+        depth == 0 or @members[at].total() >= share_at(@members[at].need, line)
+      }
+    }
+
     known = copy search.reached.sources
-    for at in reverse group.members {
+    for done, at in reverse group.members {
+      invariant search.is_inside(self, group)
+      invariant every source, is_known in known {
+        if is_known { search.reached.sources[source] }
+      }
+
+      invariant every one in group.members {
+        if search.reached.members[one] {
+          search.has_followed(@members[one], line, group)
+        } else {
+          depth == 0 or @members[one].total() >= share_at(@members[one].need, line)
+        }
+      }
+
+      invariant every i in done..group.members.size {
+        member = @members[group.members[i]]
+        search.reached.members[group.members[i]]
+          or (member.total() >= share_at(member.need, line)
+            and (keeps_booked or every link in member.links {
+              if is_in(known, link.source) { link.liters == 0 }
+            }))
+      }
+
       if search.reached.members[at] { continue }
       member = @members[at]
       is_reached = if depth == 0 {
@@ -111,25 +319,42 @@ fn Network.search(self, group: Group, line: Line, keeps_booked: Bool) -> Search 
         member.links.any(link => known[link.source] and link.movable(keeps_booked) > 0)
       }
 
-      if is_reached { search.visit(at, member, group.sources, known, depth) }
+      if is_reached { search.visit(at, self, group, known, depth) }
     }
 
-    for source, spare in @spare {
-      if search.reached.sources[source] and spare > 0 { search.has_water = true }
-    }
+    search.has_water = any source, spare in @spare { search.reached.sources[source] and spare > 0 }
 
     if search.has_water or search.reached.sources == known { return search }
     depth += 1
   }
 }
 
-// `known` are the sources that were reached before this depth, and `open` are all of the group's.
-fn Search.visit(edit self, at: Size, member: Member, open: [Bool], known: [Bool], depth: Size) {
+// `known` are the sources that were reached before this depth.
+fn Search.visit(edit self, at: Size, network: Network, group: Group, known: [Bool], depth: Size) {
+  proved require @is_inside(network, group) and network.has_group(group) and group.members.has(at)
+  proved require every source, is_known in known {
+    if is_known { is_in(group.sources, source) }
+  }
+
+  claim @is_inside(network, group)
+  claim @reached.members == (old @reached.members).with_item_at(at, true)
+  claim every source, was in old @reached.sources {
+    if was { @reached.sources[source] }
+  }
+
+  claim every link in network.members[at].links {
+    if is_in(group.sources, link.source) and link.liters < link.limit {
+      is_in(known, link.source) or @reached.sources[link.source]
+    }
+  }
+
   @reached.members[at] = true
-  for place, link in member.links {
+  for place, link in network.members[at].links {
+    invariant @is_inside(network, group)
+
     if known[link.source] {
       if link.movable(@keeps_booked) > 0 { @exits[link.source].push(Exit { member: at, place }) }
-    } else if open[link.source] and link.liters < link.limit {
+    } else if group.sources[link.source] and link.liters < link.limit {
       @reached.sources[link.source] = true
       @depths[link.source] = depth
     }
@@ -141,28 +366,52 @@ fn Search.is_at(self, source: Size, depth: Int) -> Bool {
 }
 
 // Draws what a member wants along the shortest chains that the search found.
-fn Network.pull(edit self, at: Size, line: Line, edit search: Search) {
+fn Network.pull(edit self, at: Size, line: Line, group: Group, edit search: Search) {
+  proved require @is_under(line, group) and search.is_inside(self, group) and group.members.has(at)
+  claim @is_raised(old self, line, group) and search.is_inside(self, group)
+
   var want = @members[at].want(line)
   for place in 0..@members[at].links.size {
+    invariant @is_raised(old self, line, group) and search.is_inside(self, group)
+    invariant @members[at].total() + want == share_at(@members[at].need, line)
+
     if want <= 0 { return }
     Link { source, limit, liters, .. } = @members[at].links[place]
     if not search.is_at(source, 0) { continue }
-    @make_spare(source, min(want, limit - liters), edit search)
-    want -= @draw(at, place, want)
+    @make_spare(source, min(want, limit - liters), line, group, edit search)
+    want -= @draw(at, place, want, line, group)
   }
 }
 
 // Moves members off a source until it has `liters` to spare, or has no exits left.
-fn Network.make_spare(edit self, source: Size, liters: Int, edit search: Search) {
+// allow(may-not-terminate): each call is for a deeper source
+fn Network.make_spare(
+  edit self,
+  source: Size,
+  liters: Int,
+  line: Line,
+  group: Group,
+  edit search: Search,
+) {
+  proved require @is_under(line, group) and search.is_inside(self, group)
+  claim @is_raised(old self, line, group) and search.is_inside(self, group)
+  claim every at, member in @members { member.total() == (old @members)[at].total() }
+
   while @spare[source] < liters and search.exits[source].last() is some(exit) {
+    invariant @is_raised(old self, line, group) and search.is_inside(self, group)
+    invariant every one, member in @members { member.total() == (old @members)[one].total() }
+
     Exit { member: at, place: from } = exit
     for to in 0..@members[at].links.size {
+      invariant @is_raised(old self, line, group) and search.is_inside(self, group)
+      invariant every one, member in @members { member.total() == (old @members)[one].total() }
+
       next = @members[at].links[to]
       if not search.is_at(next.source, search.depths[source] + 1) { continue }
       movable = @members[at].links[from].movable(search.keeps_booked)
       most = min(min(liters - @spare[source], movable), next.limit - next.liters)
-      @make_spare(next.source, most, edit search)
-      _ = @move(at, from, to, most)
+      @make_spare(next.source, most, line, group, edit search)
+      _ = @move(at, from, to, most, line, group)
     }
 
     if @spare[source] < liters { _ = search.exits[source].pop() }

@@ -83,6 +83,36 @@ pub fn ration(needs: [Need], water: Size) -> List<Liters> {
   needs.map(need => share_at(need, line))
 }
 
+// With these liters, `served` ends with no more for each resident than `cut`, unless that's full.
+// The 1 allows for rounding down to whole liters.
+pub spec fn is_even(cut: Need, cut_liters: Int, served: Need, served_liters: Int) -> Bool {
+  opaque
+  cut_liters >= cut.room
+    or (served.held + served_liters) * cut.residents
+      < (cut.held + cut_liters + 1) * served.residents
+}
+
+// So it's fair for one building to be at or above a line, and another at or below it.
+pub proof fn line_divides(
+  cut: Need,
+  cut_liters: Int,
+  served: Need,
+  served_liters: Int,
+  line: Line,
+) {
+  claim if cut_liters >= share_at(cut, line) and 0 < served_liters <= share_at(served, line) {
+    is_even(cut, cut_liters, served, served_liters)
+  }
+
+  line_is_fair(cut, served, line)
+}
+
+pub proof fn shares_rise(need: Need, low: Line, high: Line) {
+  claim if low <= high { share_at(need, low) <= share_at(need, high) }
+  claim if high == low + 1 { share_at(need, high) <= share_at(need, low) + 1 }
+  claim share_at(need, 0) == 0 and share_at(need, top_line) == need.room
+}
+
 spec fn is_fair(cut: Need, served: Need, line: Line) -> Bool {
   if share_at(cut, line) < cut.room and share_at(served, line) > 0 {
     (served.held + share_at(served, line)) * cut.residents

@@ -198,29 +198,35 @@ fn members(
   kept: Timetable,
   fullest: Timetable,
 ) -> List<Member> {
-  var all = List.filled_by(applicants.size, at => Member { need: applicants[at].need, links: [] })
+  claim result.size == applicants.size
+  claim every at, member in result {
+    member.need == applicants[at].need
+      and every link in member.links { link.source < sources.size and link.liters == 0 }
+  }
 
   sources_left = List.filled_by(sources.size, at => sources[at].after(kept[at]))
   (booked, most) = (
     kept.map(loads => liters_by_applicant(loads)),
     fullest.map(loads => liters_by_applicant(loads)),
   )
-  for at, edit member in all {
-    room = member.need.room
+
+  List.filled_by(applicants.size, at => {
+    need = applicants[at].need
+    var links = List<Link>()
     for source in reaches[at] {
       limit = if sources_left[source].has_time_for(applicants[at]) {
-        room
+        need.room
       } else {
-        min(most[source].get(at) else 0, room)
+        min(most[source].get(at) else 0, need.room)
       }
 
       if limit > 0 {
-        member.links.push(Link { source, limit, booked: booked[source].get(at) else 0 })
+        links.push(Link { source, limit, booked: booked[source].get(at) else 0 })
       }
     }
-  }
 
-  all
+    Member { need, links }
+  })
 }
 
 fn liters_by_applicant(loads: [Load]) -> Map<Size, Int> {
