@@ -4,6 +4,8 @@
 // can't get to some of them, those and the sources that they've emptied become a group with a lower
 // line, and the rest one with a higher line. So a source never takes one building past another that
 // is cut and could have drawn more on it.
+part proofs/sharing
+
 import ./flow { Group, Link, Member, Network, Short, is_in }
 import ./rationing {
   Line, Need, highest_line, is_even, line_divides, share_at, shares_rise, top_line,
@@ -17,6 +19,12 @@ pub spec fn granted(grants: Grants, at: Size) -> Int { grants.get(at) else 0 }
 
 pub spec fn granted_in_all(grants: [Grants], at: Size) -> Int {
   grants.sum(each => granted(each, at))
+}
+
+pub spec fn is_left_short(members: [Member], grants: [Grants], at: Int, source: Int) -> Bool {
+  0 <= at < min(members.size, 1 << 56)
+    and granted_in_all(grants, at) < members[at].need.room
+    and any link in members[at].links { link.source == source }
 }
 
 // Returns what each source gives. `water` is what each has. With `moves_back`, a member gives up
@@ -51,6 +59,18 @@ pub fn share(take members: List<Member>, water: [Size], moves_back: Bool = true)
     }
   }
 
+  // Nor does it keep back water from one, apart from a liter for each that's cut.
+  claim every at, cut in old members {
+    every link in cut.links {
+      if granted(result[link.source], at) < link.limit
+          and granted_in_all(result, at) < cut.need.room {
+        water[link.source] - result[link.source].values().sum()
+          <= range_list(0, (old members).size)
+            .count(one => is_left_short(old members, result, one, link.source))
+      }
+    }
+  }
+
   everyone = Group {
     members: List.filled_by(members.size, at => Size(at)),
     sources: List.filled(water.size, true),
@@ -63,7 +83,7 @@ pub fn share(take members: List<Member>, water: [Size], moves_back: Bool = true)
 
   prove every member in network.members { member.total() == 0 }
   prove every source in 0..water.size { network.water(source) == water[source] }
-  settle(edit network, everyone, 0, top_line, moves_back)
+  settle(edit network, everyone, 0, top_line, moves_back, proof_only(network.members))
   prove every cut in network.members {
     every served in network.members {
       every link in cut.links {
@@ -77,7 +97,24 @@ pub fn share(take members: List<Member>, water: [Size], moves_back: Bool = true)
     sources_are_fair(cut, served, everyone.sources)
   }
 
-  grants_of(network.members, water.size)
+  grants = grants_of(network.members, water.size)
+  prove every member in network.members {
+    every link in member.links { link.liters <= member.from(link.source) }
+  } by {
+    draws_on_a_link(member)
+  }
+
+  prove everyone.members == range_list(0, network.members.size)
+  prove every source in 0..water.size {
+    cut_count(network, everyone.members, source) == range_list(0, (old members).size)
+      .count(one => is_left_short(old members, grants, one, source))
+  } by {
+    prove every one in 0..network.members.size {
+      is_cut_at(network, one, source) == is_left_short(old members, grants, one, source)
+    }
+  }
+
+  grants
 }
 
 fn grants_of(members: [Member], source_count: Size) -> List<Grants> {
@@ -143,135 +180,46 @@ fn add_grants(edit grants: List<Grants>, at: Size, member: Member) {
   }
 }
 
-proof fn draws_on_a_link(member: Member) {
-  claim every link in member.links { link.liters <= member.from(link.source) }
-  claim every source: Size {
-    if member.from(source) > 0 {
-      any link in member.links { link.source == source and link.liters > 0 }
-    }
-  }
-}
-
-proof fn sources_are_fair(cut: Member, served: Member, sources: [Bool]) {
-  claim if are_fair(cut, served, sources) {
-    every link in cut.links {
-      if is_in(sources, link.source)
-          and cut.from(link.source) < link.limit
-          and served.from(link.source) > 0 {
-        is_even(cut.need, cut.total(), served.need, served.total())
-      }
-    }
-  }
-
-  draws_on_a_link(cut)
-  draws_on_a_link(served)
-}
-
-// No source of the group takes anyone past a member that could have drawn more on it.
-spec fn is_fair(network: Network, group: Group) -> Bool {
-  network.has_group(group) and every at in group.members {
-    every other in group.members {
-      are_fair(network.members[at], network.members[other], group.sources)
-    }
-  }
-}
-
-spec fn are_fair(cut: Member, served: Member, sources: [Bool]) -> Bool {
-  every unfilled in cut.links {
-    every used in served.links {
-      if is_in(sources, used.source)
-          and used.source == unfilled.source
-          and unfilled.liters < unfilled.limit
-          and used.liters > 0 {
-        is_even(cut.need, cut.total(), served.need, served.total())
-      }
-    }
-  }
-}
-
-spec fn has_reached(network: Network, group: Group, line: Line) -> Bool {
-  network.has_group(group) and every at in group.members {
-    network.members[at].total() >= share_at(network.members[at].need, line)
-  }
-}
-
-spec fn stays_within(network: Network, group: Group, line: Line) -> Bool {
-  network.has_group(group) and every at in group.members {
-    network.members[at].total() <= share_at(network.members[at].need, line)
-  }
-}
-
-proof fn members_are_even(cut: Member, served: Member, line: Line) {
-  claim if cut.total() >= share_at(cut.need, line)
-      and served.total() <= share_at(served.need, line) {
-    every used in served.links {
-      if used.liters > 0 { is_even(cut.need, cut.total(), served.need, served.total()) }
-    }
-  }
-
-  line_divides(cut.need, cut.total(), served.need, served.total(), line)
-}
-
 // Shares a group's water afresh, at lines from `low` to `high`.
 // allow(may-not-terminate): each part has fewer members or sources, or else a higher `low`
-fn settle(edit network: Network, group: Group, low: Line, high: Line, moves_back: Bool) {
-  proved require low <= high and stays_within(network, group, high)
-  claim network.is_redrawn(old network, group)
-  claim has_reached(network, group, low) and stays_within(network, group, high)
-  claim is_fair(network, group)
+fn settle(
+  edit network: Network,
+  group: Group,
+  low: Line,
+  high: Line,
+  moves_back: Bool,
+  full: ProofOnly<List<Member>>,
+) {
+  proved require can_settle(network, group, low, high, full)
+  claim network.is_redrawn(old network, group) and is_settled(network, group, low, high)
 
-  (short, line) = draw_to_one_line(edit network, group, low, high, moves_back) else return
+  (short, line) = draw_to_one_line(edit network, group, low, high, moves_back, full) else return
 
   // A link between the two parts stays as it is, since a short member has drawn all that it may on
   // it, and any other member nothing.
+  (lower, higher) = split(group, short)
+  spec divided = network
+  proof parts_can_settle(old network, network, group, short, lower, higher, low, line, high, full)
+  settle(edit network, lower, low, line, moves_back, proof_only(network.members))
+
+  spec half_done = network
+  proof is_untouched(divided, network, higher, line, high, full)
+  settle(edit network, higher, line, high, moves_back, full)
+  proof parts_join(divided, half_done, network, group, short, lower, higher, low, line, high)
+}
+
+// Returns the short part of a group, and the rest.
+fn split(group: Group, short: Short) -> (Group, Group) {
+  proved require short.sources.size == group.sources.size
+  claim is_split(group, short, result.0, result.1)
+
   lower = Group { members: group.members.filter(at => short.members[at]), sources: short.sources }
   higher = Group {
     members: group.members.filter(at => not short.members[at]),
     sources: List.filled_by(short.sources.size, at => group.sources[at] and not short.sources[at]),
   }
 
-  spec divided = network
-  prove every at in group.members {
-    lower.members.has(at) == short.members[at] and higher.members.has(at) != short.members[at]
-  }
-
-  settle(edit network, lower, low, line, moves_back)
-  spec half_done = network
-  prove network.is_redrawn(divided, group)
-  settle(edit network, higher, line, high, moves_back)
-  prove network.is_redrawn(half_done, group)
-  prove every at in lower.members { network.members[at] == half_done.members[at] }
-  prove stays_within(network, lower, line)
-    and has_reached(network, lower, low)
-    and is_fair(network, lower)
-  prove every at in group.members {
-    share_at(network.members[at].need, low)
-      <= share_at(network.members[at].need, line)
-      <= share_at(network.members[at].need, high)
-  } by {
-    shares_rise(network.members[at].need, low, line)
-    shares_rise(network.members[at].need, line, high)
-  }
-
-  prove every at in lower.members {
-    every link in network.members[at].links {
-      if is_in(higher.sources, link.source) { link.liters == link.limit }
-    }
-  }
-
-  prove every at in higher.members {
-    every link in network.members[at].links {
-      if is_in(lower.sources, link.source) { link.liters == 0 }
-    }
-  }
-
-  prove every at in group.members {
-    every other in group.members {
-      are_fair(network.members[at], network.members[other], group.sources)
-    }
-  } by {
-    members_are_even(network.members[at], network.members[other], line)
-  }
+  (lower, higher)
 }
 
 // Brings every member up to the same line, or else returns the part of the group that's shorter of
@@ -282,12 +230,13 @@ fn draw_to_one_line(
   low: Line,
   high: Line,
   moves_back: Bool,
+  full: ProofOnly<List<Member>>,
 ) -> (Short, Line)? {
-  proved require low <= high and stays_within(network, group, high)
+  proved require can_settle(network, group, low, high, full)
   claim network.is_redrawn(old network, group) and stays_within(network, group, high)
   claim match result {
     some((short, line)) => low <= line <= high and network.is_divided(short, line, group)
-    none => has_reached(network, group, low) and is_fair(network, group)
+    none => is_settled(network, group, low, high)
   }
 
   clear(edit network, group)
@@ -298,6 +247,15 @@ fn draw_to_one_line(
   if short.members.has(true) { return (short, line) }
   proof one_line_is_fair(network, group, low, line)
   if line == high {
+    prove high == top_line or every source, spare in network.spare {
+      if group.sources[source] { spare == 0 }
+    } by {
+      if high < top_line {
+        could_still_empty(old network, network, group, high, full)
+        is_emptied(network, group, high, full)
+      }
+    }
+
     if line == top_line and moves_back { move_to_first_sources(edit network, group) }
     proof is_still_within(old network, network, group, line, high)
     proof one_line_is_fair(network, group, low, line)
@@ -319,60 +277,6 @@ fn draw_to_one_line(
   proof is_still_within(old network, network, group, line, high)
   proof one_line_is_fair(network, group, low, line)
   none
-}
-
-proof fn one_line_is_fair(network: Network, group: Group, low: Line, line: Line) {
-  require low <= line and network.is_under(line, group) and has_reached(network, group, line)
-  claim has_reached(network, group, low) and is_fair(network, group)
-
-  prove every at in group.members {
-    share_at(network.members[at].need, low) <= share_at(network.members[at].need, line)
-  } by {
-    shares_rise(network.members[at].need, low, line)
-  }
-
-  prove every at in group.members {
-    every other in group.members {
-      are_fair(network.members[at], network.members[other], group.sources)
-    }
-  } by {
-    members_are_even(network.members[at], network.members[other], line)
-  }
-}
-
-proof fn is_still_under(network: Network, group: Group, line: Line, high: Line) {
-  require line <= high and network.is_under(line, group)
-  claim network.is_under(high, group)
-
-  prove every at in group.members { network.members[at].is_under(high, group.sources) } by {
-    shares_rise(network.members[at].need, line, high)
-  }
-}
-
-proof fn is_still_within(was: Network, network: Network, group: Group, line: Line, high: Line) {
-  require line <= high and stays_within(was, group, high)
-  require network.is_redrawn(was, group) and network.is_under(line, group)
-  claim stays_within(network, group, high)
-
-  prove every at in group.members {
-    network.members[at].total() <= share_at(network.members[at].need, high)
-  } by {
-    shares_rise(network.members[at].need, line, high)
-    draws_no_more(was.members[at], network.members[at])
-  }
-}
-
-proof fn draws_no_more(was: Member, member: Member) {
-  claim if was.links.size == member.links.size
-      and (every place, link in member.links { link.liters <= was.links[place].liters }) {
-    member.total() <= was.total()
-  }
-}
-
-spec fn is_clear(member: Member, sources: [Bool]) -> Bool {
-  every link in member.links {
-    if is_in(sources, link.source) { link.liters == 0 }
-  }
 }
 
 fn clear(edit network: Network, group: Group) {
@@ -468,14 +372,26 @@ fn move_to_first_sources(edit network: Network, group: Group) {
 
 // Whether no source has more than a liter left for each member that's cut and could draw on it.
 fn has_only_rounding_left(network: Network, group: Group) -> Bool {
-  var left = network.spare.map(spare => Int(spare))
-  for at in group.members {
-    member = network.members[at]
-    if member.drawn() == member.need.room { continue }
-    for link in member.links { left[link.source] -= 1 }
+  proved require network.has_group(group)
+  claim if result {
+    every source in 0..network.spare.size {
+      if group.sources[source] { is_spent(network, group, source) }
+    }
   }
 
-  every source, liters in left { liters <= 0 or not group.sources[source] }
+  cut = group.members.filter(at => network.members[at].drawn() < network.members[at].need.room)
+  for source, spare in network.spare {
+    invariant every done in 0..source {
+      if group.sources[done] { is_spent(network, group, done) }
+    }
+
+    if spare == 0 or not group.sources[source] { continue }
+    if spare > cut.count(at => network.members[at].links.any(link => link.source == source)) {
+      return false
+    }
+  }
+
+  true
 }
 
 // Takes back the liter that a member may have drawn above the line.
@@ -485,8 +401,15 @@ fn give_back(edit network: Network, group: Group, line: Line) {
     and has_reached(network, group, line)
   claim network.is_redrawn(old network, group)
   claim network.is_under(line, group) and has_reached(network, group, line)
+  claim every source, spare in network.spare {
+    spare <= (old network).spare[source] + cut_count(network, group.members, source)
+  }
 
   for done, at in group.members {
+    invariant every source, spare in network.spare {
+      spare <= (old network).spare[source] + cut_count(network, group.members[..done], source)
+    }
+
     invariant network.is_redrawn(old network, group)
     invariant stays_within(network, group, line + 1) and has_reached(network, group, line)
     invariant every i in 0..done {
@@ -497,6 +420,19 @@ fn give_back(edit network: Network, group: Group, line: Line) {
     proof shares_rise(member.need, line, line + 1)
     if member.want(line) >= 0 { continue }
     place = member.links.find_last_where(link => group.sources[link.source] and link.liters > 0)
+    spec before = network
     network.add(at, place else continue, -1, group)
+    prove every source in 0..network.spare.size {
+      cut_count(before, group.members[..done], source)
+        <= cut_count(network, group.members[..done], source)
+    } by {
+      prove every one in group.members[..done] {
+        if is_cut_at(before, one, source) { is_cut_at(network, one, source) }
+      }
+    }
+
+    prove if place is some(last) {
+      is_cut_at(network, at, network.members[at].links[last].source)
+    }
   }
 }
