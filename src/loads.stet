@@ -27,13 +27,56 @@ pub data Vehicle { capacity: Capacity, width: Width, free_at: Moment }
 pub data Drop { order: Size, liters: Liters, arrives: Moment }
 pub data Load { vehicle: Size, starts: Moment, returns: Moment, drops: List<Drop> }
 
-pub fn Load.liters(self) -> Int { @drops.sum(drop => Int(drop.liters)) }
+pub fn Load.liters(self) -> Int {
+  claim result == @total()
+
+  @drops.sum(drop => Int(drop.liters))
+}
+
+pub spec fn Load.total(self) -> Int { @drops.sum(drop => drop.liters) }
+
+pub spec fn total_on(loads: [Load]) -> Int { loads.sum(load => load.total()) }
+
+// The tanker can carry it and fits every lane, and it stops for no order twice.
+pub spec fn Load.fits(self, vehicles: [Vehicle], lanes: [Width?]) -> Bool {
+  @vehicle < vehicles.size
+    and @total() <= vehicles[@vehicle].capacity
+    and are_distinct(@drops)
+    and every drop in @drops {
+      drop.order < lanes.size
+        and (lanes[drop.order] is not some(width) or vehicles[@vehicle].width <= width)
+    }
+}
+
+pub spec fn are_distinct(drops: [Drop]) -> Bool {
+  every later in 0..drops.size {
+    every earlier in 0..later { drops[earlier].order != drops[later].order }
+  }
+}
+
+pub spec fn all_fit(loads: [Load], vehicles: [Vehicle], lanes: [Width?]) -> Bool {
+  every load in loads { load.fits(vehicles, lanes) }
+}
+
+// No load starts until its tanker is free, and is back from the earlier ones.
+pub spec fn take_turns(loads: [Load], vehicles: [Vehicle]) -> Bool {
+  every at, load in loads {
+    load.vehicle < vehicles.size
+      and vehicles[load.vehicle].free_at <= load.starts <= load.returns
+      and (every drop in load.drops { load.starts <= drop.arrives })
+      and every earlier in 0..at {
+        if loads[earlier].vehicle == load.vehicle { loads[earlier].returns <= load.starts }
+      }
+  }
+}
 
 pub fn fits_lane(tanker_width: Width, lane_width: Width?) -> Bool {
   lane_width is not some(width) or tanker_width <= width
 }
 
 fn travel_time(from: Position, to: Position) -> Duration {
+  claim result >= 0s
+
   from.squared_meters_to(to).isqrt().ceil_div(meters_per_minute) * 1m
 }
 
@@ -49,19 +92,51 @@ pub fn retime(
   edit loads: List<Load>,
   position: fn(Size) -> Position,
 ) {
-  var free_at = vehicles.map(vehicle => vehicle.free_at)
-  for edit load in loads {
-    load.starts = free_at[load.vehicle]
-    var here = source, leaves = load.starts + filling_time
-    for edit drop in load.drops {
-      drop.arrives = leaves + travel_time(here, position(drop.order))
-      here = position(drop.order)
-      leaves = drop.arrives + unloading_time
-    }
+  proved require every load in loads { load.vehicle < vehicles.size }
+  claim take_turns(loads, vehicles)
+  claim loads.size == (old loads).size
+    and every at, load in loads { load.is_retimed((old loads)[at]) }
 
-    load.returns = leaves + travel_time(here, source)
+  var free_at = vehicles.map(vehicle => vehicle.free_at)
+  for at in 0..loads.size {
+    invariant loads.size == (old loads).size
+      and every i, load in loads { load.is_retimed((old loads)[i]) }
+    invariant take_turns(loads[..at], vehicles) and are_free_at(free_at, vehicles, loads[..at])
+
+    edit load = loads[at]
+    load.time(source, free_at[load.vehicle], position)
     free_at[load.vehicle] = load.returns
   }
+}
+
+fn Load.time(edit self, source: Position, starts: Moment, position: fn(Size) -> Position) {
+  claim @is_retimed(old self)
+  claim starts == @starts <= @returns and every drop in @drops { starts <= drop.arrives }
+
+  var here = source, leaves = starts + filling_time
+  for edit drop in @drops {
+    drop.arrives = leaves + travel_time(here, position(drop.order))
+    here = position(drop.order)
+    leaves = drop.arrives + unloading_time
+  }
+
+  @starts = starts
+  @returns = leaves + travel_time(here, source)
+}
+
+// Only its times differ.
+pub spec fn Load.is_retimed(self, was: Load) -> Bool {
+  @vehicle == was.vehicle and @drops.size == was.drops.size and every at, drop in @drops {
+    drop.order == was.drops[at].order and drop.liters == was.drops[at].liters
+  }
+}
+
+spec fn are_free_at(free_at: [Moment], vehicles: [Vehicle], loads: [Load]) -> Bool {
+  free_at.size == vehicles.size
+    and (every at, vehicle in vehicles { vehicle.free_at <= free_at[at] })
+    and every load in loads {
+      load.vehicle < free_at.size and load.returns <= free_at[load.vehicle]
+    }
 }
 
 pub spec fn liters_for(drops: [Drop], order: Int) -> Int {
@@ -79,11 +154,9 @@ pub data Packing { loads: List<Load>, left: List<Liters> }
 // has been given so far. So a large tank can't keep the tankers from others that are dry. A tie
 // goes to the earlier order. Nothing arrives after `closes`.
 pub fn pack(source: Position, vehicles: [Vehicle], orders: [Order], closes: Moment) -> Packing {
-  claim every load in result.loads {
-    load.vehicle < vehicles.size
-      and load.drops.sum(drop => drop.liters) <= vehicles[load.vehicle].capacity
-  }
-
+  claim all_fit(result.loads, vehicles, orders.map(order => order.lane_width))
+  claim take_turns(result.loads, vehicles)
+  claim total_on(result.loads) + result.left.sum() == orders.sum(order => order.liters)
   claim result.left.size == orders.size
   claim every i, order in orders {
     carried_for(result.loads, i) + result.left[i] == order.liters
@@ -94,6 +167,10 @@ pub fn pack(source: Position, vehicles: [Vehicle], orders: [Order], closes: Mome
   var waiting =
     List.filled_by(orders.size, at => waiter(orders, left, at)).filter(each => left[each.order] > 0)
   while waiting.find_min_by(each => each.rank) is some(neediest) {
+    invariant all_fit(loads, vehicles, orders.map(order => order.lane_width))
+    invariant take_turns(loads, vehicles) and are_free_at(free_at, vehicles, loads)
+    invariant total_on(loads) + left.sum() == orders.sum(order => order.liters)
+
     first = waiting[neediest]
     nearby = waiting.filter(each => are_neighbors(first.position, each.position))
     demand = nearby.sum(each => Int(left[each.order]))
@@ -172,6 +249,14 @@ fn fill(
 ) -> (List<Drop>, Moment) {
   claim result.0.sum(drop => drop.liters) <= vehicle.capacity
   claim left.size == old left.size
+  claim result.0.sum(drop => drop.liters) + left.sum() == (old left).sum()
+  claim are_distinct(result.0) and vehicle.free_at <= result.1
+  claim every drop in result.0 {
+    drop.order < orders.size
+      and fits_lane(vehicle.width, orders[drop.order].lane_width)
+      and vehicle.free_at <= drop.arrives
+  }
+
   claim every i in 0..left.size { liters_for(result.0, i) + left[i] == (old left)[i] }
 
   var candidates = Heap<(Int, Size)>()
@@ -180,6 +265,12 @@ fn fill(
   var drops = List<Drop>(), spare: Liters = vehicle.capacity
   var here = source, leaves = vehicle.free_at + filling_time
   while spare > 0 and candidates.pop((a, b) => a < b) is some((_, at)) {
+    invariant are_distinct(drops) and vehicle.free_at <= leaves
+    invariant every drop in drops {
+      drop.order < left.size and (spare == 0 or left[drop.order] == 0)
+    }
+
+    if left[at] == 0 { continue }
     arrives = leaves + travel_time(here, orders[at].position)
     if arrives > closes or not fits_lane(vehicle.width, orders[at].lane_width) { continue }
 

@@ -1,6 +1,6 @@
 // What a day's loads leave each building short of, and why.
 import ./loads { Load, carried_for }
-import ./plan { Applicant, Source }
+import ./plan { Applicant, Source, is_safe }
 import ./tank { Liters }
 
 // What became of the room in one tank. `lack` is none if nothing was cut.
@@ -19,6 +19,7 @@ pub fn of(
   reaches: [List<Size>],
   timetable: [List<Load>],
 ) -> List<Outcome> {
+  proved require is_safe(timetable, sources, applicants)
   claim result.size == applicants.size
   claim every i, outcome in result {
     timetable.sum(loads => carried_for(loads, i)) == outcome.carried
@@ -62,6 +63,8 @@ pub fn could_give_way(
   reaches: [List<Size>],
   timetable: [List<Load>],
 ) -> List<Bool>? {
+  proved require is_safe(timetable, sources, applicants)
+
   liters = carried(timetable, applicants.size)
   ends = ends_of_day(sources, applicants, reaches, timetable, liters)
   has_choice = List.filled_by(applicants.size, at => reaches[at].any(source => {
@@ -92,6 +95,8 @@ fn ends_of_day(
   timetable: [List<Load>],
   carried: [Liters],
 ) -> List<End> {
+  proved require is_safe(timetable, sources, applicants)
+
   // Rounding may leave a liter for each building that's cut.
   var rounding = List.filled(sources.size, 0)
   for at, applicant in applicants {

@@ -1,7 +1,7 @@
 // A day at every filling point: the water is rationed, and the shares are packed into loads.
 import ./address { Position }
 import ./catchment
-import ./loads { Load, Vehicle, carried_for, fits_lane, last_start }
+import ./loads { Load, Vehicle, carried_for, fits_lane, last_start, all_fit, take_turns, total_on }
 import ./outcomes { Outcome }
 import ./rationing { Need }
 import ./schedule { schedule }
@@ -14,9 +14,39 @@ pub data Source { position: Position, water: Size, vehicles: List<Vehicle>, clos
 
 // What's left of a source's water and of its tankers' time, once they've made these loads.
 pub fn Source.after(self, loads: [Load]) -> Source {
+  proved require total_on(loads) <= @water and take_turns(loads, @vehicles)
+  claim result.is_after(self, loads)
+
   var left = Source { ..self, water: @water - loads.sum(load => load.liters()) }
-  for load in loads { left.vehicles[load.vehicle].free_at = load.returns }
+  for done, load in loads {
+    invariant left.has_driven(self, loads[..done]) and left.water == @water - total_on(loads)
+
+    left.vehicles[load.vehicle].free_at = load.returns
+  }
+
   left
+}
+
+pub spec fn Source.is_after(self, was: Source, loads: [Load]) -> Bool {
+  @water == was.water - total_on(loads) and @has_driven(was, loads)
+}
+
+// Each tanker is free from the end of its last load.
+spec fn Source.has_driven(self, was: Source, loads: [Load]) -> Bool {
+  @position == was.position
+    and @closes == was.closes
+    and @vehicles.size == was.vehicles.size
+    and every at, vehicle in @vehicles {
+      first = was.vehicles[at]
+      vehicle.capacity == first.capacity
+        and vehicle.width == first.width
+        and first.free_at <= vehicle.free_at
+        and (every load in loads {
+          if load.vehicle == at { load.returns <= vehicle.free_at }
+        })
+        and (vehicle.free_at == first.free_at
+          or any load in loads { load.vehicle == at and load.returns == vehicle.free_at })
+    }
 }
 
 // Whether a tanker that fits the applicant's lane has time for a trip to it.
@@ -36,16 +66,17 @@ pub type Timetable = List<List<Load>>
 pub data Plan { loads: Timetable, outcomes: List<Outcome> }
 
 pub fn plan_day(sources: [Source], applicants: [Applicant]) -> Plan {
-  claim is_safe(result, sources, applicants)
+  claim is_safe(result.loads, sources, applicants)
+
+  // Every liter of a tank's room is either carried or cut.
+  claim result.outcomes.size == applicants.size
+  claim every at, outcome in result.outcomes {
+    outcome.carried == carried_in_all(result.loads, at)
+      and outcome.carried + outcome.cut == applicants[at].need.room
+  }
 
   reaches = applicants.map(applicant => catchment.sources_in_reach(sources, applicant))
   loads = best_loads(sources, applicants, reaches)
-
-  // Nothing is proved of the flow that shares the water, so what comes of it is checked.
-  for at, source in sources {
-    if not fits(loads[at], source) { panic("a tanker or an allowance is overdrawn") }
-  }
-
   Plan { loads, outcomes: outcomes.of(sources, applicants, reaches, loads) }
 }
 
@@ -54,10 +85,13 @@ pub fn plan_day(sources: [Source], applicants: [Applicant]) -> Plan {
 // more than the idle tankers can serve, so the plan that leaves the driest buildings better off is
 // kept.
 fn best_loads(sources: [Source], applicants: [Applicant], reaches: [List<Size>]) -> Timetable {
+  claim is_safe(result, sources, applicants)
+
   first = schedule(sources, applicants, reaches)
   choosers = outcomes.could_give_way(sources, applicants, reaches, first) else return first
   yielding =
     List.filled_by(applicants.size, at => Applicant { ..applicants[at], gives_way: choosers[at] })
+  prove lanes_of(yielding) == lanes_of(applicants)
   second = schedule(sources, yielding, reaches)
   if driest_first(applicants, second) > driest_first(applicants, first) { second } else { first }
 }
@@ -67,25 +101,22 @@ fn driest_first(applicants: [Applicant], loads: Timetable) -> List<Int> {
   List.filled_by(applicants.size, at => applicants[at].rank_with(carried[at])).sorted()
 }
 
-fn fits(loads: [Load], source: Source) -> Bool {
-  loads.all(load => load.liters() <= source.vehicles[load.vehicle].capacity)
-    and loads.sum(load => load.liters()) <= source.water
+pub spec fn lanes_of(applicants: [Applicant]) -> [Width?] {
+  applicants.map(each => each.lane_width)
 }
 
-// No load is over its tanker's capacity, no source's water is overdrawn, no tank gets more than its
-// room from all of the sources, and every liter of that room is either carried or cut.
-spec fn is_safe(plan: Plan, sources: [Source], applicants: [Applicant]) -> Bool {
-  plan.loads.size == sources.size
-    and plan.outcomes.size == applicants.size
-    and (every at, source in sources {
-      plan.loads[at].sum(load => load.drops.sum(drop => drop.liters)) <= source.water
-        and every load in plan.loads[at] {
-          load.vehicle < source.vehicles.size
-            and load.drops.sum(drop => drop.liters) <= source.vehicles[load.vehicle].capacity
-        }
-    })
-    and (every i, outcome in plan.outcomes {
-      plan.loads.sum(loads => carried_for(loads, i)) == outcome.carried
-        and outcome.carried + outcome.cut == applicants[i].need.room
-    })
+pub spec fn carried_in_all(timetable: [List<Load>], applicant: Int) -> Int {
+  timetable.sum(loads => carried_for(loads, applicant))
+}
+
+// The source has the water for these loads, and its tankers can make them.
+pub spec fn Source.can_carry(self, loads: [Load], lanes: [Width?]) -> Bool {
+  total_on(loads) <= @water and all_fit(loads, @vehicles, lanes) and take_turns(loads, @vehicles)
+}
+
+// No source is overdrawn, and no tank gets more than its room from all of them.
+pub spec fn is_safe(timetable: [List<Load>], sources: [Source], applicants: [Applicant]) -> Bool {
+  timetable.size == sources.size
+    and (every at, source in sources { source.can_carry(timetable[at], lanes_of(applicants)) })
+    and every at, applicant in applicants { carried_in_all(timetable, at) <= applicant.need.room }
 }

@@ -12,6 +12,8 @@ pub type Supply = Int where 0 <= it <= 2 * max_liters
 pub data Need { held: Supply, room: Liters, residents: Residents }
 
 pub fn Need.after(self, liters: Liters) -> Need {
+  proved require liters <= @room
+
   Need { ..self, held: @held + liters, room: @room - liters }
 }
 

@@ -4,12 +4,18 @@
 // tankers that ran out of time, and the next rations the water again, with those tankers able to
 // serve only those stops. What they left then goes by other tankers, or to other buildings. The
 // liters on a kept stop can still rise and fall, so rationing has the last word on who gets what.
+part proofs/schedule
+
 import ./flow { Link, Member }
-import ./loads { Load, Order, fits_lane, pack }
+import ./loads {
+  Drop, Load, Order, all_fit, are_distinct, carried_for, fits_lane, liters_for, pack, take_turns,
+  total_on,
+}
 import ./outcomes
-import ./plan { Applicant, Source, Timetable }
+import ./plan { Applicant, Source, Timetable, carried_in_all, is_safe, lanes_of }
 import ./rationing { Need, ration }
-import ./sharing { Grants }
+import ./sharing { Grants, granted, granted_in_all }
+import ./state { Width }
 import ./tank { Liters }
 
 // `reaches` has the sources that may serve each applicant, nearest first.
@@ -22,13 +28,25 @@ pub fn schedule(
   reaches: [List<Size>],
   max_rounds: Int = 200,
 ) -> Timetable {
-  var fixed: Timetable = List.filled(sources.size, List<Load>())
+  claim is_safe(result, sources, applicants)
+
+  var fixed = no_loads(sources, applicants)
   loop {
-    left = List.filled_by(sources.size, at => sources[at].after(fixed[at]))
-    last = run_rounds(left, after(applicants, fixed), reaches, max_rounds)
-    for at, edit loads in fixed { loads.extend(last.loads[at]) }
+    invariant is_safe(fixed, sources, applicants)
+
+    (left, served) = (what_is_left(sources, applicants, fixed), after(applicants, fixed))
+    last = run_rounds(left, served, reaches, max_rounds)
+    spec earlier = fixed
+    fixed = List.filled_by(sources.size, at => fixed[at] + last.loads[at])
+    proof days_join(sources, applicants, earlier, left, served, last.loads, fixed)
     if last.is_settled { return fixed }
   }
+}
+
+fn no_loads(sources: [Source], applicants: [Applicant]) -> Timetable {
+  claim is_safe(result, sources, applicants) and every loads in result { loads.size == 0 }
+
+  List.filled(sources.size, List<Load>())
 }
 
 fn run_rounds(
@@ -37,8 +55,13 @@ fn run_rounds(
   reaches: [List<Size>],
   max_rounds: Int,
 ) -> Round {
-  var round = Round { loads: [], kept: List.filled(sources.size, List<Load>()), is_settled: false }
+  claim is_safe(result.loads, sources, applicants)
+
+  nothing = no_loads(sources, applicants)
+  var round = Round { loads: nothing, kept: nothing, is_settled: false }
   for number in 0..max_rounds {
+    invariant is_safe(round.loads, sources, applicants) and is_safe(round.kept, sources, applicants)
+
     // Two buildings could go on taking turns at their nearest source's last trip.
     moves_back = number < max_rounds / 4
     round = next_round(sources, applicants, reaches, round.kept, moves_back)
@@ -48,8 +71,22 @@ fn run_rounds(
   round
 }
 
+// The sources as they'd be once these loads were made.
+fn what_is_left(sources: [Source], applicants: [Applicant], loads: Timetable) -> List<Source> {
+  proved require is_safe(loads, sources, applicants)
+  claim are_left(result, sources, loads)
+
+  List.filled_by(sources.size, at => sources[at].after(loads[at]))
+}
+
 // The applicants as they'd be once these loads were delivered.
 fn after(applicants: [Applicant], loads: Timetable) -> List<Applicant> {
+  proved require every at, applicant in applicants {
+    carried_in_all(loads, at) <= applicant.need.room
+  }
+
+  claim are_served(result, applicants, loads)
+
   carried = outcomes.carried(loads, applicants.size)
   List.filled_by(applicants.size, at => Applicant {
     ..applicants[at],
@@ -68,11 +105,14 @@ fn next_round(
   kept: Timetable,
   moves_back: Bool,
 ) -> Round {
-  served = after(applicants, kept)
+  proved require is_safe(kept, sources, applicants)
+  claim is_safe(result.loads, sources, applicants) and is_safe(result.kept, sources, applicants)
+
+  (left, served) = (what_is_left(sources, applicants, kept), after(applicants, kept))
   fullest =
     List.filled_by(sources.size, at => kept[at].map(load => topped_up(sources[at], served, load)))
   grants = sharing.share(
-    members(sources, applicants, reaches, kept, fullest),
+    members(left, applicants, reaches, kept, fullest),
     sources.map(source => source.water),
     moves_back,
   )
@@ -80,9 +120,57 @@ fn next_round(
   attempts =
     List.filled_by(sources.size, at => attempt(sources[at], served, fullest[at], grants[at]))
   loads = attempts.map(each => each.refilled + each.packed)
+  proof attempts_are_safe(sources, applicants, grants, attempts, loads)
+  if attempts.all(each => each.stranded.is_empty()) {
+    is_settled = every at, each in attempts { each.left.vehicles == left[at].vehicles }
+    refilled = attempts.map(each => each.refilled)
+    prove every one in 0..applicants.size {
+      carried_in_all(refilled, one) <= carried_in_all(loads, one)
+    } by {
+      prove every at, each in loads { carried_for(refilled[at], one) <= carried_for(each, one) }
+    }
+
+    return Round { loads, kept: refilled, is_settled }
+  }
+
+  keep_spent(sources, applicants, served, reaches, attempts, loads)
+}
+
+// Ends a round in which some were stranded, by keeping the loads of the tankers that ran out of
+// time. `loads` are those of all of the attempts.
+fn keep_spent(
+  sources: [Source],
+  applicants: [Applicant],
+  served: [Applicant],
+  reaches: [List<Size>],
+  attempts: [Attempt],
+  take loads: Timetable,
+) -> Round {
+  proved require is_safe(loads, sources, applicants)
+    and attempts.size == sources.size
+    and lanes_of(served) == lanes_of(applicants)
+  proved require every at, each in attempts {
+    each.is_sound(sources[at], lanes_of(applicants)) and loads[at] == each.refilled + each.packed
+  }
+
+  claim is_safe(result.loads, sources, applicants)
+    and is_safe(result.kept, sources, applicants)
+    and not result.is_settled
+
   waits = must_wait(after(applicants, loads), reaches, attempts)
-  var round = Round { loads, kept: [], is_settled: true }
+  var kept = copy loads
   for at, each in attempts {
+    invariant is_safe(loads, sources, applicants) and is_safe(kept, sources, applicants)
+    invariant every later in at..sources.size {
+      loads[later] == attempts[later].refilled + attempts[later].packed
+    }
+
+    invariant every source in 0..sources.size {
+      every one in 0..applicants.size {
+        carried_for(kept[source], one) <= carried_for(loads[source], one)
+      }
+    }
+
     var spent = if waits[at] { List<Load>() } else { each.spent(applicants) }
 
     // Larger shares are less even, so they're only for when no other tanker could help.
@@ -91,18 +179,19 @@ fn next_round(
     })
 
     if not spent.is_empty() and not has_help {
-      round.loads[at] = each.refilled
-      spent = each.with_larger_shares(served, after(applicants, round.loads))
-      round.loads[at].extend(spent)
+      loads[at] = each.refilled
+      spent = each.with_larger_shares(served, after(applicants, loads))
+      loads[at] = each.refilled + spent
     }
 
-    round.kept.push(each.refilled + spent)
-    if not each.stranded.is_empty() or stop_count(each.refilled) < stop_count(kept[at]) {
-      round.is_settled = false
+    proof loads_join(sources[at], each.refilled, each.left, spent, lanes_of(applicants))
+    kept[at] = each.refilled + spent
+    prove every one in 0..applicants.size {
+      carried_in_all(kept, one) <= carried_in_all(loads, one)
     }
   }
 
-  round
+  Round { loads, kept, is_settled: false }
 }
 
 // One source's try at carrying its grants. The kept loads are `refilled`, and what's still `due` is
@@ -116,6 +205,11 @@ data Attempt {
 }
 
 fn attempt(source: Source, applicants: [Applicant], fullest: [Load], grants: Grants) -> Attempt {
+  proved require all_fit(fullest, source.vehicles, lanes_of(applicants))
+  proved require grants.values().sum() <= source.water
+    and every at, _ in grants { at < applicants.size }
+  claim result.is_sound(source, lanes_of(applicants)) and result.carries(grants, applicants.size)
+
   var due = copy grants
   refilled = refill(source, applicants, fullest, edit due)
   left = source.after(refilled)
@@ -125,6 +219,10 @@ fn attempt(source: Source, applicants: [Applicant], fullest: [Load], grants: Gra
 
 // The new loads of the tankers that ran out of time.
 fn Attempt.spent(self, applicants: [Applicant]) -> List<Load> {
+  proved require @left.can_carry(@packed, lanes_of(applicants))
+  claim @left.can_carry(result, lanes_of(applicants))
+  claim every at in 0..applicants.size { carried_for(result, at) <= carried_for(@packed, at) }
+
   @packed.filter(load => {
     width = @left.vehicles[load.vehicle].width
     @stranded.any(at => fits_lane(width, applicants[at].lane_width))
@@ -137,19 +235,34 @@ const extra_packings = 3
 // Small shares take many stops. So the water that was stranded is offered to those who weren't, for
 // as long as the tankers then carry more. `others` counts every load but these as delivered.
 fn Attempt.with_larger_shares(self, served: [Applicant], others: [Applicant]) -> List<Load> {
+  proved require served.size == others.size and @left.can_carry(@packed, lanes_of(served))
+  proved require @due.values().sum() <= @left.water
+    and (every at, _ in @due { at < served.size })
+    and every at in @stranded { at < served.size }
+  proved require every at, other in others { carried_for(@packed, at) <= other.need.room }
+  claim @left.can_carry(result, lanes_of(served))
+  claim every at, other in others { carried_for(result, at) <= other.need.room }
+
   var best = copy @packed, stranded = copy @stranded
   var needs = Map.of(@due.keys(), at => (at, others[at].need))
   water = @due.values().sum(liters => Int(liters))
   for _ in 0..extra_packings {
+    invariant @left.can_carry(best, lanes_of(served))
+    invariant every at, other in others { carried_for(best, at) <= other.need.room }
+    invariant every at, need in needs { at < others.size and need.room <= others[at].need.room }
+
     carried = liters_by_applicant(best)
     for at in stranded {
+      invariant every one, need in needs {
+        one < others.size and need.room <= others[one].need.room
+      }
+
       needs[at] = Need { ..others[at].need, room: carried.get(at) else 0 }
     }
 
-    (ids, shares) = (needs.keys(), ration(needs.values(), water))
-    if stranded.is_empty() or shares.sum(liters => Int(liters)) <= total(best) { break }
+    due = ration_among(needs, water)
+    if stranded.is_empty() or due.values().sum(liters => Int(liters)) <= total(best) { break }
 
-    due = Map.of_pairs(List.filled_by(ids.size, at => (ids[at], shares[at])))
     (packed, still_stranded) = pack_rest(@left, served, due)
     if total(packed) <= total(best) { break }
     best = packed
@@ -157,6 +270,21 @@ fn Attempt.with_larger_shares(self, served: [Applicant], others: [Applicant]) ->
   }
 
   best
+}
+
+fn ration_among(needs: Map<Size, Need>, water: Size) -> Grants {
+  claim result.values().sum() <= water
+  claim every id, liters in result { needs.get(id) is some(need) and liters <= need.room }
+
+  shares = ration(needs.values(), water)
+  var grants = Grants()
+  for at, id in needs.keys() {
+    invariant grants.values().sum() <= shares[..at].sum()
+
+    grants[id] = shares[at]
+  }
+
+  grants
 }
 
 fn total(loads: [Load]) -> Int { loads.sum(load => load.liters()) }
@@ -177,22 +305,26 @@ fn must_wait(applicants: [Applicant], reaches: [List<Size>], attempts: [Attempt]
   waits
 }
 
-fn stop_count(loads: [Load]) -> Int { loads.sum(load => load.drops.size) }
-
 // The most that a kept load could bring to each of its stops, if its spare room is shared fairly.
 // `served` counts the kept loads as delivered.
 fn topped_up(source: Source, served: [Applicant], load: Load) -> Load {
+  proved require load.fits(source.vehicles, lanes_of(served))
+  claim result.fits(source.vehicles, lanes_of(served))
+
   spare = source.vehicles[load.vehicle].capacity - load.liters()
   extras = ration(load.drops.map(drop => served[drop.order].need), spare)
-  var full = copy load
-  for at, edit drop in full.drops { drop.liters += extras[at] }
-  full
+  drops = List.filled_by(extras.size, at => Drop {
+    ..load.drops[at],
+    liters: load.drops[at].liters + extras[at],
+  })
+
+  Load { ..load, drops }
 }
 
 // An applicant may draw freely on a source that has a tanker with time for it, and on any other
 // only for its kept stops.
 fn members(
-  sources: [Source],
+  sources_left: [Source],
   applicants: [Applicant],
   reaches: [List<Size>],
   kept: Timetable,
@@ -201,10 +333,9 @@ fn members(
   claim result.size == applicants.size
   claim every at, member in result {
     member.need == applicants[at].need
-      and every link in member.links { link.source < sources.size and link.liters == 0 }
+      and every link in member.links { link.source < sources_left.size and link.liters == 0 }
   }
 
-  sources_left = List.filled_by(sources.size, at => sources[at].after(kept[at]))
   (booked, most) = (
     kept.map(loads => liters_by_applicant(loads)),
     fullest.map(loads => liters_by_applicant(loads)),
@@ -230,6 +361,8 @@ fn members(
 }
 
 fn liters_by_applicant(loads: [Load]) -> Map<Size, Int> {
+  claim every at: Size { (result.get(at) else 0) == carried_for(loads, at) }
+
   var liters = Map<Size, Int>()
   for load in loads {
     for drop in load.drops { liters.get_or_insert(drop.order, 0) += drop.liters }
@@ -243,22 +376,61 @@ fn liters_by_applicant(loads: [Load]) -> Map<Size, Int> {
 fn refill(
   source: Source,
   applicants: [Applicant],
-  take fullest: List<Load>,
-  edit due: Map<Size, Liters>,
+  fullest: [Load],
+  edit due: Grants,
 ) -> List<Load> {
-  for edit load in fullest {
-    for edit drop in load.drops {
-      edit liters = due.get_or_insert(drop.order, 0)
-      drop.liters = min(drop.liters, liters)
-      liters -= drop.liters
-    }
+  proved require all_fit(fullest, source.vehicles, lanes_of(applicants))
+  proved require every at, _ in due { at < applicants.size }
+  claim all_fit(result, source.vehicles, lanes_of(applicants))
+    and take_turns(result, source.vehicles)
+  claim takes_from(result, old due, due) and every at, _ in due { at < applicants.size }
 
-    load.drops.retain(drop => drop.liters > 0)
+  var refilled = List<Load>()
+  for load in fullest {
+    invariant all_fit(refilled, source.vehicles, lanes_of(applicants))
+    invariant takes_from(refilled, old due, due) and every at, _ in due { at < applicants.size }
+
+    drops = refill_drops(load.drops, edit due)
+    if not drops.is_empty() { refilled.push(Load { ..load, drops }) }
   }
 
-  fullest.retain(load => not load.drops.is_empty())
-  loads.retime(source.position, source.vehicles, edit fullest, order => applicants[order].position)
-  fullest
+  spec untimed = refilled
+  loads.retime(source.position, source.vehicles, edit refilled, order => applicants[order].position)
+  proof carry_the_same(untimed, refilled)
+  refilled
+}
+
+fn refill_drops(fullest: [Drop], edit due: Grants) -> List<Drop> {
+  proved require are_distinct(fullest)
+  claim are_distinct(result) and every drop in result {
+    any full in fullest { full.order == drop.order }
+  }
+
+  claim result.sum(drop => drop.liters) <= fullest.sum(drop => drop.liters)
+  claim result.sum(drop => drop.liters) + due.values().sum() == (old due).values().sum()
+  claim every at: Size {
+    liters_for(result, at) + granted(due, at) == granted(old due, at)
+  }
+
+  claim every at, _ in due {
+    (old due).has(at) or any full in fullest { full.order == at }
+  }
+
+  var drops = List<Drop>()
+  for done, full in fullest {
+    invariant are_distinct(drops) and every drop in drops {
+      any i in 0..done { fullest[i].order == drop.order }
+    }
+
+    invariant drops.sum(drop => drop.liters) <= fullest[..done].sum(drop => drop.liters)
+
+    edit owed = due.get_or_insert(full.order, 0)
+    liters = min(full.liters, owed)
+    owed -= liters
+    if liters > 0 { drops.push(Drop { ..full, liters }) }
+  }
+
+  drops
 }
 
 // Returns the new loads, and the applicants for whom no tanker had time to carry all that's `due`.
@@ -267,21 +439,60 @@ fn pack_rest(
   applicants: [Applicant],
   due: Map<Size, Liters>,
 ) -> (List<Load>, List<Size>) {
+  proved require due.values().sum() <= source.water and every at, _ in due { at < applicants.size }
+  claim source.can_carry(result.0, lanes_of(applicants))
+    and every at in result.1 { at < applicants.size }
+  claim result.1.size > 0 or total_on(result.0) == due.values().sum()
+  claim every at: Size {
+    carried_for(result.0, at) <= granted(due, at)
+      and (result.1.size > 0 or carried_for(result.0, at) == granted(due, at))
+  }
+
   ordered_by = due.keys()
   orders = due.map((at, liters) => {
     Applicant { need, position, lane_width, gives_way } = applicants[at]
     Order { position, lane_width, held: need.held, residents: need.residents, liters, gives_way }
   })
 
-  var packing = pack(source.position, source.vehicles, orders, source.closes)
-  for edit load in packing.loads {
-    for edit drop in load.drops { drop.order = ordered_by[drop.order] }
+  prove orders.size == ordered_by.size and every at, order in orders {
+    order.liters == granted(due, ordered_by[at])
+      and order.lane_width == applicants[ordered_by[at]].lane_width
   }
 
+  prove orders.sum(order => order.liters) == due.values().sum()
+  packing = pack(source.position, source.vehicles, orders, source.closes)
   var stranded = List<Size>()
   for at, liters in packing.left {
+    invariant stranded.size > 0 or every done in 0..at { packing.left[done] == 0 }
+
     if liters > 0 { stranded.push(ordered_by[at]) }
   }
 
-  (packing.loads, stranded)
+  (renumbered(packing.loads, ordered_by), stranded)
+}
+
+// Gives each drop the number that its order has in `numbers`.
+fn renumbered(loads: [Load], numbers: [Size]) -> List<Load> {
+  proved require every later in 0..numbers.size {
+    every earlier in 0..later { numbers[earlier] != numbers[later] }
+  }
+
+  claim result.size == loads.size
+    and every at, load in result { is_renumbered(load, loads[at], numbers) }
+  claim every at, load in result { load.total() == loads[at].total() }
+  claim total_on(result) == total_on(loads)
+  claim every at, number in numbers { carried_for(result, number) == carried_for(loads, at) } by {
+    prove every i, load in result {
+      liters_for(load.drops, number) == liters_for(loads[i].drops, at)
+    }
+  }
+
+  claim every number: Size { numbers.has(number) or carried_for(result, number) == 0 } by {
+    prove every load in result { numbers.has(number) or liters_for(load.drops, number) == 0 }
+  }
+
+  loads.map(load => Load {
+    ..load,
+    drops: load.drops.map(drop => Drop { ..drop, order: numbers[drop.order] }),
+  })
 }

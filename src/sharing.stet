@@ -240,6 +240,7 @@ fn draw_to_one_line(
   }
 
   clear(edit network, group)
+  proof is_still_within(old network, network, group, high, high)
   line = pooled_line(network, group).clamp(low, high)
   draw_preferred(edit network, group, line)
   short = network.draw_up_to(group, line)
@@ -304,6 +305,8 @@ fn clear(edit network: Network, group: Group) {
 
 // The line that the members would reach if they could all draw on all of the group's water.
 fn pooled_line(network: Network, group: Group) -> Line {
+  proved require stays_within(network, group, top_line)
+
   needs = group.members.map(at => network.members[at].need.after(network.members[at].drawn()))
   var water: Size = 0
   for source, spare in network.spare {

@@ -1,0 +1,131 @@
+// The terms and lemmas that prove the claims of src/schedule.stet.
+part of schedule
+
+spec fn are_left(left: [Source], sources: [Source], loads: [List<Load>]) -> Bool {
+  left.size == sources.size == loads.size
+    and every at, each in left { each.is_after(sources[at], loads[at]) }
+}
+
+spec fn are_served(served: [Applicant], applicants: [Applicant], loads: [List<Load>]) -> Bool {
+  served.size == applicants.size
+    and lanes_of(served) == lanes_of(applicants)
+    and every at, each in served {
+      Applicant { need, position, lane_width, .. } = applicants[at]
+      each.position == position
+        and each.lane_width == lane_width
+        and each.need.residents == need.residents
+        and each.need.held == need.held + carried_in_all(loads, at)
+        and each.need.room == need.room - carried_in_all(loads, at)
+    }
+}
+
+proof fn loads_join(source: Source, first: [Load], left: Source, second: [Load], lanes: [Width?]) {
+  require source.can_carry(first, lanes)
+    and left.is_after(source, first)
+    and left.can_carry(second, lanes)
+  claim source.can_carry(first + second, lanes)
+}
+
+proof fn days_join(
+  sources: [Source],
+  applicants: [Applicant],
+  first: [List<Load>],
+  left: [Source],
+  served: [Applicant],
+  second: [List<Load>],
+  both: [List<Load>],
+) {
+  require is_safe(first, sources, applicants) and is_safe(second, left, served)
+  require are_left(left, sources, first) and are_served(served, applicants, first)
+  require both.size == sources.size and every at, loads in both { loads == first[at] + second[at] }
+  claim is_safe(both, sources, applicants)
+  claim every at in 0..applicants.size {
+    carried_in_all(both, at) == carried_in_all(first, at) + carried_in_all(second, at)
+  }
+
+  prove every at, source in sources { source.can_carry(both[at], lanes_of(applicants)) } by {
+    loads_join(source, first[at], left[at], second[at], lanes_of(applicants))
+  }
+
+  prove every one in 0..applicants.size {
+    carried_in_all(both, one) == carried_in_all(first, one) + carried_in_all(second, one)
+  } by {
+    prove every at, loads in both {
+      carried_for(loads, one) == carried_for(first[at], one) + carried_for(second[at], one)
+    }
+  }
+}
+
+spec fn Attempt.is_sound(self, source: Source, lanes: [Width?]) -> Bool {
+  source.can_carry(@refilled, lanes)
+    and @left.is_after(source, @refilled)
+    and @left.can_carry(@packed, lanes)
+    and @due.values().sum() <= @left.water
+    and (every at, _ in @due { at < lanes.size })
+    and every at in @stranded { at < lanes.size }
+}
+
+// It carries no more than was granted, and all of it unless someone was stranded.
+spec fn Attempt.carries(self, grants: Grants, count: Int) -> Bool {
+  (@stranded.size > 0 or total_on(@refilled) + total_on(@packed) == grants.values().sum())
+    and every at in 0..min(count, 1 << 56) {
+      liters = carried_for(@refilled, at) + carried_for(@packed, at)
+      liters <= granted(grants, at) and (@stranded.size > 0 or liters == granted(grants, at))
+    }
+}
+
+proof fn attempts_are_safe(
+  sources: [Source],
+  applicants: [Applicant],
+  grants: [Grants],
+  attempts: [Attempt],
+  loads: [List<Load>],
+) {
+  require sources.size == grants.size == attempts.size == loads.size and applicants.size <= 1 << 56
+  require every at, applicant in applicants { granted_in_all(grants, at) <= applicant.need.room }
+  require every at, each in attempts {
+    each.is_sound(sources[at], lanes_of(applicants))
+      and each.carries(grants[at], applicants.size)
+      and loads[at] == each.refilled + each.packed
+  }
+
+  claim is_safe(loads, sources, applicants)
+
+  prove every at, each in attempts { sources[at].can_carry(loads[at], lanes_of(applicants)) } by {
+    loads_join(sources[at], each.refilled, each.left, each.packed, lanes_of(applicants))
+  }
+
+  prove every one in 0..applicants.size {
+    carried_in_all(loads, one) <= granted_in_all(grants, one)
+  } by {
+    prove every at, each in loads { carried_for(each, one) <= granted(grants[at], one) }
+  }
+}
+
+// What's on the loads is no longer due.
+spec fn takes_from(loads: [Load], was: Grants, due: Grants) -> Bool {
+  total_on(loads) + due.values().sum() == was.values().sum() and every at: Size {
+    carried_for(loads, at) + granted(due, at) == granted(was, at)
+  }
+}
+
+proof fn carry_the_same(was: [Load], loads: [Load]) {
+  require loads.size == was.size and every at, load in loads { load.is_retimed(was[at]) }
+  claim every at, load in loads { load.total() == was[at].total() }
+  claim total_on(loads) == total_on(was)
+  claim every one: Size { carried_for(loads, one) == carried_for(was, one) } by {
+    prove every at, load in loads {
+      liters_for(load.drops, one) == liters_for(was[at].drops, one)
+    }
+  }
+}
+
+spec fn is_renumbered(load: Load, was: Load, numbers: [Size]) -> Bool {
+  load.vehicle == was.vehicle
+    and load.starts == was.starts
+    and load.returns == was.returns
+    and load.drops.size == was.drops.size
+    and every at, drop in was.drops {
+      drop.order < numbers.size and load.drops[at] == Drop { ..drop, order: numbers[drop.order] }
+    }
+}
