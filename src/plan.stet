@@ -3,8 +3,8 @@ import ./address { Position }
 import ./catchment
 import ./loads { Load, Vehicle, carried_for, fits_lane, last_start, all_fit, take_turns, total_on }
 import ./outcomes { Outcome }
-import ./rationing { Need }
-import ./schedule { schedule }
+import ./rationing { Need, is_even }
+import ./schedule { Schedule, schedule }
 import ./state { Width }
 import ./tank { supply_rank }
 
@@ -63,7 +63,8 @@ pub fn Applicant.rank_with(self, liters: Int) -> Int {
 // Each source's loads. The `order` of a drop is the position of its applicant.
 pub type Timetable = List<List<Load>>
 
-pub data Plan { loads: Timetable, outcomes: List<Outcome> }
+// A plan `has_settled` unless the rounds that find it were cut short.
+pub data Plan { loads: Timetable, outcomes: List<Outcome>, has_settled: Bool }
 
 pub fn plan_day(sources: [Source], applicants: [Applicant]) -> Plan {
   claim is_safe(result.loads, sources, applicants)
@@ -75,25 +76,58 @@ pub fn plan_day(sources: [Source], applicants: [Applicant]) -> Plan {
       and outcome.carried + outcome.cut == applicants[at].need.room
   }
 
-  reaches = applicants.map(applicant => catchment.sources_in_reach(sources, applicant))
-  loads = best_loads(sources, applicants, reaches)
-  Plan { loads, outcomes: outcomes.of(sources, applicants, reaches, loads) }
+  claim wastes_nothing(result.loads, sources, applicants, catchment.reaches(sources, applicants))
+  claim if result.has_settled {
+    is_fair(result.loads, sources, applicants, catchment.reaches(sources, applicants))
+  }
+
+  reaches = catchment.reaches(sources, applicants)
+  Schedule { loads, has_settled } = best_schedule(sources, applicants, reaches)
+  Plan { loads, outcomes: outcomes.of(sources, applicants, reaches, loads), has_settled }
 }
 
 // A building can take a busy tanker from one that has no other, while its own next choice stands
 // idle. If so, the day is planned again with all who have such a choice giving way. That may be
 // more than the idle tankers can serve, so the plan that leaves the driest buildings better off is
 // kept.
-fn best_loads(sources: [Source], applicants: [Applicant], reaches: [List<Size>]) -> Timetable {
-  claim is_safe(result, sources, applicants)
+fn best_schedule(sources: [Source], applicants: [Applicant], reaches: [List<Size>]) -> Schedule {
+  proved require are_reaches(reaches, sources, applicants)
+  claim result.keeps_rules(sources, applicants, reaches)
 
   first = schedule(sources, applicants, reaches)
-  choosers = outcomes.could_give_way(sources, applicants, reaches, first) else return first
+  choosers = outcomes.could_give_way(sources, applicants, reaches, first.loads) else return first
   yielding =
     List.filled_by(applicants.size, at => Applicant { ..applicants[at], gives_way: choosers[at] })
-  prove lanes_of(yielding) == lanes_of(applicants)
   second = schedule(sources, yielding, reaches)
-  if driest_first(applicants, second) > driest_first(applicants, first) { second } else { first }
+  proof giving_way_changes_no_rule(second, sources, applicants, yielding, reaches)
+  is_better = driest_first(applicants, second.loads) > driest_first(applicants, first.loads)
+  if is_better { second } else { first }
+}
+
+proof fn giving_way_changes_no_rule(
+  planned: Schedule,
+  sources: [Source],
+  applicants: [Applicant],
+  yielding: [Applicant],
+  reaches: [List<Size>],
+) {
+  require yielding.size == applicants.size and planned.keeps_rules(sources, yielding, reaches)
+  require every at, each in yielding {
+    each == Applicant { ..applicants[at], gives_way: each.gives_way }
+  }
+
+  claim planned.keeps_rules(sources, applicants, reaches)
+
+  prove lanes_of(yielding) == lanes_of(applicants)
+  prove every source in 0..sources.size {
+    cut_in_reach(planned.loads, yielding, reaches, source)
+      == cut_in_reach(planned.loads, applicants, reaches, source)
+  } by {
+    prove every at in 0..applicants.size {
+      is_cut_near(planned.loads, yielding, reaches, at, source)
+        == is_cut_near(planned.loads, applicants, reaches, at, source)
+    }
+  }
 }
 
 fn driest_first(applicants: [Applicant], loads: Timetable) -> List<Int> {
@@ -119,4 +153,90 @@ pub spec fn is_safe(timetable: [List<Load>], sources: [Source], applicants: [App
   timetable.size == sources.size
     and (every at, source in sources { source.can_carry(timetable[at], lanes_of(applicants)) })
     and every at, applicant in applicants { carried_in_all(timetable, at) <= applicant.need.room }
+}
+
+pub spec fn are_reaches(reaches: [List<Size>], sources: [Source], applicants: [Applicant]) -> Bool {
+  reaches.size == applicants.size and every reach in reaches {
+    every source in reach { source < sources.size }
+  }
+}
+
+// After these loads, a tanker that fits the applicant's lane would still have time for a trip to
+// it.
+pub spec fn Source.could_serve(self, applicant: Applicant, loads: [Load]) -> Bool {
+  latest = last_start(@position, applicant.position, @closes)
+  any at, vehicle in @vehicles {
+    (applicant.lane_width is not some(width) or vehicle.width <= width)
+      and vehicle.free_at <= latest
+      and every load in loads {
+        if load.vehicle == at { load.returns <= latest }
+      }
+  }
+}
+
+// The applicant is cut, and the source is in its reach.
+pub spec fn is_cut_near(
+  timetable: [List<Load>],
+  applicants: [Applicant],
+  reaches: [List<Size>],
+  at: Int,
+  source: Int,
+) -> Bool {
+  0 <= at < min(applicants.size, reaches.size)
+    and carried_in_all(timetable, at) < applicants[at].need.room
+    and any each in reaches[at] { each == source }
+}
+
+pub spec fn cut_in_reach(
+  timetable: [List<Load>],
+  applicants: [Applicant],
+  reaches: [List<Size>],
+  source: Int,
+) -> Int {
+  range_list(0, applicants.size)
+    .count(at => is_cut_near(timetable, applicants, reaches, at, source))
+}
+
+// A source that could serve a building that's cut takes no other building past it.
+pub spec fn is_fair(
+  timetable: [List<Load>],
+  sources: [Source],
+  applicants: [Applicant],
+  reaches: [List<Size>],
+) -> Bool {
+  timetable.size == sources.size and every source, loads in timetable {
+    every at, cut in applicants {
+      if is_cut_near(timetable, applicants, reaches, at, source)
+          and sources[source].could_serve(cut, loads) {
+        every other, served in applicants {
+          if carried_for(loads, other) > 0 {
+            is_even(
+              cut.need,
+              carried_in_all(timetable, at),
+              served.need,
+              carried_in_all(timetable, other),
+            )
+          }
+        }
+      }
+    }
+  }
+}
+
+// Nor has it any water left, apart from a liter for each building in reach that's cut.
+pub spec fn wastes_nothing(
+  timetable: [List<Load>],
+  sources: [Source],
+  applicants: [Applicant],
+  reaches: [List<Size>],
+) -> Bool {
+  timetable.size == sources.size and every source, loads in timetable {
+    every at, cut in applicants {
+      if is_cut_near(timetable, applicants, reaches, at, source)
+          and sources[source].could_serve(cut, loads) {
+        sources[source].water - total_on(loads)
+          <= cut_in_reach(timetable, applicants, reaches, source)
+      }
+    }
+  }
 }

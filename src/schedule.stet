@@ -12,11 +12,27 @@ import ./loads {
   total_on,
 }
 import ./outcomes
-import ./plan { Applicant, Source, Timetable, carried_in_all, is_safe, lanes_of }
-import ./rationing { Need, ration }
-import ./sharing { Grants, granted, granted_in_all }
+import ./plan {
+  Applicant, Source, Timetable, are_reaches, carried_in_all, cut_in_reach, is_cut_near, is_fair,
+  is_safe, lanes_of, wastes_nothing,
+}
+import ./rationing { Need, is_even, ration }
+import ./sharing { Grants, granted, granted_in_all, is_left_short, is_well_shared }
 import ./state { Width }
 import ./tank { Liters }
+
+pub data Schedule { loads: Timetable, has_settled: Bool }
+
+pub spec fn Schedule.keeps_rules(
+  self,
+  sources: [Source],
+  applicants: [Applicant],
+  reaches: [List<Size>],
+) -> Bool {
+  is_safe(@loads, sources, applicants)
+    and wastes_nothing(@loads, sources, applicants, reaches)
+    and (not @has_settled or is_fair(@loads, sources, applicants, reaches))
+}
 
 // `reaches` has the sources that may serve each applicant, nearest first.
 //
@@ -27,10 +43,14 @@ pub fn schedule(
   applicants: [Applicant],
   reaches: [List<Size>],
   max_rounds: Int = 200,
-) -> Timetable {
-  claim is_safe(result, sources, applicants)
+) -> Schedule {
+  proved require are_reaches(reaches, sources, applicants)
+  claim result.keeps_rules(sources, applicants, reaches)
 
-  var fixed = no_loads(sources, applicants)
+  first = run_rounds(sources, applicants, reaches, max_rounds)
+  if first.is_settled { return Schedule { loads: first.loads, has_settled: true } }
+
+  var fixed = first.loads
   loop {
     invariant is_safe(fixed, sources, applicants)
 
@@ -39,7 +59,10 @@ pub fn schedule(
     spec earlier = fixed
     fixed = List.filled_by(sources.size, at => fixed[at] + last.loads[at])
     proof days_join(sources, applicants, earlier, left, served, last.loads, fixed)
-    if last.is_settled { return fixed }
+    if last.is_settled {
+      proof the_rest_is_used(sources, applicants, reaches, earlier, left, served, last.loads, fixed)
+      return Schedule { loads: fixed, has_settled: false }
+    }
   }
 }
 
@@ -55,12 +78,13 @@ fn run_rounds(
   reaches: [List<Size>],
   max_rounds: Int,
 ) -> Round {
-  claim is_safe(result.loads, sources, applicants)
+  proved require are_reaches(reaches, sources, applicants)
+  claim result.is_sound(sources, applicants, reaches)
 
   nothing = no_loads(sources, applicants)
   var round = Round { loads: nothing, kept: nothing, is_settled: false }
   for number in 0..max_rounds {
-    invariant is_safe(round.loads, sources, applicants) and is_safe(round.kept, sources, applicants)
+    invariant round.is_sound(sources, applicants, reaches)
 
     // Two buildings could go on taking turns at their nearest source's last trip.
     moves_back = number < max_rounds / 4
@@ -105,17 +129,15 @@ fn next_round(
   kept: Timetable,
   moves_back: Bool,
 ) -> Round {
-  proved require is_safe(kept, sources, applicants)
-  claim is_safe(result.loads, sources, applicants) and is_safe(result.kept, sources, applicants)
+  proved require is_safe(kept, sources, applicants) and are_reaches(reaches, sources, applicants)
+  claim result.is_sound(sources, applicants, reaches)
 
   (left, served) = (what_is_left(sources, applicants, kept), after(applicants, kept))
   fullest =
     List.filled_by(sources.size, at => kept[at].map(load => topped_up(sources[at], served, load)))
-  grants = sharing.share(
-    members(left, applicants, reaches, kept, fullest),
-    sources.map(source => source.water),
-    moves_back,
-  )
+  linked = members(left, applicants, reaches, kept, fullest)
+  spec unshared = linked
+  grants = sharing.share(linked, sources.map(source => source.water), moves_back)
 
   attempts =
     List.filled_by(sources.size, at => attempt(sources[at], served, fullest[at], grants[at]))
@@ -123,6 +145,12 @@ fn next_round(
   proof attempts_are_safe(sources, applicants, grants, attempts, loads)
   if attempts.all(each => each.stranded.is_empty()) {
     is_settled = every at, each in attempts { each.left.vehicles == left[at].vehicles }
+    proof {
+      if is_settled {
+        settled_is_fair(sources, applicants, reaches, left, unshared, grants, attempts, loads)
+      }
+    }
+
     refilled = attempts.map(each => each.refilled)
     prove every one in 0..applicants.size {
       carried_in_all(refilled, one) <= carried_in_all(loads, one)
@@ -330,11 +358,8 @@ fn members(
   kept: Timetable,
   fullest: Timetable,
 ) -> List<Member> {
-  claim result.size == applicants.size
-  claim every at, member in result {
-    member.need == applicants[at].need
-      and every link in member.links { link.source < sources_left.size and link.liters == 0 }
-  }
+  proved require are_reaches(reaches, sources_left, applicants)
+  claim are_linked(result, sources_left, applicants, reaches)
 
   (booked, most) = (
     kept.map(loads => liters_by_applicant(loads)),
@@ -344,7 +369,9 @@ fn members(
   List.filled_by(applicants.size, at => {
     need = applicants[at].need
     var links = List<Link>()
-    for source in reaches[at] {
+    for done, source in reaches[at] {
+      invariant is_linked(Member { need, links }, sources_left, applicants[at], reaches[at][..done])
+
       limit = if sources_left[source].has_time_for(applicants[at]) {
         need.room
       } else {

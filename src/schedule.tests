@@ -23,7 +23,9 @@ test "however soon the rounds are cut short, the loads are sound and leave no tr
   })
 
   reaches = applicants.map(applicant => catchment.sources_in_reach(sources, applicant))
-  timetable = schedule(sources, applicants, reaches, max_rounds: each(1, 2, 200))
+  max_rounds = each(1, 2, 200)
+  Schedule { loads: timetable, has_settled } = schedule(sources, applicants, reaches, max_rounds)
+  expect has_settled or max_rounds < 200
   carried = outcomes.carried(timetable, applicants.size)
   for at, source in sources {
     var free_at = dawn, water: Int = source.water

@@ -27,6 +27,27 @@ pub spec fn is_left_short(members: [Member], grants: [Grants], at: Int, source: 
     and any link in members[at].links { link.source == source }
 }
 
+// If a building is cut and could have drawn more on a source, that source takes nobody past it. Nor
+// does it keep back any water, apart from a liter for each building that's cut.
+pub spec fn is_well_shared(grants: [Grants], members: [Member], water: [Size]) -> Bool {
+  grants.size == water.size and members.size <= 1 << 56 and every at, cut in members {
+    every link in cut.links {
+      (source, liters) = (link.source, granted_in_all(grants, at))
+      if source < water.size
+          and granted(grants[source], at) < link.limit
+          and liters < cut.need.room {
+        water[source] - grants[source].values().sum()
+            <= range_list(0, members.size).count(one => is_left_short(members, grants, one, source))
+          and every other, served in members {
+            if granted(grants[source], other) > 0 {
+              is_even(cut.need, liters, served.need, granted_in_all(grants, other))
+            }
+          }
+      }
+    }
+  }
+}
+
 // Returns what each source gives. `water` is what each has. With `moves_back`, a member gives up
 // what it has booked elsewhere if its first source has water to spare.
 pub fn share(take members: List<Member>, water: [Size], moves_back: Bool = true) -> List<Grants> {
@@ -41,35 +62,7 @@ pub fn share(take members: List<Member>, water: [Size], moves_back: Bool = true)
 
   claim every at, member in old members { granted_in_all(result, at) <= member.need.room }
 
-  // A source takes nobody past a building that's cut and could have drawn more on it.
-  claim every at, cut in old members {
-    every link in cut.links {
-      if granted(result[link.source], at) < link.limit {
-        every other, served in old members {
-          if granted(result[link.source], other) > 0 {
-            is_even(
-              cut.need,
-              granted_in_all(result, at),
-              served.need,
-              granted_in_all(result, other),
-            )
-          }
-        }
-      }
-    }
-  }
-
-  // Nor does it keep back water from one, apart from a liter for each that's cut.
-  claim every at, cut in old members {
-    every link in cut.links {
-      if granted(result[link.source], at) < link.limit
-          and granted_in_all(result, at) < cut.need.room {
-        water[link.source] - result[link.source].values().sum()
-          <= range_list(0, (old members).size)
-            .count(one => is_left_short(old members, result, one, link.source))
-      }
-    }
-  }
+  claim is_well_shared(result, old members, water)
 
   everyone = Group {
     members: List.filled_by(members.size, at => Size(at)),
