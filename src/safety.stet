@@ -5,24 +5,41 @@ import server/saved_state { Tx }
 import server/store
 import ./state { State }
 import ./trip { Trip }
+import ./valid { Tally, is_valid, liters }
 
 pub fn guard_bookings(before: State, after: State, edit tx: Tx) {
+  kept = check(before, after)
+  tx.guard_rule("a trip fits its tanker", kept.loads)
+  tx.guard_rule("a tanker has one trip at a time", kept.turns)
+  tx.guard_rule("deliveries fit the tank", kept.room)
+  tx.guard_rule("a tanker fits the lane", kept.lanes)
+  tx.guard_rule("bookings fit the allowance", kept.water)
+  tx.guard_rule("every cut is explained", kept.cuts)
+}
+
+// Whether a change has kept each of the rules.
+data Kept { loads: Bool, turns: Bool, room: Bool, lanes: Bool, water: Bool, cuts: Bool }
+
+fn check(before: State, after: State) -> Kept {
+  // So no change that keeps the State valid is refused.
+  claim if is_valid(after) {
+    result == Kept { loads: true, turns: true, room: true, lanes: true, water: true, cuts: true }
+  }
+
   Touched { buildings, building_days, point_days, tankers } = touched_by_change(before, after)
-  tx.guard_rule("a trip fits its tanker", tankers.all(id => loads_fit(after, id)))
-  tx.guard_rule("a tanker has one trip at a time", tankers.all(id => trips_are_apart(after, id)))
-  tx.guard_rule("deliveries fit the tank", buildings.all(id => deliveries_fit(after, id)))
-  tx.guard_rule("a tanker fits the lane", buildings.all(id => tankers_fit(after, id)))
-  tx.guard_rule(
-    "bookings fit the allowance",
-    point_days.all(((day, id)) => water_suffices(after, day, id)),
-  )
-  tx.guard_rule(
-    "every cut is explained",
-    building_days.all(((day, id)) => cuts_add_up(after, day, id)),
-  )
+  Kept {
+    loads: tankers.all(id => loads_fit(after, id)),
+    turns: tankers.all(id => trips_are_apart(after, id)),
+    room: buildings.all(id => deliveries_fit(after, id)),
+    lanes: buildings.all(id => tankers_fit(after, id)),
+    water: point_days.all(((day, id)) => water_suffices(after, day, id)),
+    cuts: building_days.all(((day, id)) => cuts_add_up(after, day, id)),
+  }
 }
 
 fn loads_fit(state: State, tanker: Str) -> Bool {
+  claim if is_valid(state) { result }
+
   unsent = state.trips.all_with_key(it => it.unsent, tanker).values()
   on_road = state.trips.all_with_key(it => it.on_road, tanker).values()
   (unsent + on_road).all(trip => {
@@ -32,20 +49,30 @@ fn loads_fit(state: State, tanker: Str) -> Bool {
 }
 
 fn trips_are_apart(state: State, tanker: Str) -> Bool {
-  trips = state.trips.all_with_key(it => it.unsent, tanker).values().sorted_by(trip => trip.starts)
+  claim if is_valid(state) { result }
+
+  rows = state.trips.all_with_key(it => it.unsent, tanker).to_list()
+  trips = rows.sorted_by(((_, trip)) => trip.starts)
   for at in 1..trips.size {
-    if trips[at].starts < trips[at - 1].returns { return false }
+    if trips[at].1.starts < trips[at - 1].1.returns { return false }
   }
 
   true
 }
 
 fn deliveries_fit(state: State, building: Str) -> Bool {
+  claim if is_valid(state) { result }
+
   visits = state.awaited_visits(building)
   tank = state.buildings.read(building, row => row.tank) else return visits.is_empty()
   var coming = 0
-  for visit in visits {
+  for done, visit in visits {
+    invariant coming == visits[..done].sum(each => each.stop.liters)
+
     coming += visit.stop.liters
+    spec due = Tally.due_by(building, visit.stop.arrives)
+    prove if is_valid(state) { coming == due.in_visits(visits[..done + 1]) }
+    prove if is_valid(state) { coming <= due.in_visits(visits) }
     if coming > tank.room_at(visit.stop.arrives) { return false }
   }
 
@@ -53,6 +80,8 @@ fn deliveries_fit(state: State, building: Str) -> Bool {
 }
 
 fn tankers_fit(state: State, building: Str) -> Bool {
+  claim if is_valid(state) { result }
+
   lane = state.buildings.read(building, row => row.lane.key()) else return true
   narrow = state.narrow_lanes.get(lane) else return true
   state.awaited_visits(building)
@@ -60,6 +89,8 @@ fn tankers_fit(state: State, building: Str) -> Bool {
 }
 
 fn water_suffices(state: State, day: Date, point: Str) -> Bool {
+  claim if is_valid(state) { result }
+
   trips = state.trips_from(day, point)
   used = trips.sum(((_, trip)) => if trip.departure is some(sent) {
     Int(sent.liters)
@@ -67,10 +98,24 @@ fn water_suffices(state: State, day: Date, point: Str) -> Bool {
     trip.liters()
   })
 
+  spec unsent = Tally.unsent_from(day, point)
+  prove every (_, trip) in trips {
+    unsent.on_trip(trip) == if trip.departure is none { valid.load_of(trip) } else { 0 }
+  }
+
+  prove used == valid.drawn(state, day, point) + liters(state, unsent)
+  prove every (_, trip) in trips {
+    if is_valid(state) and trip.departure is none {
+      0 < unsent.on_trip(trip) <= liters(state, unsent)
+    }
+  }
+
   used <= state.allowance(day, point) or trips.all(((_, trip)) => trip.is_sent())
 }
 
 fn cuts_add_up(state: State, day: Date, building: Str) -> Bool {
+  claim if is_valid(state) { result }
+
   allotment = state.allotment(day, building)
   booked = state.visits_on(day, building).sum(visit => Int(visit.stop.liters))
   booked + allotment.cuts.sum(cut => Int(cut.liters)) == allotment.wanted

@@ -10,6 +10,7 @@ import ./rationing { Need }
 import ./safety
 import ./tank { Tank }
 import ./trip { Trip, Visit }
+import ./valid { Tally, are_awaited, are_distinct, amount_at, has_sound_trips, is_current, liters }
 
 pub data Building {
   caretaker: Text,
@@ -75,6 +76,34 @@ pub data TripIndexes {
 
 pub TripIndexes is store.Indexes<Text, Trip> {
   fn add_keys(edit self, _id: Text, trip: Trip) {
+    claim every key: (Date, Text) {
+      @point_day.has(key) == (old @point_day.has(key) or key == (trip.day, trip.filling_point))
+    }
+
+    claim every key: Text {
+      @unsent.has(key) == (old @unsent.has(key) or (trip.departure is none and key == trip.tanker))
+    }
+
+    claim every key: Text {
+      @on_road.has(key)
+        == (old @on_road.has(key)
+          or (trip.departure is not none
+            and key == trip.tanker
+            and any stop in trip.stops { stop.delivered is none }))
+    }
+
+    claim every key: Text {
+      @awaited_by.has(key)
+        == (old @awaited_by.has(key)
+          or any stop in trip.stops { stop.building == key and stop.delivered is none })
+    }
+
+    claim every key: (Date, Text) {
+      @building_day.has(key)
+        == (old @building_day.has(key)
+          or any stop in trip.stops { key == (trip.day, stop.building) })
+    }
+
     @start.add((trip.day, trip.starts))
     @point_day.add((trip.day, trip.filling_point))
     if trip.is_sent() {
@@ -141,6 +170,19 @@ pub fn State.lane_width(self, lane: Lane) -> Width? {
 }
 
 pub fn State.tankers_in_service(self, point: Str) -> List<(Text, Tanker)> {
+  claim every at, (id, tanker) in result {
+    @tankers.row(id) == tanker
+      and tanker.filling_point == point
+      and tanker.in_service
+      and every earlier in 0..at { result[earlier].0 != id }
+  }
+
+  claim every id: Text {
+    if @tankers.row(id) is some(tanker) and tanker.filling_point == point and tanker.in_service {
+      result.has((id, tanker))
+    }
+  }
+
   @tankers
     .all_with_key(it => it.filling_point, point)
     .to_list()
@@ -149,45 +191,144 @@ pub fn State.tankers_in_service(self, point: Str) -> List<(Text, Tanker)> {
 
 // The stops that a building is still waiting for, in the order that they arrive.
 pub fn State.awaited_visits(self, building: Str) -> List<Visit> {
-  @visits(@trips.all_with_key(it => it.awaited_by, building).keys(), building)
+  claim if has_sound_trips(self) { are_awaited(self, result, building) }
+
+  ids = @trips.all_with_key(it => it.awaited_by, building).keys()
+  prove every tally: Tally {
+    if tally.is_awaited_by(building) {
+      liters(self, tally) == ids.sum(id => amount_at(self, id, trip => tally.on_trip(trip)))
+    }
+  } by {
+    if tally.is_awaited_by(building) {
+      valid.only_these_count(self, ids, trip => tally.on_trip(trip))
+    }
+  }
+
+  @visits(ids, building)
 }
 
 pub fn State.visits_on(self, day: Date, building: Str) -> List<Visit> {
-  @visits(@trips.all_with_key(it => it.building_day, (day, building)).keys(), building)
+  claim if has_sound_trips(self) {
+    result.sum(visit => visit.stop.liters) == liters(self, :on_day(day, building))
+  }
+
+  ids = @trips.all_with_key(it => it.building_day, (day, building)).keys()
+  spec tally = Tally.on_day(day, building)
+  proof valid.only_these_count(self, ids, trip => tally.on_trip(trip))
+  visits = @visits(ids, building)
+  prove every visit in visits { tally.at_visit(visit) == visit.stop.liters }
+  visits
 }
 
 fn State.visits(self, trip_ids: [Text], building: Str) -> List<Visit> {
+  proved require are_distinct(trip_ids)
+  claim every at, visit in result {
+    trip_ids.has(visit.trip)
+      and is_current(self, visit)
+      and visit.stop.building == building
+      and every earlier in 0..at {
+        result[earlier].trip != visit.trip and result[earlier].stop.arrives <= visit.stop.arrives
+      }
+  }
+
+  claim every id in trip_ids {
+    any visit in result { visit.trip == id }
+  }
+
+  claim every tally: Tally {
+    if has_sound_trips(self) and tally.is_for(building) {
+      tally.in_visits(result)
+        == trip_ids.sum(id => amount_at(self, id, trip => tally.on_trip(trip)))
+    }
+  }
+
   visits = trip_ids.map(id => {
     @trips.read(id, trip => trip.visit(id, trip.stop_at(building)))
       else panic("the trip is missing")
   })
+
+  prove every at, visit in visits {
+    visit.trip == trip_ids[at] and is_current(self, visit) and visit.stop.building == building
+  }
+
+  prove every tally: Tally {
+    if has_sound_trips(self) and tally.is_for(building) {
+      tally.in_visits(visits)
+        == trip_ids.sum(id => amount_at(self, id, trip => tally.on_trip(trip)))
+    }
+  } by {
+    prove every at, visit in visits {
+      if has_sound_trips(self) and tally.is_for(building) {
+        tally.at_visit(visit) == amount_at(self, trip_ids[at], trip => tally.on_trip(trip))
+      }
+    } by {
+      if @trips.row(visit.trip) is some(trip) { valid.is_its_only_stop(tally, trip, visit.stop) }
+    }
+  }
 
   visits.sorted_by(visit => visit.stop.arrives)
 }
 
 // The liters that a building is booked on the unsent trips of every other filling point.
 pub fn State.unsent_elsewhere(self, building: Str, point: Str) -> Int {
+  claim if has_sound_trips(self) { result == liters(self, :elsewhere(building, point)) }
+
   visits = @awaited_visits(building)
+  prove if has_sound_trips(self) {
+    Tally.elsewhere(building, point).in_visits(visits) == liters(self, :elsewhere(building, point))
+  }
+
   trip.total_liters(visits.filter(visit => not visit.is_sent and visit.filling_point != point))
 }
 
 pub fn State.trips_from(self, day: Date, point: Str) -> List<(Text, Trip)> {
-  @trips.all_with_key(it => it.point_day, (day, point)).to_list()
+  claim every (id, trip) in result {
+    @trips.row(id) == trip and trip.day == day and trip.filling_point == point
+  }
+
+  claim result.sum(entry => valid.drawn_by(entry.1, day, point)) == valid.drawn(self, day, point)
+  claim every tally: Tally {
+    if tally.is_from(day, point) {
+      result.sum(entry => tally.on_trip(entry.1)) == liters(self, tally)
+    }
+  }
+
+  trips = @trips.all_with_key(it => it.point_day, (day, point)).to_list()
+  proof valid.only_these_rows_count(self, trips, trip => valid.drawn_by(trip, day, point))
+  prove every tally: Tally {
+    if tally.is_from(day, point) {
+      trips.sum(entry => tally.on_trip(entry.1)) == liters(self, tally)
+    }
+  } by {
+    if tally.is_from(day, point) {
+      valid.only_these_rows_count(self, trips, trip => tally.on_trip(trip))
+    }
+  }
+
+  trips
 }
 
 pub fn State.drawn(self, day: Date, point: Str) -> Int {
+  claim result == valid.drawn(self, day, point)
+
   @trips_from(day, point).sum(((_, trip)) => Int(trip.departure?.liters else 0))
 }
 
 // An allowance may fall below what has already been drawn.
 pub fn State.water_left(self, day: Date, point: Str) -> Size {
+  claim result == valid.water_left(self, day, point)
+
   max(@allowance(day, point) - @drawn(day, point), 0)
 }
 
 // Water that's on its way counts as if it were in the tank. Water that's only booked doesn't.
 pub fn State.need(self, building: Str, time: Moment) -> Need {
+  claim if has_sound_trips(self) { valid.is_need(self, building, time, result) }
+
   tank = @buildings.read(building, row => row.tank) else panic("the building is missing")
-  coming = trip.total_liters(@awaited_visits(building).filter(visit => visit.is_sent))
+  visits = @awaited_visits(building)
+  coming = trip.total_liters(visits.filter(visit => visit.is_sent))
+  prove if has_sound_trips(self) { coming == Tally.coming(building).in_visits(visits) }
 
   // What is coming only has to fit by the time that it arrives.
   room = max(tank.room_at(time) - coming, 0)

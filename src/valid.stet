@@ -1,0 +1,386 @@
+// What's always true of the stored bookings. Nothing here runs. `State.rules` has every route prove
+// that it keeps `is_valid` true, and src/safety.stet proves that a valid State passes its checks.
+import time { Date }
+import ./address { LaneKey }
+import ./rationing { Need }
+import ./state { State }
+import ./trip { Stop, Trip, Visit }
+
+pub proof fn new_state_is_valid() { claim is_valid(State {}) }
+
+pub spec fn is_valid(state: State) -> Bool { is_valid_but(state, :nothing) }
+
+// What a change has just edited, whose bookings may not fit it yet.
+pub spec type Edited = nothing | tank(Text) | allowance(Date, Text) | tanker(Text) | lane(LaneKey)
+
+pub spec fn is_valid_but(state: State, edited: Edited) -> Bool {
+  fits_but(state, edited) and every day: Date {
+    every id: Text { unexplained(state, day, id) == 0 }
+  }
+}
+
+pub spec fn fits_but(state: State, edited: Edited) -> Bool {
+  has_sound_trips(state)
+    and takes_turns(state)
+    and (every id: Text {
+      if state.trips.row(id) is some(trip) {
+        is_wanted(state, trip)
+          and (trip.departure is not none
+            or edited == :tanker(trip.tanker)
+            or fits_tanker(state, trip, edited))
+      }
+    })
+    and (every id: Text { edited == :tank(id) or fits_room(state, id) })
+    and every day: Date {
+      every point: Text {
+        edited == :allowance(day, point) or fits_allowance(state, day, point)
+      }
+    }
+}
+
+pub spec fn has_sound_trips(state: State) -> Bool {
+  every id: Text {
+    if state.trips.row(id) is some(trip) { is_sound(trip) }
+  }
+}
+
+// Rule 1, for a trip that has been sent.
+pub spec fn is_sound(trip: Trip) -> Bool {
+  trip.starts < trip.returns
+    and stops_once(trip.stops)
+    and if trip.departure is some(sent) {
+      load_of(trip) <= sent.liters
+    } else {
+      trip.stops.size > 0
+        and every stop in trip.stops { stop.liters > 0 and stop.delivered is none }
+    }
+}
+
+pub spec fn stops_once(stops: [Stop]) -> Bool {
+  every later in 0..stops.size {
+    every earlier in 0..later { stops[earlier].building != stops[later].building }
+  }
+}
+
+pub spec fn load_of(trip: Trip) -> Int { trip.stops.sum(stop => stop.liters) }
+
+// Each stop that's still to be made is for a building with an open request.
+pub spec fn is_wanted(state: State, trip: Trip) -> Bool {
+  every stop in trip.stops {
+    if stop.delivered is none {
+      state.buildings.row(stop.building) is not none
+        and state.requests.row(stop.building) is not none
+    }
+  }
+}
+
+// Rules 1 and 7, for a trip that hasn't been sent.
+pub spec fn fits_tanker(state: State, trip: Trip, edited: Edited) -> Bool {
+  state.tankers.row(trip.tanker) is some(tanker)
+    and load_of(trip) <= tanker.capacity_liters
+    and every stop in trip.stops {
+      (lane_of(state, stop.building) is some(lane) and edited == :lane(lane))
+        or gets_through(state, tanker.width_cm, stop.building)
+    }
+}
+
+pub spec fn lane_of(state: State, building: Text) -> LaneKey? {
+  if state.buildings.row(building) is some(row) { some(row.lane.key()) } else { none }
+}
+
+pub spec fn gets_through(state: State, width: Int, building: Text) -> Bool {
+  if lane_of(state, building) is some(lane) and state.narrow_lanes.row(lane) is some(narrow) {
+    width <= narrow.width_cm
+  }
+}
+
+// Rule 7: a tanker's unsent trips don't overlap.
+pub spec fn takes_turns(state: State) -> Bool {
+  every one: Text {
+    every other: Text {
+      if one != other
+          and state.trips.row(one) is some(a)
+          and state.trips.row(other) is some(b)
+          and a.tanker == b.tanker
+          and a.departure is none
+          and b.departure is none {
+        a.returns <= b.starts or b.returns <= a.starts
+      }
+    }
+  }
+}
+
+// Rule 2: at no time is more due to have arrived than the tank has room for.
+pub spec fn fits_room(state: State, building: Text) -> Bool {
+  every time: Moment {
+    liters(state, :due_by(building, time)) <= room(state, building, time)
+  }
+}
+
+pub spec fn room(state: State, building: Text, time: Moment) -> Int {
+  if state.buildings.row(building) is some(row) { row.tank.room_at(time) } else { 0 }
+}
+
+// Rule 5.
+pub spec fn fits_allowance(state: State, day: Date, point: Text) -> Bool {
+  liters(state, :unsent_from(day, point)) <= water_left(state, day, point)
+}
+
+pub spec fn water_left(state: State, day: Date, point: Text) -> Int {
+  max((state.allowances.row((day, point)) else 0) - drawn(state, day, point), 0)
+}
+
+pub spec fn drawn(state: State, day: Date, point: Text) -> Int {
+  state.trips.entries().sum(entry => drawn_by(entry.1, day, point))
+}
+
+pub spec fn drawn_by(trip: Trip, day: Date, point: Text) -> Int {
+  if trip.day == day and trip.filling_point == point and trip.departure is some(sent) {
+    sent.liters
+  } else {
+    0
+  }
+}
+
+// Rule 6: the liters that a building wanted on a day, and that are neither booked nor cut.
+pub spec fn unexplained(state: State, day: Date, building: Text) -> Int {
+  left_by_cuts(state, day, building) - liters(state, :on_day(day, building))
+}
+
+pub spec fn left_by_cuts(state: State, day: Date, building: Text) -> Int {
+  if state.allotments.row((day, building)) is some(row) {
+    row.wanted - row.cuts.sum(cut => cut.liters)
+  } else {
+    0
+  }
+}
+
+// A choice of stops to add up.
+pub spec type Tally =
+  | on_day(Date, Text)           // all of a building's on one day
+  | due_by(Text, Moment)         // those that it awaits, up to a time
+  | coming(Text)                 // those that it awaits, and that have been sent
+  | unsent_to(Text, Date, Text)  // those that it's booked from one point on one day
+  | elsewhere(Text, Text)        // those that it's booked from every other point
+  | unsent_from(Date, Text)      // all that are booked from one point on one day
+
+pub spec fn Tally.counts(self, day: Date, point: Text, is_sent: Bool, stop: Stop) -> Bool {
+  match self {
+    :on_day(date, id) => day == date and stop.building == id
+    :due_by(id, time) => awaits(stop, id) and stop.arrives <= time
+    :coming(id) => awaits(stop, id) and is_sent
+    :unsent_to(id, date, source) =>
+      awaits(stop, id) and not is_sent and day == date and point == source
+    :elsewhere(id, source) => awaits(stop, id) and not is_sent and point != source
+    :unsent_from(date, source) => not is_sent and day == date and point == source
+  }
+}
+
+// Whether it only counts stops that this building awaits.
+pub spec fn Tally.is_awaited_by(self, building: Text) -> Bool {
+  match self {
+    :due_by(id, _) | :coming(id) | :unsent_to(id, _, _) | :elsewhere(id, _) => id == building
+    :on_day(_, _) | :unsent_from(_, _) => false
+  }
+}
+
+// Whether it only counts one point's stops on one day.
+pub spec fn Tally.is_from(self, day: Date, point: Text) -> Bool {
+  match self {
+    :unsent_to(_, date, source) | :unsent_from(date, source) => date == day and source == point
+    else => false
+  }
+}
+
+// What a building has at a time, counting the water that's on its way.
+pub spec fn held(state: State, building: Text, time: Moment) -> Int {
+  if state.buildings.row(building) is some(row) {
+    min(row.tank.level_at(time) + liters(state, :coming(building)), row.tank.size)
+  } else {
+    0
+  }
+}
+
+pub spec fn is_need(state: State, building: Text, time: Moment, need: Need) -> Bool {
+  state.buildings.row(building) is some(row)
+    and need.residents == row.tank.residents
+    and need.held == held(state, building, time)
+    and need.room == row.tank.size - need.held
+}
+
+pub spec fn awaits(stop: Stop, building: Text) -> Bool {
+  stop.building == building and stop.delivered is none
+}
+
+pub spec fn Tally.at_stop(self, trip: Trip, stop: Stop) -> Int {
+  if @counts(trip.day, trip.filling_point, trip.departure is not none, stop) {
+    stop.liters
+  } else {
+    0
+  }
+}
+
+pub spec fn Tally.on_trip(self, trip: Trip) -> Int { trip.stops.sum(stop => @at_stop(trip, stop)) }
+
+pub spec fn Tally.at_visit(self, visit: Visit) -> Int {
+  if @counts(visit.day, visit.filling_point, visit.is_sent, visit.stop) {
+    visit.stop.liters
+  } else {
+    0
+  }
+}
+
+pub spec fn Tally.in_visits(self, visits: [Visit]) -> Int { visits.sum(visit => @at_visit(visit)) }
+
+pub spec fn liters(state: State, tally: Tally) -> Int {
+  state.trips.entries().sum(entry => tally.on_trip(entry.1))
+}
+
+// The visit is as it's stored now.
+pub spec fn is_current(state: State, visit: Visit) -> Bool {
+  state.trips.row(visit.trip) is some(trip) and is_visit_of(visit, trip)
+}
+
+pub spec fn is_visit_of(visit: Visit, trip: Trip) -> Bool {
+  visit.day == trip.day
+    and visit.filling_point == trip.filling_point
+    and visit.tanker == trip.tanker
+    and visit.is_sent == (trip.departure is not none)
+    and trip.stops.has(visit.stop)
+}
+
+// The trip has yet to stop at the building.
+pub spec fn is_awaited(state: State, id: Text, building: Text) -> Bool {
+  state.trips.row(id) is some(trip) and any stop in trip.stops { awaits(stop, building) }
+}
+
+// These are all of the stops that the building awaits, once each and in the order that they arrive.
+pub spec fn are_awaited(state: State, visits: [Visit], building: Text) -> Bool {
+  (every at, visit in visits {
+    is_current(state, visit) and awaits(visit.stop, building) and every earlier in 0..at {
+      visits[earlier].trip != visit.trip and visits[earlier].stop.arrives <= visit.stop.arrives
+    }
+  })
+    and (every id: Text {
+      if is_awaited(state, id, building) {
+        any visit in visits { visit.trip == id }
+      }
+    })
+    and every tally: Tally {
+      if tally.is_awaited_by(building) { tally.in_visits(visits) == liters(state, tally) }
+    }
+}
+
+pub spec fn are_distinct(ids: [Text]) -> Bool {
+  every later in 0..ids.size {
+    every earlier in 0..later { ids[earlier] != ids[later] }
+  }
+}
+
+pub spec fn amount_at(state: State, id: Text, amount: fn(Trip) -> Int) -> Int {
+  if state.trips.row(id) is some(trip) { amount(trip) } else { 0 }
+}
+
+// A sum over the whole table can be had from just the rows that add to it.
+pub proof fn only_these_count(state: State, ids: [Text], amount: fn(Trip) -> Int) {
+  require are_distinct(ids)
+  require every id: Text {
+    if state.trips.row(id) is some(trip) { ids.has(id) or amount(trip) == 0 }
+  }
+
+  claim state.trips.entries().sum(entry => amount(entry.1))
+    == ids.sum(id => amount_at(state, id, amount))
+
+  entries = state.trips.entries()
+  prove every later in 0..entries.size {
+    every earlier in 0..later { entries[earlier].0 != entries[later].0 }
+  }
+
+  prove every entry in entries {
+    ids.sum(id => if entry.0 == id { amount(entry.1) } else { 0 }) == amount(entry.1)
+  } by {
+    counts_once(ids, entry.0, amount(entry.1))
+  }
+
+  prove every id in ids {
+    entries.sum(entry => if entry.0 == id { amount(entry.1) } else { 0 })
+      == amount_at(state, id, amount)
+  } by {
+    finds_once(entries, id, amount)
+    prove if state.trips.row(id) is some(trip) { entries.has((id, trip)) }
+  }
+
+  sum_by_rows_or_columns(
+    entries,
+    ids,
+    (entry, id) => if entry.0 == id { amount(entry.1) } else { 0 },
+    entry => amount(entry.1),
+    id => amount_at(state, id, amount),
+  )
+}
+
+pub proof fn only_these_rows_count(state: State, rows: [(Text, Trip)], amount: fn(Trip) -> Int) {
+  require every at, (id, trip) in rows {
+    state.trips.row(id) == trip and every earlier in 0..at { rows[earlier].0 != id }
+  }
+
+  require every id: Text {
+    if state.trips.row(id) is some(trip) { rows.has((id, trip)) or amount(trip) == 0 }
+  }
+
+  claim state.trips.entries().sum(entry => amount(entry.1)) == rows.sum(row => amount(row.1))
+
+  only_these_count(state, rows.map(row => row.0), amount)
+}
+
+proof fn counts_once(ids: [Text], key: Text, value: Int) {
+  require are_distinct(ids)
+  claim ids.sum(id => if key == id { value } else { 0 }) == if ids.has(key) { value } else { 0 }
+
+  if ids.size > 0 { counts_once(ids[..ids.size - 1], key, value) }
+}
+
+proof fn finds_once(entries: [(Text, Trip)], id: Text, amount: fn(Trip) -> Int) {
+  require every later in 0..entries.size {
+    every earlier in 0..later { entries[earlier].0 != entries[later].0 }
+  }
+
+  claim every found in entries {
+    if found.0 == id {
+      entries.sum(entry => if entry.0 == id { amount(entry.1) } else { 0 }) == amount(found.1)
+    }
+  }
+
+  claim if (every entry in entries { entry.0 != id }) {
+    entries.sum(entry => if entry.0 == id { amount(entry.1) } else { 0 }) == 0
+  }
+
+  if entries.size > 0 { finds_once(entries[..entries.size - 1], id, amount) }
+}
+
+// Whether it only counts this building's stops.
+pub spec fn Tally.is_for(self, building: Text) -> Bool {
+  @is_awaited_by(building) or (self is :on_day(_, id) and id == building)
+}
+
+pub proof fn is_its_only_stop(tally: Tally, trip: Trip, stop: Stop) {
+  claim if stops_once(trip.stops) and trip.stops.has(stop) and tally.is_for(stop.building) {
+    tally.on_trip(trip) == tally.at_stop(trip, stop)
+  }
+
+  only_stop_counts(tally, trip, trip.stops, stop)
+}
+
+proof fn only_stop_counts(tally: Tally, trip: Trip, stops: [Stop], stop: Stop) {
+  claim if stops_once(stops) and stops.has(stop) and tally.is_for(stop.building) {
+    stops.sum(each => tally.at_stop(trip, each)) == tally.at_stop(trip, stop)
+  }
+
+  if stops.size > 0 {
+    rest = stops[..stops.size - 1]
+    only_stop_counts(tally, trip, rest, stop)
+    prove if stops_once(stops) and stops[stops.size - 1] == stop and tally.is_for(stop.building) {
+      rest.sum(each => tally.at_stop(trip, each)) == 0
+    }
+  }
+}
