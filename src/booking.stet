@@ -10,6 +10,7 @@ import ./rationing { Need }
 import ./state { State }
 import ./tank { Days }
 import ./trip { Stop, Trip, total_liters }
+import ./valid { left_by_cuts }
 
 // Books the current day afresh, in place of every trip that hasn't been sent.
 pub fn book(edit state: State, edit tx: Tx) {
@@ -155,6 +156,15 @@ pub fn PointShortage.reason(self, need: Need, share: Int, elsewhere: Int) -> Rea
 }
 
 pub fn record_cut(edit state: State, day: Date, building: Str, cut: Cut) {
+  claim identical(state, State { ..old state, allotments: state.allotments })
+  claim every date: Date {
+    every id: Text {
+      left_by_cuts(state, date, id)
+        == left_by_cuts(old state, date, id)
+          - if date == day and id == building { cut.liters } else { 0 }
+    }
+  }
+
   if cut.liters == 0 { return }
   if not state.allotments.update((day, building), allotment => allotment.add(cut)) {
     panic("only a building with an allotment is cut")

@@ -34,6 +34,7 @@ pub data Shortage {
 // stops.
 pub fn Allotment.add(edit self, take cut: Cut) {
   claim @cuts.sum(each => each.liters) == (old @cuts).sum(each => each.liters) + cut.liters
+  claim @wanted == old @wanted
 
   if edit @cuts.last() is some(last) and last.reason == cut.reason {
     last.liters += cut.liters

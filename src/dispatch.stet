@@ -1,6 +1,9 @@
 // The routes by which dispatchers send trips out and record their deliveries.
+part proofs/dispatch
+
 import error
 import json { Json }
+import time { Date }
 import server/http { Request, Response }
 import server/verbs { Verbs }
 import ./access { Dispatcher }
@@ -8,7 +11,8 @@ import ./calendar
 import ./revisions
 import ./state { State, database }
 import ./tank { Liters }
-import ./trip { Departure }
+import ./trip { Departure, Trip }
+import ./valid { Tally, drawn, is_valid, tallied, load_of }
 import ./views { TripView, trip_view }
 
 pub fn add_routes(edit router: http.Router<Text>) {
@@ -41,6 +45,8 @@ fn depart(dispatcher: Dispatcher, request: Request, id: Str) -> Response {
 
 // From here on the trip's water counts as drawn, so neither rationing nor booking takes it back.
 pub fn send(edit state: State, id: Str, now: Moment) {
+  claim if succeeds and is_valid(old state) { is_valid(state) }
+
   var trip = error.found(state.trips.get(id))
   if trip.is_sent() {
     fail error.conflict("the trip has already been sent", code: "already_sent")
@@ -57,8 +63,11 @@ pub fn send(edit state: State, id: Str, now: Moment) {
     fail error.conflict("record the tanker's earlier deliveries first", code: "tanker_on_road")
   }
 
+  spec unsent = trip
   trip.departure = Departure { at: now, liters: trip.liters() }
+  spec sent = trip
   state.trips.put(id, trip)
+  proof sending_keeps_it_valid(state, old state, id, unsent, sent)
 }
 
 // `at` is when the water went in, if that wasn't just now.
@@ -77,6 +86,8 @@ fn record_delivery(
 }
 
 pub fn deliver(edit state: State, id: Str, note: DeliveryNote, now: Moment) {
+  claim if succeeds and is_valid(old state) { is_valid(state) }
+
   trip = error.found(state.trips.get(id))
   departure = trip.departure else fail error.conflict("the trip hasn't been sent", code: "not_sent")
   stop = trip.stops.first_where(each => each.building == note.building)

@@ -1,10 +1,12 @@
 // The buildings that are waiting for water, and the order that they're in.
 import ./state { State, WaterRequest }
 import ./tank { Liters, Residents }
+import ./valid { is_valid }
 
 // Opens a request for the building, unless it has one.
 pub fn ask(edit state: State, building: Str, now: Moment) {
   claim state.requests.has(building)
+  claim if is_valid(old state) { is_valid(state) }
 
   // Asking twice changes nothing at all.
   claim if (old state).requests.has(building) { identical(state, old state) }

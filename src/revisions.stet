@@ -8,46 +8,178 @@ import ./cuts { Cut, Reason }
 import ./loads { fits_lane }
 import ./rationing { Need, ration }
 import ./state { Building, State }
-import ./tank { Liters }
-import ./trip { Visit }
+import ./tank { Liters, room_only_grows }
+import ./trip { Stop, Trip, Visit }
+import ./valid {
+  Tally, cuts_keep_it_valid, fits_tanker, gets_through, has_only_changed, has_sound_trips,
+  is_awaited, is_current, is_cut_from, is_part_of, is_sound, is_trimmed, is_valid, is_valid_but,
+  lane_of, tallied,
+}
 
 // Shares what's left of an allowance among the buildings that are booked on it. What they're booked
 // from other points counts toward their supply, and isn't cut.
 pub fn fit_to_allowance(edit state: State, day: Date, point: Str, now: Moment) {
-  var booked = Map<Text, Int>()
-  for (_, trip) in state.trips_from(day, point) {
-    if trip.is_sent() { continue }
-    for stop in trip.stops { booked.get_or_insert(stop.building, 0) += stop.liters }
-  }
+  claim if is_valid_but(old state, :allowance(day, point)) { is_valid(state) }
 
+  booked = booked_from(state, day, point)
   start = calendar.next_start(now)
-  needs = booked.map((id, liters) => {
+  needs = booked.map((id, room) => {
     need = state.need(id, start)
-    Need { ..need, held: need.held + state.unsent_elsewhere(id, point), room: liters }
+    Need { ..need, held: need.held + state.unsent_elsewhere(id, point), room }
   })
 
   shares = ration(needs, state.water_left(day, point))
   served = List.filled_by(needs.size, at => at).filter(at => shares[at] > 0)
   shortage = shortage_at(state, day, point, served.map(at => needs[at].days_with(shares[at])))
-  for at, building in booked.keys() {
+  buildings = booked.keys()
+  spec was_sound = has_sound_trips(state)
+  prove every at, id in buildings { needs[at].room == booked[id] }
+  prove needs.sum(need => need.room) == booked.values().sum()
+  for at, building in buildings {
+    invariant if was_sound {
+      is_trimmed(state, old state)
+        and tallied(state, :unsent_from(day, point))
+          == shares[..at].sum() + needs[at..].sum(need => need.room)
+        and every i, id in buildings {
+          tallied(state, :unsent_to(id, day, point))
+            == if i < at { shares[i] } else { needs[i].room }
+        }
+    }
+
     elsewhere = state.unsent_elsewhere(building, point)
     reason = shortage.reason(state.need(building, start), shares[at] + elsewhere, elsewhere)
-    var left = shares[at]
-    for visit in state.awaited_visits(building) {
-      if visit.is_sent or visit.filling_point != point { continue }
-      kept = min(visit.stop.liters, left)
-      cut_to(edit state, visit, kept, reason, now)
-      left -= kept
+    cut_to_share(edit state, building, day, point, shares[at], reason, now)
+  }
+
+  proof cuts_keep_it_valid(state, old state, :allowance(day, point))
+}
+
+// The liters that each building is booked on a point's unsent trips.
+fn booked_from(state: State, day: Date, point: Str) -> Map<Text, Int> {
+  claim result.values().sum() == tallied(state, :unsent_from(day, point))
+  claim if has_sound_trips(state) {
+    every id: Text {
+      (result.get(id) else 0) == tallied(state, :unsent_to(id, day, point))
     }
   }
+
+  var booked = Map<Text, Int>()
+  trips = state.trips_from(day, point)
+  for done, (_, trip) in trips {
+    invariant booked.values().sum()
+      == trips[..done].sum(entry => Tally.unsent_from(day, point).on_trip(entry.1))
+    invariant if has_sound_trips(state) {
+      every id: Text {
+        (booked.get(id) else 0)
+          == trips[..done].sum(entry => Tally.unsent_to(id, day, point).on_trip(entry.1))
+      }
+    }
+
+    if trip.is_sent() { continue }
+    add_stops(edit booked, trip)
+  }
+
+  booked
+}
+
+fn add_stops(edit booked: Map<Text, Int>, trip: Trip) {
+  proved require trip.departure is none
+  claim booked.values().sum()
+    == (old booked).values().sum() + Tally.unsent_from(trip.day, trip.filling_point).on_trip(trip)
+  claim if is_sound(trip) {
+    every id: Text {
+      (booked.get(id) else 0)
+        == ((old booked).get(id) else 0)
+          + Tally.unsent_to(id, trip.day, trip.filling_point).on_trip(trip)
+    }
+  }
+
+  for stop in trip.stops { booked.get_or_insert(stop.building, 0) += stop.liters }
+}
+
+// Leaves a building just its share of a point's water, on its earliest stops.
+fn cut_to_share(
+  edit state: State,
+  building: Str,
+  day: Date,
+  point: Str,
+  share: Liters,
+  reason: Reason,
+  now: Moment,
+) {
+  claim if has_sound_trips(old state) { is_trimmed(state, old state) }
+  claim if has_sound_trips(old state) {
+    cut = max(tallied(old state, :unsent_to(building, day, point)) - share, 0)
+    has_lost(state, old state, building, day, point, cut)
+  }
+
+  visits = state.awaited_visits(building)
+  spec own = Tally.unsent_to(building, day, point)
+  var left = share
+  for done, visit in visits {
+    invariant if has_sound_trips(old state) {
+      is_trimmed(state, old state)
+        and (every later in done..visits.size { is_current(state, visits[later]) })
+        and left == max(share - own.in_visits(visits[..done]), 0)
+        and has_lost(
+          state,
+          old state,
+          building,
+          day,
+          point,
+          max(own.in_visits(visits[..done]) - share, 0),
+        )
+    }
+
+    if visit.is_sent or visit.day != day or visit.filling_point != point { continue }
+    kept = min(visit.stop.liters, left)
+    cut_to(edit state, visit, kept, reason, now)
+    left -= kept
+  }
+}
+
+// The building is booked `cut` liters fewer from the point, and nobody has lost anything else.
+spec fn has_lost(
+  state: State,
+  was: State,
+  building: Text,
+  day: Date,
+  point: Text,
+  cut: Int,
+) -> Bool {
+  tallied(state, :unsent_from(day, point)) == tallied(was, :unsent_from(day, point)) - cut
+    and every id: Text {
+      tallied(state, :unsent_to(id, day, point))
+          == tallied(was, :unsent_to(id, day, point)) - (if id == building { cut } else { 0 })
+        and tallied(state, :elsewhere(id, point)) == tallied(was, :elsewhere(id, point))
+        and tallied(state, :coming(id)) == tallied(was, :coming(id))
+    }
 }
 
 // After a new report, each stop keeps what will still fit on top of the earlier ones. Once one is
 // cut, the tank will be full, so the later ones aren't worth making.
 pub fn fit_to_room(edit state: State, building: Str, now: Moment) {
+  claim if is_valid_but(old state, :tank(building)) { is_valid(state) }
+
   tank = state.building(building).tank
+  visits = state.awaited_visits(building)
   var coming = 0, is_full = false
-  for visit in state.awaited_visits(building) {
+  for done, visit in visits {
+    invariant if has_sound_trips(old state) {
+      is_trimmed(state, old state)
+        and (every later in done..visits.size { is_current(state, visits[later]) })
+        and every time: Moment {
+          due = Tally.due_by(building, time)
+          tallied(state, due) - due.in_visits(visits[done..]) <= min(coming, tank.room_at(time))
+        }
+    }
+
+    prove every time: Moment {
+      if visit.stop.arrives <= time { tank.room_at(visit.stop.arrives) <= tank.room_at(time) }
+    } by {
+      if visit.stop.arrives <= time { room_only_grows(tank, visit.stop.arrives, time) }
+    }
+
     room = if is_full { 0 } else { tank.room_at(visit.stop.arrives) - coming }
     if visit.stop.liters > room {
       cut_to(edit state, visit, room, :less_room, now)
@@ -57,6 +189,9 @@ pub fn fit_to_room(edit state: State, building: Str, now: Moment) {
     coming += visit.stop.liters
   }
 
+  proof cuts_keep_it_valid(state, old state, :tank(building))
+  prove if is_valid_but(old state, :tank(building)) { is_valid(state) }
+
   // With no room for anything that was booked, the building no longer needs water.
   if is_full and state.awaited_visits(building).is_empty() { state.requests.remove(building) }
 }
@@ -64,31 +199,141 @@ pub fn fit_to_room(edit state: State, building: Str, now: Moment) {
 // Cancels the trips that a tanker can no longer make, and its stops in lanes that it no longer
 // fits.
 pub fn fit_to_tanker(edit state: State, id: Str, now: Moment) {
+  claim if is_valid_but(old state, :tanker(id)) { is_valid(state) }
+
   tanker = state.tanker(id)
-  for (trip_id, trip) in state.trips.all_with_key(it => it.unsent, id).to_list() {
+  trips = state.trips.all_with_key(it => it.unsent, id).to_list()
+  for done, (trip_id, trip) in trips {
+    invariant if has_sound_trips(old state) {
+      is_trimmed(state, old state)
+        and (every later in done..trips.size { state.trips.row(trips[later].0) == trips[later].1 })
+        and every earlier in 0..done {
+          if state.trips.row(trips[earlier].0) is some(left) { fits_tanker(state, left, :nothing) }
+        }
+    }
+
     can_go = tanker.in_service
       and tanker.filling_point == trip.filling_point
       and trip.liters() <= tanker.capacity_liters
-    for stop in trip.stops {
-      visit = trip.visit(trip_id, stop)
-      if can_go {
-        fit_to_width(edit state, visit, now)
-      } else {
-        cut_to(edit state, visit, 0, :tanker_changed, now)
-      }
+    fit_trip(edit state, trip_id, trip, can_go, now)
+  }
+
+  proof cuts_keep_it_valid(state, old state, :tanker(id))
+}
+
+fn fit_trip(edit state: State, id: Str, trip: Trip, can_go: Bool, now: Moment) {
+  spec is_stored =
+    has_sound_trips(old state) and (old state).trips.row(id) == trip and trip.departure is none
+  claim if is_stored {
+    is_trimmed(state, old state) and has_same_trips(state, old state, id)
+  }
+
+  claim if is_stored and state.trips.row(id) is some(left) {
+    can_go and every stop in left.stops { can_reach(state, trip.tanker, stop.building) }
+  }
+
+  for done, stop in trip.stops {
+    invariant if is_stored {
+      is_trimmed(state, old state)
+        and has_same_trips(state, old state, id)
+        and (every later in done..trip.stops.size {
+          is_current(state, trip.visit(id, trip.stops[later]))
+        })
+        and every earlier in trip.stops[..done] {
+          if is_awaited(state, id, earlier.building) {
+            can_go and can_reach(state, trip.tanker, earlier.building)
+          }
+        }
+    }
+
+    visit = trip.visit(id, stop)
+    if can_go {
+      fit_to_width(edit state, visit, now)
+    } else {
+      cut_to(edit state, visit, 0, :tanker_changed, now)
     }
   }
 }
 
-pub fn fit_to_lane(edit state: State, lane: Lane, now: Moment) {
-  for building in state.buildings.all_by(it => it.address).under(lane.key()).keys() {
-    for visit in state.awaited_visits(building) {
-      if not visit.is_sent { fit_to_width(edit state, visit, now) }
+spec fn has_same_trips(state: State, was: State, but: Text) -> Bool {
+  every id: Text { id == but or state.trips.row(id) == was.trips.row(id) }
+}
+
+// The other stops of the visit's trip are as they were, and so is every other trip.
+spec fn has_same_stops(state: State, was: State, visit: Visit) -> Bool {
+  has_same_trips(state, was, visit.trip)
+    and if was.trips.row(visit.trip) is some(whole) {
+      every stop in whole.stops {
+        stop.building == visit.stop.building
+          or (state.trips.row(visit.trip) is some(trip) and trip.stops.has(stop))
+      }
     }
+}
+
+spec fn can_reach(state: State, tanker: Text, building: Text) -> Bool {
+  state.tankers.row(tanker) is some(row) and gets_through(state, row.width_cm, building)
+}
+
+pub fn fit_to_lane(edit state: State, lane: Lane, now: Moment) {
+  claim if is_valid_but(old state, :lane(lane.key())) { is_valid(state) }
+
+  buildings = state.buildings.all_by(it => it.address).under(lane.key()).keys()
+  prove every id: Text {
+    if lane_of(state, id) == lane.key() { buildings.has(id) }
+  }
+
+  for done, building in buildings {
+    invariant if has_sound_trips(old state) {
+      is_trimmed(state, old state)
+        and every earlier in buildings[..done] { is_reachable(state, earlier) }
+    }
+
+    fit_building_to_lane(edit state, building, now)
+  }
+
+  proof cuts_keep_it_valid(state, old state, :lane(lane.key()))
+}
+
+// Every unsent trip that stops at the building fits its lane.
+spec fn is_reachable(state: State, building: Text) -> Bool {
+  every id: Text {
+    if is_awaited(state, id, building)
+        and state.trips.row(id) is some(trip)
+        and trip.departure is none {
+      can_reach(state, trip.tanker, building)
+    }
+  }
+}
+
+fn fit_building_to_lane(edit state: State, building: Str, now: Moment) {
+  claim if has_sound_trips(old state) {
+    is_trimmed(state, old state) and is_reachable(state, building)
+  }
+
+  visits = state.awaited_visits(building)
+  for done, visit in visits {
+    invariant if has_sound_trips(old state) {
+      is_trimmed(state, old state)
+        and (every later in done..visits.size { is_current(state, visits[later]) })
+        and every earlier in visits[..done] {
+          earlier.is_sent
+            or not is_awaited(state, earlier.trip, building)
+            or can_reach(state, earlier.tanker, building)
+        }
+    }
+
+    if not visit.is_sent { fit_to_width(edit state, visit, now) }
   }
 }
 
 fn fit_to_width(edit state: State, visit: Visit, now: Moment) {
+  claim if has_sound_trips(old state) and is_current(old state, visit) and not visit.is_sent {
+    is_trimmed(state, old state)
+      and has_same_stops(state, old state, visit)
+      and (can_reach(state, visit.tanker, visit.stop.building)
+        or not is_awaited(state, visit.trip, visit.stop.building))
+  }
+
   lane_width = state.lane_width(state.building(visit.stop.building).lane)
   if not fits_lane(state.tanker(visit.tanker).width_cm, lane_width) {
     cut_to(edit state, visit, 0, :lane_too_narrow, now)
@@ -98,6 +343,8 @@ fn fit_to_width(edit state: State, visit: Visit, now: Moment) {
 // This is refused once a tanker has been sent. Otherwise its water could arrive unrecorded, and the
 // building could ask again as if it were still dry.
 pub fn withdraw(edit state: State, building: Str, now: Moment) {
+  claim if succeeds and is_valid(old state) { is_valid(state) and is_forgotten(state, building) }
+
   if state.awaited_visits(building).any(visit => visit.is_sent) {
     fail error.conflict("water is already on its way to the building", code: "on_its_way")
   }
@@ -107,19 +354,45 @@ pub fn withdraw(edit state: State, building: Str, now: Moment) {
 
 // Closes the building's request, if it has one, and gives up all of its stops.
 pub fn abandon(edit state: State, building: Str, now: Moment) {
-  for visit in state.awaited_visits(building) {
+  claim if is_valid(old state) { is_valid(state) and is_forgotten(state, building) }
+
+  visits = state.awaited_visits(building)
+  for done, visit in visits {
+    invariant if has_sound_trips(old state) {
+      is_trimmed(state, old state)
+        and (every later in done..visits.size { is_current(state, visits[later]) })
+        and every earlier in visits[..done] { not is_awaited(state, earlier.trip, building) }
+    }
+
     cut_to(edit state, visit, 0, :withdrawn, now)
     if visit.is_sent { mark_delivered(edit state, visit, 0) }
   }
 
+  proof cuts_keep_it_valid(state, old state, :nothing)
+  prove if is_valid(old state) {
+    every id: Text { not is_awaited(state, id, building) }
+  }
+
+  proof valid.awaits_nothing(state, building)
   state.requests.remove(building)
+}
+
+// Nothing is on its way to the building or booked for it, so it could be removed.
+pub spec fn is_forgotten(state: State, building: Text) -> Bool {
+  (every id: Text { not is_awaited(state, id, building) })
+    and every time: Moment { tallied(state, :due_by(building, time)) == 0 }
 }
 
 // Records that `liters` went into the tank at `time`. The request is closed by the building's last
 // stop, unless a cut has left it short.
 pub fn record_delivery(edit state: State, visit: Visit, liters: Liters, time: Moment, now: Moment) {
+  spec is_due = is_valid(old state) and is_current(old state, visit) and visit.is_sent
+  claim if is_due { is_valid(state) }
+
   cut_to(edit state, visit, min(liters, visit.stop.liters), :not_delivered, now)
   mark_delivered(edit state, visit, liters)
+  proof cuts_keep_it_valid(state, old state, :nothing)
+  prove if is_due { is_valid(state) }
 
   // A level that was reported after the delivery already includes it.
   id = visit.stop.building
@@ -131,6 +404,7 @@ pub fn record_delivery(edit state: State, visit: Visit, liters: Liters, time: Mo
     })
   }
 
+  prove if is_due { is_valid_but(state, :tank(id)) }
   fit_to_room(edit state, id, now)
   if state.awaited_visits(id).is_empty() and not state.allotment(visit.day, id).falls_short() {
     state.requests.remove(id)
@@ -138,32 +412,51 @@ pub fn record_delivery(edit state: State, visit: Visit, liters: Liters, time: Mo
 }
 
 fn mark_delivered(edit state: State, visit: Visit, liters: Liters) {
+  claim if has_sound_trips(old state)
+      and (old state).trips.row(visit.trip) is some(trip)
+      and trip.departure is not none {
+    is_trimmed(state, old state)
+      and has_same_trips(state, old state, visit.trip)
+      and not is_awaited(state, visit.trip, visit.stop.building)
+  }
+
   var trip = state.trip(visit.trip)
-  trip.stop_at(visit.stop.building).delivered = liters
+  trip.mark_delivered(visit.stop.building, liters)
+  spec changed = trip
   state.trips.put(visit.trip, trip)
+  prove has_only_changed(state, old state, visit.trip, changed)
 }
 
-// A stop that's cut to nothing is dropped, and so is a trip with no stops. But once a trip is sent
-// its stops stay, since the driver may already have made them.
 fn cut_to(edit state: State, visit: Visit, kept: Liters, reason: Reason, now: Moment) {
   require kept <= visit.stop.liters
+  claim if has_sound_trips(old state) and is_current(old state, visit) {
+    is_trimmed(state, old state)
+      and has_same_stops(state, old state, visit)
+      and (visit.is_sent or kept > 0 or not is_awaited(state, visit.trip, visit.stop.building))
+      and (not visit.is_sent or state.trips.row(visit.trip) is not none)
+      and every tally: Tally {
+        tallied(state, tally)
+          == tallied(old state, tally)
+            - if tally.at_visit(visit) > 0 { visit.stop.liters - kept } else { 0 }
+      }
+  }
 
   if kept == visit.stop.liters { return }
-  building = visit.stop.building
   var trip = state.trip(visit.trip)
-  trip.stop_at(building).liters = kept
-
-  if not trip.is_sent() { trip.stops.retain(stop => stop.liters > 0) }
-
-  record_cut(edit state, trip.day, building, Cut {
+  trip.cut_stop(visit.stop, kept)
+  record_cut(edit state, trip.day, visit.stop.building, Cut {
     at: now,
     liters: visit.stop.liters - kept,
     reason,
   })
 
+  // A trip with no stops is dropped.
   if trip.stops.is_empty() {
     state.trips.remove(visit.trip)
+    prove has_only_changed(state, old state, visit.trip, none)
   } else {
+    spec changed = trip
     state.trips.put(visit.trip, trip)
+    prove has_only_changed(state, old state, visit.trip, changed)
   }
 }

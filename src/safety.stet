@@ -5,7 +5,7 @@ import server/saved_state { Tx }
 import server/store
 import ./state { State }
 import ./trip { Trip }
-import ./valid { Tally, is_valid, liters }
+import ./valid { Tally, is_valid, tallied }
 
 pub fn guard_bookings(before: State, after: State, edit tx: Tx) {
   kept = check(before, after)
@@ -103,10 +103,10 @@ fn water_suffices(state: State, day: Date, point: Str) -> Bool {
     unsent.on_trip(trip) == if trip.departure is none { valid.load_of(trip) } else { 0 }
   }
 
-  prove used == valid.drawn(state, day, point) + liters(state, unsent)
+  prove used == valid.drawn(state, day, point) + tallied(state, unsent)
   prove every (_, trip) in trips {
     if is_valid(state) and trip.departure is none {
-      0 < unsent.on_trip(trip) <= liters(state, unsent)
+      0 < unsent.on_trip(trip) <= tallied(state, unsent)
     }
   }
 

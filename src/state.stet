@@ -10,7 +10,7 @@ import ./rationing { Need }
 import ./safety
 import ./tank { Tank }
 import ./trip { Trip, Visit }
-import ./valid { Tally, are_awaited, are_distinct, amount_at, has_sound_trips, is_current, liters }
+import ./valid { Tally, are_awaited, are_distinct, amount_at, has_sound_trips, is_current, tallied }
 
 pub data Building {
   caretaker: Text,
@@ -196,7 +196,7 @@ pub fn State.awaited_visits(self, building: Str) -> List<Visit> {
   ids = @trips.all_with_key(it => it.awaited_by, building).keys()
   prove every tally: Tally {
     if tally.is_awaited_by(building) {
-      liters(self, tally) == ids.sum(id => amount_at(self, id, trip => tally.on_trip(trip)))
+      tallied(self, tally) == ids.sum(id => amount_at(self, id, trip => tally.on_trip(trip)))
     }
   } by {
     if tally.is_awaited_by(building) {
@@ -209,7 +209,7 @@ pub fn State.awaited_visits(self, building: Str) -> List<Visit> {
 
 pub fn State.visits_on(self, day: Date, building: Str) -> List<Visit> {
   claim if has_sound_trips(self) {
-    result.sum(visit => visit.stop.liters) == liters(self, :on_day(day, building))
+    result.sum(visit => visit.stop.liters) == tallied(self, :on_day(day, building))
   }
 
   ids = @trips.all_with_key(it => it.building_day, (day, building)).keys()
@@ -271,11 +271,11 @@ fn State.visits(self, trip_ids: [Text], building: Str) -> List<Visit> {
 
 // The liters that a building is booked on the unsent trips of every other filling point.
 pub fn State.unsent_elsewhere(self, building: Str, point: Str) -> Int {
-  claim if has_sound_trips(self) { result == liters(self, :elsewhere(building, point)) }
+  claim if has_sound_trips(self) { result == tallied(self, :elsewhere(building, point)) }
 
   visits = @awaited_visits(building)
   prove if has_sound_trips(self) {
-    Tally.elsewhere(building, point).in_visits(visits) == liters(self, :elsewhere(building, point))
+    Tally.elsewhere(building, point).in_visits(visits) == tallied(self, :elsewhere(building, point))
   }
 
   trip.total_liters(visits.filter(visit => not visit.is_sent and visit.filling_point != point))
@@ -289,7 +289,7 @@ pub fn State.trips_from(self, day: Date, point: Str) -> List<(Text, Trip)> {
   claim result.sum(entry => valid.drawn_by(entry.1, day, point)) == valid.drawn(self, day, point)
   claim every tally: Tally {
     if tally.is_from(day, point) {
-      result.sum(entry => tally.on_trip(entry.1)) == liters(self, tally)
+      result.sum(entry => tally.on_trip(entry.1)) == tallied(self, tally)
     }
   }
 
@@ -297,7 +297,7 @@ pub fn State.trips_from(self, day: Date, point: Str) -> List<(Text, Trip)> {
   proof valid.only_these_rows_count(self, trips, trip => valid.drawn_by(trip, day, point))
   prove every tally: Tally {
     if tally.is_from(day, point) {
-      trips.sum(entry => tally.on_trip(entry.1)) == liters(self, tally)
+      trips.sum(entry => tally.on_trip(entry.1)) == tallied(self, tally)
     }
   } by {
     if tally.is_from(day, point) {

@@ -1,6 +1,7 @@
 // One journey of one tanker, from its filling point and back.
 import time { Date }
 import ./tank { Liters }
+import ./valid { Tally, awaits, is_part_of, is_sound }
 
 // `arrives` begins the stop's arrival period. `liters` is what's assigned to it, and `delivered` is
 // what really went in.
@@ -31,6 +32,46 @@ pub fn Trip.liters(self) -> Int { @stops.sum(stop => Int(stop.liters)) }
 
 pub fn Trip.stop_at(self, building: Str) -> edit Stop {
   @stops.first_where(stop => stop.building == building) else panic("the trip doesn't stop there")
+}
+
+pub fn Trip.mark_delivered(edit self, building: Str, liters: Liters) {
+  claim is_part_of(self, old self)
+  claim if is_sound(old self) and @departure is not none {
+    is_sound(self) and every stop in @stops { not awaits(stop, building) }
+  }
+
+  claim every tally: Tally { tally.on_trip(self) <= tally.on_trip(old self) }
+  claim every day: Date {
+    every id: Text {
+      Tally.on_day(day, id).on_trip(self) == Tally.on_day(day, id).on_trip(old self)
+    }
+  }
+
+  @stop_at(building).delivered = liters
+}
+
+// A stop that's cut to nothing is dropped. But once a trip is sent its stops stay, since the driver
+// may already have made them.
+pub fn Trip.cut_stop(edit self, stop: Stop, kept: Liters) {
+  proved require kept < stop.liters
+  claim if is_sound(old self) and (old @stops).has(stop) {
+    is_part_of(self, old self)
+      and (is_sound(self) or (@stops.size == 0 and @departure is none))
+      and (@departure is none or @stops.size > 0)
+      and (every other in old @stops { other.building == stop.building or @stops.has(other) })
+      and (@departure is not none
+        or kept > 0
+        or every left in @stops { left.building != stop.building })
+      and every tally: Tally {
+        tally.on_trip(self)
+          == tally.on_trip(old self)
+            - if tally.at_stop(old self, stop) > 0 { stop.liters - kept } else { 0 }
+      }
+  }
+
+  at = @stops.find_where(each => each.building == stop.building)
+    else panic("the trip doesn't stop there")
+  if kept == 0 and not @is_sent() { _ = @stops.remove(at) } else { @stops[at].liters = kept }
 }
 
 // A stop, as its building sees it.

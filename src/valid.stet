@@ -113,7 +113,7 @@ pub spec fn takes_turns(state: State) -> Bool {
 // Rule 2: at no time is more due to have arrived than the tank has room for.
 pub spec fn fits_room(state: State, building: Text) -> Bool {
   every time: Moment {
-    liters(state, :due_by(building, time)) <= room(state, building, time)
+    tallied(state, :due_by(building, time)) <= room(state, building, time)
   }
 }
 
@@ -123,7 +123,7 @@ pub spec fn room(state: State, building: Text, time: Moment) -> Int {
 
 // Rule 5.
 pub spec fn fits_allowance(state: State, day: Date, point: Text) -> Bool {
-  liters(state, :unsent_from(day, point)) <= water_left(state, day, point)
+  tallied(state, :unsent_from(day, point)) <= water_left(state, day, point)
 }
 
 pub spec fn water_left(state: State, day: Date, point: Text) -> Int {
@@ -144,7 +144,7 @@ pub spec fn drawn_by(trip: Trip, day: Date, point: Text) -> Int {
 
 // Rule 6: the liters that a building wanted on a day, and that are neither booked nor cut.
 pub spec fn unexplained(state: State, day: Date, building: Text) -> Int {
-  left_by_cuts(state, day, building) - liters(state, :on_day(day, building))
+  left_by_cuts(state, day, building) - tallied(state, :on_day(day, building))
 }
 
 pub spec fn left_by_cuts(state: State, day: Date, building: Text) -> Int {
@@ -195,7 +195,7 @@ pub spec fn Tally.is_from(self, day: Date, point: Text) -> Bool {
 // What a building has at a time, counting the water that's on its way.
 pub spec fn held(state: State, building: Text, time: Moment) -> Int {
   if state.buildings.row(building) is some(row) {
-    min(row.tank.level_at(time) + liters(state, :coming(building)), row.tank.size)
+    min(row.tank.level_at(time) + tallied(state, :coming(building)), row.tank.size)
   } else {
     0
   }
@@ -232,7 +232,7 @@ pub spec fn Tally.at_visit(self, visit: Visit) -> Int {
 
 pub spec fn Tally.in_visits(self, visits: [Visit]) -> Int { visits.sum(visit => @at_visit(visit)) }
 
-pub spec fn liters(state: State, tally: Tally) -> Int {
+pub spec fn tallied(state: State, tally: Tally) -> Int {
   state.trips.entries().sum(entry => tally.on_trip(entry.1))
 }
 
@@ -267,8 +267,104 @@ pub spec fn are_awaited(state: State, visits: [Visit], building: Text) -> Bool {
       }
     })
     and every tally: Tally {
-      if tally.is_awaited_by(building) { tally.in_visits(visits) == liters(state, tally) }
+      if tally.is_awaited_by(building) { tally.in_visits(visits) == tallied(state, tally) }
     }
+}
+
+// Some stops have been cut or made, each cut is explained, and nothing else has changed, apart from
+// the requests.
+pub spec fn is_cut_from(state: State, was: State) -> Bool {
+  has_same_facts(state, was)
+    and has_sound_trips(state)
+    and (every id: Text {
+      if state.trips.row(id) is some(trip) {
+        was.trips.row(id) is some(whole) and is_part_of(trip, whole)
+      }
+    })
+    and (every tally: Tally { tallied(state, tally) <= tallied(was, tally) })
+    and every day: Date {
+      every id: Text {
+        drawn(state, day, id) == drawn(was, day, id)
+          and unexplained(state, day, id) == unexplained(was, day, id)
+      }
+    }
+}
+
+// What caretakers and dispatchers have entered is the same.
+pub spec fn has_same_facts(state: State, was: State) -> Bool {
+  identical(state, State {
+    ..was,
+    requests: state.requests,
+    trips: state.trips,
+    allotments: state.allotments,
+  })
+}
+
+pub spec fn is_part_of(trip: Trip, whole: Trip) -> Bool {
+  trip == Trip { ..whole, stops: trip.stops }
+    and load_of(trip) <= load_of(whole)
+    and every stop in trip.stops {
+      any earlier in whole.stops {
+        earlier.building == stop.building
+          and (stop.delivered is not none or earlier.delivered is none)
+      }
+    }
+}
+
+// One trip has been added, replaced or removed. Only the allotments may have changed besides.
+pub spec fn has_only_changed(state: State, was: State, id: Text, now: Trip?) -> Bool {
+  identical(state, State { ..was, trips: state.trips, allotments: state.allotments })
+    and state.trips.row(id) == now
+    and (every other: Text {
+      other == id or state.trips.row(other) == was.trips.row(other)
+    })
+    and (every tally: Tally {
+      tallied(state, tally) - tally.on_row(now)
+        == tallied(was, tally) - tally.on_row(was.trips.row(id))
+    })
+    and every day: Date {
+      every point: Text {
+        drawn(state, day, point) - drawn_by_row(now, day, point)
+          == drawn(was, day, point) - drawn_by_row(was.trips.row(id), day, point)
+      }
+    }
+}
+
+pub spec fn Tally.on_row(self, row: Trip?) -> Int {
+  if row is some(trip) { @on_trip(trip) } else { 0 }
+}
+
+pub spec fn drawn_by_row(row: Trip?, day: Date, point: Text) -> Int {
+  if row is some(trip) { drawn_by(trip, day, point) } else { 0 }
+}
+
+// The same, with the requests as they were.
+pub spec fn is_trimmed(state: State, was: State) -> Bool {
+  is_cut_from(state, was) and identical(state.requests, was.requests)
+}
+
+pub proof fn cuts_keep_it_valid(state: State, was: State, edited: Edited) {
+  claim if is_valid_but(was, edited) and is_trimmed(state, was) { is_valid_but(state, edited) }
+}
+
+pub proof fn awaits_nothing(state: State, building: Text) {
+  claim if (every id: Text { not is_awaited(state, id, building) }) {
+    every tally: Tally {
+      if tally.is_awaited_by(building) { tallied(state, tally) == 0 }
+    }
+  }
+
+  prove every tally: Tally {
+    if tally.is_awaited_by(building) and (every id: Text { not is_awaited(state, id, building) }) {
+      tallied(state, tally) == 0
+    }
+  } by {
+    prove every (id, trip) in state.trips.entries() {
+      if tally.is_awaited_by(building) and not is_awaited(state, id, building) {
+        tally.on_trip(trip) == 0
+      }
+    }
+  }
 }
 
 pub spec fn are_distinct(ids: [Text]) -> Bool {
