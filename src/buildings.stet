@@ -11,6 +11,7 @@ import ./pages { Page, Paging }
 import ./revisions
 import ./state { Building, State, database }
 import ./tank { Days, Liters, Residents, Tank, TankSize, days_of_supply }
+import ./valid { is_valid }
 
 pub fn add_routes(edit router: http.Router<Text>) {
   router.write("POST /buildings", register)
@@ -124,12 +125,9 @@ fn show(member: Member, request: Request, id: Str) -> BuildingView {
 
 fn report_tank(member: Member, request: Request, id: Str, report: TankReport) -> Response {
   database.write(request, member.caller, (state, tx) => {
-    var building = access.building(state, member, id)
-    building.tank = report.tank(tx.now)
-    building.reported_at = tx.now
-    state.buildings.put(id, building)
-    revisions.fit_to_room(edit state, id, tx.now)
-    http.json_of(200, view(id, building, tx.now))
+    _ = access.building(state, member, id)
+    revisions.report_tank(edit state, id, report.tank(tx.now), tx.now)
+    http.json_of(200, view(id, state.building(id), tx.now))
   })
 }
 
@@ -144,7 +142,11 @@ fn remove(member: Member, request: Request, id: Str) -> Response {
 
 // Deletes the buildings of a member who has left. The library calls it as that member.
 pub fn remove_member(edit state: State, edit tx: Tx, _member_id: Str) {
+  claim if is_valid(old state) { is_valid(state) }
+
   for id in state.buildings.all_with_key(it => it.caretaker, tx.user_id).keys() {
+    invariant if is_valid(old state) { is_valid(state) }
+
     revisions.abandon(edit state, id, tx.now)
     state.buildings.remove(id)
   }

@@ -67,15 +67,7 @@ fn any_town(edit rng: Rng) -> State {
 fn take_step(edit state: State, edit rng: Rng, step: Step, now: Moment) {
   id = "{rng.below(building_count)}"
   match step {
-    :report => {
-      state.buildings.put(id, Building {
-        ..state.building(id),
-        tank: any_tank(edit rng, now),
-        reported_at: now,
-      })
-
-      revisions.fit_to_room(edit state, id, now)
-    }
+    :report => revisions.report_tank(edit state, id, any_tank(edit rng, now), now)
     :ask => queue.ask(edit state, id, now)
     :withdraw => withdraw_and_ask_again(edit state, id, now)
     :allow => change_allowance(edit state, "{rng.below(point_count)}", rng.below(60_000), now)

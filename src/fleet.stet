@@ -67,7 +67,8 @@ data TankerView is Json { id: Text, tanker: Flat<Tanker> }
 fn add_tanker(dispatcher: Dispatcher, request: Request, tanker: Tanker) -> Response {
   database.write(request, dispatcher, (state, tx) => {
     id = tx.new_id()
-    save_tanker(edit state, id, tanker)
+    check_tanker(state, id, tanker)
+    state.tankers.insert(id, tanker)
     Created(TankerView { id, tanker: Flat(tanker) }).respond()
   })
 }
@@ -75,13 +76,14 @@ fn add_tanker(dispatcher: Dispatcher, request: Request, tanker: Tanker) -> Respo
 fn change_tanker(dispatcher: Dispatcher, request: Request, id: Str, tanker: Tanker) -> Response {
   database.write(request, dispatcher, (state, tx) => {
     if not state.tankers.has(id) { fail error.not_found() }
-    save_tanker(edit state, id, tanker)
+    check_tanker(state, id, tanker)
+    state.tankers.put(id, tanker)
     revisions.fit_to_tanker(edit state, id, tx.now)
     http.json_of(200, TankerView { id, tanker: Flat(tanker) })
   })
 }
 
-fn save_tanker(edit state: State, id: Str, tanker: Tanker) {
+fn check_tanker(state: State, id: Str, tanker: Tanker) {
   if not state.filling_points.has(tanker.filling_point) {
     fail error.bad_request("there is no such filling point", code: "unknown_filling_point")
   }
@@ -89,8 +91,6 @@ fn save_tanker(edit state: State, id: Str, tanker: Tanker) {
   if state.tankers.has_conflict(id, tanker) {
     fail error.conflict("another tanker has that plate", code: "plate_taken")
   }
-
-  state.tankers.put(id, tanker)
 }
 
 fn list_tankers(_: Dispatcher, request: Request, paging: Paging) -> Page<TankerView> {

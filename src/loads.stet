@@ -37,13 +37,15 @@ pub spec fn Load.total(self) -> Int { @drops.sum(drop => drop.liters) }
 
 pub spec fn total_on(loads: [Load]) -> Int { loads.sum(load => load.total()) }
 
-// The tanker can carry it and fits every lane, and it stops for no order twice.
+// The tanker can carry it and fits every lane. It has water for each stop, and makes none twice.
 pub spec fn Load.fits(self, vehicles: [Vehicle], lanes: [Width?]) -> Bool {
   @vehicle < vehicles.size
     and @total() <= vehicles[@vehicle].capacity
+    and @drops.size > 0
     and are_distinct(@drops)
     and every drop in @drops {
-      drop.order < lanes.size
+      drop.liters > 0
+        and drop.order < lanes.size
         and (lanes[drop.order] is not some(width) or vehicles[@vehicle].width <= width)
     }
 }
@@ -188,6 +190,12 @@ pub fn pack(source: Position, vehicles: [Vehicle], orders: [Order], closes: Mome
       edit left,
       closes,
     )
+
+    if drops.is_empty() {
+      _ = waiting.remove(neediest)
+      continue
+    }
+
     for drop in drops {
       at = waiting.partition_point(each => each.order < drop.order)
       if left[drop.order] == 0 {
@@ -252,7 +260,8 @@ fn fill(
   claim result.0.sum(drop => drop.liters) + left.sum() == (old left).sum()
   claim are_distinct(result.0) and vehicle.free_at <= result.1
   claim every drop in result.0 {
-    drop.order < orders.size
+    drop.liters > 0
+      and drop.order < orders.size
       and fits_lane(vehicle.width, orders[drop.order].lane_width)
       and vehicle.free_at <= drop.arrives
   }

@@ -24,6 +24,7 @@ pub fn of(
   claim every i, outcome in result {
     timetable.sum(loads => carried_for(loads, i)) == outcome.carried
       and outcome.carried + outcome.cut == applicants[i].need.room
+      and (outcome.cut == 0 or outcome.lack is not none)
   }
 
   liters = carried(timetable, applicants.size)

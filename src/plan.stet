@@ -69,11 +69,12 @@ pub data Plan { loads: Timetable, outcomes: List<Outcome>, has_settled: Bool }
 pub fn plan_day(sources: [Source], applicants: [Applicant]) -> Plan {
   claim is_safe(result.loads, sources, applicants)
 
-  // Every liter of a tank's room is either carried or cut.
+  // Every liter of a tank's room is either carried, or cut for a reason.
   claim result.outcomes.size == applicants.size
   claim every at, outcome in result.outcomes {
     outcome.carried == carried_in_all(result.loads, at)
       and outcome.carried + outcome.cut == applicants[at].need.room
+      and (outcome.cut == 0 or outcome.lack is not none)
   }
 
   claim wastes_nothing(result.loads, sources, applicants, catchment.reaches(sources, applicants))

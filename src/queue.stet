@@ -1,7 +1,7 @@
 // The buildings that are waiting for water, and the order that they're in.
 import ./state { State, WaterRequest }
 import ./tank { Liters, Residents }
-import ./valid { is_valid }
+import ./valid { are_distinct, is_valid }
 
 // Opens a request for the building, unless it has one.
 pub fn ask(edit state: State, building: Str, now: Moment) {
@@ -34,8 +34,16 @@ pub fn standing(state: State, building: Str, now: Moment) -> Standing {
 
 // The waiting buildings, from first to last.
 pub fn in_order(state: State, now: Moment) -> List<Text> {
-  ranked = state.requests.all().keys().map(id => (standing(state, id, now).rank(), id))
-  ranked.sorted().map(((_, id)) => id)
+  claim are_distinct(result)
+    and every id: Text { result.has(id) == (state.requests.row(id) is not none) }
+
+  ids = state.requests.all().keys()
+  ranked = ids.map(id => (standing(state, id, now).rank(), id)).sorted()
+  prove every id in ids {
+    any each in ranked { each.1 == id }
+  }
+
+  ranked.map(((_, id)) => id)
 }
 
 // The first place is 1.

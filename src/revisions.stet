@@ -8,7 +8,7 @@ import ./cuts { Cut, Reason }
 import ./loads { fits_lane }
 import ./rationing { Need, ration }
 import ./state { Building, State }
-import ./tank { Liters, room_only_grows }
+import ./tank { Liters, Tank, room_only_grows }
 import ./trip { Stop, Trip, Visit }
 import ./valid {
   Tally, cuts_keep_it_valid, fits_tanker, gets_through, has_only_changed, has_sound_trips,
@@ -154,6 +154,15 @@ spec fn has_lost(
         and tallied(state, :elsewhere(id, point)) == tallied(was, :elsewhere(id, point))
         and tallied(state, :coming(id)) == tallied(was, :coming(id))
     }
+}
+
+// Stores a caretaker's report, and cuts what no longer fits.
+pub fn report_tank(edit state: State, id: Str, tank: Tank, now: Moment) {
+  claim if is_valid(old state) { is_valid(state) }
+
+  state.buildings.put(id, Building { ..state.building(id), tank, reported_at: now })
+  prove if is_valid(old state) { is_valid_but(state, :tank(id)) }
+  fit_to_room(edit state, id, now)
 }
 
 // After a new report, each stop keeps what will still fit on top of the earlier ones. Once one is

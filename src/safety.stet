@@ -52,7 +52,7 @@ fn trips_are_apart(state: State, tanker: Str) -> Bool {
   claim if is_valid(state) { result }
 
   rows = state.trips.all_with_key(it => it.unsent, tanker).to_list()
-  trips = rows.sorted_by(((_, trip)) => trip.starts)
+  trips = rows.sorted_by(((_, trip)) => (trip.starts, trip.returns))
   for at in 1..trips.size {
     if trips[at].1.starts < trips[at - 1].1.returns { return false }
   }

@@ -429,9 +429,11 @@ fn refill(
 
 fn refill_drops(fullest: [Drop], edit due: Grants) -> List<Drop> {
   proved require are_distinct(fullest)
-  claim are_distinct(result) and every drop in result {
-    any full in fullest { full.order == drop.order }
-  }
+  claim (every drop in result { drop.liters > 0 })
+    and are_distinct(result)
+    and every drop in result {
+      any full in fullest { full.order == drop.order }
+    }
 
   claim result.sum(drop => drop.liters) <= fullest.sum(drop => drop.liters)
   claim result.sum(drop => drop.liters) + due.values().sum() == (old due).values().sum()

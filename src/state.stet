@@ -352,7 +352,11 @@ pub State is saved_state.Stored {
       allotments: _,
     } = after
 
+    // These checks still run, but no route can fail them, since they pass any valid State.
     safety.guard_bookings(before, after, edit tx)
+    if not tx.skips_proof {
+      proved require if valid.is_valid(before) { valid.is_valid(after) }
+    }
 
     is_dispatcher = tx.role >= access.dispatcher_role
     only_own = buildings.all_old_rows(before.buildings, row => row.caretaker == tx.user_id)
@@ -372,7 +376,8 @@ pub State is saved_state.Stored {
         (_, none) => true
       })
 
-    tx.guard_rule("no request gets an earlier ticket", keeps_order)
+    kept_order = tx.keeps_rule("no request gets an earlier ticket", keeps_order)
+    proved require kept_order
 
     within_quota = buildings.count_by(it => it.caretaker, tx.user_id) <= 200
     tx.guard_rule(

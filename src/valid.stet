@@ -3,7 +3,7 @@
 import time { Date }
 import ./address { LaneKey }
 import ./rationing { Need }
-import ./state { State }
+import ./state { State, Width }
 import ./trip { Stop, Trip, Visit }
 
 pub proof fn new_state_is_valid() { claim is_valid(State {}) }
@@ -46,7 +46,7 @@ pub spec fn has_sound_trips(state: State) -> Bool {
 
 // Rule 1, for a trip that has been sent.
 pub spec fn is_sound(trip: Trip) -> Bool {
-  trip.starts < trip.returns
+  trip.starts <= trip.returns
     and stops_once(trip.stops)
     and if trip.departure is some(sent) {
       load_of(trip) <= sent.liters
@@ -88,10 +88,16 @@ pub spec fn lane_of(state: State, building: Text) -> LaneKey? {
   if state.buildings.row(building) is some(row) { some(row.lane.key()) } else { none }
 }
 
-pub spec fn gets_through(state: State, width: Int, building: Text) -> Bool {
+pub spec fn lane_width(state: State, building: Text) -> Width? {
   if lane_of(state, building) is some(lane) and state.narrow_lanes.row(lane) is some(narrow) {
-    width <= narrow.width_cm
+    some(narrow.width_cm)
+  } else {
+    none
   }
+}
+
+pub spec fn gets_through(state: State, width: Int, building: Text) -> Bool {
+  lane_width(state, building) is not some(widest) or width <= widest
 }
 
 // Rule 7: a tanker's unsent trips don't overlap.
