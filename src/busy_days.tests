@@ -105,8 +105,7 @@ fn withdraw_and_ask_again(edit state: State, id: Str, now: Moment) {
 fn change_allowance(edit state: State, point: Str, liters: Int, now: Moment) {
   day = calendar.current_day(now)
   before = copy state
-  state.allowances.put((day, point), liters)
-  revisions.fit_to_allowance(edit state, day, point, now)
+  revisions.set_allowance(edit state, day, point, liters, now)
 
   var least_of_cut = F64.infinity(), most_of_served = 0.0
   for (id, building) in state.buildings.all().to_list() {

@@ -74,8 +74,7 @@ fn set_allowance(
       fail error.conflict("that day is over", code: "day_over")
     }
 
-    state.allowances.put((day, id), new.liters)
-    revisions.fit_to_allowance(edit state, day, id, tx.now)
+    revisions.set_allowance(edit state, day, id, new.liters, tx.now)
     http.json_of(200, point_day(state, day, id))
   })
 }

@@ -1,13 +1,16 @@
 // Cuts what's already booked when the facts change. Whatever is left keeps its arrival period.
+part proofs/revisions
+
 import error
 import time { Date }
 import ./address { Lane }
 import ./booking { record_cut, shortage_at }
 import ./calendar
 import ./cuts { Cut, Reason }
+import ./fairness { is_fair_fall, is_needed_fall }
 import ./loads { fits_lane }
-import ./rationing { Need, ration }
-import ./state { Building, State }
+import ./rationing { Need, is_even, ration }
+import ./state { Allowance, Building, State }
 import ./tank { Liters, Tank, room_only_grows }
 import ./trip { Stop, Trip, Visit }
 import ./valid {
@@ -16,28 +19,48 @@ import ./valid {
   lane_of, tallied,
 }
 
-// Shares what's left of an allowance among the buildings that are booked on it. What they're booked
-// from other points counts toward their supply, and isn't cut.
-pub fn fit_to_allowance(edit state: State, day: Date, point: Str, now: Moment) {
-  claim if is_valid_but(old state, :allowance(day, point)) { is_valid(state) }
+// Sets an allowance, and shares what's left of it among the buildings that are booked on it. What
+// they're booked from other points counts toward their supply, and isn't cut.
+pub fn set_allowance(edit state: State, day: Date, point: Str, liters: Allowance, now: Moment) {
+  claim if is_valid(old state) { is_valid(state) }
+  claim state.allowances.row((day, point)) == liters
+    and state.allowances.differs_only_at((old state).allowances, (day, point))
+  claim if is_valid(old state) {
+    is_fair_fall(old state, state, day, point, calendar.next_start(now))
+  }
 
-  booked = booked_from(state, day, point)
+  claim if is_valid(old state) {
+    is_needed_fall(old state, state, day, point, (old state).booked_from(day, point).size)
+  }
+
+  // Water that's on its way, or from another point, is left alone.
+  claim if is_valid(old state) { has_same_others(state, old state, point) }
+
   start = calendar.next_start(now)
-  needs = booked.map((id, room) => {
+  booked = state.booked_from(day, point)
+  buildings = booked.keys()
+  prove buildings.size == state.booked_from(day, point).size
+  needs = buildings.map(id => {
     need = state.need(id, start)
-    Need { ..need, held: need.held + state.unsent_elsewhere(id, point), room }
+    Need { ..need, held: need.held + state.unsent_elsewhere(id, point), room: booked[id] }
   })
 
+  prove needs.sum(need => need.room) == booked.values().sum()
+  state.allowances.put((day, point), liters)
+  spec allowed = state
   shares = ration(needs, state.water_left(day, point))
+  prove every i, cut in needs {
+    every j, other in needs {
+      if shares[j] > 0 { is_even(cut, shares[i], other, shares[j]) }
+    }
+  }
+
   served = List.filled_by(needs.size, at => at).filter(at => shares[at] > 0)
   shortage = shortage_at(state, day, point, served.map(at => needs[at].days_with(shares[at])))
-  buildings = booked.keys()
-  spec was_sound = has_sound_trips(state)
-  prove every at, id in buildings { needs[at].room == booked[id] }
-  prove needs.sum(need => need.room) == booked.values().sum()
   for at, building in buildings {
-    invariant if was_sound {
-      is_trimmed(state, old state)
+    invariant if has_sound_trips(old state) {
+      is_trimmed(state, allowed)
+        and has_same_others(state, allowed, point)
         and tallied(state, :unsent_from(day, point))
           == shares[..at].sum() + needs[at..].sum(need => need.room)
         and every i, id in buildings {
@@ -51,50 +74,12 @@ pub fn fit_to_allowance(edit state: State, day: Date, point: Str, now: Moment) {
     cut_to_share(edit state, building, day, point, shares[at], reason, now)
   }
 
-  proof cuts_keep_it_valid(state, old state, :allowance(day, point))
-}
-
-// The liters that each building is booked on a point's unsent trips.
-fn booked_from(state: State, day: Date, point: Str) -> Map<Text, Int> {
-  claim result.values().sum() == tallied(state, :unsent_from(day, point))
-  claim if has_sound_trips(state) {
-    every id: Text {
-      (result.get(id) else 0) == tallied(state, :unsent_to(id, day, point))
+  proof cuts_keep_it_valid(state, allowed, :allowance(day, point))
+  proof {
+    if is_valid(old state) {
+      stores_the_shares(old state, state, day, point, start, buildings, needs, shares)
     }
   }
-
-  var booked = Map<Text, Int>()
-  trips = state.trips_from(day, point)
-  for done, (_, trip) in trips {
-    invariant booked.values().sum()
-      == trips[..done].sum(entry => Tally.unsent_from(day, point).on_trip(entry.1))
-    invariant if has_sound_trips(state) {
-      every id: Text {
-        (booked.get(id) else 0)
-          == trips[..done].sum(entry => Tally.unsent_to(id, day, point).on_trip(entry.1))
-      }
-    }
-
-    if trip.is_sent() { continue }
-    add_stops(edit booked, trip)
-  }
-
-  booked
-}
-
-fn add_stops(edit booked: Map<Text, Int>, trip: Trip) {
-  proved require trip.departure is none
-  claim booked.values().sum()
-    == (old booked).values().sum() + Tally.unsent_from(trip.day, trip.filling_point).on_trip(trip)
-  claim if is_sound(trip) {
-    every id: Text {
-      (booked.get(id) else 0)
-        == ((old booked).get(id) else 0)
-          + Tally.unsent_to(id, trip.day, trip.filling_point).on_trip(trip)
-    }
-  }
-
-  for stop in trip.stops { booked.get_or_insert(stop.building, 0) += stop.liters }
 }
 
 // Leaves a building just its share of a point's water, on its earliest stops.
@@ -136,24 +121,6 @@ fn cut_to_share(
     cut_to(edit state, visit, kept, reason, now)
     left -= kept
   }
-}
-
-// The building is booked `cut` liters fewer from the point, and nobody has lost anything else.
-spec fn has_lost(
-  state: State,
-  was: State,
-  building: Text,
-  day: Date,
-  point: Text,
-  cut: Int,
-) -> Bool {
-  tallied(state, :unsent_from(day, point)) == tallied(was, :unsent_from(day, point)) - cut
-    and every id: Text {
-      tallied(state, :unsent_to(id, day, point))
-          == tallied(was, :unsent_to(id, day, point)) - (if id == building { cut } else { 0 })
-        and tallied(state, :elsewhere(id, point)) == tallied(was, :elsewhere(id, point))
-        and tallied(state, :coming(id)) == tallied(was, :coming(id))
-    }
 }
 
 // Stores a caretaker's report, and cuts what no longer fits.
@@ -264,25 +231,6 @@ fn fit_trip(edit state: State, id: Str, trip: Trip, can_go: Bool, now: Moment) {
   }
 }
 
-spec fn has_same_trips(state: State, was: State, but: Text) -> Bool {
-  every id: Text { id == but or state.trips.row(id) == was.trips.row(id) }
-}
-
-// The other stops of the visit's trip are as they were, and so is every other trip.
-spec fn has_same_stops(state: State, was: State, visit: Visit) -> Bool {
-  has_same_trips(state, was, visit.trip)
-    and if was.trips.row(visit.trip) is some(whole) {
-      every stop in whole.stops {
-        stop.building == visit.stop.building
-          or (state.trips.row(visit.trip) is some(trip) and trip.stops.has(stop))
-      }
-    }
-}
-
-spec fn can_reach(state: State, tanker: Text, building: Text) -> Bool {
-  state.tankers.row(tanker) is some(row) and gets_through(state, row.width_cm, building)
-}
-
 pub fn fit_to_lane(edit state: State, lane: Lane, now: Moment) {
   claim if is_valid_but(old state, :lane(lane.key())) { is_valid(state) }
 
@@ -301,17 +249,6 @@ pub fn fit_to_lane(edit state: State, lane: Lane, now: Moment) {
   }
 
   proof cuts_keep_it_valid(state, old state, :lane(lane.key()))
-}
-
-// Every unsent trip that stops at the building fits its lane.
-spec fn is_reachable(state: State, building: Text) -> Bool {
-  every id: Text {
-    if is_awaited(state, id, building)
-        and state.trips.row(id) is some(trip)
-        and trip.departure is none {
-      can_reach(state, trip.tanker, building)
-    }
-  }
 }
 
 fn fit_building_to_lane(edit state: State, building: Str, now: Moment) {

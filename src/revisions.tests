@@ -11,8 +11,7 @@ fn booked_town() -> State {
 }
 
 fn allow(edit state: State, liters: Int) {
-  state.allowances.put((monday, "point"), liters)
-  fit_to_allowance(edit state, monday, "point", dawn)
+  set_allowance(edit state, monday, "point", liters, dawn)
 }
 
 test "each fall in the allowance cuts the best-supplied first" {

@@ -125,8 +125,7 @@ fn arrivals(state: State) -> List<Moment> {
 test "a fall counts what other points bring, and leaves their trips alone" {
   before = booked_with_narrow_lane()
   var state = copy before
-  state.allowances.put((monday, "A"), 5_000)
-  revisions.fit_to_allowance(edit state, monday, "A", noon)
+  revisions.set_allowance(edit state, monday, "A", 5_000, noon)
 
   expect booked(state, "x") == (500, 4_000) and booked(state, "y") == (4_500, 0)
   expect arrivals(state) == arrivals(before)
@@ -143,8 +142,7 @@ test "a fall can count more water than the largest tank holds" {
   // Its residents will have made room by the time that the tankers come.
   expect state.buildings.update("x", building => { building.tank.level = 999_000 })
   revisions.fit_to_room(edit state, "x", noon)
-  state.allowances.put((monday, "A"), 5_000)
-  revisions.fit_to_allowance(edit state, monday, "A", noon)
+  revisions.set_allowance(edit state, monday, "A", 5_000, noon)
   expect booked(state, "x") == (5_000, 9_000)
 }
 

@@ -216,8 +216,7 @@ test "a fall cuts the best-supplied, counting all of their water, at that point 
   (before, point) = (served(booked), "0")
   water = rng.below(before.sum(each => each.from(point)) + 1)
   var state = copy booked
-  state.allowances.put((monday, point), water)
-  revisions.fit_to_allowance(edit state, monday, point, dawn)
+  revisions.set_allowance(edit state, monday, point, water, dawn)
   expect_stored_rules(booked, state)
 
   after = served(state)

@@ -6,6 +6,7 @@ import server/store
 import ./access
 import ./address { Lane, LaneKey, Location, Name }
 import ./cuts { Allotment }
+import ./fairness
 import ./rationing { Need }
 import ./safety
 import ./tank { Tank }
@@ -308,6 +309,49 @@ pub fn State.trips_from(self, day: Date, point: Str) -> List<(Text, Trip)> {
   trips
 }
 
+// The liters that each building is booked on a point's unsent trips.
+pub fn State.booked_from(self, day: Date, point: Str) -> Map<Text, Int> {
+  claim result.values().sum() == tallied(self, :unsent_from(day, point))
+  claim if has_sound_trips(self) {
+    every id: Text {
+      (result.get(id) else 0) == tallied(self, :unsent_to(id, day, point))
+    }
+  }
+
+  var booked = Map<Text, Int>()
+  trips = @trips_from(day, point)
+  for done, (_, trip) in trips {
+    invariant booked.values().sum()
+      == trips[..done].sum(entry => Tally.unsent_from(day, point).on_trip(entry.1))
+    invariant if has_sound_trips(self) {
+      every id: Text {
+        (booked.get(id) else 0)
+          == trips[..done].sum(entry => Tally.unsent_to(id, day, point).on_trip(entry.1))
+      }
+    }
+
+    if trip.is_sent() { continue }
+    add_stops(edit booked, trip)
+  }
+
+  booked
+}
+
+fn add_stops(edit booked: Map<Text, Int>, trip: Trip) {
+  proved require trip.departure is none
+  claim booked.values().sum()
+    == (old booked).values().sum() + Tally.unsent_from(trip.day, trip.filling_point).on_trip(trip)
+  claim if valid.is_sound(trip) {
+    every id: Text {
+      (booked.get(id) else 0)
+        == ((old booked).get(id) else 0)
+          + Tally.unsent_to(id, trip.day, trip.filling_point).on_trip(trip)
+    }
+  }
+
+  for stop in trip.stops { booked.get_or_insert(stop.building, 0) += stop.liters }
+}
+
 pub fn State.drawn(self, day: Date, point: Str) -> Int {
   claim result == valid.drawn(self, day, point)
 
@@ -356,6 +400,15 @@ pub State is saved_state.Stored {
     safety.guard_bookings(before, after, edit tx)
     if not tx.skips_proof {
       proved require if valid.is_valid(before) { valid.is_valid(after) }
+    }
+
+    falls_are_fair = allowances.all_changes(before.allowances, ((day, point), _, _) => {
+      fairness.checks_fall(before, after, day, point, tx.now)
+    })
+
+    tx.guard_rule("a fall cuts the best-supplied first, and no more than it must", falls_are_fair)
+    if not tx.skips_proof {
+      proved require if valid.is_valid(before) { falls_are_fair }
     }
 
     is_dispatcher = tx.role >= access.dispatcher_role

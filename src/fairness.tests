@@ -1,0 +1,48 @@
+// These share water wrongly on purpose, as only a bug could, while keeping every other rule.
+import server/saved_state
+import ./booking { record_cut }
+import ./cuts { Cut }
+import ./samples { add_waiting, book_at, booked, dawn, monday, town }
+
+fn broken_rule(before: State, after: State) -> Text? {
+  var tx = saved_state.fake_tx("dev", dawn, role: 1)
+  saved_state.run_rules(before, after, edit tx)
+  tx.broken_rule.map(rule => "{rule.text()}")
+}
+
+// Takes liters off a building's first stop, and explains them.
+fn take_from(edit state: State, id: Str, liters: Int) {
+  visit = state.awaited_visits(id)[0]
+  expect state.trips.update(visit.trip, trip => { trip.stop_at(id).liters -= liters })
+  record_cut(edit state, monday, id, Cut { at: dawn, liters, reason: :no_tanker })
+}
+
+// The allowance falls to `water`, and this is what's taken from a dry building and a wetter one.
+fn broken_by_fall(water: Int, from_dry: Int, from_wetter: Int) -> Text? {
+  var before = town()
+  for (id, level) in [("dry", 0), ("wetter", 3_000)] { add_waiting(edit before, id, level) }
+  book_at(edit before, dawn)
+  expect booked(before) == ["dry=6000 wetter=3000"]
+
+  var after = copy before
+  after.allowances.put((monday, "point"), water)
+  take_from(edit after, "dry", from_dry)
+  take_from(edit after, "wetter", from_wetter)
+  broken_rule(before, after)
+}
+
+const fall_rule = "a fall cuts the best-supplied first, and no more than it must"
+
+test "a fall has to cut the best-supplied first" {
+  expect broken_by_fall(7_000, 1_000, 1_000) is none
+  expect broken_by_fall(7_000, 1_001, 999) == fall_rule
+  expect broken_by_fall(7_000, 999, 1_001) == fall_rule
+  expect broken_by_fall(7_000, 2_000, 0) == fall_rule
+}
+
+test "a fall may cut no more than it must" {
+  expect broken_by_fall(7_001, 1_000, 1_000) is none
+  expect broken_by_fall(7_002, 1_000, 1_000) == fall_rule
+  expect broken_by_fall(9_000, 0, 0) is none
+  expect broken_by_fall(9_000, 1, 1) == fall_rule
+}
