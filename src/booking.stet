@@ -4,13 +4,15 @@ part proofs/booking
 import time { Date }
 import server/saved_state { Tx }
 import ./calendar
+import ./catchment
 import ./cuts { Allotment, Cut, Reason, Shortage }
+import ./fairness { is_well_shared }
 import ./loads { Drop, Load, Vehicle, carried_for, liters_for, total_on }
 import ./plan { Applicant, Plan, Source, carried_in_all, is_safe, lanes_of, plan_day }
 import ./queue
 import ./rationing { Need }
-import ./state { State, Tanker, Width }
-import ./tank { Days, room_only_grows }
+import ./state { LastBooking, State, Tanker, Width }
+import ./tank { Days, Liters, room_only_grows }
 import ./trip { Stop, Trip, total_liters }
 import ./valid {
   Tally, are_distinct, drawn, fits_but, fits_tanker, gets_through, has_only_changed, has_same_facts,
@@ -21,56 +23,157 @@ import ./valid {
 // Books the current day afresh, in place of every trip that hasn't been sent.
 pub fn book(edit state: State, edit tx: Tx) {
   claim if is_valid(old state) { is_valid(state) }
+  claim state.last_booking.number == (old state).last_booking.number + 1
+  claim if is_valid(old state) {
+    booking = Booking.of(old state, old tx.now)
+    is_well_shared(booking, catchment.reaches(booking.sources, booking.applicants), state)
+  }
 
-  day = calendar.current_day(tx.now)
-  start = calendar.next_start(tx.now)
-  waiting = still_waiting(state, start)
-  unbook(edit state, day, tx.now)
-  (buildings, applicants) = open_allotments(edit state, waiting, day, start, tx.now)
+  now = tx.now
+  booking = Booking.of(state, now)
+  planned = plan_day(booking.sources, booking.applicants)
+  state.last_booking = LastBooking {
+    number: state.last_booking.number + 1,
+    has_settled: planned.has_settled,
+  }
 
-  points = state.filling_points.all().keys()
-  fleets = points.map(point => state.tankers_in_service(point))
-  sources = List.filled_by(points.size, at => source_at(state, day, points[at], fleets[at], start))
-  planned = plan_day(sources, applicants)
-  booking = Booking { day, start, buildings, applicants, points, fleets, sources }
-  prove if is_valid(old state) { booking.is_of(state) }
+  spec marked = state
+  unbook(edit state, booking.day, now)
+  booking.open_allotments(edit state, now)
   spec unbooked = state
+  proof {
+    if is_valid(old state) { is_ready(booking, old state, marked, unbooked) }
+  }
+
   prove if is_valid(old state) { booking.owes_the_room(state) }
   booking.add_trips(edit state, edit tx, planned.loads)
   spec stored = state
-  booking.explain_cuts(edit state, planned, tx.now)
+  booking.explain_cuts(edit state, planned, now)
   proof {
-    if is_valid(old state) { all_is_explained(booking, planned, unbooked, stored, state) }
+    if is_valid(old state) {
+      all_is_explained(booking, planned, unbooked, stored, state)
+      prove booking.has_trips(state, planned.loads)
+      is_stored_as_planned(
+        booking,
+        catchment.reaches(booking.sources, booking.applicants),
+        planned,
+        state,
+      )
+    }
   }
 }
 
 // What a day is planned from. `buildings` has the id of each applicant, `points` that of each
-// source, and `fleets` each source's tankers.
-data Booking {
+// source, and `fleets` each source's tankers. Those that are `nearly_full` wait, with this room.
+pub data Booking {
   day: Date,
   start: Moment,
   buildings: List<Text>,
   applicants: List<Applicant>,
+  nearly_full: List<(Text, Liters)>,
   points: List<Text>,
   fleets: List<List<(Text, Tanker)>>,
   sources: List<Source>,
 }
 
-// The queue, without those whose water is all on its way.
-fn still_waiting(state: State, start: Moment) -> List<Text> {
-  claim are_distinct(result) and every id in result { state.requests.row(id) is not none }
-  claim if is_valid(state) {
+pub fn Booking.of(state: State, now: Moment) -> Booking {
+  claim result.day == calendar.current_day(now) and result.start == calendar.next_start(now)
+  claim result.is_whole()
+  claim if is_valid(state) { result.describes(state) and result.leaves_nobody_out(state) }
+
+  // It has every filling point, and every tanker that's in service at one.
+  claim every id: Text {
+    state.filling_points.row(id) is none or result.points.has(id)
+  }
+
+  claim every at, point in result.points {
     every id: Text {
-      if is_booked(state, id) { result.has(id) }
+      if state.tankers.row(id) is some(tanker)
+          and tanker.in_service
+          and tanker.filling_point == point {
+        result.fleets[at].has((id, tanker))
+      }
     }
   }
 
-  queue.in_order(state, start).filter(id => not is_covered(state, id))
+  (day, start) = (calendar.current_day(now), calendar.next_start(now))
+  var buildings = List<Text>(), applicants = List<Applicant>(), nearly_full = List<(Text, Liters)>()
+  waiting = queue.in_order(state, start)
+  for done, id in waiting {
+    invariant buildings.size == applicants.size
+      and are_distinct(buildings)
+      and every one in buildings { waiting[..done].has(one) }
+    invariant if is_valid(state) { are_applicants(state, buildings, applicants, start) }
+    invariant if is_valid(state) {
+      every one in waiting[..done] { is_listed(state, one, start, buildings, nearly_full) }
+    }
+
+    if is_covered(state, id) { continue }
+    (building, need) = (state.building(id), state.need(id, start))
+    if need.room * 10 < building.tank.size {
+      nearly_full.push((id, need.room))
+      continue
+    }
+
+    buildings.push(id)
+    applicants.push(Applicant {
+      need,
+      position: building.location.position(),
+      lane_width: state.lane_width(building.lane),
+    })
+  }
+
+  points = state.filling_points.all().keys()
+  fleets = points.map(point => state.tankers_in_service(point))
+  sources = List.filled_by(points.size, at => source_at(state, day, points[at], fleets[at], start))
+  Booking { day, start, buildings, applicants, nearly_full, points, fleets, sources }
+}
+
+pub spec fn Booking.is_whole(self) -> Bool {
+  @buildings.size == @applicants.size
+    and @points.size == @fleets.size == @sources.size
+    and are_distinct(@buildings)
+    and are_distinct(@points)
+    and every at, source in @sources { source.vehicles.size == @fleets[at].size }
+}
+
+// Its needs, lanes, water and tankers are the stored ones.
+spec fn Booking.describes(self, state: State) -> Bool {
+  @is_whole()
+    and are_applicants(state, @buildings, @applicants, @start)
+    and every at, point in @points {
+      is_fleet(state, point, @fleets[at])
+        and is_source(state, @day, point, @fleets[at], @start, @sources[at])
+    }
+}
+
+spec fn Booking.leaves_nobody_out(self, state: State) -> Bool {
+  every id: Text {
+    state.requests.row(id) is none or is_listed(state, id, @start, @buildings, @nearly_full)
+  }
+}
+
+// A building with a request is an applicant, unless its tank is over nine tenths full, or it has
+// water on its way and none booked besides.
+spec fn is_listed(
+  state: State,
+  id: Text,
+  start: Moment,
+  buildings: [Text],
+  nearly_full: [(Text, Liters)],
+) -> Bool {
+  buildings.has(id)
+    or ((any each in nearly_full { each.0 == id })
+      and state.buildings.row(id) is some(row)
+      and valid.held(state, id, start) * 10 > row.tank.size * 9)
+    or (not is_booked(state, id) and any trip: Text { is_awaited(state, trip, id) })
 }
 
 // Whether all that the building asked for is already on its way.
 fn is_covered(state: State, building: Str) -> Bool {
-  claim if result and has_sound_trips(state) { not is_booked(state, building) }
+  claim if result and has_sound_trips(state) {
+    not is_booked(state, building) and any id: Text { is_awaited(state, id, building) }
+  }
 
   visits = state.awaited_visits(building)
   last = visits.last() else return false
@@ -116,7 +219,8 @@ fn remove_trip(edit state: State, id: Str, day: Date, now: Moment) {
     }
   }
 
-  claim (old state).trips.row(id) is not none
+  claim (old state).trips.row(id) is some(trip)
+    and (trip.departure is not none or has_same_sent(state, old state))
 
   trip = state.trip(id)
   state.trips.remove(id)
@@ -144,60 +248,31 @@ fn remove_trip(edit state: State, id: Str, day: Date, now: Moment) {
   }
 }
 
-// Records what each waiting building wants on the day. Returns those that are to be served, and
-// their applications.
-fn open_allotments(
-  edit state: State,
-  waiting: [Text],
-  day: Date,
-  start: Moment,
-  now: Moment,
-) -> (List<Text>, List<Applicant>) {
-  proved require are_distinct(waiting)
+// Records what each waiting building wants on the day, in place of that day's earlier cuts.
+fn Booking.open_allotments(self, edit state: State, now: Moment) {
+  proved require @is_whole()
   claim identical(state, State { ..old state, allotments: state.allotments })
-  claim if has_sound_trips(state) and (every id in waiting { state.requests.row(id) is not none }) {
-    are_applicants(state, result.0, result.1, start)
-      and (every at, id in result.0 { unexplained(state, day, id) == result.1[at].need.room })
-      and every date: Date {
-        every id: Text {
-          (date == day and result.0.has(id))
-            or unexplained(state, date, id)
-              == if date == day and waiting.has(id) { 0 } else { unexplained(old state, date, id) }
-        }
-      }
+  claim if has_sound_trips(state) {
+    @has_opened(state, old state, @nearly_full.size, @buildings.size)
   }
 
-  var buildings = List<Text>(), applicants = List<Applicant>()
-  for done, id in waiting {
+  for done, (id, room) in @nearly_full {
     invariant identical(state, State { ..old state, allotments: state.allotments })
-    invariant every one in buildings { waiting[..done].has(one) }
-    invariant if has_sound_trips(state)
-        and (every one in waiting { state.requests.row(one) is not none }) {
-      are_applicants(state, buildings, applicants, start)
-        and (every at, one in buildings {
-          unexplained(state, day, one) == applicants[at].need.room
-        })
-        and every date: Date {
-          every one: Text {
-            (date == day and buildings.has(one))
-              or unexplained(state, date, one)
-                == if date == day and waiting[..done].has(one) {
-                  0
-                } else {
-                  unexplained(old state, date, one)
-                }
-          }
-        }
-    }
+    invariant if has_sound_trips(state) { @has_opened(state, old state, done, 0) }
 
-    applicants.push(open_allotment(edit state, id, day, start, now) else continue)
-    buildings.push(id)
+    open_allotment(edit state, @day, id, room)
+    record_cut(edit state, @day, id, Cut { at: now, liters: room, reason: :nearly_full })
   }
 
-  (buildings, applicants)
+  for at, id in @buildings {
+    invariant identical(state, State { ..old state, allotments: state.allotments })
+    invariant if has_sound_trips(state) { @has_opened(state, old state, @nearly_full.size, at) }
+
+    open_allotment(edit state, @day, id, @applicants[at].need.room)
+  }
 }
 
-fn open_allotment(edit state: State, id: Str, day: Date, start: Moment, now: Moment) -> Applicant? {
+fn open_allotment(edit state: State, day: Date, id: Str, room: Liters) {
   claim identical(state, State { ..old state, allotments: state.allotments })
   claim every date: Date {
     every one: Text {
@@ -206,26 +281,10 @@ fn open_allotment(edit state: State, id: Str, day: Date, start: Moment, now: Mom
     }
   }
 
-  claim if has_sound_trips(state) { unexplained(state, day, id) == (result?.need.room else 0) }
-  claim if has_sound_trips(state) and result is some(applicant) {
-    is_need(state, id, start, applicant.need)
-      and applicant.lane_width == valid.lane_width(state, id)
-  }
+  claim if has_sound_trips(state) { unexplained(state, day, id) == room }
 
-  building = state.building(id)
-  need = state.need(id, start)
   sent = total_liters(state.visits_on(day, id))
-  state.allotments.put((day, id), Allotment { wanted: sent + need.room })
-  if need.room * 10 < building.tank.size {
-    record_cut(edit state, day, id, Cut { at: now, liters: need.room, reason: :nearly_full })
-    return none
-  }
-
-  Applicant {
-    need,
-    position: building.location.position(),
-    lane_width: state.lane_width(building.lane),
-  }
+  state.allotments.put((day, id), Allotment { wanted: sent + room })
 }
 
 fn source_at(
@@ -284,10 +343,14 @@ fn insert_trips(edit state: State, edit tx: Tx, trips: [Trip]) -> ProofOnly<List
 
 fn Booking.add_trips(self, edit state: State, edit tx: Tx, loads: [List<Load>]) {
   proved require is_safe(loads, @sources, @applicants)
-  claim if @is_of(old state) { @is_stored(state, old state, loads) }
+  claim if @is_of(old state) {
+    @is_stored(state, old state, loads) and @has_trips(state, loads)
+  }
 
   for source, own in loads {
-    invariant if @is_of(old state) { @has_stored(state, old state, loads, source) }
+    invariant if @is_of(old state) {
+      @has_stored(state, old state, loads, source) and @has_returns(state, loads, source)
+    }
 
     trips = own.map(load => @trip(source, load))
     spec before = state
@@ -295,12 +358,16 @@ fn Booking.add_trips(self, edit state: State, edit tx: Tx, loads: [List<Load>]) 
     proof {
       if @is_of(old state) {
         stores_one_source(self, old state, before, state, loads, source, ids, trips)
+        stores_its_returns(self, before, state, loads, source, ids, trips)
       }
     }
   }
 
   proof {
-    if @is_of(old state) { stores_the_plan(self, old state, state, loads) }
+    if @is_of(old state) {
+      stores_the_plan(self, old state, state, loads)
+      stores_the_loads(self, old state, state, loads)
+    }
   }
 }
 

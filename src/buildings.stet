@@ -11,7 +11,7 @@ import ./pages { Page, Paging }
 import ./revisions
 import ./state { Building, State, database }
 import ./tank { Days, Liters, Residents, Tank, TankSize, days_of_supply }
-import ./valid { is_valid }
+import ./valid { is_revised, is_valid }
 
 pub fn add_routes(edit router: http.Router<Text>) {
   router.write("POST /buildings", register)
@@ -142,10 +142,10 @@ fn remove(member: Member, request: Request, id: Str) -> Response {
 
 // Deletes the buildings of a member who has left. The library calls it as that member.
 pub fn remove_member(edit state: State, edit tx: Tx, _member_id: Str) {
-  claim if is_valid(old state) { is_valid(state) }
+  claim if is_valid(old state) { is_revised(state, old state) }
 
   for id in state.buildings.all_with_key(it => it.caretaker, tx.user_id).keys() {
-    invariant if is_valid(old state) { is_valid(state) }
+    invariant if is_valid(old state) { is_revised(state, old state) }
 
     revisions.abandon(edit state, id, tx.now)
     state.buildings.remove(id)

@@ -12,7 +12,7 @@ import ./revisions
 import ./state { State, database }
 import ./tank { Liters }
 import ./trip { Departure, Trip }
-import ./valid { Tally, drawn, is_valid, tallied, load_of }
+import ./valid { Tally, drawn, is_revised, is_valid, tallied, load_of }
 import ./views { TripView, trip_view }
 
 pub fn add_routes(edit router: http.Router<Text>) {
@@ -45,7 +45,7 @@ fn depart(dispatcher: Dispatcher, request: Request, id: Str) -> Response {
 
 // From here on the trip's water counts as drawn, so neither rationing nor booking takes it back.
 pub fn send(edit state: State, id: Str, now: Moment) {
-  claim if succeeds and is_valid(old state) { is_valid(state) }
+  claim if succeeds and is_valid(old state) { is_revised(state, old state) }
 
   var trip = error.found(state.trips.get(id))
   if trip.is_sent() {
@@ -86,7 +86,7 @@ fn record_delivery(
 }
 
 pub fn deliver(edit state: State, id: Str, note: DeliveryNote, now: Moment) {
-  claim if succeeds and is_valid(old state) { is_valid(state) }
+  claim if succeeds and is_valid(old state) { is_revised(state, old state) }
 
   trip = error.found(state.trips.get(id))
   departure = trip.departure else fail error.conflict("the trip hasn't been sent", code: "not_sent")

@@ -2,10 +2,12 @@
 import server/saved_state
 import ./booking { record_cut }
 import ./cuts { Cut }
+import ./revisions
+import ./state { LastBooking }
 import ./samples { add_waiting, book_at, booked, dawn, monday, town }
 
-fn broken_rule(before: State, after: State) -> Text? {
-  var tx = saved_state.fake_tx("dev", dawn, role: 1)
+fn broken_rule(before: State, after: State, now: Moment = dawn) -> Text? {
+  var tx = saved_state.fake_tx("dev", now, role: 1)
   saved_state.run_rules(before, after, edit tx)
   tx.broken_rule.map(rule => "{rule.text()}")
 }
@@ -45,4 +47,70 @@ test "a fall may cut no more than it must" {
   expect broken_by_fall(7_002, 1_000, 1_000) == fall_rule
   expect broken_by_fall(9_000, 0, 0) is none
   expect broken_by_fall(9_000, 1, 1) == fall_rule
+}
+
+// A dry building and a wetter one are booked from `water`, and then `spoil` changes the booking.
+fn broken_by_booking(water: Int, spoil: fn(edit State), now: Moment = dawn) -> Text? {
+  var before = town(allowance: water)
+  for (id, level) in [("dry", 0), ("wetter", 3_000)] { add_waiting(edit before, id, level) }
+  var after = copy before
+  book_at(edit after, now)
+  spoil(edit after)
+  broken_rule(before, after, now)
+}
+
+fn move_to_wetter(edit state: State, liters: Int) {
+  take_from(edit state, "dry", liters)
+  visit = state.awaited_visits("wetter")[0]
+  expect state.trips.update(visit.trip, trip => { trip.stop_at("wetter").liters += liters })
+  expect state.allotments.update((monday, "wetter"), row => { row.cuts[0].liters -= liters })
+}
+
+test "a booking has to cut the best-supplied first" {
+  expect broken_by_booking(7_000, _ => {}) is none
+  expect broken_by_booking(7_000, state => move_to_wetter(edit state, 1))
+    == "a booking cuts the best-supplied first"
+}
+
+const waste_rule = "a booking cuts nobody whom it could serve"
+
+test "a booking may keep back only a liter for each building that it cuts" {
+  expect broken_by_booking(
+    9_002,
+    state => for id in ["dry", "wetter"] { take_from(edit state, id, 1) },
+  ) == waste_rule
+  expect broken_by_booking(
+    9_000,
+    state => for id in ["dry", "wetter"] { take_from(edit state, id, 1) },
+  ) is none
+}
+
+test "a booking that serves nobody is refused" {
+  expect broken_by_booking(7_000, state => {
+    for id in ["dry", "wetter"] { revisions.abandon(edit state, id, dawn) }
+  }) == waste_rule
+}
+
+test "water may be left, or go further for another, once no tanker has time" {
+  expect broken_by_booking(7_000, state => take_from(edit state, "dry", 500), now: dawn + 13h)
+    is none
+  expect broken_by_booking(7_000, state => take_from(edit state, "dry", 500), now: dawn + 12h)
+    is not none
+}
+
+test "a booking whose planning was cut short may be uneven, but may not waste water" {
+  expect broken_by_booking(7_000, state => {
+    state.last_booking.has_settled = false
+    move_to_wetter(edit state, 1)
+  }) is none
+
+  expect broken_by_booking(7_000, state => {
+    state.last_booking.has_settled = false
+    take_from(edit state, "dry", 3)
+  }) == waste_rule
+}
+
+test "only a booking adds trips" {
+  expect broken_by_booking(7_000, state => { state.last_booking = LastBooking {} })
+    == "only a booking adds trips"
 }

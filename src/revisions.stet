@@ -15,14 +15,14 @@ import ./tank { Liters, Tank, room_only_grows }
 import ./trip { Stop, Trip, Visit }
 import ./valid {
   Tally, cuts_keep_it_valid, fits_tanker, gets_through, has_only_changed, has_sound_trips,
-  is_awaited, is_current, is_cut_from, is_part_of, is_sound, is_trimmed, is_valid, is_valid_but,
-  lane_of, tallied,
+  is_awaited, is_current, is_cut_from, is_part_of, is_sound, is_trimmed, is_revised, is_valid,
+  is_valid_but, lane_of, tallied,
 }
 
 // Sets an allowance, and shares what's left of it among the buildings that are booked on it. What
 // they're booked from other points counts toward their supply, and isn't cut.
 pub fn set_allowance(edit state: State, day: Date, point: Str, liters: Allowance, now: Moment) {
-  claim if is_valid(old state) { is_valid(state) }
+  claim if is_valid(old state) { is_revised(state, old state) }
   claim state.allowances.row((day, point)) == liters
     and state.allowances.differs_only_at((old state).allowances, (day, point))
   claim if is_valid(old state) {
@@ -48,6 +48,7 @@ pub fn set_allowance(edit state: State, day: Date, point: Str, liters: Allowance
   prove needs.sum(need => need.room) == booked.values().sum()
   state.allowances.put((day, point), liters)
   spec allowed = state
+  proof only_the_allowance_may_not_fit(state, old state, day, point)
   shares = ration(needs, state.water_left(day, point))
   prove every i, cut in needs {
     every j, other in needs {
@@ -125,7 +126,7 @@ fn cut_to_share(
 
 // Stores a caretaker's report, and cuts what no longer fits.
 pub fn report_tank(edit state: State, id: Str, tank: Tank, now: Moment) {
-  claim if is_valid(old state) { is_valid(state) }
+  claim if is_valid(old state) { is_revised(state, old state) }
 
   state.buildings.put(id, Building { ..state.building(id), tank, reported_at: now })
   prove if is_valid(old state) { is_valid_but(state, :tank(id)) }
@@ -135,7 +136,7 @@ pub fn report_tank(edit state: State, id: Str, tank: Tank, now: Moment) {
 // After a new report, each stop keeps what will still fit on top of the earlier ones. Once one is
 // cut, the tank will be full, so the later ones aren't worth making.
 pub fn fit_to_room(edit state: State, building: Str, now: Moment) {
-  claim if is_valid_but(old state, :tank(building)) { is_valid(state) }
+  claim if is_valid_but(old state, :tank(building)) { is_revised(state, old state) }
 
   tank = state.building(building).tank
   visits = state.awaited_visits(building)
@@ -175,7 +176,7 @@ pub fn fit_to_room(edit state: State, building: Str, now: Moment) {
 // Cancels the trips that a tanker can no longer make, and its stops in lanes that it no longer
 // fits.
 pub fn fit_to_tanker(edit state: State, id: Str, now: Moment) {
-  claim if is_valid_but(old state, :tanker(id)) { is_valid(state) }
+  claim if is_valid_but(old state, :tanker(id)) { is_revised(state, old state) }
 
   tanker = state.tanker(id)
   trips = state.trips.all_with_key(it => it.unsent, id).to_list()
@@ -232,7 +233,7 @@ fn fit_trip(edit state: State, id: Str, trip: Trip, can_go: Bool, now: Moment) {
 }
 
 pub fn fit_to_lane(edit state: State, lane: Lane, now: Moment) {
-  claim if is_valid_but(old state, :lane(lane.key())) { is_valid(state) }
+  claim if is_valid_but(old state, :lane(lane.key())) { is_revised(state, old state) }
 
   buildings = state.buildings.all_by(it => it.address).under(lane.key()).keys()
   prove every id: Text {
@@ -289,7 +290,9 @@ fn fit_to_width(edit state: State, visit: Visit, now: Moment) {
 // This is refused once a tanker has been sent. Otherwise its water could arrive unrecorded, and the
 // building could ask again as if it were still dry.
 pub fn withdraw(edit state: State, building: Str, now: Moment) {
-  claim if succeeds and is_valid(old state) { is_valid(state) and is_forgotten(state, building) }
+  claim if succeeds and is_valid(old state) {
+    is_revised(state, old state) and is_forgotten(state, building)
+  }
 
   if state.awaited_visits(building).any(visit => visit.is_sent) {
     fail error.conflict("water is already on its way to the building", code: "on_its_way")
@@ -300,7 +303,9 @@ pub fn withdraw(edit state: State, building: Str, now: Moment) {
 
 // Closes the building's request, if it has one, and gives up all of its stops.
 pub fn abandon(edit state: State, building: Str, now: Moment) {
-  claim if is_valid(old state) { is_valid(state) and is_forgotten(state, building) }
+  claim if is_valid(old state) {
+    is_revised(state, old state) and is_forgotten(state, building)
+  }
 
   visits = state.awaited_visits(building)
   for done, visit in visits {
@@ -333,7 +338,7 @@ pub spec fn is_forgotten(state: State, building: Text) -> Bool {
 // stop, unless a cut has left it short.
 pub fn record_delivery(edit state: State, visit: Visit, liters: Liters, time: Moment, now: Moment) {
   spec is_due = is_valid(old state) and is_current(old state, visit) and visit.is_sent
-  claim if is_due { is_valid(state) }
+  claim if is_due { is_revised(state, old state) }
 
   cut_to(edit state, visit, min(liters, visit.stop.liters), :not_delivered, now)
   mark_delivered(edit state, visit, liters)

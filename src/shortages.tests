@@ -127,8 +127,8 @@ fn expect_true_figures(state: State, all: [Served], building: Served, shortage: 
   expect shortage.limit == (most else 0)
 }
 
-fn expect_stored_rules(before: State, after: State) {
-  var tx = saved_state.fake_tx("dev", dawn, role: 1)
+fn expect_stored_rules(before: State, after: State, now: Moment) {
+  var tx = saved_state.fake_tx("dev", now, role: 1)
   saved_state.run_rules(before, after, edit tx)
   expect tx.broken_rule.map(rule => "{rule.text()}") == none
 }
@@ -137,7 +137,8 @@ fn booked_town(edit rng: Rng, fleets: [Int], now: Moment) -> State {
   before = any_town(edit rng, fleets, now)
   var state = copy before
   book_at(edit state, now)
-  expect_stored_rules(before, state)
+  expect state.last_booking.has_settled
+  expect_stored_rules(before, state, now)
   state
 }
 
@@ -217,7 +218,7 @@ test "a fall cuts the best-supplied, counting all of their water, at that point 
   water = rng.below(before.sum(each => each.from(point)) + 1)
   var state = copy booked
   revisions.set_allowance(edit state, monday, point, water, dawn)
-  expect_stored_rules(booked, state)
+  expect_stored_rules(booked, state, dawn)
 
   after = served(state)
   expect water - after.sum(each => each.from(point)) <= before.count(each => each.from(point) > 0)

@@ -121,6 +121,10 @@ pub TripIndexes is store.Indexes<Text, Trip> {
   }
 }
 
+// Each booking gives this a new number, which tells `State.rules` to judge how it shared the water.
+// It `has_settled` unless its planning was cut short.
+pub data LastBooking { number: Int = 0, has_settled: Bool = true }
+
 pub type State {
   pub buildings: store.Table<Text, Building, store.InMemory, BuildingIndexes> = store.Table(),
   pub requests: store.Table<Text, WaterRequest> = store.Table(),
@@ -131,6 +135,7 @@ pub type State {
   pub narrow_lanes: store.Table<LaneKey, NarrowLane> = store.Table(),
   pub trips: store.Table<Text, Trip, store.InMemory, TripIndexes> = store.Table(),
   pub allotments: store.Table<(Date, Text), Allotment> = store.Table(),  // by day and building
+  pub last_booking: LastBooking = LastBooking {},
 }
 
 pub State is store.Tables
@@ -392,8 +397,9 @@ pub State is saved_state.Stored {
       allowances,
       tankers,
       narrow_lanes,
-      trips: _,
+      trips,
       allotments: _,
+      last_booking,
     } = after
 
     // These checks still run, but no route can fail them, since they pass any valid State.
@@ -409,6 +415,21 @@ pub State is saved_state.Stored {
     tx.guard_rule("a fall cuts the best-supplied first, and no more than it must", falls_are_fair)
     if not tx.skips_proof {
       proved require if valid.is_valid(before) { falls_are_fair }
+    }
+
+    if last_booking.number == before.last_booking.number {
+      adds_no_trip = trips.all_changes(before.trips, (_, was, _) => was is not none)
+      tx.guard_rule("only a booking adds trips", adds_no_trip)
+      if not tx.skips_proof {
+        proved require if valid.is_valid(before) { adds_no_trip }
+      }
+    } else {
+      shared = fairness.check_booking(before, after, tx.now)
+      tx.guard_rule("a booking cuts the best-supplied first", shared.is_fair)
+      tx.guard_rule("a booking cuts nobody whom it could serve", shared.wastes_nothing)
+      if not tx.skips_proof {
+        proved require if valid.is_valid(before) { shared.is_fair and shared.wastes_nothing }
+      }
     }
 
     is_dispatcher = tx.role >= access.dispatcher_role

@@ -10,6 +10,12 @@ pub proof fn new_state_is_valid() { claim is_valid(State {}) }
 
 pub spec fn is_valid(state: State) -> Bool { is_valid_but(state, :nothing) }
 
+// It's valid, and has no trip that it didn't have before.
+pub spec fn is_revised(state: State, was: State) -> Bool {
+  is_valid(state)
+    and every id: Text { state.trips.row(id) is none or was.trips.row(id) is not none }
+}
+
 // What a change has just edited, whose bookings may not fit it yet.
 pub spec type Edited = nothing | tank(Text) | allowance(Date, Text) | tanker(Text) | lane(LaneKey)
 

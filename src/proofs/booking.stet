@@ -17,6 +17,7 @@ spec fn is_unbooked(state: State) -> Bool {
 spec fn is_unbooking(state: State, was: State, day: Date) -> Bool {
   identical(state, State { ..was, trips: state.trips, allotments: state.allotments })
     and fits_but(state, :nothing)
+    and has_same_sent(state, was)
     and (every id: Text {
       state.trips.row(id) is none or state.trips.row(id) == was.trips.row(id)
     })
@@ -43,6 +44,8 @@ spec fn are_applicants(
   buildings.size == applicants.size and are_distinct(buildings) and every at, id in buildings {
     is_need(state, id, start, applicants[at].need)
       and state.requests.row(id) is not none
+      and state.buildings.row(id) is some(row)
+      and applicants[at].position == row.location.position()
       and applicants[at].lane_width == valid.lane_width(state, id)
   }
 }
@@ -56,6 +59,9 @@ spec fn is_source(
   source: Source,
 ) -> Bool {
   source.water == water_left(state, day, point)
+    and source.closes == calendar.closes(day)
+    and state.filling_points.row(point) is some(row)
+    and source.position == row.location.position()
     and source.vehicles.size == fleet.size
     and every at, vehicle in source.vehicles {
       vehicle.capacity == fleet[at].1.capacity_liters
@@ -74,15 +80,7 @@ spec fn is_fleet(state: State, point: Text, fleet: [(Text, Tanker)]) -> Bool {
 
 // It describes this State, in which nothing is booked.
 spec fn Booking.is_of(self, state: State) -> Bool {
-  fits_but(state, :nothing)
-    and is_unbooked(state)
-    and are_applicants(state, @buildings, @applicants, @start)
-    and are_distinct(@points)
-    and @points.size == @fleets.size == @sources.size
-    and every at, point in @points {
-      is_fleet(state, point, @fleets[at])
-        and is_source(state, @day, point, @fleets[at], @start, @sources[at])
-    }
+  fits_but(state, :nothing) and is_unbooked(state) and @describes(state)
 }
 
 // The trip is this load of a source's.
@@ -107,7 +105,9 @@ spec fn Booking.is_trip(self, trip: Trip, source: Int, load: Load) -> Bool {
 spec fn has_added(state: State, was: State, ids: [Text], trips: [Trip]) -> Bool {
   identical(state, State { ..was, trips: state.trips })
     and ids.size == trips.size
-    and (every at, id in ids { state.trips.row(id) == trips[at] })
+    and (every at, id in ids {
+      state.trips.row(id) == trips[at] and was.trips.row(id) is none
+    })
     and (every id: Text { ids.has(id) or state.trips.row(id) == was.trips.row(id) })
     and (every tally: Tally {
       tallied(state, tally) == tallied(was, tally) + trips.sum(trip => tally.on_trip(trip))
@@ -297,30 +297,34 @@ proof fn counts_one_building(booking: Booking, tally: Tally, loads: [List<Load>]
 
 proof fn counts_one_point(booking: Booking, loads: [List<Load>], at: Int) {
   require are_distinct(booking.points) and 0 <= at < loads.size == booking.points.size
-  claim booking.on_all(:unsent_from(booking.day, booking.points[at]), loads) <= total_on(loads[at])
+  require every load in loads[at] {
+    every drop in load.drops { drop.order < booking.buildings.size }
+  }
+
+  claim booking.on_all(:unsent_from(booking.day, booking.points[at]), loads) == total_on(loads[at])
 
   tally = Tally.unsent_from(booking.day, booking.points[at])
   prove every source, own in loads {
     every load in own {
-      booking.on_load(tally, source, load) <= if source == at { load.total() } else { 0 }
+      booking.on_load(tally, source, load) == if source == at { load.total() } else { 0 }
     }
   }
 
   prove every source, own in loads {
-    booking.on_loads(tally, source, own) <= if source == at { total_on(loads[at]) } else { 0 }
+    booking.on_loads(tally, source, own) == if source == at { total_on(loads[at]) } else { 0 }
   }
 
   prove booking.on_all(tally, loads)
-    <= range_list(0, loads.size).sum(source => if source == at { total_on(loads[at]) } else { 0 })
+    == range_list(0, loads.size).sum(source => if source == at { total_on(loads[at]) } else { 0 })
 }
 
 proof fn nothing_is_booked(state: State, tally: Tally) {
   require is_unbooked(state)
-  claim if tally is :unsent_from(_, _) { tallied(state, tally) == 0 }
+  claim if tally is :unsent_from(_, _) | :unsent_to(_, _, _) { tallied(state, tally) == 0 }
   claim if tally is :due_by(id, _) { tallied(state, tally) <= tallied(state, :coming(id)) }
 
   prove every (_, trip) in state.trips.entries() {
-    if tally is :unsent_from(_, _) { tally.on_trip(trip) == 0 }
+    if tally is :unsent_from(_, _) | :unsent_to(_, _, _) { tally.on_trip(trip) == 0 }
   }
 
   prove every (_, trip) in state.trips.entries() {
@@ -453,6 +457,191 @@ spec fn Booking.has_explained(self, state: State, was: State, planned: Plan, cou
       every id: Text {
         (day == @day and @buildings.has(id))
           or left_by_cuts(state, day, id) == left_by_cuts(was, day, id)
+      }
+    }
+}
+
+proof fn stores_its_returns(
+  booking: Booking,
+  before: State,
+  state: State,
+  loads: [List<Load>],
+  source: Int,
+  ids: [Text],
+  trips: [Trip],
+) {
+  require booking.has_returns(before, loads, source) and source < loads.size
+  require has_added(state, before, ids, trips) and trips.size == loads[source].size
+  require every at, trip in trips { booking.is_trip(trip, source, loads[source][at]) }
+  claim booking.has_returns(state, loads, source + 1)
+
+  prove every at, load in loads[source] {
+    state.trips.row(ids[at]) == trips[at]
+      and is_out_until(state, booking.fleets[source][load.vehicle].0, load.returns)
+  }
+}
+
+proof fn stores_the_loads(booking: Booking, was: State, state: State, loads: [List<Load>]) {
+  require booking.is_of(was) and is_safe(loads, booking.sources, booking.applicants)
+  require booking.has_stored(state, was, loads, loads.size)
+    and booking.has_returns(state, loads, loads.size)
+  claim booking.has_trips(state, loads)
+
+  prove every tally: Tally {
+    tallied(state, tally) == tallied(was, tally) + booking.on_all(tally, loads)
+  }
+
+  prove every source, point in booking.points {
+    tallied(state, :unsent_from(booking.day, point)) == total_on(loads[source])
+  } by {
+    nothing_is_booked(was, :unsent_from(booking.day, point))
+    counts_one_point(booking, loads, source)
+  }
+
+  prove every source, point in booking.points {
+    every at, id in booking.buildings {
+      tallied(state, :unsent_to(id, booking.day, point)) == carried_for(loads[source], at)
+    }
+  } by {
+    nothing_is_booked(was, :unsent_to(id, booking.day, point))
+    counts_one_pair(booking, loads, source, at)
+  }
+}
+
+proof fn is_ready(booking: Booking, was: State, marked: State, state: State) {
+  require booking.describes(was)
+    and identical(marked, State { ..was, last_booking: marked.last_booking })
+  require identical(state, State { ..marked, trips: state.trips, allotments: state.allotments })
+  require fits_but(state, :nothing) and is_unbooked(state) and has_same_sent(state, marked)
+  claim booking.is_of(state)
+}
+
+// The same water has been drawn, and is on its way.
+spec fn has_same_sent(state: State, was: State) -> Bool {
+  every id: Text {
+    tallied(state, :coming(id)) == tallied(was, :coming(id))
+      and every day: Date { drawn(state, day, id) == drawn(was, day, id) }
+  }
+}
+
+// The unsent trips bring each building what the loads do, and keep each tanker out as long.
+spec fn Booking.has_trips(self, state: State, loads: [List<Load>]) -> Bool {
+  @has_returns(state, loads, loads.size) and every source, point in @points {
+    tallied(state, :unsent_from(@day, point)) == total_on(loads[source])
+      and every at, id in @buildings {
+        tallied(state, :unsent_to(id, @day, point)) == carried_for(loads[source], at)
+      }
+  }
+}
+
+spec fn Booking.has_returns(self, state: State, loads: [List<Load>], count: Int) -> Bool {
+  0 <= count <= loads.size
+    and loads.size == @points.size == @fleets.size
+    and every source in 0..count {
+      every load in loads[source] {
+        load.vehicle < @fleets[source].size
+          and is_out_until(state, @fleets[source][load.vehicle].0, load.returns)
+      }
+    }
+}
+
+spec fn is_out_until(state: State, tanker: Text, time: Moment) -> Bool {
+  any id: Text {
+    state.trips.row(id) is some(trip)
+      and trip.departure is none
+      and trip.tanker == tanker
+      and trip.returns == time
+  }
+}
+
+proof fn counts_one_pair(booking: Booking, loads: [List<Load>], source: Int, at: Int) {
+  require booking.is_whole()
+    and 0 <= source < loads.size == booking.points.size
+    and 0 <= at < booking.buildings.size
+  claim booking.on_all(
+    :unsent_to(booking.buildings[at], booking.day, booking.points[source]),
+    loads,
+  ) == carried_for(loads[source], at)
+
+  tally = Tally.unsent_to(booking.buildings[at], booking.day, booking.points[source])
+  prove every one, own in loads {
+    every load in own {
+      booking.on_load(tally, one, load)
+        == if one == source { liters_for(load.drops, at) } else { 0 }
+    }
+  }
+
+  prove every one, own in loads {
+    booking.on_loads(tally, one, own)
+      == if one == source { carried_for(loads[source], at) } else { 0 }
+  }
+
+  prove booking.on_all(tally, loads) == range_list(0, loads.size)
+    .sum(one => if one == source { carried_for(loads[source], at) } else { 0 })
+}
+
+proof fn is_stored_as_planned(
+  booking: Booking,
+  reaches: [List<Size>],
+  planned: Plan,
+  state: State,
+) {
+  require booking.is_whole()
+    and booking.has_trips(state, planned.loads)
+    and state.last_booking.has_settled == planned.has_settled
+  require plan.wastes_nothing(planned.loads, booking.sources, booking.applicants, reaches)
+  require not planned.has_settled
+    or plan.is_fair(planned.loads, booking.sources, booking.applicants, reaches)
+  claim is_well_shared(booking, reaches, state)
+
+  loads = planned.loads
+  prove every at in 0..booking.buildings.size {
+    every source, own in loads {
+      fairness.booked_from(booking, state, at, source) == carried_for(own, at)
+    }
+  }
+
+  prove every at in 0..booking.buildings.size {
+    fairness.booked_in_all(booking, state, at) == carried_in_all(loads, at)
+  }
+
+  prove every source in 0..loads.size {
+    every at in 0..booking.buildings.size {
+      fairness.is_cut_near(booking, reaches, state, at, source)
+        == plan.is_cut_near(loads, booking.applicants, reaches, at, source)
+    }
+  }
+
+  prove every source in 0..loads.size {
+    fairness.cut_in_reach(booking, reaches, state, source)
+      == plan.cut_in_reach(loads, booking.applicants, reaches, source)
+  }
+
+  prove every source, own in loads {
+    every applicant in booking.applicants {
+      if fairness.has_time(booking, state, source, applicant) {
+        booking.sources[source].could_serve(applicant, own)
+      }
+    }
+  }
+}
+
+// This many of the nearly full have nothing unexplained, and this many applicants just their room.
+spec fn Booking.has_opened(self, state: State, was: State, full: Int, count: Int) -> Bool {
+  0 <= full <= @nearly_full.size
+    and 0 <= count <= @buildings.size == @applicants.size
+    and (every at in 0..count {
+      unexplained(state, @day, @buildings[at]) == @applicants[at].need.room
+    })
+    and every day: Date {
+      every id: Text {
+        (day == @day and @buildings[..count].has(id))
+          or unexplained(state, day, id)
+            == if day == @day and (any at in 0..full { @nearly_full[at].0 == id }) {
+              0
+            } else {
+              unexplained(was, day, id)
+            }
       }
     }
 }

@@ -99,3 +99,9 @@ spec fn is_reachable(state: State, building: Text) -> Bool {
     }
   }
 }
+
+proof fn only_the_allowance_may_not_fit(state: State, was: State, day: Date, point: Text) {
+  require identical(state, State { ..was, allowances: state.allowances })
+    and state.allowances.differs_only_at(was.allowances, (day, point))
+  claim if is_valid(was) { is_valid_but(state, :allowance(day, point)) }
+}
