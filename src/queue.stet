@@ -27,6 +27,16 @@ pub data Standing { held: Liters, residents: Residents, ticket: Int }
 // The lowest goes first: the fewest days of supply, and then whoever asked first.
 pub fn Standing.rank(self) -> (Int, Int) { (tank.supply_rank(@held, @residents), @ticket) }
 
+// So a later ticket, which is all that asking again can get, never moves a building forward.
+pub proof fn the_driest_go_first(a: Standing, b: Standing) {
+  claim (a.rank() < b.rank())
+    == (a.held * b.residents < b.held * a.residents
+      or (a.held * b.residents == b.held * a.residents and a.ticket < b.ticket))
+
+  tank.ranks_by_liters_per_resident(a.held, a.residents, b.held, b.residents)
+  tank.ranks_by_liters_per_resident(b.held, b.residents, a.held, a.residents)
+}
+
 pub fn standing(state: State, building: Str, now: Moment) -> Standing {
   need = state.need(building, now)
   Standing { held: need.held, residents: need.residents, ticket: state.request(building).ticket }

@@ -142,6 +142,10 @@ pub fn fit_to_room(edit state: State, building: Str, now: Moment) {
   visits = state.awaited_visits(building)
   var coming = 0, is_full = false
   for done, visit in visits {
+    invariant if has_sound_trips(old state) and not is_full {
+      every later in visits[done..] { coming <= tank.room_at(later.stop.arrives) }
+    }
+
     invariant if has_sound_trips(old state) {
       is_trimmed(state, old state)
         and (every later in done..visits.size { is_current(state, visits[later]) })
@@ -158,6 +162,9 @@ pub fn fit_to_room(edit state: State, building: Str, now: Moment) {
     }
 
     room = if is_full { 0 } else { tank.room_at(visit.stop.arrives) - coming }
+
+    // The earlier stops fit, so no report is refused for leaving less than no room.
+    prove if has_sound_trips(old state) { room >= 0 }
     if visit.stop.liters > room {
       cut_to(edit state, visit, room, :less_room, now)
       is_full = true
@@ -380,6 +387,7 @@ fn mark_delivered(edit state: State, visit: Visit, liters: Liters) {
 
 fn cut_to(edit state: State, visit: Visit, kept: Liters, reason: Reason, now: Moment) {
   require kept <= visit.stop.liters
+  proved require kept <= visit.stop.liters
   claim if has_sound_trips(old state) and is_current(old state, visit) {
     is_trimmed(state, old state)
       and has_same_stops(state, old state, visit)

@@ -21,6 +21,12 @@ pub fn Tank.level_at(self, time: Moment) -> Liters {
   claim result <= @level
   claim if time <= @as_of { result == @level }
 
+  // Until it's dry, it has lost 135 liters a day for each resident, to within a liter.
+  claim if time > @as_of {
+    used = (time - @as_of).seconds() * @residents * 135
+    (@level - result) * 86_400 <= used and (result == 0 or used < (@level - result + 1) * 86_400)
+  }
+
   seconds = max((time - @as_of).seconds(), 0)
   max(@level - seconds * @residents * daily_liters_per_resident / seconds_per_day, 0)
 }
@@ -56,4 +62,26 @@ pub fn days_of_supply(liters: Int, residents: Residents) -> Days {
 // if theirs are exactly equal.
 pub fn supply_rank(liters: Int, residents: Residents) -> Int {
   liters * max_residents * max_residents / residents
+}
+
+pub proof fn ranks_by_liters_per_resident(
+  a: Size,
+  a_residents: Residents,
+  b: Size,
+  b_residents: Residents,
+) {
+  require a <= 3 * max_liters and b <= 3 * max_liters
+
+  claim (supply_rank(a, a_residents) < supply_rank(b, b_residents))
+    == (a * b_residents < b * a_residents)
+
+  scale = max_residents * max_residents
+  (x, y) = (a * scale / a_residents, b * scale / b_residents)
+  prove x * a_residents <= a * scale < (x + 1) * a_residents
+  prove y * b_residents <= b * scale < (y + 1) * b_residents
+  both = a_residents * b_residents
+  prove both <= scale
+  prove x * both <= a * b_residents * scale < (x + 1) * both
+  prove y * both <= b * a_residents * scale < (y + 1) * both
+  prove if x < y { (x + 1) * both <= y * both } else { y * both <= x * both }
 }
