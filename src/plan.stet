@@ -1,4 +1,6 @@
 // A day at every filling point: the water is rationed, and the shares are packed into loads.
+part proofs/plan
+
 import ./address { Position }
 import ./catchment
 import ./loads { Load, Vehicle, carried_for, fits_lane, last_start, all_fit, take_turns, total_on }
@@ -103,32 +105,6 @@ fn best_schedule(sources: [Source], applicants: [Applicant], reaches: [List<Size
   proof giving_way_changes_no_rule(second, sources, applicants, yielding, reaches)
   is_better = driest_first(applicants, second.loads) > driest_first(applicants, first.loads)
   if is_better { second } else { first }
-}
-
-proof fn giving_way_changes_no_rule(
-  planned: Schedule,
-  sources: [Source],
-  applicants: [Applicant],
-  yielding: [Applicant],
-  reaches: [List<Size>],
-) {
-  require yielding.size == applicants.size and planned.keeps_rules(sources, yielding, reaches)
-  require every at, each in yielding {
-    each == Applicant { ..applicants[at], gives_way: each.gives_way }
-  }
-
-  claim planned.keeps_rules(sources, applicants, reaches)
-
-  prove lanes_of(yielding) == lanes_of(applicants)
-  prove every source in 0..sources.size {
-    cut_in_reach(planned.loads, yielding, reaches, source)
-      == cut_in_reach(planned.loads, applicants, reaches, source)
-  } by {
-    prove every at in 0..applicants.size {
-      is_cut_near(planned.loads, yielding, reaches, at, source)
-        == is_cut_near(planned.loads, applicants, reaches, at, source)
-    }
-  }
 }
 
 fn driest_first(applicants: [Applicant], loads: Timetable) -> List<Int> {

@@ -1,0 +1,28 @@
+// The terms and lemmas that prove the claims of src/plan.stet.
+part of plan
+
+proof fn giving_way_changes_no_rule(
+  planned: Schedule,
+  sources: [Source],
+  applicants: [Applicant],
+  yielding: [Applicant],
+  reaches: [List<Size>],
+) {
+  require yielding.size == applicants.size and planned.keeps_rules(sources, yielding, reaches)
+  require every at, each in yielding {
+    each == Applicant { ..applicants[at], gives_way: each.gives_way }
+  }
+
+  claim planned.keeps_rules(sources, applicants, reaches)
+
+  prove lanes_of(yielding) == lanes_of(applicants)
+  prove every source in 0..sources.size {
+    cut_in_reach(planned.loads, yielding, reaches, source)
+      == cut_in_reach(planned.loads, applicants, reaches, source)
+  } by {
+    prove every at in 0..applicants.size {
+      is_cut_near(planned.loads, yielding, reaches, at, source)
+        == is_cut_near(planned.loads, applicants, reaches, at, source)
+    }
+  }
+}
