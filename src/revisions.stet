@@ -33,6 +33,11 @@ pub fn set_allowance(edit state: State, day: Date, point: Str, liters: Allowance
     is_needed_fall(old state, state, day, point, (old state).booked_from(day, point).size)
   }
 
+  // So the rule on the stored data never refuses it.
+  claim if is_valid(old state) {
+    if fairness.checks_fall(old state, state, day, point, now) returns passes { passes }
+  }
+
   // Water that's on its way, or from another point, is left alone.
   claim if is_valid(old state) { has_same_others(state, old state, point) }
 
