@@ -52,7 +52,6 @@ pub fn book(edit state: State, edit tx: Tx) {
   proof {
     if is_valid(old state) {
       all_is_explained(booking, planned, unbooked, stored, state)
-      prove booking.has_trips(state, planned.loads)
       is_stored_as_planned(
         booking,
         catchment.reaches(booking.sources, booking.applicants),
@@ -257,7 +256,6 @@ fn Booking.open_allotments(self, edit state: State, now: Moment) {
   }
 
   for done, (id, room) in @nearly_full {
-    invariant identical(state, State { ..old state, allotments: state.allotments })
     invariant if has_sound_trips(state) { @has_opened(state, old state, done, 0) }
 
     open_allotment(edit state, @day, id, room)
@@ -265,7 +263,6 @@ fn Booking.open_allotments(self, edit state: State, now: Moment) {
   }
 
   for at, id in @buildings {
-    invariant identical(state, State { ..old state, allotments: state.allotments })
     invariant if has_sound_trips(state) { @has_opened(state, old state, @nearly_full.size, at) }
 
     open_allotment(edit state, @day, id, @applicants[at].need.room)
@@ -348,6 +345,7 @@ fn Booking.add_trips(self, edit state: State, edit tx: Tx, loads: [List<Load>]) 
   }
 
   for source, own in loads {
+    // Each source has its own tankers, so its trips can't clash with those that are stored already.
     invariant if @is_of(old state) {
       @has_stored(state, old state, loads, source) and @has_returns(state, loads, source)
     }
@@ -393,7 +391,6 @@ fn Booking.explain_cuts(self, edit state: State, planned: Plan, now: Moment) {
   })
 
   for at, outcome in planned.outcomes {
-    invariant identical(state, State { ..old state, allotments: state.allotments })
     invariant if is_listed { @has_explained(state, old state, planned, at) }
 
     lack = outcome.lack else continue

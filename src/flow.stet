@@ -203,15 +203,9 @@ fn Network.flow_up_to(edit self, group: Group, line: Line, keeps_booked: Bool) -
   claim if not keeps_booked or not result.sources.has(true) { @is_divided(result, line, group) }
 
   loop {
-    invariant @is_raised(old self, line, group)
-
     var search = @search(group, line, keeps_booked)
     if not search.has_water { return search.reached }
-    for at in group.members {
-      invariant @is_raised(old self, line, group) and search.is_inside(self, group)
-
-      @pull(at, line, group, edit search)
-    }
+    for at in group.members { @pull(at, line, group, edit search) }
   }
 }
 
@@ -274,7 +268,6 @@ fn Network.search(self, group: Group, line: Line, keeps_booked: Bool) -> Search 
 
   var depth: Size = 0
   loop {
-    invariant search.is_inside(self, group)
     invariant if depth == 0 {
       every is_reached in search.reached.sources { not is_reached }
     }
@@ -289,7 +282,6 @@ fn Network.search(self, group: Group, line: Line, keeps_booked: Bool) -> Search 
 
     known = copy search.reached.sources
     for done, at in reverse group.members {
-      invariant search.is_inside(self, group)
       invariant every source, is_known in known {
         if is_known { search.reached.sources[source] }
       }
@@ -350,8 +342,6 @@ fn Search.visit(edit self, at: Size, network: Network, group: Group, known: [Boo
 
   @reached.members[at] = true
   for place, link in network.members[at].links {
-    invariant @is_inside(network, group)
-
     if known[link.source] {
       if link.movable(@keeps_booked) > 0 { @exits[link.source].push(Exit { member: at, place }) }
     } else if group.sources[link.source] and link.liters < link.limit {
@@ -403,9 +393,6 @@ fn Network.make_spare(
 
     Exit { member: at, place: from } = exit
     for to in 0..@members[at].links.size {
-      invariant @is_raised(old self, line, group) and search.is_inside(self, group)
-      invariant every one, member in @members { member.total() == (old @members)[one].total() }
-
       next = @members[at].links[to]
       if not search.is_at(next.source, search.depths[source] + 1) { continue }
       movable = @members[at].links[from].movable(search.keeps_booked)

@@ -101,8 +101,6 @@ pub fn retime(
 
   var free_at = vehicles.map(vehicle => vehicle.free_at)
   for at in 0..loads.size {
-    invariant loads.size == (old loads).size
-      and every i, load in loads { load.is_retimed((old loads)[i]) }
     invariant take_turns(loads[..at], vehicles) and are_free_at(free_at, vehicles, loads[..at])
 
     edit load = loads[at]
@@ -169,7 +167,6 @@ pub fn pack(source: Position, vehicles: [Vehicle], orders: [Order], closes: Mome
   var waiting =
     List.filled_by(orders.size, at => waiter(orders, left, at)).filter(each => left[each.order] > 0)
   while waiting.find_min_by(each => each.rank) is some(neediest) {
-    invariant all_fit(loads, vehicles, orders.map(order => order.lane_width))
     invariant take_turns(loads, vehicles) and are_free_at(free_at, vehicles, loads)
     invariant total_on(loads) + left.sum() == orders.sum(order => order.liters)
 

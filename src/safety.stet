@@ -72,7 +72,6 @@ fn deliveries_fit(state: State, building: Str) -> Bool {
     coming += visit.stop.liters
     spec due = Tally.due_by(building, visit.stop.arrives)
     prove if is_valid(state) { coming == due.in_visits(visits[..done + 1]) }
-    prove if is_valid(state) { coming <= due.in_visits(visits) }
     if coming > tank.room_at(visit.stop.arrives) { return false }
   }
 

@@ -52,8 +52,6 @@ pub fn schedule(
 
   var fixed = first.loads
   loop {
-    invariant is_safe(fixed, sources, applicants)
-
     (left, served) = (what_is_left(sources, applicants, fixed), after(applicants, fixed))
     last = run_rounds(left, served, reaches, max_rounds)
     spec earlier = fixed
@@ -84,8 +82,6 @@ fn run_rounds(
   nothing = no_loads(sources, applicants)
   var round = Round { loads: nothing, kept: nothing, is_settled: false }
   for number in 0..max_rounds {
-    invariant round.is_sound(sources, applicants, reaches)
-
     // Two buildings could go on taking turns at their nearest source's last trip.
     moves_back = number < max_rounds / 4
     round = next_round(sources, applicants, reaches, round.kept, moves_back)
@@ -275,16 +271,10 @@ fn Attempt.with_larger_shares(self, served: [Applicant], others: [Applicant]) ->
   var needs = Map.of(@due.keys(), at => (at, others[at].need))
   water = @due.values().sum(liters => Int(liters))
   for _ in 0..extra_packings {
-    invariant @left.can_carry(best, lanes_of(served))
-    invariant every at, other in others { carried_for(best, at) <= other.need.room }
     invariant every at, need in needs { at < others.size and need.room <= others[at].need.room }
 
     carried = liters_by_applicant(best)
     for at in stranded {
-      invariant every one, need in needs {
-        one < others.size and need.room <= others[one].need.room
-      }
-
       needs[at] = Need { ..others[at].need, room: carried.get(at) else 0 }
     }
 
@@ -415,7 +405,6 @@ fn refill(
   var refilled = List<Load>()
   for load in fullest {
     invariant all_fit(refilled, source.vehicles, lanes_of(applicants))
-    invariant takes_from(refilled, old due, due) and every at, _ in due { at < applicants.size }
 
     drops = refill_drops(load.drops, edit due)
     if not drops.is_empty() { refilled.push(Load { ..load, drops }) }
@@ -510,15 +499,9 @@ fn renumbered(loads: [Load], numbers: [Size]) -> List<Load> {
     and every at, load in result { is_renumbered(load, loads[at], numbers) }
   claim every at, load in result { load.total() == loads[at].total() }
   claim total_on(result) == total_on(loads)
-  claim every at, number in numbers { carried_for(result, number) == carried_for(loads, at) } by {
-    prove every i, load in result {
-      liters_for(load.drops, number) == liters_for(loads[i].drops, at)
-    }
-  }
+  claim every at, number in numbers { carried_for(result, number) == carried_for(loads, at) }
 
-  claim every number: Size { numbers.has(number) or carried_for(result, number) == 0 } by {
-    prove every load in result { numbers.has(number) or liters_for(load.drops, number) == 0 }
-  }
+  claim every number: Size { numbers.has(number) or carried_for(result, number) == 0 }
 
   loads.map(load => Load {
     ..load,

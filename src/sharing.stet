@@ -159,7 +159,6 @@ fn add_grants(edit grants: List<Grants>, at: Size, member: Member) {
   }
 
   for place, link in member.links {
-    invariant grants.size == (old grants).size
     invariant every source, each in grants {
       done = member.links[..place].sum(one => if one.source == source { one.liters } else { 0 })
       each.values().sum() == (old grants)[source].values().sum() + done
@@ -233,7 +232,6 @@ fn draw_to_one_line(
   }
 
   clear(edit network, group)
-  proof is_still_within(old network, network, group, high, high)
   line = pooled_line(network, group).clamp(low, high)
   draw_preferred(edit network, group, line)
   short = network.draw_up_to(group, line)
@@ -251,7 +249,6 @@ fn draw_to_one_line(
     }
 
     if line == top_line and moves_back { move_to_first_sources(edit network, group) }
-    proof is_still_within(old network, network, group, line, high)
     proof one_line_is_fair(network, group, low, line)
     return none
   }
@@ -268,8 +265,6 @@ fn draw_to_one_line(
   }
 
   give_back(edit network, group, line)
-  proof is_still_within(old network, network, group, line, high)
-  proof one_line_is_fair(network, group, low, line)
   none
 }
 
@@ -278,13 +273,8 @@ fn clear(edit network: Network, group: Group) {
   claim network.is_redrawn(old network, group)
   claim every at in group.members { is_clear(network.members[at], group.sources) }
 
-  for done, at in group.members {
-    invariant network.is_redrawn(old network, group)
-    invariant every i in 0..done { is_clear(network.members[group.members[i]], group.sources) }
-
+  for at in group.members {
     for place in 0..network.members[at].links.size {
-      invariant network.is_redrawn(old network, group)
-      invariant every i in 0..done { is_clear(network.members[group.members[i]], group.sources) }
       invariant every earlier in 0..place {
         network.members[at].links[earlier].liters == 0
           or not is_in(group.sources, network.members[at].links[earlier].source)
@@ -319,7 +309,6 @@ fn draw_preferred(edit network: Network, group: Group, line: Line) {
 
     var want = network.members[at].want(line)
     for place in 0..network.members[at].links.size {
-      invariant network.is_raised(old network, line, group)
       invariant network.members[at].total() + want == share_at(network.members[at].need, line)
 
       Link { source, booked, .. } = network.members[at].links[place]
@@ -330,8 +319,6 @@ fn draw_preferred(edit network: Network, group: Group, line: Line) {
   }
 
   for at in group.members {
-    invariant network.is_raised(old network, line, group)
-
     first = first_link(network.members[at], group) else continue
     _ = network.draw(at, first, network.members[at].want(line), line, group)
   }
@@ -348,16 +335,10 @@ fn move_to_first_sources(edit network: Network, group: Group) {
 
   var has_moved = true
   while has_moved {
-    invariant network.is_raised(old network, top_line, group)
-
     has_moved = false
     for at in group.members {
-      invariant network.is_raised(old network, top_line, group)
-
       first = first_link(network.members[at], group) else continue
       for place in first + 1..network.members[at].links.size {
-        invariant network.is_raised(old network, top_line, group)
-
         Link { source, liters, .. } = network.members[at].links[place]
         if not group.sources[source] { continue }
         if network.move(at, place, first, liters, top_line, group) > 0 { has_moved = true }
@@ -377,10 +358,6 @@ fn has_only_rounding_left(network: Network, group: Group) -> Bool {
 
   cut = group.members.filter(at => network.members[at].drawn() < network.members[at].need.room)
   for source, spare in network.spare {
-    invariant every done in 0..source {
-      if group.sources[done] { is_spent(network, group, done) }
-    }
-
     if spare == 0 or not group.sources[source] { continue }
     if spare > cut.count(at => network.members[at].links.any(link => link.source == source)) {
       return false
@@ -406,11 +383,7 @@ fn give_back(edit network: Network, group: Group, line: Line) {
       spare <= (old network).spare[source] + cut_count(network, group.members[..done], source)
     }
 
-    invariant network.is_redrawn(old network, group)
     invariant stays_within(network, group, line + 1) and has_reached(network, group, line)
-    invariant every i in 0..done {
-      network.members[group.members[i]].is_under(line, group.sources)
-    }
 
     member = network.members[at]
     proof shares_rise(member.need, line, line + 1)

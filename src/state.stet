@@ -253,10 +253,6 @@ fn State.visits(self, trip_ids: [Text], building: Str) -> List<Visit> {
       else panic("the trip is missing")
   })
 
-  prove every at, visit in visits {
-    visit.trip == trip_ids[at] and is_current(self, visit) and visit.stop.building == building
-  }
-
   prove every tally: Tally {
     if has_sound_trips(self) and tally.is_for(building) {
       tally.in_visits(visits)

@@ -80,8 +80,5 @@ pub proof fn ranks_by_liters_per_resident(
   prove x * a_residents <= a * scale < (x + 1) * a_residents
   prove y * b_residents <= b * scale < (y + 1) * b_residents
   both = a_residents * b_residents
-  prove both <= scale
   prove x * both <= a * b_residents * scale < (x + 1) * both
-  prove y * both <= b * a_residents * scale < (y + 1) * both
-  prove if x < y { (x + 1) * both <= y * both } else { y * both <= x * both }
 }

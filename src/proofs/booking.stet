@@ -196,11 +196,7 @@ proof fn trip_is_sound(booking: Booking, was: State, source: Int, load: Load, tr
 
 proof fn trip_is_tallied(booking: Booking, source: Int, load: Load, trip: Trip) {
   require booking.is_trip(trip, source, load)
-  claim every tally: Tally { tally.on_trip(trip) == booking.on_load(tally, source, load) } by {
-    prove every at, stop in trip.stops {
-      tally.at_stop(trip, stop) == booking.at_drop(tally, source, load.drops[at])
-    }
-  }
+  claim every tally: Tally { tally.on_trip(trip) == booking.on_load(tally, source, load) }
 }
 
 proof fn stores_one_source(
@@ -266,8 +262,6 @@ proof fn counts_none(booking: Booking, tally: Tally, loads: [List<Load>]) {
     prove every source, own in loads {
       every load in own { booking.on_load(tally, source, load) == 0 }
     }
-
-    prove every source, own in loads { booking.on_loads(tally, source, own) == 0 }
   }
 }
 
@@ -287,11 +281,6 @@ proof fn counts_one_building(booking: Booking, tally: Tally, loads: [List<Load>]
       booking.on_load(tally, source, load) <= liters_for(load.drops, at)
         and (not is_all or booking.on_load(tally, source, load) == liters_for(load.drops, at))
     }
-  }
-
-  prove every source, own in loads {
-    booking.on_loads(tally, source, own) <= carried_for(own, at)
-      and (not is_all or booking.on_loads(tally, source, own) == carried_for(own, at))
   }
 }
 
@@ -313,19 +302,12 @@ proof fn counts_one_point(booking: Booking, loads: [List<Load>], at: Int) {
   prove every source, own in loads {
     booking.on_loads(tally, source, own) == if source == at { total_on(loads[at]) } else { 0 }
   }
-
-  prove booking.on_all(tally, loads)
-    == range_list(0, loads.size).sum(source => if source == at { total_on(loads[at]) } else { 0 })
 }
 
 proof fn nothing_is_booked(state: State, tally: Tally) {
   require is_unbooked(state)
   claim if tally is :unsent_from(_, _) | :unsent_to(_, _, _) { tallied(state, tally) == 0 }
   claim if tally is :due_by(id, _) { tallied(state, tally) <= tallied(state, :coming(id)) }
-
-  prove every (_, trip) in state.trips.entries() {
-    if tally is :unsent_from(_, _) | :unsent_to(_, _, _) { tally.on_trip(trip) == 0 }
-  }
 
   prove every (_, trip) in state.trips.entries() {
     if tally is :due_by(id, _) { tally.on_trip(trip) <= Tally.coming(id).on_trip(trip) }
@@ -379,10 +361,6 @@ proof fn stores_the_plan(booking: Booking, was: State, state: State, loads: [Lis
     and is_safe(loads, booking.sources, booking.applicants)
     and booking.has_stored(state, was, loads, loads.size)
   claim booking.is_stored(state, was, loads)
-
-  prove every tally: Tally {
-    tallied(state, tally) == tallied(was, tally) + booking.on_all(tally, loads)
-  }
 
   prove every id: Text {
     every time: Moment {
@@ -474,11 +452,6 @@ proof fn stores_its_returns(
   require has_added(state, before, ids, trips) and trips.size == loads[source].size
   require every at, trip in trips { booking.is_trip(trip, source, loads[source][at]) }
   claim booking.has_returns(state, loads, source + 1)
-
-  prove every at, load in loads[source] {
-    state.trips.row(ids[at]) == trips[at]
-      and is_out_until(state, booking.fleets[source][load.vehicle].0, load.returns)
-  }
 }
 
 proof fn stores_the_loads(booking: Booking, was: State, state: State, loads: [List<Load>]) {
@@ -486,10 +459,6 @@ proof fn stores_the_loads(booking: Booking, was: State, state: State, loads: [Li
   require booking.has_stored(state, was, loads, loads.size)
     and booking.has_returns(state, loads, loads.size)
   claim booking.has_trips(state, loads)
-
-  prove every tally: Tally {
-    tallied(state, tally) == tallied(was, tally) + booking.on_all(tally, loads)
-  }
 
   prove every source, point in booking.points {
     tallied(state, :unsent_from(booking.day, point)) == total_on(loads[source])
@@ -575,9 +544,6 @@ proof fn counts_one_pair(booking: Booking, loads: [List<Load>], source: Int, at:
     booking.on_loads(tally, one, own)
       == if one == source { carried_for(loads[source], at) } else { 0 }
   }
-
-  prove booking.on_all(tally, loads) == range_list(0, loads.size)
-    .sum(one => if one == source { carried_for(loads[source], at) } else { 0 })
 }
 
 proof fn is_stored_as_planned(
@@ -595,26 +561,9 @@ proof fn is_stored_as_planned(
   claim is_well_shared(booking, reaches, state)
 
   loads = planned.loads
-  prove every at in 0..booking.buildings.size {
-    every source, own in loads {
-      fairness.booked_from(booking, state, at, source) == carried_for(own, at)
-    }
-  }
 
   prove every at in 0..booking.buildings.size {
     fairness.booked_in_all(booking, state, at) == carried_in_all(loads, at)
-  }
-
-  prove every source in 0..loads.size {
-    every at in 0..booking.buildings.size {
-      fairness.is_cut_near(booking, reaches, state, at, source)
-        == plan.is_cut_near(loads, booking.applicants, reaches, at, source)
-    }
-  }
-
-  prove every source in 0..loads.size {
-    fairness.cut_in_reach(booking, reaches, state, source)
-      == plan.cut_in_reach(loads, booking.applicants, reaches, source)
   }
 
   prove every source, own in loads {

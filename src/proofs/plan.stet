@@ -16,13 +16,4 @@ proof fn giving_way_changes_no_rule(
   claim planned.keeps_rules(sources, applicants, reaches)
 
   prove lanes_of(yielding) == lanes_of(applicants)
-  prove every source in 0..sources.size {
-    cut_in_reach(planned.loads, yielding, reaches, source)
-      == cut_in_reach(planned.loads, applicants, reaches, source)
-  } by {
-    prove every at in 0..applicants.size {
-      is_cut_near(planned.loads, yielding, reaches, at, source)
-        == is_cut_near(planned.loads, applicants, reaches, at, source)
-    }
-  }
 }

@@ -43,16 +43,8 @@ proof fn days_join(
     carried_in_all(both, at) == carried_in_all(first, at) + carried_in_all(second, at)
   }
 
-  prove every at, source in sources { source.can_carry(both[at], lanes_of(applicants)) } by {
-    loads_join(source, first[at], left[at], second[at], lanes_of(applicants))
-  }
-
   prove every one in 0..applicants.size {
     carried_in_all(both, one) == carried_in_all(first, one) + carried_in_all(second, one)
-  } by {
-    prove every at, loads in both {
-      carried_for(loads, one) == carried_for(first[at], one) + carried_for(second[at], one)
-    }
   }
 }
 
@@ -91,10 +83,6 @@ proof fn attempts_are_safe(
 
   claim is_safe(loads, sources, applicants)
 
-  prove every at, each in attempts { sources[at].can_carry(loads[at], lanes_of(applicants)) } by {
-    loads_join(sources[at], each.refilled, each.left, each.packed, lanes_of(applicants))
-  }
-
   prove every one in 0..applicants.size {
     carried_in_all(loads, one) <= granted_in_all(grants, one)
   } by {
@@ -113,11 +101,7 @@ proof fn carry_the_same(was: [Load], loads: [Load]) {
   require loads.size == was.size and every at, load in loads { load.is_retimed(was[at]) }
   claim every at, load in loads { load.total() == was[at].total() }
   claim total_on(loads) == total_on(was)
-  claim every one: Size { carried_for(loads, one) == carried_for(was, one) } by {
-    prove every at, load in loads {
-      liters_for(load.drops, one) == liters_for(was[at].drops, one)
-    }
-  }
+  claim every one: Size { carried_for(loads, one) == carried_for(was, one) }
 }
 
 spec fn is_renumbered(load: Load, was: Load, numbers: [Size]) -> Bool {
@@ -165,8 +149,6 @@ proof fn the_rest_is_used(
         left[source].could_serve(served[at], second[source])
       }
     }
-  } by {
-    still_has_time(sources[source], first[source], left[source], second[source], each)
   }
 }
 

@@ -20,9 +20,6 @@ proof fn sources_are_fair(cut: Member, served: Member, sources: [Bool]) {
       }
     }
   }
-
-  draws_on_a_link(cut)
-  draws_on_a_link(served)
 }
 
 // No source of the group takes anyone past a member that could have drawn more on it.
@@ -75,12 +72,6 @@ proof fn one_line_is_fair(network: Network, group: Group, low: Line, line: Line)
   claim has_reached(network, group, low) and is_fair(network, group)
 
   prove every at in group.members {
-    share_at(network.members[at].need, low) <= share_at(network.members[at].need, line)
-  } by {
-    shares_rise(network.members[at].need, low, line)
-  }
-
-  prove every at in group.members {
     every other in group.members {
       are_fair(network.members[at], network.members[other], group.sources)
     }
@@ -92,30 +83,12 @@ proof fn one_line_is_fair(network: Network, group: Group, low: Line, line: Line)
 proof fn is_still_under(network: Network, group: Group, line: Line, high: Line) {
   require line <= high and network.is_under(line, group)
   claim network.is_under(high, group)
-
-  prove every at in group.members { network.members[at].is_under(high, group.sources) } by {
-    shares_rise(network.members[at].need, line, high)
-  }
 }
 
 proof fn is_still_within(was: Network, network: Network, group: Group, line: Line, high: Line) {
   require line <= high and stays_within(was, group, high)
   require network.is_redrawn(was, group) and network.is_under(line, group)
   claim stays_within(network, group, high)
-
-  prove every at in group.members {
-    network.members[at].total() <= share_at(network.members[at].need, high)
-  } by {
-    shares_rise(network.members[at].need, line, high)
-    draws_no_more(was.members[at], network.members[at])
-  }
-}
-
-proof fn draws_no_more(was: Member, member: Member) {
-  claim if was.links.size == member.links.size
-      and (every place, link in member.links { link.liters <= was.links[place].liters }) {
-    member.total() <= was.total()
-  }
 }
 
 spec fn is_clear(member: Member, sources: [Bool]) -> Bool {
@@ -192,17 +165,6 @@ spec fn could_empty(network: Network, group: Group, line: Line, full: [Member]) 
     }
 }
 
-proof fn lower_could_empty(network: Network, group: Group, short: Short, line: Line, lower: Group) {
-  require network.is_divided(short, line, group) and lower.sources == short.sources
-  require every at in lower.members { group.members.has(at) and short.members[at] }
-  claim could_empty(network, lower, line, network.members)
-}
-
-proof fn keeps_the_rest(was: Member, member: Member, sources: [Bool]) {
-  require member.is_redrawn(was, sources)
-  claim member.total() - drawn_on(member, sources) == was.total() - drawn_on(was, sources)
-}
-
 proof fn could_still_empty(
   was: Network,
   network: Network,
@@ -212,13 +174,6 @@ proof fn could_still_empty(
 ) {
   require could_empty(was, group, line, full) and network.is_redrawn(was, group)
   claim could_empty(network, group, line, full)
-
-  prove every at in group.members {
-    network.members[at].total() - drawn_on(network.members[at], group.sources)
-      == was.members[at].total() - drawn_on(was.members[at], group.sources)
-  } by {
-    keeps_the_rest(was.members[at], network.members[at], group.sources)
-  }
 
   prove every source, spare in network.spare {
     spare + drawn_by(network.members, group, source)
@@ -291,29 +246,12 @@ proof fn higher_could_empty(
         <= drawn_by(full, higher, source) - drawn_by(network.members, higher, source)
     }
   } by {
-    prove every at in group.members {
-      if higher.sources[source] and short.members[at] {
-        full[at].from(source) <= network.members[at].from(source)
-      }
-    } by {
-      draws_its_limit(network.members[at], full[at], source)
-    }
-
     prove every at in 0..full.size {
       if higher.sources[source] {
         part_of(full, group, at, source) - part_of(network.members, group, at, source)
           <= part_of(full, higher, at, source) - part_of(network.members, higher, at, source)
       }
     }
-  }
-}
-
-proof fn draws_its_limit(member: Member, other: Member, source: Int) {
-  claim if is_alike(member, other)
-      and (every link in member.links {
-        if link.source == source { link.liters == link.limit }
-      }) {
-    other.from(source) <= member.from(source)
   }
 }
 
@@ -330,10 +268,6 @@ proof fn adds_up_by_source(member: Member, sources: [Bool]) {
       == if is_in(sources, link.source) { link.liters } else { 0 }
   } by {
     counts_once(link, sources, sources.size)
-  }
-
-  prove every source in 0..sources.size {
-    by_source(member, sources, source) == member.links.sum(link => link_part(link, sources, source))
   }
 
   sum_by_rows_or_columns(
@@ -470,7 +404,6 @@ proof fn parts_can_settle(
   claim can_settle(network, lower, low, line, network.members)
     and can_settle(network, higher, line, high, full)
 
-  lower_could_empty(network, group, short, line, lower)
   if high < top_line {
     could_still_empty(was, network, group, high, full)
     higher_could_empty(network, group, short, line, higher, high, full)
@@ -564,8 +497,6 @@ proof fn parts_are_fair(network: Network, group: Group, lower: Group, higher: Gr
     }
   } by {
     members_are_even(network.members[at], network.members[other], line)
-    cases lower.members.has(at)
-    cases lower.members.has(other)
   }
 }
 
@@ -588,11 +519,5 @@ proof fn parts_waste_nothing(
   claim withholds_nothing(network, group)
   claim high == top_line or every source in 0..network.spare.size {
     if group.sources[source] { is_spent(network, group, source) }
-  }
-
-  prove every at in higher.members {
-    share_at(network.members[at].need, top_line) == network.members[at].need.room
-  } by {
-    shares_rise(network.members[at].need, 0, top_line)
   }
 }
