@@ -11,19 +11,21 @@ import ./loads { Drop, Load, Vehicle, carried_for, liters_for, total_on }
 import ./plan { Applicant, Plan, Source, carried_in_all, is_safe, lanes_of, plan_day }
 import ./queue
 import ./rationing { Need }
-import ./state { LastBooking, State, Tanker, Width }
+import ./state { LastBooking, State, Tanker }
 import ./tank { Days, Liters, room_only_grows }
 import ./trip { Stop, Trip, total_liters }
 import ./valid {
-  Tally, are_distinct, drawn, fits_but, fits_tanker, gets_through, has_only_changed, has_same_facts,
-  has_sound_trips, is_awaited, is_need, is_sound, is_valid, is_wanted, left_by_cuts, load_of,
-  takes_turns, tallied, unexplained, water_left,
+  Tally, are_distinct, drawn, fits_but, fits_tanker, has_only_changed, has_sound_trips, is_awaited,
+  is_need, is_sound, is_valid, is_wanted, left_by_cuts, load_of, takes_turns, tallied, unexplained,
+  water_left,
 }
 
 // Books the current day afresh, in place of every trip that hasn't been sent.
 pub fn book(edit state: State, edit tx: Tx) {
   claim if is_valid(old state) { is_valid(state) }
   claim state.last_booking.number == (old state).last_booking.number + 1
+
+  // The trips that it stores cut the best-supplied first, and nobody whom they could have served.
   claim if is_valid(old state) {
     booking = Booking.of(old state, old tx.now)
     is_well_shared(booking, catchment.reaches(booking.sources, booking.applicants), state)

@@ -1,5 +1,5 @@
 // What a building would have had on a day, and why it got less.
-import ./tank { Days, Liters }
+import ./tank { Days }
 
 // `wanted` is what would have filled the tank. What the cuts leave of it is on that day's trips.
 pub data Allotment { wanted: Size = 0, cuts: List<Cut> = [] }

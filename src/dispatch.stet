@@ -12,7 +12,7 @@ import ./revisions
 import ./state { State, database }
 import ./tank { Liters }
 import ./trip { Departure, Trip }
-import ./valid { Tally, drawn, is_revised, is_valid, tallied, load_of }
+import ./valid { Tally, drawn, is_revised, is_valid, load_of }
 import ./views { TripView, trip_view }
 
 pub fn add_routes(edit router: http.Router<Text>) {

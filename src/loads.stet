@@ -188,6 +188,8 @@ pub fn pack(source: Position, vehicles: [Vehicle], orders: [Order], closes: Mome
       closes,
     )
 
+    // The tanker was chosen because it can reach the neediest, but an empty load must never be
+    // made.
     if drops.is_empty() {
       _ = waiting.remove(neediest)
       continue

@@ -3,7 +3,7 @@ part proofs/plan
 
 import ./address { Position }
 import ./catchment
-import ./loads { Load, Vehicle, carried_for, fits_lane, last_start, all_fit, take_turns, total_on }
+import ./loads { Load, Vehicle, all_fit, carried_for, fits_lane, last_start, take_turns, total_on }
 import ./outcomes { Outcome }
 import ./rationing { Need, is_even }
 import ./schedule { Schedule, schedule }

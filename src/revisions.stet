@@ -12,11 +12,10 @@ import ./loads { fits_lane }
 import ./rationing { Need, is_even, ration }
 import ./state { Allowance, Building, State }
 import ./tank { Liters, Tank, room_only_grows }
-import ./trip { Stop, Trip, Visit }
+import ./trip { Trip, Visit }
 import ./valid {
   Tally, cuts_keep_it_valid, fits_tanker, gets_through, has_only_changed, has_sound_trips,
-  is_awaited, is_current, is_cut_from, is_part_of, is_sound, is_trimmed, is_revised, is_valid,
-  is_valid_but, lane_of, tallied,
+  is_awaited, is_current, is_revised, is_trimmed, is_valid, is_valid_but, lane_of, tallied,
 }
 
 // Sets an allowance, and shares what's left of it among the buildings that are booked on it. What

@@ -16,7 +16,7 @@ import ./plan {
   Applicant, Source, Timetable, are_reaches, carried_in_all, cut_in_reach, is_cut_near, is_fair,
   is_safe, lanes_of, wastes_nothing,
 }
-import ./rationing { Need, is_even, ration }
+import ./rationing { Need, ration }
 import ./sharing { Grants, granted, granted_in_all, is_left_short, is_well_shared }
 import ./state { Width }
 import ./tank { Liters }

@@ -77,36 +77,8 @@ pub fn share(take members: List<Member>, water: [Size], moves_back: Bool = true)
   prove every member in network.members { member.total() == 0 }
   prove every source in 0..water.size { network.water(source) == water[source] }
   settle(edit network, everyone, 0, top_line, moves_back, proof_only(network.members))
-  prove every cut in network.members {
-    every served in network.members {
-      every link in cut.links {
-        if cut.from(link.source) < link.limit and served.from(link.source) > 0 {
-          is_even(cut.need, cut.total(), served.need, served.total())
-        }
-      }
-    }
-  } by {
-    prove are_fair(cut, served, everyone.sources)
-    sources_are_fair(cut, served, everyone.sources)
-  }
-
   grants = grants_of(network.members, water.size)
-  prove every member in network.members {
-    every link in member.links { link.liters <= member.from(link.source) }
-  } by {
-    draws_on_a_link(member)
-  }
-
-  prove everyone.members == range_list(0, network.members.size)
-  prove every source in 0..water.size {
-    cut_count(network, everyone.members, source) == range_list(0, (old members).size)
-      .count(one => is_left_short(old members, grants, one, source))
-  } by {
-    prove every one in 0..network.members.size {
-      is_cut_at(network, one, source) == is_left_short(old members, grants, one, source)
-    }
-  }
-
+  proof grants_are_well_shared(old members, water, network, everyone, grants)
   grants
 }
 
@@ -172,7 +144,8 @@ fn add_grants(edit grants: List<Grants>, at: Size, member: Member) {
   }
 }
 
-// Shares a group's water afresh, at lines from `low` to `high`.
+// Shares a group's water afresh, at lines from `low` to `high`. `full` is only for the proof. It's
+// a way of drawing that would use all of the water without passing `high`.
 // allow(may-not-terminate): each part has fewer members or sources, or else a higher `low`
 fn settle(
   edit network: Network,

@@ -11,7 +11,7 @@ import ./rationing { Need }
 import ./safety
 import ./tank { Tank }
 import ./trip { Trip, Visit }
-import ./valid { Tally, are_awaited, are_distinct, amount_at, has_sound_trips, is_current, tallied }
+import ./valid { Tally, amount_at, are_awaited, are_distinct, has_sound_trips, is_current, tallied }
 
 pub data Building {
   caretaker: Text,

@@ -521,3 +521,60 @@ proof fn parts_waste_nothing(
     if group.sources[source] { is_spent(network, group, source) }
   }
 }
+
+// What's true of the settled links is true of the grants that add them up.
+proof fn grants_are_well_shared(
+  members: [Member],
+  water: [Size],
+  network: Network,
+  everyone: Group,
+  grants: [Grants],
+) {
+  require members.size == network.members.size <= 1 << 56
+    and water.size == network.spare.size == grants.size
+  require everyone.members.size == members.size
+    and every at in 0..members.size { everyone.members[at] == at and everyone.members.has(at) }
+  require is_settled(network, everyone, 0, top_line) and every is_own in everyone.sources { is_own }
+  require every at, member in network.members {
+    member.is_redrawn(members[at], everyone.sources)
+      and granted_in_all(grants, at) == member.total()
+  }
+
+  require every source, each in grants {
+    water[source] - each.values().sum() == network.spare[source]
+      and every at, member in network.members { granted(each, at) == member.from(source) }
+  }
+
+  claim is_well_shared(grants, members, water)
+
+  prove every cut in network.members {
+    every served in network.members {
+      every link in cut.links {
+        if link.source < water.size
+            and cut.from(link.source) < link.limit
+            and served.from(link.source) > 0 {
+          is_even(cut.need, cut.total(), served.need, served.total())
+        }
+      }
+    }
+  } by {
+    prove are_fair(cut, served, everyone.sources)
+    sources_are_fair(cut, served, everyone.sources)
+  }
+
+  prove every member in network.members {
+    every link in member.links { link.liters <= member.from(link.source) }
+  } by {
+    draws_on_a_link(member)
+  }
+
+  prove everyone.members == range_list(0, network.members.size)
+  prove every source in 0..water.size {
+    cut_count(network, everyone.members, source)
+      == range_list(0, members.size).count(one => is_left_short(members, grants, one, source))
+  } by {
+    prove every one in 0..network.members.size {
+      is_cut_at(network, one, source) == is_left_short(members, grants, one, source)
+    }
+  }
+}
