@@ -1,7 +1,9 @@
 # Notes
 
 ## Open questions
-None.
+- Should a booking be refused if its planning is cut short after 200 rounds? It's accepted, since a
+  city with no deliveries is worse off than one with less even shares. That's the one exception to
+  rule 4.
 
 ## Rules that must always hold
 1. A trip is never assigned more than its tanker carries.
