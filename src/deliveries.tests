@@ -1,0 +1,93 @@
+// Follows one building from its booking to its last delivery, as reports and records cross.
+import ./calendar
+import ./dispatch { DeliveryNote }
+import ./revisions
+import ./samples { add_waiting, book_at, cuts_of, dawn, town }
+import ./state { State }
+import ./tank { Liters, Tank, TankSize }
+import ./trip
+
+// The building "a" is dry, and booked at dawn on a tanker of 9,000 liters.
+fn booked_tank(size: TankSize, allowance: Int = 100_000) -> State {
+  var state = town(allowance)
+  add_waiting(edit state, "a", 0)
+  revisions.report_tank(edit state, "a", Tank { ..state.building("a").tank, size }, dawn)
+  book_at(edit state, dawn)
+  state
+}
+
+fn report(edit state: State, level: Liters, now: Moment) {
+  revisions.report_tank(
+    edit state,
+    "a",
+    Tank { ..state.building("a").tank, level, as_of: now },
+    now,
+  )
+}
+
+// Returns the trip's id.
+fn send_next(edit state: State, now: Moment) -> Text {
+  next = state.awaited_visits("a").first_where(visit => not visit.is_sent) else panic("it's booked")
+  dispatch.send(edit state, next.trip, now)
+  next.trip
+}
+
+// It's recorded ten minutes after the water went in, unless `now` says otherwise.
+fn record(edit state: State, trip: Str, liters: Liters, at: Moment, now: Moment? = none) {
+  dispatch.deliver(edit state, trip, DeliveryNote { building: "a", liters, at }, now else at + 10m)
+}
+
+fn unsent_liters(state: State) -> Int {
+  trip.total_liters(state.awaited_visits("a").filter(visit => not visit.is_sent))
+}
+
+test "a caretaker who reports the first of two loads is still owed the second" {
+  var state = booked_tank(18_000)
+  first = send_next(edit state, dawn)
+  report(edit state, 9_000, dawn + 30m)
+  record(edit state, first, 9_000, dawn + 25m)
+  for _ in state.awaited_visits("a") {
+    liters = unsent_liters(state)
+    record(edit state, send_next(edit state, dawn + 40m), liters, dawn + 1h)
+  }
+
+  book_at(edit state, dawn + 2h)
+  expect unsent_liters(state) > 9_000
+}
+
+test "a mistyped level that's put right doesn't cost a building its water" {
+  var state = booked_tank(6_000)
+  first = send_next(edit state, dawn)
+  report(edit state, 6_000, dawn + 1m)
+  report(edit state, 600, dawn + 2m)
+  if each(true, false) { record(edit state, first, 35, dawn + 20m) }
+  book_at(edit state, dawn + 30m)
+  expect unsent_liters(state) > 5_000
+}
+
+// The building was rationed to 5,000 liters, which are still on the road when the next day is
+// booked for the other 1,000. Returns that trip too.
+fn booked_overnight() -> (State, Text) {
+  var state = booked_tank(6_000, allowance: 5_000)
+  evening = send_next(edit state, dawn + 13h + 50m)
+  revisions.set_allowance(edit state, calendar.current_day(dawn + 24h), "point", 9_000, dawn + 14h)
+  book_at(edit state, dawn + 14h)
+  expect unsent_liters(state) == 1_000
+  (state, evening)
+}
+
+test "a load that fails after the next day has counted on it leaves the request open" {
+  var (state, evening) = booked_overnight()
+  record(edit state, evening, 0, dawn + 15h)
+  record(edit state, send_next(edit state, dawn + 24h), 1_000, dawn + 25h)
+  expect state.requests.has("a")
+}
+
+test "a request that's told to wait for a later booking is still there for it" {
+  var state = booked_tank(9_500)
+  first = send_next(edit state, dawn)
+  book_at(edit state, dawn + 5m)
+  expect cuts_of(state, "a") == ["500 nearly_full"]
+  record(edit state, first, 9_000, dawn + 20m)
+  expect state.requests.has("a")
+}
