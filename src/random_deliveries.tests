@@ -1,0 +1,143 @@
+// Runs one building through days of random reports, bookings and deliveries, which are recorded
+// late and in any order. It keeps its own account of the water, and doesn't go by the stored cuts.
+import error
+import random { Rng }
+import server/saved_state
+import ./calendar
+import ./dispatch { DeliveryNote }
+import ./queue
+import ./revisions
+import ./samples { add_waiting, book_at, dawn, town }
+import ./state { State, Tanker }
+import ./tank { Tank }
+import ./trip { Visit, total_liters }
+
+type Step = report | allow | book | send | record(DeliveryNote, Text)
+
+// `loaded` has what each trip left with for the building.
+data Story { state: State, rng: Rng, now: Moment, loaded: Map<Text, Int> = Map() }
+
+fn Story.new(seed: u64) -> Story {
+  var state = town(), rng = random.new(seed)
+  for plate in ["2", "3"] {
+    state.tankers.insert(plate, Tanker { ..state.tanker("tanker"), plate })
+  }
+
+  add_waiting(edit state, "a", 0)
+  tank = Tank {
+    size: 2_000 + rng.below(30_000),
+    residents: 1 + rng.below(80),
+    level: 0,
+    as_of: dawn,
+  }
+
+  revisions.report_tank(edit state, "a", tank, dawn)
+  Story { state, rng, now: dawn }
+}
+
+fn Story.tank(self) -> Tank { @state.building("a").tank }
+fn Story.awaited(self) -> List<Visit> { @state.awaited_visits("a") }
+fn Story.on_road(self) -> List<Visit> { @awaited().filter(visit => visit.is_sent) }
+
+// Lets some time pass, takes a step and returns it. A request that has closed is made again first.
+fn Story.go_on(edit self) -> Step {
+  queue.ask(edit @state, "a", @now)
+  @now += (1 + @rng.below(if @rng.below(8) == 0 { 40_000 } else { 3_000 })) * 1s
+  before = copy @state
+  step = match @rng.below(8) {
+    0 => @report()
+    1 => @allow()
+    2 | 3 => @book()
+    4 | 5 => @send()
+    else => @record() else @send()
+  }
+
+  var tx = saved_state.fake_tx("dev", @now, role: 1)
+  saved_state.run_rules(before, @state, edit tx)
+  expect tx.broken_rule.map(rule => "{rule.text()}") == none
+  step
+}
+
+fn Story.report(edit self) -> Step {
+  tank = Tank { ..@tank(), level: @rng.below(@tank().size + 1), as_of: @now }
+  revisions.report_tank(edit @state, "a", tank, @now)
+  :report
+}
+
+fn Story.allow(edit self) -> Step {
+  liters = @rng.below(3 * @tank().size)
+  revisions.set_allowance(edit @state, calendar.current_day(@now), "point", liters, @now)
+  :allow
+}
+
+fn Story.book(edit self) -> Step {
+  if @state.water_left(calendar.current_day(@now), "point") == 0 { _ = @allow() }
+  book_at(edit @state, @now)
+  :book
+}
+
+fn Story.send(edit self) -> Step {
+  for visit in @awaited() {
+    if visit.is_sent or @rng.below(4) == 0 { continue }
+    dispatch.send(edit @state, visit.trip, @now) catch error.Error { status: 409, .. } { continue }
+    @loaded[visit.trip] = visit.stop.liters
+  }
+
+  :send
+}
+
+// The driver has brought what's booked now, what he left with, or any part of that.
+fn Story.record(edit self) -> Step? {
+  visits = @on_road()
+  if visits.is_empty() { return none }
+  visit = visits[@rng.below(visits.size)]
+  loaded = @loaded[visit.trip]
+  liters = [Int(visit.stop.liters), loaded, @rng.below(loaded + 1)][@rng.below(3)]
+  left = @state.trip(visit.trip).departure?.at else panic("it's on the road")
+  note = DeliveryNote {
+    building: "a",
+    liters,
+    at: left + @rng.below((@now - left).seconds() + 1) * 1s,
+  }
+
+  dispatch.deliver(edit @state, visit.trip, note, @now)
+  :record(note, visit.trip)
+}
+
+test "a request lasts until it has had what would fill its tank, and no longer" (seed: u64) {
+  // `owed` is what would have filled the tank at the last booking, less what has come since.
+  var story = Story.new(seed), owed = 0, is_all_booked = false, was_told_to_wait = false
+  for _ in 0..100 {
+    step = story.go_on()
+    (tank, day) = (story.tank(), calendar.current_day(story.now))
+    (coming, awaited) = (total_liters(story.on_road()), total_liters(story.awaited()))
+    if step is :book {
+      room = max(tank.room_at(calendar.next_start(story.now)) - coming, 0)
+      cuts = story.state.allotment(day, "a").cuts.filter(cut => cut.at == story.now)
+      if awaited > coming or not cuts.is_empty() or story.on_road().is_empty() {
+        owed = coming + room
+        is_all_booked = true
+        was_told_to_wait = cuts.any(cut => cut.reason is :nearly_full)
+      } else if room == 0 {
+        owed = coming
+        is_all_booked = false
+        was_told_to_wait = false
+      } else {
+        // The booking has passed it over.
+        expect coming >= owed or room * 10 < tank.size
+      }
+    }
+
+    if step is :record(note, _) {
+      owed -= note.liters
+      if story.state.requests.has("a") {
+        expect not (is_all_booked and owed == 0 and story.awaited().is_empty())
+      } else {
+        expect owed <= 0 or tank.level * 10 > tank.size * 9
+        expect not was_told_to_wait or tank.level == tank.size
+      }
+    }
+
+    if awaited != owed { is_all_booked = false }
+  }
+}
