@@ -25,8 +25,9 @@
   10,000 residents. A tanker carries 500 to 50,000 liters, and works from one filling point.
 - A request is to fill the tank. It waits while the tank is over nine tenths full.
 - The queue goes by days of supply, counting water that's on its way, and then by who asked first.
-- A request closes with its last delivery, unless a cut has left the tank short. It also closes if a
-  report leaves no room for anything that was booked.
+- A request closes with its last delivery, unless water that its last booking counted on was cut.
+  If that was only for lack of room, or from an earlier day's load, it still closes where the tank
+  ends over nine tenths full. It also closes if a report leaves no room for anything that was booked.
 - A caretaker can't withdraw or remove a building while water is on its way to it. Deleting the
   account always works, and cancels those stops.
 - A lane with no entry takes any tanker. A filling point with no allowance has no water.

@@ -109,9 +109,9 @@ pub fn Booking.of(state: State, now: Moment) -> Booking {
       every one in waiting[..done] { is_listed(state, one, start, buildings, nearly_full) }
     }
 
-    if is_covered(state, id) { continue }
+    if is_covered(state, id, now) { continue }
     (building, need) = (state.building(id), state.need(id, start))
-    if need.room * 10 < building.tank.size {
+    if need.is_nearly_full() {
       nearly_full.push((id, need.room))
       continue
     }
@@ -171,14 +171,15 @@ spec fn is_listed(
 }
 
 // Whether all that the building asked for is already on its way.
-fn is_covered(state: State, building: Str) -> Bool {
+fn is_covered(state: State, building: Str, now: Moment) -> Bool {
   claim if result and has_sound_trips(state) {
     not is_booked(state, building) and any id: Text { is_awaited(state, id, building) }
   }
 
   visits = state.awaited_visits(building)
   last = visits.last() else return false
-  visits.all(visit => visit.is_sent) and not state.allotment(last.day, building).falls_short()
+  visits.all(visit => visit.is_sent)
+    and not state.is_left_short(last, calendar.next_start(now), now)
 }
 
 // The allotments of `day` are about to be replaced, so only an earlier day's need a cut.

@@ -2,7 +2,8 @@
 import ./tank { Days }
 
 // `wanted` is what would have filled the tank. What the cuts leave of it is on that day's trips.
-pub data Allotment { wanted: Size = 0, cuts: List<Cut> = [] }
+// It `has_lost_earlier_water` if it counted on an earlier day's load, and that has been cut since.
+pub data Allotment { wanted: Size = 0, cuts: List<Cut> = [], has_lost_earlier_water: Bool = false }
 
 pub data Cut { at: Moment, liters: Size, reason: Reason }
 
@@ -44,18 +45,11 @@ pub fn Allotment.add(edit self, take cut: Cut) {
   }
 }
 
-// Whether the tank will still want water once its stops have been made.
-pub fn Allotment.falls_short(self) -> Bool {
-  @cuts.any(cut => match cut.reason {
-    :rationed(_)
-      | :no_tanker
-      | :no_tanker_at(_)
-      | :lane_too_narrow
-      | :not_sent
-      | :tanker_changed
-      | :not_delivered => true
-    :nearly_full | :less_room | :withdrawn => false
-  })
+// Whether the tank will still want water once its stops have been made. A cut for lack of room
+// rests on a report, which may have been put right since, so the tank has to bear it out.
+pub fn Allotment.falls_short(self, is_nearly_full: Bool) -> Bool {
+  if is_nearly_full { return @cuts.any(cut => cut.reason is not :less_room) }
+  @has_lost_earlier_water or not @cuts.is_empty()
 }
 
 pub fn Reason.code(self) -> Str {

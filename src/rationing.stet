@@ -17,6 +17,8 @@ pub fn Need.after(self, liters: Liters) -> Need {
   Need { ..self, held: @held + liters, room: @room - liters }
 }
 
+pub fn Need.is_nearly_full(self) -> Bool { @room * 10 < @held + @room }
+
 pub fn Need.days_with(self, liters: Int) -> Days { days_of_supply(@held + liters, @residents) }
 
 // The line counts in these parts of a liter per resident. They're so small that one more never

@@ -6,7 +6,7 @@ import time { Date }
 import ./address { Lane }
 import ./booking { record_cut, shortage_at }
 import ./calendar
-import ./cuts { Cut, Reason }
+import ./cuts { Allotment, Cut, Reason }
 import ./fairness { is_fair_fall, is_needed_fall }
 import ./loads { fits_lane }
 import ./rationing { Need, is_even, ration }
@@ -15,7 +15,8 @@ import ./tank { Liters, Tank, room_only_grows }
 import ./trip { Trip, Visit }
 import ./valid {
   Tally, cuts_keep_it_valid, fits_tanker, gets_through, has_only_changed, has_sound_trips,
-  is_awaited, is_current, is_revised, is_trimmed, is_valid, is_valid_but, lane_of, tallied,
+  is_awaited, is_current, is_revised, is_trimmed, is_valid, is_valid_but, lane_of, left_by_cuts,
+  tallied,
 }
 
 // Sets an allowance, and shares what's left of it among the buildings that are booked on it. What
@@ -368,7 +369,7 @@ pub fn record_delivery(edit state: State, visit: Visit, liters: Liters, time: Mo
 
   prove if is_due { is_valid_but(state, :tank(id)) }
   fit_to_room(edit state, id, now)
-  if state.awaited_visits(id).is_empty() and not state.allotment(visit.day, id).falls_short() {
+  if state.awaited_visits(id).is_empty() and not state.is_left_short(visit, time, now) {
     state.requests.remove(id)
   }
 }
@@ -405,6 +406,7 @@ fn cut_to(edit state: State, visit: Visit, kept: Liters, reason: Reason, now: Mo
   }
 
   if kept == visit.stop.liters { return }
+  warn_later_booking(edit state, visit, now)
   var trip = state.trip(visit.trip)
   trip.cut_stop(visit.stop, kept)
   record_cut(edit state, trip.day, visit.stop.building, Cut {
@@ -422,4 +424,21 @@ fn cut_to(edit state: State, visit: Visit, kept: Liters, reason: Reason, now: Mo
     state.trips.put(visit.trip, trip)
     prove has_only_changed(state, old state, visit.trip, changed)
   }
+}
+
+// A later day's booking took the visit's water to be on its way, and booked only the rest.
+fn warn_later_booking(edit state: State, visit: Visit, now: Moment) {
+  claim identical(state, State { ..old state, allotments: state.allotments })
+  claim every day: Date {
+    every id: Text {
+      left_by_cuts(state, day, id) == left_by_cuts(old state, day, id)
+    }
+  }
+
+  (day, id) = (state.last_booked_day(visit, now), visit.stop.building)
+  if day == visit.day { return }
+  state.allotments.put((day, id), Allotment {
+    ..state.allotment(day, id),
+    has_lost_earlier_water: true,
+  })
 }
