@@ -129,6 +129,21 @@ test "water isn't counted twice if the caretaker reports it before the dispatche
   })
 }
 
+test "water that went in isn't shown as cut, though the caretaker reported it first" {
+  with_server(() => {
+    street = booked_street()
+    _ = send_trip(street, trip_path(street))
+    wait(1h)
+    _ = street.ann.put(
+      "/buildings/{street.dry}/tank",
+      `{"size_liters":5400,"level_liters":5400,"residents":20}`,
+    )
+    expect record(street, trip_path(street), street.dry, 5_400, Clock.now() - 20m).status() == 200
+    expect street.day_of(street.dry).int_at("cuts.size") == 0
+    expect street.liters() == [5_400, 2_700] and not is_waiting(street, street.dry)
+  })
+}
+
 test "a caretaker who leaves doesn't keep a tanker on the road" {
   with_server(() => {
     street = booked_street()
