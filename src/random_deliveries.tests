@@ -141,3 +141,19 @@ test "a request lasts until it has had what would fill its tank, and no longer" 
     if awaited != owed { is_all_booked = false }
   }
 }
+
+// A building's stops and cuts are proved to add up, so no liter is then both delivered and cut.
+test "a stop that has been made counts for what went in, whatever was reported" (seed: u64) {
+  // A booking replaces the day's cuts, and with them any that were made from these trips.
+  var story = Story.new(seed), sent_before_booking = Set<Text>()
+  for _ in 0..100 {
+    match story.go_on() {
+      :book => sent_before_booking = Set.of(story.on_road().map(visit => visit.trip))
+      :record(note, trip_id) => {
+        liters = story.state.trip(trip_id).stop_at("a").liters
+        expect liters == note.liters or (liters < note.liters and sent_before_booking.has(trip_id))
+      }
+      else => {}
+    }
+  }
+}
