@@ -45,6 +45,22 @@ pub fn Allotment.add(edit self, take cut: Cut) {
   }
 }
 
+// Takes back up to `most` liters of the cuts for lack of room, and returns how many.
+pub fn Allotment.take_back(edit self, most: Size) -> Size {
+  claim result <= most and @wanted == old @wanted
+  claim @cuts.sum(each => each.liters) == (old @cuts).sum(each => each.liters) - result
+
+  var left = most, kept = List<Cut>()
+  for cut in @cuts {
+    back = if cut.reason is :less_room { min(cut.liters, left) } else { 0 }
+    left -= back
+    if back < cut.liters { kept.push(Cut { ..cut, liters: cut.liters - back }) }
+  }
+
+  @cuts = kept
+  most - left
+}
+
 // Whether the tank will still want water once its stops have been made. A cut for lack of room
 // rests on a report, which may have been put right since, so the tank has to bear it out.
 pub fn Allotment.falls_short(self, is_nearly_full: Bool) -> Bool {
@@ -74,7 +90,7 @@ pub fn Reason.explanation(self) -> Text {
     :lane_too_narrow => "The lane is too narrow for the tanker."
     :nearly_full => "The tank is over nine tenths full, so the request waits for a later booking."
     :not_sent => "The day ended before the tanker was sent."
-    :less_room => "The tank has less room than was estimated when the delivery was booked."
+    :less_room => "Counting the water that was on its way, the tank had less room than was estimated when the delivery was booked."
     :tanker_changed => "The tanker can no longer make the trip."
     :withdrawn => "The request was withdrawn."
     :not_delivered => "The tanker delivered less than was booked."

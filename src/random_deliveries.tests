@@ -12,7 +12,7 @@ import ./state { State, Tanker }
 import ./tank { Tank }
 import ./trip { Visit, total_liters }
 
-type Step = report | allow | book | send | record(DeliveryNote, Text)
+type Step = report | allow | book | send | record(DeliveryNote, Visit)
 
 // `loaded` has what each trip left with for the building.
 data Story { state: State, rng: Rng, now: Moment, loaded: Map<Text, Int> = Map() }
@@ -101,7 +101,7 @@ fn Story.record(edit self) -> Step? {
   }
 
   dispatch.deliver(edit @state, visit.trip, note, @now)
-  :record(note, visit.trip)
+  :record(note, visit)
 }
 
 test "a request lasts until it has had what would fill its tank, and no longer" (seed: u64) {
@@ -128,8 +128,11 @@ test "a request lasts until it has had what would fill its tank, and no longer" 
       }
     }
 
-    if step is :record(note, _) {
+    if step is :record(note, visit) {
       owed -= note.liters
+
+      // Extra water leaves less room, so a later stop may be cut.
+      if note.liters > visit.stop.liters { is_all_booked = false }
       if story.state.requests.has("a") {
         expect not (is_all_booked and owed == 0 and story.awaited().is_empty())
       } else {
@@ -149,9 +152,10 @@ test "a stop that has been made counts for what went in, whatever was reported" 
   for _ in 0..100 {
     match story.go_on() {
       :book => sent_before_booking = Set.of(story.on_road().map(visit => visit.trip))
-      :record(note, trip_id) => {
-        liters = story.state.trip(trip_id).stop_at("a").liters
-        expect liters == note.liters or (liters < note.liters and sent_before_booking.has(trip_id))
+      :record(note, visit) => {
+        liters = story.state.trip(visit.trip).stop_at("a").liters
+        expect liters == note.liters
+          or (liters < note.liters and sent_before_booking.has(visit.trip))
       }
       else => {}
     }

@@ -356,6 +356,7 @@ pub fn record_delivery(edit state: State, visit: Visit, liters: Liters, time: Mo
   mark_delivered(edit state, visit, liters)
   proof cuts_keep_it_valid(state, old state, :nothing)
   prove if is_due { is_valid(state) }
+  if liters > visit.stop.liters { take_back_cut(edit state, visit, liters - visit.stop.liters) }
 
   // A level that was reported after the delivery already includes it.
   id = visit.stop.building
@@ -372,6 +373,18 @@ pub fn record_delivery(edit state: State, visit: Visit, liters: Liters, time: Mo
   if state.awaited_visits(id).is_empty() and not state.is_left_short(visit, time, now) {
     state.requests.remove(id)
   }
+}
+
+// The tank took `extra` liters more than its stop was left with, so it did have room for those. A
+// report that already includes the delivery makes it look as if it hadn't.
+fn take_back_cut(edit state: State, visit: Visit, extra: Liters) {
+  claim if is_valid(old state) { is_revised(state, old state) }
+
+  id = visit.stop.building
+  var trip = state.trip(visit.trip), allotment = state.allotment(trip.day, id)
+  trip.restore_stop(id, allotment.take_back(extra))
+  state.allotments.put((trip.day, id), allotment)
+  state.trips.put(visit.trip, trip)
 }
 
 fn mark_delivered(edit state: State, visit: Visit, liters: Liters) {

@@ -74,6 +74,14 @@ pub fn Trip.cut_stop(edit self, stop: Stop, kept: Liters) {
   if kept == 0 and not @is_sent() { _ = @stops.remove(at) } else { @stops[at].liters = kept }
 }
 
+// Gives a stop that has been made some of the tanker's load that no stop is assigned.
+pub fn Trip.restore_stop(edit self, building: Str, liters: Liters) {
+  require @departure is some(sent) and @liters() + liters <= sent.liters
+  require @stop_at(building).delivered is not none
+
+  @stop_at(building).liters += liters
+}
+
 // A stop, as its building sees it.
 pub data Visit {
   trip: Text,
