@@ -3,7 +3,7 @@ import ./calendar
 import ./dispatch { DeliveryNote }
 import ./revisions
 import ./samples { add_waiting, book_at, cuts_of, dawn, town }
-import ./state { State }
+import ./state { State, Tanker }
 import ./tank { Liters, Tank, TankSize }
 import ./trip
 
@@ -90,4 +90,16 @@ test "a request that's told to wait for a later booking is still there for it" {
   expect cuts_of(state, "a") == ["500 nearly_full"]
   record(edit state, first, 9_000, dawn + 20m)
   expect state.requests.has("a")
+}
+
+test "two loads leave the same estimate, whichever is recorded first" {
+  var state = booked_tank(18_000)
+  state.tankers.insert("second", Tanker { ..state.tanker("tanker"), plate: "TN 2" })
+  book_at(edit state, dawn)
+  var loads = [(send_next(edit state, dawn), dawn + 1h), (send_next(edit state, dawn), dawn + 9h)]
+  if each(false, true) { loads.reverse() }
+  for (id, at) in loads { record(edit state, id, 9_000, at, now: dawn + 10h) }
+
+  // The residents have used 900 liters in the eight hours between them.
+  expect state.building("a").tank.level_at(dawn + 9h) == 17_100
 }
