@@ -161,3 +161,27 @@ test "a stop that has been made counts for what went in, whatever was reported" 
     }
   }
 }
+
+test "the estimate is the last report, with each later delivery at its own time" (seed: u64) {
+  var story = Story.new(seed), reported = story.tank(), since = List<DeliveryNote>()
+  for _ in 0..100 {
+    match story.go_on() {
+      :report => {
+        reported = story.tank()
+        since = []
+      }
+      :record(note, _) => if (note.at else story.now) >= reported.as_of { since.push(note) }
+      else => {}
+    }
+
+    var level: Int = reported.level, time = reported.as_of
+    for note in since.sorted_by(each => each.at else story.now) {
+      at = note.at else story.now
+      used = (at - time).seconds() * reported.residents * 135 / 86_400
+      level = min(max(level - used, 0) + note.liters, reported.size)
+      time = at
+    }
+
+    expect story.tank().level == level and story.tank().as_of == time
+  }
+}
