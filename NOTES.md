@@ -59,5 +59,6 @@
 - A trip can't be sent before it's due to start, or before the tanker's earlier deliveries are
   recorded. Once sent, its water counts as drawn, and isn't rationed.
 - A delivery raises the estimated level, unless the caretaker has reported since its time. So one
-  that's recorded late needs its `at`. It may be more than was booked, if the tanker had that spare, and
-  then it takes back as much of the day's cuts for lack of room.
+  that's recorded late needs its `at`, and then the order of recording doesn't matter. It may be more
+  than was booked, if the tanker had that spare, and then it takes back as much of the day's cuts
+  for lack of room.

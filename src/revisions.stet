@@ -11,7 +11,7 @@ import ./fairness { is_fair_fall, is_needed_fall }
 import ./loads { fits_lane }
 import ./rationing { Need, is_even, ration }
 import ./state { Allowance, Building, State }
-import ./tank { Liters, Tank, room_only_grows }
+import ./tank { History, Inflow, Liters, Tank, room_only_grows }
 import ./trip { Trip, Visit }
 import ./valid {
   Tally, cuts_keep_it_valid, fits_tanker, gets_through, has_only_changed, has_sound_trips,
@@ -133,7 +133,7 @@ fn cut_to_share(
 pub fn report_tank(edit state: State, id: Str, tank: Tank, now: Moment) {
   claim if is_valid(old state) { is_revised(state, old state) }
 
-  state.buildings.put(id, Building { ..state.building(id), tank, reported_at: now })
+  state.buildings.put(id, Building { ..state.building(id), tank, reported_at: now, history: none })
   prove if is_valid(old state) { is_valid_but(state, :tank(id)) }
   fit_to_room(edit state, id, now)
 }
@@ -358,21 +358,30 @@ pub fn record_delivery(edit state: State, visit: Visit, liters: Liters, time: Mo
   prove if is_due { is_valid(state) }
   if liters > visit.stop.liters { take_back_cut(edit state, visit, liters - visit.stop.liters) }
 
-  // A level that was reported after the delivery already includes it.
   id = visit.stop.building
-  building = state.building(id)
-  if building.reported_at <= time {
-    state.buildings.put(id, Building {
-      ..building,
-      tank: building.tank.after_delivery(liters, time),
-    })
-  }
-
+  raise_estimate(edit state, id, Inflow { at: time, liters })
   prove if is_due { is_valid_but(state, :tank(id)) }
   fit_to_room(edit state, id, now)
   if state.awaited_visits(id).is_empty() and not state.is_left_short(visit, time, now) {
     state.requests.remove(id)
   }
+}
+
+fn raise_estimate(edit state: State, id: Str, inflow: Inflow) {
+  claim if is_valid(old state) { is_valid_but(state, :tank(id)) }
+  claim identical(state.trips, (old state).trips)
+
+  building = state.building(id)
+  var history = building.history else History { tank: building.tank }
+
+  // A level that was reported after the delivery already includes it.
+  if building.reported_at <= inflow.at { history.inflows.push(inflow) }
+  awaits_more = state.awaited_visits(id).any(visit => visit.is_sent)
+  state.buildings.put(id, Building {
+    ..building,
+    tank: history.estimate(),
+    history: if awaits_more { some(history) } else { none },
+  })
 }
 
 // The tank took `extra` liters more than its stop was left with, so it did have room for those. A

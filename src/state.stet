@@ -10,10 +10,12 @@ import ./cuts { Allotment }
 import ./fairness
 import ./rationing { Need }
 import ./safety
-import ./tank { Tank }
+import ./tank { History, Tank }
 import ./trip { Trip, Visit }
 import ./valid { Tally, amount_at, are_awaited, are_distinct, has_sound_trips, is_current, tallied }
 
+// `history` is what the tank's estimate was worked out from. It's only kept while a load is on the
+// road, which could be recorded as having come before one that's already counted.
 pub data Building {
   caretaker: Text,
   name: Name,
@@ -22,6 +24,7 @@ pub data Building {
   location: Location,
   tank: Tank,
   reported_at: Moment,
+  history: History? = none,
 }
 
 pub data BuildingIndexes { caretaker: store.Index<Text>, address: store.Index<(Int, Text, Text)> }

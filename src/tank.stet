@@ -41,8 +41,22 @@ pub proof fn room_only_grows(tank: Tank, earlier: Moment, later: Moment) {
 }
 
 // The level can only pass the tank's size if the estimate was too high, and then the tank is full.
-pub fn Tank.after_delivery(self, liters: Liters, time: Moment) -> Tank {
+fn Tank.after_delivery(self, liters: Liters, time: Moment) -> Tank {
   Tank { ..self, level: min(@level_at(time) + liters, @size), as_of: max(time, @as_of) }
+}
+
+pub data Inflow { at: Moment, liters: Liters }
+
+// A tank as it once was, and the water that has gone in since, in any order.
+pub data History { tank: Tank, inflows: List<Inflow> = [] }
+
+pub fn History.estimate(self) -> Tank {
+  var tank = @tank
+  for inflow in @inflows.sorted_by(each => each.at) {
+    tank = tank.after_delivery(inflow.liters, inflow.at)
+  }
+
+  tank
 }
 
 // When the tank runs dry if no more water comes.
