@@ -103,3 +103,10 @@ test "two loads leave the same estimate, whichever is recorded first" {
   // The residents have used 900 liters in the eight hours between them.
   expect state.building("a").tank.level_at(dawn + 9h) == 17_100
 }
+
+test "a trip that has lapsed takes no room from one that's on the road" {
+  var state = booked_tank(18_000)
+  dispatch.send(edit state, state.awaited_visits("a")[1].trip, dawn + 13h + 50m)
+  report(edit state, 5_000, dawn + 14h + 5m)
+  expect state.awaited_visits("a").any(visit => visit.is_sent and visit.stop.liters == 9_000)
+}

@@ -98,3 +98,28 @@ test "withdrawing leaves the neighbors' stops alone" {
   withdraw(edit state, "b", dawn)
   expect booked(state) == ["a=6000", "c=600"] and not state.requests.has("b")
 }
+
+test "a trip that has lapsed is cut because it wasn't sent, whatever happens that night" {
+  var state = booked_town()
+  night = dawn + 15h
+  match each("report", "tanker", "lane", "withdrawal") {
+    "report" => report_tank(
+      edit state,
+      "a",
+      Tank { ..state.building("a").tank, level: 6_000, as_of: night },
+      night,
+    )
+    "tanker" => {
+      expect state.tankers.update("tanker", tanker => { tanker.in_service = false })
+      fit_to_tanker(edit state, "tanker", night)
+    }
+    "lane" => {
+      lane = state.building("a").lane
+      state.narrow_lanes.put(lane.key(), NarrowLane { lane, width_cm: 239 })
+      fit_to_lane(edit state, lane, night)
+    }
+    else => withdraw(edit state, "a", night)
+  }
+
+  expect cuts_of(state, "a") == ["6000 not_sent"]
+}
