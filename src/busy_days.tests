@@ -1,6 +1,7 @@
 // Runs days of random work in a small, crowded town, and checks the rules after every step.
 import error
 import random { Rng }
+import time { Date }
 import server/saved_state
 import ./address { Lane, Location }
 import ./calendar
@@ -131,6 +132,34 @@ fn unsent_liters(state: State, id: Str, point: Str) -> Int {
   )
 }
 
+// Water that was never sent is lost for that reason alone, and is in the way of no other.
+fn expect_lapses_explained(before: State, after: State, now: Moment) {
+  for (day, id) in before.allotments.all().keys() {
+    if now < calendar.closes(day) { continue }
+    expect missed_liters(after, day, id) == missed_liters(before, day, id)
+  }
+
+  for id in after.buildings.all().keys() {
+    var coming = 0, is_full = false, is_cut = false
+    for visit in after.awaited_visits(id) {
+      if not visit.is_sent and now >= calendar.closes(visit.day) { continue }
+      coming += visit.stop.liters
+      if coming == after.building(id).tank.room_at(visit.stop.arrives) { is_full = true }
+      if visit.is_sent and visit.stop.liters < before.trip(visit.trip).stop_at(id).liters {
+        is_cut = true
+      }
+    }
+
+    expect is_full or not is_cut
+  }
+}
+
+// What's still on the day's unsent trips, or is put down to their not being sent.
+fn missed_liters(state: State, day: Date, id: Str) -> Int {
+  total_liters(state.visits_on(day, id).filter(visit => not visit.is_sent))
+    + state.allotment(day, id).cuts.filter(cut => cut.reason is :not_sent).sum(cut => cut.liters)
+}
+
 test "no run of reports, bookings, falls and deliveries breaks a rule" (seed: u64) {
   set_time_limit(120s)
   var rng = random.new(seed), now = dawn
@@ -141,6 +170,7 @@ test "no run of reports, bookings, falls and deliveries breaks a rule" (seed: u6
     before = copy state
     step = Step.all[rng.below(Step.all.size)]
     take_step(edit state, edit rng, step, now)
+    expect_lapses_explained(before, state, now)
 
     var tx = saved_state.fake_tx("dev", now, role: 1)
     saved_state.run_rules(before, state, edit tx)
