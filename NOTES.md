@@ -32,7 +32,8 @@
   account always works, and cancels those stops.
 - A lane with no entry takes any tanker. A filling point with no allowance has no water.
 - Tankers start from 06:00, and no arrival period starts after 20:00. Today can be booked until
-  20:00, and tomorrow from then on. A trip that isn't sent by 20:00 lapses.
+  20:00, and tomorrow from then on. A trip that isn't sent by 20:00 lapses, and takes no room in
+  the tank. Its stops show as missed until they're cut, always as `not_sent`.
 - Times allow 20 minutes to fill, 15 at each stop, and 15 km/h in a straight line. An arrival period
   lasts an hour, and doesn't move if the tanker is sent late.
 - A building's reach is every filling point no more than 5 km further off than the nearest that has

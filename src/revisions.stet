@@ -166,6 +166,11 @@ pub fn fit_to_room(edit state: State, building: Str, now: Moment) {
       if visit.stop.arrives <= time { room_only_grows(tank, visit.stop.arrives, time) }
     }
 
+    if visit.has_lapsed(now) {
+      cut_to(edit state, visit, 0, :not_sent, now)
+      continue
+    }
+
     room = if is_full { 0 } else { tank.room_at(visit.stop.arrives) - coming }
 
     // The earlier stops fit, so no report is refused for leaving less than no room.
@@ -412,6 +417,7 @@ fn mark_delivered(edit state: State, visit: Visit, liters: Liters) {
   prove has_only_changed(state, old state, visit.trip, changed)
 }
 
+// A stop that has lapsed was lost already, so `reason` isn't why.
 fn cut_to(edit state: State, visit: Visit, kept: Liters, reason: Reason, now: Moment) {
   require kept <= visit.stop.liters
   proved require kept <= visit.stop.liters
@@ -434,7 +440,7 @@ fn cut_to(edit state: State, visit: Visit, kept: Liters, reason: Reason, now: Mo
   record_cut(edit state, trip.day, visit.stop.building, Cut {
     at: now,
     liters: visit.stop.liters - kept,
-    reason,
+    reason: if visit.has_lapsed(now) { :not_sent } else { reason },
   })
 
   // A trip with no stops is dropped.

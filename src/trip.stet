@@ -1,5 +1,6 @@
 // One journey of one tanker, from its filling point and back.
 import time { Date }
+import ./calendar
 import ./tank { Liters }
 import ./valid { Tally, awaits, is_part_of, is_sound }
 
@@ -91,6 +92,10 @@ pub data Visit {
   is_sent: Bool,
   stop: Stop,
 }
+
+// Its day ended before it was sent. It stays stored until it's cut, by the next booking at the
+// latest.
+pub fn Visit.has_lapsed(self, now: Moment) -> Bool { not @is_sent and now >= calendar.closes(@day) }
 
 pub fn Trip.visit(self, id: Str, stop: Stop) -> Visit {
   Visit {

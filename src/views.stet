@@ -30,7 +30,7 @@ pub type Status = booked | missed | on_its_way | done
 fn status(visit: Visit, now: Moment) -> Status {
   if visit.stop.delivered is not none { return :done }
   if visit.is_sent { return :on_its_way }
-  if now < calendar.closes(visit.day) { :booked } else { :missed }
+  if visit.has_lapsed(now) { :missed } else { :booked }
 }
 
 pub data Delivery is Json {
