@@ -143,6 +143,9 @@ fn remove(member: Member, request: Request, id: Str) -> Response {
 // Deletes the buildings of a member who has left. The library calls it as that member.
 pub fn remove_member(edit state: State, edit tx: Tx, _member_id: Str) {
   claim if is_valid(old state) { is_revised(state, old state) }
+  claim every id: Text {
+    state.requests.row(id) is none or state.requests.row(id) == (old state).requests.row(id)
+  }
 
   for id in state.buildings.all_with_key(it => it.caretaker, tx.user_id).keys() {
     invariant if is_valid(old state) { is_revised(state, old state) }

@@ -324,6 +324,10 @@ pub fn abandon(edit state: State, building: Str, now: Moment) {
     is_revised(state, old state) and is_forgotten(state, building)
   }
 
+  claim every id: Text {
+    state.requests.row(id) is none or state.requests.row(id) == (old state).requests.row(id)
+  }
+
   visits = state.awaited_visits(building)
   for done, visit in visits {
     invariant if has_sound_trips(old state) {
@@ -396,9 +400,13 @@ fn take_back_cut(edit state: State, visit: Visit, extra: Liters) {
 
   id = visit.stop.building
   var trip = state.trip(visit.trip), allotment = state.allotment(trip.day, id)
-  trip.restore_stop(id, allotment.take_back(extra))
+  spec cut = trip
+  liters = allotment.take_back(extra)
+  trip.restore_stop(id, liters)
+  spec restored = trip
   state.allotments.put((trip.day, id), allotment)
   state.trips.put(visit.trip, trip)
+  proof restoring_keeps_it_valid(state, old state, visit.trip, cut, restored, id, liters)
 }
 
 fn mark_delivered(edit state: State, visit: Visit, liters: Liters) {

@@ -78,9 +78,23 @@ pub fn Trip.cut_stop(edit self, stop: Stop, kept: Liters) {
 // Gives a stop that has been made some of the tanker's load that no stop is assigned.
 pub fn Trip.restore_stop(edit self, building: Str, liters: Liters) {
   require @departure is some(sent) and @liters() + liters <= sent.liters
-  require @stop_at(building).delivered is not none
+  claim @is_restored(old self, building, liters)
 
-  @stop_at(building).liters += liters
+  at = @stops.find_where(each => each.building == building and each.delivered is not none)
+    else panic("the trip hasn't stopped there")
+  @stops[at].liters += liters
+}
+
+// Only the building's total for the day has changed.
+pub spec fn Trip.is_restored(self, was: Trip, building: Text, liters: Int) -> Bool {
+  self == Trip { ..was, stops: @stops }
+    and @departure is not none
+    and (not is_sound(was) or is_sound(self))
+    and (every stop in @stops { stop.delivered is not none or was.stops.has(stop) })
+    and every tally: Tally {
+      tally.on_trip(self)
+        == tally.on_trip(was) + if tally == :on_day(@day, building) { liters } else { 0 }
+    }
 }
 
 // A stop, as its building sees it.

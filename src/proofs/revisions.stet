@@ -105,3 +105,24 @@ proof fn only_the_allowance_may_not_fit(state: State, was: State, day: Date, poi
     and state.allowances.differs_only_at(was.allowances, (day, point))
   claim if is_valid(was) { is_valid_but(state, :allowance(day, point)) }
 }
+
+proof fn restoring_keeps_it_valid(
+  state: State,
+  was: State,
+  id: Text,
+  cut: Trip,
+  restored: Trip,
+  building: Text,
+  liters: Int,
+) {
+  require was.trips.row(id) == cut and has_only_changed(state, was, id, restored)
+  require restored.is_restored(cut, building, liters)
+  require every day: Date {
+    every one: Text {
+      left_by_cuts(state, day, one)
+        == left_by_cuts(was, day, one) + if day == cut.day and one == building { liters } else { 0 }
+    }
+  }
+
+  claim if is_valid(was) { is_revised(state, was) }
+}
