@@ -110,12 +110,13 @@ pub fn Booking.of(state: State, now: Moment) -> Booking {
     }
 
     if is_covered(state, id, now) { continue }
-    (building, need) = (state.building(id), state.need(id, start))
+    need = state.need(id, start)
     if need.is_nearly_full() {
       nearly_full.push((id, need.room))
       continue
     }
 
+    building = state.building(id)
     buildings.push(id)
     applicants.push(Applicant {
       need,

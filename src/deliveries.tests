@@ -46,11 +46,10 @@ test "a caretaker who reports the first of two loads is still owed the second" {
   first = send_next(edit state, dawn)
   report(edit state, 9_000, dawn + 30m)
   record(edit state, first, 9_000, dawn + 25m)
-  for _ in state.awaited_visits("a") {
-    liters = unsent_liters(state)
-    record(edit state, send_next(edit state, dawn + 40m), liters, dawn + 1h)
-  }
 
+  // The report counted the first load twice, which left next to nothing of the second.
+  liters = unsent_liters(state)
+  record(edit state, send_next(edit state, dawn + 40m), liters, dawn + 1h)
   book_at(edit state, dawn + 2h)
   expect unsent_liters(state) > 9_000
 }

@@ -139,7 +139,8 @@ pub fn report_tank(edit state: State, id: Str, tank: Tank, now: Moment) {
 }
 
 // After a new report, each stop keeps what will still fit on top of the earlier ones. Once one is
-// cut, the tank will be full, so the later ones aren't worth making.
+// cut, the tank will be full, so the later ones aren't worth making. One that has lapsed is
+// dropped.
 pub fn fit_to_room(edit state: State, building: Str, now: Moment) {
   claim if is_valid_but(old state, :tank(building)) { is_revised(state, old state) }
 
