@@ -4,6 +4,19 @@
 - Should a booking be refused if its planning is cut short after 200 rounds? It's accepted, since a
   city with no deliveries is worse off than one with less even shares. That's the one exception to
   rule 4.
+- Should a few liters count as water? If the nearest point has 1 liter left, as rounding often leaves,
+  a dry building is booked a trip for that liter, and a full point 6 km off is out of its reach. With
+  none left, it's filled from there. The alternative is a smallest delivery.
+- When tankers are short, should a load be split evenly? It fills the neediest tank first, so of two
+  dry neighbors, 2 residents can get 33 days and 60 get nothing. And dry buildings tie, so those who
+  asked first are served every day while others miss days. The alternative is more stops and less
+  water, or ties that go to whoever has been dry longest.
+- Should a report say whether it includes a load that isn't recorded yet? It's taken not to, which
+  keeps rule 2, but can cut the building's next load until a dispatcher books again.
+- Should a report of an emptier tank keep a request open? Once all its water is sent, the building is
+  booked no more, and the request closes on delivery however low the tank is. It has to ask again.
+- Should a dispatcher approve new buildings? A stranger can enter 200 dry ones of 10,000 residents,
+  which would take nearly all of a shortage's water, or enter door 12 again as "012" or "No. 12".
 
 ## Rules that must always hold
 1. A trip is never assigned more than its tanker carries.
@@ -19,6 +32,7 @@
 ## Other rules
 - Every resident counts as 135 liters a day. Anyone may sign up, and reports are taken on trust, but
   dispatchers can see, correct and remove any building. Past days are kept forever.
+- The admin can delete their own account. Another is then added by starting with a new `ADMIN_NAME`.
 - An address is a PIN code, a lane and a door, and can be registered once. Case, spaces and
   punctuation don't count, but "St" and "Street" differ, here and in the list of narrow lanes.
 - A caretaker has at most 200 buildings, each in the Chennai area with up to 1,000,000 liters and
