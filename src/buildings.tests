@@ -13,6 +13,20 @@ test "an address is registered once, however it's spelled and whoever asks" {
   })
 }
 
+test "leading zeros and a word for the door don't make another address" {
+  with_server(() => {
+    ann = sign_up("ann")
+    expect scenes.register(ann, "12").status() == 201
+    for door in ["012", "No. 12", "Door No. 12", "D.No.12"] {
+      refused = scenes.register(ann, door)
+      expect refused.status() == 409 and refused.text_at("error") == "address_taken"
+    }
+
+    for door in ["120", "12A", "D 12", "1/2"] { expect scenes.register(ann, door).status() == 201 }
+    expect scenes.register(ann, "1/02").text_at("error") == "address_taken"
+  })
+}
+
 test "only a member can register a building, and it's theirs alone" {
   with_server(() => {
     (ann, bo) = (sign_up("ann"), sign_up("bo"))
