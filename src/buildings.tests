@@ -1,3 +1,4 @@
+import random { Rng }
 import server/scenarios { anonymous, wait }
 import ./main { with_server }
 import ./scenes { sign_up }
@@ -24,6 +25,38 @@ test "leading zeros and a word for the door don't make another address" {
 
     for door in ["120", "12A", "D 12", "1/2"] { expect scenes.register(ann, door).status() == 201 }
     expect scenes.register(ann, "1/02").text_at("error") == "address_taken"
+  })
+}
+
+// `block` comes before the door's numbers, and `letter` after them.
+data Door { block: Text, numbers: List<Int>, letter: Text }
+
+fn pick(edit rng: Rng, choices: [Str]) -> Text { choices[rng.below(choices.size)] }
+
+fn any_door(edit rng: Rng) -> Door {
+  Door {
+    block: pick(edit rng, ["", "", "", "D", "Nook", "No D"]),
+    numbers: List.filled_by(1 + rng.below(2), _ => [0, 1, 10][rng.below(3)]),
+    letter: pick(edit rng, ["", "", "A"]),
+  }
+}
+
+fn any_spelling(edit rng: Rng, door: Door) -> Text {
+  word = pick(edit rng, ["", "No", "NO.", "Door", "door no:", "Door No.", "D No", "D.No."])
+  start = if door.block.is_empty() { word } else { door.block }
+  numbers = door.numbers.map(number => "{"0".repeat(rng.below(3))}{number}")
+  start + pick(edit rng, ["", " "]) + numbers.join(pick(edit rng, ["/", " - "])) + door.letter
+}
+
+test "however doors are written, each is registered once, and none keeps out another" (seed: u64) {
+  with_server(() => {
+    ann = sign_up("ann")
+    var rng = random.new(seed), registered = Set<Door>()
+    for _ in 0..20 {
+      door = any_door(edit rng)
+      reply = scenes.register(ann, any_spelling(edit rng, door))
+      expect reply.status() == if registered.add(door) { 201 } else { 409 }
+    }
   })
 }
 
