@@ -15,14 +15,13 @@
   keeps rule 2, but can cut the building's next load until a dispatcher books again.
 - Should a report of an emptier tank keep a request open? Once all its water is sent, the building is
   booked no more, and the request closes on delivery however low the tank is. It has to ask again.
-- Should a dispatcher approve new buildings? A stranger can enter 200 dry ones of 10,000 residents,
-  which would take nearly all of a shortage's water, or enter door 12 again as "012" or "No. 12".
 
 ## Rules that must always hold
 1. A trip is never assigned more than its tanker carries.
 2. A building is never assigned more than its tank is estimated to have room for, however many
    points serve it.
-3. Asking twice never improves a building's place.
+3. Asking again, withdrawing, or writing the door in another of the ways below never improves a
+   building's place.
 4. Rationing cuts the best-supplied buildings first, whichever point in reach the water comes from.
 5. No water is booked beyond a filling point's allowance for the day.
 6. Every liter that's cut from a delivery is explained, with a true reason and figures.
@@ -35,6 +34,8 @@
 - The admin can delete their own account. Another is then added by starting with a new `ADMIN_NAME`.
 - An address is a PIN code, a lane and a door, and can be registered once. Case, spaces and
   punctuation don't count, but "St" and "Street" differ, here and in the list of narrow lanes.
+- Nor do leading zeros in a door's numbers count, or "No", "Door", "Door No" or "D No" at its start
+  when a number comes next. Stored buildings that share an address all stay, and work as usual.
 - A caretaker has at most 200 buildings, each in the Chennai area with up to 1,000,000 liters and
   10,000 residents. A tanker carries 500 to 50,000 liters, and works from one filling point.
 - A request is to fill the tank. It waits while the tank is over nine tenths full.

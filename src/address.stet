@@ -33,6 +33,29 @@ pub fn spelling_key(name: Str) -> Text {
   key
 }
 
+// What's left of a door's spelling key without a word such as "Door No." before its number, or any
+// number's leading zeros.
+pub fn door_key(door: Str) -> Text {
+  spelled = spelling_key(door)
+  start = spelled.bytes.find_where(byte => byte.is_digit()) else 0
+  rest = if spelled[..start] is "no" | "door" | "doorno" | "dno" {
+    spelled[start..]
+  } else {
+    spelled[..]
+  }
+
+  var key = "", is_bare_zero = false, follows_digit = false
+  for letter in rest.chars {
+    replaces_zero = is_bare_zero and letter.is_digit()
+    if replaces_zero { _ = key.pop() }
+    key.push_char(letter)
+    is_bare_zero = letter == '0' and (replaces_zero or not follows_digit)
+    follows_digit = letter.is_digit()
+  }
+
+  key
+}
+
 fn is_gap(letter: Char) -> Bool {
   letter.is_space()
     or unicode.is_punctuation_or_symbol(letter)

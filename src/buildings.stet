@@ -93,11 +93,11 @@ fn register(member: Member, request: Request, new: NewBuilding) -> Response {
       reported_at: tx.now,
     }
 
-    id = tx.new_id()
-    if state.buildings.has_conflict(id, building) {
+    if state.buildings.count_by(it => it.address, building.address()) > 0 {
       fail error.conflict("that address is already registered", code: "address_taken")
     }
 
+    id = tx.new_id()
     state.buildings.insert(id, building)
     Created(view(id, building, tx.now)).respond()
   })

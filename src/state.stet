@@ -27,15 +27,19 @@ pub data Building {
   history: History? = none,
 }
 
+pub fn Building.address(self) -> (Int, Text, Text) {
+  (pincode, lane) = @lane.key()
+  (pincode, lane, address.door_key(@door))
+}
+
 pub data BuildingIndexes { caretaker: store.Index<Text>, address: store.Index<(Int, Text, Text)> }
 
 pub BuildingIndexes is store.Indexes<Text, Building> {
   fn add_keys(edit self, _id: Text, building: Building) {
     @caretaker.add(building.caretaker)
 
-    // A building that could be registered twice could ask twice.
-    (pincode, lane) = building.lane.key()
-    @address.add_unique((pincode, lane, address.spelling_key(building.door)))
+    // Stored buildings may share an address, so `State.rules` keeps only new ones apart.
+    @address.add(building.address())
   }
 }
 
@@ -449,6 +453,14 @@ pub State is saved_state.Stored {
     only_own = buildings.all_old_rows(before.buildings, row => row.caretaker == tx.user_id)
       and buildings.all_new_values(before.buildings, row => row.caretaker, id => id == tx.user_id)
     tx.guard_rule("a caretaker changes only their own buildings", is_dispatcher or only_own)
+
+    // A building that could be registered twice could ask twice.
+    is_new_address = buildings.all_new_values(
+      before.buildings,
+      row => row.address(),
+      key => { buildings.count_by(it => it.address, key) == 1 },
+    )
+    tx.guard_rule("an address is registered once", is_new_address)
 
     same_fleet = filling_points.all_changes(before.filling_points, (_, _, _) => false)
       and allowances.all_changes(before.allowances, (_, _, _) => false)

@@ -1,5 +1,7 @@
 // These tests break each rule in `State.rules` on purpose. The routes never do, so nothing else
 // would notice if a rule were weakened or removed.
+import ./queue
+import ./revisions
 import ./samples { building, dawn }
 
 // Returns the rule that this edit breaks, starting from a State in which Ann has building "a".
@@ -17,6 +19,29 @@ test "a caretaker changes only their own buildings" {
   expect broken_rule("ann", state => state.buildings.remove("a")) is none
   expect broken_rule("bo", state => state.buildings.remove("a")) == rule
   expect broken_rule("bo", state => state.buildings.insert("b", building("ann", "b"))) == rule
+}
+
+test "an address is registered once" {
+  expect broken_rule("ann", state => state.buildings.insert("b", building("ann", "A.")))
+    == "an address is registered once"
+}
+
+test "stored buildings that share an address can each report, ask and be booked" {
+  var before = samples.town()
+  for door in ["12", "012"] {
+    before.buildings.insert(door, building("ann", door, level: 5_900))
+  }
+
+  var after = copy before, tx = saved_state.fake_tx("dev", dawn, role: 1)
+  for id in ["12", "012"] {
+    revisions.report_tank(edit after, id, Tank { ..after.building(id).tank, level: 3_000 }, dawn)
+    queue.ask(edit after, id, dawn)
+  }
+
+  saved_state.run_rules(before, after, edit tx)
+  expect tx.broken_rule is none and after.buildings.is_index_valid()
+  samples.book_at(edit after, dawn)
+  expect samples.booked(after) == ["12=3000 012=3000"]
 }
 
 fn add_buildings(edit state: State, count: Int) {
