@@ -129,6 +129,32 @@ test "water isn't counted twice if the caretaker reports it before the dispatche
   })
 }
 
+test "a load that the caretaker may have reported can't be recorded without its time" {
+  with_server(() => {
+    (admin, ann) = (scenes.log_in("admin"), scenes.sign_up("ann"))
+    point = scenes.add_point(admin)
+    tanker = scenes.add_tanker(admin, point, "TN 1")
+    id = ask_for(ann, "1", size: 18_000)
+    street = Street { admin, ann, point, tanker, dry: id, wetter: id }
+    street.allow(50_000)
+    street.book()
+    path = trip_path(street)
+    _ = send_trip(street, path)
+    wait(30m)
+    _ = ann.put("/buildings/{id}/tank", `{"size_liters":18000,"level_liters":9000,"residents":20}`)
+    wait(5m)
+
+    before = street.day_of(id).body
+    refused = record(street, path, id, 9_000)
+    expect refused.status() == 409 and refused.text_at("error") == "time_needed"
+    expect refused.text_at("message").contains("reported")
+    expect street.day_of(id).body == before and before.contains("on_its_way")
+
+    expect record(street, path, id, 9_000, Clock.now() - 10m).status() == 200
+    expect level(street, id) == 8_991
+  })
+}
+
 test "water that went in isn't shown as cut, though the caretaker reported it first" {
   with_server(() => {
     street = booked_street()
