@@ -185,3 +185,25 @@ test "the estimate is the last report, with each later delivery at its own time"
     expect story.tank().level == level and story.tank().as_of == time
   }
 }
+
+test "a record with no time is taken just if no report could include its water" (seed: u64) {
+  var story = Story.new(seed), sent_before_report = Set<Text>()
+  for _ in 0..100 {
+    if story.go_on() is :report {
+      sent_before_report.extend(story.on_road().map(visit => visit.trip))
+    }
+
+    for visit in story.on_road() {
+      var state = copy story.state
+      note = DeliveryNote { building: "a", liters: story.rng.below(2) * story.loaded[visit.trip] }
+      if note.liters > 0 and sent_before_report.has(visit.trip) {
+        expect dispatch.deliver(edit state, visit.trip, note, story.now) fails error.Error {
+          status: 409,
+          ..,
+        }
+      } else {
+        dispatch.deliver(edit state, visit.trip, note, story.now)
+      }
+    }
+  }
+}
