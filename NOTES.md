@@ -11,8 +11,6 @@
   dry neighbors, 2 residents can get 33 days and 60 get nothing. And dry buildings tie, so those who
   asked first are served every day while others miss days. The alternative is more stops and less
   water, or ties that go to whoever has been dry longest.
-- Should a report say whether it includes a load that isn't recorded yet? It's taken not to, which
-  keeps rule 2, but can cut the building's next load until a dispatcher books again.
 - Should a report of an emptier tank keep a request open? Once all its water is sent, the building is
   booked no more, and the request closes on delivery however low the tank is. It has to ask again.
 

@@ -79,7 +79,7 @@ fn take_step(edit state: State, edit rng: Rng, step: Step, now: Moment) {
     :deliver => for (trip_id, trip) in state.trips.all_by(it => it.on_road).to_list() {
       stop = trip.stops.first_where(each => each.delivered is none) else panic("it's on the road")
       liters = if rng.below(4) == 0 { rng.below(stop.liters + 1) } else { stop.liters }
-      dispatch.deliver(edit state, trip_id, DeliveryNote { building: stop.building, liters }, now)
+      deliver_now(edit state, trip_id, DeliveryNote { building: stop.building, liters }, now)
     }
     :change_tanker => {
       tanker = "{rng.below(tanker_count)}"
@@ -90,6 +90,16 @@ fn take_step(edit state: State, edit rng: Rng, step: Step, now: Moment) {
       lane = any_lane(edit rng)
       state.narrow_lanes.put(lane.key(), NarrowLane { lane, width_cm: 200 + rng.below(5) })
       revisions.fit_to_lane(edit state, lane, now)
+    }
+  }
+}
+
+// Gives the time if it's asked for. While the clock is set back past the departure, there's none.
+fn deliver_now(edit state: State, trip: Str, note: DeliveryNote, now: Moment) {
+  dispatch.deliver(edit state, trip, note, now) catch error.Error(refusal) {
+    expect refusal.code == "time_needed"
+    if state.trip(trip).departure is some(sent) and sent.at <= now {
+      dispatch.deliver(edit state, trip, DeliveryNote { ..note, at: now }, now)
     }
   }
 }

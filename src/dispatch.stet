@@ -106,5 +106,14 @@ pub fn deliver(edit state: State, id: Str, note: DeliveryNote, now: Moment) {
     fail error.bad_request("the time has to be between the departure and now", code: "bad_time")
   }
 
+  if note.at is none
+      and note.liters > 0
+      and state.building(note.building).reported_at > departure.at {
+    fail error.conflict(
+      "a level reported since the trip was sent may include this water, so give its time as `at`",
+      code: "time_needed",
+    )
+  }
+
   revisions.record_delivery(edit state, trip.visit(id, stop), note.liters, note.at else now, now)
 }
