@@ -238,3 +238,41 @@ test "a point that's out of reach doesn't make up a shortage" {
   book_at(edit state, noon)
   expect booked(state, "x") == (2_000, 0) and cuts_of(state, "x") == ["4000 rationed"]
 }
+
+// A is a kilometer from the building, and B is too far off to be in reach while A has water.
+fn booked_near_trickle(liters: Int, has_b: Bool = true) -> State {
+  var state = State {}
+  add_point(edit state, "A", 13.05, liters)
+  if has_b { add_point(edit state, "B", 13.11, 50_000) }
+  ask(edit state, "x", size: 6_000)
+  book_at(edit state, noon)
+  state
+}
+
+test "a point with under 500 liters doesn't hide a full one" {
+  state = booked_near_trickle(each(1, 499))
+  expect booked(state, "x") == (0, 6_000) and state.trips.size() == 1
+  expect cuts_of(state, "x").is_empty()
+}
+
+test "500 liters are enough for a trip" {
+  state = booked_near_trickle(500)
+  expect booked(state, "x") == (500, 0) and cuts_of(state, "x") == ["5500 rationed"]
+}
+
+test "a cut says that a point's last liters are too few for a trip" {
+  state = booked_near_trickle(499, has_b: false)
+  expect state.trips.size() == 0 and cuts_of(state, "x") == ["6000 rationed"]
+  expect state.allotment(monday, "x").cuts[0].reason.explanation()
+    == "A has 499 liters of its allowance left, which is too few for a trip. "
+      + "This building has 0.00 days of supply."
+}
+
+test "a fall to under 500 liters still shares them" {
+  var state = booked_near_trickle(6_000)
+  revisions.set_allowance(edit state, monday, "A", 499, noon)
+  expect booked(state, "x") == (499, 0)
+  expect state.allotment(monday, "x").cuts[0].reason
+    .explanation()
+    .starts_with("A has 499 liters of its allowance to share")
+}
