@@ -25,6 +25,16 @@ pub fn book(edit state: State, edit tx: Tx) {
   claim if is_valid(old state) { is_valid(state) }
   claim state.last_booking.number == (old state).last_booking.number + 1
 
+  // It books nothing at a point that has under 500 liters left.
+  claim if is_valid(old state) {
+    day = calendar.current_day(old tx.now)
+    every point: Text {
+      if (old state).filling_points.row(point) is not none and water_left(old state, day, point) < 500 {
+        tallied(state, :unsent_from(day, point)) == 0
+      }
+    }
+  }
+
   // The trips that it stores cut the best-supplied first, and nobody whom they could have served.
   claim if is_valid(old state) {
     booking = Booking.of(old state, old tx.now)

@@ -25,7 +25,13 @@ fn any_town(edit rng: Rng, fleets: [Int], now: Moment) -> State {
   for point in 0..points {
     id = "{point}"
     state.filling_points.insert(id, FillingPoint { name: id, location: any_location(edit rng) })
-    state.allowances.put((monday, id), rng.below(4) * rng.below(6_000 * buildings / points))
+    liters = if rng.below(8) == 0 {
+      [1, 499, 500, rng.below(1_000)][rng.below(4)]
+    } else {
+      rng.below(4) * rng.below(6_000 * buildings / points)
+    }
+
+    state.allowances.put((monday, id), liters)
     for (width_cm, capacity_liters) in [(240, 12_000), (190, 4_000)] {
       for number in 0..fleets[rng.below(fleets.size)] {
         plate = "{point} {width_cm} {number}"
@@ -74,7 +80,8 @@ fn tankers_that_fit(state: State, point: Str, building: Building) -> List<Text> 
 // Nearest first.
 fn reach(state: State, building: Building) -> List<Text> {
   able = state.filling_points.all().keys().filter(point => {
-    state.allowance(monday, point) > 0 and not tankers_that_fit(state, point, building).is_empty()
+    state.allowance(monday, point) >= 500
+      and not tankers_that_fit(state, point, building).is_empty()
   })
 
   nearest = able.map(point => meters(state, point, building)).min() else return []
@@ -139,6 +146,10 @@ fn booked_town(edit rng: Rng, fleets: [Int], now: Moment) -> State {
   book_at(edit state, now)
   expect state.last_booking.has_settled
   expect_stored_rules(before, state, now)
+  for trip in state.trips.all().values() {
+    expect state.allowance(monday, trip.filling_point) >= 500
+  }
+
   state
 }
 
