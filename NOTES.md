@@ -4,9 +4,6 @@
 - Should a booking be refused if its planning is cut short after 200 rounds? It's accepted, since a
   city with no deliveries is worse off than one with less even shares. That's the one exception to
   rule 4.
-- Should a few liters count as water? If the nearest point has 1 liter left, as rounding often leaves,
-  a dry building is booked a trip for that liter, and a full point 6 km off is out of its reach. With
-  none left, it's filled from there. The alternative is a smallest delivery.
 - When tankers are short, should a load be split evenly? It fills the neediest tank first, so of two
   dry neighbors, 2 residents can get 33 days and 60 get nothing. And dry buildings tie, so those who
   asked first are served every day while others miss days. The alternative is more stops and less
@@ -25,6 +22,7 @@
 6. Every liter that's cut from a delivery is explained, with a true reason and figures.
 7. A tanker is never booked into a lane that's too narrow for it, or for two trips at once.
 8. Booking cuts nobody while a point in reach has both water and a tanker to spare for them.
+   A point that has under 500 liters left when the booking begins counts as having no water.
 
 ## Other rules
 - Every resident counts as 135 liters a day. Anyone may sign up, and reports are taken on trust, but
@@ -44,6 +42,8 @@
 - A caretaker can't withdraw or remove a building while water is on its way to it. Deleting the
   account always works, and cancels those stops.
 - A lane with no entry takes any tanker. A filling point with no allowance has no water.
+- A booking makes no trips from a point with under 500 liters left, and measures no reach from it. A
+  cut that names it gives its liters, and says that they're too few. A fall still shares any amount.
 - Tankers start from 06:00, and no arrival period starts after 20:00. Today can be booked until
   20:00, and tomorrow from then on. A trip that isn't sent by 20:00 lapses, and takes no room in
   the tank. Its stops show as missed until they're cut, always as `not_sent`.

@@ -29,7 +29,8 @@ pub fn book(edit state: State, edit tx: Tx) {
   claim if is_valid(old state) {
     day = calendar.current_day(old tx.now)
     every point: Text {
-      if (old state).filling_points.row(point) is not none and water_left(old state, day, point) < 500 {
+      if (old state).filling_points.row(point) is not none
+          and water_left(old state, day, point) < 500 {
         tallied(state, :unsent_from(day, point)) == 0
       }
     }
@@ -314,8 +315,13 @@ fn source_at(
   })
 
   position = state.filling_point(point).location.position()
-  Source { position, water: state.water_left(day, point), vehicles, closes: calendar.closes(day) }
+  left = state.water_left(day, point)
+  water = if is_too_little(left) { 0 } else { left }
+  Source { position, water, vehicles, closes: calendar.closes(day) }
 }
+
+// A booking treats a point that has so few liters left as having none.
+fn is_too_little(water: Int) -> Bool { water < 500 }
 
 fn Booking.trip(self, source: Size, load: Load) -> Trip {
   claim @is_trip(result, source, load)
@@ -401,7 +407,8 @@ fn Booking.explain_cuts(self, edit state: State, planned: Plan, now: Moment) {
   shortages = List.filled_by(@points.size, at => {
     served = planned.loads[at].flat_map(load => load.drops.map(drop => drop.order))
     days = served.map(each => @applicants[each].need.days_with(planned.outcomes[each].carried))
-    shortage_at(state, @day, @points[at], days)
+    shortage = shortage_at(state, @day, @points[at], days)
+    PointShortage { ..shortage, is_trickle: is_too_little(shortage.water) }
   })
 
   for at, outcome in planned.outcomes {
@@ -423,7 +430,7 @@ fn Booking.explain_cuts(self, edit state: State, planned: Plan, now: Moment) {
 }
 
 // What everyone who is rationed at a filling point is told of it.
-pub type PointShortage { filling_point: Text, water: Int, limit: Days }
+pub type PointShortage { filling_point: Text, water: Int, limit: Days, is_trickle: Bool = false }
 
 // `served` has the days of supply that each building which gets its water ends with.
 pub fn shortage_at(state: State, day: Date, point: Str, served: [Days]) -> PointShortage {
@@ -436,9 +443,9 @@ pub fn shortage_at(state: State, day: Date, point: Str, served: [Days]) -> Point
 
 // `share` is all that the building is booked, of which `elsewhere` is from other points.
 pub fn PointShortage.reason(self, need: Need, share: Int, elsewhere: Int) -> Reason {
-  PointShortage { filling_point, water, limit } = self
+  PointShortage { filling_point, water, limit, is_trickle } = self
   (before, after) = (need.days_with(0), need.days_with(share))
-  :rationed(Shortage { filling_point, water, limit, before, after, elsewhere })
+  :rationed(Shortage { filling_point, water, limit, before, after, elsewhere, is_trickle })
 }
 
 pub fn record_cut(edit state: State, day: Date, building: Str, cut: Cut) {

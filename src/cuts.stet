@@ -21,7 +21,8 @@ pub type Reason =
 
 // `limit` is the most days of supply that any building ends with, of those that the point serves.
 // `before` and `after` are this building's, without its share and with it. That share includes
-// `elsewhere` liters from other points.
+// `elsewhere` liters from other points. The water `is_trickle` if a booking found it too little for
+// a trip.
 pub data Shortage {
   filling_point: Text,
   water: Int,
@@ -29,6 +30,7 @@ pub data Shortage {
   before: Days,
   after: Days,
   elsewhere: Int = 0,
+  is_trickle: Bool = false,
 }
 
 // Cuts in a row for the same reason become one, as when a fall takes from two of a building's
@@ -98,6 +100,12 @@ pub fn Reason.explanation(self) -> Text {
 }
 
 fn Shortage.explanation(self) -> Text {
+  if @is_trickle {
+    liters = @water.with_noun("liter", "liters")
+    return "{@filling_point} has {liters} of its allowance left, which is too few for a trip. "
+      + "This building has {@before} days of supply."
+  }
+
   others = if @elsewhere == 0 {
     ""
   } else {

@@ -35,7 +35,7 @@ test "each fall in the allowance cuts the best-supplied first" {
 type Level = Int where 0 <= it <= 5_400
 type Scarce = Int where 0 <= it <= 30_000
 
-test "a fall after booking gives the same shares as one before it" (
+test "a fall after booking gives the same shares as one before it, from 500 liters up" (
   levels: [Level; 6],
   water: Scarce,
 ) {
@@ -48,7 +48,7 @@ test "a fall after booking gives the same shares as one before it" (
   allow(edit early, water)
   book_at(edit early, dawn)
   for at in 0..6 {
-    expect liters_booked(late, "{at}") == liters_booked(early, "{at}")
+    expect liters_booked(early, "{at}") == if water < 500 { 0 } else { liters_booked(late, "{at}") }
   }
 }
 

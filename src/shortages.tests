@@ -214,7 +214,10 @@ test "nobody is cut while a point in reach has a tanker, and water that's due to
     [cut] = state.allotment(monday, building.id).cuts else panic("it should have one cut")
     expect cut.reason.code() == if due.is_empty() { "rationed" } else { "no_tanker" }
     match cut.reason {
-      :rationed(shortage) => expect_true_figures(state, all, building, shortage)
+      :rationed(shortage) => {
+        expect not shortage.is_trickle
+        expect_true_figures(state, all, building, shortage)
+      }
       :no_tanker_at(point) => expect due.has(point)
         and building.reach.any(each => has_time(state, each, building.id, now))
       else => expect building.reach.all(each => not has_time(state, each, building.id, now))
@@ -242,7 +245,7 @@ test "a fall cuts the best-supplied, counting all of their water, at that point 
     expect not favors_another(after, point, building)
     cut = state.allotment(monday, building.id).cuts.last() else panic("it was cut")
     :rationed(shortage) = cut.reason else panic("it was rationed")
-    expect shortage.filling_point == point
+    expect shortage.filling_point == point and not shortage.is_trickle
     expect_true_figures(state, after, building, shortage)
   }
 }

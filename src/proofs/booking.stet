@@ -58,7 +58,8 @@ spec fn is_source(
   start: Moment,
   source: Source,
 ) -> Bool {
-  source.water == water_left(state, day, point)
+  left = water_left(state, day, point)
+  source.water == (if left < 500 { 0 } else { left })
     and source.closes == calendar.closes(day)
     and state.filling_points.row(point) is some(row)
     and source.position == row.location.position()
