@@ -109,3 +109,51 @@ test "a trip that has lapsed takes no room from one that's on the road" {
   report(edit state, 5_000, dawn + 14h + 5m)
   expect state.awaited_visits("a").any(visit => visit.is_sent and visit.stop.liters == 9_000)
 }
+
+// The building is estimated to have 4,000 liters of 6,000, and the rest are sent at dawn.
+fn topping_up() -> (State, Text) {
+  var state = town()
+  add_waiting(edit state, "a", 4_000)
+  book_at(edit state, dawn)
+  id = send_next(edit state, dawn)
+  (state, id)
+}
+
+test "a request outlasts its delivery if the tank turned out to be emptier" {
+  var (state, id) = topping_up()
+  report(edit state, 0, dawn + 5m)
+  record(edit state, id, 2_000, dawn + 25m, now: dawn + 25m)
+  expect state.requests.has("a")
+  book_at(edit state, dawn + 25m)
+  expect unsent_liters(state) == 4_000
+}
+
+test "a tank that turns out to be emptier is booked more while its water is on the way" {
+  var (state, _) = topping_up()
+  report(edit state, 0, dawn + 5m)
+  book_at(edit state, dawn + 10m)
+  expect unsent_liters(state) == 4_000
+}
+
+test "a delivery that leaves the tank over nine tenths full closes the request" {
+  var (state, id) = topping_up()
+  if each(false, true) { report(edit state, 3_500, dawn + 5m) }
+  record(edit state, id, 2_000, dawn + 25m)
+  expect not state.requests.has("a")
+}
+
+test "a report that includes the delivery can show that it wasn't enough" {
+  var (state, id) = topping_up()
+  report(edit state, 4_500, dawn + 30m)
+  record(edit state, id, 2_000, dawn + 25m)
+  expect state.requests.has("a")
+}
+
+test "a booking that counts a reported load twice doesn't end the request" {
+  var state = booked_tank(18_000)
+  first = send_next(edit state, dawn)
+  report(edit state, 9_000, dawn + 30m)
+  book_at(edit state, dawn + 30m)
+  record(edit state, first, 9_000, dawn + 25m)
+  expect state.requests.has("a")
+}
