@@ -9,7 +9,7 @@ import ./queue
 import ./revisions
 import ./samples { add_waiting, book_at, dawn, town }
 import ./state { State, Tanker }
-import ./tank { Tank }
+import ./tank { History, Inflow, Tank }
 import ./trip { Visit, total_liters }
 
 type Step = report | allow | book | send | record(DeliveryNote, Visit)
@@ -59,7 +59,11 @@ fn Story.go_on(edit self) -> Step {
 }
 
 fn Story.report(edit self) -> Step {
-  tank = Tank { ..@tank(), level: @rng.below(@tank().size + 1), as_of: @now }
+  var Tank { size, residents, .. } = @tank()
+  if @rng.below(4) == 0 { size = 2_000 + @rng.below(30_000) }
+  if @rng.below(4) == 0 { residents = 1 + @rng.below(80) }
+  level = if @rng.below(3) == 0 { min(@tank().level_at(@now), size) } else { @rng.below(size + 1) }
+  tank = Tank { size, residents, level, as_of: @now }
   revisions.report_tank(edit @state, "a", tank, @now)
   :report
 }
@@ -142,6 +146,38 @@ test "a request lasts until it has had what would fill its tank, and no longer" 
     }
 
     if awaited != owed { is_all_booked = false }
+  }
+}
+
+test "no report leaves a tank short for good, by a closed request or a booking that passes it" (
+  seed: u64,
+) {
+  // `planned` is the tank as its last booking saw it, with the water that has come since.
+  var story = Story.new(seed), planned = History { tank: story.tank() }
+  for _ in 0..100 {
+    var time = story.now
+    match story.go_on() {
+      :book => {
+        time = calendar.next_start(story.now)
+        cuts = story.state.allotment(calendar.current_day(story.now), "a").cuts
+        if story.awaited() != story.on_road()
+            or cuts.any(cut => cut.at == story.now)
+            or story.on_road().is_empty()
+            or story.tank().room_at(time) <= total_liters(story.on_road()) {
+          planned = History { tank: story.tank() }
+        }
+      }
+      :record(note, _) => {
+        time = note.at else story.now
+        planned.inflows.push(Inflow { at: time, liters: note.liters })
+        if story.state.requests.has("a") { continue }
+      }
+      else => continue
+    }
+
+    room = story.tank().room_at(time)
+    expect room <= planned.estimate().room_at(time)
+      or (room - total_liters(story.on_road())) * 10 < story.tank().size
   }
 }
 
