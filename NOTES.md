@@ -8,8 +8,6 @@
   dry neighbors, 2 residents can get 33 days and 60 get nothing. And dry buildings tie, so those who
   asked first are served every day while others miss days. The alternative is more stops and less
   water, or ties that go to whoever has been dry longest.
-- Should a report of an emptier tank keep a request open? Once all its water is sent, the building is
-  booked no more, and the request closes on delivery however low the tank is. It has to ask again.
 
 ## Rules that must always hold
 1. A trip is never assigned more than its tanker carries.
@@ -23,6 +21,7 @@
 7. A tanker is never booked into a lane that's too narrow for it, or for two trips at once.
 8. Booking cuts nobody while a point in reach has both water and a tanker to spare for them.
    A point that has under 500 liters left when the booking begins counts as having no water.
+9. A delivery never closes the request of a building that a report has left short.
 
 ## Other rules
 - Every resident counts as 135 liters a day. Anyone may sign up, and reports are taken on trust, but
@@ -39,6 +38,10 @@
 - A request closes with its last delivery, unless water that its last booking counted on was cut.
   If that was only for lack of room, or from an earlier day's load, it still closes where the tank
   ends over nine tenths full. It also closes if a report leaves no room for anything that was booked.
+- If a report since the building's last booking showed more room than was estimated, or more
+  residents, or turns out to include a load that wasn't recorded yet, its last delivery closes the
+  request only where the tank ends over nine tenths full. Unless it will, the next booking considers
+  the building even while that water is on its way.
 - A caretaker can't withdraw or remove a building while water is on its way to it. Deleting the
   account always works, and cancels those stops.
 - A lane with no entry takes any tanker. A filling point with no allowance has no water.

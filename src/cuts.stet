@@ -1,9 +1,13 @@
 // What a building would have had on a day, and why it got less.
+import server/store
 import ./tank { Days }
 
 // `wanted` is what would have filled the tank. What the cuts leave of it is on that day's trips.
-// It `has_lost_earlier_water` if it counted on an earlier day's load, and that has been cut since.
-pub data Allotment { wanted: Size = 0, cuts: List<Cut> = [], has_lost_earlier_water: Bool = false }
+// It `may_be_too_small` if it counted on an earlier day's load that has been cut since, or on an
+// estimate that a report has put in doubt.
+pub data Allotment { wanted: Size = 0, cuts: List<Cut> = [], may_be_too_small: Bool = false }
+
+pub Allotment is store.Row { may_be_too_small as "has_lost_earlier_water" }
 
 pub data Cut { at: Moment, liters: Size, reason: Reason }
 
@@ -67,7 +71,7 @@ pub fn Allotment.take_back(edit self, most: Size) -> Size {
 // rests on a report, which may have been put right since, so the tank has to bear it out.
 pub fn Allotment.falls_short(self, is_nearly_full: Bool) -> Bool {
   if is_nearly_full { return @cuts.any(cut => cut.reason is not :less_room) }
-  @has_lost_earlier_water or not @cuts.is_empty()
+  @may_be_too_small or not @cuts.is_empty()
 }
 
 pub fn Reason.code(self) -> Str {

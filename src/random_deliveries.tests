@@ -111,16 +111,26 @@ fn Story.record(edit self) -> Step? {
 test "a request lasts until it has had what would fill its tank, and no longer" (seed: u64) {
   // `owed` is what would have filled the tank at the last booking, less what has come since.
   var story = Story.new(seed), owed = 0, is_all_booked = false, was_told_to_wait = false
+  var reported_at = story.now, is_in_doubt = false
   for _ in 0..100 {
+    was = story.tank()
     step = story.go_on()
     (tank, day) = (story.tank(), calendar.current_day(story.now))
     (coming, awaited) = (total_liters(story.on_road()), total_liters(story.awaited()))
+    if step is :report {
+      reported_at = story.now
+      if tank.room_at(story.now) > was.room_at(story.now) or tank.residents > was.residents {
+        is_in_doubt = true
+      }
+    }
+
     if step is :book {
       room = max(tank.room_at(calendar.next_start(story.now)) - coming, 0)
       cuts = story.state.allotment(day, "a").cuts.filter(cut => cut.at == story.now)
       if awaited > coming or not cuts.is_empty() or story.on_road().is_empty() {
         owed = coming + room
         is_all_booked = true
+        is_in_doubt = false
         was_told_to_wait = cuts.any(cut => cut.reason is :nearly_full)
       } else if room == 0 {
         owed = coming
@@ -128,7 +138,7 @@ test "a request lasts until it has had what would fill its tank, and no longer" 
         was_told_to_wait = false
       } else {
         // The booking has passed it over.
-        expect coming >= owed or room * 10 < tank.size
+        expect (coming >= owed and not is_in_doubt) or room * 10 < tank.size
       }
     }
 
@@ -137,10 +147,13 @@ test "a request lasts until it has had what would fill its tank, and no longer" 
 
       // Extra water leaves less room, so a later stop may be cut.
       if note.liters > visit.stop.liters { is_all_booked = false }
+      if note.liters > 0 and note.at is some(at) and at < reported_at { is_in_doubt = true }
+      is_nearly_full = tank.level * 10 > tank.size * 9
       if story.state.requests.has("a") {
         expect not (is_all_booked and owed == 0 and story.awaited().is_empty())
+          or (is_in_doubt and not is_nearly_full)
       } else {
-        expect owed <= 0 or tank.level * 10 > tank.size * 9
+        expect (owed <= 0 and not is_in_doubt) or is_nearly_full
         expect not was_told_to_wait or tank.level == tank.size
       }
     }

@@ -133,6 +133,12 @@ fn cut_to_share(
 pub fn report_tank(edit state: State, id: Str, tank: Tank, now: Moment) {
   claim if is_valid(old state) { is_revised(state, old state) }
 
+  estimate = state.building(id).tank
+  has_more_room = tank.room_at(now) > estimate.room_at(now) or tank.residents > estimate.residents
+  if has_more_room and state.awaited_visits(id).last() is some(visit) {
+    doubt_last_booking(edit state, visit, now)
+  }
+
   state.buildings.put(id, Building { ..state.building(id), tank, reported_at: now, history: none })
   prove if is_valid(old state) { is_valid_but(state, :tank(id)) }
   fit_to_room(edit state, id, now)
@@ -357,7 +363,7 @@ pub spec fn is_forgotten(state: State, building: Text) -> Bool {
 }
 
 // Records that `liters` went into the tank at `time`. The request is closed by the building's last
-// stop, unless a cut has left it short.
+// stop, unless a cut or a report has left it short.
 pub fn record_delivery(edit state: State, visit: Visit, liters: Liters, time: Moment, now: Moment) {
   spec is_due = is_valid(old state) and is_current(old state, visit) and visit.is_sent
   claim if is_due { is_revised(state, old state) }
@@ -368,7 +374,12 @@ pub fn record_delivery(edit state: State, visit: Visit, liters: Liters, time: Mo
   prove if is_due { is_valid(state) }
   if liters > visit.stop.liters { take_back_cut(edit state, visit, liters - visit.stop.liters) }
 
+  // A report that included this water was taken not to, so the tank seemed fuller than it would be.
   id = visit.stop.building
+  if liters > 0 and time < state.building(id).reported_at {
+    doubt_last_booking(edit state, visit, now)
+  }
+
   raise_estimate(edit state, id, Inflow { at: time, liters })
   prove if is_due { is_valid_but(state, :tank(id)) }
   fit_to_room(edit state, id, now)
@@ -443,7 +454,9 @@ fn cut_to(edit state: State, visit: Visit, kept: Liters, reason: Reason, now: Mo
   }
 
   if kept == visit.stop.liters { return }
-  warn_later_booking(edit state, visit, now)
+
+  // A later day's booking took the visit's water to be on its way, and booked only the rest.
+  if state.last_booked_day(visit, now) != visit.day { doubt_last_booking(edit state, visit, now) }
   var trip = state.trip(visit.trip)
   trip.cut_stop(visit.stop, kept)
   record_cut(edit state, trip.day, visit.stop.building, Cut {
@@ -463,8 +476,8 @@ fn cut_to(edit state: State, visit: Visit, kept: Liters, reason: Reason, now: Mo
   }
 }
 
-// A later day's booking took the visit's water to be on its way, and booked only the rest.
-fn warn_later_booking(edit state: State, visit: Visit, now: Moment) {
+// Until the visit's building is booked again, only its tank can show that it has had enough.
+fn doubt_last_booking(edit state: State, visit: Visit, now: Moment) {
   claim identical(state, State { ..old state, allotments: state.allotments })
   claim every day: Date {
     every id: Text {
@@ -473,9 +486,5 @@ fn warn_later_booking(edit state: State, visit: Visit, now: Moment) {
   }
 
   (day, id) = (state.last_booked_day(visit, now), visit.stop.building)
-  if day == visit.day { return }
-  state.allotments.put((day, id), Allotment {
-    ..state.allotment(day, id),
-    has_lost_earlier_water: true,
-  })
+  state.allotments.put((day, id), Allotment { ..state.allotment(day, id), may_be_too_small: true })
 }

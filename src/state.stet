@@ -395,7 +395,8 @@ pub fn State.last_booked_day(self, visit: Visit, now: Moment) -> Date {
   days.last_where(day => @allotments.has((day, visit.stop.building))) else visit.day
 }
 
-// Whether a cut leaves the visit's building short at `time`, even with all that's on its way.
+// Whether a cut or a report leaves the visit's building short at `time`, even with all that's on
+// its way.
 pub fn State.is_left_short(self, visit: Visit, time: Moment, now: Moment) -> Bool {
   id = visit.stop.building
   @allotment(@last_booked_day(visit, now), id).falls_short(@need(id, time).is_nearly_full())
