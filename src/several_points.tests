@@ -1,5 +1,7 @@
 // Buildings that lie near more than one filling point.
 import ./address { Lane, Latitude, Location }
+import ./calendar
+import ./dispatch { DeliveryNote }
 import ./queue
 import ./revisions
 import ./samples { book_at, cuts_of, dawn, monday }
@@ -8,6 +10,9 @@ import ./tank { Liters, Residents, Tank, TankSize }
 import ./trip
 
 const noon = dawn + 6h
+
+// From now, a tanker has time for just one trip.
+const evening = dawn + 13h
 
 // Each tanker carries 9,000 liters.
 fn add_point(
@@ -41,6 +46,7 @@ fn ask(
   residents: Residents = 20,
   latitude: Latitude = 13.04,
   lane_width: Width? = none,
+  now: Moment = noon,
 ) {
   lane = Lane { pincode: 600_004, name: id }
   if lane_width is some(width_cm) {
@@ -51,10 +57,10 @@ fn ask(
     ..samples.building("ann", id),
     lane,
     location: Location { latitude, longitude: 80.25 },
-    tank: Tank { size, residents, level, as_of: noon },
+    tank: Tank { size, residents, level, as_of: now },
   })
 
-  queue.ask(edit state, id, noon)
+  queue.ask(edit state, id, now)
 }
 
 fn liters_from(state: State, building: Str, point: Str) -> Int {
@@ -275,4 +281,48 @@ test "a fall to under 500 liters still shares them" {
   expect state.allotment(monday, "x").cuts[0].reason
     .explanation()
     .starts_with("A has 499 liters of its allowance to share")
+}
+
+test "of two dry buildings, the one that had no water yesterday goes first" {
+  var state = State {}
+  add_point(edit state, "A", 13.05, 50_000)
+  for id in ["first", "second"] {
+    ask(edit state, id, size: 20_000, residents: 100, now: evening)
+  }
+
+  book_at(edit state, evening)
+  expect samples.booked(state) == ["first=9000"]
+
+  id = state.trips.all().keys()[0]
+  dispatch.send(edit state, id, evening)
+  dispatch.deliver(edit state, id, DeliveryNote { building: "first", liters: 9_000 }, evening + 25m)
+  next_evening = evening + 24h
+  expect queue.in_order(state, next_evening) == ["second", "first"]
+  queue.ask(edit state, "first", next_evening)
+  expect queue.in_order(state, next_evening) == ["second", "first"]
+
+  revisions.set_allowance(edit state, calendar.current_day(next_evening), "A", 50_000, next_evening)
+  book_at(edit state, next_evening)
+  expect samples.booked(state) == ["first=9000", "second=9000"]
+}
+
+test "a building that has waited longer wins a tie that an earlier load has made" {
+  var state = State {}
+  add_point(edit state, "A", 13.05, 50_000, tankers: 2)
+  ask(edit state, "early", size: 30_000, level: 9_000, residents: 100, now: evening)
+  ask(edit state, "late", size: 30_000, residents: 100, now: evening)
+  book_at(edit state, evening)
+  expect total(state, each("early", "late")) == 9_000
+}
+
+test "those who have waited longest go first, whichever point they're nearer" {
+  var state = State {}
+  add_point(edit state, "A", 13.05, 50_000)
+  add_point(edit state, "B", 13.03, 50_000)
+  for (id, latitude) in [("1", 13.041), ("2", 13.041), ("3", 13.039), ("4", 13.039)] {
+    ask(edit state, id, residents: 100, latitude: latitude, now: evening)
+  }
+
+  book_at(edit state, evening)
+  expect ["1", "2", "3", "4"].map(id => total(state, id)) == [9_000, 9_000, 0, 0]
 }
