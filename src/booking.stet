@@ -133,6 +133,7 @@ pub fn Booking.of(state: State, now: Moment) -> Booking {
       need,
       position: building.location.position(),
       lane_width: state.lane_width(building.lane),
+      ticket: state.request(id).ticket,
     })
   }
 

@@ -10,14 +10,15 @@ const unloading_time = 15m
 // This is 15 km/h in a straight line, which allows for traffic and for roads that bend.
 const meters_per_minute = 250
 
-// `liters` is what's to be carried, and `held` is what the building has without it. An order that
-// `gives_way` comes after all those that don't.
+// `liters` is what's to be carried, and `held` is what the building has without it. The lower
+// `ticket` has waited longer. An order that `gives_way` comes after all those that don't.
 pub data Order {
   position: Position,
   lane_width: Width?,
   held: Liters,
   residents: Residents,
   liters: Liters,
+  ticket: Int = 0,
   gives_way: Bool = false,
 }
 
@@ -152,7 +153,7 @@ pub data Packing { loads: List<Load>, left: List<Liters> }
 
 // Each load goes first to the building with the fewest days of supply, counting the loads that it
 // has been given so far. So a large tank can't keep the tankers from others that are dry. A tie
-// goes to the earlier order. Nothing arrives after `closes`.
+// goes to the one that has waited longer. Nothing arrives after `closes`.
 pub fn pack(source: Position, vehicles: [Vehicle], orders: [Order], closes: Moment) -> Packing {
   claim all_fit(result.loads, vehicles, orders.map(order => order.lane_width))
   claim take_turns(result.loads, vehicles)
@@ -212,15 +213,19 @@ pub fn pack(source: Position, vehicles: [Vehicle], orders: [Order], closes: Mome
 }
 
 // An order that has liters left to carry.
-data Waiter { order: Size, position: Position, rank: Int }
+data Waiter { order: Size, position: Position, rank: (Int, Int) }
 
 // No tank holds enough to rank this high.
 const give_way_rank = supply_rank(max_liters + 1, 1)
 
 fn waiter(orders: [Order], left: [Liters], at: Size) -> Waiter {
-  Order { position, held, residents, liters, gives_way, .. } = orders[at]
+  Order { position, held, residents, liters, ticket, gives_way, .. } = orders[at]
   rank = supply_rank(held + liters - left[at], residents)
-  Waiter { order: at, position, rank: if gives_way { give_way_rank + rank } else { rank } }
+  Waiter {
+    order: at,
+    position,
+    rank: (if gives_way { give_way_rank + rank } else { rank }, ticket),
+  }
 }
 
 fn are_neighbors(a: Position, b: Position) -> Bool {
@@ -267,7 +272,7 @@ fn fill(
 
   claim every i in 0..left.size { liters_for(result.0, i) + left[i] == (old left)[i] }
 
-  var candidates = Heap<(Int, Size)>()
+  var candidates = Heap<((Int, Int), Size)>()
   for each in nearby { candidates.push((each.rank, each.order), (a, b) => a < b) }
 
   var drops = List<Drop>(), spare: Liters = vehicle.capacity

@@ -10,8 +10,16 @@ import ./schedule { Schedule, schedule }
 import ./state { Width }
 import ./tank { supply_rank }
 
-// One that `gives_way` only gets a tanker that no other needs.
-pub data Applicant { need: Need, position: Position, lane_width: Width?, gives_way: Bool = false }
+// The lower `ticket` has waited longer. One that `gives_way` only gets a tanker that no other
+// needs.
+pub data Applicant {
+  need: Need,
+  position: Position,
+  lane_width: Width?,
+  ticket: Int = 0,
+  gives_way: Bool = false,
+}
+
 pub data Source { position: Position, water: Size, vehicles: List<Vehicle>, closes: Moment }
 
 // What's left of a source's water and of its tankers' time, once they've made these loads.

@@ -21,10 +21,20 @@ pub fn ask(edit state: State, building: Str, now: Moment) {
   state.requests.insert(building, WaterRequest { ticket: state.last_ticket, asked_at: now })
 }
 
+// A building that has had water waits from now, so it gets a new ticket.
+pub fn restart_wait(edit state: State, building: Str) {
+  claim if is_valid(old state) { is_valid(state) }
+
+  request = state.request(building)
+  if request.ticket > state.last_ticket { panic("that ticket was never given out") }
+  state.last_ticket += 1
+  state.requests.put(building, WaterRequest { ..request, ticket: state.last_ticket })
+}
+
 // All that a building's place depends on.
 pub data Standing { held: Liters, residents: Residents, ticket: Int }
 
-// The lowest goes first: the fewest days of supply, and then whoever asked first.
+// The lowest goes first: the fewest days of supply, and then whoever has waited longest.
 pub fn Standing.rank(self) -> (Int, Int) { (tank.supply_rank(@held, @residents), @ticket) }
 
 // So a later ticket, which is all that asking again can get, never moves a building forward.

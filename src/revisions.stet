@@ -9,6 +9,7 @@ import ./calendar
 import ./cuts { Allotment, Cut, Reason }
 import ./fairness { is_fair_fall, is_needed_fall }
 import ./loads { fits_lane }
+import ./queue
 import ./rationing { Need, is_even, ration }
 import ./state { Allowance, Building, State }
 import ./tank { History, Inflow, Liters, Tank, room_only_grows }
@@ -374,10 +375,12 @@ pub fn record_delivery(edit state: State, visit: Visit, liters: Liters, time: Mo
   prove if is_due { is_valid(state) }
   if liters > visit.stop.liters { take_back_cut(edit state, visit, liters - visit.stop.liters) }
 
-  // A report that included this water was taken not to, so the tank seemed fuller than it would be.
   id = visit.stop.building
-  if liters > 0 and time < state.building(id).reported_at {
-    doubt_last_booking(edit state, visit, now)
+  if liters > 0 {
+    queue.restart_wait(edit state, id)
+
+    // A report that included this water was taken not to, so the tank seemed fuller than it was.
+    if time < state.building(id).reported_at { doubt_last_booking(edit state, visit, now) }
   }
 
   raise_estimate(edit state, id, Inflow { at: time, liters })

@@ -308,15 +308,16 @@ fn ration_among(needs: Map<Size, Need>, water: Size) -> Grants {
 fn total(loads: [Load]) -> Int { loads.sum(load => load.liters()) }
 
 // A source can't keep its new loads yet if someone who was stranded elsewhere may turn to it, and
-// is drier than all whom it stranded itself. The source that stranded the driest of all never
+// is needier than all whom it stranded itself. The source that stranded the neediest of all never
 // waits.
 fn must_wait(applicants: [Applicant], reaches: [List<Size>], attempts: [Attempt]) -> List<Bool> {
-  driest = attempts.map(each => each.stranded.map(at => applicants[at].rank_with(0)).min())
+  ranks = applicants.map(each => (each.rank_with(0), each.ticket))
+  neediest = attempts.map(each => each.stranded.map(at => ranks[at]).min())
   var waits = List.filled(attempts.size, false)
   for at in attempts.flat_map(each => each.stranded) {
     for source in reaches[at] {
-      is_drier = driest[source] is some(rank) and applicants[at].rank_with(0) < rank
-      if is_drier and attempts[source].left.has_time_for(applicants[at]) { waits[source] = true }
+      is_needier = neediest[source] is some(rank) and ranks[at] < rank
+      if is_needier and attempts[source].left.has_time_for(applicants[at]) { waits[source] = true }
     }
   }
 
@@ -468,8 +469,16 @@ fn pack_rest(
 
   ordered_by = due.keys()
   orders = due.map((at, liters) => {
-    Applicant { need, position, lane_width, gives_way } = applicants[at]
-    Order { position, lane_width, held: need.held, residents: need.residents, liters, gives_way }
+    Applicant { need, position, lane_width, ticket, gives_way } = applicants[at]
+    Order {
+      position,
+      lane_width,
+      held: need.held,
+      residents: need.residents,
+      liters,
+      ticket,
+      gives_way,
+    }
   })
 
   prove orders.size == ordered_by.size and every at, order in orders {
