@@ -326,3 +326,48 @@ test "those who have waited longest go first, whichever point they're nearer" {
   book_at(edit state, evening)
   expect ["1", "2", "3", "4"].map(id => total(state, id)) == [9_000, 9_000, 0, 0]
 }
+
+// Two dry neighbors, each with a tank of 9,000 liters.
+fn booked_neighbors(flats_residents: Residents, now: Moment) -> State {
+  var state = State {}
+  add_point(edit state, "A", 13.05, 50_000)
+  ask(edit state, "house", residents: 2, now: now)
+  ask(edit state, "flats", residents: flats_residents, now: now)
+  book_at(edit state, now)
+  state
+}
+
+test "the last trip brings each neighbor up to three days before it fills a tank" {
+  state = booked_neighbors(60, evening)
+  expect samples.booked(state) == ["house=810 flats=8190"]
+  expect cuts_of(state, "house") == ["8190 no_tanker"]
+    and cuts_of(state, "flats") == ["810 no_tanker"]
+}
+
+test "what's left after three days is shared toward equal days" {
+  expect samples.booked(booked_neighbors(10, evening)) == ["house=1500 flats=7500"]
+}
+
+test "with enough tankers, each neighbor has a load of its own" {
+  expect samples.booked(booked_neighbors(60, noon)) == ["house=9000", "flats=9000"]
+}
+
+test "water that no tanker can take far off is shared with a neighbor that had no share of it" {
+  var state = State {}
+  add_point(edit state, "A", 13.05, 20_000)
+  ask(edit state, "house", residents: 2, now: evening)
+  ask(edit state, "flats", level: 2_700, now: evening)
+  ask(edit state, "far", size: 100_000, residents: 1_000, latitude: 13.06, now: evening)
+  book_at(edit state, evening)
+  expect samples.booked(state) == ["house=2700 flats=6300"]
+}
+
+test "loads stay whole where another point's tanker makes up for the nearest's" {
+  var state = State {}
+  add_point(edit state, "A", 13.05, 50_000)
+  add_point(edit state, "B", 13.09, 50_000)
+  ask(edit state, "house", residents: 2, now: evening)
+  ask(edit state, "flats", residents: 60, now: evening)
+  book_at(edit state, evening)
+  expect booked(state, "house") == (9_000, 0) and booked(state, "flats") == (0, 9_000)
+}
