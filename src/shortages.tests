@@ -6,25 +6,33 @@ import ./address { Lane, Location }
 import ./cuts { Shortage }
 import ./queue
 import ./revisions
-import ./samples { book_at, dawn, monday }
+import ./samples { book_at, cuts_of, dawn, monday }
 import ./state { Building, FillingPoint, NarrowLane, State, Tanker }
 import ./tank { Days, Tank }
+import ./trip { Trip }
 
-// Somewhere in 13 km by 4 km, so that most buildings can reach some of the points.
-fn any_location(edit rng: Rng) -> Location {
-  Location { latitude: 13.0 + rng.float() * 0.12, longitude: 80.25 + rng.float() * 0.04 }
+// Somewhere in 13 km by 4 km, times `scale`, so that most buildings can reach some of the points.
+fn any_location(edit rng: Rng, scale: F64) -> Location {
+  Location {
+    latitude: 13.0 + rng.float() * 0.12 * scale,
+    longitude: 80.25 + rng.float() * 0.04 * scale,
+  }
 }
 
 fn lane(number: Int) -> Lane { Lane { pincode: 600_004, name: "Lane {number}" } }
 
 // A point has a number from `fleets` of each width of tanker. The levels are reported at `now`.
-fn any_town(edit rng: Rng, fleets: [Int], now: Moment) -> State {
+fn any_town(edit rng: Rng, fleets: [Int], now: Moment, scale: F64) -> State {
   var state = State {}
   state.narrow_lanes.put(lane(0).key(), NarrowLane { lane: lane(0), width_cm: 200 })
   (points, buildings) = (1 + rng.below(5), 1 + rng.below(24))
   for point in 0..points {
     id = "{point}"
-    state.filling_points.insert(id, FillingPoint { name: id, location: any_location(edit rng) })
+    state.filling_points.insert(id, FillingPoint {
+      name: id,
+      location: any_location(edit rng, scale),
+    })
+
     liters = if rng.below(8) == 0 {
       [1, 499, 500, rng.below(1_000)][rng.below(4)]
     } else {
@@ -47,13 +55,14 @@ fn any_town(edit rng: Rng, fleets: [Int], now: Moment) -> State {
     tank = if are_alike {
       Tank { size: 9_000, residents: 20, level: 0, as_of: now }
     } else {
-      Tank { size, residents: 1 + rng.below(100), level: rng.below(size * 8 / 10), as_of: now }
+      residents = 1 + rng.below([10, 100, 100][rng.below(3)])
+      Tank { size, residents, level: rng.below(size * 8 / 10) / (1 + 9 * rng.below(2)), as_of: now }
     }
 
     state.buildings.insert("{at}", Building {
       ..samples.building("ann", "{at}"),
       lane: lane(rng.below(3)),
-      location: any_location(edit rng),
+      location: any_location(edit rng, scale),
       tank,
     })
 
@@ -140,8 +149,8 @@ fn expect_stored_rules(before: State, after: State, now: Moment) {
   expect tx.broken_rule.map(rule => "{rule.text()}") == none
 }
 
-fn booked_town(edit rng: Rng, fleets: [Int], now: Moment) -> State {
-  before = any_town(edit rng, fleets, now)
+fn booked_town(edit rng: Rng, fleets: [Int], now: Moment, scale: F64 = 1.0) -> State {
+  before = any_town(edit rng, fleets, now, scale)
   var state = copy before
   book_at(edit state, now)
   expect state.last_booking.has_settled
@@ -247,5 +256,96 @@ test "a fall cuts the best-supplied, counting all of their water, at that point 
     :rationed(shortage) = cut.reason else panic("it was rationed")
     expect shortage.filling_point == point and not shortage.is_trickle
     expect_true_figures(state, after, building, shortage)
+  }
+}
+
+fn Served.three_days(self) -> Int { @tank.residents * 135 * 3 }
+
+// Whether the trip stops at the building, or could have gone on to it as a neighbor.
+fn could_stop_at(state: State, trip: Trip, id: Str) -> Bool {
+  (building, last) = (state.building(id), trip.stops[trip.stops.size - 1])
+  position = building.location.position()
+  from_first =
+    state.building(trip.stops[0].building).location.position().squared_meters_to(position)
+  from_last = state.building(last.building).location.position().squared_meters_to(position).isqrt()
+  trip.stops.any(stop => stop.building == id)
+    or (from_first <= 1_000 * 1_000
+      and tankers_that_fit(state, trip.filling_point, building).has(trip.tanker)
+      and last.arrives + 15m + from_last.ceil_div(250) * 1m <= dawn + 14h)
+}
+
+// A point is serving those whom it brings water, and those who have no nearer point in reach.
+fn passes_over(state: State, trip: Trip, building: Served) -> Bool {
+  (building.from(trip.filling_point) > 0 or building.reach.first() == trip.filling_point)
+    and building.supply() < building.three_days()
+    and cuts_of(state, building.id).any(cut => cut.ends_with("no_tanker"))
+    and could_stop_at(state, trip, building.id)
+}
+
+fn expect_none_passed_over(seed: u64) {
+  var rng = random.new(seed)
+  now = dawn + 8h + rng.below(360) * 1m
+  state = booked_town(edit rng, [0, 1, 1, 2], now, [0.1, 0.3, 1.0][rng.below(3)])
+  all = served(state)
+  var to_three_days = Map.of(all, each => (each.id, each.three_days() - each.tank.level))
+  for trip in state.trips.all_by(it => it.start).values() {
+    for stop in trip.stops { to_three_days[stop.building] -= stop.liters }
+    if trip.stops.any(stop => to_three_days[stop.building] < 0) {
+      expect all.filter(each => passes_over(state, trip, each)).map(each => each.id).is_empty()
+    }
+  }
+}
+
+test "no load takes a building past three days while it passes over a dry neighbor" (seed: u64) {
+  expect_none_passed_over(seed)
+}
+
+// In these, water moves between stops or points after the loads are packed, and could for ever.
+test "nor does one in the rare towns where packing alone doesn't see to it" {
+  expect_none_passed_over(each(1_297, 3_603, 12_934, 24_198, 188_407, 344_267))
+}
+
+// What one trip of 9,000 liters and three stops should bring these tanks, a liter at a time.
+fn last_load(tanks: [Tank]) -> List<Int> {
+  var given = List.filled(tanks.size, 0), stops = List<Int>()
+  neediest_first = List
+    .filled_by(tanks.size, at => at)
+    .sorted_by(at => F64(tanks[at].level) / F64(tanks[at].residents))
+  for _ in 0..9_000 {
+    with_room = neediest_first.filter(at => {
+      tanks[at].level + given[at] < tanks[at].size and (stops.size < 3 or stops.has(at))
+    })
+
+    thirsty = with_room.first_where(at => tanks[at].level + given[at] < tanks[at].residents * 405)
+    sharing = with_room
+      .filter(at => stops.has(at) and tanks[at].level < tanks[at].residents * 405)
+      .min_by(at => F64(tanks[at].level + given[at] + 1) / F64(tanks[at].residents))
+    next = thirsty else sharing else with_room.first() else break
+    given[next] += 1
+    stops.push_unique(next)
+  }
+
+  given
+}
+
+test "a last load goes to three days, then toward equal days, and then to the neediest" (
+  seed: u64,
+) {
+  var rng = random.new(seed), state = samples.town(allowance: 1_000_000)
+  now = dawn + 13h + 10m
+  tanks = List.filled_by(1 + rng.below(5), _ => {
+    size = 1_000 + rng.below(6_000)
+    Tank { size, residents: 1 + rng.below(12), level: rng.below(size * 8 / 10), as_of: now }
+  })
+
+  for at, tank in tanks {
+    state.buildings.insert("{at}", Building { ..samples.building("ann", "{at}"), tank })
+    queue.ask(edit state, "{at}", now)
+  }
+
+  book_at(edit state, now)
+  for at, liters in last_load(tanks) {
+    // Rounding leaves under a liter for each stop, and those go to the first.
+    expect (served(state)[at].from("point") - liters).abs() < 3
   }
 }
