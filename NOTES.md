@@ -1,13 +1,11 @@
 # Notes
 
 ## Open questions
-- Should a booking be refused if its planning is cut short after 200 rounds? It's accepted, since a
-  city with no deliveries is worse off than one with less even shares. That's the one exception to
-  rule 4.
-- When tankers are short, should a load be split evenly? It fills the neediest tank first, so of two
-  dry neighbors, 2 residents can get 33 days and 60 get nothing. And dry buildings tie, so those who
-  asked first are served every day while others miss days. The alternative is more stops and less
-  water, or ties that go to whoever has been dry longest.
+- Which neighbors is a point "serving", in rule 10? It's taken to be those that it brings water, and
+  those that have no nearer point in reach. So a load may still fill a tank next door to a dry
+  building that's nearer another point, if that point's tankers are short too.
+- Should a report of more residents keep a request open, as one of more room does? It does, for the
+  sake of rule 9. So does a report that turns out to include a load that wasn't recorded yet.
 
 ## Rules that must always hold
 1. A trip is never assigned more than its tanker carries.
@@ -22,6 +20,9 @@
 8. Booking cuts nobody while a point in reach has both water and a tanker to spare for them.
    A point that has under 500 liters left when the booking begins counts as having no water.
 9. A delivery never closes the request of a building that a report has left short.
+10. When tankers are short, no load takes a building past three days while it passes over a neighbor
+    that its point is serving, that it could reach in time, and that's left under three days for lack
+    of a tanker.
 
 ## Other rules
 - Every resident counts as 135 liters a day. Anyone may sign up, and reports are taken on trust, but
@@ -70,6 +71,14 @@
 - A load goes to the neediest building, and is filled up for the neediest within 1 km of it. An
   order may be split between loads. A load leaves part full if no neighbor needs the rest, and
   there's no smallest delivery.
+- If those loads would leave anyone without a tanker, each point whose tankers are too few spreads
+  its loads. A load then first brings the neighbors that it can serve, neediest first, up to three
+  days. What's left is shared among those stops toward equal days, and any more goes as above. That
+  may cost extra stops, and so deliver less water. Larger shares then stop at three days too.
+- For rule 10, a load counts the water of the trips that start before it. If it turns out to pass a
+  neighbor over once it's packed, it takes nobody past three days, even if it then leaves part full.
+- A booking whose planning is cut short after 200 rounds is accepted. That's the one exception to
+  rules 4 and 10.
 - A fall in the allowance, a fuller tank, a withdrawal, a changed tanker or a narrower lane cuts
   bookings at once, and the rest keep their periods. A fall cuts only that point's unsent trips.
   It's shared among those who are booked on them, counting what other points bring them.

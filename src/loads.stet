@@ -1,5 +1,6 @@
 // Combines neighbors' orders into the loads of one filling point's tankers, and times them.
 import ./address { Position }
+import ./rationing { Need, ration }
 import ./state { Capacity, Width }
 import ./tank { Liters, Residents, max_liters, supply_rank }
 
@@ -22,10 +23,13 @@ pub data Order {
   gives_way: Bool = false,
 }
 
+fn Order.need(self) -> Need { Need { held: @held, room: @liters, residents: @residents } }
+
 pub data Vehicle { capacity: Capacity, width: Width, free_at: Moment }
 
-// `order` and `vehicle` are positions in the lists that were given to `pack`.
-pub data Drop { order: Size, liters: Liters, arrives: Moment }
+// `order` and `vehicle` are positions in the lists that were given to `pack`. Later rounds of
+// planning may change a drop's liters, up to its `cap`.
+pub data Drop { order: Size, liters: Liters, arrives: Moment, cap: Liters = max_liters }
 pub data Load { vehicle: Size, starts: Moment, returns: Moment, drops: List<Drop> }
 
 pub fn Load.liters(self) -> Int {
@@ -153,8 +157,15 @@ pub data Packing { loads: List<Load>, left: List<Liters> }
 
 // Each load goes first to the building with the fewest days of supply, counting the loads that it
 // has been given so far. So a large tank can't keep the tankers from others that are dry. A tie
-// goes to the one that has waited longer. Nothing arrives after `closes`.
-pub fn pack(source: Position, vehicles: [Vehicle], orders: [Order], closes: Moment) -> Packing {
+// goes to the one that has waited longer. Nothing arrives after `closes`. With `spreads`, each
+// load first brings neighbors up to three days, and shares what's left among those stops.
+pub fn pack(
+  source: Position,
+  vehicles: [Vehicle],
+  orders: [Order],
+  closes: Moment,
+  spreads: Bool = false,
+) -> Packing {
   claim all_fit(result.loads, vehicles, orders.map(order => order.lane_width))
   claim take_turns(result.loads, vehicles)
   claim total_on(result.loads) + result.left.sum() == orders.sum(order => order.liters)
@@ -180,11 +191,15 @@ pub fn pack(source: Position, vehicles: [Vehicle], orders: [Order], closes: Mome
     }
 
     starts = free_at[vehicle]
+    peers = nearby.filter(
+      each => spreads and orders[each.order].gives_way <= orders[first.order].gives_way
+    )
     (drops, returns) = fill(
       source,
       Vehicle { ..vehicles[vehicle], free_at: starts },
       orders,
       nearby,
+      peers,
       edit left,
       closes,
     )
@@ -249,13 +264,14 @@ fn choose_vehicle(
   able.min_by(at => (free_at[at], max(demand - vehicles[at].capacity, 0), vehicles[at].capacity))
 }
 
-// Fills one tanker for the neediest of `nearby`. Returns its drops and when it's back at the
-// source.
+// Fills one tanker for the neediest of `nearby`, once it has been spread among any `peers`. Returns
+// its drops and when it's back at the source.
 fn fill(
   source: Position,
   vehicle: Vehicle,
   orders: [Order],
   nearby: [Waiter],
+  peers: [Waiter],
   edit left: List<Liters>,
   closes: Moment,
 ) -> (List<Drop>, Moment) {
@@ -272,28 +288,89 @@ fn fill(
 
   claim every i in 0..left.size { liters_for(result.0, i) + left[i] == (old left)[i] }
 
+  var route = Route {
+    vehicle,
+    closes,
+    spare: vehicle.capacity,
+    here: source,
+    leaves: vehicle.free_at + filling_time,
+  }
+
+  route.add_stops(orders, peers, edit left, :three_days)
+  route.share_spare(orders, edit left)
+  route.add_stops(orders, nearby, edit left, :whole_order)
+  (route.drops, route.leaves + travel_time(route.here, source))
+}
+
+// How far a stop is to take its building.
+type Goal = three_days | whole_order
+
+// The liters of an order that lie beyond the goal.
+fn Order.beyond(self, goal: Goal) -> Liters {
+  if goal is :three_days { @liters - @need().to_three_days() } else { 0 }
+}
+
+// A load that's being filled. The tanker `leaves` from `here` with `spare` liters.
+data Route {
+  vehicle: Vehicle,
+  closes: Moment,
+  drops: List<Drop> = [],
+  spare: Liters,
+  here: Position,
+  leaves: Moment,
+}
+
+// Brings each of `nearby` that it can up to the goal, neediest first.
+fn Route.add_stops(
+  edit self,
+  orders: [Order],
+  nearby: [Waiter],
+  edit left: List<Liters>,
+  goal: Goal,
+) {
   var candidates = Heap<((Int, Int), Size)>()
   for each in nearby { candidates.push((each.rank, each.order), (a, b) => a < b) }
 
-  var drops = List<Drop>(), spare: Liters = vehicle.capacity
-  var here = source, leaves = vehicle.free_at + filling_time
-  while spare > 0 and candidates.pop((a, b) => a < b) is some((_, at)) {
-    invariant are_distinct(drops) and vehicle.free_at <= leaves
-    invariant every drop in drops {
-      drop.order < left.size and (spare == 0 or left[drop.order] == 0)
-    }
+  while @spare > 0 and candidates.pop((a, b) => a < b) is some((_, at)) {
+    liters = min(left[at] - orders[at].beyond(goal), @spare)
+    if liters <= 0 { continue }
+    arrives = @leaves + travel_time(@here, orders[at].position)
+    if arrives > @closes or not fits_lane(@vehicle.width, orders[at].lane_width) { continue }
 
-    if left[at] == 0 { continue }
-    arrives = leaves + travel_time(here, orders[at].position)
-    if arrives > closes or not fits_lane(vehicle.width, orders[at].lane_width) { continue }
-
-    liters = min(left[at], spare)
-    drops.push(Drop { order: at, liters, arrives })
+    @drops.push(Drop { order: at, liters, arrives })
     left[at] -= liters
-    spare -= liters
-    here = orders[at].position
-    leaves = arrives + unloading_time
+    @spare -= liters
+    @here = orders[at].position
+    @leaves = arrives + unloading_time
   }
+}
 
-  (drops, leaves + travel_time(here, source))
+// Shares what's spare among the stops, toward equal days. What rounding leaves goes to the first.
+fn Route.share_spare(edit self, orders: [Order], edit left: List<Liters>) {
+  needs = @drops.map(
+    drop => orders[drop.order].need().after(orders[drop.order].liters - left[drop.order])
+  )
+  shares = ration(needs, @spare)
+  for at, share in shares { @pour(at, share, edit left) }
+  for at in 0..@drops.size { @pour(at, max_liters, edit left) }
+}
+
+fn Route.pour(edit self, at: Size, most: Liters, edit left: List<Liters>) {
+  edit drop = @drops[at]
+  liters = min(most, min(left[drop.order], @spare))
+  drop.liters += liters
+  left[drop.order] -= liters
+  @spare -= liters
+}
+
+// Whether `place` is a neighbor of the first stop, that the tanker could get to after the last.
+pub fn Load.could_go_on_to(
+  self,
+  place: Position,
+  closes: Moment,
+  position: fn(Size) -> Position,
+) -> Bool {
+  last = @drops[@drops.size - 1]
+  are_neighbors(position(@drops[0].order), place)
+    and last.arrives + unloading_time + travel_time(position(last.order), place) <= closes
 }

@@ -20,7 +20,14 @@ pub data Applicant {
   gives_way: Bool = false,
 }
 
-pub data Source { position: Position, water: Size, vehicles: List<Vehicle>, closes: Moment }
+// One that `may_spread` its loads among neighbors does so if its tankers are too few.
+pub data Source {
+  position: Position,
+  water: Size,
+  vehicles: List<Vehicle>,
+  closes: Moment,
+  may_spread: Bool = false,
+}
 
 // What's left of a source's water and of its tankers' time, once they've made these loads.
 pub fn Source.after(self, loads: [Load]) -> Source {
@@ -93,8 +100,21 @@ pub fn plan_day(sources: [Source], applicants: [Applicant]) -> Plan {
   }
 
   reaches = catchment.reaches(sources, applicants)
-  Schedule { loads, has_settled } = best_schedule(sources, applicants, reaches)
+  Schedule { loads, has_settled } = spread_if_short(sources, applicants, reaches)
   Plan { loads, outcomes: outcomes.of(sources, applicants, reaches, loads), has_settled }
+}
+
+// Spreading a load among neighbors costs stops, so it's only tried if someone would lack a tanker.
+fn spread_if_short(sources: [Source], applicants: [Applicant], reaches: [List<Size>]) -> Schedule {
+  proved require are_reaches(reaches, sources, applicants)
+  claim result.keeps_rules(sources, applicants, reaches)
+
+  first = best_schedule(sources, applicants, reaches)
+  lacks = outcomes.of(sources, applicants, reaches, first.loads).map(outcome => outcome.lack)
+  if not lacks.any(lack => lack is some(:tankers | :tankers_at(_))) { return first }
+
+  spreading = sources.map(source => Source { ..source, may_spread: true })
+  best_schedule(spreading, applicants, reaches)
 }
 
 // A building can take a busy tanker from one that has no other, while its own next choice stands

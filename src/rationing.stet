@@ -3,7 +3,9 @@
 // Picture a line drawn at some amount of water per resident. Every building below it is brought up
 // to it, as far as its tank has room, and one above it gets nothing. The line is set as high as the
 // water allows. So as it falls, the buildings that would have had the most lose theirs first.
-import ./tank { Days, Liters, Residents, days_of_supply, max_liters, max_residents }
+import ./tank {
+  Days, Liters, Residents, daily_liters_per_resident, days_of_supply, max_liters, max_residents,
+}
 
 // This can be more than a tank holds, since what's booked only has to fit by the time it arrives.
 pub type Supply = Int where 0 <= it <= 2 * max_liters
@@ -18,6 +20,11 @@ pub fn Need.after(self, liters: Liters) -> Need {
 }
 
 pub fn Need.is_nearly_full(self) -> Bool { @room * 10 < @held + @room }
+
+// The liters that would bring it up to three days of supply, or else fill it.
+pub fn Need.to_three_days(self) -> Liters {
+  (3 * daily_liters_per_resident * @residents - @held).clamp(0, @room)
+}
 
 pub fn Need.days_with(self, liters: Int) -> Days { days_of_supply(@held + liters, @residents) }
 

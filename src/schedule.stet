@@ -12,6 +12,7 @@ import ./loads {
   total_on,
 }
 import ./outcomes
+import ./passing_over
 import ./plan {
   Applicant, Source, Timetable, are_reaches, carried_in_all, cut_in_reach, is_cut_near, is_fair,
   is_safe, lanes_of, wastes_nothing,
@@ -82,9 +83,10 @@ fn run_rounds(
   nothing = no_loads(sources, applicants)
   var round = Round { loads: nothing, kept: nothing, is_settled: false }
   for number in 0..max_rounds {
-    // Two buildings could go on taking turns at their nearest source's last trip.
-    moves_back = number < max_rounds / 4
-    round = next_round(sources, applicants, reaches, round.kept, moves_back)
+    // Some steps could go in a circle, so only early rounds take them. Two buildings could take
+    // turns at their nearest source's last trip, or a stop could be made, dropped and made again.
+    is_early = number < max_rounds / 4
+    round = next_round(sources, applicants, reaches, round.kept, is_early)
     if round.is_settled { break }
   }
 
@@ -115,7 +117,8 @@ fn after(applicants: [Applicant], loads: Timetable) -> List<Applicant> {
 }
 
 // `kept` are those of the `loads` that the next round starts from. A round is settled if the
-// tankers had all of the time that its rationing counted on, and no more.
+// tankers had all of the time that its rationing counted on, and no more, and no load has to be
+// capped.
 data Round { loads: Timetable, kept: Timetable, is_settled: Bool }
 
 fn next_round(
@@ -123,17 +126,19 @@ fn next_round(
   applicants: [Applicant],
   reaches: [List<Size>],
   kept: Timetable,
-  moves_back: Bool,
+  is_early: Bool,
 ) -> Round {
   proved require is_safe(kept, sources, applicants) and are_reaches(reaches, sources, applicants)
   claim result.is_sound(sources, applicants, reaches)
 
   (left, served) = (what_is_left(sources, applicants, kept), after(applicants, kept))
-  fullest =
-    List.filled_by(sources.size, at => kept[at].map(load => topped_up(sources[at], served, load)))
+  fullest = List.filled_by(
+    sources.size,
+    at => kept[at].filter_map(load => topped_up(sources[at], served, load)),
+  )
   linked = members(left, applicants, reaches, kept, fullest)
   spec unshared = linked
-  grants = sharing.share(linked, sources.map(source => source.water), moves_back)
+  grants = sharing.share(linked, sources.map(source => source.water), is_early)
 
   attempts =
     List.filled_by(sources.size, at => attempt(sources[at], served, fullest[at], grants[at]))
@@ -154,10 +159,17 @@ fn next_round(
       prove every at, each in loads { carried_for(refilled[at], one) <= carried_for(each, one) }
     }
 
+    // A capped stop could be dropped and made again, unless its building's other loads are kept.
+    to_keep = if is_early { refilled } else { loads }
+    if is_settled
+        and passing_over.capped(to_keep, sources, applicants, reaches, loads) is some(capped) {
+      return Round { loads, kept: capped, is_settled: false }
+    }
+
     return Round { loads, kept: refilled, is_settled }
   }
 
-  keep_spent(sources, applicants, served, reaches, attempts, loads)
+  keep_spent(sources, applicants, served, reaches, attempts, loads, is_early)
 }
 
 // Ends a round in which some were stranded, by keeping the loads of the tankers that ran out of
@@ -169,6 +181,7 @@ fn keep_spent(
   reaches: [List<Size>],
   attempts: [Attempt],
   take loads: Timetable,
+  is_early: Bool,
 ) -> Round {
   proved require is_safe(loads, sources, applicants)
     and attempts.size == sources.size
@@ -204,7 +217,9 @@ fn keep_spent(
 
     if not spent.is_empty() and not has_help {
       loads[at] = each.refilled
-      spent = each.with_larger_shares(served, after(applicants, loads))
+      others = after(applicants, loads)
+      needs = each.takers(others, one => is_early and reaches[one].has(Size(at)))
+      spent = each.with_larger_shares(served, others, needs)
       loads[at] = each.refilled + spent
     }
 
@@ -237,7 +252,11 @@ fn attempt(source: Source, applicants: [Applicant], fullest: [Load], grants: Gra
   var due = copy grants
   refilled = refill(source, applicants, fullest, edit due)
   left = source.after(refilled)
-  (packed, stranded) = pack_rest(left, applicants, due)
+  var (packed, stranded) = pack_rest(left, applicants, due)
+  if source.may_spread and stranded.any(at => not applicants[at].gives_way) {
+    (packed, stranded) = pack_rest(left, applicants, due, spreads: true)
+  }
+
   Attempt { refilled, due, left, packed, stranded }
 }
 
@@ -253,22 +272,46 @@ fn Attempt.spent(self, applicants: [Applicant]) -> List<Load> {
   })
 }
 
+// What each applicant could take of larger shares. Where loads are spread, a share only rises to
+// three days, and one that had none may have one if it `is_welcome`.
+fn Attempt.takers(self, others: [Applicant], is_welcome: fn(Size) -> Bool) -> Map<Size, Need> {
+  proved require every at, _ in @due { at < others.size }
+  claim every at, need in result { at < others.size and need.room <= others[at].need.room }
+
+  if not @left.may_spread { return Map.of(@due.keys(), at => (at, others[at].need)) }
+
+  var needs = Map<Size, Need>()
+  for at, other in others {
+    room = (@due.get(at) else 0).clamp(other.need.to_three_days(), other.need.room)
+    if room > 0 and (@due.has(at) or (is_welcome(at) and @left.has_time_for(other))) {
+      needs[at] = Need { ..other.need, room }
+    }
+  }
+
+  needs
+}
+
 // Each of these packs the source's whole day again, and gains less than the one before.
 const extra_packings = 3
 
 // Small shares take many stops. So the water that was stranded is offered to those who weren't, for
 // as long as the tankers then carry more. `others` counts every load but these as delivered.
-fn Attempt.with_larger_shares(self, served: [Applicant], others: [Applicant]) -> List<Load> {
+fn Attempt.with_larger_shares(
+  self,
+  served: [Applicant],
+  others: [Applicant],
+  take needs: Map<Size, Need>,
+) -> List<Load> {
   proved require served.size == others.size and @left.can_carry(@packed, lanes_of(served))
   proved require @due.values().sum() <= @left.water
     and (every at, _ in @due { at < served.size })
     and every at in @stranded { at < served.size }
   proved require every at, other in others { carried_for(@packed, at) <= other.need.room }
+  proved require every at, need in needs { at < others.size and need.room <= others[at].need.room }
   claim @left.can_carry(result, lanes_of(served))
   claim every at, other in others { carried_for(result, at) <= other.need.room }
 
   var best = copy @packed, stranded = copy @stranded
-  var needs = Map.of(@due.keys(), at => (at, others[at].need))
   water = @due.values().sum(liters => Int(liters))
   for _ in 0..extra_packings {
     invariant every at, need in needs { at < others.size and need.room <= others[at].need.room }
@@ -281,7 +324,7 @@ fn Attempt.with_larger_shares(self, served: [Applicant], others: [Applicant]) ->
     due = ration_among(needs, water)
     if stranded.is_empty() or due.values().sum(liters => Int(liters)) <= total(best) { break }
 
-    (packed, still_stranded) = pack_rest(@left, served, due)
+    (packed, still_stranded) = pack_rest(@left, served, due, spreads: @left.may_spread)
     if total(packed) <= total(best) { break }
     best = packed
     stranded = still_stranded
@@ -325,19 +368,22 @@ fn must_wait(applicants: [Applicant], reaches: [List<Size>], attempts: [Attempt]
 }
 
 // The most that a kept load could bring to each of its stops, if its spare room is shared fairly.
-// `served` counts the kept loads as delivered.
-fn topped_up(source: Source, served: [Applicant], load: Load) -> Load {
+// `served` counts the kept loads as delivered. It's none if every stop is capped to nothing.
+fn topped_up(source: Source, served: [Applicant], load: Load) -> Load? {
   proved require load.fits(source.vehicles, lanes_of(served))
-  claim result.fits(source.vehicles, lanes_of(served))
+  claim if result is some(full) { full.fits(source.vehicles, lanes_of(served)) }
 
-  spare = source.vehicles[load.vehicle].capacity - load.liters()
-  extras = ration(load.drops.map(drop => served[drop.order].need), spare)
-  drops = List.filled_by(extras.size, at => Drop {
-    ..load.drops[at],
-    liters: load.drops[at].liters + extras[at],
+  capped = load.drops.map(drop => min(drop.liters, drop.cap))
+  needs = load.drops.map(drop => {
+    need = served[drop.order].need
+    Need { ..need, room: (drop.cap - drop.liters).clamp(0, need.room) }
   })
 
-  Load { ..load, drops }
+  extras = ration(needs, source.vehicles[load.vehicle].capacity - capped.sum())
+  drops = List
+    .filled_by(extras.size, at => Drop { ..load.drops[at], liters: capped[at] + extras[at] })
+    .filter(drop => drop.liters > 0)
+  if drops.is_empty() { none } else { some(Load { ..load, drops }) }
 }
 
 // An applicant may draw freely on a source that has a tanker with time for it, and on any other
@@ -457,6 +503,7 @@ fn pack_rest(
   source: Source,
   applicants: [Applicant],
   due: Map<Size, Liters>,
+  spreads: Bool = false,
 ) -> (List<Load>, List<Size>) {
   proved require due.values().sum() <= source.water and every at, _ in due { at < applicants.size }
   claim source.can_carry(result.0, lanes_of(applicants))
@@ -487,7 +534,7 @@ fn pack_rest(
   }
 
   prove orders.sum(order => order.liters) == due.values().sum()
-  packing = pack(source.position, source.vehicles, orders, source.closes)
+  packing = pack(source.position, source.vehicles, orders, source.closes, spreads)
   var stranded = List<Size>()
   for at, liters in packing.left {
     invariant stranded.size > 0 or every done in 0..at { packing.left[done] == 0 }

@@ -173,7 +173,11 @@ test "when every tanker is busy, the driest go first, whichever point they're ne
   }
 
   book_at(edit state, noon)
-  for number in 0..20 { expect total(state, "dry {number}") == 9_000 }
+
+  // With two stops on each, the tankers have time for 16 loads.
+  dry = List.filled_by(20, number => total(state, "dry {number}"))
+  expect dry.sum() == 16 * 9_000 and not dry.has(0)
+  for number in 0..20 { expect total(state, "stocked {number}") == 0 }
 }
 
 test "those whom idle tankers can serve leave a busy one to those whom only it can" {
@@ -196,7 +200,11 @@ test "nobody gives way to a better-supplied building if that would leave them dr
   }
 
   book_at(edit state, noon)
-  for number in 0..11 { expect total(state, "wide {number}") == 9_000 }
+
+  // A's tanker has time for eight loads that are spread, and B has water for one.
+  wide = List.filled_by(11, number => total(state, "wide {number}"))
+  expect wide.sum() == 9 * 9_000 and not wide.has(0)
+  for number in 0..11 { expect total(state, "narrow {number}") == 0 }
 }
 
 test "where one point lacks tankers and the other water, a cut says so" {
