@@ -27,13 +27,7 @@ pub fn book(edit state: State, edit tx: Tx) {
 
   // It books nothing at a point that has under 500 liters left.
   claim if is_valid(old state) {
-    day = calendar.current_day(old tx.now)
-    every point: Text {
-      if (old state).filling_points.row(point) is not none
-          and water_left(old state, day, point) < 500 {
-        tallied(state, :unsent_from(day, point)) == 0
-      }
-    }
+    books_no_trickle(state, old state, calendar.current_day(old tx.now))
   }
 
   // The trips that it stores cut the best-supplied first, and nobody whom they could have served.
@@ -52,10 +46,11 @@ pub fn book(edit state: State, edit tx: Tx) {
 
   spec marked = state
   unbook(edit state, booking.day, now)
+  spec cleared = state
   booking.open_allotments(edit state, now)
   spec unbooked = state
   proof {
-    if is_valid(old state) { is_ready(booking, old state, marked, unbooked) }
+    if is_valid(old state) { is_ready(booking, old state, marked, cleared, unbooked) }
   }
 
   prove if is_valid(old state) { booking.owes_the_room(state) }
@@ -65,12 +60,21 @@ pub fn book(edit state: State, edit tx: Tx) {
   proof {
     if is_valid(old state) {
       all_is_explained(booking, planned, unbooked, stored, state)
+      no_trickle_is_booked(booking, planned.loads, old state, state)
       is_stored_as_planned(
         booking,
         catchment.reaches(booking.sources, booking.applicants),
         planned,
         state,
       )
+    }
+  }
+}
+
+spec fn books_no_trickle(state: State, was: State, day: Date) -> Bool {
+  every point: Text {
+    if was.filling_points.row(point) is not none and water_left(was, day, point) < 500 {
+      tallied(state, :unsent_from(day, point)) == 0
     }
   }
 }

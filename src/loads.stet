@@ -1,4 +1,6 @@
 // Combines neighbors' orders into the loads of one filling point's tankers, and times them.
+part proofs/loads
+
 import ./address { Position }
 import ./rationing { Need, ration }
 import ./state { Capacity, Width }
@@ -328,10 +330,16 @@ fn Route.add_stops(
   edit left: List<Liters>,
   goal: Goal,
 ) {
+  proved require @is_sound(orders, left) and @has_met(goal, orders, left)
+  claim @is_sound(orders, left) and @is_filled_from(old self, left, old left)
+
   var candidates = Heap<((Int, Int), Size)>()
   for each in nearby { candidates.push((each.rank, each.order), (a, b) => a < b) }
 
   while @spare > 0 and candidates.pop((a, b) => a < b) is some((_, at)) {
+    invariant @is_sound(orders, left) and @has_met(goal, orders, left)
+    invariant @is_filled_from(old self, left, old left)
+
     liters = min(left[at] - orders[at].beyond(goal), @spare)
     if liters <= 0 { continue }
     arrives = @leaves + travel_time(@here, orders[at].position)
@@ -347,12 +355,26 @@ fn Route.add_stops(
 
 // Shares what's spare among the stops, toward equal days. What rounding leaves goes to the first.
 fn Route.share_spare(edit self, orders: [Order], edit left: List<Liters>) {
+  proved require @is_sound(orders, left)
+  claim @is_sound(orders, left) and @is_filled_from(old self, left, old left)
+  claim @has_met(:whole_order, orders, left)
+
   needs = @drops.map(
     drop => orders[drop.order].need().after(orders[drop.order].liters - left[drop.order])
   )
   shares = ration(needs, @spare)
-  for at, share in shares { @pour(at, share, edit left) }
-  for at in 0..@drops.size { @pour(at, max_liters, edit left) }
+  for at, share in shares {
+    invariant @is_sound(orders, left) and @is_filled_from(old self, left, old left)
+
+    @pour(at, share, edit left)
+  }
+
+  for at in 0..@drops.size {
+    invariant @is_sound(orders, left) and @is_filled_from(old self, left, old left)
+    invariant @spare == 0 or every done in 0..at { left[@drops[done].order] == 0 }
+
+    @pour(at, max_liters, edit left)
+  }
 }
 
 fn Route.pour(edit self, at: Size, most: Liters, edit left: List<Liters>) {

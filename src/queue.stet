@@ -24,6 +24,13 @@ pub fn ask(edit state: State, building: Str, now: Moment) {
 // A building that has had water waits from now, so it gets a new ticket.
 pub fn restart_wait(edit state: State, building: Str) {
   claim if is_valid(old state) { is_valid(state) }
+  claim identical(state, State {
+    ..old state,
+    requests: state.requests,
+    last_ticket: state.last_ticket,
+  })
+
+  claim state.requests.row(building) is some(request) and request.ticket > (old state).last_ticket
 
   request = state.request(building)
   if request.ticket > state.last_ticket { panic("that ticket was never given out") }

@@ -383,6 +383,7 @@ pub fn record_delivery(edit state: State, visit: Visit, liters: Liters, time: Mo
     if time < state.building(id).reported_at { doubt_last_booking(edit state, visit, now) }
   }
 
+  prove if is_due { is_valid(state) }
   raise_estimate(edit state, id, Inflow { at: time, liters })
   prove if is_due { is_valid_but(state, :tank(id)) }
   fit_to_room(edit state, id, now)

@@ -132,10 +132,7 @@ fn next_round(
   claim result.is_sound(sources, applicants, reaches)
 
   (left, served) = (what_is_left(sources, applicants, kept), after(applicants, kept))
-  fullest = List.filled_by(
-    sources.size,
-    at => kept[at].filter_map(load => topped_up(sources[at], served, load)),
-  )
+  fullest = List.filled_by(sources.size, at => all_topped_up(sources[at], served, kept[at]))
   linked = members(left, applicants, reaches, kept, fullest)
   spec unshared = linked
   grants = sharing.share(linked, sources.map(source => source.water), is_early)
@@ -365,6 +362,13 @@ fn must_wait(applicants: [Applicant], reaches: [List<Size>], attempts: [Attempt]
   }
 
   waits
+}
+
+fn all_topped_up(source: Source, served: [Applicant], kept: [Load]) -> List<Load> {
+  proved require all_fit(kept, source.vehicles, lanes_of(served))
+  claim all_fit(result, source.vehicles, lanes_of(served))
+
+  kept.filter_map(load => topped_up(source, served, load))
 }
 
 // The most that a kept load could bring to each of its stops, if its spare room is shared fairly.

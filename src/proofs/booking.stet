@@ -478,12 +478,26 @@ proof fn stores_the_loads(booking: Booking, was: State, state: State, loads: [Li
   }
 }
 
-proof fn is_ready(booking: Booking, was: State, marked: State, state: State) {
+proof fn is_ready(booking: Booking, was: State, marked: State, cleared: State, state: State) {
   require booking.describes(was)
     and identical(marked, State { ..was, last_booking: marked.last_booking })
-  require identical(state, State { ..marked, trips: state.trips, allotments: state.allotments })
-  require fits_but(state, :nothing) and is_unbooked(state) and has_same_sent(state, marked)
+  require is_unbooking(cleared, marked, booking.day) and is_unbooked(cleared)
+  require identical(state, State { ..cleared, allotments: state.allotments })
   claim booking.is_of(state)
+
+  prove has_same_sent(state, marked)
+}
+
+proof fn no_trickle_is_booked(booking: Booking, loads: [List<Load>], was: State, state: State) {
+  require booking.describes(was)
+    and booking.has_trips(state, loads)
+    and is_safe(loads, booking.sources, booking.applicants)
+  require every id: Text { was.filling_points.row(id) is none or booking.points.has(id) }
+  claim books_no_trickle(state, was, booking.day)
+
+  prove every at, point in booking.points {
+    water_left(was, booking.day, point) >= 500 or total_on(loads[at]) == 0
+  }
 }
 
 // The same water has been drawn, and is on its way.
