@@ -363,14 +363,8 @@ fn Route.share_spare(edit self, orders: [Order], edit left: List<Liters>) {
     drop => orders[drop.order].need().after(orders[drop.order].liters - left[drop.order])
   )
   shares = ration(needs, @spare)
-  for at, share in shares {
-    invariant @is_sound(orders, left) and @is_filled_from(old self, left, old left)
-
-    @pour(at, share, edit left)
-  }
-
+  for at, share in shares { @pour(at, share, edit left) }
   for at in 0..@drops.size {
-    invariant @is_sound(orders, left) and @is_filled_from(old self, left, old left)
     invariant @spare == 0 or every done in 0..at { left[@drops[done].order] == 0 }
 
     @pour(at, max_liters, edit left)

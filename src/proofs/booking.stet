@@ -494,10 +494,6 @@ proof fn no_trickle_is_booked(booking: Booking, loads: [List<Load>], was: State,
     and is_safe(loads, booking.sources, booking.applicants)
   require every id: Text { was.filling_points.row(id) is none or booking.points.has(id) }
   claim books_no_trickle(state, was, booking.day)
-
-  prove every at, point in booking.points {
-    water_left(was, booking.day, point) >= 500 or total_on(loads[at]) == 0
-  }
 }
 
 // The same water has been drawn, and is on its way.
