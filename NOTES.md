@@ -38,6 +38,7 @@
 - The queue goes by days of supply, counting water that's on its way, and then by who has waited
   longer. So does a booking. The wait runs from the asking, or from when more than 0 liters were last
   recorded there, whichever is later. A record is timed by when it's entered, and not by its `at`.
+  Records that an earlier release took don't restart a wait.
 - A request closes with its last delivery, unless water that its last booking counted on was cut.
   If that was only for lack of room, or from an earlier day's load, it still closes where the tank
   ends over nine tenths full. It also closes if a report leaves no room for anything that was booked.
