@@ -1,28 +1,33 @@
 # Notes
 
 ## Open questions
-- Which neighbors is a point "serving", in rule 10? It's taken to be those that it brings water, and
-  those that have no nearer point in reach. So a load may still fill a tank next door to a dry
-  building that's nearer another point, if that point's tankers are short too.
-- Should a report of more residents keep a request open, as one of more room does? It does, for the
-  sake of rule 9. So does a report that turns out to include a load that wasn't recorded yet.
+- When a fall drops a stop that it left too small, should those liters go to the others? They don't.
+  Like any freed water, they wait for the next booking. That's under the setting for each building.
+- Should a stop be dropped if it's only too small because the setting, its tanker or its building has
+  changed since? It stays until something cuts it. In a fall it's then kept whole or dropped.
 
 ## Rules that must always hold
 1. A trip is never assigned more than its tanker carries.
 2. A building is never assigned more than its tank is estimated to have room for, however many
    points serve it.
 3. Asking again, withdrawing, or writing the door in another of the ways below never improves a
-   building's place.
+   building's place, or brings its turn sooner.
 4. Rationing cuts the best-supplied buildings first, whichever point in reach the water comes from.
 5. No water is booked beyond a filling point's allowance for the day.
 6. Every liter that's cut from a delivery is explained, with a true reason and figures.
 7. A tanker is never booked into a lane that's too narrow for it, or for two trips at once.
 8. Booking cuts nobody while a point in reach has both water and a tanker to spare for them.
-   A point that has under 500 liters left when the booking begins counts as having no water.
+   A point that has under 500 liters left when the booking begins, or under the setting, counts as
+   having no water.
 9. A delivery never closes the request of a building that a report has left short.
 10. When tankers are short, no load takes a building past three days while it passes over a neighbor
     that its point is serving, that it could reach in time, and that's left under three days for lack
-    of a tanker.
+    of a tanker. A point is serving those that it brings water, and those with none nearer in reach.
+11. No booking makes, and no cut leaves, an unsent stop that's too small.
+
+"The setting" is the dispatchers' smallest delivery. Above 0, rules 4, 8 and 10 may overlook a cut of
+less than the setting, a point's last liters under the setting, and twice the setting in each
+building's share, and nothing more.
 
 ## Other rules
 - Every resident counts as 135 liters a day. Anyone may sign up, and reports are taken on trust, but
@@ -34,11 +39,23 @@
   when a number comes next. Stored buildings that share an address all stay, and work as usual.
 - A caretaker has at most 200 buildings, each in the Chennai area with up to 1,000,000 liters and
   10,000 residents. A tanker carries 500 to 50,000 liters, and works from one filling point.
-- A request is to fill the tank. It waits while the tank is over nine tenths full.
+- The setting is from 0 to 2,000 liters, and starts at 0. Changing it cuts nothing by itself.
+- A building's smallest delivery is the least of the setting, a day's use by its residents, and half
+  its tank, rounded up. A stop under that is too small, unless it's at least half of its tanker.
+- A request is to fill the tank. It waits while the tank is over nine tenths full, as `nearly_full`,
+  or else while it has less room than its smallest delivery, as `too_small`.
 - The queue goes by days of supply, counting water that's on its way, and then by who has waited
   longer. So does a booking. The wait runs from the asking, or from when more than 0 liters were last
   recorded there, whichever is later. A record is timed by when it's entered, and not by its `at`.
   Records that an earlier release took don't restart a wait.
+- For turns, the wait is the days from the Chennai date on which it began to the day being booked,
+  and at least 1. For a request that was stored before there were turns, it began with the asking.
+- As the line of equal days rises, a building comes in when its share in whole liters, times its wait
+  plus a half, reaches its smallest delivery. It then gets that, or its share if that's more. Ties go
+  by the queue. The first that the water can't cover sits out, with all who would come in after it
+  for that water, and what's left goes to those who are in, toward equal days.
+- One that gets nothing although it's under the line is cut as `waiting_turn`, with its smallest
+  delivery and its wait, unless its reason is `no_tanker`. One that's above the line is `rationed`.
 - A request closes with its last delivery, unless water that its last booking counted on was cut.
   If that was only for lack of room, or from an earlier day's load, it still closes where the tank
   ends over nine tenths full. It also closes if a report leaves no room for anything that was booked.
@@ -49,8 +66,8 @@
 - A caretaker can't withdraw or remove a building while water is on its way to it. Deleting the
   account always works, and cancels those stops.
 - A lane with no entry takes any tanker. A filling point with no allowance has no water.
-- A booking makes no trips from a point with under 500 liters left, and measures no reach from it. A
-  cut that names it gives its liters, and says that they're too few. A fall still shares any amount.
+- A booking makes no trips from a point that counts as having no water, and measures no reach from it.
+  A cut that names it gives its liters, and says that they're too few. A fall still shares any amount.
 - Tankers start from 06:00, and no arrival period starts after 20:00. Today can be booked until
   20:00, and tomorrow from then on. A trip that isn't sent by 20:00 lapses, and takes no room in
   the tank. Its stops show as missed until they're cut, always as `not_sent`.
@@ -70,19 +87,25 @@
   takes another building further, and has no tanker with time. Otherwise it's `rationed`, and names
   the nearest point that serves the building, or the nearest in reach. Its days count all its water.
 - A load goes to the neediest building, and is filled up for the neediest within 1 km of it. An
-  order may be split between loads. A load leaves part full if no neighbor needs the rest, and
-  there's no smallest delivery.
+  order may be split between loads or points, so that no part is too small. A load leaves part full
+  if no neighbor needs the rest, or it's too little for a stop.
+- What a building lacks is cut as `too_small` if it's less than its smallest delivery, and a point in
+  reach has a tanker with time, and water that's left or that it gives to better-supplied buildings.
 - If those loads would leave anyone without a tanker, each point whose tankers are too few spreads
   its loads. A load then first brings the neighbors that it can serve, neediest first, up to three
   days. What's left is shared among those stops toward equal days, and any more goes as above. That
   may cost extra stops, and so deliver less water. Larger shares then stop at three days too.
+- A building that's under three days gets its smallest delivery, even if that takes it past them.
+  What's too little for another stop goes to the load's own stops.
 - For rule 10, a load counts the water of the trips that start before it. If it turns out to pass a
   neighbor over once it's packed, it takes nobody past three days, even if it then leaves part full.
 - A booking whose planning is cut short after 200 rounds is accepted. That's the one exception to
   rules 4 and 10.
 - A fall in the allowance, a fuller tank, a withdrawal, a changed tanker or a narrower lane cuts
   bookings at once, and the rest keep their periods. A fall cuts only that point's unsent trips.
-  It's shared among those who are booked on them, counting what other points bring them.
+  It's shared by turns among those who are booked on them, counting what other points bring them.
+- If a cut would leave an unsent stop too small, the stop is dropped, and the rest of it is cut as
+  `too_small`. That keeps the request open, and so does `waiting_turn`.
 - New requests, a higher allowance and freed water wait until a dispatcher books again. That may
   move any unsent delivery, and replaces that day's cuts for the buildings that it considers.
 - A trip can't be sent before it's due to start, or before the tanker's earlier deliveries are
