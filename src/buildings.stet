@@ -9,6 +9,7 @@ import ./address { Lane, Location, Name }
 import ./calendar
 import ./pages { Page, Paging }
 import ./revisions
+import ./smallest { Smallest }
 import ./state { Building, State, database }
 import ./tank { Days, Liters, Residents, Tank, TankSize, days_of_supply }
 import ./valid { is_revised, is_valid }
@@ -47,9 +48,10 @@ data BuildingView is Json {
   tank: TankReport,
   tank_as_of: Text,
   estimate: Estimate,
+  smallest_delivery_liters: Smallest,
 }
 
-fn view(id: Str, building: Building, now: Moment) -> BuildingView {
+fn view(state: State, id: Str, building: Building, now: Moment) -> BuildingView {
   Building { name, door, lane, location, tank, .. } = building
   BuildingView {
     id,
@@ -69,6 +71,7 @@ fn view(id: Str, building: Building, now: Moment) -> BuildingView {
       days_of_supply: days_of_supply(tank.level_at(now), tank.residents),
       runs_dry_at: calendar.local_text(tank.runs_dry_at()),
     },
+    smallest_delivery_liters: smallest.for_tank(tank, state.smallest_delivery),
   }
 }
 
@@ -99,7 +102,7 @@ fn register(member: Member, request: Request, new: NewBuilding) -> Response {
 
     id = tx.new_id()
     state.buildings.insert(id, building)
-    Created(view(id, building, tx.now)).respond()
+    Created(view(state, id, building, tx.now)).respond()
   })
 }
 
@@ -109,10 +112,10 @@ fn list(member: Member, request: Request, paging: Paging) -> Page<BuildingView> 
     Page.of(
       if access.sees_every_building(member) {
         state.buildings.all()
-          .page(paging.from, paging.limit, (id, building) => view(id, building, now))
+          .page(paging.from, paging.limit, (id, building) => view(state, id, building, now))
       } else {
         own = state.buildings.all_with_key(it => it.caretaker, member.caller.id)
-        own.page(paging.from, paging.limit, (id, building) => view(id, building, now))
+        own.page(paging.from, paging.limit, (id, building) => view(state, id, building, now))
       }
     )
   })
@@ -120,14 +123,14 @@ fn list(member: Member, request: Request, paging: Paging) -> Page<BuildingView> 
 
 fn show(member: Member, request: Request, id: Str) -> BuildingView {
   now = Clock.now()
-  database.read(request, state => view(id, access.building(state, member, id), now))
+  database.read(request, state => view(state, id, access.building(state, member, id), now))
 }
 
 fn report_tank(member: Member, request: Request, id: Str, report: TankReport) -> Response {
   database.write(request, member.caller, (state, tx) => {
     _ = access.building(state, member, id)
     revisions.report_tank(edit state, id, report.tank(tx.now), tx.now)
-    http.json_of(200, view(id, state.building(id), tx.now))
+    http.json_of(200, view(state, id, state.building(id), tx.now))
   })
 }
 

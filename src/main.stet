@@ -17,6 +17,7 @@ import ./days
 import ./dispatch
 import ./fleet
 import ./requests
+import ./setting
 import ./state { database }
 
 fn add_routes(edit router: http.Router<Text>) {
@@ -24,6 +25,7 @@ fn add_routes(edit router: http.Router<Text>) {
   buildings.add_routes(edit router)
   requests.add_routes(edit router)
   fleet.add_routes(edit router)
+  setting.add_routes(edit router)
   days.add_routes(edit router)
   dispatch.add_routes(edit router)
   router.health("/healthz", () => true)

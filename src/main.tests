@@ -21,6 +21,7 @@ fn set_up_customer(name: Str) -> Customer {
   point = scenes.add_point(admin)
   for number in 0..2 { _ = scenes.add_tanker(admin, point, "TN {number} {point}") }
   _ = scenes.allow(admin, point, 25_000)
+  _ = scenes.set_smallest(admin, 0)
   _ = admin.put("/narrow-lanes/600004/{name}-street", `{"width_cm":200}`)
   _ = admin.delete("/narrow-lanes/600004/{name}-street")
   _ = admin.post("/days/{scenes.today}/bookings", "")
@@ -49,6 +50,7 @@ fn set_up_customer(name: Str) -> Customer {
       "/trips/*",
       "/days/*",
       "PUT DELETE /narrow-lanes/*",
+      "PUT /smallest-delivery",
     ],
     leavers: [(spare, spare.new_request("POST", "/logout", ""))],
   }
@@ -58,6 +60,7 @@ test "each route keeps caretakers apart" {
   set_time_limit(5m)
   access_test.run(with_server, set_up_customer, [
     :shared("GET /narrow-lanes"),
+    :shared("GET /smallest-delivery"),
 
     // One booking covers every building, so its liters depend on the neighbors.
     :shared_reply("GET /buildings/:id/days/:day"),

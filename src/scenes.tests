@@ -93,6 +93,10 @@ pub fn allow(dispatcher: TestClient, point: Str, liters: Int, day: Str = today) 
   dispatcher.put("/days/{day}/allowances/{point}", json.object().put("liters", liters).finish())
 }
 
+pub fn set_smallest(dispatcher: TestClient, liters: Int) -> Reply {
+  dispatcher.put("/smallest-delivery", json.object().put("liters", liters).finish())
+}
+
 // One filling point and tanker, and two neighbors with no and one day of supply, booked on one trip
 // with 5,400 and 2,700 liters.
 pub data Street {

@@ -10,6 +10,7 @@ import ./cuts { Allotment }
 import ./fairness
 import ./rationing { Need }
 import ./safety
+import ./smallest { Smallest }
 import ./tank { History, Tank }
 import ./trip { Trip, Visit }
 import ./valid { Tally, amount_at, are_awaited, are_distinct, has_sound_trips, is_current, tallied }
@@ -145,6 +146,7 @@ pub type State {
   pub trips: store.Table<Text, Trip, store.InMemory, TripIndexes> = store.Table(),
   pub allotments: store.Table<(Date, Text), Allotment> = store.Table(),  // by day and building
   pub last_booking: LastBooking = LastBooking {},
+  pub smallest_delivery: Smallest = 0,
 }
 
 pub State is store.Tables
@@ -419,6 +421,7 @@ pub State is saved_state.Stored {
       trips,
       allotments: _,
       last_booking,
+      smallest_delivery,
     } = after
 
     // These checks still run, but no route can fail them, since they pass any valid State.
@@ -469,6 +472,9 @@ pub State is saved_state.Stored {
       and tankers.all_changes(before.tankers, (_, _, _) => false)
       and narrow_lanes.all_changes(before.narrow_lanes, (_, _, _) => false)
     tx.guard_rule("only dispatchers change the fleet or an allowance", is_dispatcher or same_fleet)
+
+    same_setting = smallest_delivery == before.smallest_delivery
+    tx.guard_rule("only dispatchers set the smallest delivery", is_dispatcher or same_setting)
 
     keeps_order = last_ticket >= before.last_ticket
       and requests.all_changes(before.requests, (_, was, now) => match (was, now) {

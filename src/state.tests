@@ -60,6 +60,11 @@ test "only dispatchers change the fleet or an allowance" {
     == "only dispatchers change the fleet or an allowance"
 }
 
+test "only dispatchers set the smallest delivery" {
+  expect broken_rule("ann", state => { state.smallest_delivery = 1 })
+    == "only dispatchers set the smallest delivery"
+}
+
 test "no request gets an earlier ticket" {
   early = WaterRequest { ticket: 0, asked_at: dawn }
   expect broken_rule("ann", state => state.requests.put("a", early))
