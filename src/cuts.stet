@@ -1,5 +1,6 @@
 // What a building would have had on a day, and why it got less.
 import server/store
+import ./smallest { Smallest }
 import ./tank { Days }
 
 // `wanted` is what would have filled the tank. What the cuts leave of it is on that day's trips.
@@ -22,6 +23,7 @@ pub type Reason =
   | withdrawn
   | not_delivered
   | no_tanker_at(Text)  // a filling point's name
+  | too_small(Smallest)
 
 // `limit` is the most days of supply that any building ends with, of those that the point serves.
 // `before` and `after` are this building's, without its share and with it. That share includes
@@ -85,6 +87,7 @@ pub fn Reason.code(self) -> Str {
     :tanker_changed => "tanker_changed"
     :withdrawn => "withdrawn"
     :not_delivered => "not_delivered"
+    :too_small(_) => "too_small"
   }
 }
 
@@ -100,7 +103,13 @@ pub fn Reason.explanation(self) -> Text {
     :tanker_changed => "The tanker can no longer make the trip."
     :withdrawn => "The request was withdrawn."
     :not_delivered => "The tanker delivered less than was booked."
+    :too_small(liters) => "That's too little for a stop. {smallest_is(liters)}."
   }
+}
+
+fn smallest_is(liters: Smallest) -> Text {
+  unit = if liters == 1 { "liter" } else { "liters" }
+  "This building's smallest delivery is {liters.with_commas()} {unit}"
 }
 
 fn Shortage.explanation(self) -> Text {

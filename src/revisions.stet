@@ -11,9 +11,10 @@ import ./fairness { is_fair_fall, is_needed_fall }
 import ./loads { fits_lane }
 import ./queue
 import ./rationing { Need, is_even, ration }
+import ./smallest { least_stop }
 import ./state { Allowance, Building, State }
 import ./tank { History, Inflow, Liters, Tank, room_only_grows }
-import ./trip { Trip, Visit }
+import ./trip { Stop, Trip, Visit }
 import ./valid {
   Tally, cuts_keep_it_valid, fits_tanker, gets_through, has_only_changed, has_sound_trips,
   is_awaited, is_current, is_revised, is_trimmed, is_valid, is_valid_but, lane_of, left_by_cuts,
@@ -125,7 +126,7 @@ fn cut_to_share(
 
     if visit.is_sent or visit.day != day or visit.filling_point != point { continue }
     kept = min(visit.stop.liters, left)
-    cut_to(edit state, visit, kept, reason, now)
+    cut_or_drop(edit state, visit, kept, reason, now)
     left -= kept
   }
 }
@@ -153,7 +154,7 @@ pub fn fit_to_room(edit state: State, building: Str, now: Moment) {
 
   tank = state.building(building).tank
   visits = state.awaited_visits(building)
-  var coming = 0, is_full = false
+  var coming = 0, is_full = false, had_room = false
   for done, visit in visits {
     invariant if has_sound_trips(old state) and not is_full {
       every later in visits[done..] { coming <= tank.room_at(later.stop.arrives) }
@@ -184,8 +185,9 @@ pub fn fit_to_room(edit state: State, building: Str, now: Moment) {
     // The earlier stops fit, so no report is refused for leaving less than no room.
     prove if has_sound_trips(old state) { room >= 0 }
     if visit.stop.liters > room {
-      cut_to(edit state, visit, room, :less_room, now)
+      cut_or_drop(edit state, visit, room, :less_room, now)
       is_full = true
+      if room > 0 { had_room = true }
     }
 
     coming += visit.stop.liters
@@ -195,7 +197,9 @@ pub fn fit_to_room(edit state: State, building: Str, now: Moment) {
   prove if is_valid_but(old state, :tank(building)) { is_valid(state) }
 
   // With no room for anything that was booked, the building no longer needs water.
-  if is_full and state.awaited_visits(building).is_empty() { state.requests.remove(building) }
+  if is_full and not had_room and state.awaited_visits(building).is_empty() {
+    state.requests.remove(building)
+  }
 }
 
 // Cancels the trips that a tanker can no longer make, and its stops in lanes that it no longer
@@ -439,6 +443,21 @@ fn mark_delivered(edit state: State, visit: Visit, liters: Liters) {
   spec changed = trip
   state.trips.put(visit.trip, trip)
   prove has_only_changed(state, old state, visit.trip, changed)
+}
+
+fn is_too_small(state: State, visit: Visit, liters: Liters) -> Bool {
+  capacity = state.tanker(visit.tanker).capacity_liters
+  not visit.is_sent and liters < least_stop(state.smallest_for(visit.stop.building), capacity)
+}
+
+// Cuts a stop to `kept` liters, and drops it if those are too few.
+fn cut_or_drop(edit state: State, visit: Visit, kept: Liters, reason: Reason, now: Moment) {
+  is_dropped = 0 < kept < visit.stop.liters and is_too_small(state, visit, kept)
+  cut_to(edit state, visit, kept, reason, now)
+  if is_dropped {
+    rest = Visit { ..visit, stop: Stop { ..visit.stop, liters: kept } }
+    cut_to(edit state, rest, 0, :too_small(state.smallest_for(visit.stop.building)), now)
+  }
 }
 
 // A stop that has lapsed was lost already, so `reason` isn't why.

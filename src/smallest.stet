@@ -1,4 +1,5 @@
 // How little is worth a stop.
+import ./state { Capacity }
 import ./tank { Tank, daily_liters_per_resident }
 
 // Dispatchers set one for the whole city, and no building's own is more. At 0, any stop will do.
@@ -8,4 +9,13 @@ pub fn for_tank(tank: Tank, setting: Smallest) -> Smallest {
   claim result == min(setting, min(135 * tank.residents, (tank.size + 1) / 2))
 
   min(setting, min(tank.residents * daily_liters_per_resident, tank.size.ceil_div(2)))
+}
+
+// The fewest liters that a stop may have, for a building with this `smallest` delivery.
+pub fn least_stop(smallest: Smallest, capacity: Capacity) -> Smallest {
+  claim every liters: Int {
+    (liters >= result) == (liters >= smallest or 2 * liters >= capacity)
+  }
+
+  min(smallest, capacity.ceil_div(2))
 }

@@ -186,6 +186,11 @@ pub fn State.lane_width(self, lane: Lane) -> Width? {
   @narrow_lanes.read(lane.key(), narrow => narrow.width_cm)
 }
 
+pub fn State.smallest_for(self, building: Str) -> Smallest {
+  tank = @buildings.read(building, row => row.tank) else panic("the building is missing")
+  smallest.for_tank(tank, @smallest_delivery)
+}
+
 pub fn State.tankers_in_service(self, point: Str) -> List<(Text, Tanker)> {
   claim every at, (id, tanker) in result {
     @tankers.row(id) == tanker
