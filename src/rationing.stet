@@ -41,6 +41,11 @@ pub fn share_at(need: Need, line: Line) -> Liters {
   (line * need.residents / steps_per_liter - need.held).clamp(0, need.room)
 }
 
+// The lowest line at which its share is this many liters, if it has the room.
+pub fn line_for(need: Need, liters: Liters) -> Line {
+  if liters == 0 { 0 } else { ((need.held + liters) * steps_per_liter).ceil_div(need.residents) }
+}
+
 fn total_at(needs: [Need], line: Line) -> Int { needs.sum(need => Int(share_at(need, line))) }
 
 pub fn highest_line(needs: [Need], water: Size) -> Line {
