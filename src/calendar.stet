@@ -12,6 +12,8 @@ pub fn local_text(moment: Moment) -> Text {
   time.Timestamp.of(moment.round_down(1s)).format_with_offset(utc_offset_minutes)
 }
 
+pub fn date(moment: Moment) -> Date { time.date(moment + utc_offset) }
+
 pub fn opens(day: Date) -> Moment { day.start_of_day() - utc_offset + opening_time }
 
 pub fn closes(day: Date) -> Moment { day.start_of_day() - utc_offset + closing_time }

@@ -2,6 +2,7 @@
 import server/store
 import ./smallest { Smallest }
 import ./tank { Days }
+import ./turns { Turn }
 
 // `wanted` is what would have filled the tank. What the cuts leave of it is on that day's trips.
 // It `may_be_too_small` if it counted on an earlier day's load that has been cut since, or on an
@@ -24,6 +25,7 @@ pub type Reason =
   | not_delivered
   | no_tanker_at(Text)  // a filling point's name
   | too_small(Smallest)
+  | waiting_turn(Turn)
 
 // `limit` is the most days of supply that any building ends with, of those that the point serves.
 // `before` and `after` are this building's, without its share and with it. That share includes
@@ -88,6 +90,7 @@ pub fn Reason.code(self) -> Str {
     :withdrawn => "withdrawn"
     :not_delivered => "not_delivered"
     :too_small(_) => "too_small"
+    :waiting_turn(_) => "waiting_turn"
   }
 }
 
@@ -104,6 +107,9 @@ pub fn Reason.explanation(self) -> Text {
     :withdrawn => "The request was withdrawn."
     :not_delivered => "The tanker delivered less than was booked."
     :too_small(liters) => "That's too little for a stop. {smallest_is(liters)}."
+    :waiting_turn(turn) =>
+      "There isn't enough water for everyone, so buildings take turns, and this one's hasn't come. "
+        + "{smallest_is(turn.smallest)}, and its wait is {turn.wait.with_noun("day", "days")}."
   }
 }
 

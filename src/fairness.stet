@@ -8,6 +8,7 @@ import ./catchment
 import ./loads { Vehicle, last_start }
 import ./plan { Applicant, Source }
 import ./rationing { is_even }
+import ./smallest { Smallest }
 import ./state { State }
 import ./tank { Residents, supply_rank }
 import ./valid { has_sound_trips, tallied }
@@ -16,6 +17,15 @@ import ./valid { has_sound_trips, tallied }
 data Supply { liters: Int, residents: Residents }
 
 fn Supply.rank(self) -> Int { supply_rank(@liters, @residents) }
+
+// The least and the most that it may be taken for, since twice the setting is overlooked.
+fn Supply.least(self, setting: Smallest) -> Supply {
+  Supply { ..self, liters: @liters - 2 * setting }
+}
+
+fn Supply.most(self, setting: Smallest) -> Supply {
+  Supply { ..self, liters: @liters + 2 * setting }
+}
 
 // Whether it would have as much for each resident as `cut`, even if that had another liter.
 fn Supply.passes(self, cut: Supply) -> Bool {
@@ -92,13 +102,16 @@ pub fn checks_fall(before: State, after: State, day: Date, point: Str, now: Mome
     is_cut(before, after, cut[0], day, point)
   }
 
-  water = after.water_left(day, point)
-  if water >= min(was.values().sum(), kept.values().sum() + was.size) { return false }
+  // Besides the point's last liters, each building may have lost a stop that was left too small.
+  (water, setting) = (after.water_left(day, point), after.smallest_delivery)
+  unused = was.size + setting * (1 + cut.size)
+  if water >= min(was.values().sum(), kept.values().sum() + unused) { return false }
 
   start = calendar.next_start(now)
   served = kept.keys().filter(id => kept[id] > 0)
-  best = served.max_by(id => supply_after_fall(after, id, point, kept[id], start).rank())
-    else return true
+  best = served.max_by(
+    id => supply_after_fall(after, id, point, kept[id], start).least(setting).rank()
+  ) else return true
   top = supply_after_fall(after, best, point, kept[best], start)
   for id in cut {
     own = supply_after_fall(after, id, point, kept.get(id) else 0, start)
@@ -109,7 +122,7 @@ pub fn checks_fall(before: State, after: State, day: Date, point: Str, now: Mome
         and top.liters == supply(after, best, day, point, start)
     }
 
-    if top.passes(own) { return false }
+    if top.least(setting).passes(own.most(setting)) { return false }
   }
 
   true

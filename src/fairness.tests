@@ -20,8 +20,8 @@ fn take_from(edit state: State, id: Str, liters: Int) {
 }
 
 // The allowance falls to `water`, and this is what's taken from a dry building and a wetter one.
-fn broken_by_fall(water: Int, from_dry: Int, from_wetter: Int) -> Text? {
-  var before = town()
+fn broken_by_fall(water: Int, from_dry: Int, from_wetter: Int, setting: Int = 0) -> Text? {
+  var before = State { ..town(), smallest_delivery: setting }
   for (id, level) in [("dry", 0), ("wetter", 3_000)] { add_waiting(edit before, id, level) }
   book_at(edit before, dawn)
   expect booked(before) == ["dry=6000 wetter=3000"]
@@ -47,6 +47,14 @@ test "a fall may cut no more than it must" {
   expect broken_by_fall(7_002, 1_000, 1_000) == fall_rule
   expect broken_by_fall(9_000, 0, 0) is none
   expect broken_by_fall(9_000, 1, 1) == fall_rule
+}
+
+test "with a setting, a fall may be uneven by twice that in each share, and no more" {
+  expect broken_by_fall(7_000, 1_200, 800, setting: 100) is none
+  expect broken_by_fall(7_000, 1_201, 799, setting: 100) == fall_rule
+  expect broken_by_fall(7_301, 1_000, 1_000, setting: 100) is none
+  expect broken_by_fall(7_302, 1_000, 1_000, setting: 100) == fall_rule
+  expect broken_by_fall(9_000, 1, 1, setting: 100) == fall_rule
 }
 
 // A dry building and a wetter one are booked from `water`, and then `spoil` changes the booking.

@@ -1,6 +1,9 @@
 // The buildings that are waiting for water, and the order that they're in.
+import time { Date }
+import ./calendar
 import ./state { State, WaterRequest }
 import ./tank { Liters, Residents }
+import ./turns { Turn }
 import ./valid { are_distinct, is_valid }
 
 // Opens a request for the building, unless it has one.
@@ -22,7 +25,7 @@ pub fn ask(edit state: State, building: Str, now: Moment) {
 }
 
 // A building that has had water waits from now, so it gets a new ticket.
-pub fn restart_wait(edit state: State, building: Str) {
+pub fn restart_wait(edit state: State, building: Str, now: Moment) {
   claim if is_valid(old state) { is_valid(state) }
   claim identical(state, State {
     ..old state,
@@ -35,7 +38,21 @@ pub fn restart_wait(edit state: State, building: Str) {
   request = state.request(building)
   if request.ticket > state.last_ticket { panic("that ticket was never given out") }
   state.last_ticket += 1
-  state.requests.put(building, WaterRequest { ..request, ticket: state.last_ticket })
+  state.requests.put(building, WaterRequest {
+    ..request,
+    ticket: state.last_ticket,
+    watered_at: now,
+  })
+}
+
+// What a waiting building's turn on a day depends on.
+pub fn turn(state: State, building: Str, day: Date) -> Turn {
+  WaterRequest { asked_at, watered_at, .. } = state.request(building)
+  began = calendar.date(max(asked_at, watered_at else asked_at))
+  Turn {
+    smallest: state.smallest_for(building),
+    wait: max(day.day_number() - began.day_number(), 1),
+  }
 }
 
 // All that a building's place depends on.
@@ -71,6 +88,13 @@ pub fn in_order(state: State, now: Moment) -> List<Text> {
   }
 
   ranked.map(((_, id)) => id)
+}
+
+// The places of some waiting buildings, among themselves.
+pub fn places(state: State, buildings: [Text], now: Moment) -> List<Int> {
+  ranks = buildings.map(id => standing(state, id, now).rank())
+  sorted = ranks.sorted()
+  ranks.map(own => sorted.partition_point(rank => rank < own))
 }
 
 // The first place is 1.

@@ -43,7 +43,11 @@ pub fn share_at(need: Need, line: Line) -> Liters {
 
 // The lowest line at which its share is this many liters, if it has the room.
 pub fn line_for(need: Need, liters: Liters) -> Line {
-  if liters == 0 { 0 } else { ((need.held + liters) * steps_per_liter).ceil_div(need.residents) }
+  if liters == 0 {
+    0
+  } else {
+    ((need.held + liters) * steps_per_liter).ceil_div(need.residents)
+  }
 }
 
 fn total_at(needs: [Need], line: Line) -> Int { needs.sum(need => Int(share_at(need, line))) }

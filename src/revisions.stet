@@ -10,11 +10,12 @@ import ./cuts { Allotment, Cut, Reason }
 import ./fairness { is_fair_fall, is_needed_fall }
 import ./loads { fits_lane }
 import ./queue
-import ./rationing { Need, is_even, ration }
+import ./rationing { Need, is_even, top_line }
 import ./smallest { least_stop }
 import ./state { Allowance, Building, State }
 import ./tank { History, Inflow, Liters, Tank, room_only_grows }
 import ./trip { Stop, Trip, Visit }
+import ./turns { Claimant }
 import ./valid {
   Tally, cuts_keep_it_valid, fits_tanker, gets_through, has_only_changed, has_sound_trips,
   is_awaited, is_current, is_revised, is_trimmed, is_valid, is_valid_but, lane_of, left_by_cuts,
@@ -56,15 +57,19 @@ pub fn set_allowance(edit state: State, day: Date, point: Str, liters: Allowance
   state.allowances.put((day, point), liters)
   spec allowed = state
   proof only_the_allowance_may_not_fit(state, old state, day, point)
-  shares = ration(needs, state.water_left(day, point))
+  places = queue.places(state, buildings, start)
+  claimants = List.filled_by(
+    needs.size,
+    at => Claimant.of(needs[at], queue.turn(state, buildings[at], day), places[at]),
+  )
+  shares = turns.ration(claimants, state.water_left(day, point))
   prove every i, cut in needs {
     every j, other in needs {
       if shares[j] > 0 { is_even(cut, shares[i], other, shares[j]) }
     }
   }
 
-  served = List.filled_by(needs.size, at => at).filter(at => shares[at] > 0)
-  shortage = shortage_at(state, day, point, served.map(at => needs[at].days_with(shares[at])))
+  reasons = fall_reasons(state, day, point, buildings, needs, shares, start)
   for at, building in buildings {
     invariant if has_sound_trips(old state) {
       is_trimmed(state, allowed)
@@ -77,9 +82,7 @@ pub fn set_allowance(edit state: State, day: Date, point: Str, liters: Allowance
         }
     }
 
-    elsewhere = state.unsent_elsewhere(building, point)
-    reason = shortage.reason(state.need(building, start), shares[at] + elsewhere, elsewhere)
-    cut_to_share(edit state, building, day, point, shares[at], reason, now)
+    cut_to_share(edit state, building, day, point, shares[at], reasons[at], now)
   }
 
   proof cuts_keep_it_valid(state, allowed, :allowance(day, point))
@@ -88,6 +91,48 @@ pub fn set_allowance(edit state: State, day: Date, point: Str, liters: Allowance
       stores_the_shares(old state, state, day, point, start, buildings, needs, shares)
     }
   }
+}
+
+// What each of the buildings is told, if its share of a fall is less than it was booked.
+fn fall_reasons(
+  state: State,
+  day: Date,
+  point: Str,
+  buildings: [Text],
+  needs: [Need],
+  shares: [Liters],
+  start: Moment,
+) -> List<Reason> {
+  everyone = List.filled_by(buildings.size, at => at)
+  kept = everyone.map(at => kept_of_share(state, buildings[at], day, point, shares[at]))
+  days = everyone.filter(at => kept[at] > 0).map(at => needs[at].days_with(kept[at]))
+  shortage = shortage_at(state, day, point, days)
+
+  waits = buildings.map(id => queue.turn(state, id, day))
+  has_water = state.water_left(day, point) - shares.sum(liters => Int(liters)) > buildings.size
+  shown = everyone.map(at => waits[at].line_shown(needs[at], shares[at])).max() else 0
+  line = if has_water { top_line } else { shown }
+  everyone.map(at => {
+    if shares[at] == 0 and waits[at].holds_back(needs[at], line) { return :waiting_turn(waits[at]) }
+
+    elsewhere = state.unsent_elsewhere(buildings[at], point)
+    shortage.reason(state.need(buildings[at], start), kept[at] + elsewhere, elsewhere)
+  })
+}
+
+// What `cut_to_share` leaves, which is less than the share if it has to drop a stop.
+fn kept_of_share(state: State, building: Str, day: Date, point: Str, share: Liters) -> Int {
+  var left = share
+  for visit in state.awaited_visits(building) {
+    if visit.is_sent or visit.day != day or visit.filling_point != point { continue }
+    if left < visit.stop.liters {
+      return if is_too_small(state, visit, left) { share - left } else { share }
+    }
+
+    left -= visit.stop.liters
+  }
+
+  share
 }
 
 // Leaves a building just its share of a point's water, on its earliest stops.
@@ -381,7 +426,7 @@ pub fn record_delivery(edit state: State, visit: Visit, liters: Liters, time: Mo
 
   id = visit.stop.building
   if liters > 0 {
-    queue.restart_wait(edit state, id)
+    queue.restart_wait(edit state, id, now)
 
     // A report that included this water was taken not to, so the tank seemed fuller than it was.
     if time < state.building(id).reported_at { doubt_last_booking(edit state, visit, now) }

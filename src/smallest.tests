@@ -10,6 +10,8 @@ import ./tank { Liters, Residents, TankSize }
 
 const noon = dawn + 6h
 
+fn day(number: Int) -> Date { Date { ..monday, day: number } }
+
 fn add_point(edit state: State, id: Str, latitude: Latitude, liters: Int) {
   location = Location { latitude, longitude: 80.25 }
   state.filling_points.insert(id, FillingPoint { name: id, location })
@@ -94,4 +96,64 @@ test "a fall that leaves a second stop too small drops it" {
   book_at(edit state, noon)
   revisions.set_allowance(edit state, monday, "A", 9_500, noon)
   expect booked(state) == ["x=9000"] and cuts_of(state, "x") == ["2500 rationed", "500 too_small"]
+  expect state.allotment(monday, "x").cuts[0].reason
+    .explanation()
+    .ends_with("past 3.33 days of supply. This one has 0.00 days, and 3.33 with its share.")
+}
+
+fn arrivals(state: State, id: Str) -> List<Moment> {
+  state.awaited_visits(id).map(visit => visit.stop.arrives)
+}
+
+test "a fall is shared by turns, and those who are in keep their periods" {
+  var state = town()
+  for id in ["c", "b", "a"] { ask(edit state, id, size: 3_000) }
+  book_at(edit state, noon)
+  expect booked(state) == ["c=3000 b=3000 a=3000"]
+
+  periods = ["c", "b"].map(id => arrivals(state, id))
+  revisions.set_allowance(edit state, monday, "A", 2_400, noon)
+  expect booked(state) == ["c=1200 b=1200"] and ["c", "b"].map(id => arrivals(state, id)) == periods
+  expect cuts_of(state, "b") == ["1800 rationed"] and cuts_of(state, "a") == ["3000 waiting_turn"]
+  expect state.requests.has("a")
+  expect explanation(state, "a")
+    == "There isn't enough water for everyone, so buildings take turns, and this one's hasn't come. "
+      + "This building's smallest delivery is 1,000 liters, and its wait is 1 day."
+
+  revisions.set_allowance(edit state, monday, "A", 900, noon)
+  expect booked(state).is_empty() and cuts_of(state, "b") == ["1800 rationed", "1200 waiting_turn"]
+}
+
+test "a building that's above the line in a fall is rationed, and isn't waiting for its turn" {
+  var state = town()
+  ask(edit state, "dry")
+  ask(edit state, "stocked", level: 4_000)
+  book_at(edit state, noon)
+  revisions.set_allowance(edit state, monday, "A", 3_000, noon)
+  expect cuts_of(state, "stocked") == ["2000 rationed"]
+  revisions.set_allowance(edit state, monday, "A", 0, noon)
+  expect cuts_of(state, "dry") == ["3000 rationed", "3000 rationed"]
+}
+
+test "a stop that was booked before the setting rose is kept whole or dropped" {
+  var state = State { ..town(3_300), smallest_delivery: 0 }
+  for id in ["1", "2", "3", "4", "5"] { ask(edit state, id) }
+  book_at(edit state, noon)
+  state.smallest_delivery = 1_000
+  revisions.set_allowance(edit state, monday, "A", 3_300, noon)
+  expect booked(state) == ["1=660 2=660 3=660 4=660 5=660"]
+  revisions.set_allowance(edit state, monday, "A", 3_000, noon)
+  expect booked(state) == ["1=660 2=660 3=660 4=660"]
+}
+
+test "a wait counts Chennai dates, from the asking or the last water that was recorded" {
+  // That's 23:59 on Monday, and then a minute later.
+  var state = town()
+  ask(edit state, "late", now: dawn + 17h + 59m)
+  ask(edit state, "early", now: dawn + 18h)
+  expect ["late", "early"].map(id => queue.turn(state, id, day(4)).wait) == [3, 2]
+  expect queue.turn(state, "early", day(each(1, 2, 3))).wait == 1
+
+  queue.restart_wait(edit state, "late", noon + 48h)
+  expect queue.turn(state, "late", day(5)).wait == 2
 }

@@ -46,8 +46,8 @@ pub BuildingIndexes is store.Indexes<Text, Building> {
 
 // A request is to fill a building's tank, and is kept under the building's id, so that none can
 // have two. Tickets give the order in which the waits began, at the asking or the last water, which
-// times wouldn't if the clock were set back.
-pub data WaterRequest { ticket: Int, asked_at: Moment }
+// times wouldn't if the clock were set back. `watered_at` is when that water was recorded.
+pub data WaterRequest { ticket: Int, asked_at: Moment, watered_at: Moment? = none }
 
 pub data FillingPoint is Json { name: Name, location: Location }
 

@@ -26,6 +26,11 @@ pub fn Turn.line_shown(self, need: Need, liters: Liters) -> Line {
   line_for(need, if liters > @smallest { liters } else { min(liters, @entry_share()) })
 }
 
+// Whether a building that gets nothing at this line has only its turn to wait for.
+pub fn Turn.holds_back(self, need: Need, line: Line) -> Bool {
+  @smallest > 0 and share_at(need, line) > 0
+}
+
 // When a building comes in: at a line, and then by its place in the queue.
 pub type Entry = (Line, Int)
 
