@@ -11,6 +11,7 @@ import ./loads { Drop, Load, Vehicle, carried_for, liters_for, total_on }
 import ./plan { Applicant, Plan, Source, carried_in_all, is_safe, lanes_of, plan_day }
 import ./queue
 import ./rationing { Need }
+import ./smallest { Smallest }
 import ./state { LastBooking, State, Tanker }
 import ./tank { Days, Liters, room_only_grows }
 import ./trip { Stop, Trip, total_liters }
@@ -25,7 +26,7 @@ pub fn book(edit state: State, edit tx: Tx) {
   claim if is_valid(old state) { is_valid(state) }
   claim state.last_booking.number == (old state).last_booking.number + 1
 
-  // It books nothing at a point that has under 500 liters left.
+  // It books nothing at a point that has under 500 liters left, or under the setting.
   claim if is_valid(old state) {
     books_no_trickle(state, old state, calendar.current_day(old tx.now))
   }
@@ -73,20 +74,21 @@ pub fn book(edit state: State, edit tx: Tx) {
 
 spec fn books_no_trickle(state: State, was: State, day: Date) -> Bool {
   every point: Text {
-    if was.filling_points.row(point) is not none and water_left(was, day, point) < 500 {
+    if was.filling_points.row(point) is not none
+        and water_left(was, day, point) < max(500, was.smallest_delivery) {
       tallied(state, :unsent_from(day, point)) == 0
     }
   }
 }
 
 // What a day is planned from. `buildings` has the id of each applicant, `points` that of each
-// source, and `fleets` each source's tankers. Those that are `nearly_full` wait, with this room.
+// source, and `fleets` each source's tankers. Those that are `too_full` wait, with this room.
 pub data Booking {
   day: Date,
   start: Moment,
   buildings: List<Text>,
   applicants: List<Applicant>,
-  nearly_full: List<(Text, Liters)>,
+  too_full: List<(Text, Liters, Reason)>,
   points: List<Text>,
   fleets: List<List<(Text, Tanker)>>,
   sources: List<Source>,
@@ -113,7 +115,9 @@ pub fn Booking.of(state: State, now: Moment) -> Booking {
   }
 
   (day, start) = (calendar.current_day(now), calendar.next_start(now))
-  var buildings = List<Text>(), applicants = List<Applicant>(), nearly_full = List<(Text, Liters)>()
+  var buildings = List<Text>()
+  var applicants = List<Applicant>()
+  var too_full = List<(Text, Liters, Reason)>()
   waiting = queue.in_order(state, start)
   for done, id in waiting {
     invariant buildings.size == applicants.size
@@ -121,13 +125,14 @@ pub fn Booking.of(state: State, now: Moment) -> Booking {
       and every one in buildings { waiting[..done].has(one) }
     invariant if is_valid(state) { are_applicants(state, buildings, applicants, start) }
     invariant if is_valid(state) {
-      every one in waiting[..done] { is_listed(state, one, start, buildings, nearly_full) }
+      every one in waiting[..done] { is_listed(state, one, start, buildings, too_full) }
     }
 
     if is_covered(state, id, now) { continue }
-    need = state.need(id, start)
-    if need.is_nearly_full() {
-      nearly_full.push((id, need.room))
+    (need, turn) = (state.need(id, start), queue.turn(state, id, day))
+    if need.is_nearly_full() or need.room < turn.smallest {
+      reason: Reason = if need.is_nearly_full() { :nearly_full } else { :too_small(turn.smallest) }
+      too_full.push((id, need.room, reason))
       continue
     }
 
@@ -138,13 +143,14 @@ pub fn Booking.of(state: State, now: Moment) -> Booking {
       position: building.location.position(),
       lane_width: state.lane_width(building.lane),
       ticket: state.request(id).ticket,
+      turn,
     })
   }
 
   points = state.filling_points.all().keys()
   fleets = points.map(point => state.tankers_in_service(point))
   sources = List.filled_by(points.size, at => source_at(state, day, points[at], fleets[at], start))
-  Booking { day, start, buildings, applicants, nearly_full, points, fleets, sources }
+  Booking { day, start, buildings, applicants, too_full, points, fleets, sources }
 }
 
 pub spec fn Booking.is_whole(self) -> Bool {
@@ -167,23 +173,25 @@ spec fn Booking.describes(self, state: State) -> Bool {
 
 spec fn Booking.leaves_nobody_out(self, state: State) -> Bool {
   every id: Text {
-    state.requests.row(id) is none or is_listed(state, id, @start, @buildings, @nearly_full)
+    state.requests.row(id) is none or is_listed(state, id, @start, @buildings, @too_full)
   }
 }
 
-// A building with a request is an applicant, unless its tank is over nine tenths full, or it has
-// water on its way and none booked besides.
+// A building with a request is an applicant, unless its tank is over nine tenths full or has less
+// room than its smallest delivery, or it has water on its way and none booked besides.
 spec fn is_listed(
   state: State,
   id: Text,
   start: Moment,
   buildings: [Text],
-  nearly_full: [(Text, Liters)],
+  too_full: [(Text, Liters, Reason)],
 ) -> Bool {
   buildings.has(id)
-    or ((any each in nearly_full { each.0 == id })
+    or ((any each in too_full { each.0 == id })
       and state.buildings.row(id) is some(row)
-      and valid.held(state, id, start) * 10 > row.tank.size * 9)
+      and (valid.held(state, id, start) * 10 > row.tank.size * 9
+        or row.tank.size - valid.held(state, id, start)
+          < smallest.for_tank(row.tank, state.smallest_delivery)))
     or (not is_booked(state, id) and any trip: Text { is_awaited(state, trip, id) })
 }
 
@@ -272,18 +280,18 @@ fn Booking.open_allotments(self, edit state: State, now: Moment) {
   proved require @is_whole()
   claim identical(state, State { ..old state, allotments: state.allotments })
   claim if has_sound_trips(state) {
-    @has_opened(state, old state, @nearly_full.size, @buildings.size)
+    @has_opened(state, old state, @too_full.size, @buildings.size)
   }
 
-  for done, (id, room) in @nearly_full {
+  for done, (id, room, reason) in @too_full {
     invariant if has_sound_trips(state) { @has_opened(state, old state, done, 0) }
 
     open_allotment(edit state, @day, id, room)
-    record_cut(edit state, @day, id, Cut { at: now, liters: room, reason: :nearly_full })
+    record_cut(edit state, @day, id, Cut { at: now, liters: room, reason })
   }
 
   for at, id in @buildings {
-    invariant if has_sound_trips(state) { @has_opened(state, old state, @nearly_full.size, at) }
+    invariant if has_sound_trips(state) { @has_opened(state, old state, @too_full.size, at) }
 
     open_allotment(edit state, @day, id, @applicants[at].need.room)
   }
@@ -321,12 +329,12 @@ fn source_at(
 
   position = state.filling_point(point).location.position()
   left = state.water_left(day, point)
-  water = if is_too_little(left) { 0 } else { left }
+  water = if is_too_little(left, state.smallest_delivery) { 0 } else { left }
   Source { position, water, vehicles, closes: calendar.closes(day) }
 }
 
 // A booking treats a point that has so few liters left as having none.
-fn is_too_little(water: Int) -> Bool { water < 500 }
+fn is_too_little(water: Int, setting: Smallest) -> Bool { water < max(500, setting) }
 
 fn Booking.trip(self, source: Size, load: Load) -> Trip {
   claim @is_trip(result, source, load)
@@ -413,7 +421,7 @@ fn Booking.explain_cuts(self, edit state: State, planned: Plan, now: Moment) {
     served = planned.loads[at].flat_map(load => load.drops.map(drop => drop.order))
     days = served.map(each => @applicants[each].need.days_with(planned.outcomes[each].carried))
     shortage = shortage_at(state, @day, @points[at], days)
-    PointShortage { ..shortage, is_trickle: is_too_little(shortage.water) }
+    PointShortage { ..shortage, is_trickle: is_too_little(shortage.water, state.smallest_delivery) }
   })
 
   for at, outcome in planned.outcomes {

@@ -9,6 +9,7 @@ import ./rationing { Need, is_even }
 import ./schedule { Schedule, schedule }
 import ./state { Width }
 import ./tank { supply_rank }
+import ./turns { Turn }
 
 // The lower `ticket` has waited longer. One that `gives_way` only gets a tanker that no other
 // needs.
@@ -18,6 +19,7 @@ pub data Applicant {
   lane_width: Width?,
   ticket: Int = 0,
   gives_way: Bool = false,
+  turn: Turn = Turn {},
 }
 
 // One that `may_spread` its loads among neighbors does so if its tankers are too few.

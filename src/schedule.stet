@@ -520,7 +520,7 @@ fn pack_rest(
 
   ordered_by = due.keys()
   orders = due.map((at, liters) => {
-    Applicant { need, position, lane_width, ticket, gives_way } = applicants[at]
+    Applicant { need, position, lane_width, ticket, gives_way, turn: _ } = applicants[at]
     Order {
       position,
       lane_width,

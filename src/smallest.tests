@@ -157,3 +157,46 @@ test "a wait counts Chennai dates, from the asking or the last water that was re
   queue.restart_wait(edit state, "late", noon + 48h)
   expect queue.turn(state, "late", day(5)).wait == 2
 }
+
+fn booked_alone(level: Liters, residents: Residents = 20) -> State {
+  var state = town()
+  ask(edit state, "x", level: level, residents: residents)
+  book_at(edit state, noon)
+  state
+}
+
+test "a tank with less room than its smallest delivery waits" {
+  state = booked_alone(5_200)
+  expect booked(state).is_empty() and cuts_of(state, "x") == ["800 too_small"]
+  expect state.requests.has("x") and explanation(state, "x").contains("1,000 liters")
+  expect booked(booked_alone(5_200, residents: 2)) == ["x=800"]
+  expect booked(booked_alone(5_000)) == ["x=1000"]
+  expect cuts_of(booked_alone(5_500), "x") == ["500 nearly_full"]
+}
+
+// Each stop of a building, as its filling point and its liters.
+fn stops(state: State, id: Str) -> List<(Text, Int)> {
+  state.awaited_visits(id).map(visit => (visit.filling_point, Int(visit.stop.liters))).sorted()
+}
+
+// B has plenty. From 13.11, it's out of reach while A has water.
+fn booked_with_b(at_a: Int, latitude: Latitude) -> State {
+  var state = town(at_a)
+  add_point(edit state, "B", latitude, 50_000)
+  ask(edit state, "x")
+  book_at(edit state, noon)
+  state
+}
+
+test "a point with less than the setting has no water" {
+  expect stops(booked_with_b(999, 13.11), "x") == [("B", 6_000)]
+  state = booked_with_b(1_000, 13.11)
+  expect stops(state, "x") == [("A", 1_000)] and cuts_of(state, "x") == ["5000 rationed"]
+
+  var alone = town(999)
+  ask(edit alone, "x", residents: 2)
+  book_at(edit alone, noon)
+  expect booked(alone).is_empty() and cuts_of(alone, "x") == ["6000 rationed"]
+  expect explanation(alone, "x")
+    .starts_with("A has 999 liters of its allowance left, which is too few")
+}

@@ -59,7 +59,7 @@ spec fn is_source(
   source: Source,
 ) -> Bool {
   left = water_left(state, day, point)
-  source.water == (if left < 500 { 0 } else { left })
+  source.water == (if left < max(500, state.smallest_delivery) { 0 } else { left })
     and source.closes == calendar.closes(day)
     and state.filling_points.row(point) is some(row)
     and source.position == row.location.position()
@@ -586,9 +586,9 @@ proof fn is_stored_as_planned(
   }
 }
 
-// This many of the nearly full have nothing unexplained, and this many applicants just their room.
+// This many of the too full have nothing unexplained, and this many applicants just their room.
 spec fn Booking.has_opened(self, state: State, was: State, full: Int, count: Int) -> Bool {
-  0 <= full <= @nearly_full.size
+  0 <= full <= @too_full.size
     and 0 <= count <= @buildings.size == @applicants.size
     and (every at in 0..count {
       unexplained(state, @day, @buildings[at]) == @applicants[at].need.room
@@ -597,7 +597,7 @@ spec fn Booking.has_opened(self, state: State, was: State, full: Int, count: Int
       every id: Text {
         (day == @day and @buildings[..count].has(id))
           or unexplained(state, day, id)
-            == if day == @day and (any at in 0..full { @nearly_full[at].0 == id }) {
+            == if day == @day and (any at in 0..full { @too_full[at].0 == id }) {
               0
             } else {
               unexplained(was, day, id)
