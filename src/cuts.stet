@@ -114,8 +114,7 @@ pub fn Reason.explanation(self) -> Text {
 }
 
 fn smallest_is(liters: Smallest) -> Text {
-  unit = if liters == 1 { "liter" } else { "liters" }
-  "This building's smallest delivery is {liters.with_commas()} {unit}"
+  "This building's smallest delivery is {liters.with_noun("liter", "liters")}"
 }
 
 fn Shortage.explanation(self) -> Text {

@@ -3,6 +3,7 @@ part proofs/loads
 
 import ./address { Position }
 import ./rationing { Need, ration }
+import ./smallest { Smallest, least_stop }
 import ./state { Capacity, Width }
 import ./tank { Liters, Residents, max_liters, supply_rank }
 
@@ -23,6 +24,7 @@ pub data Order {
   liters: Liters,
   ticket: Int = 0,
   gives_way: Bool = false,
+  smallest: Smallest = 0,
 }
 
 fn Order.need(self) -> Need { Need { held: @held, room: @liters, residents: @residents } }
@@ -187,7 +189,8 @@ pub fn pack(
     first = waiting[neediest]
     nearby = waiting.filter(each => are_neighbors(first.position, each.position))
     demand = nearby.sum(each => Int(left[each.order]))
-    vehicle = choose_vehicle(source, vehicles, free_at, orders[first.order], demand, closes) else {
+    rest = Order { ..orders[first.order], liters: left[first.order] }
+    vehicle = choose_vehicle(source, vehicles, free_at, rest, demand, closes) else {
       _ = waiting.remove(neediest)
       continue
     }
@@ -204,6 +207,7 @@ pub fn pack(
       peers,
       edit left,
       closes,
+      spreads,
     )
 
     // The tanker was chosen because it can reach the neediest, but an empty load must never be
@@ -249,8 +253,9 @@ fn are_neighbors(a: Position, b: Position) -> Bool {
   a.squared_meters_to(b) <= neighbor_meters * neighbor_meters
 }
 
-// The first tanker to be free, of those that can reach the order in time. Between two that are free
-// together, it's the smallest that holds the neighborhood's `demand`, or else the largest.
+// The first tanker to be free, of those that can reach the order in time, and that it isn't too
+// small for. Between two that are free together, it's the smallest that holds the neighborhood's
+// `demand`, or else the largest.
 fn choose_vehicle(
   source: Position,
   vehicles: [Vehicle],
@@ -260,14 +265,18 @@ fn choose_vehicle(
   closes: Moment,
 ) -> Size? {
   latest = last_start(source, order.position, closes)
-  able = List
-    .filled_by(vehicles.size, at => Size(at))
-    .filter(at => free_at[at] <= latest and fits_lane(vehicles[at].width, order.lane_width))
+  able = List.filled_by(vehicles.size, at => Size(at)).filter(at => {
+    free_at[at] <= latest
+      and fits_lane(vehicles[at].width, order.lane_width)
+      and order.liters >= least_stop(order.smallest, vehicles[at].capacity)
+  })
+
   able.min_by(at => (free_at[at], max(demand - vehicles[at].capacity, 0), vehicles[at].capacity))
 }
 
 // Fills one tanker for the neediest of `nearby`, once it has been spread among any `peers`. Returns
-// its drops and when it's back at the source.
+// its drops and when it's back at the source. If tankers are short, this may be an order's last
+// load, so it brings all that it can. Otherwise it leaves enough of each for another stop.
 fn fill(
   source: Position,
   vehicle: Vehicle,
@@ -276,6 +285,7 @@ fn fill(
   peers: [Waiter],
   edit left: List<Liters>,
   closes: Moment,
+  is_short: Bool,
 ) -> (List<Drop>, Moment) {
   claim result.0.sum(drop => drop.liters) <= vehicle.capacity
   claim left.size == old left.size
@@ -300,7 +310,8 @@ fn fill(
 
   route.add_stops(orders, peers, edit left, :three_days)
   route.share_spare(orders, edit left)
-  route.add_stops(orders, nearby, edit left, :whole_order)
+  route.add_stops(orders, nearby, edit left, :whole_order, leaves_enough: not is_short)
+  if not is_short { route.leave_enough(orders, edit left) }
   (route.drops, route.leaves + travel_time(route.here, source))
 }
 
@@ -322,13 +333,15 @@ data Route {
   leaves: Moment,
 }
 
-// Brings each of `nearby` that it can up to the goal, neediest first.
+// Brings each of `nearby` that it can up to the goal, neediest first, and makes no stop that's too
+// small. If it `leaves_enough`, an order that can't be split in two waits for a load of its own.
 fn Route.add_stops(
   edit self,
   orders: [Order],
   nearby: [Waiter],
   edit left: List<Liters>,
   goal: Goal,
+  leaves_enough: Bool = false,
 ) {
   proved require @is_sound(orders, left) and @has_met(goal, orders, left)
   claim @is_sound(orders, left) and @is_filled_from(old self, left, old left)
@@ -340,8 +353,11 @@ fn Route.add_stops(
     invariant @is_sound(orders, left) and @has_met(goal, orders, left)
     invariant @is_filled_from(old self, left, old left)
 
-    liters = min(left[at] - orders[at].beyond(goal), @spare)
-    if liters <= 0 { continue }
+    (want, smallest) = (left[at] - orders[at].beyond(goal), orders[at].smallest)
+    (liters, least) =
+      (min(max(want, smallest), min(left[at], @spare)), least_stop(smallest, @vehicle.capacity))
+    if want <= 0 or liters < least { continue }
+    if leaves_enough and liters < left[at] < least + smallest and not @drops.is_empty() { continue }
     arrives = @leaves + travel_time(@here, orders[at].position)
     if arrives > @closes or not fits_lane(@vehicle.width, orders[at].lane_width) { continue }
 
@@ -377,6 +393,28 @@ fn Route.pour(edit self, at: Size, most: Liters, edit left: List<Liters>) {
   drop.liters += liters
   left[drop.order] -= liters
   @spare -= liters
+}
+
+// Holds back part of a stop, where what's left of its order would be too small for another. Where
+// that can't be a stop for any tanker, it's enough for one like this.
+fn Route.leave_enough(edit self, orders: [Order], edit left: List<Liters>) {
+  proved require @is_sound(orders, left)
+  claim @is_sound(orders, left) and @is_filled_from(old self, left, old left)
+
+  for at in 0..@drops.size {
+    invariant @is_sound(orders, left) and @is_filled_from(old self, left, old left)
+
+    Drop { order, liters, .. } = @drops[at]
+    smallest = orders[order].smallest
+    least = least_stop(smallest, @vehicle.capacity)
+    enough = if liters + left[order] >= least + smallest { smallest } else { least }
+    back = enough - left[order]
+    if left[order] == 0 or back <= 0 or liters - back < max(least, 1) { continue }
+
+    @drops[at].liters -= back
+    left[order] += back
+    @spare += back
+  }
 }
 
 // Whether `place` is a neighbor of the first stop, that the tanker could get to after the last.

@@ -1,3 +1,4 @@
+import random
 import ./samples { dawn }
 
 const source = Position { north: 0, east: 0 }
@@ -69,6 +70,51 @@ test "without its first load, a tanker's day starts as if that had never been or
   var later = copy pack(source, [vehicle()], orders, dusk).loads[1..]
   retime(source, [vehicle()], edit later, at => orders[at].position)
   expect later == pack(source, [vehicle()], [order(0), orders[1], orders[2]], dusk).loads
+}
+
+fn sized(liters: Liters) -> Order { Order { ..order(liters), smallest: 1_000 } }
+
+test "an order is split so that neither part is too small" {
+  expect summary([vehicle()], [sized(9_300)]) == ["0: 0=8300", "0: 0=1000"]
+  expect summary([vehicle()], [sized(8_500), sized(3_000)]) == ["0: 0=8500", "0: 1=3000"]
+  expect summary([vehicle()], [sized(7_000), sized(2_300)]) == ["0: 0=7000 1=1300", "0: 1=1000"]
+  expect summary([vehicle()], [sized(7_500), sized(1_800)]) == ["0: 0=7500", "0: 1=1800"]
+}
+
+test "half a tanker is enough for a stop, but only for that tanker" {
+  expect summary([vehicle(1_500)], [sized(1_600)]) == ["0: 0=850", "0: 0=750"]
+  expect summary([vehicle(), vehicle(1_500)], [sized(750)]) == ["1: 0=750"]
+  expect pack(source, [vehicle(1_501)], [sized(750)], dusk).left == [750]
+}
+
+test "a spread load brings the smallest delivery past three days, and keeps what's too little" {
+  house = Order { ..order(6_000, held: 7_900), smallest: 1_000 }
+  flats = Order { ..sized(7_500), residents: 60 }
+  spread = pack(source, [vehicle()], [flats, house], dawn + 1h, spreads: true)
+  expect spread.loads[0].drops.map(drop => drop.liters) == [7_500, 1_500]
+
+  (first, second) = (Order { ..sized(12_000), residents: 21 }, sized(12_000))
+  expect pack(source, [vehicle()], [first, second], dawn + 1h, spreads: true).left
+    == [3_000, 12_000]
+}
+
+test "with time enough, every order is carried, on stops that aren't too small" (seed: u64) {
+  var rng = random.new(seed)
+  vehicles =
+    List.filled_by(1 + rng.below(3), _ => vehicle(500 + rng.below([2_000, 9_000][rng.below(2)])))
+  orders = List.filled_by(1 + rng.below(6), _ => {
+    smallest = 1 + rng.below(2_000)
+    Order { ..order(smallest + rng.below([2_000, 12_000][rng.below(2)])), smallest }
+  })
+
+  packing = pack(source, vehicles, orders, dawn + 1_000h)
+  expect packing.left.all(liters => liters == 0)
+  for load in packing.loads {
+    for drop in load.drops {
+      expect drop.liters >= orders[drop.order].smallest
+        or drop.liters * 2 >= vehicles[load.vehicle].capacity
+    }
+  }
 }
 
 type Few = Int where 0 <= it <= 12

@@ -520,7 +520,7 @@ fn pack_rest(
 
   ordered_by = due.keys()
   orders = due.map((at, liters) => {
-    Applicant { need, position, lane_width, ticket, gives_way, turn: _ } = applicants[at]
+    Applicant { need, position, lane_width, ticket, gives_way, turn } = applicants[at]
     Order {
       position,
       lane_width,
@@ -529,6 +529,7 @@ fn pack_rest(
       liters,
       ticket,
       gives_way,
+      smallest: turn.smallest,
     }
   })
 

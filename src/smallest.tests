@@ -200,3 +200,11 @@ test "a point with less than the setting has no water" {
   expect explanation(alone, "x")
     .starts_with("A has 999 liters of its allowance left, which is too few")
 }
+
+test "with enough water and tankers, every tank is filled on stops that aren't too small" {
+  var state = town()
+  sizes: List<TankSize> = each([9_300], [8_500, 3_000])
+  for at, size in sizes { ask(edit state, "{at}", size: size) }
+  book_at(edit state, noon)
+  expect booked(state) == if sizes.size == 1 { ["0=8300", "0=1000"] } else { ["0=8500", "1=3000"] }
+}
