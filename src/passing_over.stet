@@ -5,6 +5,7 @@
 import ./loads { Drop, Load }
 import ./outcomes
 import ./plan { Applicant, Source, Timetable, is_safe }
+import ./smallest { least_stop }
 import ./tank { Liters }
 
 // Caps the stops of the `kept` loads that do so, or returns none if there are no such loads. Each
@@ -16,7 +17,7 @@ pub fn capped(
   reaches: [List<Size>],
   timetable: Timetable,
 ) -> Timetable? {
-  proved require is_safe(kept, sources, applicants)
+  proved require is_safe(kept, sources, applicants) and is_safe(timetable, sources, applicants)
   claim if result is some(loads) { is_safe(loads, sources, applicants) }
 
   caps = find_caps(sources, applicants, reaches, timetable)
@@ -37,24 +38,34 @@ pub fn capped(
 type StopKey = (Size, Size, Size)
 
 // A load counts what the ones that start before it bring. Those can't bring more instead, or the
-// load would have to be capped again.
+// load would have to be capped again. It may keep what's too little for the neighbor's stop.
 fn find_caps(
   sources: [Source],
   applicants: [Applicant],
   reaches: [List<Size>],
   timetable: Timetable,
 ) -> Map<StopKey, Liters> {
+  proved require is_safe(timetable, sources, applicants)
+
   dry = left_dry(sources, applicants, reaches, timetable)
   var wants = applicants.map(each => each.need.to_three_days())
   var earlier = List.filled(applicants.size, List<(StopKey, Liters)>())
   var caps = Map<StopKey, Liters>()
   for (_, source, at) in in_order(timetable) {
     load = timetable[source][at]
-    is_unfair = load.drops.any(drop => drop.liters > wants[drop.order])
-      and dry[source].any(one => could_serve(load, sources[source], applicants, one))
+    capacity = sources[source].vehicles[load.vehicle].capacity
+    excess = load.drops.sum(drop => {
+      max(drop.liters - applicants[drop.order].turn.at_least_smallest(wants[drop.order]), 0)
+    })
+
+    is_unfair = excess > 0 and dry[source].any(one => {
+      excess >= least_stop(applicants[one].turn.smallest, capacity)
+        and could_serve(load, sources[source], applicants, one)
+    })
+
     for Drop { order, liters, .. } in load.drops {
       if is_unfair {
-        caps[(source, at, order)] = wants[order]
+        caps[(source, at, order)] = applicants[order].turn.at_least_smallest(wants[order])
         for (stop, brought) in earlier[order] { _ = caps.get_or_insert(stop, brought) }
       }
 
@@ -76,23 +87,33 @@ fn in_order(timetable: Timetable) -> List<(Moment, Size, Size)> {
   order.sorted()
 }
 
-// For each source that may spread its loads, the applicants that it's serving and that are left
-// under three days. It's serving those that it brings water, and those that it's nearest to.
+// For each source that may spread its loads, the applicants that it's serving and has no time for,
+// and that are left under three days with room for another stop. It's serving those that it brings
+// water, and those that it's nearest to.
 fn left_dry(
   sources: [Source],
   applicants: [Applicant],
   reaches: [List<Size>],
   timetable: Timetable,
 ) -> List<List<Size>> {
+  proved require is_safe(timetable, sources, applicants)
+
   var served = timetable.map(own => own.flat_map(load => load.drops.map(drop => drop.order)))
   for at, reach in reaches {
     if reach.first() is some(nearest) { served[nearest].push(at) }
   }
 
   carried = outcomes.carried(timetable, applicants.size)
-  List.filled_by(sources.size, source => served[source].filter(at => {
-    sources[source].may_spread and carried[at] < applicants[at].need.to_three_days()
-  }))
+  List.filled_by(sources.size, source => {
+    if not sources[source].may_spread { return [] }
+    left = sources[source].after(timetable[source])
+    served[source].filter(at => {
+      Applicant { need, turn, .. } = applicants[at]
+      carried[at] < need.to_three_days()
+        and carried[at] + turn.smallest <= need.room
+        and not left.has_time_for(applicants[at])
+    })
+  })
 }
 
 fn could_serve(load: Load, source: Source, applicants: [Applicant], one: Size) -> Bool {

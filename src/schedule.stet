@@ -7,6 +7,7 @@
 part proofs/schedule
 
 import ./flow { Link, Member }
+import ./kept_stops
 import ./loads {
   Drop, Load, Order, all_fit, are_distinct, carried_for, fits_lane, liters_for, pack, take_turns,
   total_on,
@@ -19,8 +20,10 @@ import ./plan {
 }
 import ./rationing { Need, ration }
 import ./sharing { Grants, granted, granted_in_all, is_left_short, is_well_shared }
-import ./state { Width }
+import ./smallest { least_stop }
+import ./state { Capacity, Width }
 import ./tank { Liters }
+import ./turns { Claimant }
 
 pub data Schedule { loads: Timetable, has_settled: Bool }
 
@@ -279,7 +282,8 @@ fn Attempt.takers(self, others: [Applicant], is_welcome: fn(Size) -> Bool) -> Ma
 
   var needs = Map<Size, Need>()
   for at, other in others {
-    room = (@due.get(at) else 0).clamp(other.need.to_three_days(), other.need.room)
+    goal = min(other.turn.at_least_smallest(other.need.to_three_days()), other.need.room)
+    room = (@due.get(at) else 0).clamp(goal, other.need.room)
     if room > 0 and (@due.has(at) or (is_welcome(at) and @left.has_time_for(other))) {
       needs[at] = Need { ..other.need, room }
     }
@@ -318,7 +322,7 @@ fn Attempt.with_larger_shares(
       needs[at] = Need { ..others[at].need, room: carried.get(at) else 0 }
     }
 
-    due = ration_among(needs, water)
+    due = ration_among(needs, others, water)
     if stranded.is_empty() or due.values().sum(liters => Int(liters)) <= total(best) { break }
 
     (packed, still_stranded) = pack_rest(@left, served, due, spreads: @left.may_spread)
@@ -330,11 +334,11 @@ fn Attempt.with_larger_shares(
   best
 }
 
-fn ration_among(needs: Map<Size, Need>, water: Size) -> Grants {
+fn ration_among(needs: Map<Size, Need>, applicants: [Applicant], water: Size) -> Grants {
   claim result.values().sum() <= water
   claim every id, liters in result { needs.get(id) is some(need) and liters <= need.room }
 
-  shares = ration(needs.values(), water)
+  shares = turns.ration(needs.map((at, need) => Claimant.of(need, applicants[at].turn, at)), water)
   var grants = Grants()
   for at, id in needs.keys() {
     invariant grants.values().sum() <= shares[..at].sum()
@@ -383,10 +387,11 @@ fn topped_up(source: Source, served: [Applicant], load: Load) -> Load? {
     Need { ..need, room: (drop.cap - drop.liters).clamp(0, need.room) }
   })
 
-  extras = ration(needs, source.vehicles[load.vehicle].capacity - capped.sum())
+  capacity = source.vehicles[load.vehicle].capacity
+  extras = ration(needs, capacity - capped.sum())
   drops = List
     .filled_by(extras.size, at => Drop { ..load.drops[at], liters: capped[at] + extras[at] })
-    .filter(drop => drop.liters > 0)
+    .filter(drop => drop.liters >= max(least_stop(served[drop.order].turn.smallest, capacity), 1))
   if drops.is_empty() { none } else { some(Load { ..load, drops }) }
 }
 
@@ -440,7 +445,7 @@ fn liters_by_applicant(loads: [Load]) -> Map<Size, Int> {
 }
 
 // Moves as much of what's `due` to each applicant as will fit onto its kept stops. A stop that gets
-// nothing is dropped, and the later ones are brought forward.
+// nothing, or too little, is dropped, and the later ones are brought forward.
 fn refill(
   source: Source,
   applicants: [Applicant],
@@ -453,11 +458,12 @@ fn refill(
     and take_turns(result, source.vehicles)
   claim takes_from(result, old due, due) and every at, _ in due { at < applicants.size }
 
-  var refilled = List<Load>()
+  var refilled = List<Load>(), held_back = kept_stops.to_hold_back(source, applicants, fullest, due)
   for load in fullest {
     invariant all_fit(refilled, source.vehicles, lanes_of(applicants))
 
-    drops = refill_drops(load.drops, edit due)
+    capacity = source.vehicles[load.vehicle].capacity
+    drops = refill_drops(load.drops, capacity, applicants, edit due, edit held_back)
     if not drops.is_empty() { refilled.push(Load { ..load, drops }) }
   }
 
@@ -467,7 +473,13 @@ fn refill(
   refilled
 }
 
-fn refill_drops(fullest: [Drop], edit due: Grants) -> List<Drop> {
+fn refill_drops(
+  fullest: [Drop],
+  capacity: Capacity,
+  applicants: [Applicant],
+  edit due: Grants,
+  edit held_back: Map<Size, Liters>,
+) -> List<Drop> {
   proved require are_distinct(fullest)
   claim (every drop in result { drop.liters > 0 })
     and are_distinct(result)
@@ -493,10 +505,20 @@ fn refill_drops(fullest: [Drop], edit due: Grants) -> List<Drop> {
 
     invariant drops.sum(drop => drop.liters) <= fullest[..done].sum(drop => drop.liters)
 
+    least = least_stop(applicants[full.order].turn.smallest, capacity)
+    var most = full.liters
+    if edit held_back.get(full.order) is some(lacking) {
+      spared = min(lacking, most - least)
+      lacking -= spared
+      most -= spared
+    }
+
     edit owed = due.get_or_insert(full.order, 0)
-    liters = min(full.liters, owed)
-    owed -= liters
-    if liters > 0 { drops.push(Drop { ..full, liters }) }
+    liters = min(most, owed)
+    if liters >= max(least, 1) {
+      owed -= liters
+      drops.push(Drop { ..full, liters })
+    }
   }
 
   drops

@@ -208,3 +208,34 @@ test "with enough water and tankers, every tank is filled on stops that aren't t
   book_at(edit state, noon)
   expect booked(state) == if sizes.size == 1 { ["0=8300", "0=1000"] } else { ["0=8500", "1=3000"] }
 }
+
+// From now, the tanker has time for just one trip.
+const evening = dawn + 13h
+
+test "what's too little for another stop on the last trip goes to the load's own" {
+  var state = town()
+  ask(edit state, "first", size: 12_000, residents: 21, now: evening)
+  ask(edit state, "second", size: 12_000, now: evening)
+  var without = State { ..copy state, smallest_delivery: 0 }
+  book_at(edit without, evening)
+  expect booked(without) == ["first=8505 second=495"]
+
+  book_at(edit state, evening)
+  expect booked(state) == ["first=9000"] and cuts_of(state, "second") == ["12000 no_tanker"]
+}
+
+test "when tankers are short, a building gets its smallest delivery even past three days" {
+  var state = town()
+  ask(edit state, "house", level: 1_000, residents: 3, now: evening)
+  ask(edit state, "flats", size: 40_000, level: 34_000, residents: 100, now: evening)
+  ask(edit state, "tower", size: 90_000, level: 70_000, residents: 200, now: evening)
+  book_at(edit state, evening)
+  expect booked(state) == ["house=405 flats=6000 tower=2595"]
+}
+
+test "a last load isn't held back for a stop that there's no time for" {
+  var state = town()
+  ask(edit state, "x", size: 9_300, now: evening)
+  book_at(edit state, evening)
+  expect booked(state) == ["x=9000"] and cuts_of(state, "x") == ["300 no_tanker"]
+}

@@ -21,6 +21,11 @@ pub fn Turn.entry_share(self) -> Smallest {
   (2 * @smallest).ceil_div(2 * @wait + 1)
 }
 
+// What a load should bring a building that `wants` these liters, which is none if it wants none.
+pub fn Turn.at_least_smallest(self, wants: Liters) -> Liters {
+  if wants == 0 { 0 } else { max(wants, @smallest) }
+}
+
 // The line has risen at least this far, if a building has been given these liters.
 pub fn Turn.line_shown(self, need: Need, liters: Liters) -> Line {
   line_for(need, if liters > @smallest { liters } else { min(liters, @entry_share()) })

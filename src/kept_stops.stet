@@ -1,0 +1,38 @@
+// What a source can bring on the stops that a round of planning has kept, if none may be too small.
+import ./loads { Load }
+import ./plan { Applicant, Source }
+import ./sharing { Grants }
+import ./smallest { least_stop }
+import ./tank { Liters }
+
+// Kept stops are filled earliest first. Where that would leave too little for an applicant's next
+// stop, or for a new one, this is what to hold back from the earlier ones, if they can spare it.
+pub fn to_hold_back(
+  source: Source,
+  applicants: [Applicant],
+  fullest: [Load],
+  take due: Grants,
+) -> Map<Size, Liters> {
+  var can_spare = Map<Size, Int>(), lacking = Map<Size, Liters>()
+  for load in fullest {
+    for drop in load.drops {
+      least =
+        least_stop(applicants[drop.order].turn.smallest, source.vehicles[load.vehicle].capacity)
+      if least == 0 { continue }
+      edit owed = due.get_or_insert(drop.order, 0)
+      if owed >= drop.liters {
+        can_spare.get_or_insert(drop.order, 0) += drop.liters - least
+      }
+
+      if 0 < owed < least { lacking[drop.order] = least - owed }
+      owed -= min(owed, drop.liters)
+    }
+  }
+
+  for at, owed in due {
+    if 0 < owed < applicants[at].turn.smallest { lacking[at] = applicants[at].turn.smallest - owed }
+  }
+
+  lacking.retain((at, liters) => liters <= (can_spare.get(at) else 0))
+  lacking
+}
