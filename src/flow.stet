@@ -26,6 +26,10 @@ pub spec fn Member.from(self, source: Int) -> Int {
   @links.sum(link => if link.source == source { link.liters } else { 0 })
 }
 
+pub fn Member.link_to(self, source: Size) -> edit Link {
+  @links.first_where(link => link.source == source) else panic("it has no link to that source")
+}
+
 // What it lacks of its share at a line. This is negative if it has more.
 pub fn Member.want(self, line: Line) -> Int { share_at(@need, line) - @drawn() }
 
@@ -35,6 +39,10 @@ pub data Network { members: List<Member>, spare: List<Size> }
 // The positions of some members, and whether each source is theirs. Only the links between the two
 // are drawn on, and the rest stay as they are.
 pub data Group { members: List<Size>, sources: List<Bool> }
+
+pub fn Group.of_all(members: Size, sources: Size) -> Group {
+  Group { members: List.filled_by(members, at => Size(at)), sources: List.filled(sources, true) }
+}
 
 // The members that can't all be brought up to a line, and the sources that they've emptied.
 pub data Short { members: List<Bool>, sources: List<Bool> }

@@ -64,11 +64,7 @@ pub fn share(take members: List<Member>, water: [Size], moves_back: Bool = true)
 
   claim is_well_shared(result, old members, water)
 
-  everyone = Group {
-    members: List.filled_by(members.size, at => Size(at)),
-    sources: List.filled(water.size, true),
-  }
-
+  everyone = Group.of_all(members.size, water.size)
   var network = Network { members, spare: copy water }
   prove every at in 0..network.members.size {
     everyone.members[at] == at and everyone.members.has(at)
@@ -82,7 +78,25 @@ pub fn share(take members: List<Member>, water: [Size], moves_back: Bool = true)
   grants
 }
 
-fn grants_of(members: [Member], source_count: Size) -> List<Grants> {
+// Returns the members, drawing as much of their room as can be had, and who is short of it.
+pub fn draw_all(
+  take members: List<Member>,
+  water: [Size],
+  moves_back: Bool,
+) -> (List<Member>, Short) {
+  proved require every member in members {
+    every link in member.links { link.liters == 0 }
+  }
+
+  everyone = Group.of_all(members.size, water.size)
+  var network = Network { members, spare: copy water }
+  draw_preferred(edit network, everyone, top_line)
+  short = network.draw_up_to(everyone, top_line)
+  if moves_back { move_to_first_sources(edit network, everyone) }
+  (network.members, short)
+}
+
+pub fn grants_of(members: [Member], source_count: Size) -> List<Grants> {
   proved require every member in members {
     every link in member.links { link.source < source_count }
   }

@@ -48,6 +48,18 @@ pub fn Claimant.of(need: Need, turn: Turn, place: Int) -> Claimant {
   Claimant { need, least: min(turn.smallest, need.room), entry: (line, place) }
 }
 
+// What it claims if it can take no more than `most`.
+pub fn Claimant.within(self, most: Size) -> Claimant {
+  Claimant { ..self, need: Need { ..@need, room: min(@need.room, most) }, least: min(@least, most) }
+}
+
+// What it still claims, once it has had these liters.
+pub fn Claimant.after(self, liters: Liters) -> Claimant {
+  require liters <= @need.room
+
+  Claimant { ..self, need: @need.after(liters), least: max(@least - liters, 0) }
+}
+
 // What it's due at the point when someone comes in.
 pub fn Claimant.share_by(self, entry: Entry) -> Liters {
   if @least == 0 or @entry <= entry { max(@least, share_at(@need, entry.0)) } else { 0 }

@@ -1,0 +1,96 @@
+// Takes turns at the water of several sources, when each building can only draw on some of them.
+//
+// As in src/sharing.stet, the buildings start as one group, which is split wherever its water can't
+// get to some of them. So one that sits out only holds up those who'd come in for the same water.
+// How much a building draws on each source is left to src/parts.stet to put right.
+import ./flow { Link, Member, Short }
+import ./rationing { Need }
+import ./sharing
+import ./tank { Liters }
+import ./turns { Claimant, Turn }
+
+// Returns the members, drawing what they're due. They're in the order of the queue.
+pub fn share(members: [Member], waits: [Turn], water: [Size], moves_back: Bool) -> List<Member> {
+  var shared = copy members
+  everyone = List.filled_by(members.size, at => {
+    Member { need, links } = members[at]
+    Entrant.of(at, Claimant.of(need, waits[at], at), links)
+  })
+
+  settle(edit shared, everyone, water, moves_back)
+  shared
+}
+
+// The member that's `at` this position, with what it still claims and may still draw on.
+data Entrant { at: Size, claimant: Claimant, links: List<Link> }
+
+fn Entrant.of(at: Size, claimant: Claimant, take links: List<Link>) -> Entrant {
+  Entrant { at, claimant: claimant.within(links.sum(link => Int(link.limit))), links }
+}
+
+// allow(may-not-terminate): one part has fewer sources, and the other fewer members
+fn settle(edit shared: List<Member>, take group: List<Entrant>, water: [Size], moves_back: Bool) {
+  group.retain(each => each.claimant.need.room > 0)
+  if group.is_empty() { return }
+
+  var own = List.filled(water.size, Size(0))
+  for each in group {
+    for link in each.links { own[link.source] = water[link.source] }
+  }
+
+  (drawn, short) = draw_by_one_turn(group, own, moves_back)
+  var lower = List<Entrant>(), higher = List<Entrant>()
+  is_split = short.members.has(true)
+  for at, member in drawn {
+    var Entrant { at: position, claimant, links } = group[at]
+    if is_split and not short.members[at] and links.any(link => not short.sources[link.source]) {
+      links.retain(link => not short.sources[link.source])
+      higher.push(Entrant.of(position, claimant, links))
+      continue
+    }
+
+    // A short member has drawn all that it may on any source that isn't short.
+    for link in member.links {
+      if short.sources[link.source] or link.liters == 0 { continue }
+      shared[position].link_to(link.source).liters = link.liters
+      own[link.source] -= link.liters
+      claimant = claimant.after(link.liters)
+    }
+
+    links.retain(link => short.sources[link.source])
+    if not links.is_empty() { lower.push(Entrant.of(position, claimant, links)) }
+  }
+
+  settle(edit shared, lower, own, moves_back)
+  settle(edit shared, higher, own, moves_back)
+}
+
+// Draws the shares that the group would have if its water were all in one place. If any are short
+// of water, that's where the group has to be split, and what they draw is only a trial.
+fn draw_by_one_turn(group: [Entrant], water: [Size], moves_back: Bool) -> (List<Member>, Short) {
+  (claimants, pool) = (group.map(each => each.claimant), water.sum())
+  shares = turns.ration(claimants, pool)
+  is_enough = every at, share in shares { share == claimants[at].need.room }
+  (drawn, short) = draw(group, shares, water, moves_back and is_enough)
+  if short.members.has(true) { return (drawn, short) }
+
+  // Some of the sources may have enough for those who come after the first that sits out.
+  out = turns.first_out(claimants, pool) else return (drawn, short)
+  (tried, spent) = draw(group, claimants.map(each => each.share_by(out)), water, false)
+  has_more = any source, liters in water { liters > 0 and not spent.sources[source] }
+  if has_more { (tried, spent) } else { (drawn, short) }
+}
+
+fn draw(
+  group: [Entrant],
+  shares: [Liters],
+  water: [Size],
+  moves_back: Bool,
+) -> (List<Member>, Short) {
+  members = List.filled_by(group.size, at => Member {
+    need: Need { ..group[at].claimant.need, room: shares[at] },
+    links: group[at].links.map(link => Link { ..link, liters: 0 }),
+  })
+
+  sharing.draw_all(members, water, moves_back)
+}
