@@ -2,8 +2,36 @@
 import ./loads { Load }
 import ./plan { Applicant, Source }
 import ./sharing { Grants }
-import ./smallest { least_stop }
+import ./smallest { Smallest, least_stop }
 import ./tank { Liters }
+
+// The amounts that a source can bring a building. Its kept stops take from `least` up to `kept`
+// liters. With a new stop as well, they take `more` or any amount above that.
+pub data Sizes { least: Liters, kept: Size, more: Size }
+
+pub fn Sizes.of_new_stops(smallest: Smallest) -> Sizes {
+  Sizes { least: smallest, kept: 0, more: smallest }
+}
+
+pub fn Sizes.round_down(self, liters: Liters) -> Liters {
+  if liters < @least { 0 } else if liters < @more { min(liters, @kept) } else { liters }
+}
+
+// For each applicant that these loads stop at.
+pub fn sizes(source: Source, applicants: [Applicant], fullest: [Load]) -> Map<Size, Sizes> {
+  var all = Map<Size, Sizes>()
+  for load in fullest {
+    for drop in load.drops {
+      smallest = applicants[drop.order].turn.smallest
+      least = least_stop(smallest, source.vehicles[load.vehicle].capacity)
+      edit own = all.get_or_insert(drop.order, Sizes { least, kept: 0, more: smallest })
+      own.kept += drop.liters
+      own.more += least
+    }
+  }
+
+  all
+}
 
 // Kept stops are filled earliest first. Where that would leave too little for an applicant's next
 // stop, or for a new one, this is what to hold back from the earlier ones, if they can spare it.

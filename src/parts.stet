@@ -1,0 +1,214 @@
+// Splits each building's share among its sources, so that no part is too small for a stop.
+//
+// A part that's too small is given up, and the building looks for another way to draw its share.
+// Where it finds none, each source that's affected shares its own water again by turns, counting
+// what the others bring. That goes on until no source is unfair or wasteful.
+import ./flow { Link, Member, Network }
+import ./kept_stops { Sizes }
+import ./rationing { Need, line_for }
+import ./sharing { Grants, granted_in_all }
+import ./tank { Liters, supply_rank }
+import ./turns { Claimant, Turn }
+
+// One source's sharing can upset another's, so this could go in a circle.
+const max_passes = 50
+
+// Returns what each source gives, and whether that's fair. `shared` are the `members`, drawing what
+// they're due, and `kept` has the sizes that each source's kept stops allow.
+pub fn split(
+  take members: List<Member>,
+  shared: [Member],
+  waits: [Turn],
+  kept: [Map<Size, Sizes>],
+  water: [Size],
+) -> (List<Grants>, Bool) {
+  var parts = Parts.new(members, waits, kept, water)
+  for at, member in shared {
+    for place, link in member.links {
+      if link.liters > 0 {
+        parts.set(at, place, parts.sizes(at, place).round_down(link.liters))
+      }
+    }
+  }
+
+  var is_stale = List.filled(water.size, false)
+  for at, member in shared {
+    if parts.drawn(at) < member.drawn() { parts.redraw(at, member) }
+    for place, link in member.links {
+      if parts.drawn(at) < member.drawn() and (link.liters > 0 or parts.drawn(at) == 0) {
+        is_stale[link.source] = true
+      }
+    }
+  }
+
+  is_fair = parts.even_out(is_stale)
+  (sharing.grants_of(parts.members, water.size), is_fair)
+}
+
+// `linked` has each source's links, as a member's position and the link's. No member's smallest
+// delivery is more than the `setting`.
+type Parts {
+  members: List<Member>,
+  spare: List<Size>,
+  waits: [Turn],
+  kept: [Map<Size, Sizes>],
+  linked: List<List<(Size, Size)>>,
+  setting: Int,
+}
+
+fn Parts.new(
+  take members: List<Member>,
+  waits: [Turn],
+  kept: [Map<Size, Sizes>],
+  water: [Size],
+) -> Parts {
+  var linked = List.filled(water.size, List<(Size, Size)>())
+  for at, member in members {
+    for place, link in member.links { linked[link.source].push((at, place)) }
+  }
+
+  setting = waits.map(turn => turn.smallest).max() else 0
+  Parts { members, spare: copy water, waits, kept, linked, setting }
+}
+
+fn Parts.link(self, at: Size, place: Size) -> Link { @members[at].links[place] }
+fn Parts.drawn(self, at: Size) -> Int { @members[at].drawn() }
+
+fn Parts.sizes(self, at: Size, place: Size) -> Sizes {
+  @kept[@link(at, place).source].get(at) else Sizes.of_new_stops(@waits[at].smallest)
+}
+
+fn Parts.set(edit self, at: Size, place: Size, liters: Liters) {
+  require @drawn(at) - @link(at, place).liters + liters <= @members[at].need.room
+
+  edit link = @members[at].links[place]
+  @spare[link.source] -= liters - link.liters
+  link.liters = liters
+}
+
+// Draws all that a member was `due` in other parts, if the sources have that to spare.
+fn Parts.redraw(edit self, at: Size, due: Member) {
+  places = List
+    .filled_by(due.links.size, place => Size(place))
+    .sorted_by(place => -due.links[place].liters)
+  parts = @members[at].links.map(link => link.liters)
+  for place in places { @set(at, place, 0) }
+  if @draw_whole(at, places, due.drawn()) { return }
+
+  for place in places { @set(at, place, parts[place]) }
+}
+
+// It draws on its links in this order, or else not at all.
+fn Parts.draw_whole(edit self, at: Size, places: [Size], liters: Int) -> Bool {
+  var rest = liters, parts = List<Liters>()
+  for place in places {
+    (link, sizes, smallest) = (@link(at, place), @sizes(at, place), @waits[at].smallest)
+    var part = sizes.round_down(min(rest, min(link.limit, @spare[link.source])))
+    if 0 < rest - part < smallest { part = sizes.round_down(max(rest - smallest, 0)) }
+    parts.push(part)
+    rest -= part
+  }
+
+  if rest > 0 { return false }
+  for done, place in places { @set(at, place, parts[done]) }
+  true
+}
+
+// Shares again each source that's stale or unfair. Returns whether none is left unfair.
+fn Parts.even_out(edit self, take is_stale: List<Bool>) -> Bool {
+  for pass in 0..max_passes {
+    var has_changed = false
+    for source in 0..@spare.size {
+      if not is_stale[source] and not @is_unfair(source) { continue }
+
+      // One that has lost its turn here may come before somebody at another source.
+      for at in @share_again(source) {
+        for link in @members[at].links {
+          if pass < max_passes / 10 { is_stale[link.source] = true }
+        }
+      }
+
+      is_stale[source] = false
+      has_changed = true
+    }
+
+    if not has_changed { return true }
+  }
+
+  false
+}
+
+// Whether the source keeps water from a member that could take a stop of it, or takes another past
+// that one, by more than rules 4 and 8 overlook.
+fn Parts.is_unfair(self, source: Size) -> Bool {
+  var cut_count = 0, lowest = Int.max_value(), highest = Int.min_value()
+  for (at, place) in @linked[source] {
+    (need, drawn, link) = (@members[at].need, @drawn(at), @link(at, place))
+    if drawn < need.room { cut_count += 1 }
+    if link.limit == need.room and drawn + @waits[at].smallest <= need.room {
+      lowest = min(lowest, supply_rank(need.held + drawn + 2 * @setting + 1, need.residents))
+    }
+
+    if link.liters > 0 {
+      highest = max(highest, supply_rank(need.held + drawn - 2 * @setting, need.residents))
+    }
+  }
+
+  has_water = @spare[source] >= @setting and @spare[source] > cut_count
+  highest >= lowest or (has_water and lowest < Int.max_value())
+}
+
+// Shares all of one source's water by turns. Returns the members that this leaves with nothing.
+fn Parts.share_again(edit self, source: Size) -> List<Size> {
+  var claimants = List<Claimant>(), owners = List<(Size, Size)>(), served = List<Size>()
+  for (at, place) in copy @linked[source] {
+    is_served = @link(at, place).liters > 0
+    if is_served {
+      served.push(at)
+      @set(at, place, 0)
+    }
+
+    for claimant in @claims(at, place, is_served) {
+      claimants.push(claimant)
+      owners.push((at, place))
+    }
+  }
+
+  for done, liters in turns.ration(claimants, @spare[source]) {
+    (at, place) = owners[done]
+    if liters > 0 { @set(at, place, @link(at, place).liters + liters) }
+  }
+
+  served.filter(at => @drawn(at) == 0)
+}
+
+// What a member claims of a source that it's drawing nothing on. It makes a second claim if it
+// needs a new stop for any more than its kept ones can bring.
+fn Parts.claims(self, at: Size, place: Size, was_served: Bool) -> List<Claimant> {
+  (elsewhere, sizes) = (@drawn(at), @sizes(at, place))
+  rest = @members[at].need.after(elsewhere)
+  need = Need { ..rest, room: min(rest.room, @link(at, place).limit) }
+  if need.room < sizes.least { return [] }
+
+  // Only its first water comes by its turn. A stop from another source is made once its share is
+  // enough for one, and then kept while it has any.
+  first = if elsewhere == 0 {
+    Claimant.of(need, @waits[at], at)
+  } else {
+    Claimant {
+      need,
+      least: sizes.least,
+      entry: (line_for(need, if was_served { 1 } else { sizes.least }), at),
+    }
+  }
+
+  if not (0 < sizes.kept < min(sizes.more, need.room)) { return [first] }
+  if need.room < sizes.more { return [first.within(sizes.kept)] }
+  second = Claimant {
+    need: need.after(sizes.kept),
+    least: sizes.more - sizes.kept,
+    entry: (line_for(need, sizes.more), at),
+  }
+
+  [first.within(sizes.kept), second]
+}

@@ -1,0 +1,41 @@
+import ./turn_sharing
+
+const dry = Need { held: 0, room: 6_000, residents: 20 }
+
+fn on(sources: [Size], room: Liters = 6_000) -> Member {
+  Member { need: Need { ..dry, room }, links: sources.map(source => Link { source, limit: room }) }
+}
+
+// The liters that each gets from each source, with a smallest delivery of 1,000. The first source
+// has these `kept` stops.
+fn parts_of(water: List<Size>, members: [Member], kept: [(Size, Sizes)] = []) -> List<List<Int>> {
+  waits = List.filled(members.size, Turn { smallest: 1_000 })
+  var sizes = List.filled(water.size, Map<Size, Sizes>())
+  sizes[0] = Map.of_pairs(kept)
+  (grants, is_fair) =
+    split(members, turn_sharing.share(members, waits, water, true), waits, sizes, water)
+  expect is_fair
+  List.filled_by(members.size, at => grants.map(each => Int(each.get(at) else 0)))
+}
+
+test "a share is split so that no part is too small" {
+  expect parts_of([5_700, 50_000], [on([0, 1])]) == [[5_000, 1_000]]
+  expect parts_of([1_200, 50_000], [on([0, 1], 1_500)]) == [[0, 1_500]]
+  expect parts_of([6_300, 50_000], [on([0]), on([0, 1])]) == [[6_000, 0], [0, 6_000]]
+}
+
+test "a part that can't be made large enough is left out" {
+  expect parts_of([1_200, 1_200], [on([0, 1], 1_500)]) == [[1_200, 0]]
+}
+
+test "one whose turn has come keeps it, although its share lay across two sources" {
+  five = List.filled(5, on([0, 1]))
+  expect parts_of([1_650, 1_650], five) == [[1_650, 0], [0, 1_650], [0, 0], [0, 0], [0, 0]]
+  expect parts_of([2_050, 1_250], five) == [[1_025, 0], [1_025, 0], [0, 1_250], [0, 0], [0, 0]]
+}
+
+test "what's too little for a stop beside the kept ones goes to the others" {
+  kept: List<(Size, Sizes)> = [(0, Sizes { least: 1_000, kept: 1_200, more: 2_000 })]
+  expect parts_of([3_000], [on([0]), on([0])], kept) == [[1_200], [1_800]]
+  expect parts_of([4_000], [on([0]), on([0])], kept) == [[2_000], [2_000]]
+}
