@@ -432,6 +432,8 @@ fn Booking.explain_cuts(self, edit state: State, planned: Plan, now: Moment) {
       :source => no_source
       :tankers => :no_tanker
       :tankers_at(source) => :no_tanker_at(state.filling_point(@points[source]).name)
+      :size => :too_small(@applicants[at].turn.smallest)
+      :turn => :waiting_turn(@applicants[at].turn)
       :water(source) => {
         elsewhere = state.unsent_elsewhere(@buildings[at], @points[source])
         shortages[source].reason(@applicants[at].need, outcome.carried, elsewhere)

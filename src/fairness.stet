@@ -291,7 +291,10 @@ fn check_source(
   prove everyone == range_list(0, applicants.size)
   prove if has_sound_trips(state) { cut.size == cut_in_reach(booking, reaches, state, source) }
   left = after_its_trips(booking, state, source)
-  passed_over = cut.filter(at => left.has_time_for(applicants[at]))
+  setting = state.smallest_delivery
+  passed_over = cut.filter(
+    at => applicants[at].need.room - totals[at] >= setting and left.has_time_for(applicants[at])
+  )
   if passed_over.is_empty() { return Shared {} }
 
   prove if has_sound_trips(state) {
@@ -303,12 +306,13 @@ fn check_source(
 
   prove passed_over.has(passed_over[0])
   served = everyone.filter(at => (given.get(buildings[at]) else 0) > 0)
-  best = served.max_by(at => Supply.of(applicants[at], totals[at]).rank())
+  best = served.max_by(at => Supply.of(applicants[at], totals[at]).least(setting).rank())
   Shared {
     is_fair: not state.last_booking.has_settled or best is not some(top) or passed_over.all(at => {
-      not Supply.of(applicants[top], totals[top]).passes(Supply.of(applicants[at], totals[at]))
+      own = Supply.of(applicants[at], totals[at])
+      not Supply.of(applicants[top], totals[top]).least(setting).passes(own.most(setting))
     }),
-    wastes_nothing: left.water - given.values().sum() <= cut.size,
+    wastes_nothing: left.water - given.values().sum() <= max(cut.size, setting - 1),
   }
 }
 

@@ -58,8 +58,13 @@ test "with a setting, a fall may be uneven by twice that in each share, and no m
 }
 
 // A dry building and a wetter one are booked from `water`, and then `spoil` changes the booking.
-fn broken_by_booking(water: Int, spoil: fn(edit State), now: Moment = dawn) -> Text? {
-  var before = town(allowance: water)
+fn broken_by_booking(
+  water: Int,
+  spoil: fn(edit State),
+  now: Moment = dawn,
+  setting: Int = 0,
+) -> Text? {
+  var before = State { ..town(allowance: water), smallest_delivery: setting }
   for (id, level) in [("dry", 0), ("wetter", 3_000)] { add_waiting(edit before, id, level) }
   var after = copy before
   book_at(edit after, now)
@@ -91,6 +96,19 @@ test "a booking may keep back only a liter for each building that it cuts" {
     9_000,
     state => for id in ["dry", "wetter"] { take_from(edit state, id, 1) },
   ) is none
+}
+
+test "with a setting, a booking may be uneven by twice that in each share, and no more" {
+  expect broken_by_booking(7_000, state => move_to_wetter(edit state, 200), setting: 100) is none
+  expect broken_by_booking(7_000, state => move_to_wetter(edit state, 201), setting: 100)
+    == "a booking cuts the best-supplied first"
+}
+
+test "with a setting, a booking may overlook a cut or a point's last liters, if they're under it" {
+  water = each(7_000, 50_000)
+  expect broken_by_booking(water, state => take_from(edit state, "dry", 99), setting: 100) is none
+  expect broken_by_booking(water, state => take_from(edit state, "dry", 100), setting: 100)
+    == waste_rule
 }
 
 test "a booking that serves nobody is refused" {

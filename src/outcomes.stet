@@ -1,6 +1,7 @@
 // What a day's loads leave each building short of, and why.
 import ./loads { Load, carried_for }
 import ./plan { Applicant, Source, is_safe }
+import ./rationing { Line, top_line }
 import ./tank { Liters }
 
 // What became of the room in one tank. `lack` is none if nothing was cut.
@@ -12,6 +13,8 @@ pub type Lack =
   | water(Size)       // Every source in reach has run out, and this is the one to name.
   | tankers           // No tanker in reach has time.
   | tankers_at(Size)  // Some do, but none at this source, which has water that's due to it.
+  | size              // A source could bring it, but it's too little for a stop.
+  | turn              // It gets nothing, since its turn hasn't come.
 
 pub fn of(
   sources: [Source],
@@ -69,7 +72,9 @@ pub fn could_give_way(
   liters = carried(timetable, applicants.size)
   ends = ends_of_day(sources, applicants, reaches, timetable, liters)
   has_choice = List.filled_by(applicants.size, at => reaches[at].any(source => {
-    ends[source].has_water and ends[source].left.has_time_for(applicants[at])
+    ends[source].has_water
+      and ends[source].left.water >= applicants[at].turn.smallest
+      and ends[source].left.has_time_for(applicants[at])
   }))
 
   serves_chooser = ends.map(end => end.served.any(at => has_choice[at]))
@@ -86,8 +91,8 @@ pub fn could_give_way(
 }
 
 // How a source ends the day. `top_rank` is that of the best-supplied applicant that it has
-// `served`.
-data End { left: Source, has_water: Bool, served: Set<Size>, top_rank: Int }
+// `served`, and its water is known to have risen to the `line`.
+data End { left: Source, has_water: Bool, served: Set<Size>, top_rank: Int, line: Line }
 
 fn ends_of_day(
   sources: [Source],
@@ -109,27 +114,46 @@ fn ends_of_day(
     drops = timetable[source].flat_map(load => load.drops)
     ranks = drops.map(drop => applicants[drop.order].rank_with(carried[drop.order]))
     left = sources[source].after(timetable[source])
+    has_water = left.water > rounding[source]
+    lines = drops.map(drop => {
+      applicants[drop.order].turn.line_shown(applicants[drop.order].need, carried[drop.order])
+    })
+
     End {
       left,
-      has_water: left.water > rounding[source],
+      has_water,
       served: Set.of(drops.map(drop => drop.order)),
       top_rank: ranks.max() else 0,
+      line: if has_water { top_line } else { lines.max() else 0 },
     }
   })
 }
 
 // Water is due to an applicant if it's left unbooked, or takes another further. Only a lack of
-// tankers can keep that from it.
+// tankers can keep that from it, or its smallest delivery.
 fn lack_of(at: Size, applicant: Applicant, carried: Liters, reach: [Size], ends: [End]) -> Lack {
   nearest = reach.first() else return :source
   next_rank = applicant.rank_with(carried + 1)
   due = reach.filter(source => ends[source].has_water or ends[source].top_rank >= next_rank)
+  cut = applicant.need.room - carried
+  could_bring_it = cut < applicant.turn.smallest and due.any(source => {
+    End { left, served, top_rank, .. } = ends[source]
+    left.has_time_for(applicant)
+      and (left.water >= cut or (top_rank >= next_rank and not served.has(at)))
+  })
+
+  if could_bring_it { return :size }
   if due.first_where(source => not ends[source].left.has_time_for(applicant)) is some(busy) {
     return if reach.any(source => ends[source].left.has_time_for(applicant)) {
       :tankers_at(busy)
     } else {
       :tankers
     }
+  }
+
+  if carried == 0
+      and reach.any(source => applicant.turn.holds_back(applicant.need, ends[source].line)) {
+    return :turn
   }
 
   :water(reach.first_where(source => ends[source].served.has(at)) else nearest)

@@ -34,7 +34,7 @@ pub fn split(
   var is_stale = List.filled(water.size, false)
   for at, member in shared {
     if parts.drawn(at) < member.drawn() { parts.redraw(at, member) }
-    for place, link in member.links {
+    for link in member.links {
       if parts.drawn(at) < member.drawn() and (link.liters > 0 or parts.drawn(at) == 0) {
         is_stale[link.source] = true
       }

@@ -22,6 +22,9 @@ pub data Applicant {
   turn: Turn = Turn {},
 }
 
+// They do whenever the setting is above 0.
+pub fn has_turns(applicants: [Applicant]) -> Bool { applicants.any(each => each.turn.smallest > 0) }
+
 // One that `may_spread` its loads among neighbors does so if its tankers are too few.
 pub data Source {
   position: Position,

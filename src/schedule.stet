@@ -13,16 +13,18 @@ import ./loads {
   total_on,
 }
 import ./outcomes
+import ./parts
 import ./passing_over
 import ./plan {
-  Applicant, Source, Timetable, are_reaches, carried_in_all, cut_in_reach, is_cut_near, is_fair,
-  is_safe, lanes_of, wastes_nothing,
+  Applicant, Source, Timetable, are_reaches, carried_in_all, cut_in_reach, has_turns, is_cut_near,
+  is_fair, is_safe, lanes_of, wastes_nothing,
 }
 import ./rationing { Need, ration }
 import ./sharing { Grants, granted, granted_in_all, is_left_short, is_well_shared }
 import ./smallest { least_stop }
 import ./state { Capacity, Width }
 import ./tank { Liters }
+import ./turn_sharing
 import ./turns { Claimant }
 
 pub data Schedule { loads: Timetable, has_settled: Bool }
@@ -138,14 +140,14 @@ fn next_round(
   fullest = List.filled_by(sources.size, at => all_topped_up(sources[at], served, kept[at]))
   linked = members(left, applicants, reaches, kept, fullest)
   spec unshared = linked
-  grants = sharing.share(linked, sources.map(source => source.water), is_early)
+  (grants, is_even) = share(sources, applicants, fullest, linked, is_early)
 
   attempts =
     List.filled_by(sources.size, at => attempt(sources[at], served, fullest[at], grants[at]))
   loads = attempts.map(each => each.refilled + each.packed)
   proof attempts_are_safe(sources, applicants, grants, attempts, loads)
   if attempts.all(each => each.stranded.is_empty()) {
-    is_settled = every at, each in attempts { each.left.vehicles == left[at].vehicles }
+    is_settled = is_even and every at, each in attempts { each.left.vehicles == left[at].vehicles }
     proof {
       if is_settled {
         settled_is_fair(sources, applicants, reaches, left, unshared, grants, attempts, loads)
@@ -170,6 +172,23 @@ fn next_round(
   }
 
   keep_spent(sources, applicants, served, reaches, attempts, loads, is_early)
+}
+
+// Returns what each source gives its `members`, and whether that's fair.
+fn share(
+  sources: [Source],
+  applicants: [Applicant],
+  fullest: Timetable,
+  take members: List<Member>,
+  moves_back: Bool,
+) -> (List<Grants>, Bool) {
+  water = sources.map(source => source.water)
+  if not has_turns(applicants) { return (sharing.share(members, water, moves_back), true) }
+
+  waits = applicants.map(each => each.turn)
+  kept = List.filled_by(sources.size, at => kept_stops.sizes(sources[at], applicants, fullest[at]))
+  shared = turn_sharing.share(members, waits, water, moves_back)
+  parts.split(members, shared, waits, kept, water)
 }
 
 // Ends a round in which some were stranded, by keeping the loads of the tankers that ran out of

@@ -1,12 +1,13 @@
 // Bookings and cuts with a setting of 1,000 liters.
 import time { Date }
 import ./address { Latitude, Location }
-import ./dispatch
+import ./dispatch { DeliveryNote }
 import ./queue
 import ./revisions
 import ./samples { book_at, booked, cuts_of, dawn, monday }
 import ./state { Building, FillingPoint, State, Tanker }
 import ./tank { Liters, Residents, TankSize }
+import ./trip { Stop }
 
 const noon = dawn + 6h
 
@@ -238,4 +239,95 @@ test "a last load isn't held back for a stop that there's no time for" {
   ask(edit state, "x", size: 9_300, now: evening)
   book_at(edit state, evening)
   expect booked(state) == ["x=9000"] and cuts_of(state, "x") == ["300 no_tanker"]
+}
+
+// Sends every trip in its order, and records each stop in full.
+fn deliver_all(edit state: State) {
+  for (id, trip) in state.trips.all_by(it => it.unsent).to_list().sorted_by(row => row.1.starts) {
+    dispatch.send(edit state, id, trip.starts)
+    for Stop { building, liters, arrives, .. } in trip.stops {
+      dispatch.deliver(edit state, id, DeliveryNote { building, liters }, arrives)
+    }
+  }
+}
+
+// Books a day at noon with A's allowance as it was on the first, and returns its trips.
+fn book_day(edit state: State, number: Int) -> List<Text> {
+  state.allowances.put((day(number), "A"), state.allowance(monday, "A"))
+  earlier = state.trips.all_by(it => it.start).keys().count(id => state.trip(id).is_sent())
+  book_at(edit state, noon + (number - 1) * 24h)
+  copy booked(state)[earlier..]
+}
+
+test "in a shortage, fewer buildings get useful deliveries, and the rest go first the next day" {
+  var state = State { ..town(3_300), smallest_delivery: 0 }
+  for id in ["1", "2", "3", "4", "5"] { ask(edit state, id) }
+  expect book_day(edit state, 1) == ["1=660 2=660 3=660 4=660 5=660"]
+
+  state.smallest_delivery = 1_000
+  expect book_day(edit state, 1) == ["1=1100 2=1100 3=1100"]
+  for id in ["1", "2", "3"] { expect cuts_of(state, id) == ["4900 rationed"] }
+  for id in ["4", "5"] { expect cuts_of(state, id) == ["6000 waiting_turn"] }
+
+  deliver_all(edit state)
+  expect book_day(edit state, 2) == ["4=1100 5=1100 1=1100"]
+}
+
+// Runs three days, on which House has to wait. It does `each_day` before the booking.
+fn after_three_days(each_day: fn(edit State, Int)) -> State {
+  var state = town(3_400)
+  ask(edit state, "flats", size: 9_000, residents: 60)
+  ask(edit state, "house", residents: 8)
+  for number in 1..=3 {
+    each_day(edit state, number)
+    expect book_day(edit state, number) == ["flats=3400"]
+    deliver_all(edit state)
+  }
+
+  state
+}
+
+test "a small household's turn comes as it waits, whether or not it asks again" {
+  asks_again = each(false, true)
+  var state = after_three_days((town, number) => {
+    if asks_again { queue.ask(edit town, "house", noon + (number - 1) * 24h) }
+  })
+
+  for at, wait in ["1 day", "1 day", "2 days"] {
+    expect explanation(state, "house", day(at + 1))
+      .ends_with("smallest delivery is 1,000 liters, and its wait is {wait}.")
+  }
+
+  expect book_day(edit state, 4) == ["house=1000 flats=2400"]
+}
+
+test "withdrawing and asking again begins the wait again" {
+  var state = after_three_days((town, number) => if number == 3 {
+    revisions.withdraw(edit town, "house", noon + 48h)
+    queue.ask(edit town, "house", noon + 48h)
+  })
+
+  expect book_day(edit state, 4) == ["flats=3400"]
+}
+
+test "a building that's above the line is rationed, although another's delivery takes it further" {
+  var state = town(1_000)
+  ask(edit state, "house", residents: 8)
+  ask(edit state, "flats", size: 9_000, level: 900, residents: 8)
+  book_at(edit state, noon)
+  expect booked(state) == ["house=1000"] and cuts_of(state, "flats") == ["8100 rationed"]
+}
+
+test "an order is split between points so that no part is too small" {
+  state = booked_with_b(5_700, 13.06)
+  expect stops(state, "x") == [("A", 5_000), ("B", 1_000)] and cuts_of(state, "x").is_empty()
+}
+
+test "a part that has to be left out for its size is cut as too small" {
+  var state = town(1_200)
+  add_point(edit state, "B", 13.06, 1_200)
+  ask(edit state, "x", level: 4_500)
+  book_at(edit state, noon)
+  expect booked(state) == ["x=1200"] and cuts_of(state, "x") == ["300 too_small"]
+  expect explanation(state, "x").contains("1,000 liters")
 }
