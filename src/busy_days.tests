@@ -112,23 +112,25 @@ fn withdraw_and_ask_again(edit state: State, id: Str, now: Moment) {
   expect queue.place(state, id, now) >= place
 }
 
-// Whoever is cut has to end with as much for each resident as anyone who still gets water.
+// Whoever is cut has to end with as much for each resident as anyone who still gets water,
+// overlooking twice the setting.
 fn change_allowance(edit state: State, point: Str, liters: Int, now: Moment) {
   day = calendar.current_day(now)
   before = copy state
   revisions.set_allowance(edit state, day, point, liters, now)
 
+  slack = 2 * state.smallest_delivery
   var least_of_cut = F64.infinity(), most_of_served = 0.0
   for (id, building) in state.buildings.all().to_list() {
     supply =
       building.tank.level_at(calendar.next_start(now)) + total_liters(state.awaited_visits(id))
     (kept, residents) = (unsent_liters(state, id, point), F64(building.tank.residents))
     if kept < unsent_liters(before, id, point) {
-      least_of_cut = min(least_of_cut, F64(supply + 1) / residents)
+      least_of_cut = min(least_of_cut, F64(supply + slack + 1) / residents)
     }
 
     if kept > 0 {
-      most_of_served = max(most_of_served, F64(supply) / residents)
+      most_of_served = max(most_of_served, F64(supply - slack) / residents)
     }
   }
 
@@ -170,11 +172,13 @@ fn missed_liters(state: State, day: Date, id: Str) -> Int {
     + state.allotment(day, id).cuts.filter(cut => cut.reason is :not_sent).sum(cut => cut.liters)
 }
 
-test "no run of reports, bookings, falls and deliveries breaks a rule" (seed: u64) {
-  set_time_limit(120s)
+// If it `has_setting`, that changes every 50 steps.
+fn expect_rules_kept(seed: u64, has_setting: Bool) {
   var rng = random.new(seed), now = dawn
   var state = any_town(edit rng)
-  for _ in 0..200 {
+  for number in 0..200 {
+    if has_setting and number % 50 == 0 { state.smallest_delivery = 1 + rng.below(2_000) }
+
     // Now and then the clock is set back.
     now += (rng.below(2_000) - 200) * 1s
     before = copy state
@@ -186,4 +190,14 @@ test "no run of reports, bookings, falls and deliveries breaks a rule" (seed: u6
     saved_state.run_rules(before, state, edit tx)
     expect tx.broken_rule.map(rule => "{rule.text()}") == none
   }
+}
+
+test "no run of reports, bookings, falls and deliveries breaks a rule" (seed: u64) {
+  set_time_limit(120s)
+  expect_rules_kept(seed, false)
+}
+
+test "nor does one with a setting" (seed: u64) {
+  set_time_limit(120s)
+  expect_rules_kept(seed, true)
 }

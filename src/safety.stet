@@ -15,6 +15,25 @@ pub fn guard_bookings(before: State, after: State, edit tx: Tx) {
   tx.guard_rule("a tanker fits the lane", kept.lanes)
   tx.guard_rule("bookings fit the allowance", kept.water)
   tx.guard_rule("every cut is explained", kept.cuts)
+
+  large_enough = after.trips.all_changes(before.trips, (_, was, now) => {
+    now is not some(trip) or trip.is_sent() or stops_are_large_enough(after, trip, was)
+  })
+
+  tx.guard_rule("no stop is booked or cut too small", large_enough)
+}
+
+// A stop that's as it `was` may have become too small, as when the setting rises.
+fn stops_are_large_enough(state: State, trip: Trip, was: Trip?) -> Bool {
+  trip.stops.all(stop => {
+    if stop.liters >= state.smallest_delivery or (was is some(whole) and whole.stops.has(stop)) {
+      return true
+    }
+
+    tank = state.building(stop.building).tank
+    stop.liters >= 135 * tank.residents
+      or 2 * stop.liters >= min(tank.size, state.tanker(trip.tanker).capacity_liters)
+  })
 }
 
 // Whether a change has kept each of the rules.

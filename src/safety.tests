@@ -1,4 +1,6 @@
 // These break each rule on purpose, as only a bug could.
+import ./booking { record_cut }
+import ./cuts { Cut }
 import ./samples { add_waiting, book_at, dawn, monday, town }
 import ./state { NarrowLane }
 
@@ -55,4 +57,21 @@ test "bookings fit the allowance" {
 test "every cut is explained" {
   expect broken_rule(state => edit_second_trip(edit state, trip => { trip.stops[0].liters -= 1 }))
     == "every cut is explained"
+}
+
+fn broken_by_cut_to(liters: Int) -> Text? {
+  broken_rule(state => {
+    state.smallest_delivery = 1_000
+    edit_second_trip(edit state, trip => { trip.stops[0].liters = liters })
+    record_cut(edit state, monday, "b", Cut {
+      at: dawn,
+      liters: 3_000 - liters,
+      reason: :less_room,
+    })
+  })
+}
+
+test "no stop is booked or cut too small" {
+  expect broken_by_cut_to(1_000) is none
+  expect broken_by_cut_to(999) == "no stop is booked or cut too small"
 }

@@ -89,7 +89,7 @@ fn tankers_that_fit(state: State, point: Str, building: Building) -> List<Text> 
 // Nearest first.
 fn reach(state: State, building: Building) -> List<Text> {
   able = state.filling_points.all().keys().filter(point => {
-    state.allowance(monday, point) >= 500
+    state.allowance(monday, point) >= max(500, state.smallest_delivery)
       and not tankers_that_fit(state, point, building).is_empty()
   })
 
@@ -347,5 +347,170 @@ test "a last load goes to three days, then toward equal days, and then to the ne
   for at, liters in last_load(tanks) {
     // Rounding leaves under a liter for each stop, and those go to the first.
     expect (served(state)[at].from("point") - liters).abs() < 3
+  }
+}
+
+// Its buildings have waited for up to a week, and in some towns the tankers are very small.
+fn town_with_setting(edit rng: Rng, fleets: [Int], now: Moment) -> State {
+  var before = any_town(edit rng, fleets, now, [0.1, 0.3, 1.0][rng.below(3)])
+  before.smallest_delivery = [1, 1_000, 2_000, 1 + rng.below(2_000)][rng.below(4)]
+  for id in before.requests.all().keys() {
+    expect before.requests.update(id, request => { request.asked_at -= rng.below(8) * 24h })
+  }
+
+  (has_small_tankers, divisor) = (rng.below(4) == 0, [1, 1, 3, 8][rng.below(4)])
+  for id in before.tankers.all().keys() {
+    if has_small_tankers and rng.below(2) == 0 {
+      expect before.tankers.update(id, tanker => {
+        tanker.capacity_liters = 500 + rng.below(3_000)
+      })
+    }
+  }
+
+  for (key, liters) in before.allowances.all().to_list() {
+    before.allowances.put(key, liters / divisor)
+  }
+
+  var state = copy before
+  book_at(edit state, now)
+  expect state.last_booking.has_settled
+  expect_stored_rules(before, state, now)
+  state
+}
+
+fn Served.room(self) -> Int { @tank.size - @supply() }
+
+fn Served.smallest(self, setting: Int) -> Int {
+  [setting, 135 * @tank.residents, (@tank.size + 1) / 2].min() else 0
+}
+
+fn Served.plus(self, liters: Int) -> Served {
+  var changed = copy self
+  changed.liters[""] = liters
+  changed
+}
+
+fn expect_no_small_stop(state: State, all: [Served]) {
+  for building in all {
+    for visit in state.visits_on(monday, building.id) {
+      expect visit.stop.liters >= building.smallest(state.smallest_delivery)
+        or visit.stop.liters * 2 >= state.tanker(visit.tanker).capacity_liters
+    }
+  }
+}
+
+fn expect_true_reason(state: State, all: [Served], building: Served, now: Moment) {
+  (smallest, id) = (building.smallest(state.smallest_delivery), building.id)
+  due = building.reach.filter(point => {
+    has_water(state, all, point) or favors_another(all, point, building)
+  })
+
+  busy = due.filter(point => not has_time(state, point, id, now))
+  [cut] = state.allotment(monday, id).cuts else panic("it should have one cut")
+  match cut.reason {
+    :too_small(liters) => expect liters == smallest and cut.liters < smallest
+    :waiting_turn(turn) => {
+      expect building.liters.is_empty() and not due.is_empty() and busy.is_empty()
+      expect turn.smallest == smallest
+        and turn.wait == max((now - state.request(id).asked_at).seconds() / 86_400, 1)
+    }
+    :rationed(shortage) => {
+      expect busy.is_empty()
+      expect_true_figures(state, all, building, shortage)
+    }
+    else => expect cut.reason.code() == "no_tanker" and not busy.is_empty()
+  }
+}
+
+// Rules 4, 6, 8, 10 and 11.
+fn expect_rules_with_setting(seed: u64) {
+  var rng = random.new(seed)
+  (now, fleets): (Moment, List<Int>) = match rng.below(3) {
+    0 => (dawn, [0, 25, 25, 25])
+    1 => (dawn + 8h + rng.below(360) * 1m, [0, 1, 1, 2, 6])
+    else => (dawn + 8h + rng.below(360) * 1m, [0, 1, 1, 2])
+  }
+
+  state = town_with_setting(edit rng, fleets, now)
+  (all, setting) = (served(state), state.smallest_delivery)
+  expect_no_small_stop(state, all)
+  for building in all {
+    expect building.liters.all((point, _) => building.reach.has(point))
+    if not building.is_cut() or building.reach.is_empty() { continue }
+    expect_true_reason(state, all, building, now)
+    if building.room() < setting { continue }
+    for point in building.reach.filter(each => has_time(state, each, building.id, now)) {
+      unbooked = state.allowance(monday, point) - all.sum(each => each.from(point))
+      expect unbooked < setting or not has_water(state, all, point)
+      expect not all.any(other => {
+        other.from(point) > 0 and other.plus(-2 * setting).passes(building.plus(2 * setting))
+      })
+    }
+  }
+
+  var to_three_days = Map.of(all, each => (each.id, each.three_days() - each.tank.level))
+  for trip in state.trips.all_by(it => it.start).values() {
+    for stop in trip.stops { to_three_days[stop.building] -= stop.liters }
+    if trip.stops.any(stop => to_three_days[stop.building] < -2 * setting) {
+      expect not all.any(each => {
+        each.room() >= setting and passes_over(state, trip, each.plus(2 * setting))
+      })
+    }
+  }
+}
+
+test "with a setting, a booking overlooks no more than it may, and its reasons are true" (
+  seed: u64,
+) {
+  expect_rules_with_setting(seed)
+}
+
+test "with a setting, and enough water and tankers at each point, every tank is filled" (
+  seed: u64,
+) {
+  var rng = random.new(seed)
+  var state = town_with_setting(edit rng, [25], dawn)
+  for point in state.filling_points.all().keys() { state.allowances.put((monday, point), 500_000) }
+  book_at(edit state, dawn)
+  for building in served(state) {
+    if building.tank.size - building.tank.level < building.smallest(state.smallest_delivery) {
+      expect building.liters.is_empty()
+    } else if cuts_of(state, building.id).all(cut => not cut.ends_with("no_tanker")) {
+      expect not building.is_cut()
+    }
+  }
+}
+
+test "with a setting, a fall leaves no stop too small, and its figures are true" (seed: u64) {
+  var rng = random.new(seed)
+  booked = town_with_setting(edit rng, ample_fleets, dawn)
+  (before, point, setting) = (served(booked), "0", booked.smallest_delivery)
+  var state = copy booked
+  revisions.set_allowance(
+    edit state,
+    monday,
+    point,
+    rng.below(before.sum(each => each.from(point)) + 1),
+    dawn,
+  )
+  expect_stored_rules(booked, state, dawn)
+
+  after = served(state)
+  expect_no_small_stop(state, after)
+  for at, building in after {
+    if building.from(point) == before[at].from(point) { continue }
+    expect not after.any(other => {
+      other.from(point) > 0 and other.plus(-2 * setting).passes(building.plus(2 * setting))
+    })
+
+    for cut in state.allotment(monday, building.id).cuts[
+      booked.allotment(monday, building.id).cuts.size..
+    ] {
+      match cut.reason {
+        :rationed(shortage) => expect_true_figures(state, after, building, shortage)
+        :waiting_turn(_) => expect building.from(point) == 0
+        else => expect cut.reason == :too_small(building.smallest(setting)) and cut.liters < setting
+      }
+    }
   }
 }
