@@ -38,7 +38,8 @@ pub fn capped(
 type StopKey = (Size, Size, Size)
 
 // A load counts what the ones that start before it bring. Those can't bring more instead, or the
-// load would have to be capped again. It may keep what's too little for the neighbor's stop.
+// load would have to be capped again. What's too little for the neighbor's stop may go to those
+// that it's bringing up to three days.
 fn find_caps(
   sources: [Source],
   applicants: [Applicant],
@@ -58,8 +59,9 @@ fn find_caps(
       max(drop.liters - applicants[drop.order].turn.at_least_smallest(wants[drop.order]), 0)
     })
 
+    has_needless_stop = load.drops.any(drop => wants[drop.order] == 0)
     is_unfair = excess > 0 and dry[source].any(one => {
-      excess >= least_stop(applicants[one].turn.smallest, capacity)
+      (has_needless_stop or excess >= least_stop(applicants[one].turn.smallest, capacity))
         and could_serve(load, sources[source], applicants, one)
     })
 
