@@ -90,7 +90,9 @@ building's share, and nothing more.
   order may be split between loads or points, so that no part is too small. A load leaves part full
   if no neighbor needs the rest, or it's too little for a stop.
 - What a building lacks is cut as `too_small` if it's less than its smallest delivery, and a point in
-  reach has a tanker with time, and water that's left or that it gives to better-supplied buildings.
+  reach has a tanker with time, and either has that much left or has a line that would fill the tank.
+- Where tankers are short and planning takes many rounds, a stop on a tanker's full day may be kept
+  ahead of another building's turn, within what rule 4 overlooks.
 - If those loads would leave anyone without a tanker, each point whose tankers are too few spreads
   its loads. A load then first brings the neighbors that it can serve, neediest first, up to three
   days. What's left is shared among those stops toward equal days, and any more goes as above. That

@@ -26,8 +26,8 @@ pub spec fn Member.from(self, source: Int) -> Int {
   @links.sum(link => if link.source == source { link.liters } else { 0 })
 }
 
-pub fn Member.link_to(self, source: Size) -> edit Link {
-  @links.first_where(link => link.source == source) else panic("it has no link to that source")
+pub fn Member.place_of(self, source: Size) -> Size {
+  @links.find_where(link => link.source == source) else panic("it has no link to that source")
 }
 
 // What it lacks of its share at a line. This is negative if it has more.

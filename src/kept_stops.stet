@@ -1,13 +1,14 @@
 // What a source can bring on the stops that a round of planning has kept, if none may be too small.
-import ./loads { Load }
+import ./loads { Drop, Load }
 import ./plan { Applicant, Source }
 import ./sharing { Grants }
 import ./smallest { Smallest, least_stop }
 import ./tank { Liters }
 
 // The amounts that a source can bring a building. Its kept stops take from `least` up to `kept`
-// liters. With a new stop as well, they take `more` or any amount above that.
-pub data Sizes { least: Liters, kept: Size, more: Size }
+// liters. With a new stop as well, they take `more` or any amount above that. If they're pinned,
+// the building should have the `pinned` liters that it takes to make them all.
+pub data Sizes { least: Liters, kept: Size, more: Size, pinned: Size = 0 }
 
 pub fn Sizes.of_new_stops(smallest: Smallest) -> Sizes {
   Sizes { least: smallest, kept: 0, more: smallest }
@@ -18,7 +19,12 @@ pub fn Sizes.round_down(self, liters: Liters) -> Liters {
 }
 
 // For each applicant that these loads stop at.
-pub fn sizes(source: Source, applicants: [Applicant], fullest: [Load]) -> Map<Size, Sizes> {
+pub fn sizes(
+  source: Source,
+  applicants: [Applicant],
+  fullest: [Load],
+  are_pinned: Bool,
+) -> Map<Size, Sizes> {
   var all = Map<Size, Sizes>()
   for load in fullest {
     for drop in load.drops {
@@ -27,6 +33,7 @@ pub fn sizes(source: Source, applicants: [Applicant], fullest: [Load]) -> Map<Si
       edit own = all.get_or_insert(drop.order, Sizes { least, kept: 0, more: smallest })
       own.kept += drop.liters
       own.more += least
+      if are_pinned { own.pinned += least }
     }
   }
 
@@ -34,33 +41,36 @@ pub fn sizes(source: Source, applicants: [Applicant], fullest: [Load]) -> Map<Si
 }
 
 // Kept stops are filled earliest first. Where that would leave too little for an applicant's next
-// stop, or for a new one, this is what to hold back from the earlier ones, if they can spare it.
+// stop, or for a new one, this is what to hold back from them, if they can spare it. Stops that
+// aren't pinned may be left with nothing.
 pub fn to_hold_back(
   source: Source,
   applicants: [Applicant],
   fullest: [Load],
   take due: Grants,
-) -> Map<Size, Liters> {
-  var can_spare = Map<Size, Int>(), lacking = Map<Size, Liters>()
+  are_pinned: Bool,
+) -> Map<Size, Size> {
+  var can_spare = Map<Size, Int>(), unfilled = Map<Size, Size>(), held_back = Map<Size, Size>()
   for load in fullest {
-    for drop in load.drops {
-      least =
-        least_stop(applicants[drop.order].turn.smallest, source.vehicles[load.vehicle].capacity)
+    for Drop { order, liters, .. } in load.drops {
+      least = least_stop(applicants[order].turn.smallest, source.vehicles[load.vehicle].capacity)
       if least == 0 { continue }
-      edit owed = due.get_or_insert(drop.order, 0)
-      if owed >= drop.liters {
-        can_spare.get_or_insert(drop.order, 0) += drop.liters - least
-      }
+      edit owed = due.get_or_insert(order, 0)
+      if owed == 0 and not are_pinned { continue }
 
-      if 0 < owed < least { lacking[drop.order] = least - owed }
-      owed -= min(owed, drop.liters)
+      can_spare.get_or_insert(order, 0) += liters - least
+      unfilled.get_or_insert(order, 0) += max(liters - owed, 0)
+      if owed < least { held_back[order] = unfilled[order] }
+      owed -= min(owed, liters)
     }
   }
 
   for at, owed in due {
-    if 0 < owed < applicants[at].turn.smallest { lacking[at] = applicants[at].turn.smallest - owed }
+    if 0 < owed < applicants[at].turn.smallest {
+      held_back[at] = applicants[at].turn.smallest - owed
+    }
   }
 
-  lacking.retain((at, liters) => liters <= (can_spare.get(at) else 0))
-  lacking
+  held_back.retain((at, liters) => liters <= (can_spare.get(at) else 0))
+  held_back
 }

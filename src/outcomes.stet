@@ -1,7 +1,8 @@
 // What a day's loads leave each building short of, and why.
 import ./loads { Load, carried_for }
 import ./plan { Applicant, Source, is_safe }
-import ./rationing { Line, top_line }
+import ./rationing { Line, Need, share_at, top_line }
+import ./schedule
 import ./tank { Liters }
 
 // What became of the room in one tank. `lack` is none if nothing was cut.
@@ -115,8 +116,9 @@ fn ends_of_day(
     ranks = drops.map(drop => applicants[drop.order].rank_with(carried[drop.order]))
     left = sources[source].after(timetable[source])
     has_water = left.water > rounding[source]
-    lines = drops.map(drop => {
-      applicants[drop.order].turn.line_shown(applicants[drop.order].need, carried[drop.order])
+    lines = schedule.liters_by_applicant(timetable[source]).map((at, liters) => {
+      Applicant { need, turn, .. } = applicants[at]
+      turn.line_shown(Need { ..need, held: need.held + carried[at] - liters }, liters)
     })
 
     End {
@@ -137,9 +139,14 @@ fn lack_of(at: Size, applicant: Applicant, carried: Liters, reach: [Size], ends:
   due = reach.filter(source => ends[source].has_water or ends[source].top_rank >= next_rank)
   cut = applicant.need.room - carried
   could_bring_it = cut < applicant.turn.smallest and due.any(source => {
-    End { left, served, top_rank, .. } = ends[source]
-    left.has_time_for(applicant)
-      and (left.water >= cut or (top_rank >= next_rank and not served.has(at)))
+    End { left, has_water, line, .. } = ends[source]
+    would_fill_it = if has_water {
+      left.water >= cut
+    } else {
+      share_at(applicant.need, line) == applicant.need.room
+    }
+
+    would_fill_it and left.has_time_for(applicant)
   })
 
   if could_bring_it { return :size }

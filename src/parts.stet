@@ -8,21 +8,31 @@ import ./kept_stops { Sizes }
 import ./rationing { Need, line_for }
 import ./sharing { Grants, granted_in_all }
 import ./tank { Liters, supply_rank }
+import ./turn_sharing
 import ./turns { Claimant, Turn }
 
 // One source's sharing can upset another's, so this could go in a circle.
 const max_passes = 50
 
-// Returns what each source gives, and whether that's fair. `shared` are the `members`, drawing what
-// they're due, and `kept` has the sizes that each source's kept stops allow.
-pub fn split(
+// Returns what each source gives, and whether that's fair. `kept` has the sizes that each source's
+// kept stops allow.
+pub fn share(
   take members: List<Member>,
-  shared: [Member],
   waits: [Turn],
   kept: [Map<Size, Sizes>],
   water: [Size],
+  moves_back: Bool,
 ) -> (List<Grants>, Bool) {
   var parts = Parts.new(members, waits, kept, water)
+  for source, stops in kept {
+    for at, sizes in stops {
+      if sizes.pinned > 0 {
+        parts.set(at, parts.members[at].place_of(source), sizes.pinned)
+      }
+    }
+  }
+
+  shared = turn_sharing.share(parts.members, waits, parts.spare, moves_back)
   for at, member in shared {
     for place, link in member.links {
       if link.liters > 0 {
@@ -105,6 +115,7 @@ fn Parts.draw_whole(edit self, at: Size, places: [Size], liters: Int) -> Bool {
     (link, sizes, smallest) = (@link(at, place), @sizes(at, place), @waits[at].smallest)
     var part = sizes.round_down(min(rest, min(link.limit, @spare[link.source])))
     if 0 < rest - part < smallest { part = sizes.round_down(max(rest - smallest, 0)) }
+    if part < sizes.pinned { return false }
     parts.push(part)
     rest -= part
   }
@@ -121,8 +132,11 @@ fn Parts.even_out(edit self, take is_stale: List<Bool>) -> Bool {
     for source in 0..@spare.size {
       if not is_stale[source] and not @is_unfair(source) { continue }
 
+      var left_out = @share_again(source, keeps_pins: true)
+      if @is_unfair(source) { left_out += @share_again(source, keeps_pins: false) }
+
       // One that has lost its turn here may come before somebody at another source.
-      for at in @share_again(source) {
+      for at in left_out {
         for link in @members[at].links {
           if pass < max_passes / 10 { is_stale[link.source] = true }
         }
@@ -159,16 +173,16 @@ fn Parts.is_unfair(self, source: Size) -> Bool {
 }
 
 // Shares all of one source's water by turns. Returns the members that this leaves with nothing.
-fn Parts.share_again(edit self, source: Size) -> List<Size> {
+fn Parts.share_again(edit self, source: Size, keeps_pins: Bool) -> List<Size> {
   var claimants = List<Claimant>(), owners = List<(Size, Size)>(), served = List<Size>()
   for (at, place) in copy @linked[source] {
-    is_served = @link(at, place).liters > 0
-    if is_served {
+    had = @link(at, place).liters
+    if had > 0 {
       served.push(at)
       @set(at, place, 0)
     }
 
-    for claimant in @claims(at, place, is_served) {
+    for claimant in @claims(at, place, had, keeps_pins) {
       claimants.push(claimant)
       owners.push((at, place))
     }
@@ -182,9 +196,9 @@ fn Parts.share_again(edit self, source: Size) -> List<Size> {
   served.filter(at => @drawn(at) == 0)
 }
 
-// What a member claims of a source that it's drawing nothing on. It makes a second claim if it
-// needs a new stop for any more than its kept ones can bring.
-fn Parts.claims(self, at: Size, place: Size, was_served: Bool) -> List<Claimant> {
+// What a member claims of a source that it's drawing nothing on, but `had` these liters of. It
+// makes a second claim if it needs a new stop for any more than its kept ones can bring.
+fn Parts.claims(self, at: Size, place: Size, had: Liters, keeps_pins: Bool) -> List<Claimant> {
   (elsewhere, sizes) = (@drawn(at), @sizes(at, place))
   rest = @members[at].need.after(elsewhere)
   need = Need { ..rest, room: min(rest.room, @link(at, place).limit) }
@@ -192,13 +206,15 @@ fn Parts.claims(self, at: Size, place: Size, was_served: Bool) -> List<Claimant>
 
   // Only its first water comes by its turn. A stop from another source is made once its share is
   // enough for one, and then kept while it has any.
-  first = if elsewhere == 0 {
+  first = if keeps_pins and 0 < sizes.pinned <= had {
+    Claimant { need, least: sizes.pinned, entry: (0, at) }
+  } else if elsewhere == 0 {
     Claimant.of(need, @waits[at], at)
   } else {
     Claimant {
       need,
       least: sizes.least,
-      entry: (line_for(need, if was_served { 1 } else { sizes.least }), at),
+      entry: (line_for(need, if had > 0 { 1 } else { sizes.least }), at),
     }
   }
 

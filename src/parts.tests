@@ -1,5 +1,3 @@
-import ./turn_sharing
-
 const dry = Need { held: 0, room: 6_000, residents: 20 }
 
 fn on(sources: [Size], room: Liters = 6_000) -> Member {
@@ -12,8 +10,7 @@ fn parts_of(water: List<Size>, members: [Member], kept: [(Size, Sizes)] = []) ->
   waits = List.filled(members.size, Turn { smallest: 1_000 })
   var sizes = List.filled(water.size, Map<Size, Sizes>())
   sizes[0] = Map.of_pairs(kept)
-  (grants, is_fair) =
-    split(members, turn_sharing.share(members, waits, water, true), waits, sizes, water)
+  (grants, is_fair) = share(members, waits, sizes, water, true)
   expect is_fair
   List.filled_by(members.size, at => grants.map(each => Int(each.get(at) else 0)))
 }
@@ -38,4 +35,14 @@ test "what's too little for a stop beside the kept ones goes to the others" {
   kept: List<(Size, Sizes)> = [(0, Sizes { least: 1_000, kept: 1_200, more: 2_000 })]
   expect parts_of([3_000], [on([0]), on([0])], kept) == [[1_200], [1_800]]
   expect parts_of([4_000], [on([0]), on([0])], kept) == [[2_000], [2_000]]
+}
+
+test "a pinned stop is kept out of its turn, unless that's too unfair" {
+  pinned: List<(Size, Sizes)> = [
+    (1, Sizes { least: 1_000, kept: 6_000, more: 2_000, pinned: 1_000 }),
+  ]
+  expect parts_of([1_500], [on([0]), on([0])], pinned) == [[0], [1_500]]
+
+  stocked = Member { ..on([0]), need: Need { ..dry, held: 4_000 } }
+  expect parts_of([1_500], [on([0]), stocked], pinned) == [[1_500], [0]]
 }

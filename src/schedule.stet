@@ -24,7 +24,6 @@ import ./sharing { Grants, granted, granted_in_all, is_left_short, is_well_share
 import ./smallest { least_stop }
 import ./state { Capacity, Width }
 import ./tank { Liters }
-import ./turn_sharing
 import ./turns { Claimant }
 
 pub data Schedule { loads: Timetable, has_settled: Bool }
@@ -90,7 +89,8 @@ fn run_rounds(
   for number in 0..max_rounds {
     // Some steps could go in a circle, so only early rounds take them. Two buildings could take
     // turns at their nearest source's last trip, or a stop could be made, dropped and made again.
-    is_early = number < max_rounds / 4
+    // Turns make that likelier, so they have fewer early rounds, and then pin the kept stops.
+    is_early = number < max_rounds / if has_turns(applicants) { 40 } else { 4 }
     round = next_round(sources, applicants, reaches, round.kept, is_early)
     if round.is_settled { break }
   }
@@ -142,8 +142,10 @@ fn next_round(
   spec unshared = linked
   (grants, is_even) = share(sources, applicants, fullest, linked, is_early)
 
-  attempts =
-    List.filled_by(sources.size, at => attempt(sources[at], served, fullest[at], grants[at]))
+  attempts = List.filled_by(
+    sources.size,
+    at => attempt(sources[at], served, fullest[at], grants[at], is_early),
+  )
   loads = attempts.map(each => each.refilled + each.packed)
   proof attempts_are_safe(sources, applicants, grants, attempts, loads)
   if attempts.all(each => each.stranded.is_empty()) {
@@ -180,15 +182,17 @@ fn share(
   applicants: [Applicant],
   fullest: Timetable,
   take members: List<Member>,
-  moves_back: Bool,
+  is_early: Bool,
 ) -> (List<Grants>, Bool) {
   water = sources.map(source => source.water)
-  if not has_turns(applicants) { return (sharing.share(members, water, moves_back), true) }
+  if not has_turns(applicants) { return (sharing.share(members, water, is_early), true) }
 
   waits = applicants.map(each => each.turn)
-  kept = List.filled_by(sources.size, at => kept_stops.sizes(sources[at], applicants, fullest[at]))
-  shared = turn_sharing.share(members, waits, water, moves_back)
-  parts.split(members, shared, waits, kept, water)
+  kept = List.filled_by(
+    sources.size,
+    at => kept_stops.sizes(sources[at], applicants, fullest[at], not is_early),
+  )
+  parts.share(members, waits, kept, water, is_early)
 }
 
 // Ends a round in which some were stranded, by keeping the loads of the tankers that ran out of
@@ -262,14 +266,20 @@ data Attempt {
   stranded: List<Size>,
 }
 
-fn attempt(source: Source, applicants: [Applicant], fullest: [Load], grants: Grants) -> Attempt {
+fn attempt(
+  source: Source,
+  applicants: [Applicant],
+  fullest: [Load],
+  grants: Grants,
+  is_early: Bool,
+) -> Attempt {
   proved require all_fit(fullest, source.vehicles, lanes_of(applicants))
   proved require grants.values().sum() <= source.water
     and every at, _ in grants { at < applicants.size }
   claim result.is_sound(source, lanes_of(applicants)) and result.carries(grants, applicants.size)
 
   var due = copy grants
-  refilled = refill(source, applicants, fullest, edit due)
+  refilled = refill(source, applicants, fullest, edit due, not is_early)
   left = source.after(refilled)
   var (packed, stranded) = pack_rest(left, applicants, due)
   if source.may_spread and stranded.any(at => not applicants[at].gives_way) {
@@ -452,7 +462,7 @@ fn members(
   })
 }
 
-fn liters_by_applicant(loads: [Load]) -> Map<Size, Int> {
+pub fn liters_by_applicant(loads: [Load]) -> Map<Size, Int> {
   claim every at: Size { (result.get(at) else 0) == carried_for(loads, at) }
 
   var liters = Map<Size, Int>()
@@ -470,6 +480,7 @@ fn refill(
   applicants: [Applicant],
   fullest: [Load],
   edit due: Grants,
+  are_pinned: Bool,
 ) -> List<Load> {
   proved require all_fit(fullest, source.vehicles, lanes_of(applicants))
   proved require every at, _ in due { at < applicants.size }
@@ -477,7 +488,8 @@ fn refill(
     and take_turns(result, source.vehicles)
   claim takes_from(result, old due, due) and every at, _ in due { at < applicants.size }
 
-  var refilled = List<Load>(), held_back = kept_stops.to_hold_back(source, applicants, fullest, due)
+  var refilled = List<Load>()
+  var held_back = kept_stops.to_hold_back(source, applicants, fullest, copy due, are_pinned)
   for load in fullest {
     invariant all_fit(refilled, source.vehicles, lanes_of(applicants))
 
@@ -497,7 +509,7 @@ fn refill_drops(
   capacity: Capacity,
   applicants: [Applicant],
   edit due: Grants,
-  edit held_back: Map<Size, Liters>,
+  edit held_back: Map<Size, Size>,
 ) -> List<Drop> {
   proved require are_distinct(fullest)
   claim (every drop in result { drop.liters > 0 })

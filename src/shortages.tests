@@ -465,6 +465,11 @@ test "with a setting, a booking overlooks no more than it may, and its reasons a
   expect_rules_with_setting(seed)
 }
 
+// In these, stops were made and dropped for ever, or a dry neighbor was passed over.
+test "so does one in the rare towns that have gone wrong before" {
+  expect_rules_with_setting(each(1_122, 9_433, 10_626, 10_722, 15_862, 17_031, 18_836, 19_824))
+}
+
 test "with a setting, and enough water and tankers at each point, every tank is filled" (
   seed: u64,
 ) {

@@ -9,15 +9,22 @@ import ./sharing
 import ./tank { Liters }
 import ./turns { Claimant, Turn }
 
-// Returns the members, drawing what they're due. They're in the order of the queue.
-pub fn share(members: [Member], waits: [Turn], water: [Size], moves_back: Bool) -> List<Member> {
+// Returns the members, drawing what they're due of the `spare` water on top of what they drew. They
+// are in the order of the queue.
+pub fn share(members: [Member], waits: [Turn], spare: [Size], moves_back: Bool) -> List<Member> {
   var shared = copy members
   everyone = List.filled_by(members.size, at => {
     Member { need, links } = members[at]
-    Entrant.of(at, Claimant.of(need, waits[at], at), links)
+    rest = links.map(link => Link {
+      source: link.source,
+      limit: link.limit - link.liters,
+      booked: max(link.booked - link.liters, 0),
+    })
+
+    Entrant.of(at, Claimant.of(need, waits[at], at).after(members[at].drawn()), rest)
   })
 
-  settle(edit shared, everyone, water, moves_back)
+  settle(edit shared, everyone, spare, moves_back)
   shared
 }
 
@@ -52,7 +59,8 @@ fn settle(edit shared: List<Member>, take group: List<Entrant>, water: [Size], m
     // A short member has drawn all that it may on any source that isn't short.
     for link in member.links {
       if short.sources[link.source] or link.liters == 0 { continue }
-      shared[position].link_to(link.source).liters = link.liters
+      place = shared[position].place_of(link.source)
+      shared[position].links[place].liters += link.liters
       own[link.source] -= link.liters
       claimant = claimant.after(link.liters)
     }
