@@ -5,11 +5,11 @@
 // what the others bring. That goes on until no source is unfair or wasteful.
 import ./flow { Link, Member, Network }
 import ./kept_stops { Sizes }
-import ./rationing { Need, line_for }
+import ./rationing { Need, line_for, top_line }
 import ./sharing { Grants, granted_in_all }
 import ./tank { Liters, supply_rank }
 import ./turn_sharing
-import ./turns { Claimant, Turn }
+import ./turns { Claimant, Entry, Turn }
 
 // One source's sharing can upset another's, so this could go in a circle.
 const max_passes = 50
@@ -43,11 +43,9 @@ pub fn share(
 
   var is_stale = List.filled(water.size, false)
   for at, member in shared {
-    if parts.drawn(at) < member.drawn() { parts.redraw(at, member) }
-    for link in member.links {
-      if parts.drawn(at) < member.drawn() and (link.liters > 0 or parts.drawn(at) == 0) {
-        is_stale[link.source] = true
-      }
+    if parts.drawn[at] < member.drawn() { parts.redraw(at, member) }
+    for place, link in member.links {
+      if parts.link(at, place).liters < link.liters { is_stale[link.source] = true }
     }
   }
 
@@ -59,8 +57,10 @@ pub fn share(
 // delivery is more than the `setting`.
 type Parts {
   members: List<Member>,
+  drawn: List<Int>,
   spare: List<Size>,
   waits: [Turn],
+  entries: List<Entry>,
   kept: [Map<Size, Sizes>],
   linked: List<List<(Size, Size)>>,
   setting: Int,
@@ -78,21 +78,23 @@ fn Parts.new(
   }
 
   setting = waits.map(turn => turn.smallest).max() else 0
-  Parts { members, spare: copy water, waits, kept, linked, setting }
+  drawn = members.map(member => member.drawn())
+  entries = List.filled_by(members.size, at => Claimant.of(members[at].need, waits[at], at).entry)
+  Parts { members, drawn, spare: copy water, waits, entries, kept, linked, setting }
 }
 
 fn Parts.link(self, at: Size, place: Size) -> Link { @members[at].links[place] }
-fn Parts.drawn(self, at: Size) -> Int { @members[at].drawn() }
 
 fn Parts.sizes(self, at: Size, place: Size) -> Sizes {
   @kept[@link(at, place).source].get(at) else Sizes.of_new_stops(@waits[at].smallest)
 }
 
 fn Parts.set(edit self, at: Size, place: Size, liters: Liters) {
-  require @drawn(at) - @link(at, place).liters + liters <= @members[at].need.room
+  require @drawn[at] - @link(at, place).liters + liters <= @members[at].need.room
 
   edit link = @members[at].links[place]
   @spare[link.source] -= liters - link.liters
+  @drawn[at] += liters - link.liters
   link.liters = liters
 }
 
@@ -125,24 +127,19 @@ fn Parts.draw_whole(edit self, at: Size, places: [Size], liters: Int) -> Bool {
   true
 }
 
-// Shares again each source that's stale or unfair. Returns whether none is left unfair.
-fn Parts.even_out(edit self, take is_stale: List<Bool>) -> Bool {
+// Shares again each source that's stale, out of turn or unfair. Returns whether none is left
+// unfair.
+fn Parts.even_out(edit self, is_stale: [Bool]) -> Bool {
   for pass in 0..max_passes {
     var has_changed = false
     for source in 0..@spare.size {
-      if not is_stale[source] and not @is_unfair(source) { continue }
+      is_due = (pass == 0 and is_stale[source])
+        or (pass < max_passes / 5 and @is_out_of_turn(source))
+        or @is_unfair(source)
+      if not is_due { continue }
 
-      var left_out = @share_again(source, keeps_pins: true)
-      if @is_unfair(source) { left_out += @share_again(source, keeps_pins: false) }
-
-      // One that has lost its turn here may come before somebody at another source.
-      for at in left_out {
-        for link in @members[at].links {
-          if pass < max_passes / 10 { is_stale[link.source] = true }
-        }
-      }
-
-      is_stale[source] = false
+      @share_again(source, keeps_pins: true)
+      if @is_unfair(source) { @share_again(source, keeps_pins: false) }
       has_changed = true
     }
 
@@ -152,12 +149,28 @@ fn Parts.even_out(edit self, take is_stale: List<Bool>) -> Bool {
   false
 }
 
+// Whether one member gets nothing, while another whose turn is later gets all that it has here.
+fn Parts.is_out_of_turn(self, source: Size) -> Bool {
+  var first_out: Entry = (top_line, @members.size), last_in: Entry = (0, 0)
+  for (at, place) in @linked[source] {
+    if @drawn[at] == 0 {
+      first_out = min(first_out, @entries[at])
+    } else if @entries[at] > last_in
+        and @drawn[at] == @link(at, place).liters
+        and @sizes(at, place).pinned == 0 {
+      last_in = @entries[at]
+    }
+  }
+
+  first_out < last_in
+}
+
 // Whether the source keeps water from a member that could take a stop of it, or takes another past
 // that one, by more than rules 4 and 8 overlook.
 fn Parts.is_unfair(self, source: Size) -> Bool {
   var cut_count = 0, lowest = Int.max_value(), highest = Int.min_value()
   for (at, place) in @linked[source] {
-    (need, drawn, link) = (@members[at].need, @drawn(at), @link(at, place))
+    (need, drawn, link) = (@members[at].need, @drawn[at], @link(at, place))
     if drawn < need.room { cut_count += 1 }
     if link.limit == need.room and drawn + @waits[at].smallest <= need.room {
       lowest = min(lowest, supply_rank(need.held + drawn + 2 * @setting + 1, need.residents))
@@ -172,15 +185,12 @@ fn Parts.is_unfair(self, source: Size) -> Bool {
   highest >= lowest or (has_water and lowest < Int.max_value())
 }
 
-// Shares all of one source's water by turns. Returns the members that this leaves with nothing.
-fn Parts.share_again(edit self, source: Size, keeps_pins: Bool) -> List<Size> {
-  var claimants = List<Claimant>(), owners = List<(Size, Size)>(), served = List<Size>()
+// Shares all of one source's water by turns.
+fn Parts.share_again(edit self, source: Size, keeps_pins: Bool) {
+  var claimants = List<Claimant>(), owners = List<(Size, Size)>()
   for (at, place) in copy @linked[source] {
     had = @link(at, place).liters
-    if had > 0 {
-      served.push(at)
-      @set(at, place, 0)
-    }
+    if had > 0 { @set(at, place, 0) }
 
     for claimant in @claims(at, place, had, keeps_pins) {
       claimants.push(claimant)
@@ -192,14 +202,12 @@ fn Parts.share_again(edit self, source: Size, keeps_pins: Bool) -> List<Size> {
     (at, place) = owners[done]
     if liters > 0 { @set(at, place, @link(at, place).liters + liters) }
   }
-
-  served.filter(at => @drawn(at) == 0)
 }
 
 // What a member claims of a source that it's drawing nothing on, but `had` these liters of. It
 // makes a second claim if it needs a new stop for any more than its kept ones can bring.
 fn Parts.claims(self, at: Size, place: Size, had: Liters, keeps_pins: Bool) -> List<Claimant> {
-  (elsewhere, sizes) = (@drawn(at), @sizes(at, place))
+  (elsewhere, sizes) = (@drawn[at], @sizes(at, place))
   rest = @members[at].need.after(elsewhere)
   need = Need { ..rest, room: min(rest.room, @link(at, place).limit) }
   if need.room < sizes.least { return [] }

@@ -1,3 +1,5 @@
+import random
+
 const dry = Need { held: 0, room: 6_000, residents: 20 }
 
 fn on(sources: [Size], room: Liters = 6_000) -> Member {
@@ -45,4 +47,16 @@ test "a pinned stop is kept out of its turn, unless that's too unfair" {
 
   stocked = Member { ..on([0]), need: Need { ..dry, held: 4_000 } }
   expect parts_of([1_500], [on([0]), stocked], pinned) == [[1_500], [0]]
+}
+
+test "those who get water from one of several sources are the first in turn" (seed: u64) {
+  var rng = random.new(seed)
+  water = List.filled_by(2 + rng.below(3), _ => Size(1_000 + rng.below(3_000)))
+  everywhere = on(List.filled_by(water.size, source => Size(source)))
+  totals = parts_of(water, List.filled(16, everywhere)).map(each => each.sum())
+  count = water.sum(liters => liters / 1_000)
+  expect totals[..count].all(liters => liters >= 1_000) and totals[count..].sum() == 0
+
+  // Rounding may leave a liter for each building that's cut.
+  expect water.sum() - totals.sum() <= 16
 }
