@@ -18,6 +18,10 @@ pub fn Sizes.round_down(self, liters: Liters) -> Liters {
   if liters < @least { 0 } else if liters < @more { min(liters, @kept) } else { liters }
 }
 
+pub fn Sizes.allow(self, liters: Liters) -> Bool {
+  liters >= @pinned and @round_down(liters) == liters
+}
+
 // For each applicant that these loads stop at.
 pub fn sizes(
   source: Source,

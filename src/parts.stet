@@ -41,9 +41,14 @@ pub fn share(
     }
   }
 
+  has_enough = parts.linked.map(own => own.all(((at, place)) => {
+    Member { need, links } = shared[at]
+    links[place].liters == links[place].limit or shared[at].drawn() == need.room
+  }))
+
   var is_stale = List.filled(water.size, false)
   for at, member in shared {
-    if parts.drawn[at] < member.drawn() { parts.redraw(at, member) }
+    if parts.drawn[at] < member.drawn() { parts.redraw(at, member, has_enough) }
     for place, link in member.links {
       if parts.link(at, place).liters < link.liters { is_stale[link.source] = true }
     }
@@ -98,31 +103,102 @@ fn Parts.set(edit self, at: Size, place: Size, liters: Liters) {
   link.liters = liters
 }
 
-// Draws all that a member was `due` in other parts, if the sources have that to spare.
-fn Parts.redraw(edit self, at: Size, due: Member) {
+// Draws all that a member was `due` in other parts, if the sources have that to spare. Others are
+// moved to make way for it, among the sources that have enough for everyone.
+fn Parts.redraw(edit self, at: Size, due: Member, has_enough: [Bool]) {
   places = List
     .filled_by(due.links.size, place => Size(place))
     .sorted_by(place => -due.links[place].liters)
-  parts = @members[at].links.map(link => link.liters)
-  for place in places { @set(at, place, 0) }
   if @draw_whole(at, places, due.drawn()) { return }
+  parts = @members[at].links.map(link => link.liters)
+  if @make_way(at, places, parts, due.drawn(), has_enough) { return }
 
-  for place in places { @set(at, place, parts[place]) }
+  // If it lets go of its own parts, another member can change places with it.
+  for place in places { @set(at, place, 0) }
+  if @make_way(at, places, parts, due.drawn(), has_enough) { return }
+  for place in places {
+    part = min(parts[place], @spare[due.links[place].source])
+    @set(at, place, @sizes(at, place).round_down(part))
+  }
 }
 
-// It draws on its links in this order, or else not at all.
+// Tries to add what a member's `parts` lack of these liters to each of them in turn.
+fn Parts.make_way(
+  edit self,
+  at: Size,
+  places: [Size],
+  parts: [Liters],
+  liters: Int,
+  has_enough: [Bool],
+) -> Bool {
+  lacking = liters - parts.sum(part => Int(part))
+  for place in places {
+    least = max(parts[place] + lacking, @sizes(at, place).least)
+    part = if liters - least < @waits[at].smallest { liters } else { least }
+    var may_try = copy has_enough
+    link = @link(at, place)
+    if @make_spare(link.source, part - link.liters, edit may_try)
+        and @draw_whole(at, places, liters) {
+      return true
+    }
+  }
+
+  false
+}
+
+// Moves members off a source until it has `liters` to spare, and returns whether it does. Each
+// keeps all of its water, in parts that aren't too small.
+// allow(may-not-terminate): each call leaves one source fewer to try
+fn Parts.make_spare(edit self, source: Size, liters: Int, edit may_try: List<Bool>) -> Bool {
+  if @spare[source] >= liters or not may_try[source] { return @spare[source] >= liters }
+
+  may_try[source] = false
+  for (at, from) in reverse copy @linked[source] {
+    if @link(at, from).liters == 0 { continue }
+    for to in 0..@members[at].links.size {
+      lacking = liters - @spare[source]
+      moved = @least_move(at, from, to, lacking) else continue
+
+      // Making way at the next source may move this member too.
+      if @make_spare(@link(at, to).source, moved, edit may_try)
+          and @least_move(at, from, to, lacking) == moved {
+        @set(at, from, @link(at, from).liters - moved)
+        @set(at, to, @link(at, to).liters + moved)
+      }
+
+      if @spare[source] >= liters { return true }
+    }
+  }
+
+  false
+}
+
+// The least that a member could move from one link to another, if that has to be `liters` or more.
+fn Parts.least_move(self, at: Size, from: Size, to: Size, liters: Int) -> Int? {
+  (here, there) = (@link(at, from), @link(at, to))
+  choices = [liters, @sizes(at, to).more - there.liters, Int(here.liters)]
+  choices.first_where(moved => {
+    from != to
+      and liters <= moved <= min(here.liters, there.limit - there.liters)
+      and @sizes(at, from).allow(here.liters - moved)
+      and @sizes(at, to).allow(there.liters + moved)
+  })
+}
+
+// Draws these liters afresh on a member's links in this order, or else changes nothing.
 fn Parts.draw_whole(edit self, at: Size, places: [Size], liters: Int) -> Bool {
   var rest = liters, parts = List<Liters>()
   for place in places {
     (link, sizes, smallest) = (@link(at, place), @sizes(at, place), @waits[at].smallest)
-    var part = sizes.round_down(min(rest, min(link.limit, @spare[link.source])))
+    var part = sizes.round_down(min(rest, min(link.limit, link.liters + @spare[link.source])))
     if 0 < rest - part < smallest { part = sizes.round_down(max(rest - smallest, 0)) }
-    if part < sizes.pinned { return false }
+    if not sizes.allow(part) { return false }
     parts.push(part)
     rest -= part
   }
 
   if rest > 0 { return false }
+  for place in places { @set(at, place, 0) }
   for done, place in places { @set(at, place, parts[done]) }
   true
 }

@@ -23,6 +23,17 @@ test "a share is split so that no part is too small" {
   expect parts_of([6_300, 50_000], [on([0]), on([0, 1])]) == [[6_000, 0], [0, 6_000]]
 }
 
+test "with enough water, others move to make way for a part" {
+  expect parts_of([5_700, 6_300, 50_000], [on([1, 2]), on([0, 1])])
+    == [[0, 5_000, 1_000], [5_000, 1_000, 0]]
+  expect parts_of([5_700, 6_300], [on([0, 1]), on([0, 1])]) == [[4_700, 1_300], [1_000, 5_000]]
+}
+
+test "those who make way don't take the water that the other has already" {
+  members = [on([0, 2]), on([1, 0], 4_600), on([0, 1], 6_900)]
+  expect parts_of([12_900, 4_000, 6_600], members).map(each => each.sum()) == [6_000, 4_600, 6_900]
+}
+
 test "a part that can't be made large enough is left out" {
   expect parts_of([1_200, 1_200], [on([0, 1], 1_500)]) == [[1_200, 0]]
 }
