@@ -54,8 +54,9 @@ building's share, and nothing more.
   plus a half, reaches its smallest delivery. It then gets that, or its share if that's more. Ties go
   by the queue. The first that the water can't cover sits out, with all who would come in after it
   for that water, and what's left goes to those who are in, toward equal days.
-- One that gets nothing although it's under the line is cut as `waiting_turn`, with its smallest
-  delivery and its wait, unless its reason is `no_tanker`. One that's above the line is `rationed`.
+- One that gets nothing although it's under the line, or would be if nobody took turns, is cut as
+  `waiting_turn`, with its smallest delivery and its wait, unless its reason is `no_tanker`. One that's
+  better supplied than that is `rationed`.
 - A request closes with its last delivery, unless water that its last booking counted on was cut.
   If that was only for lack of room, or from an earlier day's load, it still closes where the tank
   ends over nine tenths full. It also closes if a report leaves no room for anything that was booked.

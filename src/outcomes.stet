@@ -1,7 +1,7 @@
 // What a day's loads leave each building short of, and why.
 import ./loads { Load, carried_for }
-import ./plan { Applicant, Source, is_safe }
-import ./rationing { Line, Need, share_at, top_line }
+import ./plan { Applicant, Source, has_turns, is_safe }
+import ./rationing { Line, Need, highest_line, share_at }
 import ./schedule
 import ./tank { Liters }
 
@@ -92,8 +92,15 @@ pub fn could_give_way(
 }
 
 // How a source ends the day. `top_rank` is that of the best-supplied applicant that it has
-// `served`, and its water is known to have risen to the `line`.
-data End { left: Source, has_water: Bool, served: Set<Size>, top_rank: Int, line: Line }
+// `served`. The lines are those of `lines_at`.
+data End {
+  left: Source,
+  has_water: Bool,
+  served: Set<Size>,
+  top_rank: Int,
+  line: Line,
+  plain_line: Line,
+}
 
 fn ends_of_day(
   sources: [Source],
@@ -115,20 +122,42 @@ fn ends_of_day(
     drops = timetable[source].flat_map(load => load.drops)
     ranks = drops.map(drop => applicants[drop.order].rank_with(carried[drop.order]))
     left = sources[source].after(timetable[source])
-    has_water = left.water > rounding[source]
-    lines = schedule.liters_by_applicant(timetable[source]).map((at, liters) => {
-      Applicant { need, turn, .. } = applicants[at]
-      turn.line_shown(Need { ..need, held: need.held + carried[at] - liters }, liters)
-    })
-
+    (line, plain_line) =
+      lines_at(source, sources[source].water, applicants, reaches, timetable[source], carried)
     End {
       left,
-      has_water,
+      has_water: left.water > rounding[source],
       served: Set.of(drops.map(drop => drop.order)),
       top_rank: ranks.max() else 0,
-      line: if has_water { top_line } else { lines.max() else 0 },
+      line,
+      plain_line,
     }
   })
+}
+
+// The line that a source's loads show, and the one that its water would reach if nobody took turns.
+fn lines_at(
+  source: Size,
+  water: Size,
+  applicants: [Applicant],
+  reaches: [List<Size>],
+  loads: [Load],
+  carried: [Liters],
+) -> (Line, Line) {
+  if not has_turns(applicants) { return (0, 0) }
+
+  var line: Line = 0, needs = List<Need>()
+  given = schedule.liters_by_applicant(loads)
+  for at, applicant in applicants {
+    if not reaches[at].has(source) { continue }
+    (Need { held, room, residents }, liters) = (applicant.need, given.get(at) else 0)
+    elsewhere = carried[at] - liters
+    need = Need { held: held + elsewhere, room: room - elsewhere, residents }
+    line = max(line, applicant.turn.line_shown(need, liters))
+    needs.push(need)
+  }
+
+  (line, highest_line(needs, water))
 }
 
 // Water is due to an applicant if it's left unbooked, or takes another further. Only a lack of
@@ -159,7 +188,12 @@ fn lack_of(at: Size, applicant: Applicant, carried: Liters, reach: [Size], ends:
   }
 
   if carried == 0
-      and reach.any(source => applicant.turn.holds_back(applicant.need, ends[source].line)) {
+      and due.any(
+        source => applicant.turn.holds_back(
+          applicant.need,
+          max(ends[source].line, ends[source].plain_line),
+        )
+      ) {
     return :turn
   }
 

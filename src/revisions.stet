@@ -10,7 +10,7 @@ import ./cuts { Allotment, Cut, Reason }
 import ./fairness { is_fair_fall, is_needed_fall }
 import ./loads { fits_lane }
 import ./queue
-import ./rationing { Need, is_even, top_line }
+import ./rationing { Need, highest_line, is_even }
 import ./smallest { least_stop }
 import ./state { Allowance, Building, State }
 import ./tank { History, Inflow, Liters, Tank, room_only_grows }
@@ -109,9 +109,8 @@ fn fall_reasons(
   shortage = shortage_at(state, day, point, days)
 
   waits = buildings.map(id => queue.turn(state, id, day))
-  has_water = state.water_left(day, point) - shares.sum(liters => Int(liters)) > buildings.size
   shown = everyone.map(at => waits[at].line_shown(needs[at], shares[at])).max() else 0
-  line = if has_water { top_line } else { shown }
+  line = max(shown, highest_line(needs, state.water_left(day, point)))
   everyone.map(at => {
     if shares[at] == 0 and waits[at].holds_back(needs[at], line) { return :waiting_turn(waits[at]) }
 

@@ -123,10 +123,14 @@ fn Served.passes(self, other: Served) -> Bool {
   @supply() * other.tank.residents >= (other.supply() + 1) * @tank.residents
 }
 
-// Rounding may leave a liter for each building that's cut.
+// Rounding may leave a liter for each building that's cut, and had room for its smallest delivery.
 fn has_water(state: State, all: [Served], point: Str) -> Bool {
   unbooked = state.allowance(monday, point) - all.sum(each => each.from(point))
-  unbooked > all.count(each => each.is_cut() and each.reach.has(point))
+  unbooked > all.count(
+    each => each.is_cut()
+      and each.reach.has(point)
+      and each.tank.size - each.tank.level >= each.smallest(state.smallest_delivery)
+  )
 }
 
 fn favors_another(all: [Served], point: Str, cut: Served) -> Bool {
@@ -465,9 +469,12 @@ test "with a setting, a booking overlooks no more than it may, and its reasons a
   expect_rules_with_setting(seed)
 }
 
-// In these, stops were made and dropped for ever, or a dry neighbor was passed over.
+// In these, stops were made and dropped for ever, a dry neighbor was passed over, or a point's last
+// liters had a stocked building waiting for its turn.
 test "so does one in the rare towns that have gone wrong before" {
-  expect_rules_with_setting(each(1_122, 9_433, 10_626, 10_722, 15_862, 17_031, 18_836, 19_824))
+  expect_rules_with_setting(
+    each(1_122, 9_433, 10_626, 10_722, 15_862, 17_031, 18_836, 19_824, 114_725)
+  )
 }
 
 test "with a setting, and enough water and tankers at each point, every tank is filled" (

@@ -130,10 +130,10 @@ test "a building that's above the line in a fall is rationed, and isn't waiting 
   ask(edit state, "dry")
   ask(edit state, "stocked", level: 4_000)
   book_at(edit state, noon)
-  revisions.set_allowance(edit state, monday, "A", 3_000, noon)
+  water = each(3_000, 900, 0)
+  revisions.set_allowance(edit state, monday, "A", water, noon)
   expect cuts_of(state, "stocked") == ["2000 rationed"]
-  revisions.set_allowance(edit state, monday, "A", 0, noon)
-  expect cuts_of(state, "dry") == ["3000 rationed", "3000 rationed"]
+  expect cuts_of(state, "dry")[0].ends_with(if water == 900 { "waiting_turn" } else { "rationed" })
 }
 
 test "a stop that was booked before the setting rose is kept whole or dropped" {
@@ -310,12 +310,14 @@ test "withdrawing and asking again begins the wait again" {
   expect book_day(edit state, 4) == ["flats=3400"]
 }
 
-test "a building that's above the line is rationed, although another's delivery takes it further" {
-  var state = town(1_000)
-  ask(edit state, "house", residents: 8)
-  ask(edit state, "flats", size: 9_000, level: 900, residents: 8)
+test "a building waits for its turn only if it would have had water without turns" {
+  var state = town(1_500)
+  ask(edit state, "small", size: 1_400)
+  ask(edit state, "next", level: 1_400)
+  ask(edit state, "stocked", level: 4_000)
   book_at(edit state, noon)
-  expect booked(state) == ["house=1000"] and cuts_of(state, "flats") == ["8100 rationed"]
+  expect booked(state) == ["small=1400"] and cuts_of(state, "next") == ["4600 waiting_turn"]
+  expect cuts_of(state, "stocked") == ["2000 rationed"]
 }
 
 test "an order is split between points so that no part is too small" {

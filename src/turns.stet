@@ -31,7 +31,8 @@ pub fn Turn.line_shown(self, need: Need, liters: Liters) -> Line {
   line_for(need, if liters > @smallest { liters } else { min(liters, @entry_share()) })
 }
 
-// Whether a building that gets nothing at this line has only its turn to wait for.
+// Whether a building that gets nothing has only its turn to wait for. `line` is the one that was
+// reached, or the one that would have been without turns, whichever is higher.
 pub fn Turn.holds_back(self, need: Need, line: Line) -> Bool {
   @smallest > 0 and share_at(need, line) > 0
 }

@@ -109,7 +109,7 @@ fn main() {
   }
 
   // This runs by the real clock, so don't let the day close partway through.
-  while day_at(Clock.now()) != day_at(Clock.now() + 45s) {
+  while day_at(Clock.now()) != day_at(Clock.now() + 75s) {
     if tasks.sleep(1s) is not :woke { panic("the script was canceled") }
   }
 
@@ -136,11 +136,19 @@ fn main() {
     _ = allow(admin, day, point, if at % 2 == 0 { 9_000_000 } else { 300_000 })
   }
 
-  began_again = Clock.monotonic()
-  _ = admin.post_json<Day>("/days/{day}/bookings", "\{}")
-  took = Clock.monotonic() - began_again
-  Console.print("booked again in {took}")
-  if took > 20s { panic("booking is too slow") }
+  for setting in [0, 1_000] {
+    body = json.object().put("liters", setting).finish()
+    _ = admin.request("/smallest-delivery", web.Request { method: "PUT", body: :json(body) })
+    began_again = Clock.monotonic()
+    _ = admin.post_json<Day>("/days/{day}/bookings", "\{}")
+    took = Clock.monotonic() - began_again
+    Console.print("booked again in {took}, with a setting of {setting}")
+    if took > 20s { panic("booking is too slow") }
+  }
+
+  for point in points {
+    if allow(admin, day, point, 100_000).booked_liters > 100_000 { panic("a fall cut too little") }
+  }
 
   // The bookings are really on the disk.
   rationed = admin.get_json<Day>("/days/{day}")
