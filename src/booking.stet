@@ -31,8 +31,9 @@ pub fn book(edit state: State, edit tx: Tx) {
     books_no_trickle(state, old state, calendar.current_day(old tx.now))
   }
 
-  // The trips that it stores cut the best-supplied first, and nobody whom they could have served.
-  claim if is_valid(old state) {
+  // With no setting, the trips that it stores cut the best-supplied first, and nobody whom they
+  // could have served.
+  claim if is_valid(old state) and (old state).smallest_delivery == 0 {
     booking = Booking.of(old state, old tx.now)
     is_well_shared(booking, catchment.reaches(booking.sources, booking.applicants), state)
   }
@@ -62,12 +63,14 @@ pub fn book(edit state: State, edit tx: Tx) {
     if is_valid(old state) {
       all_is_explained(booking, planned, unbooked, stored, state)
       no_trickle_is_booked(booking, planned.loads, old state, state)
-      is_stored_as_planned(
-        booking,
-        catchment.reaches(booking.sources, booking.applicants),
-        planned,
-        state,
-      )
+      if (old state).smallest_delivery == 0 {
+        is_stored_as_planned(
+          booking,
+          catchment.reaches(booking.sources, booking.applicants),
+          planned,
+          state,
+        )
+      }
     }
   }
 }
@@ -190,8 +193,7 @@ spec fn is_listed(
     or ((any each in too_full { each.0 == id })
       and state.buildings.row(id) is some(row)
       and (valid.held(state, id, start) * 10 > row.tank.size * 9
-        or row.tank.size - valid.held(state, id, start)
-          < smallest.for_tank(row.tank, state.smallest_delivery)))
+        or row.tank.size - valid.held(state, id, start) < valid.smallest(state, id)))
     or (not is_booked(state, id) and any trip: Text { is_awaited(state, trip, id) })
 }
 

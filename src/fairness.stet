@@ -16,20 +16,14 @@ import ./valid { has_sound_trips, tallied }
 // What a building would end with.
 data Supply { liters: Int, residents: Residents }
 
-fn Supply.rank(self) -> Int { supply_rank(@liters, @residents) }
-
-// The least and the most that it may be taken for, since twice the setting is overlooked.
-fn Supply.least(self, setting: Smallest) -> Supply {
-  Supply { ..self, liters: @liters - 2 * setting }
-}
-
-fn Supply.most(self, setting: Smallest) -> Supply {
-  Supply { ..self, liters: @liters + 2 * setting }
-}
+// Twice the setting is overlooked in each building's share.
+fn Supply.rank(self, setting: Smallest) -> Int { supply_rank(@liters - 2 * setting, @residents) }
 
 // Whether it would have as much for each resident as `cut`, even if that had another liter.
-fn Supply.passes(self, cut: Supply) -> Bool {
-  @liters * cut.residents >= (cut.liters + 1) * @residents
+fn Supply.passes(self, cut: Supply, setting: Smallest) -> Bool {
+  claim if result { @liters * cut.residents >= (cut.liters + 1) * @residents }
+
+  (@liters - 2 * setting) * cut.residents >= (cut.liters + 2 * setting + 1) * @residents
 }
 
 // What's in a building's tank or on its way, and what it's booked from this point and the others.
@@ -109,9 +103,8 @@ pub fn checks_fall(before: State, after: State, day: Date, point: Str, now: Mome
 
   start = calendar.next_start(now)
   served = kept.keys().filter(id => kept[id] > 0)
-  best = served.max_by(
-    id => supply_after_fall(after, id, point, kept[id], start).least(setting).rank()
-  ) else return true
+  best = served.max_by(id => supply_after_fall(after, id, point, kept[id], start).rank(setting))
+    else return true
   top = supply_after_fall(after, best, point, kept[best], start)
   for id in cut {
     own = supply_after_fall(after, id, point, kept.get(id) else 0, start)
@@ -122,7 +115,7 @@ pub fn checks_fall(before: State, after: State, day: Date, point: Str, now: Mome
         and top.liters == supply(after, best, day, point, start)
     }
 
-    if top.least(setting).passes(own.most(setting)) { return false }
+    if top.passes(own, setting) { return false }
   }
 
   true
@@ -306,11 +299,20 @@ fn check_source(
 
   prove passed_over.has(passed_over[0])
   served = everyone.filter(at => (given.get(buildings[at]) else 0) > 0)
-  best = served.max_by(at => Supply.of(applicants[at], totals[at]).least(setting).rank())
+  best = served.max_by(at => Supply.of(applicants[at], totals[at]).rank(setting))
+  prove if has_sound_trips(state)
+      and is_well_shared(booking, reaches, state)
+      and state.last_booking.has_settled
+      and best is some(top) {
+    every at in passed_over {
+      is_even(applicants[at].need, totals[at], applicants[top].need, totals[top])
+    }
+  }
+
   Shared {
     is_fair: not state.last_booking.has_settled or best is not some(top) or passed_over.all(at => {
       own = Supply.of(applicants[at], totals[at])
-      not Supply.of(applicants[top], totals[top]).least(setting).passes(own.most(setting))
+      not Supply.of(applicants[top], totals[top]).passes(own, setting)
     }),
     wastes_nothing: left.water - given.values().sum() <= max(cut.size, setting - 1),
   }

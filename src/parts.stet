@@ -3,10 +3,10 @@
 // A part that's too small is given up, and the building looks for another way to draw its share.
 // Where it finds none, each source that's affected shares its own water again by turns, counting
 // what the others bring. That goes on until no source is unfair or wasteful.
-import ./flow { Link, Member, Network }
+import ./flow { Link, Member }
 import ./kept_stops { Sizes }
 import ./rationing { Need, line_for, top_line }
-import ./sharing { Grants, granted_in_all }
+import ./sharing { Grants, are_within }
 import ./tank { Liters, supply_rank }
 import ./turn_sharing
 import ./turns { Claimant, Entry, Turn }
@@ -17,12 +17,15 @@ const max_passes = 50
 // Returns what each source gives, and whether that's fair. `kept` has the sizes that each source's
 // kept stops allow.
 pub fn share(
-  take members: List<Member>,
+  members: [Member],
   waits: [Turn],
   kept: [Map<Size, Sizes>],
   water: [Size],
   moves_back: Bool,
 ) -> (List<Grants>, Bool) {
+  proved require are_undrawn(members, water)
+  claim are_within(result.0, members, water)
+
   var parts = Parts.new(members, waits, kept, water)
   for source, stops in kept {
     for at, sizes in stops {
@@ -58,9 +61,17 @@ pub fn share(
   (sharing.grants_of(parts.members, water.size), is_fair)
 }
 
-// `linked` has each source's links, as a member's position and the link's. No member's smallest
-// delivery is more than the `setting`.
+spec fn are_undrawn(members: [Member], water: [Size]) -> Bool {
+  every member in members {
+    every link in member.links { link.source < water.size and link.liters == 0 }
+  }
+}
+
+// `drawn` is each member's total. `linked` has each source's links, as a member's position and the
+// link's. No member's smallest delivery is more than the `setting`.
 type Parts {
+  given: [Member],
+  water: [Size],
   members: List<Member>,
   drawn: List<Int>,
   spare: List<Size>,
@@ -70,13 +81,22 @@ type Parts {
   linked: List<List<(Size, Size)>>,
   setting: Int,
 }
+  // No member draws more than its room, and no water is made or lost.
+  claim @members.size == @drawn.size == @given.size
+    and @spare.size == @water.size
+    and (every at, member in @members {
+      member.need == @given[at].need
+        and @drawn[at] == member.total() <= member.need.room
+        and every link in member.links { link.source < @water.size }
+    })
+    and every source, spare in @spare {
+      spare + @members.sum(member => member.from(source)) == @water[source]
+    }
 
-fn Parts.new(
-  take members: List<Member>,
-  waits: [Turn],
-  kept: [Map<Size, Sizes>],
-  water: [Size],
-) -> Parts {
+fn Parts.new(members: [Member], waits: [Turn], kept: [Map<Size, Sizes>], water: [Size]) -> Parts {
+  proved require are_undrawn(members, water)
+  claim result.given == members and result.water == water
+
   var linked = List.filled(water.size, List<(Size, Size)>())
   for at, member in members {
     for place, link in member.links { linked[link.source].push((at, place)) }
@@ -85,7 +105,18 @@ fn Parts.new(
   setting = waits.map(turn => turn.smallest).max() else 0
   drawn = members.map(member => member.drawn())
   entries = List.filled_by(members.size, at => Claimant.of(members[at].need, waits[at], at).entry)
-  Parts { members, drawn, spare: copy water, waits, entries, kept, linked, setting }
+  Parts {
+    given: members,
+    water,
+    members: copy members,
+    drawn,
+    spare: copy water,
+    waits,
+    entries,
+    kept,
+    linked,
+    setting,
+  }
 }
 
 fn Parts.link(self, at: Size, place: Size) -> Link { @members[at].links[place] }

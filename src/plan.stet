@@ -22,8 +22,16 @@ pub data Applicant {
   turn: Turn = Turn {},
 }
 
-// They do whenever the setting is above 0.
-pub fn has_turns(applicants: [Applicant]) -> Bool { applicants.any(each => each.turn.smallest > 0) }
+// Applicants take turns whenever the setting is above 0.
+pub fn has_turns(applicants: [Applicant]) -> Bool {
+  claim result == not has_no_turns(applicants)
+
+  applicants.any(each => each.turn.smallest > 0)
+}
+
+pub spec fn has_no_turns(applicants: [Applicant]) -> Bool {
+  every each in applicants { each.turn.smallest == 0 }
+}
 
 // One that `may_spread` its loads among neighbors does so if its tankers are too few.
 pub data Source {
@@ -99,8 +107,11 @@ pub fn plan_day(sources: [Source], applicants: [Applicant]) -> Plan {
       and (outcome.cut == 0 or outcome.lack is not none)
   }
 
-  claim wastes_nothing(result.loads, sources, applicants, catchment.reaches(sources, applicants))
-  claim if result.has_settled {
+  claim if has_no_turns(applicants) {
+    wastes_nothing(result.loads, sources, applicants, catchment.reaches(sources, applicants))
+  }
+
+  claim if has_no_turns(applicants) and result.has_settled {
     is_fair(result.loads, sources, applicants, catchment.reaches(sources, applicants))
   }
 

@@ -47,6 +47,8 @@ pub fn restart_wait(edit state: State, building: Str, now: Moment) {
 
 // What a waiting building's turn on a day depends on.
 pub fn turn(state: State, building: Str, day: Date) -> Turn {
+  claim result.smallest == valid.smallest(state, building)
+
   WaterRequest { asked_at, watered_at, .. } = state.request(building)
   began = calendar.date(max(asked_at, watered_at else asked_at))
   Turn {

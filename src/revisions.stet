@@ -14,7 +14,7 @@ import ./rationing { Need, highest_line, is_even }
 import ./smallest { least_stop }
 import ./state { Allowance, Building, State }
 import ./tank { History, Inflow, Liters, Tank, room_only_grows }
-import ./trip { Stop, Trip, Visit }
+import ./trip { Trip, Visit }
 import ./turns { Claimant }
 import ./valid {
   Tally, cuts_keep_it_valid, fits_tanker, gets_through, has_only_changed, has_sound_trips,
@@ -28,16 +28,17 @@ pub fn set_allowance(edit state: State, day: Date, point: Str, liters: Allowance
   claim if is_valid(old state) { is_revised(state, old state) }
   claim state.allowances.row((day, point)) == liters
     and state.allowances.differs_only_at((old state).allowances, (day, point))
-  claim if is_valid(old state) {
+  spec has_no_setting = (old state).smallest_delivery == 0
+  claim if is_valid(old state) and has_no_setting {
     is_fair_fall(old state, state, day, point, calendar.next_start(now))
   }
 
-  claim if is_valid(old state) {
+  claim if is_valid(old state) and has_no_setting {
     is_needed_fall(old state, state, day, point, (old state).booked_from(day, point).size)
   }
 
   // So the rule on the stored data never refuses it.
-  claim if is_valid(old state) {
+  claim if is_valid(old state) and has_no_setting {
     if fairness.checks_fall(old state, state, day, point, now) returns passes { passes }
   }
 
@@ -57,39 +58,75 @@ pub fn set_allowance(edit state: State, day: Date, point: Str, liters: Allowance
   state.allowances.put((day, point), liters)
   spec allowed = state
   proof only_the_allowance_may_not_fit(state, old state, day, point)
+  shares = fall_shares(state, day, buildings, needs, state.water_left(day, point), start)
+  reasons = fall_reasons(state, day, point, buildings, needs, shares, start)
+  prove if has_sound_trips(old state) { are_booked(state, day, point, buildings, needs) }
+  cut_to_shares(edit state, day, point, buildings, proof_only(needs), shares, reasons, now)
+  proof cuts_keep_it_valid(state, allowed, :allowance(day, point))
+  proof {
+    if is_valid(old state) and has_no_setting {
+      stores_the_shares(old state, state, day, point, start, buildings, needs, shares)
+    }
+  }
+}
+
+// What each of the buildings keeps of the `water`, by its turn.
+fn fall_shares(
+  state: State,
+  day: Date,
+  buildings: [Text],
+  needs: [Need],
+  water: Size,
+  start: Moment,
+) -> List<Liters> {
+  claim result.size == needs.size and result.sum() <= water
+  claim every at, need in needs { result[at] <= need.room }
+  claim if state.smallest_delivery == 0 {
+    every i, cut in needs {
+      (result[i] == cut.room
+          or (needs.sum(need => need.room) > water and result.sum() + needs.size > water))
+        and every j, served in needs {
+          if result[j] > 0 { is_even(cut, result[i], served, result[j]) }
+        }
+    }
+  }
+
   places = queue.places(state, buildings, start)
   claimants = List.filled_by(
     needs.size,
     at => Claimant.of(needs[at], queue.turn(state, buildings[at], day), places[at]),
   )
-  shares = turns.ration(claimants, state.water_left(day, point))
-  prove every i, cut in needs {
-    every j, other in needs {
-      if shares[j] > 0 { is_even(cut, shares[i], other, shares[j]) }
-    }
+  prove claimants.sum(each => each.need.room) == needs.sum(need => need.room)
+  turns.ration(claimants, water)
+}
+
+fn cut_to_shares(
+  edit state: State,
+  day: Date,
+  point: Str,
+  buildings: [Text],
+  needs: ProofOnly<List<Need>>,
+  shares: [Liters],
+  reasons: [Reason],
+  now: Moment,
+) {
+  spec is_ready = has_sound_trips(old state)
+    and are_booked(old state, day, point, buildings, needs)
+    and shares.size == needs.size
+    and every at, need in needs { shares[at] <= need.room }
+  claim identical(state.allowances, (old state).allowances)
+  claim if is_ready {
+    is_trimmed(state, old state)
+      and has_same_others(state, old state, point)
+      and has_cut(state, day, point, buildings, needs, shares, buildings.size)
   }
 
-  reasons = fall_reasons(state, day, point, buildings, needs, shares, start)
   for at, building in buildings {
-    invariant if has_sound_trips(old state) {
-      is_trimmed(state, allowed)
-        and has_same_others(state, allowed, point)
-        and tallied(state, :unsent_from(day, point))
-          == shares[..at].sum() + needs[at..].sum(need => need.room)
-        and every i, id in buildings {
-          tallied(state, :unsent_to(id, day, point))
-            == if i < at { shares[i] } else { needs[i].room }
-        }
-    }
+    invariant if is_ready { is_trimmed(state, old state) }
+    invariant if is_ready { has_same_others(state, old state, point) }
+    invariant if is_ready { has_cut(state, day, point, buildings, needs, shares, at) }
 
     cut_to_share(edit state, building, day, point, shares[at], reasons[at], now)
-  }
-
-  proof cuts_keep_it_valid(state, allowed, :allowance(day, point))
-  proof {
-    if is_valid(old state) {
-      stores_the_shares(old state, state, day, point, start, buildings, needs, shares)
-    }
   }
 }
 
@@ -170,7 +207,7 @@ fn cut_to_share(
 
     if visit.is_sent or visit.day != day or visit.filling_point != point { continue }
     kept = min(visit.stop.liters, left)
-    cut_or_drop(edit state, visit, kept, reason, now)
+    cut_to(edit state, visit, kept, reason, now)
     left -= kept
   }
 }
@@ -229,7 +266,7 @@ pub fn fit_to_room(edit state: State, building: Str, now: Moment) {
     // The earlier stops fit, so no report is refused for leaving less than no room.
     prove if has_sound_trips(old state) { room >= 0 }
     if visit.stop.liters > room {
-      cut_or_drop(edit state, visit, room, :less_room, now)
+      cut_to(edit state, visit, room, :less_room, now)
       is_full = true
       if room > 0 { had_room = true }
     }
@@ -490,21 +527,16 @@ fn mark_delivered(edit state: State, visit: Visit, liters: Liters) {
 }
 
 fn is_too_small(state: State, visit: Visit, liters: Liters) -> Bool {
-  capacity = state.tanker(visit.tanker).capacity_liters
-  not visit.is_sent and liters < least_stop(state.smallest_for(visit.stop.building), capacity)
+  claim result == valid.is_too_small(state, visit.tanker, visit.stop.building, liters)
+
+  liters < least_stop(
+    state.smallest_for(visit.stop.building),
+    state.tanker(visit.tanker).capacity_liters,
+  )
 }
 
-// Cuts a stop to `kept` liters, and drops it if those are too few.
-fn cut_or_drop(edit state: State, visit: Visit, kept: Liters, reason: Reason, now: Moment) {
-  is_dropped = 0 < kept < visit.stop.liters and is_too_small(state, visit, kept)
-  cut_to(edit state, visit, kept, reason, now)
-  if is_dropped {
-    rest = Visit { ..visit, stop: Stop { ..visit.stop, liters: kept } }
-    cut_to(edit state, rest, 0, :too_small(state.smallest_for(visit.stop.building)), now)
-  }
-}
-
-// A stop that has lapsed was lost already, so `reason` isn't why.
+// Every cut of a stop comes here. An unsent one is dropped if `kept` is too few liters for it. A
+// stop that has lapsed was lost already, so `reason` isn't why.
 fn cut_to(edit state: State, visit: Visit, kept: Liters, reason: Reason, now: Moment) {
   require kept <= visit.stop.liters
   proved require kept <= visit.stop.liters
@@ -516,21 +548,49 @@ fn cut_to(edit state: State, visit: Visit, kept: Liters, reason: Reason, now: Mo
       and every tally: Tally {
         tallied(state, tally)
           == tallied(old state, tally)
-            - if tally.at_visit(visit) > 0 { visit.stop.liters - kept } else { 0 }
+            - if tally.at_visit(visit) > 0 {
+              visit.stop.liters - left_by_cut(old state, visit, kept)
+            } else {
+              0
+            }
       }
   }
 
+  // It leaves no unsent stop too small.
+  claim if has_sound_trips(old state)
+      and is_current(old state, visit)
+      and not visit.is_sent
+      and kept < visit.stop.liters
+      and state.trips.row(visit.trip) is some(trip) {
+    every stop in trip.stops {
+      if stop.building == visit.stop.building {
+        not valid.is_too_small(state, trip.tanker, stop.building, stop.liters)
+      }
+    }
+  }
+
   if kept == visit.stop.liters { return }
+  is_dropped = kept > 0 and not visit.is_sent and is_too_small(state, visit, kept)
 
   // A later day's booking took the visit's water to be on its way, and booked only the rest.
   if state.last_booked_day(visit, now) != visit.day { doubt_last_booking(edit state, visit, now) }
   var trip = state.trip(visit.trip)
-  trip.cut_stop(visit.stop, kept)
+  trip.cut_stop(visit.stop, if is_dropped { 0 } else { kept })
   record_cut(edit state, trip.day, visit.stop.building, Cut {
     at: now,
     liters: visit.stop.liters - kept,
     reason: if visit.has_lapsed(now) { :not_sent } else { reason },
   })
+
+  if is_dropped {
+    rest = Cut {
+      at: now,
+      liters: kept,
+      reason: :too_small(state.smallest_for(visit.stop.building)),
+    }
+
+    record_cut(edit state, trip.day, visit.stop.building, rest)
+  }
 
   // A trip with no stops is dropped.
   if trip.stops.is_empty() {

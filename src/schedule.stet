@@ -16,11 +16,11 @@ import ./outcomes
 import ./parts
 import ./passing_over
 import ./plan {
-  Applicant, Source, Timetable, are_reaches, carried_in_all, cut_in_reach, has_turns, is_cut_near,
-  is_fair, is_safe, lanes_of, wastes_nothing,
+  Applicant, Source, Timetable, are_reaches, carried_in_all, cut_in_reach, has_no_turns, has_turns,
+  is_cut_near, is_fair, is_safe, lanes_of, wastes_nothing,
 }
 import ./rationing { Need, ration }
-import ./sharing { Grants, granted, granted_in_all, is_left_short, is_well_shared }
+import ./sharing { Grants, are_within, granted, granted_in_all, is_left_short, is_well_shared }
 import ./smallest { least_stop }
 import ./state { Capacity, Width }
 import ./tank { Liters }
@@ -35,8 +35,9 @@ pub spec fn Schedule.keeps_rules(
   reaches: [List<Size>],
 ) -> Bool {
   is_safe(@loads, sources, applicants)
-    and wastes_nothing(@loads, sources, applicants, reaches)
-    and (not @has_settled or is_fair(@loads, sources, applicants, reaches))
+    and (not has_no_turns(applicants)
+      or (wastes_nothing(@loads, sources, applicants, reaches)
+        and (not @has_settled or is_fair(@loads, sources, applicants, reaches))))
 }
 
 // `reaches` has the sources that may serve each applicant, nearest first.
@@ -63,7 +64,12 @@ pub fn schedule(
     fixed = List.filled_by(sources.size, at => fixed[at] + last.loads[at])
     proof days_join(sources, applicants, earlier, left, served, last.loads, fixed)
     if last.is_settled {
-      proof the_rest_is_used(sources, applicants, reaches, earlier, left, served, last.loads, fixed)
+      proof {
+        if has_no_turns(applicants) {
+          the_rest_is_used(sources, applicants, reaches, earlier, left, served, last.loads, fixed)
+        }
+      }
+
       return Schedule { loads: fixed, has_settled: false }
     }
   }
@@ -140,7 +146,7 @@ fn next_round(
   fullest = List.filled_by(sources.size, at => all_topped_up(sources[at], served, kept[at]))
   linked = members(left, applicants, reaches, kept, fullest)
   spec unshared = linked
-  (grants, is_even) = share(sources, applicants, fullest, linked, is_early)
+  (grants, is_shared_fairly) = share(sources, applicants, fullest, linked, is_early)
 
   attempts = List.filled_by(
     sources.size,
@@ -149,14 +155,18 @@ fn next_round(
   loads = attempts.map(each => each.refilled + each.packed)
   proof attempts_are_safe(sources, applicants, grants, attempts, loads)
   if attempts.all(each => each.stranded.is_empty()) {
-    is_settled = is_even and every at, each in attempts { each.left.vehicles == left[at].vehicles }
+    is_settled = is_shared_fairly
+      and every at, each in attempts { each.left.vehicles == left[at].vehicles }
     proof {
-      if is_settled {
+      if is_settled and has_no_turns(applicants) {
+        prove is_well_shared(grants, unshared, sources.map(source => source.water))
+        prove every at, each in attempts { each.left.vehicles == left[at].vehicles }
         settled_is_fair(sources, applicants, reaches, left, unshared, grants, attempts, loads)
       }
     }
 
     refilled = attempts.map(each => each.refilled)
+    prove every at, each in loads { each == refilled[at] + attempts[at].packed }
     prove every one in 0..applicants.size {
       carried_in_all(refilled, one) <= carried_in_all(loads, one)
     } by {
@@ -184,6 +194,15 @@ fn share(
   take members: List<Member>,
   is_early: Bool,
 ) -> (List<Grants>, Bool) {
+  proved require every member in members {
+    every link in member.links { link.source < sources.size and link.liters == 0 }
+  }
+
+  claim are_within(result.0, old members, sources.map(source => source.water))
+  claim if has_no_turns(applicants) {
+    is_well_shared(result.0, old members, sources.map(source => source.water))
+  }
+
   water = sources.map(source => source.water)
   if not has_turns(applicants) { return (sharing.share(members, water, is_early), true) }
 
@@ -539,7 +558,7 @@ fn refill_drops(
     least = least_stop(applicants[full.order].turn.smallest, capacity)
     var most = full.liters
     if edit held_back.get(full.order) is some(lacking) {
-      spared = min(lacking, most - least)
+      spared = min(lacking, Size(most - least))
       lacking -= spared
       most -= spared
     }

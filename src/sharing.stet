@@ -21,6 +21,16 @@ pub spec fn granted_in_all(grants: [Grants], at: Size) -> Int {
   grants.sum(each => granted(each, at))
 }
 
+// No source gives more than its water, and no member gets more than its room.
+pub spec fn are_within(grants: [Grants], members: [Member], water: [Size]) -> Bool {
+  grants.size == water.size
+    and members.size <= 1 << 56
+    and (every source, each in grants {
+      each.values().sum() <= water[source] and every at, _ in each { at < members.size }
+    })
+    and every at, member in members { granted_in_all(grants, at) <= member.need.room }
+}
+
 pub spec fn is_left_short(members: [Member], grants: [Grants], at: Int, source: Int) -> Bool {
   0 <= at < min(members.size, 1 << 56)
     and granted_in_all(grants, at) < members[at].need.room
@@ -55,13 +65,7 @@ pub fn share(take members: List<Member>, water: [Size], moves_back: Bool = true)
     every link in member.links { link.source < water.size and link.liters == 0 }
   }
 
-  claim result.size == water.size
-  claim every source, grants in result {
-    grants.values().sum() <= water[source] and every at, _ in grants { at < (old members).size }
-  }
-
-  claim every at, member in old members { granted_in_all(result, at) <= member.need.room }
-
+  claim are_within(result, old members, water)
   claim is_well_shared(result, old members, water)
 
   everyone = Group.of_all(members.size, water.size)

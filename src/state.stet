@@ -187,6 +187,8 @@ pub fn State.lane_width(self, lane: Lane) -> Width? {
 }
 
 pub fn State.smallest_for(self, building: Str) -> Smallest {
+  claim result == valid.smallest(self, building)
+
   tank = @buildings.read(building, row => row.tank) else panic("the building is missing")
   smallest.for_tank(tank, @smallest_delivery)
 }
@@ -441,7 +443,7 @@ pub State is saved_state.Stored {
 
     tx.guard_rule("a fall cuts the best-supplied first, and no more than it must", falls_are_fair)
     if not tx.skips_proof {
-      proved require if valid.is_valid(before) { falls_are_fair }
+      proved require if valid.is_valid(before) and before.smallest_delivery == 0 { falls_are_fair }
     }
 
     if last_booking.number == before.last_booking.number {
@@ -455,7 +457,9 @@ pub State is saved_state.Stored {
       tx.guard_rule("a booking cuts the best-supplied first", shared.is_fair)
       tx.guard_rule("a booking cuts nobody whom it could serve", shared.wastes_nothing)
       if not tx.skips_proof {
-        proved require if valid.is_valid(before) { shared.is_fair and shared.wastes_nothing }
+        proved require if valid.is_valid(before) and before.smallest_delivery == 0 {
+          shared.is_fair and shared.wastes_nothing
+        }
       }
     }
 

@@ -61,8 +61,7 @@ pub fn Trip.cut_stop(edit self, stop: Stop, kept: Liters) {
       and (@departure is none or @stops.size > 0)
       and (every other in old @stops { other.building == stop.building or @stops.has(other) })
       and (@departure is not none
-        or kept > 0
-        or every left in @stops { left.building != stop.building })
+        or every left in @stops { left.building != stop.building or left.liters == kept > 0 })
       and every tally: Tally {
         tally.on_trip(self)
           == tally.on_trip(old self)

@@ -2,7 +2,7 @@
 //
 // The line of equal days rises as in src/rationing.stet, but a building gets nothing until it comes
 // in, and then at least its smallest delivery. The longer it has waited, the sooner that is.
-import ./rationing { Line, Need, line_for, share_at }
+import ./rationing { Line, Need, is_even, line_for, share_at }
 import ./smallest { Smallest }
 import ./tank { Liters }
 
@@ -79,6 +79,18 @@ pub fn ration(claimants: [Claimant], water: Size) -> List<Liters> {
   claim result.size == claimants.size and result.sum() <= water
   claim every at, each in claimants {
     result[at] == 0 or each.least <= result[at] <= each.need.room
+  }
+
+  // With no smallest delivery, it's plain rationing.
+  claim if (every each in claimants { each.least == 0 }) {
+    every i, cut in claimants {
+      (result[i] == cut.need.room
+          or (claimants.sum(each => each.need.room) > water
+            and result.sum() + claimants.size > water))
+        and every j, served in claimants {
+          if result[j] > 0 { is_even(cut.need, result[i], served.need, result[j]) }
+        }
+    }
   }
 
   out = first_out(claimants, water)

@@ -108,6 +108,21 @@ pub spec fn gets_through(state: State, width: Int, building: Text) -> Bool {
   lane_width(state, building) is not some(widest) or width <= widest
 }
 
+pub spec fn smallest(state: State, building: Text) -> Int {
+  if state.buildings.row(building) is some(row) {
+    min(state.smallest_delivery, min(135 * row.tank.residents, (row.tank.size + 1) / 2))
+  } else {
+    0
+  }
+}
+
+// Rule 11 is about these.
+pub spec fn is_too_small(state: State, tanker: Text, building: Text, liters: Int) -> Bool {
+  liters < smallest(state, building)
+    and state.tankers.row(tanker) is some(row)
+    and 2 * liters < row.capacity_liters
+}
+
 // Rule 7: a tanker's unsent trips don't overlap.
 pub spec fn takes_turns(state: State) -> Bool {
   every one: Text {

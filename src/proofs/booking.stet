@@ -34,7 +34,8 @@ spec fn has_none_unsent(state: State, tankers: [Text]) -> Bool {
   }
 }
 
-// Each applicant is a different building with an open request, and has its need and its lane.
+// Each applicant is a different building with an open request, and has its need, its lane and its
+// smallest delivery.
 spec fn are_applicants(
   state: State,
   buildings: [Text],
@@ -47,6 +48,7 @@ spec fn are_applicants(
       and state.buildings.row(id) is some(row)
       and applicants[at].position == row.location.position()
       and applicants[at].lane_width == valid.lane_width(state, id)
+      and applicants[at].turn.smallest == valid.smallest(state, id)
   }
 }
 

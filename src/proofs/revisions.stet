@@ -52,16 +52,66 @@ spec fn has_same_others(state: State, was: State, point: Text) -> Bool {
   }
 }
 
-// The building is booked `cut` liters fewer from the point, and nobody has lost anything else.
+// A cut only takes more than it's asked to if there's a setting, which may leave a stop too small.
+spec fn is_at_most(liters: Int, most: Int, has_no_setting: Bool) -> Bool {
+  liters <= most and (not has_no_setting or liters == most)
+}
+
+// The buildings are all that the point's unsent trips stop at, and each need's room is what it's
+// booked.
+spec fn are_booked(state: State, day: Date, point: Text, buildings: [Text], needs: [Need]) -> Bool {
+  valid.are_distinct(buildings) and has_cut(state, day, point, buildings, needs, [], 0)
+}
+
+// The first `count` buildings are left with their shares, and the others with what they were
+// booked.
+spec fn has_cut(
+  state: State,
+  day: Date,
+  point: Text,
+  buildings: [Text],
+  needs: [Need],
+  shares: [Liters],
+  count: Int,
+) -> Bool {
+  is_exact = state.smallest_delivery == 0
+  buildings.size == needs.size
+    and 0 <= count <= min(shares.size, needs.size)
+    and is_at_most(
+      tallied(state, :unsent_from(day, point)),
+      shares[..count].sum() + needs[count..].sum(need => need.room),
+      is_exact,
+    )
+    and (every id: Text {
+      buildings.has(id) or tallied(state, :unsent_to(id, day, point)) == 0
+    })
+    and every at, id in buildings {
+      left = tallied(state, :unsent_to(id, day, point))
+      if at < count { is_at_most(left, shares[at], is_exact) } else { left == needs[at].room }
+    }
+}
+
+spec fn left_by_cut(state: State, visit: Visit, kept: Int) -> Int {
+  is_dropped = not visit.is_sent
+    and kept < visit.stop.liters
+    and valid.is_too_small(state, visit.tanker, visit.stop.building, kept)
+  if is_dropped { 0 } else { kept }
+}
+
+// The building is booked at least `least` liters fewer from the point, and nobody has lost anything
+// else.
 spec fn has_lost(
   state: State,
   was: State,
   building: Text,
   day: Date,
   point: Text,
-  cut: Int,
+  least: Int,
 ) -> Bool {
-  tallied(state, :unsent_from(day, point)) == tallied(was, :unsent_from(day, point)) - cut
+  cut = tallied(was, :unsent_to(building, day, point))
+    - tallied(state, :unsent_to(building, day, point))
+  is_at_most(least, cut, was.smallest_delivery == 0)
+    and tallied(state, :unsent_from(day, point)) == tallied(was, :unsent_from(day, point)) - cut
     and every id: Text {
       tallied(state, :unsent_to(id, day, point))
           == tallied(was, :unsent_to(id, day, point)) - (if id == building { cut } else { 0 })

@@ -10,9 +10,10 @@ spec fn are_served(served: [Applicant], applicants: [Applicant], loads: [List<Lo
   served.size == applicants.size
     and lanes_of(served) == lanes_of(applicants)
     and every at, each in served {
-      Applicant { need, position, lane_width, .. } = applicants[at]
+      Applicant { need, position, lane_width, turn, .. } = applicants[at]
       each.position == position
         and each.lane_width == lane_width
+        and each.turn == turn
         and each.need.residents == need.residents
         and each.need.held == need.held + carried_in_all(loads, at)
         and each.need.room == need.room - carried_in_all(loads, at)
@@ -174,6 +175,7 @@ spec fn Round.is_sound(
   is_safe(@loads, sources, applicants)
     and is_safe(@kept, sources, applicants)
     and (not @is_settled
+      or not has_no_turns(applicants)
       or (is_fair(@loads, sources, applicants, reaches)
         and wastes_nothing(@loads, sources, applicants, reaches)))
 }
