@@ -8,7 +8,7 @@ import ./catchment
 import ./cuts { Allotment, Cut, Reason, Shortage }
 import ./fairness { is_well_shared }
 import ./loads { Drop, Load, Vehicle, carried_for, liters_for, total_on }
-import ./plan { Applicant, Plan, Source, carried_in_all, is_safe, lanes_of, plan_day }
+import ./plan { Applicant, Plan, Source, carried_in_all, is_safe, sites_of, plan_day }
 import ./queue
 import ./rationing { Need }
 import ./smallest { Smallest }
@@ -25,6 +25,7 @@ import ./valid {
 pub fn book(edit state: State, edit tx: Tx) {
   claim if is_valid(old state) { is_valid(state) }
   claim state.last_booking.number == (old state).last_booking.number + 1
+  claim if is_valid(old state) { valid.books_no_small_stop(state) }
 
   // It books nothing at a point that has under 500 liters left, or under the setting.
   claim if is_valid(old state) {

@@ -46,17 +46,26 @@ pub spec fn Load.total(self) -> Int { @drops.sum(drop => drop.liters) }
 
 pub spec fn total_on(loads: [Load]) -> Int { loads.sum(load => load.total()) }
 
-// The tanker can carry it and fits every lane. It has water for each stop, and makes none twice.
-pub spec fn Load.fits(self, vehicles: [Vehicle], lanes: [Width?]) -> Bool {
+// What every stop at an order's building has to allow for.
+pub data Site { lane_width: Width?, smallest: Smallest }
+
+// The tanker can carry it and fits every lane. It has enough water for each stop, and makes none
+// twice.
+pub spec fn Load.fits(self, vehicles: [Vehicle], sites: [Site]) -> Bool {
   @vehicle < vehicles.size
     and @total() <= vehicles[@vehicle].capacity
     and @drops.size > 0
     and are_distinct(@drops)
     and every drop in @drops {
       drop.liters > 0
-        and drop.order < lanes.size
-        and (lanes[drop.order] is not some(width) or vehicles[@vehicle].width <= width)
+        and drop.order < sites.size
+        and (sites[drop.order].lane_width is not some(width) or vehicles[@vehicle].width <= width)
+        and is_enough(drop.liters, sites[drop.order].smallest, vehicles[@vehicle].capacity)
     }
+}
+
+pub spec fn is_enough(liters: Int, smallest: Int, capacity: Int) -> Bool {
+  liters >= smallest or 2 * liters >= capacity
 }
 
 pub spec fn are_distinct(drops: [Drop]) -> Bool {
@@ -65,8 +74,8 @@ pub spec fn are_distinct(drops: [Drop]) -> Bool {
   }
 }
 
-pub spec fn all_fit(loads: [Load], vehicles: [Vehicle], lanes: [Width?]) -> Bool {
-  every load in loads { load.fits(vehicles, lanes) }
+pub spec fn all_fit(loads: [Load], vehicles: [Vehicle], sites: [Site]) -> Bool {
+  every load in loads { load.fits(vehicles, sites) }
 }
 
 // No load starts until its tanker is free, and is back from the earlier ones.
@@ -170,7 +179,11 @@ pub fn pack(
   closes: Moment,
   spreads: Bool = false,
 ) -> Packing {
-  claim all_fit(result.loads, vehicles, orders.map(order => order.lane_width))
+  claim all_fit(result.loads, vehicles, orders.map(order => Site {
+    lane_width: order.lane_width,
+    smallest: order.smallest,
+  }))
+
   claim take_turns(result.loads, vehicles)
   claim total_on(result.loads) + result.left.sum() == orders.sum(order => order.liters)
   claim result.left.size == orders.size
@@ -295,6 +308,7 @@ fn fill(
     drop.liters > 0
       and drop.order < orders.size
       and fits_lane(vehicle.width, orders[drop.order].lane_width)
+      and is_enough(drop.liters, orders[drop.order].smallest, vehicle.capacity)
       and vehicle.free_at <= drop.arrives
   }
 

@@ -3,7 +3,9 @@ part proofs/plan
 
 import ./address { Position }
 import ./catchment
-import ./loads { Load, Vehicle, all_fit, carried_for, fits_lane, last_start, take_turns, total_on }
+import ./loads {
+  Load, Site, Vehicle, all_fit, carried_for, fits_lane, last_start, take_turns, total_on,
+}
 import ./outcomes { Outcome }
 import ./rationing { Need, is_even }
 import ./schedule { Schedule, schedule }
@@ -156,8 +158,8 @@ fn driest_first(applicants: [Applicant], loads: Timetable) -> List<Int> {
   List.filled_by(applicants.size, at => applicants[at].rank_with(carried[at])).sorted()
 }
 
-pub spec fn lanes_of(applicants: [Applicant]) -> [Width?] {
-  applicants.map(each => each.lane_width)
+pub spec fn sites_of(applicants: [Applicant]) -> [Site] {
+  applicants.map(each => Site { lane_width: each.lane_width, smallest: each.turn.smallest })
 }
 
 pub spec fn carried_in_all(timetable: [List<Load>], applicant: Int) -> Int {
@@ -165,14 +167,14 @@ pub spec fn carried_in_all(timetable: [List<Load>], applicant: Int) -> Int {
 }
 
 // The source has the water for these loads, and its tankers can make them.
-pub spec fn Source.can_carry(self, loads: [Load], lanes: [Width?]) -> Bool {
-  total_on(loads) <= @water and all_fit(loads, @vehicles, lanes) and take_turns(loads, @vehicles)
+pub spec fn Source.can_carry(self, loads: [Load], sites: [Site]) -> Bool {
+  total_on(loads) <= @water and all_fit(loads, @vehicles, sites) and take_turns(loads, @vehicles)
 }
 
 // No source is overdrawn, and no tank gets more than its room from all of them.
 pub spec fn is_safe(timetable: [List<Load>], sources: [Source], applicants: [Applicant]) -> Bool {
   timetable.size == sources.size
-    and (every at, source in sources { source.can_carry(timetable[at], lanes_of(applicants)) })
+    and (every at, source in sources { source.can_carry(timetable[at], sites_of(applicants)) })
     and every at, applicant in applicants { carried_in_all(timetable, at) <= applicant.need.room }
 }
 

@@ -9,20 +9,20 @@ part proofs/schedule
 import ./flow { Link, Member }
 import ./kept_stops
 import ./loads {
-  Drop, Load, Order, all_fit, are_distinct, carried_for, fits_lane, liters_for, pack, take_turns,
-  total_on,
+  Drop, Load, Order, Site, is_enough, all_fit, are_distinct, carried_for, fits_lane, liters_for,
+  pack, take_turns, total_on,
 }
 import ./outcomes
 import ./parts
 import ./passing_over
 import ./plan {
   Applicant, Source, Timetable, are_reaches, carried_in_all, cut_in_reach, has_no_turns, has_turns,
-  is_cut_near, is_fair, is_safe, lanes_of, wastes_nothing,
+  is_cut_near, is_fair, is_safe, sites_of, wastes_nothing,
 }
 import ./rationing { Need, ration }
 import ./sharing { Grants, are_within, granted, granted_in_all, is_left_short, is_well_shared }
 import ./smallest { least_stop }
-import ./state { Capacity, Width }
+import ./state { Capacity }
 import ./tank { Liters }
 import ./turns { Claimant }
 
@@ -227,9 +227,9 @@ fn keep_spent(
 ) -> Round {
   proved require is_safe(loads, sources, applicants)
     and attempts.size == sources.size
-    and lanes_of(served) == lanes_of(applicants)
+    and sites_of(served) == sites_of(applicants)
   proved require every at, each in attempts {
-    each.is_sound(sources[at], lanes_of(applicants)) and loads[at] == each.refilled + each.packed
+    each.is_sound(sources[at], sites_of(applicants)) and loads[at] == each.refilled + each.packed
   }
 
   claim is_safe(result.loads, sources, applicants)
@@ -265,7 +265,7 @@ fn keep_spent(
       loads[at] = each.refilled + spent
     }
 
-    proof loads_join(sources[at], each.refilled, each.left, spent, lanes_of(applicants))
+    proof loads_join(sources[at], each.refilled, each.left, spent, sites_of(applicants))
     kept[at] = each.refilled + spent
     prove every one in 0..applicants.size {
       carried_in_all(kept, one) <= carried_in_all(loads, one)
@@ -292,10 +292,10 @@ fn attempt(
   grants: Grants,
   is_early: Bool,
 ) -> Attempt {
-  proved require all_fit(fullest, source.vehicles, lanes_of(applicants))
+  proved require all_fit(fullest, source.vehicles, sites_of(applicants))
   proved require grants.values().sum() <= source.water
     and every at, _ in grants { at < applicants.size }
-  claim result.is_sound(source, lanes_of(applicants)) and result.carries(grants, applicants.size)
+  claim result.is_sound(source, sites_of(applicants)) and result.carries(grants, applicants.size)
 
   var due = copy grants
   refilled = refill(source, applicants, fullest, edit due, not is_early)
@@ -310,8 +310,8 @@ fn attempt(
 
 // The new loads of the tankers that ran out of time.
 fn Attempt.spent(self, applicants: [Applicant]) -> List<Load> {
-  proved require @left.can_carry(@packed, lanes_of(applicants))
-  claim @left.can_carry(result, lanes_of(applicants))
+  proved require @left.can_carry(@packed, sites_of(applicants))
+  claim @left.can_carry(result, sites_of(applicants))
   claim every at in 0..applicants.size { carried_for(result, at) <= carried_for(@packed, at) }
 
   @packed.filter(load => {
@@ -351,13 +351,13 @@ fn Attempt.with_larger_shares(
   others: [Applicant],
   take needs: Map<Size, Need>,
 ) -> List<Load> {
-  proved require served.size == others.size and @left.can_carry(@packed, lanes_of(served))
+  proved require served.size == others.size and @left.can_carry(@packed, sites_of(served))
   proved require @due.values().sum() <= @left.water
     and (every at, _ in @due { at < served.size })
     and every at in @stranded { at < served.size }
   proved require every at, other in others { carried_for(@packed, at) <= other.need.room }
   proved require every at, need in needs { at < others.size and need.room <= others[at].need.room }
-  claim @left.can_carry(result, lanes_of(served))
+  claim @left.can_carry(result, sites_of(served))
   claim every at, other in others { carried_for(result, at) <= other.need.room }
 
   var best = copy @packed, stranded = copy @stranded
@@ -417,8 +417,8 @@ fn must_wait(applicants: [Applicant], reaches: [List<Size>], attempts: [Attempt]
 }
 
 fn all_topped_up(source: Source, served: [Applicant], kept: [Load]) -> List<Load> {
-  proved require all_fit(kept, source.vehicles, lanes_of(served))
-  claim all_fit(result, source.vehicles, lanes_of(served))
+  proved require all_fit(kept, source.vehicles, sites_of(served))
+  claim all_fit(result, source.vehicles, sites_of(served))
 
   kept.filter_map(load => topped_up(source, served, load))
 }
@@ -426,8 +426,8 @@ fn all_topped_up(source: Source, served: [Applicant], kept: [Load]) -> List<Load
 // The most that a kept load could bring to each of its stops, if its spare room is shared fairly.
 // `served` counts the kept loads as delivered. It's none if every stop is capped to nothing.
 fn topped_up(source: Source, served: [Applicant], load: Load) -> Load? {
-  proved require load.fits(source.vehicles, lanes_of(served))
-  claim if result is some(full) { full.fits(source.vehicles, lanes_of(served)) }
+  proved require load.fits(source.vehicles, sites_of(served))
+  claim if result is some(full) { full.fits(source.vehicles, sites_of(served)) }
 
   capped = load.drops.map(drop => min(drop.liters, drop.cap))
   needs = load.drops.map(drop => {
@@ -501,16 +501,16 @@ fn refill(
   edit due: Grants,
   are_pinned: Bool,
 ) -> List<Load> {
-  proved require all_fit(fullest, source.vehicles, lanes_of(applicants))
+  proved require all_fit(fullest, source.vehicles, sites_of(applicants))
   proved require every at, _ in due { at < applicants.size }
-  claim all_fit(result, source.vehicles, lanes_of(applicants))
+  claim all_fit(result, source.vehicles, sites_of(applicants))
     and take_turns(result, source.vehicles)
   claim takes_from(result, old due, due) and every at, _ in due { at < applicants.size }
 
   var refilled = List<Load>()
   var held_back = kept_stops.to_hold_back(source, applicants, fullest, copy due, are_pinned)
   for load in fullest {
-    invariant all_fit(refilled, source.vehicles, lanes_of(applicants))
+    invariant all_fit(refilled, source.vehicles, sites_of(applicants))
 
     capacity = source.vehicles[load.vehicle].capacity
     drops = refill_drops(load.drops, capacity, applicants, edit due, edit held_back)
@@ -536,6 +536,11 @@ fn refill_drops(
     and every drop in result {
       any full in fullest { full.order == drop.order }
     }
+
+  claim every drop in result {
+    drop.order < applicants.size
+      and is_enough(drop.liters, applicants[drop.order].turn.smallest, capacity)
+  }
 
   claim result.sum(drop => drop.liters) <= fullest.sum(drop => drop.liters)
   claim result.sum(drop => drop.liters) + due.values().sum() == (old due).values().sum()
@@ -582,7 +587,7 @@ fn pack_rest(
   spreads: Bool = false,
 ) -> (List<Load>, List<Size>) {
   proved require due.values().sum() <= source.water and every at, _ in due { at < applicants.size }
-  claim source.can_carry(result.0, lanes_of(applicants))
+  claim source.can_carry(result.0, sites_of(applicants))
     and every at in result.1 { at < applicants.size }
   claim result.1.size > 0 or total_on(result.0) == due.values().sum()
   claim every at: Size {
@@ -608,6 +613,7 @@ fn pack_rest(
   prove orders.size == ordered_by.size and every at, order in orders {
     order.liters == granted(due, ordered_by[at])
       and order.lane_width == applicants[ordered_by[at]].lane_width
+      and order.smallest == applicants[ordered_by[at]].turn.smallest
   }
 
   prove orders.sum(order => order.liters) == due.values().sum()

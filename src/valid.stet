@@ -123,6 +123,20 @@ pub spec fn is_too_small(state: State, tanker: Text, building: Text, liters: Int
     and 2 * liters < row.capacity_liters
 }
 
+pub spec fn has_no_small_stop(state: State, trip: Trip) -> Bool {
+  every stop in trip.stops {
+    not is_too_small(state, trip.tanker, stop.building, stop.liters)
+  }
+}
+
+pub spec fn books_no_small_stop(state: State) -> Bool {
+  every id: Text {
+    if state.trips.row(id) is some(trip) and trip.departure is none {
+      has_no_small_stop(state, trip)
+    }
+  }
+}
+
 // Rule 7: a tanker's unsent trips don't overlap.
 pub spec fn takes_turns(state: State) -> Bool {
   every one: Text {

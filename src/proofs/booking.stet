@@ -132,6 +132,7 @@ spec fn Booking.has_stored(
     and 0 <= count <= loads.size == @points.size
     and has_sound_trips(state)
     and takes_turns(state)
+    and valid.books_no_small_stop(state)
     and (every id: Text {
       if state.trips.row(id) is some(trip) {
         is_wanted(state, trip)
@@ -177,6 +178,7 @@ spec fn Booking.on_loads(self, tally: Tally, source: Int, loads: [Load]) -> Int 
 spec fn Booking.is_stored(self, state: State, was: State, loads: [List<Load>]) -> Bool {
   identical(state, State { ..was, trips: state.trips })
     and fits_but(state, :nothing)
+    and valid.books_no_small_stop(state)
     and (every at, id in @buildings {
       tallied(state, :on_day(@day, id))
         == tallied(was, :on_day(@day, id)) + carried_in_all(loads, at)
@@ -191,8 +193,9 @@ spec fn Booking.is_stored(self, state: State, was: State, loads: [List<Load>]) -
 
 proof fn trip_is_sound(booking: Booking, was: State, source: Int, load: Load, trip: Trip) {
   require booking.is_of(was) and booking.is_trip(trip, source, load) and load.starts <= load.returns
-  require load.fits(booking.sources[source].vehicles, lanes_of(booking.applicants))
+  require load.fits(booking.sources[source].vehicles, sites_of(booking.applicants))
   claim is_sound(trip) and is_wanted(was, trip) and fits_tanker(was, trip, :nothing)
+  claim valid.has_no_small_stop(was, trip)
 
   prove load_of(trip) == load.total()
 }
@@ -215,13 +218,16 @@ proof fn stores_one_source(
   require booking.is_of(was)
     and booking.has_stored(before, was, loads, source)
     and source < loads.size
-  require booking.sources[source].can_carry(loads[source], lanes_of(booking.applicants))
+  require booking.sources[source].can_carry(loads[source], sites_of(booking.applicants))
   require has_added(state, before, ids, trips) and trips.size == loads[source].size
   require every at, trip in trips { booking.is_trip(trip, source, loads[source][at]) }
   claim booking.has_stored(state, was, loads, source + 1)
 
   prove every at, trip in trips {
-    is_sound(trip) and is_wanted(was, trip) and fits_tanker(was, trip, :nothing)
+    is_sound(trip)
+      and is_wanted(was, trip)
+      and fits_tanker(was, trip, :nothing)
+      and valid.has_no_small_stop(was, trip)
   } by {
     trip_is_sound(booking, was, source, loads[source][at], trip)
   }
@@ -238,6 +244,7 @@ proof fn stores_one_source(
   }
 
   prove takes_turns(state)
+  prove valid.books_no_small_stop(state)
   prove every tally: Tally {
     trips.sum(trip => tally.on_trip(trip)) == booking.on_loads(tally, source, loads[source])
   } by {

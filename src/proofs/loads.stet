@@ -1,12 +1,13 @@
 // The terms that prove the claims of src/loads.stet.
 part of loads
 
-// It makes no stop twice, and each has water and a lane that the tanker fits.
+// It makes no stop twice, and each has enough water and a lane that the tanker fits.
 spec fn Route.is_sound(self, orders: [Order], left: [Liters]) -> Bool {
   are_distinct(@drops) and @vehicle.free_at <= @leaves and every drop in @drops {
     drop.liters > 0
       and drop.order < min(orders.size, left.size)
       and (orders[drop.order].lane_width is not some(width) or @vehicle.width <= width)
+      and is_enough(drop.liters, orders[drop.order].smallest, @vehicle.capacity)
       and @vehicle.free_at <= drop.arrives
   }
 }

@@ -15,5 +15,5 @@ proof fn giving_way_changes_no_rule(
 
   claim planned.keeps_rules(sources, applicants, reaches)
 
-  prove lanes_of(yielding) == lanes_of(applicants)
+  prove sites_of(yielding) == sites_of(applicants)
 }

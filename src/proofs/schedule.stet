@@ -8,7 +8,7 @@ spec fn are_left(left: [Source], sources: [Source], loads: [List<Load>]) -> Bool
 
 spec fn are_served(served: [Applicant], applicants: [Applicant], loads: [List<Load>]) -> Bool {
   served.size == applicants.size
-    and lanes_of(served) == lanes_of(applicants)
+    and sites_of(served) == sites_of(applicants)
     and every at, each in served {
       Applicant { need, position, lane_width, turn, .. } = applicants[at]
       each.position == position
@@ -20,11 +20,11 @@ spec fn are_served(served: [Applicant], applicants: [Applicant], loads: [List<Lo
     }
 }
 
-proof fn loads_join(source: Source, first: [Load], left: Source, second: [Load], lanes: [Width?]) {
-  require source.can_carry(first, lanes)
+proof fn loads_join(source: Source, first: [Load], left: Source, second: [Load], sites: [Site]) {
+  require source.can_carry(first, sites)
     and left.is_after(source, first)
-    and left.can_carry(second, lanes)
-  claim source.can_carry(first + second, lanes)
+    and left.can_carry(second, sites)
+  claim source.can_carry(first + second, sites)
 }
 
 proof fn days_join(
@@ -49,13 +49,13 @@ proof fn days_join(
   }
 }
 
-spec fn Attempt.is_sound(self, source: Source, lanes: [Width?]) -> Bool {
-  source.can_carry(@refilled, lanes)
+spec fn Attempt.is_sound(self, source: Source, sites: [Site]) -> Bool {
+  source.can_carry(@refilled, sites)
     and @left.is_after(source, @refilled)
-    and @left.can_carry(@packed, lanes)
+    and @left.can_carry(@packed, sites)
     and @due.values().sum() <= @left.water
-    and (every at, _ in @due { at < lanes.size })
-    and every at in @stranded { at < lanes.size }
+    and (every at, _ in @due { at < sites.size })
+    and every at in @stranded { at < sites.size }
 }
 
 // It carries no more than was granted, and all of it unless someone was stranded.
@@ -77,7 +77,7 @@ proof fn attempts_are_safe(
   require sources.size == grants.size == attempts.size == loads.size and applicants.size <= 1 << 56
   require every at, applicant in applicants { granted_in_all(grants, at) <= applicant.need.room }
   require every at, each in attempts {
-    each.is_sound(sources[at], lanes_of(applicants))
+    each.is_sound(sources[at], sites_of(applicants))
       and each.carries(grants[at], applicants.size)
       and loads[at] == each.refilled + each.packed
   }
