@@ -114,6 +114,23 @@ test "a booking, a fall and a report at the same time keep within the water and 
   })
 }
 
+test "a new setting, a fall and a booking at the same time leave one of their orders' results" {
+  with_server(() => {
+    street = booked_street()
+    _ = simulate(only: [], () => tasks.map_index(3, step => match step {
+      0 => street.book()
+      1 => street.allow(3_000)
+      else => expect scenes.set_smallest(street.admin, 1_000).status() == 200
+    }))
+
+    // The neighbor only keeps its 150 liters if the setting came too late to matter.
+    expect street.liters() == [3_000, 0] or street.liters() == [2_850, 150]
+    street.book()
+    expect street.liters() == [3_000, 0]
+    expect street.day_of(street.wetter).text_at("cuts.0.reason") == "waiting_turn"
+  })
+}
+
 test "whatever fails, an allowance and its cuts are saved together or not at all" {
   with_server(() => {
     street = booked_street()

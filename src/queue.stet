@@ -14,9 +14,13 @@ pub fn ask(edit state: State, building: Str, now: Moment) {
   // Asking twice changes nothing at all.
   claim if (old state).requests.has(building) { identical(state, old state) }
 
-  // Withdrawing and asking again gets a later ticket than any that was given out before.
+  // Withdrawing and asking again gets a later ticket than any that was given out before, and a wait
+  // that begins now.
   claim if not (old state).requests.has(building) {
-    state.requests.row(building) is some(request) and request.ticket > (old state).last_ticket
+    state.requests.row(building) is some(request)
+      and request.ticket > (old state).last_ticket
+      and request.asked_at == now
+      and request.watered_at is none
   }
 
   if state.requests.has(building) { return }

@@ -2,6 +2,7 @@ import ./address { Position }
 import ./catchment
 import ./loads { Vehicle }
 import ./samples { dawn }
+import ./turns { Turn }
 
 type Few = Int where 0 <= it <= 8
 
@@ -9,6 +10,7 @@ test "however soon the rounds are cut short, the loads are sound and leave no tr
   points: [(Few, Few, Few); 3],
   wanted: List<(Few, Few, Few)>,
 ) {
+  smallest = each(0, 2_000)
   sources = points.map(((north, water, width)) => Source {
     position: Position { north: north * 1_000, east: 0 },
     water: water * 5_000,
@@ -20,6 +22,7 @@ test "however soon the rounds are cut short, the loads are sound and leave no tr
     need: Need { held: held * 500, room: 7_000, residents: 20 },
     position: Position { north: north * 1_000, east: 500 },
     lane_width: 200 + width,
+    turn: Turn { smallest },
   })
 
   reaches = applicants.map(applicant => catchment.sources_in_reach(sources, applicant))
@@ -32,7 +35,7 @@ test "however soon the rounds are cut short, the loads are sound and leave no tr
     for load in timetable[at] {
       expect load.starts == free_at and 0 < load.liters() <= 6_000
       for drop in load.drops {
-        expect drop.liters > 0 and load.starts < drop.arrives <= source.closes
+        expect drop.liters >= max(smallest, 1) and load.starts < drop.arrives <= source.closes
         expect fits_lane(source.vehicles[0].width, applicants[drop.order].lane_width)
       }
 
@@ -43,7 +46,8 @@ test "however soon the rounds are cut short, the loads are sound and leave no tr
     expect water >= 0
     for one, applicant in applicants {
       expect carried[one] <= 7_000
-      if carried[one] < 7_000 and reaches[one].has(at) and water > applicants.size {
+      is_cut = 7_000 - carried[one] >= max(smallest, 1)
+      if is_cut and reaches[one].has(at) and water > applicants.size and water >= smallest {
         expect not source.after(timetable[at]).has_time_for(applicant)
       }
     }

@@ -49,6 +49,25 @@ pub fn Claimant.of(need: Need, turn: Turn, place: Int) -> Claimant {
   Claimant { need, least: min(turn.smallest, need.room), entry: (line, place) }
 }
 
+// A shorter wait and a later place are all that withdrawing and asking again can get a building.
+pub proof fn waiting_less_is_never_sooner(
+  need: Need,
+  turn: Turn,
+  wait: Wait,
+  place: Int,
+  later: Int,
+) {
+  require wait <= turn.wait and place <= later
+
+  claim Claimant.of(need, turn, place).entry
+    <= Claimant.of(need, Turn { ..turn, wait }, later).entry
+
+  share = Turn { ..turn, wait }.entry_share()
+  prove share * (2 * wait + 1) >= 2 * turn.smallest
+  prove share * (2 * turn.wait + 1) >= 2 * turn.smallest
+  prove turn.entry_share() <= share
+}
+
 // What it claims if it can take no more than `most`.
 pub fn Claimant.within(self, most: Size) -> Claimant {
   Claimant { ..self, need: Need { ..@need, room: min(@need.room, most) }, least: min(@least, most) }
