@@ -218,11 +218,12 @@ fn Parts.least_move(self, at: Size, from: Size, to: Size, liters: Int) -> Int? {
 
 // Draws these liters afresh on a member's links in this order, or else changes nothing.
 fn Parts.draw_whole(edit self, at: Size, places: [Size], liters: Int) -> Bool {
-  var rest = liters, parts = List<Liters>()
+  var rest = liters - places.sum(place => @sizes(at, place).pinned), parts = List<Liters>()
   for place in places {
     (link, sizes, smallest) = (@link(at, place), @sizes(at, place), @waits[at].smallest)
+    rest += sizes.pinned
     var part = sizes.round_down(min(rest, min(link.limit, link.liters + @spare[link.source])))
-    if 0 < rest - part < smallest { part = sizes.round_down(max(rest - smallest, 0)) }
+    if 0 < rest - part < smallest { part = sizes.round_down(max(rest - smallest, sizes.pinned)) }
     if not sizes.allow(part) { return false }
     parts.push(part)
     rest -= part

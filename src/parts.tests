@@ -71,3 +71,10 @@ test "those who get water from one of several sources are the first in turn" (se
   // Rounding may leave a liter for each building that's cut.
   expect water.sum() - totals.sum() <= 16
 }
+
+test "a part that's too small joins another, and leaves a pinned stop alone" {
+  pinned: List<(Size, Sizes)> = [
+    (0, Sizes { least: 1_000, kept: 2_000, more: 2_000, pinned: 1_000 }),
+  ]
+  expect parts_of([2_000, 300, 50_000], [on([0, 1, 2])], pinned) == [[1_000, 0, 5_000]]
+}

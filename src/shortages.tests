@@ -493,6 +493,39 @@ test "with a setting, and enough water and tankers at each point, every tank is 
   }
 }
 
+fn expect_filled_by_far_point(seed: u64) {
+  var rng = random.new(seed)
+  now = dawn + rng.below(700) * 1m
+  var state = State { ..any_town(edit rng, [0, 1, 1], now, 0.1), smallest_delivery: 2_000 }
+  for point in state.filling_points.all().keys() {
+    state.allowances.put((monday, point), rng.below(100_000))
+  }
+
+  location = Location { latitude: 13.03, longitude: 80.25 }
+  state.filling_points.insert("far", FillingPoint { name: "far", location })
+  state.allowances.put((monday, "far"), 900_000)
+  for number in 0..80 {
+    plate = "far {number}"
+    state.tankers.insert(plate, Tanker {
+      plate,
+      capacity_liters: 9_000,
+      width_cm: 190,
+      filling_point: "far",
+    })
+  }
+
+  book_at(edit state, now)
+  for building in served(state) {
+    expect building.is_cut()
+      == (building.tank.size - building.tank.level < building.smallest(2_000))
+  }
+}
+
+// In the last three, a pinned stop once kept a small part from joining a larger one.
+test "with a setting, one point in reach with water and tankers to spare fills every tank" {
+  expect_filled_by_far_point(each(1, 2, 3, 4, 5, 86, 1_149, 1_492))
+}
+
 test "with a setting, a fall leaves no stop too small, and its figures are true" (seed: u64) {
   var rng = random.new(seed)
   booked = town_with_setting(edit rng, ample_fleets, dawn)
