@@ -5,6 +5,8 @@
   Like any freed water, they wait for the next booking. That's under the setting for each building.
 - Should a stop be dropped if it's only too small because the setting, its tanker or its building has
   changed since? It stays until something cuts it. In a fall it's then kept whole or dropped.
+- Is a building that's waiting for its turn told so, if the tankers have no time left either? It's cut
+  as `no_tanker`, as it would have been before, since its turn isn't the only reason.
 
 ## Rules that must always hold
 1. A trip is never assigned more than its tanker carries.
@@ -54,6 +56,8 @@ building's share, and nothing more.
   plus a half, reaches its smallest delivery. It then gets that, or its share if that's more. Ties go
   by the queue. The first that the water can't cover sits out, with all who would come in after it
   for that water, and what's left goes to those who are in, toward equal days.
+- A share that lies across points may lose a part that's too small. If that leaves a building with
+  nothing, it takes the place of one whose turn is later, at a point in its reach.
 - One that gets nothing although it's under the line, or would be if nobody took turns, is cut as
   `waiting_turn`, with its smallest delivery and its wait, unless its reason is `no_tanker`. One that's
   better supplied than that is `rationed`.

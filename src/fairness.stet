@@ -1,5 +1,6 @@
 // Rules 4 and 8, as the stored rows show them. Each has a check that runs on the changes that it's
 // about, and a plain statement that the code is proved to keep, and that the check is proved to
+// pass. With a setting, the checks overlook what NOTES.md allows, and the code isn't proved to
 // pass.
 import time { Date }
 import ./booking { Booking }

@@ -437,6 +437,7 @@ pub State is saved_state.Stored {
       proved require if valid.is_valid(before) { valid.is_valid(after) }
     }
 
+    // With a setting, it's only tested that a fall or a booking passes the checks on its shares.
     falls_are_fair = allowances.all_changes(before.allowances, ((day, point), _, _) => {
       fairness.checks_fall(before, after, day, point, tx.now)
     })
