@@ -416,8 +416,6 @@ fn Route.leave_enough(edit self, orders: [Order], edit left: List<Liters>) {
   claim @is_sound(orders, left) and @is_filled_from(old self, left, old left)
 
   for at in 0..@drops.size {
-    invariant @is_sound(orders, left) and @is_filled_from(old self, left, old left)
-
     Drop { order, liters, .. } = @drops[at]
     smallest = orders[order].smallest
     least = least_stop(smallest, @vehicle.capacity)

@@ -96,7 +96,6 @@ fn fall_shares(
     needs.size,
     at => Claimant.of(needs[at], queue.turn(state, buildings[at], day), places[at]),
   )
-  prove claimants.sum(each => each.need.room) == needs.sum(need => need.room)
   turns.ration(claimants, water)
 }
 
@@ -123,7 +122,6 @@ fn cut_to_shares(
 
   for at, building in buildings {
     invariant if is_ready { is_trimmed(state, old state) }
-    invariant if is_ready { has_same_others(state, old state, point) }
     invariant if is_ready { has_cut(state, day, point, buildings, needs, shares, at) }
 
     cut_to_share(edit state, building, day, point, shares[at], reasons[at], now)

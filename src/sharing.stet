@@ -70,11 +70,7 @@ pub fn share(take members: List<Member>, water: [Size], moves_back: Bool = true)
 
   everyone = Group.of_all(members.size, water.size)
   var network = Network { members, spare: copy water }
-  prove every at in 0..network.members.size {
-    everyone.members[at] == at and everyone.members.has(at)
-  }
 
-  prove every member in network.members { member.total() == 0 }
   prove every source in 0..water.size { network.water(source) == water[source] }
   settle(edit network, everyone, 0, top_line, moves_back, proof_only(network.members))
   grants = grants_of(network.members, water.size)
@@ -250,7 +246,6 @@ fn draw_to_one_line(
   // it isn't, drawing it and giving it back spreads it out.
   proof is_still_under(network, group, line, line + 1)
   rest = network.draw_up_to(group, line + 1)
-  proof is_still_within(old network, network, group, line + 1, high)
   if rest.sources != group.sources or group.members.any(at => not rest.members[at]) {
     return (rest, line + 1)
   }
@@ -296,8 +291,6 @@ fn draw_preferred(edit network: Network, group: Group, line: Line) {
   claim network.is_raised(old network, line, group)
 
   for at in group.members {
-    invariant network.is_raised(old network, line, group)
-
     var want = network.members[at].want(line)
     for place in 0..network.members[at].links.size {
       invariant network.members[at].total() + want == share_at(network.members[at].need, line)

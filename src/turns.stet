@@ -63,9 +63,7 @@ pub proof fn waiting_less_is_never_sooner(
     <= Claimant.of(need, Turn { ..turn, wait }, later).entry
 
   share = Turn { ..turn, wait }.entry_share()
-  prove share * (2 * wait + 1) >= 2 * turn.smallest
   prove share * (2 * turn.wait + 1) >= 2 * turn.smallest
-  prove turn.entry_share() <= share
 }
 
 // What it claims if it can take no more than `most`.

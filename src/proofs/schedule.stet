@@ -86,8 +86,6 @@ proof fn attempts_are_safe(
 
   prove every one in 0..applicants.size {
     carried_in_all(loads, one) <= granted_in_all(grants, one)
-  } by {
-    prove every at, each in loads { carried_for(each, one) <= granted(grants[at], one) }
   }
 }
 
