@@ -50,6 +50,10 @@ pub fn book(edit state: State, edit tx: Tx) {
   spec marked = state
   unbook(edit state, booking.day, now)
   spec cleared = state
+  prove if is_valid(old state) {
+    is_valid(marked) and is_unbooking(cleared, marked, booking.day)
+  }
+
   booking.open_allotments(edit state, now)
   spec unbooked = state
   proof {
