@@ -1,12 +1,11 @@
 # Notes
 
 ## Open questions
-- When a fall drops a stop that it left too small, should those liters go to the others? They don't.
-  Like any freed water, they wait for the next booking. That's under the setting for each building.
-- Should a stop be dropped if it's only too small because the setting, its tanker or its building has
-  changed since? It stays until something cuts it. In a fall it's then kept whole or dropped.
-- Is a building that's waiting for its turn told so, if the tankers have no time left either? It's cut
-  as `no_tanker`, as it would have been before, since its turn isn't the only reason.
+- A report may leave no room for a stop that's on the road. If the departure is then taken back, should
+  the request close, as it would have on an unsent trip? The stop is dropped and the request stays
+  open, since taking back may change no building's wait.
+- Does a stop count as recorded if its caretaker deleted their account while it was on the road? It
+  does: it already shows as delivered with 0 liters, so that departure can't be taken back.
 
 ## Rules that must always hold
 1. A trip is never assigned more than its tanker carries.
@@ -26,6 +25,8 @@
     that its point is serving, that it could reach in time, and that's left under three days for lack
     of a tanker. A point is serving those that it brings water, and those with none nearer in reach.
 11. No booking makes, and no cut leaves, an unsent stop that's too small.
+12. Water that has been recorded as delivered always counts as drawn.
+13. Taking back a departure changes no tank's level and no building's wait. A refusal changes nothing.
 
 "The setting" is the dispatchers' smallest delivery. Above 0, rules 4, 8 and 10 may overlook a cut of
 less than the setting, a point's last liters under the setting, and twice the setting in each
@@ -112,11 +113,23 @@ building's share, and nothing more.
   bookings at once, and the rest keep their periods. A fall cuts only that point's unsent trips.
   It's shared by turns among those who are booked on them, counting what other points bring them.
 - If a cut would leave an unsent stop too small, the stop is dropped, and the rest of it is cut as
-  `too_small`. That keeps the request open, and so does `waiting_turn`.
+  `too_small`. That keeps the request open, and so does `waiting_turn`. Its water waits for the next
+  booking, even in a fall.
+- A stop that's only too small because the setting, its tanker or its building has changed stays until
+  something cuts it. In a fall it's then kept whole or dropped.
 - New requests, a higher allowance and freed water wait until a dispatcher books again. That may
   move any unsent delivery, and replaces that day's cuts for the buildings that it considers.
 - A trip can't be sent before it's due to start, or before the tanker's earlier deliveries are
-  recorded. Once sent, its water counts as drawn, and isn't rationed.
+  recorded. While it's sent, its water counts as drawn, and isn't rationed.
+- A dispatcher may take back a departure, on trust that the tanker was never filled. That's refused as
+  `not_sent`, or else `already_delivered` if any stop is recorded, even with 0 liters, or else
+  `day_over` from 20:00 on the trip's day. The trip is then unsent, and its stops keep their periods.
+- What a trip was spared while it was sent applies once it's taken back, in this order. A stop that a
+  report cut to nothing is dropped, and so is one that it left too small, if it still is. Then the trip
+  is cut to fit its tanker and lanes. Then, if the point's unsent trips take more than is left of its
+  allowance, they're all rationed as in a fall. Cuts that were made meanwhile aren't undone.
+- An earlier release didn't note which stop a report left too small. So if a trip that it sent has been
+  cut on the road, taking it back drops every stop that's too small.
 - A delivery raises the estimated level, unless the caretaker has reported since its time. So one
   that's recorded late needs its `at`, and then the order of recording doesn't matter. It may be more
   than was booked, if the tanker had that spare, and then it takes back as much of the day's cuts
