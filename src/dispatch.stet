@@ -1,4 +1,4 @@
-// The routes by which dispatchers send trips out and record their deliveries.
+// The routes by which dispatchers send trips out, take that back, and record their deliveries.
 part proofs/dispatch
 
 import error
@@ -19,6 +19,7 @@ pub fn add_routes(edit router: http.Router<Text>) {
   router.read("GET /trips", list_on_road)
   router.read("GET /trips/:id", show)
   router.write("POST /trips/:id/departure", depart)
+  router.write("DELETE /trips/:id/departure", cancel_departure)
   router.write("POST /trips/:id/deliveries", record_delivery)
 }
 
@@ -43,7 +44,7 @@ fn depart(dispatcher: Dispatcher, request: Request, id: Str) -> Response {
   })
 }
 
-// From here on the trip's water counts as drawn, so neither rationing nor booking takes it back.
+// While the trip is sent its water counts as drawn, so neither rationing nor booking touches it.
 pub fn send(edit state: State, id: Str, now: Moment) {
   claim if succeeds and is_valid(old state) { is_revised(state, old state) }
 
@@ -68,6 +69,28 @@ pub fn send(edit state: State, id: Str, now: Moment) {
   spec sent = trip
   state.trips.put(id, trip)
   proof sending_keeps_it_valid(state, old state, id, unsent, sent)
+}
+
+fn cancel_departure(dispatcher: Dispatcher, request: Request, id: Str) -> Response {
+  database.write(request, dispatcher, (state, tx) => {
+    take_back(edit state, id, tx.now)
+    http.empty(204)
+  })
+}
+
+// The dispatcher says that the tanker was never filled.
+pub fn take_back(edit state: State, id: Str, now: Moment) {
+  trip = error.found(state.trips.get(id))
+  if not trip.is_sent() {
+    fail error.conflict("the trip hasn't been sent", code: "not_sent")
+  }
+
+  if trip.has_record() {
+    fail error.conflict("one of the trip's deliveries is recorded", code: "already_delivered")
+  }
+
+  if now >= calendar.closes(trip.day) { fail error.conflict("that day is over", code: "day_over") }
+  state.trips.put(id, Trip { ..trip, departure: none })
 }
 
 // `at` is when the water went in, if that wasn't just now.

@@ -26,17 +26,23 @@ fn set_up_customer(name: Str) -> Customer {
   _ = admin.delete("/narrow-lanes/600004/{name}-street")
   _ = admin.post("/days/{scenes.today}/bookings", "")
 
-  // One of the building's trips is made, and the rest stay booked.
+  // One of the building's trips is made, one is sent and taken back, and the rest stay booked.
   trips = admin.get("/days/{scenes.today}/trips")
+  var has_made_one = false
   for at in 0..trips.int_at("items.size") {
     if not trips.json_at("items.{at}").contains(building) { continue }
     path = "/trips/{trips.text_at("items.{at}.id")}"
     if admin.post("{path}/departure", "").status() != 200 { continue }
+    if has_made_one {
+      _ = admin.delete("{path}/departure")
+      break
+    }
+
     _ = admin.post(
       "{path}/deliveries",
       json.object().put("building", building).put("liters", 1_000).finish(),
     )
-    break
+    has_made_one = true
   }
 
   Customer {

@@ -15,8 +15,8 @@ import ./tank { History, Tank }
 import ./trip { Trip, Visit }
 import ./valid { Tally, amount_at, are_awaited, are_distinct, has_sound_trips, is_current, tallied }
 
-// `history` is what the tank's estimate was worked out from. It's only kept while a load is on the
-// road, which could be recorded as having come before one that's already counted.
+// `history` is what the tank's estimate was worked out from. It's only needed while a load is on
+// the road, which could be recorded as having come before one that's already counted.
 pub data Building {
   caretaker: Text,
   name: Name,

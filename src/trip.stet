@@ -24,6 +24,8 @@ pub data Departure { at: Moment, liters: Liters }
 
 pub fn Trip.is_sent(self) -> Bool { @departure is not none }
 
+pub fn Trip.has_record(self) -> Bool { @stops.any(stop => stop.delivered is not none) }
+
 // A tanker that was sent late is back late.
 pub fn Trip.due_back(self) -> Moment {
   @returns + ((@departure?.at else @starts) - @starts).round_down(1m)

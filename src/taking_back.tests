@@ -1,0 +1,205 @@
+// Takes back departures on the running server.
+import json
+import server/scenarios { Reply, TestClient, kill, move_clock, start }
+import ./dispatch { DeliveryNote }
+import ./main { with_server }
+import ./samples
+import ./scenes { created, today }
+import ./tank { Liters }
+
+with scenarios
+
+// `minutes` after 12:00 in Chennai.
+fn noon_and(minutes: Int) -> Moment { samples.dawn + 6h + minutes * 1m }
+
+// It aims just past the minute, since the move can fall a few milliseconds short.
+fn go_to(minutes: Int) { move_clock(noon_and(minutes) + 100ms - Clock.now()) }
+
+// One point and tanker, and dry neighbors who are all Ann's. `trip` is the path of the first trip.
+data Town {
+  admin: TestClient,
+  ann: TestClient,
+  point: Text,
+  buildings: List<Text>,
+  trip: Text = "",
+}
+
+// It's booked at 12:00, and its first trip is sent at once.
+fn sent_town(allowance: Int = 9_000, sizes: [Int] = [6_000, 3_000]) -> Town {
+  go_to(-1)
+  (admin, ann) = (scenes.log_in("admin"), scenes.sign_up("ann"))
+  site = `{"name":"A","location":{"latitude":13.05,"longitude":80.25}}`
+  point = created(admin.post("/filling-points", site))
+  _ = scenes.add_tanker(admin, point, "TN 1")
+  expect scenes.allow(admin, point, allowance).status() == 200
+  var town = Town { admin, ann, point, buildings: sizes.map(size => ask_for(ann, size)) }
+  go_to(0)
+  town.book()
+  town.trip = "/trips/{town.trips().text_at("items.0.id")}"
+  expect town.send().status() == 200
+  town
+}
+
+fn ask_for(caretaker: TestClient, size: Int) -> Text {
+  body = json.object()
+    .put("name", "Flats")
+    .put("door", "{size}")
+    .object("lane", json.object().put("pincode", 600_004).put("name", "Mada Street"))
+    .object("location", json.object().put("latitude", 13.04).put("longitude", 80.25))
+    .object(
+      "tank",
+      json.object().put("size_liters", size).put("level_liters", 0).put("residents", 20),
+    )
+  id = created(caretaker.post("/buildings", body.finish()))
+  expect caretaker.post("/buildings/{id}/request", "").status() == 201
+  id
+}
+
+fn Town.book(self) {
+  expect @admin.post("/days/{today}/bookings", "").status() == 200
+}
+
+fn Town.trips(self) -> Reply { @admin.get("/days/{today}/trips") }
+fn Town.send(self) -> Reply { @admin.post("{@trip}/departure", "") }
+fn Town.take_back(self) -> Reply { @admin.delete("{@trip}/departure") }
+fn Town.on_road(self) -> Int { @admin.get("/trips").int_at("items.size") }
+fn Town.day_of(self, at: Int) -> Reply { @ann.get("/buildings/{@buildings[at]}/days/{today}") }
+
+fn Town.liters(self, kind: Str) -> Int {
+  @admin.get("/days/{today}").int_at("filling_points.0.{kind}_liters")
+}
+
+fn Town.record(self, building: Int, liters: Liters, at: Moment? = none) -> Reply {
+  note = DeliveryNote { building: @buildings[building], liters, at }
+  @admin.post("{@trip}/deliveries", json.encode(note))
+}
+
+// A building's deliveries and then its cuts.
+fn Town.shown(self, building: Int) -> List<Text> {
+  day = @day_of(building)
+  deliveries = List.filled_by(day.int_at("deliveries.size"), at => {
+    from = day.text_at("deliveries.{at}.arrival.from")
+    "{day.int_at("deliveries.{at}.liters")} {day.text_at("deliveries.{at}.status")} {from[11..16]}"
+  })
+
+  deliveries + List.filled_by(day.int_at("cuts.size"), at => {
+    "{day.int_at("cuts.{at}.liters")} {day.text_at("cuts.{at}.reason")}"
+  })
+}
+
+fn refusal(reply: Reply) -> Text { "{reply.status()} {reply.text_at("error")}" }
+
+test "a trip that's taken back is booked as it was, and draws nothing, even after a restart" {
+  with_server(() => {
+    town = sent_town()
+    sent = town.admin.get(town.trip)
+    go_to(2)
+    expect town.take_back().status() == 204
+    for _ in 0..2 {
+      trip = town.admin.get(town.trip)
+      expect sent.contains("sent_at") and not trip.contains("sent_at")
+      for field in ["id", "liters", "starts", "returns", "stops"] {
+        expect trip.json_at(field) == sent.json_at(field)
+      }
+
+      expect town.on_road() == 0 and town.liters("booked") == 9_000 and town.liters("drawn") == 0
+      expect town.shown(0) == ["6000 booked 12:25"] and town.shown(1) == ["3000 booked 12:40"]
+      kill()
+      start([])
+    }
+  })
+}
+
+test "it can be sent again, from the time of the new sending" {
+  with_server(() => {
+    town = sent_town()
+    go_to(2)
+    expect town.take_back().status() == 204
+    go_to(10)
+    expect town.send().text_at("sent_at") == "{today}T12:10:00+05:30"
+    go_to(35)
+    expect refusal(town.record(0, 6_000, noon_and(5))) == "400 bad_time"
+    expect town.record(0, 6_000).status() == 200 and town.record(1, 3_000).status() == 200
+    expect town.liters("drawn") == 9_000 and town.admin.get("/queue").int_at("items.size") == 0
+  })
+}
+
+test "it's replaced by booking again" {
+  with_server(() => {
+    town = sent_town()
+    go_to(2)
+    expect town.take_back().status() == 204
+    go_to(3)
+    town.book()
+    expect town.trips().int_at("items.size") == 1
+    expect town.shown(0) == ["6000 booked 12:28"] and town.shown(1) == ["3000 booked 12:43"]
+  })
+}
+
+test "a caretaker can withdraw once the trip is taken back" {
+  with_server(() => {
+    town = sent_town()
+    request = "/buildings/{town.buildings[0]}/request"
+    go_to(1)
+    expect refusal(town.ann.delete(request)) == "409 on_its_way"
+    expect town.take_back().status() == 204 and town.ann.delete(request).status() == 204
+    expect town.shown(0) == ["6000 withdrawn"] and town.shown(1) == ["3000 booked 12:40"]
+  })
+}
+
+test "only a dispatcher takes back a trip, and only one that's sent" {
+  with_server(() => {
+    town = sent_town()
+    expect town.ann.delete("{town.trip}/departure").status() == 403
+    expect town.admin.delete("/trips/unknown/departure").status() == 404
+    expect town.take_back().status() == 204 and refusal(town.take_back()) == "409 not_sent"
+    go_to(480)
+    expect refusal(town.take_back()) == "409 not_sent"
+  })
+}
+
+test "a trip that has a record stays on the road, and its water stays drawn" {
+  with_server(() => {
+    town = sent_town()
+    expect town.record(0, each(6_000, 0)).status() == 200
+    before = town.admin.get(town.trip).body
+    for minutes in [2, 480] {
+      go_to(minutes)
+      expect refusal(town.take_back()) == "409 already_delivered"
+      expect town.on_road() == 1 and town.liters("drawn") == 9_000
+      expect town.admin.get(town.trip).body == before
+    }
+  })
+}
+
+test "a trip that's taken back at 19:59 is missed from 20:00" {
+  with_server(() => {
+    town = sent_town()
+    go_to(479)
+    expect town.take_back().status() == 204
+    go_to(480)
+    expect town.shown(0) == ["6000 missed 12:25"] and town.shown(1) == ["3000 missed 12:40"]
+  })
+}
+
+test "from 20:00 a trip can't be taken back, and can still be recorded" {
+  with_server(() => {
+    town = sent_town()
+    go_to(480)
+    expect refusal(town.take_back()) == "409 day_over"
+    expect town.record(0, 6_000).status() == 200 and town.record(1, 3_000).status() == 200
+  })
+}
+
+test "taking a trip back frees its tanker for the next" {
+  with_server(() => {
+    town = sent_town(18_000, [6_000, 3_000, 9_000])
+    second = "/trips/{town.trips().text_at("items.1.id")}"
+    expect town.admin.get(second).text_at("starts") == "{today}T13:00:00+05:30"
+    go_to(60)
+    expect refusal(town.admin.post("{second}/departure", "")) == "409 tanker_on_road"
+    expect town.take_back().status() == 204
+    expect town.admin.post("{second}/departure", "").status() == 200
+    expect town.liters("drawn") == 9_000
+  })
+}
