@@ -17,7 +17,17 @@ const building_count = 10
 const tanker_count = 3
 const point_count = 2
 
-type Step = report | ask | withdraw | allow | book | send | deliver | change_tanker | narrow_lane
+type Step =
+  | report
+  | ask
+  | withdraw
+  | allow
+  | book
+  | send
+  | take_back
+  | deliver
+  | change_tanker
+  | narrow_lane
 
 fn any_location(edit rng: Rng) -> Location {
   Location { latitude: 13.0 + F64(rng.below(30)) / 1000.0, longitude: 80.27 }
@@ -76,6 +86,9 @@ fn take_step(edit state: State, edit rng: Rng, step: Step, now: Moment) {
     :send => for trip in state.trips.all_by(it => it.unsent).keys() {
       dispatch.send(edit state, trip, now) catch error.Error { status: 409, .. } {}
     }
+    :take_back => for trip in state.trips.all_by(it => it.on_road).keys() {
+      if rng.below(2) == 0 { take_back(edit state, trip, now) }
+    }
     :deliver => for (trip_id, trip) in state.trips.all_by(it => it.on_road).to_list() {
       stop = trip.stops.first_where(each => each.delivered is none) else panic("it's on the road")
       liters = if rng.below(4) == 0 { rng.below(stop.liters + 1) } else { stop.liters }
@@ -92,6 +105,24 @@ fn take_step(edit state: State, edit rng: Rng, step: Step, now: Moment) {
       revisions.fit_to_lane(edit state, lane, now)
     }
   }
+}
+
+// No tank or wait changes, and just the trip's own water is no longer drawn.
+fn take_back(edit state: State, id: Str, now: Moment) {
+  (before, trip) = (copy state, state.trip(id))
+  is_refused =
+    trip.stops.any(stop => stop.delivered is not none) or now >= calendar.closes(trip.day)
+  if is_refused {
+    expect dispatch.take_back(edit state, id, now) fails error.Error { status: 409, .. }
+    expect state.trips.all().to_list() == before.trips.all().to_list()
+    return
+  }
+
+  dispatch.take_back(edit state, id, now)
+  expect state.buildings.all().to_list() == before.buildings.all().to_list()
+  expect state.requests.all().to_list() == before.requests.all().to_list()
+  expect before.drawn(trip.day, trip.filling_point) - state.drawn(trip.day, trip.filling_point)
+    == trip.departure?.liters
 }
 
 // Gives the time if it's asked for. While the clock is set back past the departure, there's none.

@@ -8,6 +8,7 @@ import server/http { Request, Response }
 import server/verbs { Verbs }
 import ./access { Dispatcher }
 import ./calendar
+import ./days
 import ./revisions
 import ./state { State, database }
 import ./tank { Liters }
@@ -19,8 +20,12 @@ pub fn add_routes(edit router: http.Router<Text>) {
   router.read("GET /trips", list_on_road)
   router.read("GET /trips/:id", show)
   router.write("POST /trips/:id/departure", depart)
-  router.write("DELETE /trips/:id/departure", cancel_departure)
   router.write("POST /trips/:id/deliveries", record_delivery)
+
+  // This may ration a whole filling point, so it has the limits of a fall in its allowance.
+  router.with(days.planning_limits, group => {
+    group.write("DELETE /trips/:id/departure", cancel_departure)
+  })
 }
 
 data Trips is Json { items: List<TripView> }
@@ -90,7 +95,7 @@ pub fn take_back(edit state: State, id: Str, now: Moment) {
   }
 
   if now >= calendar.closes(trip.day) { fail error.conflict("that day is over", code: "day_over") }
-  state.trips.put(id, Trip { ..trip, departure: none })
+  revisions.unsend(edit state, id, now)
 }
 
 // `at` is when the water went in, if that wasn't just now.

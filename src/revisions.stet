@@ -22,8 +22,7 @@ import ./valid {
   tallied,
 }
 
-// Sets an allowance, and shares what's left of it among the buildings that are booked on it. What
-// they're booked from other points counts toward their supply, and isn't cut.
+// Sets an allowance, and cuts what no longer fits it.
 pub fn set_allowance(edit state: State, day: Date, point: Str, liters: Allowance, now: Moment) {
   claim if is_valid(old state) { is_revised(state, old state) }
   claim state.allowances.row((day, point)) == liters
@@ -45,6 +44,16 @@ pub fn set_allowance(edit state: State, day: Date, point: Str, liters: Allowance
   // Water that's on its way, or from another point, is left alone.
   claim if is_valid(old state) { has_same_others(state, old state, point) }
 
+  state.allowances.put((day, point), liters)
+  spec allowed = state
+  proof only_the_allowance_may_not_fit(state, old state, day, point)
+  fit_to_allowance(edit state, day, point, now)
+  proof cuts_keep_it_valid(state, allowed, :allowance(day, point))
+}
+
+// Shares what's left of an allowance among the buildings that are booked on it. What they're booked
+// from other points counts toward their supply, and isn't cut.
+fn fit_to_allowance(edit state: State, day: Date, point: Str, now: Moment) {
   start = calendar.next_start(now)
   booked = state.booked_from(day, point)
   buildings = booked.keys()
@@ -55,16 +64,12 @@ pub fn set_allowance(edit state: State, day: Date, point: Str, liters: Allowance
   })
 
   prove needs.sum(need => need.room) == booked.values().sum()
-  state.allowances.put((day, point), liters)
-  spec allowed = state
-  proof only_the_allowance_may_not_fit(state, old state, day, point)
   shares = fall_shares(state, day, buildings, needs, state.water_left(day, point), start)
   reasons = fall_reasons(state, day, point, buildings, needs, shares, start)
   prove if has_sound_trips(old state) { are_booked(state, day, point, buildings, needs) }
   cut_to_shares(edit state, day, point, buildings, proof_only(needs), shares, reasons, now)
-  proof cuts_keep_it_valid(state, allowed, :allowance(day, point))
   proof {
-    if is_valid(old state) and has_no_setting {
+    if has_sound_trips(old state) and (old state).smallest_delivery == 0 {
       stores_the_shares(old state, state, day, point, start, buildings, needs, shares)
     }
   }
@@ -392,6 +397,20 @@ fn fit_to_width(edit state: State, visit: Visit, now: Moment) {
   lane_width = state.lane_width(state.building(visit.stop.building).lane)
   if not fits_lane(state.tanker(visit.tanker).width_cm, lane_width) {
     cut_to(edit state, visit, 0, :lane_too_narrow, now)
+  }
+}
+
+// Makes a trip unsent again. It was spared the changes to its tanker, its lanes and its allowance
+// while it was sent, so those cut it now. Rationing comes last, to share only among stops that
+// stay.
+pub fn unsend(edit state: State, id: Str, now: Moment) {
+  trip = state.trip(id)
+  state.trips.put(id, Trip { ..trip, departure: none })
+  fit_to_tanker(edit state, trip.tanker, now)
+
+  (day, point) = (trip.day, trip.filling_point)
+  if state.booked_from(day, point).values().sum() > state.water_left(day, point) {
+    fit_to_allowance(edit state, day, point, now)
   }
 }
 

@@ -20,6 +20,7 @@ data Town {
   admin: TestClient,
   ann: TestClient,
   point: Text,
+  tanker: Text,
   buildings: List<Text>,
   trip: Text = "",
 }
@@ -30,9 +31,9 @@ fn sent_town(allowance: Int = 9_000, sizes: [Int] = [6_000, 3_000]) -> Town {
   (admin, ann) = (scenes.log_in("admin"), scenes.sign_up("ann"))
   site = `{"name":"A","location":{"latitude":13.05,"longitude":80.25}}`
   point = created(admin.post("/filling-points", site))
-  _ = scenes.add_tanker(admin, point, "TN 1")
-  expect scenes.allow(admin, point, allowance).status() == 200
-  var town = Town { admin, ann, point, buildings: sizes.map(size => ask_for(ann, size)) }
+  tanker = scenes.add_tanker(admin, point, "TN 1")
+  var town = Town { admin, ann, point, tanker, buildings: sizes.map(size => ask_for(ann, size)) }
+  town.allow(allowance)
   go_to(0)
   town.book()
   town.trip = "/trips/{town.trips().text_at("items.0.id")}"
@@ -44,7 +45,7 @@ fn ask_for(caretaker: TestClient, size: Int) -> Text {
   body = json.object()
     .put("name", "Flats")
     .put("door", "{size}")
-    .object("lane", json.object().put("pincode", 600_004).put("name", "Mada Street"))
+    .object("lane", json.object().put("pincode", 600_004).put("name", "Lane {size}"))
     .object("location", json.object().put("latitude", 13.04).put("longitude", 80.25))
     .object(
       "tank",
@@ -54,6 +55,8 @@ fn ask_for(caretaker: TestClient, size: Int) -> Text {
   expect caretaker.post("/buildings/{id}/request", "").status() == 201
   id
 }
+
+fn Town.allow(self, liters: Int) { expect scenes.allow(@admin, @point, liters).status() == 200 }
 
 fn Town.book(self) {
   expect @admin.post("/days/{today}/bookings", "").status() == 200
@@ -201,5 +204,70 @@ test "taking a trip back frees its tanker for the next" {
     expect town.take_back().status() == 204
     expect town.admin.post("{second}/departure", "").status() == 200
     expect town.liters("drawn") == 9_000
+  })
+}
+
+test "a fall while the trip was sent is shared when it's taken back" {
+  with_server(() => {
+    town = sent_town()
+    town.allow(5_000)
+    expect town.take_back().status() == 204
+    expect town.shown(0) == ["2500 booked 12:25", "3500 rationed"]
+    expect town.shown(1) == ["2500 booked 12:40", "500 rationed"]
+    expect town.day_of(0).text_at("cuts.0.explanation").starts_with("A has 5,000 liters")
+  })
+}
+
+test "a trip goes if no water is left for it, and the requests stay" {
+  with_server(() => {
+    town = sent_town()
+    town.allow(0)
+    expect town.take_back().status() == 204 and town.take_back().status() == 404
+    expect town.shown(0) == ["6000 rationed"] and town.shown(1) == ["3000 rationed"]
+    expect town.admin.get("/queue").int_at("items.size") == 2
+  })
+}
+
+test "a fall that the other trips have already borne cuts nothing more" {
+  with_server(() => {
+    town = sent_town(18_000, [6_000, 3_000, 9_000])
+    town.allow(12_000)
+    expect town.take_back().status() == 204
+    expect town.shown(0) == ["6000 booked 12:25"] and town.shown(1) == ["3000 booked 12:40"]
+    expect town.shown(2) == ["3000 booked 13:25", "6000 rationed"]
+  })
+}
+
+test "a trip that its tanker can no longer make is canceled when it's taken back" {
+  with_server(() => {
+    town = sent_town()
+    changed = each(
+      scenes.tanker_json(town.point, "TN 1", in_service: false),
+      scenes.tanker_json(town.point, "TN 1", capacity: 8_999),
+      scenes.tanker_json(scenes.add_point(town.admin), "TN 1"),
+    )
+    expect town.admin.put("/tankers/{town.tanker}", changed).status() == 200
+    expect town.take_back().status() == 204 and town.trips().int_at("items.size") == 0
+    expect town.shown(0) == ["6000 tanker_changed"] and town.shown(1) == ["3000 tanker_changed"]
+  })
+}
+
+test "a stop in a lane that has narrowed is cut before the rest are rationed" {
+  with_server(() => {
+    town = sent_town()
+    expect town.admin.put("/narrow-lanes/600004/Lane3000", `{"width_cm":239}`).status() == 200
+    town.allow(6_000)
+    expect town.take_back().status() == 204
+    expect town.shown(0) == ["6000 booked 12:25"] and town.shown(1) == ["3000 lane_too_narrow"]
+  })
+}
+
+test "a trip that was booked while the tanker was out still follows it" {
+  with_server(() => {
+    town = sent_town(18_000, [6_000, 3_000, 9_000])
+    go_to(5)
+    town.book()
+    expect town.take_back().status() == 204
+    expect town.shown(0) == ["6000 booked 12:25"] and town.shown(2) == ["9000 booked 13:25"]
   })
 }
