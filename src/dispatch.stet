@@ -70,7 +70,7 @@ pub fn send(edit state: State, id: Str, now: Moment) {
   }
 
   spec unsent = trip
-  trip.departure = Departure { at: now, liters: trip.liters() }
+  trip.departure = Departure { at: now, liters: trip.liters(), marks_cuts: true }
   spec sent = trip
   state.trips.put(id, trip)
   proof sending_keeps_it_valid(state, old state, id, unsent, sent)

@@ -400,17 +400,29 @@ fn fit_to_width(edit state: State, visit: Visit, now: Moment) {
   }
 }
 
-// Makes a trip unsent again. It was spared the changes to its tanker, its lanes and its allowance
-// while it was sent, so those cut it now. Rationing comes last, to share only among stops that
-// stay.
+// Makes a trip unsent again. While it was sent it kept its stops, whatever became of their tanks,
+// its tanker, its lanes or its allowance, so it's fitted to those now. Rationing comes last, to
+// share only among the stops that stay.
 pub fn unsend(edit state: State, id: Str, now: Moment) {
-  trip = state.trip(id)
-  state.trips.put(id, Trip { ..trip, departure: none })
+  drop_small_stops(edit state, id, now)
+  trip = state.trip(id).unsent()
+  if trip.stops.is_empty() { state.trips.remove(id) } else { state.trips.put(id, trip) }
   fit_to_tanker(edit state, trip.tanker, now)
 
   (day, point) = (trip.day, trip.filling_point)
   if state.booked_from(day, point).values().sum() > state.water_left(day, point) {
     fit_to_allowance(edit state, day, point, now)
+  }
+}
+
+// Cuts the rest of each stop that was cut too small while the trip was sent, if it still is.
+fn drop_small_stops(edit state: State, id: Str, now: Moment) {
+  trip = state.trip(id)
+  for stop in trip.stops {
+    visit = trip.visit(id, stop)
+    if trip.may_be_cut_too_small(stop) and is_too_small(state, visit, stop.liters) {
+      cut_to(edit state, visit, 0, :too_small(state.smallest_for(stop.building)), now)
+    }
   }
 }
 
@@ -587,12 +599,13 @@ fn cut_to(edit state: State, visit: Visit, kept: Liters, reason: Reason, now: Mo
   }
 
   if kept == visit.stop.liters { return }
-  is_dropped = kept > 0 and not visit.is_sent and is_too_small(state, visit, kept)
+  is_small = kept > 0 and is_too_small(state, visit, kept)
+  is_dropped = is_small and not visit.is_sent
 
   // A later day's booking took the visit's water to be on its way, and booked only the rest.
   if state.last_booked_day(visit, now) != visit.day { doubt_last_booking(edit state, visit, now) }
   var trip = state.trip(visit.trip)
-  trip.cut_stop(visit.stop, if is_dropped { 0 } else { kept })
+  trip.cut_stop(visit.stop, if is_dropped { 0 } else { kept }, is_small)
   record_cut(edit state, trip.day, visit.stop.building, Cut {
     at: now,
     liters: visit.stop.liters - kept,

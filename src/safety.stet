@@ -23,7 +23,8 @@ pub fn guard_bookings(before: State, after: State, edit tx: Tx) {
   tx.guard_rule("no stop is booked or cut too small", large_enough)
 }
 
-// A stop that's as it `was` may have become too small, as when the setting rises.
+// A stop that's as it `was` may have become too small, as when the setting rises. One that was cut
+// too small on the road loses that mark if it's taken back, so it's checked then.
 fn stops_are_large_enough(state: State, trip: Trip, was: Trip?) -> Bool {
   trip.stops.all(stop => {
     if stop.liters >= state.smallest_delivery or (was is some(whole) and whole.stops.has(stop)) {

@@ -7,7 +7,7 @@ import ./revisions
 import ./samples { book_at, booked, cuts_of, dawn, monday }
 import ./state { Building, FillingPoint, State, Tanker }
 import ./tank { Liters, Residents, TankSize }
-import ./trip { Stop }
+import ./trip { Departure, Stop }
 
 const noon = dawn + 6h
 
@@ -78,6 +78,56 @@ test "a report that leaves a stop too small drops it, and the request stays open
 test "a stop that has been sent stays, however small" {
   state = after_report(5_300, is_sent: true)
   expect booked(state) == ["x=746"] and cuts_of(state, "x") == ["1254 less_room"]
+}
+
+fn take_back(edit state: State) {
+  dispatch.take_back(edit state, state.trips.all().keys()[0], noon)
+}
+
+test "a stop that was cut too small on the road is dropped if it's taken back" {
+  var state = after_report(5_300, is_sent: true)
+  take_back(edit state)
+  expect booked(state).is_empty() and state.requests.has("x")
+  expect cuts_of(state, "x") == ["1254 less_room", "746 too_small"]
+}
+
+test "it stays if the setting has fallen since, even when that rises again" {
+  var state = after_report(5_300, is_sent: true)
+  for setting in [746, 1_000] {
+    state.smallest_delivery = setting
+    take_back(edit state)
+    expect booked(state) == ["x=746"]
+    dispatch.send(edit state, state.trips.all().keys()[0], noon)
+  }
+}
+
+// Two stops are sent, and one is cut to 1,000 liters. Then the setting rises above both.
+fn outgrown_stops() -> State {
+  var state = town()
+  ask(edit state, "x", level: 4_000)
+  ask(edit state, "y", level: 4_500)
+  book_at(edit state, noon)
+  dispatch.send(edit state, state.trips.all().keys()[0], noon)
+  revisions.report_tank(edit state, "x", Tank { ..state.building("x").tank, level: 5_046 }, noon)
+  state.smallest_delivery = 2_000
+  state
+}
+
+test "stops that are only too small because the setting rose stay if they're taken back" {
+  var state = outgrown_stops()
+  take_back(edit state)
+  expect booked(state) == ["x=1000 y=1500"]
+}
+
+test "an earlier release's departure drops its small stops, just if it has been cut" {
+  var state = outgrown_stops()
+  is_cut = each(true, false)
+  expect state.trips.update(state.trips.all().keys()[0], trip => {
+    trip.departure = Departure { at: noon, liters: if is_cut { 3_500 } else { 2_500 } }
+  })
+
+  take_back(edit state)
+  expect booked(state).size == if is_cut { 0 } else { 1 }
 }
 
 test "a stop of half a tanker isn't too small" {

@@ -1,6 +1,6 @@
 // Takes back departures on the running server.
 import json
-import server/scenarios { Reply, TestClient, kill, move_clock, start }
+import server/scenarios { Reply, TestClient, kill, move_clock, start, wait }
 import ./dispatch { DeliveryNote }
 import ./main { with_server }
 import ./samples
@@ -75,6 +75,11 @@ fn Town.liters(self, kind: Str) -> Int {
 fn Town.record(self, building: Int, liters: Liters, at: Moment? = none) -> Reply {
   note = DeliveryNote { building: @buildings[building], liters, at }
   @admin.post("{@trip}/deliveries", json.encode(note))
+}
+
+fn Town.report_first(self, level: Int) {
+  tank = json.object().put("size_liters", 6_000).put("level_liters", level).put("residents", 1)
+  expect @ann.put("/buildings/{@buildings[0]}/tank", tank.finish()).status() == 200
 }
 
 // A building's deliveries and then its cuts.
@@ -269,5 +274,50 @@ test "a trip that was booked while the tanker was out still follows it" {
     town.book()
     expect town.take_back().status() == 204
     expect town.shown(0) == ["6000 booked 12:25"] and town.shown(2) == ["9000 booked 13:25"]
+  })
+}
+
+test "a stop that a report cut to nothing is dropped, and its building waits as before" {
+  with_server(() => {
+    town = sent_town()
+    go_to(30)
+    town.report_first(6_000)
+    expect town.shown(0) == ["0 on_its_way 12:25", "6000 less_room"]
+    expect town.take_back().status() == 204
+    expect town.shown(0) == ["6000 less_room"] and town.shown(1) == ["3000 booked 12:40"]
+    expect town.admin.get("/queue").int_at("items.size") == 2
+    expect town.send().int_at("stops.size") == 1 and town.liters("drawn") == 3_000
+  })
+}
+
+test "a trip that has no liters left goes when it's taken back" {
+  with_server(() => {
+    town = sent_town(9_000, [6_000])
+    go_to(30)
+    town.report_first(6_000)
+    expect town.take_back().status() == 204
+    expect town.trips().int_at("items.size") == 0 and town.liters("drawn") == 0
+  })
+}
+
+test "what a report cut too small is still known after a restart" {
+  with_server(() => {
+    town = sent_town()
+    expect scenes.set_smallest(town.admin, 1_000).status() == 200
+    go_to(30)
+    town.report_first(5_900)
+    kill()
+    start([])
+    expect town.take_back().status() == 204
+    expect town.shown(0) == ["5900 less_room", "100 too_small"]
+  })
+}
+
+test "a stop that was canceled with its caretaker's account counts as recorded" {
+  with_server(() => {
+    town = sent_town()
+    expect town.ann.delete("/me").status() == 204
+    wait(1m)
+    expect refusal(town.take_back()) == "409 already_delivered"
   })
 }

@@ -5,8 +5,14 @@ import ./tank { Liters }
 import ./valid { Tally, awaits, is_part_of, is_sound }
 
 // `arrives` begins the stop's arrival period. `liters` is what's assigned to it, and `delivered` is
-// what really went in.
-pub data Stop { building: Text, liters: Liters, arrives: Moment, delivered: Liters? = none }
+// what really went in. It `is_cut_too_small` if a cut would have dropped it, but it had been sent.
+pub data Stop {
+  building: Text,
+  liters: Liters,
+  arrives: Moment,
+  delivered: Liters? = none,
+  is_cut_too_small: Bool = false,
+}
 
 // No building has two stops on one trip.
 pub data Trip {
@@ -19,12 +25,28 @@ pub data Trip {
   departure: Departure? = none,
 }
 
-// `liters` is what the tanker was filled with, which stays the same if a stop is cut later.
-pub data Departure { at: Moment, liters: Liters }
+// `liters` is what the tanker was filled with, which stays the same if a stop is cut later. It
+// `marks_cuts` unless it's from a release that had no `is_cut_too_small`.
+pub data Departure { at: Moment, liters: Liters, marks_cuts: Bool = false }
 
 pub fn Trip.is_sent(self) -> Bool { @departure is not none }
 
 pub fn Trip.has_record(self) -> Bool { @stops.any(stop => stop.delivered is not none) }
+
+pub fn Trip.may_be_cut_too_small(self, stop: Stop) -> Bool {
+  sent = @departure else return false
+  if sent.marks_cuts { stop.is_cut_too_small } else { @liters() < sent.liters }
+}
+
+// The trip with no departure, and without the stops that were cut to nothing while it had one.
+pub fn Trip.unsent(self) -> Trip {
+  left = @stops.filter(stop => stop.liters > 0)
+  Trip {
+    ..self,
+    stops: left.map(stop => Stop { ..stop, is_cut_too_small: false }),
+    departure: none,
+  }
+}
 
 // A tanker that was sent late is back late.
 pub fn Trip.due_back(self) -> Moment {
@@ -55,7 +77,7 @@ pub fn Trip.mark_delivered(edit self, building: Str, liters: Liters) {
 
 // A stop that's cut to nothing is dropped. But once a trip is sent its stops stay, since the driver
 // may already have made them.
-pub fn Trip.cut_stop(edit self, stop: Stop, kept: Liters) {
+pub fn Trip.cut_stop(edit self, stop: Stop, kept: Liters, is_too_small: Bool) {
   proved require kept < stop.liters
   claim if is_sound(old self) and (old @stops).has(stop) {
     is_part_of(self, old self)
@@ -73,7 +95,12 @@ pub fn Trip.cut_stop(edit self, stop: Stop, kept: Liters) {
 
   at = @stops.find_where(each => each.building == stop.building)
     else panic("the trip doesn't stop there")
-  if kept == 0 and not @is_sent() { _ = @stops.remove(at) } else { @stops[at].liters = kept }
+  if kept == 0 and not @is_sent() {
+    _ = @stops.remove(at)
+  } else {
+    @stops[at].liters = kept
+    @stops[at].is_cut_too_small = is_too_small
+  }
 }
 
 // Gives a stop that has been made some of the tanker's load that no stop is assigned.
