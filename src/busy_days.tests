@@ -84,7 +84,9 @@ fn take_step(edit state: State, edit rng: Rng, step: Step, now: Moment) {
     :allow => change_allowance(edit state, "{rng.below(point_count)}", rng.below(60_000), now)
     :book => book_at(edit state, now)
     :send => for trip in state.trips.all_by(it => it.unsent).keys() {
-      dispatch.send(edit state, trip, now) catch error.Error { status: 409, .. } {}
+      before = copy state
+      dispatch.send(edit state, trip, now) catch error.Error { status: 409, .. } { continue }
+      expect_undone(before, state, trip, now)
     }
     :take_back => for trip in state.trips.all_by(it => it.on_road).keys() {
       if rng.below(2) == 0 { take_back(edit state, trip, now) }
@@ -107,6 +109,14 @@ fn take_step(edit state: State, edit rng: Rng, step: Step, now: Moment) {
   }
 }
 
+// Taking a trip back at once leaves no trace of its sending.
+fn expect_undone(before: State, sent: State, id: Str, now: Moment) {
+  var state = copy sent
+  dispatch.take_back(edit state, id, now)
+  expect state.trips.all().to_list() == before.trips.all().to_list()
+  expect state.allotments.all().to_list() == before.allotments.all().to_list()
+}
+
 // No tank or wait changes, and just the trip's own water is no longer drawn.
 fn take_back(edit state: State, id: Str, now: Moment) {
   (before, trip) = (copy state, state.trip(id))
@@ -123,6 +133,21 @@ fn take_back(edit state: State, id: Str, now: Moment) {
   expect state.requests.all().to_list() == before.requests.all().to_list()
   expect before.drawn(trip.day, trip.filling_point) - state.drawn(trip.day, trip.filling_point)
     == trip.departure?.liters
+
+  // It's rationed just as if the allowance had only fallen once it was taken back.
+  var ample = copy before
+  ample.allowances.put((trip.day, trip.filling_point), 1_000_000)
+  dispatch.take_back(edit ample, id, now)
+  if trip.day == calendar.current_day(now) {
+    change_allowance(
+      edit ample,
+      trip.filling_point,
+      state.allowance(trip.day, trip.filling_point),
+      now,
+    )
+    expect state.trips.all().to_list() == ample.trips.all().to_list()
+    expect state.allotments.all().to_list() == ample.allotments.all().to_list()
+  }
 }
 
 // Gives the time if it's asked for. While the clock is set back past the departure, there's none.

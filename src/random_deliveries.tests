@@ -1,5 +1,6 @@
 // Runs one building through days of random reports, bookings and deliveries, which are recorded
-// late and in any order. It keeps its own account of the water, and doesn't go by the stored cuts.
+// late and in any order, or taken back. It keeps its own account of the water, and doesn't go by
+// the stored cuts.
 import error
 import random { Rng }
 import server/saved_state
@@ -12,7 +13,7 @@ import ./state { State, Tanker }
 import ./tank { History, Inflow, Tank }
 import ./trip { Visit, total_liters }
 
-type Step = report | allow | book | send | record(DeliveryNote, Visit)
+type Step = report | allow | book | send | take_back(Text) | record(DeliveryNote, Visit)
 
 // `loaded` has what each trip left with for the building.
 data Story { state: State, rng: Rng, now: Moment, loaded: Map<Text, Int> = Map() }
@@ -44,11 +45,12 @@ fn Story.go_on(edit self) -> Step {
   queue.ask(edit @state, "a", @now)
   @now += (1 + @rng.below(if @rng.below(8) == 0 { 40_000 } else { 3_000 })) * 1s
   before = copy @state
-  step = match @rng.below(8) {
+  step = match @rng.below(9) {
     0 => @report()
     1 => @allow()
     2 | 3 => @book()
     4 | 5 => @send()
+    6 => @take_back() else @send()
     else => @record() else @send()
   }
 
@@ -88,6 +90,14 @@ fn Story.send(edit self) -> Step {
   }
 
   :send
+}
+
+fn Story.take_back(edit self) -> Step? {
+  visits = @on_road().filter(visit => @now < calendar.closes(visit.day))
+  if visits.is_empty() { return none }
+  trip = visits[@rng.below(visits.size)].trip
+  dispatch.take_back(edit @state, trip, @now)
+  :take_back(trip)
 }
 
 // The driver has brought what's booked now, what he left with, or any part of that.
@@ -238,8 +248,10 @@ test "the estimate is the last report, with each later delivery at its own time"
 test "a record with no time is taken just if no report could include its water" (seed: u64) {
   var story = Story.new(seed), sent_before_report = Set<Text>()
   for _ in 0..100 {
-    if story.go_on() is :report {
-      sent_before_report.extend(story.on_road().map(visit => visit.trip))
+    match story.go_on() {
+      :report => sent_before_report.extend(story.on_road().map(visit => visit.trip))
+      :take_back(trip) => _ = sent_before_report.swap_remove(trip)
+      else => {}
     }
 
     for visit in story.on_road() {

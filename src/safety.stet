@@ -21,6 +21,14 @@ pub fn guard_bookings(before: State, after: State, edit tx: Tx) {
   })
 
   tx.guard_rule("no stop is booked or cut too small", large_enough)
+
+  stays_drawn = after.trips.all_changes(before.trips, (_, was, now) => {
+    was is not some(trip)
+      or trip.stops.all(stop => stop.delivered is none)
+      or now?.departure == trip.departure
+  })
+
+  tx.guard_rule("recorded water stays drawn", stays_drawn)
 }
 
 // A stop that's as it `was` may have become too small, as when the setting rises. One that was cut

@@ -1,6 +1,7 @@
 // These break each rule on purpose, as only a bug could.
 import ./booking { record_cut }
 import ./cuts { Cut }
+import ./dispatch { DeliveryNote }
 import ./samples { add_waiting, book_at, dawn, monday, town }
 import ./state { NarrowLane }
 
@@ -74,4 +75,18 @@ fn broken_by_cut_to(liters: Int) -> Text? {
 test "no stop is booked or cut too small" {
   expect broken_by_cut_to(1_000) is none
   expect broken_by_cut_to(999) == "no stop is booked or cut too small"
+}
+
+test "recorded water stays drawn" {
+  var before = town()
+  add_waiting(edit before, "a", 0)
+  book_at(edit before, dawn)
+  id = before.trips.all().keys()[0]
+  dispatch.send(edit before, id, dawn)
+  dispatch.deliver(edit before, id, DeliveryNote { building: "a", liters: 6_000 }, dawn)
+
+  var after = copy before, tx = saved_state.fake_tx("dev", dawn, role: 1)
+  expect after.trips.update(id, trip => { trip.departure = none })
+  saved_state.run_rules(before, after, edit tx)
+  expect tx.broken_rule.map(rule => "{rule.text()}") == "recorded water stays drawn"
 }

@@ -1,5 +1,6 @@
 // Takes back departures on the running server.
 import json
+import tasks
 import server/scenarios { Reply, TestClient, kill, move_clock, start, wait }
 import ./dispatch { DeliveryNote }
 import ./main { with_server }
@@ -319,5 +320,33 @@ test "a stop that was canceled with its caretaker's account counts as recorded" 
     expect town.ann.delete("/me").status() == 204
     wait(1m)
     expect refusal(town.take_back()) == "409 already_delivered"
+  })
+}
+
+test "of a record and two takings back at once, just one succeeds" {
+  with_server(() => {
+    town = sent_town()
+    statuses = simulate(only: [], () => tasks.map_index(3, step => {
+      reply = if step == 0 { town.record(0, 6_000) } else { town.take_back() }
+      reply.status()
+    }))
+
+    is_recorded = statuses[0] == 200
+    expect statuses.sorted() == [if is_recorded { 200 } else { 204 }, 409, 409]
+    expect town.liters("drawn") == if is_recorded { 9_000 } else { 0 }
+    expect town.shown(0) == [if is_recorded { "6000 done 12:25" } else { "6000 booked 12:25" }]
+  })
+}
+
+test "a fall cuts the same, whether it comes just before the taking back or just after" {
+  with_server(() => {
+    town = sent_town()
+    _ = simulate(only: [], () => tasks.map_index(2, step => {
+      if step == 0 { town.allow(5_000) } else { expect town.take_back().status() == 204 }
+      step
+    }))
+
+    expect town.shown(0) == ["2500 booked 12:25", "3500 rationed"]
+    expect town.shown(1) == ["2500 booked 12:40", "500 rationed"]
   })
 }
