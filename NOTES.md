@@ -114,7 +114,7 @@ building's share, and nothing more.
   It's shared by turns among those who are booked on them, counting what other points bring them.
 - If a cut would leave an unsent stop too small, the stop is dropped, and the rest of it is cut as
   `too_small`. That keeps the request open, and so does `waiting_turn`. Its water waits for the next
-  booking, even in a fall.
+  booking, even in a fall. If a report dropped it, a later stop that has been sent keeps its room.
 - A stop that's only too small because the setting, its tanker or its building has changed stays until
   something cuts it. In a fall it's then kept whole or dropped.
 - New requests, a higher allowance and freed water wait until a dispatcher books again. That may

@@ -231,14 +231,14 @@ pub fn report_tank(edit state: State, id: Str, tank: Tank, now: Moment) {
 }
 
 // After a new report, each stop keeps what will still fit on top of the earlier ones. Once one is
-// cut, the tank will be full, so the later ones aren't worth making. One that has lapsed is
-// dropped.
+// cut, the tank will be full, so the later ones aren't worth making. But one that's dropped as
+// too small leaves its room to those that have been sent. One that has lapsed is dropped.
 pub fn fit_to_room(edit state: State, building: Str, now: Moment) {
   claim if is_valid_but(old state, :tank(building)) { is_revised(state, old state) }
 
   tank = state.building(building).tank
   visits = state.awaited_visits(building)
-  var coming = 0, is_full = false, had_room = false
+  var coming = 0, is_cut = false, is_full = false, had_room = false
   for done, visit in visits {
     invariant if has_sound_trips(old state) and not is_full {
       every later in visits[done..] { coming <= tank.room_at(later.stop.arrives) }
@@ -264,14 +264,18 @@ pub fn fit_to_room(edit state: State, building: Str, now: Moment) {
       continue
     }
 
-    room = if is_full { 0 } else { tank.room_at(visit.stop.arrives) - coming }
+    is_given_up = is_full or (is_cut and not visit.is_sent)
+    room = if is_given_up { 0 } else { tank.room_at(visit.stop.arrives) - coming }
 
     // The earlier stops fit, so no report is refused for leaving less than no room.
     prove if has_sound_trips(old state) { room >= 0 }
     if visit.stop.liters > room {
+      is_dropped = room > 0 and not visit.is_sent and is_too_small(state, visit, room)
       cut_to(edit state, visit, room, :less_room, now)
-      is_full = true
+      is_cut = true
       if room > 0 { had_room = true }
+      if is_given_up or is_dropped { continue }
+      is_full = true
     }
 
     coming += visit.stop.liters
@@ -281,7 +285,7 @@ pub fn fit_to_room(edit state: State, building: Str, now: Moment) {
   prove if is_valid_but(old state, :tank(building)) { is_valid(state) }
 
   // With no room for anything that was booked, the building no longer needs water.
-  if is_full and not had_room and state.awaited_visits(building).is_empty() {
+  if is_cut and not had_room and state.awaited_visits(building).is_empty() {
     state.requests.remove(building)
   }
 }

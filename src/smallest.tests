@@ -80,6 +80,17 @@ test "a stop that has been sent stays, however small" {
   expect booked(state) == ["x=746"] and cuts_of(state, "x") == ["1254 less_room"]
 }
 
+test "a stop that's dropped leaves its room to a later one that has been sent" {
+  var state = town()
+  ask(edit state, "x", size: 12_000)
+  book_at(edit state, noon)
+  dispatch.send(edit state, state.awaited_visits("x")[1].trip, noon + 2h)
+  tank = Tank { ..state.building("x").tank, level: 11_500, as_of: noon + 2h }
+  revisions.report_tank(edit state, "x", tank, noon + 2h)
+  expect booked(state) == ["x=500"]
+  expect cuts_of(state, "x") == ["8500 less_room", "500 too_small", "2500 less_room"]
+}
+
 fn take_back(edit state: State) {
   dispatch.take_back(edit state, state.trips.all().keys()[0], noon)
 }
