@@ -176,7 +176,8 @@ test "no report leaves a tank short for good, by a closed request or a booking t
   seed: u64,
 ) {
   // `planned` is the tank as its last booking saw it, with the water that has come since.
-  var story = Story.new(seed), planned = History { tank: story.tank() }
+  // `known` is the last report with the water since, so a late record counts at its own time.
+  var story = Story.new(seed), planned = History { tank: story.tank() }, known = copy planned
   for _ in 0..100 {
     var time = story.now
     match story.go_on() {
@@ -187,13 +188,29 @@ test "no report leaves a tank short for good, by a closed request or a booking t
             or cuts.any(cut => cut.at == story.now)
             or story.on_road().is_empty()
             or story.tank().room_at(time) <= total_liters(story.on_road()) {
-          planned = History { tank: story.tank() }
+          planned = copy known
         }
       }
       :record(note, _) => {
         time = note.at else story.now
-        planned.inflows.push(Inflow { at: time, liters: note.liters })
+        inflow = Inflow { at: time, liters: note.liters }
+        planned.inflows.push(inflow)
+        if time >= known.tank.as_of { known.inflows.push(inflow) }
         if story.state.requests.has("a") { continue }
+      }
+
+      // A larger tank goes on draining after the planned one would be dry. Like any water that's
+      // used after the booking, that doesn't leave it short, if the report showed no more room.
+      :report => {
+        (was, tank) = (planned.estimate(), story.tank())
+        known = History { tank }
+        time = story.now
+        if tank.size > was.size and tank.room_at(time) <= was.room_at(time) {
+          level = tank.size - was.room_at(time)
+          planned = History { tank: Tank { ..was, size: tank.size, level, as_of: time } }
+        }
+
+        continue
       }
       else => continue
     }
