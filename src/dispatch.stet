@@ -85,6 +85,18 @@ fn cancel_departure(dispatcher: Dispatcher, request: Request, id: Str) -> Respon
 
 // The dispatcher says that the tanker was never filled.
 pub fn take_back(edit state: State, id: Str, now: Moment) {
+  claim if succeeds and is_valid(old state) {
+    is_revised(state, old state) and revisions.is_taken_back(state, old state, id)
+  }
+
+  // So recorded water stays drawn.
+  claim if succeeds { revisions.is_unrecorded(old state, id) }
+  claim if fails { identical(state, old state) }
+  claim succeeds
+    == (revisions.is_unrecorded(old state, id)
+      and (old state).trips.row(id) is some(trip)
+      and now < calendar.closes(trip.day))
+
   trip = error.found(state.trips.get(id))
   if not trip.is_sent() {
     fail error.conflict("the trip hasn't been sent", code: "not_sent")

@@ -40,12 +40,27 @@ pub fn Trip.may_be_cut_too_small(self, stop: Stop) -> Bool {
 
 // The trip with no departure, and without the stops that were cut to nothing while it had one.
 pub fn Trip.unsent(self) -> Trip {
+  claim result.is_unsent(self)
+
   left = @stops.filter(stop => stop.liters > 0)
   Trip {
     ..self,
     stops: left.map(stop => Stop { ..stop, is_cut_too_small: false }),
     departure: none,
   }
+}
+
+pub spec fn Trip.is_unsent(self, sent: Trip) -> Bool {
+  self == Trip { ..sent, stops: @stops, departure: none }
+    and (not valid.stops_once(sent.stops) or valid.stops_once(@stops))
+    and (every stop in @stops {
+      stop.liters > 0 and any earlier in sent.stops {
+        earlier.building == stop.building and earlier.delivered == stop.delivered
+      }
+    })
+    and every tally: Tally {
+      if tally is :on_day(_, _) | :due_by(_, _) { tally.on_trip(self) == tally.on_trip(sent) }
+    }
 }
 
 // A tanker that was sent late is back late.

@@ -19,7 +19,13 @@ pub spec fn is_revised(state: State, was: State) -> Bool {
 }
 
 // What a change has just edited, whose bookings may not fit it yet.
-pub spec type Edited = nothing | tank(Text) | allowance(Date, Text) | tanker(Text) | lane(LaneKey)
+pub spec type Edited =
+  | nothing
+  | tank(Text)
+  | allowance(Date, Text)
+  | tanker(Text)
+  | lane(LaneKey)
+  | departure(Text, Date, Text)  // one that's taken back, by its tanker, day and point
 
 pub spec fn is_valid_but(state: State, edited: Edited) -> Bool {
   fits_but(state, edited) and every day: Date {
@@ -35,13 +41,16 @@ pub spec fn fits_but(state: State, edited: Edited) -> Bool {
         is_wanted(state, trip)
           and (trip.departure is not none
             or edited == :tanker(trip.tanker)
+            or (edited is :departure(tanker, _, _) and tanker == trip.tanker)
             or fits_tanker(state, trip, edited))
       }
     })
     and (every id: Text { edited == :tank(id) or fits_room(state, id) })
     and every day: Date {
       every point: Text {
-        edited == :allowance(day, point) or fits_allowance(state, day, point)
+        edited == :allowance(day, point)
+          or (edited is :departure(_, date, source) and date == day and source == point)
+          or fits_allowance(state, day, point)
       }
     }
 }
