@@ -199,7 +199,6 @@ proof fn fitting_makes_it_valid(
   claim is_valid(state)
 
   cuts_keep_it_valid(fitted, unsent, :departure(tanker, day, point))
-  prove is_valid_but(fitted, :allowance(day, point))
   cuts_keep_it_valid(state, fitted, :allowance(day, point))
 }
 
