@@ -18,6 +18,8 @@ data Joined is Json { token: Text }
 data Saved is Json { id: Text }
 data PointDay is Json { filling_point: Text, booked_liters: Int, trips: Int }
 data Day is Json { filling_points: List<PointDay> }
+data Trip is Json { id: Text, filling_point: Text }
+data Trips is Json { items: List<Trip> }
 data Entry is Json { place: Int }
 data Queue is Json { items: List<Entry> }
 
@@ -95,6 +97,19 @@ fn allow(admin: web.Client, day: Str, point: Str, liters: Int) -> PointDay {
   json.decode<PointDay>(admin.request("/days/{day}/allowances/{point}", request).body)
 }
 
+// Sends the day's first trip, lowers its point's allowance, and then takes the trip back.
+fn take_back_after_fall(admin: web.Client, day: Str) {
+  trip = admin.get_json<Trips>("/days/{day}/trips").items.first() else return
+  _ = admin.request("/trips/{trip.id}/departure", web.Request { method: "POST" })
+  _ = allow(admin, day, trip.filling_point, 1_000)
+  _ = admin.request("/trips/{trip.id}/departure", web.Request { method: "DELETE" })
+  for point in admin.get_json<Day>("/days/{day}").filling_points {
+    if point.filling_point == trip.filling_point and point.booked_liters > 1_000 {
+      panic("a trip that was taken back wasn't rationed")
+    }
+  }
+}
+
 // A day closes at 20:00 in Chennai, which is 9.5 hours before midnight in UTC.
 fn day_at(moment: Moment) -> Text { "{time.date(moment + 570m)}" }
 
@@ -148,6 +163,11 @@ fn main() {
 
   for point in points {
     if allow(admin, day, point, 100_000).booked_liters > 100_000 { panic("a fall cut too little") }
+  }
+
+  // Trips can only be sent from 06:00, which is ten hours after the day before closed.
+  if day_at(Clock.now() - 10h) == day and day_at(Clock.now() + 1h) == day {
+    take_back_after_fall(admin, day)
   }
 
   // The bookings are really on the disk.
