@@ -12,16 +12,14 @@ import ./revisions
 import ./state { Allowance, State, database }
 import ./views { BuildingDay, TripView }
 
-// Working through the whole queue takes more CPU time than a request usually gets, and more memory
-// if every building has many filling points in reach.
-pub const planning_limits = http.Options { time_limit: 5m, cpu: 60s, memory: 1 << 30 }
-
 pub fn add_routes(edit router: http.Router<Text>) {
   router.read("GET /days/:day", show)
   router.read("GET /days/:day/bookings", list_bookings)
   router.read("GET /days/:day/trips", list_trips)
 
-  router.with(planning_limits, group => {
+  // These can work through the whole queue, which takes more CPU time than a request usually gets,
+  // and more memory if every building has many filling points in reach.
+  router.with(http.Options { time_limit: 5m, cpu: 60s, memory: 1 << 30 }, group => {
     group.write("PUT /days/:day/allowances/:id", set_allowance)
     group.write("POST /days/:day/bookings", book)
   })

@@ -8,7 +8,6 @@ import server/http { Request, Response }
 import server/verbs { Verbs }
 import ./access { Dispatcher }
 import ./calendar
-import ./days
 import ./revisions
 import ./state { State, database }
 import ./tank { Liters }
@@ -20,12 +19,8 @@ pub fn add_routes(edit router: http.Router<Text>) {
   router.read("GET /trips", list_on_road)
   router.read("GET /trips/:id", show)
   router.write("POST /trips/:id/departure", depart)
+  router.write("DELETE /trips/:id/departure", cancel_departure)
   router.write("POST /trips/:id/deliveries", record_delivery)
-
-  // This may ration a whole filling point, so it has the limits of a fall in its allowance.
-  router.with(days.planning_limits, group => {
-    group.write("DELETE /trips/:id/departure", cancel_departure)
-  })
 }
 
 data Trips is Json { items: List<TripView> }
