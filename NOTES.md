@@ -126,8 +126,8 @@ building's share, and nothing more.
   `day_over` from 20:00 on the trip's day. The trip is then unsent, and its stops keep their periods.
 - What a trip was spared while it was sent applies once it's taken back, in this order. A stop that a
   report cut to nothing is dropped, and so is one that it left too small, if it still is. Then the trip
-  is cut to fit its tanker and lanes. Then, if the point's unsent trips take more than is left of its
-  allowance, they're all rationed as in a fall. Cuts that were made meanwhile aren't undone.
+  is cut to fit its tanker and lanes. Then, if too little of the allowance is left, it's rationed as
+  in a fall. A trip with no stops left is removed. Cuts that were made meanwhile aren't undone.
 - An earlier release didn't note which stop a report left too small. So if a trip that it sent has been
   cut on the road, taking it back drops every stop that's too small.
 - A delivery raises the estimated level, unless the caretaker has reported since its time. So one
