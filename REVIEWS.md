@@ -68,3 +68,74 @@ None of these showed a bug:
 - Strangers, a newcomer who takes a deleted admin's name, takings back that race with records, and
   kills after a booking and during an account's deletion.
 - Odd dates, and odd doors and lanes, some in Tamil. "1 2" and "１２" are other doors than "12".
+
+## 2027-01-09, of 727f2c2
+
+The code is as it was for the review above, so its two bugs still stand. The same defaults apply here.
+
+### Bugs
+Both were seen on the unchanged build, between 07:15 and 07:40 in Chennai.
+
+**1. Raising an allowance leaves eight dry buildings with nothing, and their water goes to one with 20 days.**
+- Input: point A is at 13.05 with one tanker, and B at 12.92 with three. All carry 6,000. Eight empty
+  tanks of 6,000 at 12.99 ask first, and both points are in their reach. Then eight more at 13.11 ask,
+  which only A reaches. Last is a tank at 12.91 with 54,000 of 108,000, which only B reaches. Allow
+  48,000 at each point, and book. Then raise A to 100,000, and book again.
+- Right: all sixteen empty tanks are filled both times, the first eight from B. The first booking does
+  just that, and its trips are still possible. SPEC.md cuts the best-supplied first, and NOTES.md says
+  that "those whom idle tankers elsewhere can serve go last, if that leaves the driest buildings better off".
+- Seen: at 07:38 the second booking gives the eight at 13.11 nothing, as `no_tanker`, and tells them
+  that "Buildings with fewer days of supply go first". All of B's 48,000 take the last tank from 20 days
+  to 37.77. B's tankers stand idle from 09:53, and 52,000 liters stay at A. With a clock set to 06:00,
+  seven get nothing.
+- One point with a narrow lane shows it too. It has 96,000 liters and three tankers of 6,000, one 200 cm
+  wide and two 250. All buildings are at 12.99. Eight empty tanks of 6,000 ask, then eight in a lane of
+  220 cm, and then one with 54,000 of 100,000. At 07:16 the narrow tanker spends three trips on the wide
+  lane, two dry buildings get nothing, and their 12,000 liters go to the one with 20 days. The wide
+  tankers are idle from 13:12. If the narrow lane asks first, all sixteen are filled.
+
+**2. Withdrawing and asking again brings a building's turn sooner.**
+- Input: a setting of 2,000, and points at 13.05 and 13.06, each with 3,000 liters and a tanker. Empty
+  tanks of 6,000, 3,000 and 2,000 ask in that order. Book the day. Then withdraw the first request, ask
+  again, and book again.
+- Right: withdrawing never brings a turn sooner (rule 3, and SPEC.md's "Asking twice never improves a
+  building's place"). The three tie, so the first in the queue shouldn't be the one to sit out. Each
+  can have 2,000, as they do if one point has all 6,000.
+- Seen: the first booking gives 0, 3,000 and 2,000, and leaves 1,000 unbooked. The building that's first
+  in the queue is cut as `waiting_turn`, and just booking again changes nothing. Once it has withdrawn
+  and asked again, it's last in the queue and gets 2,000, and its neighbor falls from 3,000 to 2,000.
+- It's not a lone case. In 3,756 random tries with two points, three or four dry buildings and little
+  water, 45 went from `waiting_turn` to a delivery in this way, and 345 others got more than before.
+
+### For the owner to decide
+These are further gaps that README.md or NOTES.md names or allows. I tried them all.
+- **A busy point hides an idle one.** A has one tanker, and a point at 13.10 has five. Each has 500,000
+  liters. Of 30 empty tanks of 9,000, six got nothing and twelve got 900, while the five never moved.
+- **A fall at one point can leave the driest with nothing.** With 9,000 each at 13.05 and 13.06, lowering
+  the first to 0 took all of a dry building's water. Its neighbor, with 20 days, kept 9,000 from the
+  second. Booking again swaps them, but nothing prompts it.
+- **Asking again can also pay when tankers are short.** At 18:00, with two points of one tanker each and
+  four buildings, a dry one that was cut as `no_tanker` got 3,000 by withdrawing and asking again. The
+  one that it fell behind lost its 3,000. Its place was no better, so rule 3 may allow this.
+- **"St" gets a tanker into a narrow lane.** With Mada Street entered as 200 cm, a building in "Mada St"
+  was booked a tanker of 250 cm. Nothing warns of it, and no route corrects a building's lane.
+- **A mistaken record can't be put right.** Recording 6,000 at a stop closes its request, and a second
+  record gets 409. If the water never came, the caretaker has to report and ask again, with a new wait.
+- **A late tanker keeps its old period.** A trip that was sent at 15:00 showed its caretaker
+  `on_its_way`, arriving from 06:25 to 07:25.
+
+### What else was tried
+The random bookings, the year, and the cases at 06:00, 15:00 and 18:00 ran on a scratch copy, whose only
+change was a clock that can be set. None of these showed a further bug:
+- 720 stores written by six earlier commits, back to the first stored layout, and opened by this build.
+  Their trips, cuts, tanks and requests were the same, and random steps after that got no 500.
+- 8,700 bookings and 15,700 falls, mostly with a setting, in towns of up to 190 buildings and 8 points
+  with mixed tankers and lanes. None was refused, and no booking left more water than NOTES.md allows.
+- The routes with ordinary limits, in cities of up to 80,000 buildings or 7,500 stops at one point: the
+  queue, taking back, a changed lane or tanker, and deleting an account. The slowest took 0.7 s.
+- A year of daily bookings for 10,000 buildings, with no trips sent. Each took about 0.3 s, the server
+  ended at 260 MB, and it restarted in 3 s.
+- Each data file cut short, damaged or removed, a linked folder, and a second server on the same data.
+  It either refused to start or had every building.
+- Paging to the end, another caller's `next`, a record repeated with its `Idempotency-Key`, and odd lane
+  names in a path.
