@@ -91,6 +91,32 @@ test "a request that's told to wait for a later booking is still there for it" {
   expect state.requests.has("a")
 }
 
+fn explanation(state: State) -> Text {
+  state.allotment(samples.monday, "a").cuts[0].reason.explanation()
+}
+
+test "an empty tank that waits is told of the water that was on its way" {
+  var state = booked_tank(9_900)
+  first = send_next(edit state, dawn)
+  book_at(edit state, dawn)
+  told = "At the booking, the tank had 0 of its 9,900 liters, with 9,000 then on their way. "
+    + "Together that's over nine tenths of it, so the request waits for a later booking."
+  expect cuts_of(state, "a") == ["900 nearly_full"] and explanation(state) == told
+
+  dispatch.take_back(edit state, first, dawn)
+  expect explanation(state) == told
+  book_at(edit state, dawn)
+  expect unsent_liters(state) == 9_900
+}
+
+test "a tank that's nearly full by itself is told so" {
+  var state = booked_tank(9_900)
+  report(edit state, 9_000, dawn)
+  book_at(edit state, dawn)
+  expect explanation(state)
+    == "The tank is over nine tenths full, so the request waits for a later booking."
+}
+
 test "two loads leave the same estimate, whichever is recorded first" {
   var state = booked_tank(18_000)
   state.tankers.insert("second", Tanker { ..state.tanker("tanker"), plate: "TN 2" })
