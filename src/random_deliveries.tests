@@ -221,6 +221,23 @@ test "no report leaves a tank short for good, by a closed request or a booking t
   }
 }
 
+test "a tank that waits as nearly full is told what it had, and what was coming" (seed: u64) {
+  var story = Story.new(seed)
+  for _ in 0..100 {
+    if story.go_on() is not :book { continue }
+    cut = story.state.allotment(calendar.current_day(story.now), "a").cuts.last() else continue
+    if cut.at != story.now or cut.reason.code() != "nearly_full" { continue }
+
+    // It's the level in the minute of the booking.
+    (tank, coming) = (story.tank(), total_liters(story.on_road()))
+    (level, told) = (tank.level_at(story.now.round_down(1m)), cut.reason.explanation())
+    expect (level + coming) * 10 > tank.size * 9
+    figures = told.words().filter_map(word => word.replace(",", "").to_int())
+    expect figures == if coming == 0 { [] } else { [Int(level), tank.size, coming] }
+    expect told.contains("their way") == (coming > 0)
+  }
+}
+
 // A building's stops and cuts are proved to add up, so no liter is then both delivered and cut.
 test "a stop that has been made counts for what went in, whatever was reported" (seed: u64) {
   // A booking replaces the day's cuts, and with them any that were made from these trips.
