@@ -1,11 +1,7 @@
 # Notes
 
 ## Open questions
-- A report may leave no room for a stop that's on the road. If the departure is then taken back, should
-  the request close, as it would have on an unsent trip? The stop is dropped and the request stays
-  open, since taking back may change no building's wait.
-- Does a stop count as recorded if its caretaker deleted their account while it was on the road? It
-  does: it already shows as delivered with 0 liters, so that departure can't be taken back.
+None.
 
 ## Rules that must always hold
 1. A trip is never assigned more than its tanker carries.
@@ -47,6 +43,8 @@ building's share, and nothing more.
   its tank, rounded up. A stop under that is too small, unless it's at least half of its tanker.
 - A request is to fill the tank. It waits while the tank is over nine tenths full, as `nearly_full`,
   or else while it has less room than its smallest delivery, as `too_small`.
+- If `nearly_full` counted water that was on its way, it gives the tank's level, its size and those
+  liters, as they were at the booking. A cut that an earlier release made has no such figures.
 - The queue goes by days of supply, counting water that's on its way, and then by who has waited
   longer. So does a booking. The wait runs from the asking, or from when more than 0 liters were last
   recorded there, whichever is later. A record is timed by when it's entered, and not by its `at`.
@@ -70,7 +68,7 @@ building's share, and nothing more.
   request only where the tank ends over nine tenths full. Unless it will, the next booking considers
   the building even while that water is on its way.
 - A caretaker can't withdraw or remove a building while water is on its way to it. Deleting the
-  account always works, and cancels those stops.
+  account always works, and cancels those stops. They then count as recorded, with 0 liters.
 - A lane with no entry takes any tanker. A filling point with no allowance has no water.
 - A booking makes no trips from a point that counts as having no water, and measures no reach from it.
   A cut that names it gives its liters, and says that they're too few. A fall still shares any amount.
@@ -127,7 +125,8 @@ building's share, and nothing more.
 - What a trip was spared while it was sent applies once it's taken back, in this order. A stop that a
   report cut to nothing is dropped, and so is one that it left too small, if it still is. Then the trip
   is cut to fit its tanker and lanes. Then, if too little of the allowance is left, it's rationed as
-  in a fall. A trip with no stops left is removed. Cuts that were made meanwhile aren't undone.
+  in a fall. A trip with no stops left is removed. Cuts that were made meanwhile aren't undone, and
+  a request stays open even if its stop is dropped.
 - An earlier release didn't note which stop a report left too small. So if a trip that it sent has been
   cut on the road, taking it back drops every stop that's too small.
 - A delivery raises the estimated level, unless the caretaker has reported since its time. So one

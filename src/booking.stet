@@ -5,7 +5,7 @@ import time { Date }
 import server/saved_state { Tx }
 import ./calendar
 import ./catchment
-import ./cuts { Allotment, Cut, Reason, Shortage }
+import ./cuts { Allotment, Cut, Filling, Reason, Shortage }
 import ./fairness { is_well_shared }
 import ./loads { Drop, Load, Vehicle, carried_for, liters_for, total_on }
 import ./plan { Applicant, Plan, Source, carried_in_all, is_safe, sites_of, plan_day }
@@ -139,7 +139,12 @@ pub fn Booking.of(state: State, now: Moment) -> Booking {
     if is_covered(state, id, now) { continue }
     (need, turn) = (state.need(id, start), queue.turn(state, id, day))
     if need.is_nearly_full() or need.room < turn.smallest {
-      reason: Reason = if need.is_nearly_full() { :nearly_full } else { :too_small(turn.smallest) }
+      reason: Reason = if need.is_nearly_full() {
+        nearly_full(state, id, min(now, start))
+      } else {
+        :too_small(turn.smallest)
+      }
+
       too_full.push((id, need.room, reason))
       continue
     }
@@ -212,6 +217,14 @@ fn is_covered(state: State, building: Str, now: Moment) -> Bool {
   last = visits.last() else return false
   visits.all(visit => visit.is_sent)
     and not state.is_left_short(last, calendar.next_start(now), now)
+}
+
+// The figures are stored with the cut, since the water may arrive or be taken back.
+fn nearly_full(state: State, building: Str, time: Moment) -> Reason {
+  coming = total_liters(state.awaited_visits(building).filter(visit => visit.is_sent))
+  if coming == 0 { return :nearly_full }
+  tank = state.building(building).tank
+  :nearly_full_with(Filling { level: tank.level_at(time), size: tank.size, coming })
 }
 
 // The allotments of `day` are about to be replaced, so only an earlier day's need a cut.

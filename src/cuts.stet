@@ -1,7 +1,7 @@
 // What a building would have had on a day, and why it got less.
 import server/store
 import ./smallest { Smallest }
-import ./tank { Days }
+import ./tank { Days, Liters, TankSize }
 import ./turns { Turn }
 
 // `wanted` is what would have filled the tank. What the cuts leave of it is on that day's trips.
@@ -26,6 +26,10 @@ pub type Reason =
   | no_tanker_at(Text)  // a filling point's name
   | too_small(Smallest)
   | waiting_turn(Turn)
+  | nearly_full_with(Filling)
+
+// A tank at a booking, and the liters that were then on their way to it.
+pub data Filling { level: Liters, size: TankSize, coming: Int }
 
 // `limit` is the most days of supply that any building ends with, of those that the point serves.
 // `before` and `after` are this building's, without its share and with it. That share includes
@@ -83,7 +87,7 @@ pub fn Reason.code(self) -> Str {
     :rationed(_) => "rationed"
     :no_tanker | :no_tanker_at(_) => "no_tanker"
     :lane_too_narrow => "lane_too_narrow"
-    :nearly_full => "nearly_full"
+    :nearly_full | :nearly_full_with(_) => "nearly_full"
     :not_sent => "not_sent"
     :less_room => "less_room"
     :tanker_changed => "tanker_changed"
@@ -101,6 +105,7 @@ pub fn Reason.explanation(self) -> Text {
     :no_tanker_at(point) => "No tanker from {point} that fits the lane has time to bring it. The filling points in reach whose tankers do have time have no water to spare."
     :lane_too_narrow => "The lane is too narrow for the tanker."
     :nearly_full => "The tank is over nine tenths full, so the request waits for a later booking."
+    :nearly_full_with(filling) => filling.explanation()
     :not_sent => "The day ended before the tanker was sent."
     :less_room => "Counting the water that was on its way, the tank had less room than was estimated when the delivery was booked."
     :tanker_changed => "The tanker can no longer make the trip."
@@ -115,6 +120,12 @@ pub fn Reason.explanation(self) -> Text {
 
 fn smallest_is(liters: Smallest) -> Text {
   "This building's smallest delivery is {liters.with_noun("liter", "liters")}"
+}
+
+fn Filling.explanation(self) -> Text {
+  "At the booking, the tank had {@level.with_commas()} of its {@size.with_commas()} liters, "
+    + "with {@coming.with_commas()} then on their way. "
+    + "Together that's over nine tenths of it, so the request waits for a later booking."
 }
 
 fn Shortage.explanation(self) -> Text {

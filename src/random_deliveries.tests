@@ -141,7 +141,7 @@ test "a request lasts until it has had what would fill its tank, and no longer" 
         owed = coming + room
         is_all_booked = true
         is_in_doubt = false
-        was_told_to_wait = cuts.any(cut => cut.reason is :nearly_full)
+        was_told_to_wait = cuts.any(cut => cut.reason.code() == "nearly_full")
       } else if room == 0 {
         owed = coming
         is_all_booked = false
