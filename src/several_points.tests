@@ -1,67 +1,16 @@
 // Buildings that lie near more than one filling point.
-import ./address { Lane, Latitude, Location }
 import ./calendar
 import ./dispatch { DeliveryNote }
 import ./queue
 import ./revisions
 import ./samples { book_at, cuts_of, dawn, monday }
-import ./state { Building, FillingPoint, NarrowLane, State, Tanker, Width }
-import ./tank { Liters, Residents, Tank, TankSize }
+import ./state { State, Tanker }
+import ./tank { Residents }
+import ./towns { add_point, ask, noon, total }
 import ./trip
-
-const noon = dawn + 6h
 
 // From now, a tanker has time for just one trip.
 const evening = dawn + 13h
-
-// Each tanker carries 9,000 liters.
-fn add_point(
-  edit state: State,
-  id: Str,
-  latitude: Latitude,
-  liters: Int,
-  tankers: Int = 1,
-  width: Width = 240,
-) {
-  location = Location { latitude, longitude: 80.25 }
-  state.filling_points.insert(id, FillingPoint { name: id, location })
-  state.allowances.insert((monday, id), liters)
-  for number in 0..tankers {
-    plate = "{id} {number}"
-    state.tankers.insert(plate, Tanker {
-      plate,
-      capacity_liters: 9_000,
-      width_cm: width,
-      filling_point: id,
-    })
-  }
-}
-
-// Each building has a lane to itself.
-fn ask(
-  edit state: State,
-  id: Str,
-  size: TankSize = 9_000,
-  level: Liters = 0,
-  residents: Residents = 20,
-  latitude: Latitude = 13.04,
-  lane_width: Width? = none,
-  now: Moment = noon,
-) {
-  lane = Lane { pincode: 600_004, name: id }
-  if lane_width is some(width_cm) {
-    state.narrow_lanes.put(lane.key(), NarrowLane { lane, width_cm })
-  }
-
-  state.buildings.insert(id, Building {
-    ..samples.building("ann", id),
-    lane,
-    location: Location { latitude, longitude: 80.25 },
-    tank: Tank { size, residents, level, as_of: now },
-  })
-
-  queue.ask(edit state, id, now)
-}
 
 fn liters_from(state: State, building: Str, point: Str) -> Int {
   visits = state.visits_on(monday, building)
@@ -71,10 +20,6 @@ fn liters_from(state: State, building: Str, point: Str) -> Int {
 // The liters that are booked from the points A and B.
 fn booked(state: State, building: Str) -> (Int, Int) {
   (liters_from(state, building, "A"), liters_from(state, building, "B"))
-}
-
-fn total(state: State, building: Str) -> Int {
-  trip.total_liters(state.visits_on(monday, building))
 }
 
 test "an empty building gets the water of both points before a stocked neighbor gets any" {
