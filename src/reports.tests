@@ -1,0 +1,72 @@
+// Reports from a building that has one load on the road, and another that's only booked.
+import ./dispatch
+import ./revisions
+import ./samples { book_at, cuts_of }
+import ./state { State }
+import ./tank { Liters, Tank }
+import ./towns { add_point, ask, noon }
+
+// An empty tank of 18,000 liters is booked two loads at noon. Returns their trips too.
+fn two_loads(tankers: Int) -> (State, List<Text>) {
+  var state = State {}
+  add_point(edit state, "A", 13.05, 50_000, tankers)
+  ask(edit state, "x", size: 18_000)
+  book_at(edit state, noon)
+  trips = state.awaited_visits("x").map(visit => visit.trip)
+  (state, trips)
+}
+
+fn report(edit state: State, level: Liters, now: Moment = noon) {
+  revisions.report_tank(
+    edit state,
+    "x",
+    Tank { ..state.building("x").tank, level, as_of: now },
+    now,
+  )
+}
+
+// Each stop's liters, and the minutes from noon to its period.
+fn stops(state: State, is_sent: Bool) -> List<(Int, Int)> {
+  state.awaited_visits("x")
+    .filter(visit => visit.is_sent == is_sent)
+    .map(visit => (Int(visit.stop.liters), (visit.stop.arrives - noon).seconds() / 60))
+}
+
+test "a report cuts the unsent load before the one that's on the road, whichever that is" {
+  var (state, trips) = two_loads(tankers: 2)
+  dispatch.send(edit state, trips[each(0, 1)], noon)
+  report(edit state, 9_100)
+  expect stops(state, is_sent: true) == [(8_946, 25)] and state.trips.size() == 1
+  expect cuts_of(state, "x") == ["9054 less_room"]
+}
+
+test "the unsent load keeps what fits beside the sent one" {
+  var (state, trips) = two_loads(tankers: 2)
+  dispatch.send(edit state, trips[each(0, 1)], noon)
+  report(edit state, 4_000)
+  expect stops(state, is_sent: true) == [(9_000, 25)]
+  expect stops(state, is_sent: false) == [(5_046, 25)]
+}
+
+// The first trip is sent and taken back, and the second is sent at 12:45.
+fn second_sent() -> State {
+  var (state, trips) = two_loads(tankers: 1)
+  expect stops(state, is_sent: false) == [(9_000, 25), (9_000, 70)]
+  dispatch.send(edit state, trips[0], noon)
+  dispatch.take_back(edit state, trips[0], noon)
+  dispatch.send(edit state, trips[1], noon + 45m)
+  state
+}
+
+test "an unsent load goes first even if its period is earlier" {
+  var state = second_sent()
+  report(edit state, 9_100, noon + 45m)
+  expect stops(state, is_sent: true) == [(8_946, 70)] and state.trips.size() == 1
+}
+
+test "an earlier unsent load leaves room for a later sent one" {
+  var state = second_sent()
+  report(edit state, 4_000, noon + 45m)
+  expect stops(state, is_sent: true) == [(9_000, 70)]
+  expect stops(state, is_sent: false) == [(5_046, 25)]
+}
