@@ -238,6 +238,21 @@ test "a tank that waits as nearly full is told what it had, and what was coming"
   }
 }
 
+test "a sent stop loses only what wouldn't fit with every unsent one gone" (seed: u64) {
+  var story = Story.new(seed)
+  story.state.smallest_delivery = each(0, 2_000)
+  for _ in 0..100 {
+    before = Map.of(story.on_road(), visit => (visit.trip, visit.stop.liters))
+    if story.go_on() is not (:report | :record(_, _)) { continue }
+    var coming = 0
+    for Visit { trip, stop, .. } in story.on_road() {
+      expect stop.liters == min(before[trip], story.tank().room_at(stop.arrives) - coming)
+      expect stop.liters == before[trip] or story.awaited() == story.on_road()
+      coming += stop.liters
+    }
+  }
+}
+
 // A building's stops and cuts are proved to add up, so no liter is then both delivered and cut.
 test "a stop that has been made counts for what went in, whatever was reported" (seed: u64) {
   // A booking replaces the day's cuts, and with them any that were made from these trips.

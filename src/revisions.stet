@@ -230,6 +230,7 @@ fn cut_to_share(
 // Stores a caretaker's report, and cuts what no longer fits.
 pub fn report_tank(edit state: State, id: Str, tank: Tank, now: Moment) {
   claim if is_valid(old state) { is_revised(state, old state) }
+  claim if is_valid(old state) { cuts_unsent_first(state, old state, id) }
 
   estimate = state.building(id).tank
   has_more_room = tank.room_at(now) > estimate.room_at(now) or tank.residents > estimate.residents
@@ -242,11 +243,18 @@ pub fn report_tank(edit state: State, id: Str, tank: Tank, now: Moment) {
   fit_to_room(edit state, id, now)
 }
 
+// The building has lost no water that's on the road, or else it's left with no unsent stop.
+spec fn cuts_unsent_first(state: State, was: State, building: Text) -> Bool {
+  tallied(state, :coming(building)) == tallied(was, :coming(building))
+    or not valid.is_booked(state, building)
+}
+
 // After a new report, each stop keeps what will still fit on top of the earlier ones. Once one is
 // cut, the tank will be full, so the later ones aren't worth making. But one that's dropped as
 // too small leaves its room to those that have been sent. One that has lapsed is dropped.
 pub fn fit_to_room(edit state: State, building: Str, now: Moment) {
   claim if is_valid_but(old state, :tank(building)) { is_revised(state, old state) }
+  claim if has_sound_trips(old state) { cuts_unsent_first(state, old state, building) }
 
   tank = state.building(building).tank
   visits = state.awaited_visits(building)

@@ -306,6 +306,13 @@ pub spec fn is_awaited(state: State, id: Text, building: Text) -> Bool {
   state.trips.row(id) is some(trip) and any stop in trip.stops { awaits(stop, building) }
 }
 
+// The building has a stop on an unsent trip.
+pub spec fn is_booked(state: State, building: Text) -> Bool {
+  any id: Text {
+    is_awaited(state, id, building) and state.trips.row(id) is some(trip) and trip.departure is none
+  }
+}
+
 // These are all of the stops that the building awaits, once each and in the order that they arrive.
 pub spec fn are_awaited(state: State, visits: [Visit], building: Text) -> Bool {
   (every at, visit in visits {

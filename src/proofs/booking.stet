@@ -1,12 +1,6 @@
 // The terms and lemmas that prove the claims of src/booking.stet.
 part of booking
 
-spec fn is_booked(state: State, building: Text) -> Bool {
-  any id: Text {
-    is_awaited(state, id, building) and state.trips.row(id) is some(trip) and trip.departure is none
-  }
-}
-
 spec fn is_unbooked(state: State) -> Bool {
   every id: Text {
     if state.trips.row(id) is some(trip) { trip.departure is not none }
