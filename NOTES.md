@@ -23,6 +23,7 @@ None.
 11. No booking makes, and no cut leaves, an unsent stop that's too small.
 12. Water that has been recorded as delivered always counts as drawn.
 13. Taking back a departure changes no tank's level and no building's wait. A refusal changes nothing.
+14. A report never cuts water that's on the road while the building keeps an unsent stop.
 
 "The setting" is the dispatchers' smallest delivery. Above 0, rules 4, 8 and 10 may overlook a cut of
 less than the setting, a point's last liters under the setting, and twice the setting in each
@@ -112,7 +113,9 @@ building's share, and nothing more.
   It's shared by turns among those who are booked on them, counting what other points bring them.
 - If a cut would leave an unsent stop too small, the stop is dropped, and the rest of it is cut as
   `too_small`. That keeps the request open, and so does `waiting_turn`. Its water waits for the next
-  booking, even in a fall. If a report dropped it, a later stop that has been sent keeps its room.
+  booking, even in a fall.
+- A report or a record cuts unsent stops first, whatever their periods, and the latest of those first.
+  A sent stop loses only what wouldn't fit, as it arrives, with every unsent one gone.
 - A stop that's only too small because the setting, its tanker or its building has changed stays until
   something cuts it. In a fall it's then kept whole or dropped.
 - New requests, a higher allowance and freed water wait until a dispatcher books again. That may

@@ -17,8 +17,8 @@ import ./tank { Days, Liters, room_only_grows }
 import ./trip { Stop, Trip, total_liters }
 import ./valid {
   Tally, are_distinct, drawn, fits_but, fits_tanker, has_only_changed, has_sound_trips, is_awaited,
-  is_booked, is_need, is_sound, is_valid, is_wanted, left_by_cuts, load_of, takes_turns, tallied, unexplained,
-  water_left,
+  is_booked, is_need, is_sound, is_valid, is_wanted, left_by_cuts, load_of, takes_turns, tallied,
+  unexplained, water_left,
 }
 
 // Books the current day afresh, in place of every trip that hasn't been sent.

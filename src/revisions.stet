@@ -249,19 +249,29 @@ spec fn cuts_unsent_first(state: State, was: State, building: Text) -> Bool {
     or not valid.is_booked(state, building)
 }
 
-// After a new report, each stop keeps what will still fit on top of the earlier ones. Once one is
-// cut, the tank will be full, so the later ones aren't worth making. But one that's dropped as
-// too small leaves its room to those that have been sent. One that has lapsed is dropped.
+// After a new report, each stop keeps what will still fit on top of the earlier ones, but an unsent
+// one first leaves room for all that have been sent. Once a stop is cut, the tank will be full, so
+// the later unsent ones aren't worth making. One that has lapsed is dropped.
 pub fn fit_to_room(edit state: State, building: Str, now: Moment) {
   claim if is_valid_but(old state, :tank(building)) { is_revised(state, old state) }
   claim if has_sound_trips(old state) { cuts_unsent_first(state, old state, building) }
 
   tank = state.building(building).tank
   visits = state.awaited_visits(building)
-  var coming = 0, is_cut = false, is_full = false, had_room = false
+  limits = limits_beside_sent(tank, visits)
+  var coming = 0, is_cut = false, had_room = false
   for done, visit in visits {
-    invariant if has_sound_trips(old state) and not is_full {
+    invariant if has_sound_trips(old state) {
       every later in visits[done..] { coming <= tank.room_at(later.stop.arrives) }
+    }
+
+    // Either the later sent stops all fit, or no unsent one has been kept.
+    invariant if has_sound_trips(old state) {
+      is_whole = tallied(state, :coming(building)) == tallied(old state, :coming(building))
+      (is_whole and (done == visits.size or coming + sent_liters(visits[done]) <= limits[done]))
+        or ((is_whole or is_cut) and every earlier in visits[..done] {
+          earlier.is_sent or not is_awaited(state, earlier.trip, building)
+        })
     }
 
     invariant if has_sound_trips(old state) {
@@ -284,21 +294,25 @@ pub fn fit_to_room(edit state: State, building: Str, now: Moment) {
       continue
     }
 
-    is_given_up = is_full or (is_cut and not visit.is_sent)
-    room = if is_given_up { 0 } else { tank.room_at(visit.stop.arrives) - coming }
+    room = if visit.is_sent {
+      tank.room_at(visit.stop.arrives) - coming
+    } else if is_cut {
+      0
+    } else {
+      max(limits[done] - coming, 0)
+    }
 
     // The earlier stops fit, so no report is refused for leaving less than no room.
     prove if has_sound_trips(old state) { room >= 0 }
-    if visit.stop.liters > room {
-      is_dropped = room > 0 and not visit.is_sent and is_too_small(state, visit, room)
-      cut_to(edit state, visit, room, :less_room, now)
-      is_cut = true
-      if room > 0 { had_room = true }
-      if is_given_up or is_dropped { continue }
-      is_full = true
+    if visit.stop.liters <= room {
+      coming += visit.stop.liters
+      continue
     }
 
-    coming += visit.stop.liters
+    if visit.is_sent or not is_too_small(state, visit, room) { coming += room }
+    cut_to(edit state, visit, room, :less_room, now)
+    is_cut = true
+    if room > 0 { had_room = true }
   }
 
   proof cuts_keep_it_valid(state, old state, :tank(building))
@@ -308,6 +322,25 @@ pub fn fit_to_room(edit state: State, building: Str, now: Moment) {
   if is_cut and not had_room and state.awaited_visits(building).is_empty() {
     state.requests.remove(building)
   }
+}
+
+// The most that may have come by the end of each visit, if the later sent ones are to fit whole.
+fn limits_beside_sent(tank: Tank, visits: [Visit]) -> List<Int> {
+  claim result.size == visits.size and every at, limit in result {
+    limit <= tank.room_at(visits[at].stop.arrives)
+      and (at + 1 == visits.size or limit + sent_liters(visits[at + 1]) <= result[at + 1])
+  }
+
+  var limits = visits.map(visit => Int(tank.room_at(visit.stop.arrives)))
+  for next in reverse 1..visits.size {
+    limits[next - 1] = min(limits[next - 1], limits[next] - sent_liters(visits[next]))
+  }
+
+  limits
+}
+
+fn sent_liters(visit: Visit) -> Liters {
+  if visit.is_sent { visit.stop.liters } else { 0 }
 }
 
 // Cancels the trips that a tanker can no longer make, and its stops in lanes that it no longer

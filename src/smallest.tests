@@ -80,15 +80,19 @@ test "a stop that has been sent stays, however small" {
   expect booked(state) == ["x=746"] and cuts_of(state, "x") == ["1254 less_room"]
 }
 
-test "a stop that's dropped leaves its room to a later one that has been sent" {
+test "an unsent stop leaves room for a later sent one, and is dropped if the rest is too small" {
+  (level, sent, cuts): (Liters, Text, List<Text>) = each(
+    (11_500, "x=500", ["11500 less_room"]),
+    (8_500, "x=3000", ["8500 less_room", "500 too_small"]),
+  )
+
   var state = town()
   ask(edit state, "x", size: 12_000)
   book_at(edit state, noon)
   dispatch.send(edit state, state.awaited_visits("x")[1].trip, noon + 2h)
-  tank = Tank { ..state.building("x").tank, level: 11_500, as_of: noon + 2h }
+  tank = Tank { ..state.building("x").tank, level, as_of: noon + 2h }
   revisions.report_tank(edit state, "x", tank, noon + 2h)
-  expect booked(state) == ["x=500"]
-  expect cuts_of(state, "x") == ["8500 less_room", "500 too_small", "2500 less_room"]
+  expect booked(state) == [sent] and cuts_of(state, "x") == cuts
 }
 
 fn take_back(edit state: State) {
