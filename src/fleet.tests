@@ -34,3 +34,26 @@ test "a narrow lane has one entry however it's spelled, which caretakers can rea
     expect ann.get("/narrow-lanes").int_at("items.size") == 0
   })
 }
+
+test "St and Rd name the same lane as Street and Road" {
+  with_server(() => {
+    (admin, ann) = (log_in("admin"), sign_up("ann"))
+    point = scenes.add_point(admin)
+    _ = scenes.add_tanker(admin, point, "TN 1", width: 250)
+    expect scenes.allow(admin, point, 50_000).status() == 200
+    for name in ["Mada%20Street", "St.%20Mary's%20Rd"] {
+      expect admin.put("/narrow-lanes/600004/{name}", `{"width_cm":200}`).status() == 200
+    }
+
+    lanes = ["Mada St", "mada st.", "St Marys Road", "Mada Road"]
+    ids = List.filled_by(lanes.size, at => scenes.ask_for(ann, "{at}", lane: lanes[at]))
+    expect admin.post("/days/{scenes.today}/bookings", "").status() == 200
+    days = ids.map(id => ann.get("/buildings/{id}/days/{scenes.today}"))
+    expect days.map(day => day.int_at("booked_liters")) == [0, 0, 0, 6_000]
+    for day in days[..3] { expect day.text_at("cuts.0.reason") == "lane_too_narrow" }
+
+    expect scenes.register(ann, "12", lane: "Mada Street").status() == 201
+    refused = scenes.register(ann, "12", lane: "Mada St")
+    expect refused.status() == 409 and refused.text_at("error") == "address_taken"
+  })
+}
