@@ -7,7 +7,7 @@ None.
 1. A trip is never assigned more than its tanker carries.
 2. A building is never assigned more than its tank is estimated to have room for, however many
    points serve it.
-3. Asking again, withdrawing, or writing the door in another of the ways below never improves a
+3. Asking again, withdrawing, or writing the address in another of the ways below never improves a
    building's place, or brings its turn sooner.
 4. Rationing cuts the best-supplied buildings first, whichever point in reach the water comes from.
 5. No water is booked beyond a filling point's allowance for the day.
@@ -34,7 +34,10 @@ building's share, and nothing more.
   dispatchers can see, correct and remove any building. Past days are kept forever.
 - The admin can delete their own account. Another is then added by starting with a new `ADMIN_NAME`.
 - An address is a PIN code, a lane and a door, and can be registered once. Case, spaces and
-  punctuation don't count, but "St" and "Street" differ, here and in the list of narrow lanes.
+  punctuation don't count, and "St" and "Rd" at the end of a lane's name count as "Street" and "Road",
+  here and in the list of narrow lanes. Since spaces don't count, "East" is also "Ea Street".
+- Of an earlier release's entries that now name one lane, the narrowest holds. At the first start,
+  a stored unsent stop that no longer fits its lane is cut.
 - Nor do leading zeros in a door's numbers count, or "No", "Door", "Door No" or "D No" at its start
   when a number comes next. Stored buildings that share an address all stay, and work as usual.
 - A caretaker has at most 200 buildings, each in the Chennai area with up to 1,000,000 liters and

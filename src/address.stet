@@ -12,7 +12,17 @@ pub type Pincode = Int where 600_000 <= it <= 699_999
 pub data Lane is Json { pincode: Pincode, name: Name }
 pub type LaneKey = (Int, Text)
 
-pub fn Lane.key(self) -> LaneKey { (@pincode, spelling_key(@name)) }
+// Narrow lanes are stored under this key, so a change to it needs a step in src/upgrade.stet.
+pub fn Lane.key(self) -> LaneKey { (@pincode, lane_name_key(@name)) }
+
+// "Street" and "Road" at the end are the same as "St" and "Rd". They needn't follow a gap, since
+// "MadaStreet" is the same name as "Mada Street".
+fn lane_name_key(name: Str) -> Text {
+  spelled = spelling_key(name)
+  if spelled.strip_suffix("street") is some(start) { return start + "st" }
+  if spelled.strip_suffix("road") is some(start) { return start + "rd" }
+  spelled
+}
 
 // What's left of a name without its case, spaces and punctuation. A gap between two digits is
 // kept, since doors 1/23 and 12/3 are different buildings.

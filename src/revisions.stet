@@ -255,6 +255,9 @@ spec fn cuts_unsent_first(state: State, was: State, building: Text) -> Bool {
 pub fn fit_to_room(edit state: State, building: Str, now: Moment) {
   claim if is_valid_but(old state, :tank(building)) { is_revised(state, old state) }
   claim if has_sound_trips(old state) { cuts_unsent_first(state, old state, building) }
+  claim every id: Text {
+    state.requests.row(id) is none or state.requests.row(id) == (old state).requests.row(id)
+  }
 
   tank = state.building(building).tank
   visits = state.awaited_visits(building)

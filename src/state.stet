@@ -147,6 +147,7 @@ pub type State {
   pub allotments: store.Table<(Date, Text), Allotment> = store.Table(),  // by day and building
   pub last_booking: LastBooking = LastBooking {},
   pub smallest_delivery: Smallest = 0,
+  pub has_merged_lanes: Bool = false,  // src/upgrade.stet sets it
 }
 
 pub State is store.Tables
@@ -429,6 +430,7 @@ pub State is saved_state.Stored {
       allotments: _,
       last_booking,
       smallest_delivery,
+      has_merged_lanes,
     } = after
 
     // These checks still run, but no route can fail them, since they pass any valid State.
@@ -477,10 +479,11 @@ pub State is saved_state.Stored {
     )
     tx.guard_rule("an address is registered once", is_new_address)
 
+    is_upgrade = has_merged_lanes and not before.has_merged_lanes
     same_fleet = filling_points.all_changes(before.filling_points, (_, _, _) => false)
       and allowances.all_changes(before.allowances, (_, _, _) => false)
       and tankers.all_changes(before.tankers, (_, _, _) => false)
-      and narrow_lanes.all_changes(before.narrow_lanes, (_, _, _) => false)
+      and (is_upgrade or narrow_lanes.all_changes(before.narrow_lanes, (_, _, _) => false))
     tx.guard_rule("only dispatchers change the fleet or an allowance", is_dispatcher or same_fleet)
 
     same_setting = smallest_delivery == before.smallest_delivery
