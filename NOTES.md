@@ -1,14 +1,18 @@
 # Notes
 
 ## Open questions
-None.
+- Should rule 3 outrank rules 4 and 8? With parts that can't be too small, a booking sometimes finds no
+  way to keep those two for just the buildings whose turn has come. It then keeps them and changes who
+  gets water, so asking again can still win a turn. That took 3 of 5.9 million tries in drawn towns
+  with very little water.
 
 ## Rules that must always hold
 1. A trip is never assigned more than its tanker carries.
 2. A building is never assigned more than its tank is estimated to have room for, however many
    points serve it.
 3. Asking again, withdrawing, or writing the address in another of the ways below never improves a
-   building's place, or brings its turn sooner.
+   building's place, or brings its turn sooner. Where tankers suffice and nothing else has changed,
+   it never takes a building from `waiting_turn` to a delivery.
 4. Rationing cuts the best-supplied buildings first, whichever point in reach the water comes from.
 5. No water is booked beyond a filling point's allowance for the day.
 6. Every liter that's cut from a delivery is explained, with a true reason and figures.
@@ -59,8 +63,12 @@ building's share, and nothing more.
   plus a half, reaches its smallest delivery. It then gets that, or its share if that's more. Ties go
   by the queue. The first that the water can't cover sits out, with all who would come in after it
   for that water, and what's left goes to those who are in, toward equal days.
-- A share that lies across points may lose a part that's too small. If that leaves a building with
-  nothing, it takes the place of one whose turn is later, at a point in its reach.
+- To come in, a building's smallest delivery also has to fit whole at one point in its reach, beside
+  those of all who came in before it. A share that lies across points may lose a part that's too small,
+  but that doesn't change who gets water, unless rule 4 or 8 would otherwise be broken.
+- Tankers suffice if each point's have time for all the water that it's first given to carry. Where
+  they don't, one that's left with nothing takes the place of one whose turn is later, at a point in
+  its reach.
 - One that gets nothing although it's under the line, or would be if nobody took turns, is cut as
   `waiting_turn`, with its smallest delivery and its wait, unless its reason is `no_tanker`. One that's
   better supplied than that is `rationed`.

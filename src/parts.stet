@@ -3,9 +3,13 @@
 // A part that's too small is given up, and the building looks for another way to draw its share.
 // Where it finds none, each source that's affected shares its own water again by turns, counting
 // what the others bring. That goes on until no source is unfair or wasteful.
+//
+// How the shares happen to lie mustn't decide who gets water at all. So until any stops are kept,
+// src/seats.stet decides that first.
 import ./flow { Link, Member }
 import ./kept_stops { Sizes }
 import ./rationing { Need, line_for, top_line }
+import ./seats
 import ./sharing { Grants, are_within }
 import ./tank { Liters, supply_rank }
 import ./turn_sharing
@@ -35,7 +39,11 @@ pub fn share(
     }
   }
 
-  shared = turn_sharing.share(parts.members, waits, parts.spare, moves_back)
+  entrants = List.filled_by(members.size, at => {
+    if parts.sits_out(at) { Member { ..members[at], links: [] } } else { parts.members[at] }
+  })
+
+  shared = turn_sharing.share(entrants, waits, parts.spare, moves_back)
   for at, member in shared {
     for place, link in member.links {
       if link.liters > 0 {
@@ -44,14 +52,21 @@ pub fn share(
     }
   }
 
-  has_enough = parts.linked.map(own => own.all(((at, place)) => {
-    Member { need, links } = shared[at]
-    links[place].liters == links[place].limit or shared[at].drawn() == need.room
-  }))
+  // Making way at a source that's short of water is slow, and there are many rounds with kept
+  // stops.
+  may_make_way = parts.linked.map(
+    own => parts.seats is not none or own.all(((at, place)) => {
+      Member { need, links } = shared[at]
+      links[place].liters == links[place].limit or shared[at].drawn() == need.room
+    })
+  )
+
+  for at, member in shared {
+    if parts.drawn[at] < member.drawn() { parts.redraw(at, member, may_make_way) }
+  }
 
   var is_stale = List.filled(water.size, false)
   for at, member in shared {
-    if parts.drawn[at] < member.drawn() { parts.redraw(at, member, has_enough) }
     for place, link in member.links {
       if parts.link(at, place).liters < link.liters { is_stale[link.source] = true }
     }
@@ -68,7 +83,8 @@ spec fn are_undrawn(members: [Member], water: [Size]) -> Bool {
 }
 
 // `drawn` is each member's total. `linked` has each source's links, as a member's position and the
-// link's. No member's smallest delivery is more than the `setting`.
+// link's. No member's smallest delivery is more than the `setting`. There are no `seats` once a
+// stop is kept.
 type Parts {
   given: [Member],
   water: [Size],
@@ -80,6 +96,7 @@ type Parts {
   kept: [Map<Size, Sizes>],
   linked: List<List<(Size, Size)>>,
   setting: Int,
+  seats: List<Size?>?,
 }
   // No member draws more than its room, and no water is made or lost.
   claim @members.size == @drawn.size == @given.size
@@ -116,7 +133,19 @@ fn Parts.new(members: [Member], waits: [Turn], kept: [Map<Size, Sizes>], water: 
     kept,
     linked,
     setting,
+    seats: if kept.all(stops => stops.is_empty()) {
+      some(seats.assign(members, waits, water))
+    } else {
+      none
+    },
   }
+}
+
+fn Parts.sits_out(self, at: Size) -> Bool { @seats is some(all) and all[at] is none }
+
+// Whether the member has nothing, and its seat is at this source.
+fn Parts.is_owed(self, at: Size, source: Size) -> Bool {
+  @drawn[at] == 0 and @seats is some(all) and all[at] == source
 }
 
 fn Parts.link(self, at: Size, place: Size) -> Link { @members[at].links[place] }
@@ -135,18 +164,18 @@ fn Parts.set(edit self, at: Size, place: Size, liters: Liters) {
 }
 
 // Draws all that a member was `due` in other parts, if the sources have that to spare. Others are
-// moved to make way for it, among the sources that have enough for everyone.
-fn Parts.redraw(edit self, at: Size, due: Member, has_enough: [Bool]) {
+// moved for it, off the sources that `may_make_way`.
+fn Parts.redraw(edit self, at: Size, due: Member, may_make_way: [Bool]) {
   places = List
     .filled_by(due.links.size, place => Size(place))
     .sorted_by(place => -due.links[place].liters)
   if @draw_whole(at, places, due.drawn()) { return }
   parts = @members[at].links.map(link => link.liters)
-  if @make_way(at, places, parts, due.drawn(), has_enough) { return }
+  if @make_way(at, places, parts, due.drawn(), may_make_way) { return }
 
   // If it lets go of its own parts, another member can change places with it.
   for place in places { @set(at, place, 0) }
-  if @make_way(at, places, parts, due.drawn(), has_enough) { return }
+  if @make_way(at, places, parts, due.drawn(), may_make_way) { return }
   for place in places {
     part = min(parts[place], @spare[due.links[place].source])
     @set(at, place, @sizes(at, place).round_down(part))
@@ -160,13 +189,13 @@ fn Parts.make_way(
   places: [Size],
   parts: [Liters],
   liters: Int,
-  has_enough: [Bool],
+  may_make_way: [Bool],
 ) -> Bool {
   lacking = liters - parts.sum(part => Int(part))
   for place in places {
     least = max(parts[place] + lacking, @sizes(at, place).least)
     part = if liters - least < @waits[at].smallest { liters } else { least }
-    var may_try = copy has_enough
+    var may_try = copy may_make_way
     link = @link(at, place)
     if @make_spare(link.source, part - link.liters, edit may_try)
         and @draw_whole(at, places, liters) {
@@ -235,19 +264,25 @@ fn Parts.draw_whole(edit self, at: Size, places: [Size], liters: Int) -> Bool {
   true
 }
 
-// Shares again each source that's stale, out of turn or unfair. Returns whether none is left
-// unfair.
+// Shares again each source that's stale, out of turn or unfair, or owes a seat. Returns whether
+// none is left unfair.
+//
+// A source may only seem unfair until others have taken their seats, or caught up with their moves.
+// So it overrides the seats as a last resort, well after every source has shared again.
 fn Parts.even_out(edit self, is_stale: [Bool]) -> Bool {
   for pass in 0..max_passes {
     var has_changed = false
     for source in 0..@spare.size {
       is_due = (pass == 0 and is_stale[source])
+        or (pass == max_passes / 10 and @seats is not none)
         or (pass < max_passes / 5 and @is_out_of_turn(source))
+        or (pass < max_passes / 2 and @linked[source].any(((at, _)) => @is_owed(at, source)))
         or @is_unfair(source)
       if not is_due { continue }
 
       @share_again(source, keeps_pins: true)
-      if @is_unfair(source) { @share_again(source, keeps_pins: false) }
+      may_override = @seats is none or pass >= max_passes / 5
+      if may_override and @is_unfair(source) { @share_again(source, keeps_pins: false) }
       has_changed = true
     }
 
@@ -261,6 +296,7 @@ fn Parts.even_out(edit self, is_stale: [Bool]) -> Bool {
 fn Parts.is_out_of_turn(self, source: Size) -> Bool {
   var first_out: Entry = (top_line, @members.size), last_in: Entry = (0, 0)
   for (at, place) in @linked[source] {
+    if @sits_out(at) { continue }
     if @drawn[at] == 0 {
       first_out = min(first_out, @entries[at])
     } else if @entries[at] > last_in
@@ -293,7 +329,7 @@ fn Parts.is_unfair(self, source: Size) -> Bool {
   highest >= lowest or (has_water and lowest < Int.max_value())
 }
 
-// Shares all of one source's water by turns.
+// Shares all of one source's water by turns. Seats count as pins.
 fn Parts.share_again(edit self, source: Size, keeps_pins: Bool) {
   var claimants = List<Claimant>(), owners = List<(Size, Size)>()
   for (at, place) in copy @linked[source] {
@@ -318,12 +354,14 @@ fn Parts.claims(self, at: Size, place: Size, had: Liters, keeps_pins: Bool) -> L
   (elsewhere, sizes) = (@drawn[at], @sizes(at, place))
   rest = @members[at].need.after(elsewhere)
   need = Need { ..rest, room: min(rest.room, @link(at, place).limit) }
-  if need.room < sizes.least { return [] }
+  if need.room < sizes.least or (keeps_pins and @sits_out(at)) { return [] }
 
   // Only its first water comes by its turn. A stop from another source is made once its share is
   // enough for one, and then kept while it has any.
   first = if keeps_pins and 0 < sizes.pinned <= had {
     Claimant { need, least: sizes.pinned, entry: (0, at) }
+  } else if keeps_pins and @is_owed(at, @link(at, place).source) {
+    Claimant { need, least: sizes.least, entry: (0, at) }
   } else if elsewhere == 0 {
     Claimant.of(need, @waits[at], at)
   } else {

@@ -7,7 +7,7 @@ import ./flow { Link, Member, Short }
 import ./rationing { Need }
 import ./sharing
 import ./tank { Liters }
-import ./turns { Claimant, Turn }
+import ./turns { Claimant, Entry, Turn }
 
 // Returns the members, drawing what they're due of the `spare` water on top of what they drew. They
 // are in the order of the queue.
@@ -101,4 +101,49 @@ fn draw(
   })
 
   sharing.draw_all(members, water, moves_back)
+}
+
+// The sources that are still open to each member when its turn comes. A source closes at the first
+// turn at which it can't cover all who depend on it. No member may be drawing any water yet.
+pub fn open_sources(members: [Member], claimants: [Claimant], water: [Size]) -> List<List<Size>> {
+  var closes = List<Entry?>.filled(water.size, none)
+  everyone = List.filled_by(members.size, at => Entrant.of(at, claimants[at], members[at].links))
+  find_closes(edit closes, everyone, claimants.map(each => each.entry).sorted(), water)
+  List.filled_by(members.size, at => {
+    members[at].links
+      .map(link => link.source)
+      .filter(source => closes[source] is not some(entry) or claimants[at].entry < entry)
+  })
+}
+
+// `entries` are everyone's, in order, and not just the group's.
+// allow(may-not-terminate): each part has fewer sources
+fn find_closes(
+  edit closes: List<Entry?>,
+  take group: List<Entrant>,
+  entries: [Entry],
+  water: [Size],
+) {
+  group.retain(each => not each.links.is_empty())
+  own = Set.of(group.flat_map(each => each.links.map(link => link.source)))
+  pool = own.keys().sum(source => water[source])
+  covered =
+    entries.partition_point(entry => group.sum(each => Int(each.claimant.share_by(entry))) <= pool)
+
+  // The group has to be split if just some of its sources are short, at the last turn that its
+  // water covers or at the first that it doesn't.
+  for entry in entries[max(covered - 1, 0)..].first_items(2) {
+    (_, short) = draw(group, group.map(each => each.claimant.share_by(entry)), water, false)
+    if not short.sources.has(true) { continue }
+    if own.all(source => short.sources[source]) {
+      for source in own { closes[source] = entry }
+      return
+    }
+
+    lower = group.filter(each => each.links.all(link => short.sources[link.source]))
+    for edit each in group { each.links.retain(link => not short.sources[link.source]) }
+    find_closes(edit closes, lower, entries, water)
+    find_closes(edit closes, group, entries, water)
+    return
+  }
 }
