@@ -559,3 +559,120 @@ test "with a setting, a fall leaves no stop too small, and its figures are true"
     }
   }
 }
+
+// Each of its stops is at a building that already had three days.
+fn is_spare(state: State, trip: Trip) -> Bool {
+  trip.stops.all(stop => {
+    tank = state.building(stop.building).tank
+    tank.level >= tank.residents * 135 * 3
+  })
+}
+
+// Whether a tanker could fill up and get to these buildings by 20:00, after its other `trips`.
+fn can_add(state: State, trips: [Trip], tanker: Str, ids: [Text], now: Moment) -> Bool {
+  busy = trips.filter(trip => trip.tanker == tanker).sum(trip => (trip.returns - trip.starts).ms())
+  var here = state.filling_point(state.tanker(tanker).filling_point).location.position()
+  var arrives = now + Duration.from_ms(busy) + 20m + (ids.size - 1) * 15m
+  for id in ids {
+    there = state.building(id).location.position()
+    arrives += here.squared_meters_to(there).isqrt().ceil_div(250) * 1m
+    here = there
+  }
+
+  arrives <= dawn + 14h
+}
+
+fn water_beside(state: State, trips: [Trip], point: Str) -> Int {
+  state.allowance(monday, point)
+    - trips.filter(trip => trip.filling_point == point).sum(trip => trip.liters())
+}
+
+// Whether a point has the time and the water for a trip to the building, beside these `trips`.
+// Rounding may leave it a liter for each building.
+fn has_trip_for(state: State, trips: [Trip], point: Str, dry: Served, now: Moment) -> Bool {
+  dry.reach.has(point)
+    and water_beside(state, trips, point)
+      >= max(dry.smallest(state.smallest_delivery), state.buildings.size() + 1)
+    and tankers_that_fit(state, point, state.building(dry.id))
+      .any(tanker => can_add(state, trips, tanker, [dry.id], now))
+}
+
+// Every way to give one of the trips to another tanker, with the point that it then leaves.
+fn all_moves(state: State, all: [Served], trips: [Trip], now: Moment) -> List<(Text, List<Trip>)> {
+  var moves = List<(Text, List<Trip>)>()
+  for at, trip in trips {
+    others = trips[..at] + trips[at + 1..]
+    for (tanker, Tanker { filling_point, capacity_liters, .. }) in state.tankers.all().to_list() {
+      fits = trip.stops.all(stop => {
+        building = all.first_where(each => each.id == stop.building) else panic("it was served")
+        building.reach.has(filling_point)
+          and tankers_that_fit(state, filling_point, state.building(building.id)).has(tanker)
+          and stop.liters
+            >= min(building.smallest(state.smallest_delivery), (capacity_liters + 1) / 2)
+      })
+
+      if fits
+          and tanker != trip.tanker
+          and trip.liters() <= min(capacity_liters, water_beside(state, others, filling_point))
+          and can_add(state, others, tanker, trip.stops.map(stop => stop.building), now) {
+        // Nothing more can follow it, so that its time on the new tanker needn't be worked out.
+        moved = Trip { ..trip, tanker, filling_point, returns: trip.starts + 24h }
+        moves.push((trip.filling_point, others + [moved]))
+      }
+    }
+  }
+
+  moves
+}
+
+// Tankers are few, and some buildings have a large tank with many days in it.
+fn town_short_of_tankers(edit rng: Rng, now: Moment, setting: Int) -> State {
+  var before = any_town(edit rng, [0, 1, 1, 2], now, [0.3, 1.0, 2.0][rng.below(3)])
+  before.smallest_delivery = setting
+  for id in before.buildings.all().keys().filter(_ => rng.below(5) == 0) {
+    tank = Tank { size: 100_000, residents: 20, level: 8_100 + rng.below(2) * 40_000, as_of: now }
+    expect before.buildings.update(id, building => { building.tank = tank })
+  }
+
+  for (key, liters) in before.allowances.all().to_list() {
+    before.allowances.put(key, liters * (1 + rng.below(3)))
+  }
+
+  var state = copy before
+  book_at(edit state, now)
+  expect state.last_booking.has_settled
+  expect_stored_rules(before, state, now)
+  state
+}
+
+// Returns the dry buildings that have nothing for lack of a tanker, although one move would do.
+fn left_without(state: State, now: Moment) -> List<Text> {
+  (all, trips) =
+    (served(state), state.trips.all().values().filter(each => not is_spare(state, each)))
+  unmoved = state.filling_points.all().keys().map(point => (point, trips))
+  plans = unmoved + all_moves(state, all, trips, now)
+  all.filter_map(dry => {
+    is_left = dry.liters.is_empty()
+      and dry.supply() < dry.three_days()
+      and cuts_of(state, dry.id).any(cut => cut.ends_with("no_tanker"))
+      and plans.any(((point, plan)) => has_trip_for(state, plan, point, dry, now))
+    if is_left { some(dry.id) } else { none }
+  })
+}
+
+fn expect_no_move_left(seed: u64, setting: Int) {
+  var rng = random.new(seed)
+  now = dawn + 7h + rng.below(400) * 1m
+  state = town_short_of_tankers(edit rng, now, setting)
+  expect left_without(state, now).is_empty()
+  for trip in state.trips.all().values() {
+    expect trip.stops.all(stop => {
+      stop.arrives <= dawn + 14h
+        and reach(state, state.building(stop.building)).has(trip.filling_point)
+    })
+  }
+}
+
+test "no dry building lacks a tanker when moving one load would serve it" (seed: u64) {
+  expect_no_move_left(seed, each(0, 1_000))
+}
