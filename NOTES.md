@@ -28,6 +28,8 @@
 12. Water that has been recorded as delivered always counts as drawn.
 13. Taking back a departure changes no tank's level and no building's wait. A refusal changes nothing.
 14. A report never cuts water that's on the road while the building keeps an unsent stop.
+15. No building that's under three days gets nothing for lack of a tanker, when moving one whole load
+    to another tanker would serve it. One whose turn hasn't come still waits.
 
 "The setting" is the dispatchers' smallest delivery. Above 0, rules 4, 8 and 10 may overlook a cut of
 less than the setting, a point's last liters under the setting, and twice the setting in each
@@ -97,6 +99,13 @@ building's share, and nothing more.
 - When tankers are short, the driest buildings go first, whichever point they're nearer. But those
   whom idle tankers elsewhere can serve go last, if that leaves the driest buildings better off.
   They all do or none does, so a plan isn't always the most that the tankers could carry.
+- For rule 15, the other tanker must fit the load, with no stop too small, and its lanes, and be at a
+  point in reach of its stops. There must be time and water for both trips. Loads that go only to
+  buildings which already had three days count as spare, and are planned again with what's left.
+  A point's water for the freed trip has to be more than rounding or the setting may leave it.
+- The freed trip brings the driest such building, and then its dry neighbors, up to three days. The
+  day's water is then shared afresh, so they may get more or less. One that loses its stop because
+  its turn hasn't come may still be cut as `no_tanker`.
 - If small shares would take more stops than the tankers have time for, and no other point can help,
   fewer buildings get larger ones, so that more of the water is delivered.
 - A booking gives a building one reason. It's `no_tanker` if a point in reach has water left, or
@@ -118,7 +127,8 @@ building's share, and nothing more.
 - For rule 10, a load counts the water of the trips that start before it. If it turns out to pass a
   neighbor over once it's packed, it takes nobody past three days, even if it then leaves part full.
 - A booking whose planning is cut short after 200 rounds is accepted. That's the one exception to
-  rules 4 and 10.
+  rules 4 and 10. So is one that still has a load to move after planning the day again 10 times, or
+  after giving the same building a trip from that point twice. That's the one exception to rule 15.
 - A fall in the allowance, a fuller tank, a withdrawal, a changed tanker or a narrower lane cuts
   bookings at once, and the rest keep their periods. A fall cuts only that point's unsent trips.
   It's shared by turns among those who are booked on them, counting what other points bring them.

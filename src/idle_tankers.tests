@@ -1,6 +1,6 @@
 import ./revisions
 import ./samples { book_at, cuts_of, dawn, monday }
-import ./state { State, Width }
+import ./state { Capacity, State, Width }
 import ./towns { add_point, ask, noon, total }
 
 fn ask_eight(edit state: State, name: Str, latitude: F64, now: Moment, lane_width: Width? = none) {
@@ -61,4 +61,39 @@ test "if the narrow tanker is still too few, the first in the queue have it" {
   expect totals(state, "wide") == all_filled and total(state, "stocked") == 12_000
   expect totals(state, "narrow") == [6_000, 6_000, 6_000, 6_000, 6_000, 0, 0, 0]
   expect cuts_of(state, "narrow {each(5..8)}") == ["6000 no_tanker"]
+}
+
+// Each tanker has time for one trip, and "between" asks first. It's nearer to A, which is the only
+// point in reach of "north".
+fn last_trips(
+  water_at_b: Int = 6_000,
+  capacity_at_b: Capacity = 6_000,
+  width_at_b: Width = 200,
+) -> State {
+  var state = State {}
+  now = dawn + 13h + 5m
+  add_point(edit state, "A", 13.05, 12_000, width: 200, capacity: 6_000)
+  add_point(edit state, "B", 12.92, water_at_b, width: width_at_b, capacity: capacity_at_b)
+  ask(edit state, "between", 6_000, latitude: 12.99, lane_width: 220, now: now)
+  ask(edit state, "north", 6_000, latitude: 13.11, now: now)
+  ask(edit state, "stocked", size: 108_000, level: 54_000, latitude: 12.91, now: now)
+  book_at(edit state, now)
+  state
+}
+
+test "a stocked building gives up its trip and its water, so that a load can move there" {
+  state = last_trips()
+  expect total(state, each("between", "north")) == 6_000 and total(state, "stocked") == 0
+}
+
+test "a load doesn't move to a tanker that's too wide for its lane" {
+  state = last_trips(width_at_b: 250)
+  expect total(state, "between") == 6_000 and total(state, "stocked") == 6_000
+  expect cuts_of(state, "north") == ["6000 no_tanker"]
+}
+
+test "nor to one that's too small for it, or to a point that hasn't the water" {
+  state = each(last_trips(capacity_at_b: 5_000), last_trips(water_at_b: 5_000))
+  expect total(state, "between") == 6_000
+  expect cuts_of(state, "north") == ["6000 no_tanker"]
 }

@@ -127,7 +127,7 @@ pub fn retime(
   }
 }
 
-fn Load.time(edit self, source: Position, starts: Moment, position: fn(Size) -> Position) {
+pub fn Load.time(edit self, source: Position, starts: Moment, position: fn(Size) -> Position) {
   claim @is_retimed(old self)
   claim starts == @starts <= @returns and every drop in @drops { starts <= drop.arrives }
 
@@ -262,7 +262,7 @@ fn waiter(orders: [Order], left: [Liters], at: Size) -> Waiter {
   }
 }
 
-fn are_neighbors(a: Position, b: Position) -> Bool {
+pub fn are_neighbors(a: Position, b: Position) -> Bool {
   a.squared_meters_to(b) <= neighbor_meters * neighbor_meters
 }
 

@@ -111,13 +111,7 @@ fn ends_of_day(
 ) -> List<End> {
   proved require is_safe(timetable, sources, applicants)
 
-  // Rounding may leave a liter for each building that's cut.
-  var rounding = List.filled(sources.size, 0)
-  for at, applicant in applicants {
-    if carried[at] == applicant.need.room { continue }
-    for source in reaches[at] { rounding[source] += 1 }
-  }
-
+  unshared = rounding(sources.size, applicants, reaches, carried)
   List.filled_by(sources.size, source => {
     drops = timetable[source].flat_map(load => load.drops)
     ranks = drops.map(drop => applicants[drop.order].rank_with(carried[drop.order]))
@@ -126,13 +120,29 @@ fn ends_of_day(
       lines_at(source, sources[source].water, applicants, reaches, timetable[source], carried)
     End {
       left,
-      has_water: left.water > rounding[source],
+      has_water: left.water > unshared[source],
       served: Set.of(drops.map(drop => drop.order)),
       top_rank: ranks.max() else 0,
       line,
       plain_line,
     }
   })
+}
+
+// Rounding may leave each of `count` sources a liter for each building in reach that's cut.
+pub fn rounding(
+  count: Size,
+  applicants: [Applicant],
+  reaches: [List<Size>],
+  carried: [Liters],
+) -> List<Int> {
+  var liters = List.filled(count, 0)
+  for at, applicant in applicants {
+    if carried[at] == applicant.need.room { continue }
+    for source in reaches[at] { liters[source] += 1 }
+  }
+
+  liters
 }
 
 // The line that a source's loads show, and the one that its water would reach if nobody took turns.

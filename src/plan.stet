@@ -6,9 +6,10 @@ import ./catchment
 import ./loads {
   Load, Site, Vehicle, all_fit, carried_for, fits_lane, last_start, take_turns, total_on,
 }
+import ./moves
 import ./outcomes { Outcome }
 import ./rationing { Need, is_even }
-import ./schedule { Schedule, schedule }
+import ./schedule { Schedule, schedule, schedule_from }
 import ./state { Width }
 import ./tank { supply_rank }
 import ./turns { Turn }
@@ -132,7 +133,32 @@ fn spread_if_short(sources: [Source], applicants: [Applicant], reaches: [List<Si
   if not lacks.any(lack => lack is some(:tankers | :tankers_at(_))) { return first }
 
   spreading = sources.map(source => Source { ..source, may_spread: true })
-  best_schedule(spreading, applicants, reaches)
+  with_moves(best_schedule(spreading, applicants, reaches), spreading, applicants, reaches)
+}
+
+// Each of these plans the rest of the day again, which can leave room for more moves.
+const max_replans = 10
+
+// Moves loads to other tankers for as long as that serves a dry building which has nothing.
+fn with_moves(
+  take planned: Schedule,
+  sources: [Source],
+  applicants: [Applicant],
+  reaches: [List<Size>],
+) -> Schedule {
+  proved require are_reaches(reaches, sources, applicants)
+    and planned.keeps_rules(sources, applicants, reaches)
+  claim result.keeps_rules(sources, applicants, reaches)
+
+  var tries = moves.Tries()
+  for _ in 0..max_replans {
+    invariant planned.keeps_rules(sources, applicants, reaches)
+
+    kept = moves.serve_dry(sources, applicants, reaches, planned.loads, edit tries) else break
+    planned = schedule_from(kept, sources, applicants, reaches)
+  }
+
+  planned
 }
 
 // A building can take a busy tanker from one that has no other, while its own next choice stands

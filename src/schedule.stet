@@ -40,6 +40,8 @@ pub spec fn Schedule.keeps_rules(
         and (not @has_settled or is_fair(@loads, sources, applicants, reaches))))
 }
 
+const usual_max_rounds = 200
+
 // `reaches` has the sources that may serve each applicant, nearest first.
 //
 // A stop that's rationed to nothing gives its tanker time back, so the rounds could go in a circle.
@@ -48,18 +50,32 @@ pub fn schedule(
   sources: [Source],
   applicants: [Applicant],
   reaches: [List<Size>],
-  max_rounds: Int = 200,
+  max_rounds: Int = usual_max_rounds,
 ) -> Schedule {
   proved require are_reaches(reaches, sources, applicants)
   claim result.keeps_rules(sources, applicants, reaches)
 
-  first = run_rounds(sources, applicants, reaches, max_rounds)
+  schedule_from(no_loads(sources, applicants), sources, applicants, reaches, max_rounds)
+}
+
+// The same, with the first round keeping the stops of these loads.
+pub fn schedule_from(
+  kept: Timetable,
+  sources: [Source],
+  applicants: [Applicant],
+  reaches: [List<Size>],
+  max_rounds: Int = usual_max_rounds,
+) -> Schedule {
+  proved require is_safe(kept, sources, applicants) and are_reaches(reaches, sources, applicants)
+  claim result.keeps_rules(sources, applicants, reaches)
+
+  first = run_rounds(kept, sources, applicants, reaches, max_rounds)
   if first.is_settled { return Schedule { loads: first.loads, has_settled: true } }
 
   var fixed = first.loads
   loop {
     (left, served) = (what_is_left(sources, applicants, fixed), after(applicants, fixed))
-    last = run_rounds(left, served, reaches, max_rounds)
+    last = run_rounds(no_loads(left, served), left, served, reaches, max_rounds)
     spec earlier = fixed
     fixed = List.filled_by(sources.size, at => fixed[at] + last.loads[at])
     proof days_join(sources, applicants, earlier, left, served, last.loads, fixed)
@@ -82,16 +98,16 @@ fn no_loads(sources: [Source], applicants: [Applicant]) -> Timetable {
 }
 
 fn run_rounds(
+  kept: Timetable,
   sources: [Source],
   applicants: [Applicant],
   reaches: [List<Size>],
   max_rounds: Int,
 ) -> Round {
-  proved require are_reaches(reaches, sources, applicants)
+  proved require is_safe(kept, sources, applicants) and are_reaches(reaches, sources, applicants)
   claim result.is_sound(sources, applicants, reaches)
 
-  nothing = no_loads(sources, applicants)
-  var round = Round { loads: nothing, kept: nothing, is_settled: false }
+  var round = Round { loads: kept, kept, is_settled: false }
   for number in 0..max_rounds {
     // Some steps could go in a circle, so only early rounds take them. Two buildings could take
     // turns at their nearest source's last trip, or a stop could be made, dropped and made again.

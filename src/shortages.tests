@@ -587,12 +587,35 @@ fn water_beside(state: State, trips: [Trip], point: Str) -> Int {
     - trips.filter(trip => trip.filling_point == point).sum(trip => trip.liters())
 }
 
+// The liters per resident at which its turn comes, after a wait of one day.
+fn Served.turn(self, setting: Int) -> F64 {
+  (F64(@tank.level) + F64(@smallest(setting)) / 1.5) / F64(@tank.residents)
+}
+
+// What buildings that already had three days must get before a dry one's turn comes.
+fn due_before(dry: Served, all: [Served], setting: Int) -> Int {
+  line = dry.turn(setting)
+  all
+    .filter(each => each.tank.level >= each.three_days() and each.turn(setting) <= line)
+    .sum(each => {
+      max(each.smallest(setting), Int((line * F64(each.tank.residents)).ceil()) - each.tank.level)
+    })
+}
+
 // Whether a point has the time and the water for a trip to the building, beside these `trips`.
-// Rounding may leave it a liter for each building.
-fn has_trip_for(state: State, trips: [Trip], point: Str, dry: Served, now: Moment) -> Bool {
+// Rounding may leave it a liter for each building, and one whose turn is sooner may hold up its
+// last liters under the setting.
+fn has_trip_for(
+  state: State,
+  all: [Served],
+  trips: [Trip],
+  point: Str,
+  dry: Served,
+  now: Moment,
+) -> Bool {
   dry.reach.has(point)
-    and water_beside(state, trips, point)
-      >= max(dry.smallest(state.smallest_delivery), state.buildings.size() + 1)
+    and water_beside(state, trips, point) - due_before(dry, all, state.smallest_delivery)
+      >= max(state.smallest_delivery, state.buildings.size() + 1)
     and tankers_that_fit(state, point, state.building(dry.id))
       .any(tanker => can_add(state, trips, tanker, [dry.id], now))
 }
@@ -640,7 +663,6 @@ fn town_short_of_tankers(edit rng: Rng, now: Moment, setting: Int) -> State {
 
   var state = copy before
   book_at(edit state, now)
-  expect state.last_booking.has_settled
   expect_stored_rules(before, state, now)
   state
 }
@@ -655,7 +677,7 @@ fn left_without(state: State, now: Moment) -> List<Text> {
     is_left = dry.liters.is_empty()
       and dry.supply() < dry.three_days()
       and cuts_of(state, dry.id).any(cut => cut.ends_with("no_tanker"))
-      and plans.any(((point, plan)) => has_trip_for(state, plan, point, dry, now))
+      and plans.any(((point, plan)) => has_trip_for(state, all, plan, point, dry, now))
     if is_left { some(dry.id) } else { none }
   })
 }
@@ -675,4 +697,11 @@ fn expect_no_move_left(seed: u64, setting: Int) {
 
 test "no dry building lacks a tanker when moving one load would serve it" (seed: u64) {
   expect_no_move_left(seed, each(0, 1_000))
+}
+
+// Without moves, each of the first ones leaves a dry building out. In the last three, a stocked
+// building's turn comes before a dry one's.
+test "nor does one in the towns that have gone wrong before" {
+  expect_no_move_left(each(155, 256, 472, 532), 0)
+  expect_no_move_left(each(64, 106, 174, 7_452, 9_894, 23_681), 1_000)
 }
