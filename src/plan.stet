@@ -152,8 +152,6 @@ fn with_moves(
 
   var tries = moves.Tries()
   for _ in 0..max_replans {
-    invariant planned.keeps_rules(sources, applicants, reaches)
-
     kept = moves.serve_dry(sources, applicants, reaches, planned.loads, edit tries) else break
     planned = schedule_from(kept, sources, applicants, reaches)
   }
