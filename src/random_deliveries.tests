@@ -221,21 +221,31 @@ test "no report leaves a tank short for good, by a closed request or a booking t
   }
 }
 
-test "a tank that waits as nearly full is told what it had, and what was coming" (seed: u64) {
+fn expect_true_filling(seed: u64) {
   var story = Story.new(seed)
   for _ in 0..100 {
     if story.go_on() is not :book { continue }
     cut = story.state.allotment(calendar.current_day(story.now), "a").cuts.last() else continue
     if cut.at != story.now or cut.reason.code() != "nearly_full" { continue }
 
-    // It's the level in the minute of the booking.
+    // It's the level at the booking, which counts from the whole minute once the day has opened.
     (tank, coming) = (story.tank(), total_liters(story.on_road()))
-    (level, told) = (tank.level_at(story.now.round_down(1m)), cut.reason.explanation())
+    has_opened = story.now >= calendar.opens(calendar.current_day(story.now))
+    level = tank.level_at(if has_opened { story.now.round_down(1m) } else { story.now })
+    told = cut.reason.explanation()
     expect (level + coming) * 10 > tank.size * 9
     figures = told.words().filter_map(word => word.replace(",", "").to_int())
     expect figures == if coming == 0 { [] } else { [Int(level), tank.size, coming] }
     expect told.contains("their way") == (coming > 0)
   }
+}
+
+test "a tank that waits as nearly full is told what it had, and what was coming" (seed: u64) {
+  expect_true_filling(seed)
+}
+
+test "so is one that's booked the evening before, and drains until morning" {
+  expect_true_filling(255)
 }
 
 test "a sent stop loses only what wouldn't fit with every unsent one gone" (seed: u64) {
