@@ -28,21 +28,21 @@ test "neighbors share a trip, and each is told only of their own delivery" {
     expect trips.int_at("items.size") == 1 and trips.int_at("items.0.liters") == 8_100
     expect trips.text_at("items.0.stops.1.address.door") == "2"
 
-    own = street.day_of(street.dry)
+    own = street.day_of(street.dry())
     expect own.text_at("deliveries.0.arrival.from") == "2027-03-01T14:59:00+05:30"
     expect own.text_at("deliveries.0.arrival.until") == "2027-03-01T15:59:00+05:30"
-    expect street.liters() == [5_400, 2_700] and not own.contains(street.wetter)
+    expect street.liters() == [5_400, 2_700] and not own.contains(street.wetter())
   })
 }
 
 test "when the allowance falls, a caretaker sees the cut and the reason, in the same period" {
   with_server(() => {
     street = booked_street()
-    arrival = street.day_of(street.wetter).json_at("deliveries.0.arrival")
+    arrival = street.day_of(street.wetter()).json_at("deliveries.0.arrival")
     street.allow(5_400)
     expect street.liters() == [4_050, 1_350]
 
-    cut = street.day_of(street.wetter)
+    cut = street.day_of(street.wetter())
     expect cut.json_at("deliveries.0.arrival") == arrival
     expect cut.int_at("cuts.0.liters") == 1_350 and cut.text_at("cuts.0.reason") == "rationed"
     expect cut.text_at("cuts.0.explanation").ends_with("has 1.00 days, and 1.50 with its share.")
@@ -58,7 +58,7 @@ test "asking again doesn't change what's booked" {
   with_server(() => {
     street = booked_street()
     street.allow(5_400)
-    expect street.ann.post("/buildings/{street.wetter}/request", "").status() == 200
+    expect street.ann.post("/buildings/{street.wetter()}/request", "").status() == 200
     street.book()
     expect street.liters() == [4_050, 1_350]
   })
@@ -73,19 +73,19 @@ test "tomorrow is booked from closing time, by the levels expected in the mornin
     wait(6h)
     street.book(tomorrow)
     expect street.liters() == [0, 0] and street.liters(tomorrow) == [5_400, 4_443]
-    expect street.day_of(street.dry, tomorrow).contains("2027-03-02T06:29:00+05:30")
+    expect street.day_of(street.dry(), tomorrow).contains("2027-03-02T06:29:00+05:30")
   })
 }
 
 test "each route that changes the facts cuts the booking at once" {
   with_server(() => {
     street = booked_street()
-    (admin, ann, dry) = (street.admin, street.ann, street.dry)
+    (admin, ann, dry) = (street.admin, street.ann, street.dry())
     _ = ann.put("/buildings/{dry}/tank", `{"size_liters":2000,"level_liters":0,"residents":20}`)
     expect street.liters() == [2_000, 2_700]
     expect street.day_of(dry).text_at("cuts.0.reason") == "less_room"
 
-    _ = ann.delete("/buildings/{street.wetter}/request")
+    _ = ann.delete("/buildings/{street.wetter()}/request")
     expect street.liters() == [2_000, 0]
 
     _ = admin.put("/narrow-lanes/600004/mada-street", `{"width_cm":239}`)
@@ -106,7 +106,7 @@ test "a booking, a fall and a report at the same time keep within the water and 
     _ = simulate(only: [], () => tasks.map_index(3, step => match step {
       0 => street.book()
       1 => street.allow(3_000)
-      else => expect street.ann.put("/buildings/{street.dry}/tank", report).status() == 200
+      else => expect street.ann.put("/buildings/{street.dry()}/tank", report).status() == 200
     }))
 
     // The neighbor gets the water that the small tank can't take, unless the fall had cut it first.
@@ -127,7 +127,7 @@ test "a new setting, a fall and a booking at the same time leave one of their or
     expect street.liters() == [3_000, 0] or street.liters() == [2_850, 150]
     street.book()
     expect street.liters() == [3_000, 0]
-    expect street.day_of(street.wetter).text_at("cuts.0.reason") == "waiting_turn"
+    expect street.day_of(street.wetter()).text_at("cuts.0.reason") == "waiting_turn"
   })
 }
 
