@@ -121,3 +121,20 @@ test "a caretaker lists and removes only their own buildings" {
     expect ann.get(path).status() == 404
   })
 }
+
+test "a caretaker's buildings are listed in pages of 1 to 200" {
+  with_server(() => {
+    ann = sign_up("ann")
+    ids = ["1", "2", "3"].map(door => scenes.created(scenes.register(ann, door)))
+    first = ann.get("/buildings?limit=2")
+    expect first.int_at("items.size") == 2
+    expect [first.text_at("items.0.id"), first.text_at("items.1.id")] == ids[..2]
+
+    last = ann.get("/buildings?limit=2&from={first.text_at("next")}")
+    expect last.int_at("items.size") == 1 and last.text_at("items.0.id") == ids[2]
+    expect last.json_at("next") == "null"
+
+    expect ann.get("/buildings?limit=200").int_at("items.size") == 3
+    for limit in [0, 201] { expect ann.get("/buildings?limit={limit}").status() == 400 }
+  })
+}

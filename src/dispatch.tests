@@ -1,7 +1,7 @@
 import tasks
 import server/scenarios { wait }
 import ./main { with_server }
-import ./scenes { Street, ask_for, booked_street }
+import ./scenes { Street, ask_for, booked_at_noon, booked_street, go_to, today }
 
 with scenarios
 
@@ -161,5 +161,27 @@ test "a caretaker who leaves doesn't keep a tanker on the road" {
     wait(1m)
     expect street.on_road() == 0
     expect not street.admin.get(street.trip_path(0)).contains("Mada Street")
+  })
+}
+
+test "a trip that's sent late keeps its period, and its record outlasts the building" {
+  with_server(() => {
+    street = booked_at_noon(50_000, [6_000])
+    booked = street.admin.get(street.trip)
+    expect booked.text_at("starts") == "{today}T12:00:00+05:30"
+    expect booked.text_at("returns") == "{today}T12:45:00+05:30"
+
+    go_to(180)
+    sent = street.send()
+    expect sent.text_at("returns") == "{today}T15:45:00+05:30"
+    expect sent.text_at("stops.0.arrival.from") == "{today}T12:25:00+05:30"
+    expect sent.text_at("stops.0.arrival.until") == "{today}T13:25:00+05:30"
+
+    go_to(205)
+    expect street.record(street.dry(), 6_000).contains("address")
+    expect street.ann.delete("/buildings/{street.dry()}").status() == 204
+    made = street.admin.get(street.trip)
+    expect made.int_at("stops.size") == 1 and made.int_at("stops.0.delivered_liters") == 6_000
+    expect not made.contains("address") and street.point_liters("drawn") == 6_000
   })
 }

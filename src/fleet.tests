@@ -1,6 +1,6 @@
 import server/scenarios
 import ./main { with_server }
-import ./scenes { log_in, sign_up, tanker_json }
+import ./scenes { booked_at_noon, log_in, sign_up, tanker_json }
 
 with scenarios
 
@@ -21,6 +21,18 @@ test "a tanker needs a known filling point and a plate of its own" {
   })
 }
 
+test "moving a filling point changes no delivery, until booking again" {
+  with_server(() => {
+    street = booked_at_noon(50_000, [6_000])
+    expect street.shown(0) == ["6000 booked 12:25"]
+    moved = scenes.point_json("A", scenes.at_latitude(13.07))
+    expect street.admin.put("/filling-points/{street.point}", moved).status() == 200
+    expect street.shown(0) == ["6000 booked 12:25"]
+    street.book()
+    expect street.shown(0) == ["6000 booked 12:34"]
+  })
+}
+
 test "a narrow lane has one entry however it's spelled, which caretakers can read" {
   with_server(() => {
     (admin, ann) = (log_in("admin"), sign_up("ann"))
@@ -32,6 +44,22 @@ test "a narrow lane has one entry however it's spelled, which caretakers can rea
     expect ann.delete("/narrow-lanes/600004/MadaStreet").status() == 403
     expect admin.delete("/narrow-lanes/600004/MadaStreet").status() == 204
     expect ann.get("/narrow-lanes").int_at("items.size") == 0
+  })
+}
+
+test "deleting a narrow lane's entry brings no delivery back, until booking again" {
+  with_server(() => {
+    street = booked_at_noon(50_000, [6_000])
+    expect street.admin.put("/narrow-lanes/600004/Mada%20Street", `{"width_cm":200}`).status()
+      == 200
+    expect street.shown(0) == ["6000 lane_too_narrow"]
+    for status in [204, 404] {
+      expect street.admin.delete("/narrow-lanes/600004/Mada%20St").status() == status
+      expect street.shown(0) == ["6000 lane_too_narrow"]
+    }
+
+    street.book()
+    expect street.shown(0) == ["6000 booked 12:25"]
   })
 }
 

@@ -83,6 +83,24 @@ test "a fall counts what other points bring, and leaves their trips alone" {
   expect cuts_of(state, each("x", "y")) == ["3000 rationed", "1500 rationed"]
 }
 
+test "a fall can leave the driest with nothing, until booking again gives it another point's water" {
+  var state = State {}
+  add_point(edit state, "A", 13.05, 9_000)
+  add_point(edit state, "B", 13.06, 9_000)
+  ask(edit state, "dry")
+  ask(edit state, "stocked", size: 63_000, level: 54_000)
+  book_at(edit state, noon)
+  expect booked(state, "dry") == (9_000, 0) and booked(state, "stocked") == (0, 9_000)
+
+  revisions.set_allowance(edit state, monday, "A", 0, noon)
+  expect booked(state, "dry") == (0, 0) and cuts_of(state, "dry") == ["9000 rationed"]
+  expect booked(state, "stocked") == (0, 9_000) and cuts_of(state, "stocked").is_empty()
+
+  book_at(edit state, noon)
+  expect booked(state, "dry") == (0, 9_000) and cuts_of(state, "dry").is_empty()
+  expect booked(state, "stocked") == (0, 0) and cuts_of(state, "stocked") == ["9000 rationed"]
+}
+
 test "a fall can count more water than the largest tank holds" {
   var state = State {}
   add_point(edit state, "A", 13.05, 9_000)
@@ -196,6 +214,20 @@ test "a point that's out of reach doesn't make up a shortage" {
   ask(edit state, "x", size: 6_000)
   book_at(edit state, noon)
   expect booked(state, "x") == (2_000, 0) and cuts_of(state, "x") == ["4000 rationed"]
+}
+
+test "a point that's out of reach isn't used, however busy the nearest is" {
+  var state = State {}
+  add_point(edit state, "A", 13.05, 500_000)
+  add_point(edit state, "B", 13.10, 500_000)
+  for number in 0..12 { ask(edit state, "{number}", residents: 100) }
+  book_at(edit state, noon)
+  for number in 0..11 { expect booked(state, "{number}") == (9_000, 0) }
+  expect cuts_of(state, "11") == ["9000 no_tanker"] and state.trips_from(monday, "B").is_empty()
+
+  expect state.filling_points.update("B", point => { point.location.latitude = 13.09 })
+  book_at(edit state, noon)
+  for number in 0..12 { expect total(state, "{number}") == 9_000 }
 }
 
 // A is a kilometer from the building, and B is too far off to be in reach while A has water.

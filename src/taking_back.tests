@@ -177,6 +177,17 @@ test "a fall that the other trips have already borne cuts nothing more" {
   })
 }
 
+test "taking back after a fall leaves the shares uneven, until booking again" {
+  with_server(() => {
+    street = sent_street(18_000, [6_000, 3_000, 9_000])
+    expect street.liters() == [6_000, 3_000, 9_000]
+    street.allow(9_000)
+    expect street.take_back().status() == 204 and street.liters() == [6_000, 3_000, 0]
+    street.book()
+    expect street.liters() == [3_000, 3_000, 3_000]
+  })
+}
+
 test "a trip that its tanker can no longer make is canceled when it's taken back" {
   with_server(() => {
     street = sent_street()
