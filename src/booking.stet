@@ -5,15 +5,15 @@ import time { Date }
 import server/saved_state { Tx }
 import ./calendar
 import ./catchment
-import ./cuts { Allotment, Cut, Filling, Reason, Shortage }
+import ./cuts { Allotment, Cut, Filling, PointShortage, Reason }
+import ./cutting { record_cut }
 import ./fairness { is_well_shared }
 import ./loads { Drop, Load, Vehicle, carried_for, liters_for, total_on }
-import ./plan { Applicant, Plan, Source, carried_in_all, is_safe, sites_of, plan_day }
+import ./plan { Applicant, Plan, Source, carried_in_all, is_safe, plan_day, sites_of }
 import ./queue
-import ./rationing { Need }
 import ./smallest { Smallest }
 import ./state { LastBooking, State, Tanker }
-import ./tank { Days, Liters, room_only_grows }
+import ./tank { Liters, room_only_grows }
 import ./trip { Stop, Trip, total_liters }
 import ./valid {
   Tally, are_distinct, drawn, fits_but, fits_tanker, has_only_changed, has_sound_trips, is_awaited,
@@ -440,8 +440,9 @@ fn Booking.explain_cuts(self, edit state: State, planned: Plan, now: Moment) {
   shortages = List.filled_by(@points.size, at => {
     served = planned.loads[at].flat_map(load => load.drops.map(drop => drop.order))
     days = served.map(each => @applicants[each].need.days_with(planned.outcomes[each].carried))
-    shortage = shortage_at(state, @day, @points[at], days)
-    PointShortage { ..shortage, is_trickle: is_too_little(shortage.water, state.smallest_delivery) }
+    water = state.water_left(@day, @points[at])
+    is_trickle = is_too_little(water, state.smallest_delivery)
+    PointShortage(state.filling_point(@points[at]).name, water, days, is_trickle)
   })
 
   for at, outcome in planned.outcomes {
@@ -461,40 +462,5 @@ fn Booking.explain_cuts(self, edit state: State, planned: Plan, now: Moment) {
     }
 
     record_cut(edit state, @day, @buildings[at], Cut { at: now, liters: outcome.cut, reason })
-  }
-}
-
-// What everyone who is rationed at a filling point is told of it.
-pub type PointShortage { filling_point: Text, water: Int, limit: Days, is_trickle: Bool = false }
-
-// `served` has the days of supply that each building which gets its water ends with.
-pub fn shortage_at(state: State, day: Date, point: Str, served: [Days]) -> PointShortage {
-  PointShortage {
-    filling_point: state.filling_point(point).name,
-    water: state.water_left(day, point),
-    limit: served.max() else 0,
-  }
-}
-
-// `share` is all that the building is booked, of which `elsewhere` is from other points.
-pub fn PointShortage.reason(self, need: Need, share: Int, elsewhere: Int) -> Reason {
-  PointShortage { filling_point, water, limit, is_trickle } = self
-  (before, after) = (need.days_with(0), need.days_with(share))
-  :rationed(Shortage { filling_point, water, limit, before, after, elsewhere, is_trickle })
-}
-
-pub fn record_cut(edit state: State, day: Date, building: Str, cut: Cut) {
-  claim identical(state, State { ..old state, allotments: state.allotments })
-  claim every date: Date {
-    every id: Text {
-      left_by_cuts(state, date, id)
-        == left_by_cuts(old state, date, id)
-          - if date == day and id == building { cut.liters } else { 0 }
-    }
-  }
-
-  if cut.liters == 0 { return }
-  if not state.allotments.update((day, building), allotment => allotment.add(cut)) {
-    panic("only a building with an allotment is cut")
   }
 }

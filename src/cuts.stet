@@ -1,5 +1,6 @@
 // What a building would have had on a day, and why it got less.
 import server/store
+import ./rationing { Need }
 import ./smallest { Smallest }
 import ./tank { Days, Liters, TankSize }
 import ./turns { Turn }
@@ -43,6 +44,26 @@ pub data Shortage {
   after: Days,
   elsewhere: Int = 0,
   is_trickle: Bool = false,
+}
+
+// What everyone who is rationed at a filling point is told of it.
+pub type PointShortage { filling_point: Text, water: Int, limit: Days, is_trickle: Bool }
+
+// `served` has the days of supply that each building which gets its water ends with.
+pub fn PointShortage.new(
+  filling_point: Str,
+  water: Int,
+  served: [Days],
+  is_trickle: Bool,
+) -> PointShortage {
+  PointShortage { filling_point, water, limit: served.max() else 0, is_trickle }
+}
+
+// `share` is all that the building is booked, of which `elsewhere` is from other points.
+pub fn PointShortage.reason(self, need: Need, share: Int, elsewhere: Int) -> Reason {
+  PointShortage { filling_point, water, limit, is_trickle } = self
+  (before, after) = (need.days_with(0), need.days_with(share))
+  :rationed(Shortage { filling_point, water, limit, before, after, elsewhere, is_trickle })
 }
 
 // Cuts in a row for the same reason become one, as when a fall takes from two of a building's

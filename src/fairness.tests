@@ -1,10 +1,10 @@
 // These share water wrongly on purpose, as only a bug could, while keeping every other rule.
 import server/saved_state
-import ./booking { record_cut }
 import ./cuts { Cut }
+import ./cutting { record_cut }
 import ./revisions
-import ./state { LastBooking }
 import ./samples { add_waiting, book_at, booked, dawn, monday, town }
+import ./state { LastBooking }
 
 fn broken_rule(before: State, after: State, now: Moment = dawn) -> Text? {
   var tx = saved_state.fake_tx("dev", now, role: 1)

@@ -4,14 +4,13 @@ part proofs/revisions
 import error
 import time { Date }
 import ./address { Lane }
-import ./booking { record_cut, shortage_at }
 import ./calendar
-import ./cuts { Allotment, Cut, Reason }
+import ./cuts { PointShortage, Reason }
+import ./cutting { cut_to, doubt_last_booking, has_same_stops, has_same_trips, is_too_small }
 import ./fairness { is_fair_fall, is_needed_fall }
 import ./loads { fits_lane }
 import ./queue
 import ./rationing { Need, highest_line, is_even }
-import ./smallest { least_stop }
 import ./state { Allowance, Building, State }
 import ./tank { History, Inflow, Liters, Tank, room_only_grows }
 import ./trip { Trip, Visit }
@@ -158,11 +157,12 @@ fn fall_reasons(
   everyone = List.filled_by(buildings.size, at => at)
   kept = everyone.map(at => kept_of_share(state, buildings[at], day, point, shares[at]))
   days = everyone.filter(at => kept[at] > 0).map(at => needs[at].days_with(kept[at]))
-  shortage = shortage_at(state, day, point, days)
+  water = state.water_left(day, point)
+  shortage = PointShortage(state.filling_point(point).name, water, days, is_trickle: false)
 
   waits = buildings.map(id => queue.turn(state, id, day))
   shown = everyone.map(at => waits[at].line_shown(needs[at], shares[at])).max() else 0
-  line = max(shown, highest_line(needs, state.water_left(day, point)))
+  line = max(shown, highest_line(needs, water))
   everyone.map(at => {
     if shares[at] == 0 and waits[at].holds_back(needs[at], line) { return :waiting_turn(waits[at]) }
 
@@ -679,95 +679,4 @@ fn mark_delivered(edit state: State, visit: Visit, liters: Liters) {
   spec changed = trip
   state.trips.put(visit.trip, trip)
   prove has_only_changed(state, old state, visit.trip, changed)
-}
-
-fn is_too_small(state: State, visit: Visit, liters: Liters) -> Bool {
-  claim result == valid.is_too_small(state, visit.tanker, visit.stop.building, liters)
-
-  liters < least_stop(
-    state.smallest_for(visit.stop.building),
-    state.tanker(visit.tanker).capacity_liters,
-  )
-}
-
-// Every cut of a stop comes here. An unsent one is dropped if `kept` is too few liters for it. A
-// stop that has lapsed was lost already, so `reason` isn't why.
-fn cut_to(edit state: State, visit: Visit, kept: Liters, reason: Reason, now: Moment) {
-  require kept <= visit.stop.liters
-  proved require kept <= visit.stop.liters
-  claim if has_sound_trips(old state) and is_current(old state, visit) {
-    is_trimmed(state, old state)
-      and has_same_stops(state, old state, visit)
-      and (visit.is_sent or kept > 0 or not is_awaited(state, visit.trip, visit.stop.building))
-      and (not visit.is_sent or state.trips.row(visit.trip) is not none)
-      and every tally: Tally {
-        tallied(state, tally)
-          == tallied(old state, tally)
-            - if tally.at_visit(visit) > 0 {
-              visit.stop.liters - left_by_cut(old state, visit, kept)
-            } else {
-              0
-            }
-      }
-  }
-
-  // It leaves no unsent stop too small.
-  claim if has_sound_trips(old state)
-      and is_current(old state, visit)
-      and not visit.is_sent
-      and kept < visit.stop.liters
-      and state.trips.row(visit.trip) is some(trip) {
-    every stop in trip.stops {
-      if stop.building == visit.stop.building {
-        not valid.is_too_small(state, trip.tanker, stop.building, stop.liters)
-      }
-    }
-  }
-
-  if kept == visit.stop.liters { return }
-  is_small = kept > 0 and is_too_small(state, visit, kept)
-  is_dropped = is_small and not visit.is_sent
-
-  // A later day's booking took the visit's water to be on its way, and booked only the rest.
-  if state.last_booked_day(visit, now) != visit.day { doubt_last_booking(edit state, visit, now) }
-  var trip = state.trip(visit.trip)
-  trip.cut_stop(visit.stop, if is_dropped { 0 } else { kept }, is_small)
-  record_cut(edit state, trip.day, visit.stop.building, Cut {
-    at: now,
-    liters: visit.stop.liters - kept,
-    reason: if visit.has_lapsed(now) { :not_sent } else { reason },
-  })
-
-  if is_dropped {
-    rest = Cut {
-      at: now,
-      liters: kept,
-      reason: :too_small(state.smallest_for(visit.stop.building)),
-    }
-
-    record_cut(edit state, trip.day, visit.stop.building, rest)
-  }
-
-  // A trip with no stops is dropped.
-  if trip.stops.is_empty() {
-    state.trips.remove(visit.trip)
-    prove has_only_changed(state, old state, visit.trip, none)
-  } else {
-    spec changed = trip
-    state.trips.put(visit.trip, trip)
-    prove has_only_changed(state, old state, visit.trip, changed)
-  }
-}
-
-// Until the visit's building is booked again, only its tank can show that it has had enough.
-fn doubt_last_booking(edit state: State, visit: Visit, now: Moment) {
-  claim identical(state, State { ..old state, allotments: state.allotments })
-  claim every day: Date {
-    every id: Text {
-      left_by_cuts(state, day, id) == left_by_cuts(old state, day, id)
-    }
-  }
-
-  (day, id) = (state.last_booked_day(visit, now), visit.stop.building)
-  state.allotments.put((day, id), Allotment { ..state.allotment(day, id), may_be_too_small: true })
 }

@@ -1,6 +1,6 @@
 // These break each rule on purpose, as only a bug could.
-import ./booking { record_cut }
 import ./cuts { Cut }
+import ./cutting { record_cut }
 import ./dispatch { DeliveryNote }
 import ./samples { add_waiting, book_at, dawn, monday, town }
 import ./state { NarrowLane }

@@ -91,13 +91,6 @@ spec fn has_cut(
     }
 }
 
-spec fn left_by_cut(state: State, visit: Visit, kept: Int) -> Int {
-  is_dropped = not visit.is_sent
-    and kept < visit.stop.liters
-    and valid.is_too_small(state, visit.tanker, visit.stop.building, kept)
-  if is_dropped { 0 } else { kept }
-}
-
 // The building is booked at least `least` liters fewer from the point, and nobody has lost anything
 // else.
 spec fn has_lost(
@@ -117,21 +110,6 @@ spec fn has_lost(
           == tallied(was, :unsent_to(id, day, point)) - (if id == building { cut } else { 0 })
         and tallied(state, :elsewhere(id, point)) == tallied(was, :elsewhere(id, point))
         and tallied(state, :coming(id)) == tallied(was, :coming(id))
-    }
-}
-
-spec fn has_same_trips(state: State, was: State, but: Text) -> Bool {
-  every id: Text { id == but or state.trips.row(id) == was.trips.row(id) }
-}
-
-// The other stops of the visit's trip are as they were, and so is every other trip.
-spec fn has_same_stops(state: State, was: State, visit: Visit) -> Bool {
-  has_same_trips(state, was, visit.trip)
-    and if was.trips.row(visit.trip) is some(whole) {
-      every stop in whole.stops {
-        stop.building == visit.stop.building
-          or (state.trips.row(visit.trip) is some(trip) and trip.stops.has(stop))
-      }
     }
 }
 
