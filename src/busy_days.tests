@@ -6,6 +6,7 @@ import server/saved_state
 import ./address { Lane, Location }
 import ./calendar
 import ./dispatch { DeliveryNote }
+import ./falls
 import ./queue
 import ./revisions
 import ./samples { book_at, dawn }
@@ -173,7 +174,7 @@ fn withdraw_and_ask_again(edit state: State, id: Str, now: Moment) {
 fn change_allowance(edit state: State, point: Str, liters: Int, now: Moment) {
   day = calendar.current_day(now)
   before = copy state
-  revisions.set_allowance(edit state, day, point, liters, now)
+  falls.set_allowance(edit state, day, point, liters, now)
 
   slack = 2 * state.smallest_delivery
   var least_of_cut = F64.infinity(), most_of_served = 0.0

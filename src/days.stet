@@ -7,8 +7,8 @@ import server/verbs { Verbs }
 import ./access { Dispatcher }
 import ./booking
 import ./calendar
+import ./falls
 import ./pages { Page, Paging }
-import ./revisions
 import ./state { Allowance, State, database }
 import ./views { BuildingDay, TripView }
 
@@ -74,7 +74,7 @@ fn set_allowance(
       fail error.conflict("that day is over", code: "day_over")
     }
 
-    revisions.set_allowance(edit state, day, id, new.liters, tx.now)
+    falls.set_allowance(edit state, day, id, new.liters, tx.now)
     http.json_of(200, point_day(state, day, id))
   })
 }

@@ -1,6 +1,7 @@
 // Follows one building from its booking to its last delivery, as reports and records cross.
 import ./calendar
 import ./dispatch { DeliveryNote }
+import ./falls
 import ./revisions
 import ./samples { add_waiting, book_at, cuts_of, dawn, town }
 import ./state { State, Tanker }
@@ -69,7 +70,7 @@ test "a mistyped level that's put right doesn't cost a building its water" {
 fn booked_overnight() -> (State, Text) {
   var state = booked_tank(6_000, allowance: 5_000)
   evening = send_next(edit state, dawn + 13h + 50m)
-  revisions.set_allowance(edit state, calendar.current_day(dawn + 24h), "point", 9_000, dawn + 14h)
+  falls.set_allowance(edit state, calendar.current_day(dawn + 24h), "point", 9_000, dawn + 14h)
   book_at(edit state, dawn + 14h)
   expect unsent_liters(state) == 1_000
   (state, evening)

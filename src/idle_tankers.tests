@@ -1,4 +1,4 @@
-import ./revisions
+import ./falls
 import ./samples { book_at, cuts_of, dawn, monday }
 import ./state { Capacity, State, Width }
 import ./towns { add_point, ask, noon, total }
@@ -26,7 +26,7 @@ test "raising an allowance takes nothing from dry buildings for a stocked one" {
   expect totals(state, "between") == all_filled and totals(state, "north") == all_filled
   expect total(state, "stocked") == 0
 
-  revisions.set_allowance(edit state, monday, "A", 100_000, dawn)
+  falls.set_allowance(edit state, monday, "A", 100_000, dawn)
   book_at(edit state, dawn)
   expect totals(state, "between") == all_filled and totals(state, "north") == all_filled
   expect total(state, "stocked") <= 6_000

@@ -6,6 +6,7 @@ import random { Rng }
 import server/saved_state
 import ./calendar
 import ./dispatch { DeliveryNote }
+import ./falls
 import ./queue
 import ./revisions
 import ./samples { add_waiting, book_at, dawn, town }
@@ -72,7 +73,7 @@ fn Story.report(edit self) -> Step {
 
 fn Story.allow(edit self) -> Step {
   liters = @rng.below(3 * @tank().size)
-  revisions.set_allowance(edit @state, calendar.current_day(@now), "point", liters, @now)
+  falls.set_allowance(edit @state, calendar.current_day(@now), "point", liters, @now)
   :allow
 }
 

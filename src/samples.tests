@@ -60,3 +60,12 @@ pub fn booked(state: State) -> List<Text> {
 pub fn cuts_of(state: State, id: Str) -> List<Text> {
   state.allotment(monday, id).cuts.map(cut => "{cut.liters} {cut.reason.code()}")
 }
+
+// The buildings a, b and c have no, one and two days of supply.
+pub fn booked_town() -> State {
+  var state = town()
+  for (id, level) in [("a", 0), ("b", 2_700), ("c", 5_400)] { add_waiting(edit state, id, level) }
+  book_at(edit state, dawn)
+  expect booked(state) == ["a=6000 b=3000", "c=600 b=300"]
+  state
+}

@@ -1,6 +1,7 @@
 // Buildings that lie near more than one filling point.
 import ./calendar
 import ./dispatch { DeliveryNote }
+import ./falls
 import ./queue
 import ./revisions
 import ./samples { book_at, cuts_of, dawn, monday }
@@ -76,7 +77,7 @@ fn arrivals(state: State) -> List<Moment> {
 test "a fall counts what other points bring, and leaves their trips alone" {
   before = booked_with_narrow_lane()
   var state = copy before
-  revisions.set_allowance(edit state, monday, "A", 5_000, noon)
+  falls.set_allowance(edit state, monday, "A", 5_000, noon)
 
   expect booked(state, "x") == (500, 4_000) and booked(state, "y") == (4_500, 0)
   expect arrivals(state) == arrivals(before)
@@ -92,7 +93,7 @@ test "a fall can leave the driest with nothing, until booking again gives it ano
   book_at(edit state, noon)
   expect booked(state, "dry") == (9_000, 0) and booked(state, "stocked") == (0, 9_000)
 
-  revisions.set_allowance(edit state, monday, "A", 0, noon)
+  falls.set_allowance(edit state, monday, "A", 0, noon)
   expect booked(state, "dry") == (0, 0) and cuts_of(state, "dry") == ["9000 rationed"]
   expect booked(state, "stocked") == (0, 9_000) and cuts_of(state, "stocked").is_empty()
 
@@ -111,7 +112,7 @@ test "a fall can count more water than the largest tank holds" {
   // Its residents will have made room by the time that the tankers come.
   expect state.buildings.update("x", building => { building.tank.level = 999_000 })
   revisions.fit_to_room(edit state, "x", noon)
-  revisions.set_allowance(edit state, monday, "A", 5_000, noon)
+  falls.set_allowance(edit state, monday, "A", 5_000, noon)
   expect booked(state, "x") == (5_000, 9_000)
 }
 
@@ -261,7 +262,7 @@ test "a cut says that a point's last liters are too few for a trip" {
 
 test "a fall to under 500 liters still shares them" {
   var state = booked_near_trickle(6_000)
-  revisions.set_allowance(edit state, monday, "A", 499, noon)
+  falls.set_allowance(edit state, monday, "A", 499, noon)
   expect booked(state, "x") == (499, 0)
   expect state.allotment(monday, "x").cuts[0].reason
     .explanation()
@@ -286,7 +287,7 @@ test "of two dry buildings, the one that had no water yesterday goes first" {
   queue.ask(edit state, "first", next_evening)
   expect queue.in_order(state, next_evening) == ["second", "first"]
 
-  revisions.set_allowance(edit state, calendar.current_day(next_evening), "A", 50_000, next_evening)
+  falls.set_allowance(edit state, calendar.current_day(next_evening), "A", 50_000, next_evening)
   book_at(edit state, next_evening)
   expect samples.booked(state) == ["first=9000", "second=9000"]
 }

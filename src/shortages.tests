@@ -4,8 +4,8 @@ import random { Rng }
 import server/saved_state
 import ./address { Lane, Location }
 import ./cuts { Shortage }
+import ./falls
 import ./queue
-import ./revisions
 import ./samples { book_at, cuts_of, dawn, monday }
 import ./state { Building, FillingPoint, NarrowLane, State, Tanker }
 import ./tank { Days, Tank }
@@ -244,7 +244,7 @@ test "a fall cuts the best-supplied, counting all of their water, at that point 
   (before, point) = (served(booked), "0")
   water = rng.below(before.sum(each => each.from(point)) + 1)
   var state = copy booked
-  revisions.set_allowance(edit state, monday, point, water, dawn)
+  falls.set_allowance(edit state, monday, point, water, dawn)
   expect_stored_rules(booked, state, dawn)
 
   after = served(state)
@@ -531,7 +531,7 @@ test "with a setting, a fall leaves no stop too small, and its figures are true"
   booked = town_with_setting(edit rng, ample_fleets, dawn)
   (before, point, setting) = (served(booked), "0", booked.smallest_delivery)
   var state = copy booked
-  revisions.set_allowance(
+  falls.set_allowance(
     edit state,
     monday,
     point,

@@ -2,6 +2,7 @@
 import time { Date }
 import ./address { Latitude, Location }
 import ./dispatch { DeliveryNote }
+import ./falls
 import ./queue
 import ./revisions
 import ./samples { book_at, booked, cuts_of, dawn, monday }
@@ -160,7 +161,7 @@ test "a fall that leaves a second stop too small drops it" {
   var state = town()
   ask(edit state, "x", size: 12_000)
   book_at(edit state, noon)
-  revisions.set_allowance(edit state, monday, "A", 9_500, noon)
+  falls.set_allowance(edit state, monday, "A", 9_500, noon)
   expect booked(state) == ["x=9000"] and cuts_of(state, "x") == ["2500 rationed", "500 too_small"]
   expect state.allotment(monday, "x").cuts[0].reason
     .explanation()
@@ -178,7 +179,7 @@ test "a fall is shared by turns, and those who are in keep their periods" {
   expect booked(state) == ["c=3000 b=3000 a=3000"]
 
   periods = ["c", "b"].map(id => arrivals(state, id))
-  revisions.set_allowance(edit state, monday, "A", 2_400, noon)
+  falls.set_allowance(edit state, monday, "A", 2_400, noon)
   expect booked(state) == ["c=1200 b=1200"] and ["c", "b"].map(id => arrivals(state, id)) == periods
   expect cuts_of(state, "b") == ["1800 rationed"] and cuts_of(state, "a") == ["3000 waiting_turn"]
   expect state.requests.has("a")
@@ -186,7 +187,7 @@ test "a fall is shared by turns, and those who are in keep their periods" {
     == "There isn't enough water for everyone, so buildings take turns, and this one's hasn't come. "
       + "This building's smallest delivery is 1,000 liters, and its wait is 1 day."
 
-  revisions.set_allowance(edit state, monday, "A", 900, noon)
+  falls.set_allowance(edit state, monday, "A", 900, noon)
   expect booked(state).is_empty() and cuts_of(state, "b") == ["1800 rationed", "1200 waiting_turn"]
 }
 
@@ -196,7 +197,7 @@ test "a building that's above the line in a fall is rationed, and isn't waiting 
   ask(edit state, "stocked", level: 4_000)
   book_at(edit state, noon)
   water = each(3_000, 900, 0)
-  revisions.set_allowance(edit state, monday, "A", water, noon)
+  falls.set_allowance(edit state, monday, "A", water, noon)
   expect cuts_of(state, "stocked") == ["2000 rationed"]
   expect cuts_of(state, "dry")[0].ends_with(if water == 900 { "waiting_turn" } else { "rationed" })
 }
@@ -206,9 +207,9 @@ test "a stop that was booked before the setting rose is kept whole or dropped" {
   for id in ["1", "2", "3", "4", "5"] { ask(edit state, id) }
   book_at(edit state, noon)
   state.smallest_delivery = 1_000
-  revisions.set_allowance(edit state, monday, "A", 3_300, noon)
+  falls.set_allowance(edit state, monday, "A", 3_300, noon)
   expect booked(state) == ["1=660 2=660 3=660 4=660 5=660"]
-  revisions.set_allowance(edit state, monday, "A", 3_000, noon)
+  falls.set_allowance(edit state, monday, "A", 3_000, noon)
   expect booked(state) == ["1=660 2=660 3=660 4=660"]
 }
 
