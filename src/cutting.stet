@@ -10,8 +10,7 @@ import ./valid {
   tallied,
 }
 
-// Every cut of a stop comes here. An unsent one is dropped if `kept` is too few liters for it. A
-// stop that has lapsed was lost already, so `reason` isn't why.
+// Every cut of a stop comes here. A stop that has lapsed was lost already, so `reason` isn't why.
 pub fn cut_to(edit state: State, visit: Visit, kept: Liters, reason: Reason, now: Moment) {
   require kept <= visit.stop.liters
   proved require kept <= visit.stop.liters
@@ -45,20 +44,20 @@ pub fn cut_to(edit state: State, visit: Visit, kept: Liters, reason: Reason, now
   }
 
   if kept == visit.stop.liters { return }
-  is_small = kept > 0 and is_too_small(state, visit, kept)
-  is_dropped = is_small and not visit.is_sent
+  left = liters_left(state, visit, kept)
+  is_small_on_road = visit.is_sent and kept > 0 and is_too_small(state, visit, kept)
 
   // A later day's booking took the visit's water to be on its way, and booked only the rest.
   if state.last_booked_day(visit, now) != visit.day { doubt_last_booking(edit state, visit, now) }
   var trip = state.trip(visit.trip)
-  trip.cut_stop(visit.stop, if is_dropped { 0 } else { kept }, is_small)
+  trip.cut_stop(visit.stop, left, is_small_on_road)
   record_cut(edit state, trip.day, visit.stop.building, Cut {
     at: now,
     liters: visit.stop.liters - kept,
     reason: if visit.has_lapsed(now) { :not_sent } else { reason },
   })
 
-  if is_dropped {
+  if left < kept {
     rest = Cut {
       at: now,
       liters: kept,
@@ -77,6 +76,15 @@ pub fn cut_to(edit state: State, visit: Visit, kept: Liters, reason: Reason, now
     state.trips.put(visit.trip, trip)
     prove has_only_changed(state, old state, visit.trip, changed)
   }
+}
+
+// What a stop ends with if it's cut to `kept`. An unsent one is dropped if that's too few liters.
+pub fn liters_left(state: State, visit: Visit, kept: Liters) -> Liters {
+  claim result == left_by_cut(state, visit, kept)
+
+  is_dropped =
+    not visit.is_sent and 0 < kept < visit.stop.liters and is_too_small(state, visit, kept)
+  if is_dropped { 0 } else { kept }
 }
 
 pub fn is_too_small(state: State, visit: Visit, liters: Liters) -> Bool {

@@ -4,12 +4,13 @@ part proofs/falls
 import time { Date }
 import ./calendar
 import ./cuts { PointShortage, Reason }
-import ./cutting { cut_to, is_too_small }
+import ./cutting { cut_to, liters_left }
 import ./fairness { is_fair_fall, is_needed_fall }
 import ./queue
 import ./rationing { Need, highest_line, is_even }
 import ./state { Allowance, State }
 import ./tank { Liters }
+import ./trip { Visit }
 import ./turns { Claimant }
 import ./valid {
   Tally, cuts_keep_it_valid, has_sound_trips, is_current, is_revised, is_trimmed, is_valid,
@@ -150,7 +151,11 @@ fn fall_reasons(
   start: Moment,
 ) -> List<Reason> {
   everyone = List.filled_by(buildings.size, at => at)
-  kept = everyone.map(at => kept_of_share(state, buildings[at], day, point, shares[at]))
+  kept = everyone.map(at => {
+    portions(state, buildings[at], day, point, shares[at])
+      .sum(each => Int(liters_left(state, each.visit, each.liters)))
+  })
+
   days = everyone.filter(at => kept[at] > 0).map(at => needs[at].days_with(kept[at]))
   water = state.water_left(day, point)
   shortage = PointShortage(state.filling_point(point).name, water, days, is_trickle: false)
@@ -166,22 +171,38 @@ fn fall_reasons(
   })
 }
 
-// What `cut_to_share` leaves, which is less than the share if it has to drop a stop.
-fn kept_of_share(state: State, building: Str, day: Date, point: Str, share: Liters) -> Int {
-  var left = share
-  for visit in state.awaited_visits(building) {
-    if visit.is_sent or visit.day != day or visit.filling_point != point { continue }
-    if left < visit.stop.liters {
-      return if is_too_small(state, visit, left) { share - left } else { share }
-    }
+// One of a building's stops, and the liters of its share that fall to it.
+data Portion { visit: Visit, liters: Liters }
 
-    left -= visit.stop.liters
+// Lays a building's share on its unsent stops from the point, earliest first.
+fn portions(state: State, building: Str, day: Date, point: Str, share: Liters) -> List<Portion> {
+  claim every each in result { each.liters <= each.visit.stop.liters }
+  claim if has_sound_trips(state) {
+    are_portions(state, result, building, day, point)
+      and taken_by(result) == max(tallied(state, :unsent_to(building, day, point)) - share, 0)
   }
 
-  share
+  visits = state.awaited_visits(building)
+  spec own = Tally.unsent_to(building, day, point)
+  var laid = List<Portion>(), left = share
+  for done, visit in visits {
+    invariant every each in laid { visits[..done].has(each.visit) }
+    invariant if has_sound_trips(state) {
+      are_portions(state, laid, building, day, point)
+        and left == max(share - own.in_visits(visits[..done]), 0)
+        and taken_by(laid) == max(own.in_visits(visits[..done]) - share, 0)
+    }
+
+    if visit.is_sent or visit.day != day or visit.filling_point != point { continue }
+    liters = min(visit.stop.liters, left)
+    laid.push(Portion { visit, liters })
+    left -= liters
+  }
+
+  laid
 }
 
-// Leaves a building just its share of a point's water, on its earliest stops.
+// Leaves a building just its share of a point's water.
 fn cut_to_share(
   edit state: State,
   building: Str,
@@ -197,27 +218,14 @@ fn cut_to_share(
     has_lost(state, old state, building, day, point, cut)
   }
 
-  visits = state.awaited_visits(building)
-  spec own = Tally.unsent_to(building, day, point)
-  var left = share
-  for done, visit in visits {
+  laid = portions(state, building, day, point, share)
+  for done, each in laid {
     invariant if has_sound_trips(old state) {
       is_trimmed(state, old state)
-        and (every later in done..visits.size { is_current(state, visits[later]) })
-        and left == max(share - own.in_visits(visits[..done]), 0)
-        and has_lost(
-          state,
-          old state,
-          building,
-          day,
-          point,
-          max(own.in_visits(visits[..done]) - share, 0),
-        )
+        and (every later in done..laid.size { is_current(state, laid[later].visit) })
+        and has_lost(state, old state, building, day, point, taken_by(laid[..done]))
     }
 
-    if visit.is_sent or visit.day != day or visit.filling_point != point { continue }
-    kept = min(visit.stop.liters, left)
-    cut_to(edit state, visit, kept, reason, now)
-    left -= kept
+    cut_to(edit state, each.visit, each.liters, reason, now)
   }
 }

@@ -91,6 +91,24 @@ spec fn has_cut(
     }
 }
 
+// Each is a stop that the building is booked from the point, on a trip of its own.
+spec fn are_portions(
+  state: State,
+  laid: [Portion],
+  building: Text,
+  day: Date,
+  point: Text,
+) -> Bool {
+  every at, each in laid {
+    is_current(state, each.visit)
+      and Tally.unsent_to(building, day, point)
+        .counts(each.visit.day, each.visit.filling_point, each.visit.is_sent, each.visit.stop)
+      and every earlier in 0..at { laid[earlier].visit.trip != each.visit.trip }
+  }
+}
+
+spec fn taken_by(laid: [Portion]) -> Int { laid.sum(each => each.visit.stop.liters - each.liters) }
+
 // The building is booked at least `least` liters fewer from the point, and nobody has lost anything
 // else.
 spec fn has_lost(
