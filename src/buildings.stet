@@ -1,13 +1,14 @@
 // The routes by which caretakers keep their buildings.
 import error
 import json { Json }
-import server/http { Created, Reply, Request, Response, SignedIn }
+import server/http { Created, Request, Response }
 import server/saved_state { Tx }
 import server/verbs { Verbs }
 import ./access { Member }
 import ./address { Lane, Location, Name }
 import ./calendar
 import ./pages { Page, Paging }
+import ./reports
 import ./revisions
 import ./smallest { Smallest }
 import ./state { Building, State, database }
@@ -129,7 +130,7 @@ fn show(member: Member, request: Request, id: Str) -> BuildingView {
 fn report_tank(member: Member, request: Request, id: Str, report: TankReport) -> Response {
   database.write(request, member.caller, (state, tx) => {
     _ = access.building(state, member, id)
-    revisions.report_tank(edit state, id, report.tank(tx.now), tx.now)
+    reports.report_tank(edit state, id, report.tank(tx.now), tx.now)
     http.json_of(200, view(state, id, state.building(id), tx.now))
   })
 }

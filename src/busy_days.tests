@@ -8,6 +8,7 @@ import ./calendar
 import ./dispatch { DeliveryNote }
 import ./falls
 import ./queue
+import ./reports
 import ./revisions
 import ./samples { book_at, dawn }
 import ./state { Building, FillingPoint, NarrowLane, State, Tanker }
@@ -79,7 +80,7 @@ fn any_town(edit rng: Rng) -> State {
 fn take_step(edit state: State, edit rng: Rng, step: Step, now: Moment) {
   id = "{rng.below(building_count)}"
   match step {
-    :report => revisions.report_tank(edit state, id, any_tank(edit rng, now), now)
+    :report => reports.report_tank(edit state, id, any_tank(edit rng, now), now)
     :ask => queue.ask(edit state, id, now)
     :withdraw => withdraw_and_ask_again(edit state, id, now)
     :allow => change_allowance(edit state, "{rng.below(point_count)}", rng.below(60_000), now)

@@ -2,7 +2,7 @@
 import ./calendar
 import ./dispatch { DeliveryNote }
 import ./falls
-import ./revisions
+import ./reports
 import ./samples { add_waiting, book_at, cuts_of, dawn, town }
 import ./state { State, Tanker }
 import ./tank { Liters, Tank, TankSize }
@@ -12,18 +12,13 @@ import ./trip
 fn booked_tank(size: TankSize, allowance: Int = 100_000) -> State {
   var state = town(allowance)
   add_waiting(edit state, "a", 0)
-  revisions.report_tank(edit state, "a", Tank { ..state.building("a").tank, size }, dawn)
+  reports.report_tank(edit state, "a", Tank { ..state.building("a").tank, size }, dawn)
   book_at(edit state, dawn)
   state
 }
 
 fn report(edit state: State, level: Liters, now: Moment) {
-  revisions.report_tank(
-    edit state,
-    "a",
-    Tank { ..state.building("a").tank, level, as_of: now },
-    now,
-  )
+  reports.report_tank(edit state, "a", Tank { ..state.building("a").tank, level, as_of: now }, now)
 }
 
 // Returns the trip's id.

@@ -8,11 +8,12 @@ import server/http { Request, Response }
 import server/verbs { Verbs }
 import ./access { Dispatcher }
 import ./calendar
+import ./deliveries
 import ./revisions
 import ./state { State, database }
 import ./tank { Liters }
 import ./trip { Departure, Trip }
-import ./valid { Tally, drawn, is_revised, is_valid, load_of }
+import ./valid { Tally, is_revised, is_valid, load_of }
 import ./views { TripView, trip_view }
 
 pub fn add_routes(edit router: http.Router<Text>) {
@@ -150,5 +151,5 @@ pub fn deliver(edit state: State, id: Str, note: DeliveryNote, now: Moment) {
     )
   }
 
-  revisions.record_delivery(edit state, trip.visit(id, stop), note.liters, note.at else now, now)
+  deliveries.record_delivery(edit state, trip.visit(id, stop), note.liters, note.at else now, now)
 }

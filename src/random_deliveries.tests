@@ -8,7 +8,7 @@ import ./calendar
 import ./dispatch { DeliveryNote }
 import ./falls
 import ./queue
-import ./revisions
+import ./reports
 import ./samples { add_waiting, book_at, dawn, town }
 import ./state { State, Tanker }
 import ./tank { History, Inflow, Tank }
@@ -33,7 +33,7 @@ fn Story.new(seed: u64) -> Story {
     as_of: dawn,
   }
 
-  revisions.report_tank(edit state, "a", tank, dawn)
+  reports.report_tank(edit state, "a", tank, dawn)
   Story { state, rng, now: dawn }
 }
 
@@ -67,7 +67,7 @@ fn Story.report(edit self) -> Step {
   if @rng.below(4) == 0 { residents = 1 + @rng.below(80) }
   level = if @rng.below(3) == 0 { min(@tank().level_at(@now), size) } else { @rng.below(size + 1) }
   tank = Tank { size, residents, level, as_of: @now }
-  revisions.report_tank(edit @state, "a", tank, @now)
+  reports.report_tank(edit @state, "a", tank, @now)
   :report
 }
 

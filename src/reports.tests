@@ -1,10 +1,21 @@
-// Reports from a building that has one load on the road, and another that's only booked.
 import ./dispatch
-import ./revisions
-import ./samples { book_at, cuts_of }
+import ./samples { book_at, booked, booked_town, cuts_of, dawn }
 import ./state { State }
 import ./tank { Liters, Tank }
 import ./towns { add_point, ask, noon }
+
+test "a fuller tank loses its latest stop first, and an emptier one loses nothing" {
+  var state = booked_town()
+  expect state.buildings.update("b", building => { building.tank.level = 0 })
+  fit_to_room(edit state, "b", dawn)
+  expect cuts_of(state, "b").is_empty()
+
+  // By the first arrival, its residents will have used another 65 liters.
+  expect state.buildings.update("b", building => { building.tank.level = 5_000 })
+  fit_to_room(edit state, "b", dawn)
+  expect booked(state) == ["a=6000 b=1065", "c=600"]
+  expect cuts_of(state, "b") == ["2235 less_room"]
+}
 
 // An empty tank of 18,000 liters is booked two loads at noon. Returns their trips too.
 fn two_loads(tankers: Int) -> (State, List<Text>) {
@@ -17,12 +28,7 @@ fn two_loads(tankers: Int) -> (State, List<Text>) {
 }
 
 fn report(edit state: State, level: Liters, now: Moment = noon) {
-  revisions.report_tank(
-    edit state,
-    "x",
-    Tank { ..state.building("x").tank, level, as_of: now },
-    now,
-  )
+  report_tank(edit state, "x", Tank { ..state.building("x").tank, level, as_of: now }, now)
 }
 
 // Each stop's liters, and the minutes from noon to its period.

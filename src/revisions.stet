@@ -4,136 +4,15 @@ part proofs/revisions
 import error
 import time { Date }
 import ./address { Lane }
-import ./cutting { cut_to, doubt_last_booking, has_same_stops, has_same_trips, is_too_small }
+import ./cutting { cut_to, has_same_stops, has_same_trips, is_too_small }
+import ./deliveries
 import ./falls
 import ./loads { fits_lane }
-import ./queue
-import ./state { Building, State }
-import ./tank { History, Inflow, Liters, Tank, room_only_grows }
+import ./state { State }
 import ./trip { Trip, Visit }
 import ./valid {
   Tally, cuts_keep_it_valid, fits_tanker, gets_through, has_only_changed, has_sound_trips,
-  is_awaited, is_current, is_revised, is_trimmed, is_valid, is_valid_but, lane_of, left_by_cuts,
-  tallied,
-}
-
-// Stores a caretaker's report, and cuts what no longer fits.
-pub fn report_tank(edit state: State, id: Str, tank: Tank, now: Moment) {
-  claim if is_valid(old state) { is_revised(state, old state) }
-  claim if is_valid(old state) { cuts_unsent_first(state, old state, id) }
-
-  estimate = state.building(id).tank
-  has_more_room = tank.room_at(now) > estimate.room_at(now) or tank.residents > estimate.residents
-  if has_more_room and state.awaited_visits(id).last() is some(visit) {
-    doubt_last_booking(edit state, visit, now)
-  }
-
-  state.buildings.put(id, Building { ..state.building(id), tank, reported_at: now, history: none })
-  prove if is_valid(old state) { is_valid_but(state, :tank(id)) }
-  fit_to_room(edit state, id, now)
-}
-
-// The building has lost no water that's on the road, or else it's left with no unsent stop.
-spec fn cuts_unsent_first(state: State, was: State, building: Text) -> Bool {
-  tallied(state, :coming(building)) == tallied(was, :coming(building))
-    or not valid.is_booked(state, building)
-}
-
-// After a new report, each stop keeps what will still fit on top of the earlier ones, but an unsent
-// one first leaves room for all that have been sent. Once a stop is cut, the tank will be full, so
-// the later unsent ones aren't worth making. One that has lapsed is dropped.
-pub fn fit_to_room(edit state: State, building: Str, now: Moment) {
-  claim if is_valid_but(old state, :tank(building)) { is_revised(state, old state) }
-  claim if has_sound_trips(old state) { cuts_unsent_first(state, old state, building) }
-  claim every id: Text {
-    state.requests.row(id) is none or state.requests.row(id) == (old state).requests.row(id)
-  }
-
-  tank = state.building(building).tank
-  visits = state.awaited_visits(building)
-  limits = limits_beside_sent(tank, visits)
-  var coming = 0, is_cut = false, had_room = false
-  for done, visit in visits {
-    invariant if has_sound_trips(old state) {
-      every later in visits[done..] { coming <= tank.room_at(later.stop.arrives) }
-    }
-
-    // Either the later sent stops all fit, or no unsent one has been kept.
-    invariant if has_sound_trips(old state) {
-      is_whole = tallied(state, :coming(building)) == tallied(old state, :coming(building))
-      (is_whole and (done == visits.size or coming + sent_liters(visits[done]) <= limits[done]))
-        or ((is_whole or is_cut) and every earlier in visits[..done] {
-          earlier.is_sent or not is_awaited(state, earlier.trip, building)
-        })
-    }
-
-    invariant if has_sound_trips(old state) {
-      is_trimmed(state, old state)
-        and (every later in done..visits.size { is_current(state, visits[later]) })
-        and every time: Moment {
-          due = Tally.due_by(building, time)
-          tallied(state, due) - due.in_visits(visits[done..]) <= min(coming, tank.room_at(time))
-        }
-    }
-
-    prove every time: Moment {
-      if visit.stop.arrives <= time { tank.room_at(visit.stop.arrives) <= tank.room_at(time) }
-    } by {
-      if visit.stop.arrives <= time { room_only_grows(tank, visit.stop.arrives, time) }
-    }
-
-    if visit.has_lapsed(now) {
-      cut_to(edit state, visit, 0, :not_sent, now)
-      continue
-    }
-
-    room = if visit.is_sent {
-      tank.room_at(visit.stop.arrives) - coming
-    } else if is_cut {
-      0
-    } else {
-      max(limits[done] - coming, 0)
-    }
-
-    // The earlier stops fit, so no report is refused for leaving less than no room.
-    prove if has_sound_trips(old state) { room >= 0 }
-    if visit.stop.liters <= room {
-      coming += visit.stop.liters
-      continue
-    }
-
-    if visit.is_sent or not is_too_small(state, visit, room) { coming += room }
-    cut_to(edit state, visit, room, :less_room, now)
-    is_cut = true
-    if room > 0 { had_room = true }
-  }
-
-  proof cuts_keep_it_valid(state, old state, :tank(building))
-  prove if is_valid_but(old state, :tank(building)) { is_valid(state) }
-
-  // With no room for anything that was booked, the building no longer needs water.
-  if is_cut and not had_room and state.awaited_visits(building).is_empty() {
-    state.requests.remove(building)
-  }
-}
-
-// The most that may have come by the end of each visit, if the later sent ones are to fit whole.
-fn limits_beside_sent(tank: Tank, visits: [Visit]) -> List<Int> {
-  claim result.size == visits.size and every at, limit in result {
-    limit <= tank.room_at(visits[at].stop.arrives)
-      and (at + 1 == visits.size or limit + sent_liters(visits[at + 1]) <= result[at + 1])
-  }
-
-  var limits = visits.map(visit => Int(tank.room_at(visit.stop.arrives)))
-  for next in reverse 1..visits.size {
-    limits[next - 1] = min(limits[next - 1], limits[next] - sent_liters(visits[next]))
-  }
-
-  limits
-}
-
-fn sent_liters(visit: Visit) -> Liters {
-  if visit.is_sent { visit.stop.liters } else { 0 }
+  is_awaited, is_current, is_revised, is_trimmed, is_valid, is_valid_but, lane_of, tallied,
 }
 
 // Cancels the trips that a tanker can no longer make, and its stops in lanes that it no longer
@@ -375,7 +254,7 @@ pub fn abandon(edit state: State, building: Str, now: Moment) {
     }
 
     cut_to(edit state, visit, 0, :withdrawn, now)
-    if visit.is_sent { mark_delivered(edit state, visit, 0) }
+    if visit.is_sent { deliveries.mark_delivered(edit state, visit, 0) }
   }
 
   proof cuts_keep_it_valid(state, old state, :nothing)
@@ -391,82 +270,4 @@ pub fn abandon(edit state: State, building: Str, now: Moment) {
 pub spec fn is_forgotten(state: State, building: Text) -> Bool {
   (every id: Text { not is_awaited(state, id, building) })
     and every time: Moment { tallied(state, :due_by(building, time)) == 0 }
-}
-
-// Records that `liters` went into the tank at `time`. The request is closed by the building's last
-// stop, unless a cut or a report has left it short.
-pub fn record_delivery(edit state: State, visit: Visit, liters: Liters, time: Moment, now: Moment) {
-  spec is_due = is_valid(old state) and is_current(old state, visit) and visit.is_sent
-  claim if is_due { is_revised(state, old state) }
-
-  cut_to(edit state, visit, min(liters, visit.stop.liters), :not_delivered, now)
-  mark_delivered(edit state, visit, liters)
-  proof cuts_keep_it_valid(state, old state, :nothing)
-  prove if is_due { is_valid(state) }
-  if liters > visit.stop.liters { take_back_cut(edit state, visit, liters - visit.stop.liters) }
-
-  id = visit.stop.building
-  if liters > 0 {
-    queue.restart_wait(edit state, id, now)
-
-    // A report that included this water was taken not to, so the tank seemed fuller than it was.
-    if time < state.building(id).reported_at { doubt_last_booking(edit state, visit, now) }
-  }
-
-  prove if is_due { is_valid(state) }
-  raise_estimate(edit state, id, Inflow { at: time, liters })
-  prove if is_due { is_valid_but(state, :tank(id)) }
-  fit_to_room(edit state, id, now)
-  if state.awaited_visits(id).is_empty() and not state.is_left_short(visit, time, now) {
-    state.requests.remove(id)
-  }
-}
-
-fn raise_estimate(edit state: State, id: Str, inflow: Inflow) {
-  claim if is_valid(old state) { is_valid_but(state, :tank(id)) }
-  claim identical(state.trips, (old state).trips)
-
-  building = state.building(id)
-  var history = building.history else History { tank: building.tank }
-
-  // A level that was reported after the delivery already includes it.
-  if building.reported_at <= inflow.at { history.inflows.push(inflow) }
-  awaits_more = state.awaited_visits(id).any(visit => visit.is_sent)
-  state.buildings.put(id, Building {
-    ..building,
-    tank: history.estimate(),
-    history: if awaits_more { some(history) } else { none },
-  })
-}
-
-// The tank took `extra` liters more than its stop was left with, so it did have room for those. A
-// report that already includes the delivery makes it look as if it hadn't.
-fn take_back_cut(edit state: State, visit: Visit, extra: Liters) {
-  claim if is_valid(old state) { is_revised(state, old state) }
-
-  id = visit.stop.building
-  var trip = state.trip(visit.trip), allotment = state.allotment(trip.day, id)
-  spec cut = trip
-  liters = allotment.take_back(extra)
-  trip.restore_stop(id, liters)
-  spec restored = trip
-  state.allotments.put((trip.day, id), allotment)
-  state.trips.put(visit.trip, trip)
-  proof restoring_keeps_it_valid(state, old state, visit.trip, cut, restored, id, liters)
-}
-
-fn mark_delivered(edit state: State, visit: Visit, liters: Liters) {
-  claim if has_sound_trips(old state)
-      and (old state).trips.row(visit.trip) is some(trip)
-      and trip.departure is not none {
-    is_trimmed(state, old state)
-      and has_same_trips(state, old state, visit.trip)
-      and not is_awaited(state, visit.trip, visit.stop.building)
-  }
-
-  var trip = state.trip(visit.trip)
-  trip.mark_delivered(visit.stop.building, liters)
-  spec changed = trip
-  state.trips.put(visit.trip, trip)
-  prove has_only_changed(state, old state, visit.trip, changed)
 }

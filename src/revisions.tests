@@ -1,19 +1,7 @@
+import ./reports
 import ./samples { booked, booked_town, cuts_of, dawn }
 import ./state { NarrowLane, State, Tanker }
 import ./tank { Tank }
-
-test "a fuller tank loses its latest stop first, and an emptier one loses nothing" {
-  var state = booked_town()
-  expect state.buildings.update("b", building => { building.tank.level = 0 })
-  fit_to_room(edit state, "b", dawn)
-  expect cuts_of(state, "b").is_empty()
-
-  // By the first arrival, its residents will have used another 65 liters.
-  expect state.buildings.update("b", building => { building.tank.level = 5_000 })
-  fit_to_room(edit state, "b", dawn)
-  expect booked(state) == ["a=6000 b=1065", "c=600"]
-  expect cuts_of(state, "b") == ["2235 less_room"]
-}
 
 fn after_tanker_change(change: fn(edit Tanker)) -> State {
   var state = booked_town()
@@ -49,7 +37,7 @@ test "a trip that has lapsed is cut because it wasn't sent, whatever happens tha
   var state = booked_town()
   night = dawn + 15h
   match each("report", "tanker", "lane", "withdrawal") {
-    "report" => report_tank(
+    "report" => reports.report_tank(
       edit state,
       "a",
       Tank { ..state.building("a").tank, level: 6_000, as_of: night },

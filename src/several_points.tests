@@ -3,7 +3,7 @@ import ./calendar
 import ./dispatch { DeliveryNote }
 import ./falls
 import ./queue
-import ./revisions
+import ./reports
 import ./samples { book_at, cuts_of, dawn, monday }
 import ./state { State, Tanker }
 import ./tank { Residents }
@@ -111,7 +111,7 @@ test "a fall can count more water than the largest tank holds" {
 
   // Its residents will have made room by the time that the tankers come.
   expect state.buildings.update("x", building => { building.tank.level = 999_000 })
-  revisions.fit_to_room(edit state, "x", noon)
+  reports.fit_to_room(edit state, "x", noon)
   falls.set_allowance(edit state, monday, "A", 5_000, noon)
   expect booked(state, "x") == (5_000, 9_000)
 }

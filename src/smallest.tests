@@ -4,6 +4,7 @@ import ./address { Latitude, Location }
 import ./dispatch { DeliveryNote }
 import ./falls
 import ./queue
+import ./reports
 import ./revisions
 import ./samples { book_at, booked, cuts_of, dawn, monday }
 import ./state { Building, FillingPoint, State, Tanker }
@@ -62,7 +63,7 @@ fn after_report(level: Liters, is_sent: Bool = false) -> State {
   book_at(edit state, noon)
   expect booked(state) == ["x=2000"]
   if is_sent { dispatch.send(edit state, state.trips.all().keys()[0], noon) }
-  revisions.report_tank(edit state, "x", Tank { ..state.building("x").tank, level }, noon)
+  reports.report_tank(edit state, "x", Tank { ..state.building("x").tank, level }, noon)
   state
 }
 
@@ -92,7 +93,7 @@ test "an unsent stop leaves room for a later sent one, and is dropped if the res
   book_at(edit state, noon)
   dispatch.send(edit state, state.awaited_visits("x")[1].trip, noon + 2h)
   tank = Tank { ..state.building("x").tank, level, as_of: noon + 2h }
-  revisions.report_tank(edit state, "x", tank, noon + 2h)
+  reports.report_tank(edit state, "x", tank, noon + 2h)
   expect booked(state) == [sent] and cuts_of(state, "x") == cuts
 }
 
@@ -124,7 +125,7 @@ fn outgrown_stops() -> State {
   ask(edit state, "y", level: 4_500)
   book_at(edit state, noon)
   dispatch.send(edit state, state.trips.all().keys()[0], noon)
-  revisions.report_tank(edit state, "x", Tank { ..state.building("x").tank, level: 5_046 }, noon)
+  reports.report_tank(edit state, "x", Tank { ..state.building("x").tank, level: 5_046 }, noon)
   state.smallest_delivery = 2_000
   state
 }
@@ -151,9 +152,9 @@ test "a stop of half a tanker isn't too small" {
   expect state.tankers.update("A", tanker => { tanker.capacity_liters = 1_491 })
   ask(edit state, "x", level: 4_600)
   book_at(edit state, noon)
-  revisions.report_tank(edit state, "x", Tank { ..state.building("x").tank, level: 5_300 }, noon)
+  reports.report_tank(edit state, "x", Tank { ..state.building("x").tank, level: 5_300 }, noon)
   expect booked(state) == ["x=746"]
-  revisions.report_tank(edit state, "x", Tank { ..state.building("x").tank, level: 5_301 }, noon)
+  reports.report_tank(edit state, "x", Tank { ..state.building("x").tank, level: 5_301 }, noon)
   expect booked(state).is_empty()
 }
 

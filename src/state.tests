@@ -1,7 +1,7 @@
 // These tests break each rule in `State.rules` on purpose. The routes never do, so nothing else
 // would notice if a rule were weakened or removed.
 import ./queue
-import ./revisions
+import ./reports
 import ./samples { building, dawn }
 
 // Returns the rule that this edit breaks, starting from a State in which Ann has building "a".
@@ -34,7 +34,7 @@ test "stored buildings that share an address can each report, ask and be booked"
 
   var after = copy before, tx = saved_state.fake_tx("dev", dawn, role: 1)
   for id in ["12", "012"] {
-    revisions.report_tank(edit after, id, Tank { ..after.building(id).tank, level: 3_000 }, dawn)
+    reports.report_tank(edit after, id, Tank { ..after.building(id).tank, level: 3_000 }, dawn)
     queue.ask(edit after, id, dawn)
   }
 

@@ -2,6 +2,7 @@ import server/saved_state
 import ./address { Lane }
 import ./dispatch
 import ./queue
+import ./reports
 import ./samples { add_waiting, book_at, booked, cuts_of, dawn }
 import ./state { NarrowLane, Tanker, Width }
 import ./tank { Tank }
@@ -66,7 +67,7 @@ test "buildings that now share an address can both report, ask and be booked" {
   before = upgraded(stored_town([("Mada St", 260), ("Mada Street", 200)]))
   var state = copy before
   for id in ["12", "twin"] {
-    revisions.report_tank(edit state, id, Tank { ..state.building(id).tank, level: 3_000 }, dawn)
+    reports.report_tank(edit state, id, Tank { ..state.building(id).tank, level: 3_000 }, dawn)
     queue.ask(edit state, id, dawn)
   }
 

@@ -16,27 +16,6 @@ spec fn is_reachable(state: State, building: Text) -> Bool {
   }
 }
 
-proof fn restoring_keeps_it_valid(
-  state: State,
-  was: State,
-  id: Text,
-  cut: Trip,
-  restored: Trip,
-  building: Text,
-  liters: Int,
-) {
-  require was.trips.row(id) == cut and has_only_changed(state, was, id, restored)
-  require restored.is_restored(cut, building, liters)
-  require every day: Date {
-    every one: Text {
-      left_by_cuts(state, day, one)
-        == left_by_cuts(was, day, one) + if day == cut.day and one == building { liters } else { 0 }
-    }
-  }
-
-  claim if is_valid(was) { is_revised(state, was) }
-}
-
 spec fn suits_tanker(state: State, tanker: Text) -> Bool {
   every id: Text {
     if state.trips.row(id) is some(trip) and trip.departure is none and trip.tanker == tanker {
