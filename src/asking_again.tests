@@ -1,14 +1,14 @@
 // Buildings that withdraw and ask again, where there's a setting and tankers suffice.
 import random { Rng }
 import ./queue
-import ./revisions
 import ./samples { book_at }
 import ./state { State }
 import ./tank { TankSize }
 import ./towns { add_point, ask, noon, total }
+import ./withdrawals
 
 fn ask_again(edit state: State, id: Str) {
-  revisions.withdraw(edit state, id, noon)
+  withdrawals.withdraw(edit state, id, noon)
   queue.ask(edit state, id, noon)
   book_at(edit state, noon)
 }

@@ -9,11 +9,11 @@ import ./address { Lane, Location, Name }
 import ./calendar
 import ./pages { Page, Paging }
 import ./reports
-import ./revisions
 import ./smallest { Smallest }
 import ./state { Building, State, database }
 import ./tank { Days, Liters, Residents, Tank, TankSize, days_of_supply }
 import ./valid { is_revised, is_valid }
+import ./withdrawals
 
 pub fn add_routes(edit router: http.Router<Text>) {
   router.write("POST /buildings", register)
@@ -138,7 +138,7 @@ fn report_tank(member: Member, request: Request, id: Str, report: TankReport) ->
 fn remove(member: Member, request: Request, id: Str) -> Response {
   database.write(request, member.caller, (state, tx) => {
     _ = access.building(state, member, id)
-    revisions.withdraw(edit state, id, tx.now)
+    withdrawals.withdraw(edit state, id, tx.now)
     state.buildings.remove(id)
     http.empty(204)
   })
@@ -154,7 +154,7 @@ pub fn remove_member(edit state: State, edit tx: Tx, _member_id: Str) {
   for id in state.buildings.all_with_key(it => it.caretaker, tx.user_id).keys() {
     invariant if is_valid(old state) { is_revised(state, old state) }
 
-    revisions.abandon(edit state, id, tx.now)
+    withdrawals.abandon(edit state, id, tx.now)
     state.buildings.remove(id)
   }
 }

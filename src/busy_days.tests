@@ -7,13 +7,14 @@ import ./address { Lane, Location }
 import ./calendar
 import ./dispatch { DeliveryNote }
 import ./falls
+import ./fitting
 import ./queue
 import ./reports
-import ./revisions
 import ./samples { book_at, dawn }
 import ./state { Building, FillingPoint, NarrowLane, State, Tanker }
 import ./tank { Tank }
 import ./trip { total_liters }
+import ./withdrawals
 
 const building_count = 10
 const tanker_count = 3
@@ -101,12 +102,12 @@ fn take_step(edit state: State, edit rng: Rng, step: Step, now: Moment) {
     :change_tanker => {
       tanker = "{rng.below(tanker_count)}"
       state.tankers.put(tanker, any_tanker(edit rng, tanker))
-      revisions.fit_to_tanker(edit state, tanker, now)
+      fitting.fit_to_tanker(edit state, tanker, now)
     }
     :narrow_lane => {
       lane = any_lane(edit rng)
       state.narrow_lanes.put(lane.key(), NarrowLane { lane, width_cm: 200 + rng.below(5) })
-      revisions.fit_to_lane(edit state, lane, now)
+      fitting.fit_to_lane(edit state, lane, now)
     }
   }
 }
@@ -165,7 +166,7 @@ fn deliver_now(edit state: State, trip: Str, note: DeliveryNote, now: Moment) {
 fn withdraw_and_ask_again(edit state: State, id: Str, now: Moment) {
   if not state.requests.has(id) { return }
   place = queue.place(state, id, now)
-  revisions.withdraw(edit state, id, now) catch error.Error { status: 409, .. } {}
+  withdrawals.withdraw(edit state, id, now) catch error.Error { status: 409, .. } {}
   queue.ask(edit state, id, now)
   expect queue.place(state, id, now) >= place
 }

@@ -9,8 +9,8 @@ import server/verbs { Verbs }
 import ./access { Dispatcher }
 import ./calendar
 import ./deliveries
-import ./revisions
 import ./state { State, database }
+import ./taking_back
 import ./tank { Liters }
 import ./trip { Departure, Trip }
 import ./valid { Tally, is_revised, is_valid, load_of }
@@ -82,14 +82,14 @@ fn cancel_departure(dispatcher: Dispatcher, request: Request, id: Str) -> Respon
 // The dispatcher says that the tanker was never filled.
 pub fn take_back(edit state: State, id: Str, now: Moment) {
   claim if succeeds and is_valid(old state) {
-    is_revised(state, old state) and revisions.is_taken_back(state, old state, id)
+    is_revised(state, old state) and taking_back.is_taken_back(state, old state, id)
   }
 
   // So recorded water stays drawn.
-  claim if succeeds { revisions.is_unrecorded(old state, id) }
+  claim if succeeds { taking_back.is_unrecorded(old state, id) }
   claim if fails { identical(state, old state) }
   claim succeeds
-    == (revisions.is_unrecorded(old state, id)
+    == (taking_back.is_unrecorded(old state, id)
       and (old state).trips.row(id) is some(trip)
       and now < calendar.closes(trip.day))
 
@@ -103,7 +103,7 @@ pub fn take_back(edit state: State, id: Str, now: Moment) {
   }
 
   if now >= calendar.closes(trip.day) { fail error.conflict("that day is over", code: "day_over") }
-  revisions.unsend(edit state, id, now)
+  taking_back.unsend(edit state, id, now)
 }
 
 // `at` is when the water went in, if that wasn't just now.

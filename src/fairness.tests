@@ -2,9 +2,9 @@
 import server/saved_state
 import ./cuts { Cut }
 import ./cutting { record_cut }
-import ./revisions
 import ./samples { add_waiting, book_at, booked, dawn, monday, town }
 import ./state { LastBooking }
+import ./withdrawals
 
 fn broken_rule(before: State, after: State, now: Moment = dawn) -> Text? {
   var tx = saved_state.fake_tx("dev", now, role: 1)
@@ -113,7 +113,7 @@ test "with a setting, a booking may overlook a cut or a point's last liters, if 
 
 test "a booking that serves nobody is refused" {
   expect broken_by_booking(7_000, state => {
-    for id in ["dry", "wetter"] { revisions.abandon(edit state, id, dawn) }
+    for id in ["dry", "wetter"] { withdrawals.abandon(edit state, id, dawn) }
   }) == waste_rule
 }
 

@@ -2,12 +2,12 @@
 import error
 import format { Flat }
 import json { Json }
-import server/http { Created, Reply, Request, Response }
+import server/http { Created, Request, Response }
 import server/verbs { Verbs }
 import ./access { Dispatcher, Member }
 import ./address { Lane, Name, Pincode }
+import ./fitting
 import ./pages { Page, Paging }
-import ./revisions
 import ./state { FillingPoint, NarrowLane, State, Tanker, Width, database }
 
 pub fn add_routes(edit router: http.Router<Text>) {
@@ -78,7 +78,7 @@ fn change_tanker(dispatcher: Dispatcher, request: Request, id: Str, tanker: Tank
     if not state.tankers.has(id) { fail error.not_found() }
     check_tanker(state, id, tanker)
     state.tankers.put(id, tanker)
-    revisions.fit_to_tanker(edit state, id, tx.now)
+    fitting.fit_to_tanker(edit state, id, tx.now)
     http.json_of(200, TankerView { id, tanker: Flat(tanker) })
   })
 }
@@ -115,7 +115,7 @@ fn set_lane(
   narrow = NarrowLane { lane: lane_in_path(pincode, name), width_cm: width.width_cm }
   database.write(request, dispatcher, (state, tx) => {
     state.narrow_lanes.put(narrow.lane.key(), narrow)
-    revisions.fit_to_lane(edit state, narrow.lane, tx.now)
+    fitting.fit_to_lane(edit state, narrow.lane, tx.now)
     http.json_of(200, narrow)
   })
 }

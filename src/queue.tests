@@ -4,10 +4,10 @@ import random
 import ./address { Location }
 import ./calendar
 import ./dispatch { DeliveryNote }
-import ./revisions
 import ./samples { book_at, dawn }
 import ./state { Building, FillingPoint, Tanker }
 import ./tank { Tank }
+import ./withdrawals
 
 fn go_to_back(edit line: List<Text>, id: Str) {
   line.retain(each => each != id)
@@ -48,7 +48,7 @@ test "dry buildings are served in the order of their wait, however they ask" (se
     now = dawn + 13h + days * 24h
     id = line[rng.below(line.size)]
     if rng.below(2) == 0 {
-      revisions.withdraw(edit state, id, now)
+      withdrawals.withdraw(edit state, id, now)
       go_to_back(edit line, id)
     }
 

@@ -7,10 +7,10 @@ import server/verbs { Verbs }
 import ./access { Dispatcher, Member }
 import ./calendar
 import ./queue
-import ./revisions
 import ./state { State, database }
 import ./tank { Days, days_of_supply }
 import ./views { BuildingDay }
+import ./withdrawals
 
 pub fn add_routes(edit router: http.Router<Text>) {
   router.write("POST /buildings/:id/request", ask)
@@ -66,7 +66,7 @@ fn withdraw(member: Member, request: Request, id: Str) -> Response {
   database.write(request, member.caller, (state, tx) => {
     _ = access.building(state, member, id)
     if not state.requests.has(id) { fail error.not_found("the building has no open request") }
-    revisions.withdraw(edit state, id, tx.now)
+    withdrawals.withdraw(edit state, id, tx.now)
     http.empty(204)
   })
 }

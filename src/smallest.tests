@@ -5,11 +5,11 @@ import ./dispatch { DeliveryNote }
 import ./falls
 import ./queue
 import ./reports
-import ./revisions
 import ./samples { book_at, booked, cuts_of, dawn, monday }
 import ./state { Building, FillingPoint, State, Tanker }
 import ./tank { Liters, Residents, TankSize }
 import ./trip { Departure, Stop }
+import ./withdrawals
 
 const noon = dawn + 6h
 
@@ -370,7 +370,7 @@ test "a small household's turn comes as it waits, whether or not it asks again" 
 
 test "withdrawing and asking again begins the wait again" {
   var state = after_three_days((town, number) => if number == 3 {
-    revisions.withdraw(edit town, "house", noon + 48h)
+    withdrawals.withdraw(edit town, "house", noon + 48h)
     queue.ask(edit town, "house", noon + 48h)
   })
 

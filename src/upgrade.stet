@@ -1,6 +1,6 @@
 // Brings what an earlier release stored up to today's rules, before any request is served.
 import server/rules
-import ./revisions
+import ./fitting
 import ./state { State, database }
 import ./valid { is_revised, is_valid }
 
@@ -25,6 +25,6 @@ fn merge_lanes(edit state: State, now: Moment) {
       }
     }
 
-    revisions.fit_to_lane(edit state, narrow.lane, now)
+    fitting.fit_to_lane(edit state, narrow.lane, now)
   }
 }
