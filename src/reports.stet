@@ -1,4 +1,6 @@
 // Takes a caretaker's report of a tank, and cuts the stops that it no longer has room for.
+part proofs/reports
+
 import ./cutting { cut_to, doubt_last_booking, is_too_small }
 import ./state { Building, State }
 import ./tank { Liters, Tank, room_only_grows }
@@ -24,15 +26,7 @@ pub fn report_tank(edit state: State, id: Str, tank: Tank, now: Moment) {
   fit_to_room(edit state, id, now)
 }
 
-// The building has lost no water that's on the road, or else it's left with no unsent stop.
-spec fn cuts_unsent_first(state: State, was: State, building: Text) -> Bool {
-  tallied(state, :coming(building)) == tallied(was, :coming(building))
-    or not valid.is_booked(state, building)
-}
-
-// After a new report, each stop keeps what will still fit on top of the earlier ones, but an unsent
-// one first leaves room for all that have been sent. Once a stop is cut, the tank will be full, so
-// the later unsent ones aren't worth making. One that has lapsed is dropped.
+// Cuts the building's stops to what its tank will have room for.
 pub fn fit_to_room(edit state: State, building: Str, now: Moment) {
   claim if is_valid_but(old state, :tank(building)) { is_revised(state, old state) }
   claim if has_sound_trips(old state) { cuts_unsent_first(state, old state, building) }
@@ -42,28 +36,23 @@ pub fn fit_to_room(edit state: State, building: Str, now: Moment) {
 
   tank = state.building(building).tank
   visits = state.awaited_visits(building)
-  limits = limits_beside_sent(tank, visits)
-  var coming = 0, is_cut = false, had_room = false
+  kept = liters_that_fit(tank, visits, now)
   for done, visit in visits {
-    invariant if has_sound_trips(old state) {
-      every later in visits[done..] { coming <= tank.room_at(later.stop.arrives) }
-    }
-
-    // Either the later sent stops all fit, or no unsent one has been kept.
-    invariant if has_sound_trips(old state) {
-      is_whole = tallied(state, :coming(building)) == tallied(old state, :coming(building))
-      (is_whole and (done == visits.size or coming + sent_liters(visits[done]) <= limits[done]))
-        or ((is_whole or is_cut) and every earlier in visits[..done] {
-          earlier.is_sent or not is_awaited(state, earlier.trip, building)
-        })
-    }
-
     invariant if has_sound_trips(old state) {
       is_trimmed(state, old state)
         and (every later in done..visits.size { is_current(state, visits[later]) })
         and every time: Moment {
           due = Tally.due_by(building, time)
-          tallied(state, due) - due.in_visits(visits[done..]) <= min(coming, tank.room_at(time))
+          tallied(state, due) - due.in_visits(visits[done..])
+            <= min(kept[..done].sum(), tank.room_at(time))
+        }
+    }
+
+    invariant if has_sound_trips(old state) {
+      (not keeps_all_sent(kept, visits)
+          or tallied(state, :coming(building)) == tallied(old state, :coming(building)))
+        and every at in 0..done {
+          visits[at].is_sent or kept[at] > 0 or not is_awaited(state, visits[at].trip, building)
         }
     }
 
@@ -73,54 +62,118 @@ pub fn fit_to_room(edit state: State, building: Str, now: Moment) {
       if visit.stop.arrives <= time { room_only_grows(tank, visit.stop.arrives, time) }
     }
 
-    if visit.has_lapsed(now) {
-      cut_to(edit state, visit, 0, :not_sent, now)
-      continue
-    }
-
-    room = if visit.is_sent {
-      tank.room_at(visit.stop.arrives) - coming
-    } else if is_cut {
-      0
-    } else {
-      max(limits[done] - coming, 0)
-    }
-
-    // The earlier stops fit, so no report is refused for leaving less than no room.
-    prove if has_sound_trips(old state) { room >= 0 }
-    if visit.stop.liters <= room {
-      coming += visit.stop.liters
-      continue
-    }
-
-    if visit.is_sent or not is_too_small(state, visit, room) { coming += room }
-    cut_to(edit state, visit, room, :less_room, now)
-    is_cut = true
-    if room > 0 { had_room = true }
+    cut_to(edit state, visit, kept[done], :less_room, now)
   }
 
   proof cuts_keep_it_valid(state, old state, :tank(building))
   prove if is_valid_but(old state, :tank(building)) { is_valid(state) }
 
   // With no room for anything that was booked, the building no longer needs water.
-  if is_cut and not had_room and state.awaited_visits(building).is_empty() {
+  was_booked = visits.any(visit => not visit.has_lapsed(now))
+  if was_booked and kept.all(liters => liters == 0) and visits.all(visit => not visit.is_sent) {
     state.requests.remove(building)
   }
 }
 
-// The most that may have come by the end of each visit, if the later sent ones are to fit whole.
-fn limits_beside_sent(tank: Tank, visits: [Visit]) -> List<Int> {
-  claim result.size == visits.size and every at, limit in result {
-    limit <= tank.room_at(visits[at].stop.arrives)
-      and (at + 1 == visits.size or limit + sent_liters(visits[at + 1]) <= result[at + 1])
+// What each of the visits keeps. Those that are on the road come first, so if any of them has to be
+// cut, no unsent one is kept.
+fn liters_that_fit(tank: Tank, visits: [Visit], now: Moment) -> List<Liters> {
+  claim if are_in_order(visits) { all_fit(result, tank, visits) }
+  claim keeps_all_sent(result, visits) or keeps_no_unsent(result, visits)
+  claim result.size == visits.size and every at, visit in visits { result[at] <= visit.stop.liters }
+
+  alone = sent_alone(tank, visits)
+  sent_fit = every at, visit in visits { alone[at] == sent_liters(visit) }
+  if sent_fit { beside_sent(tank, visits, now) } else { alone }
+}
+
+// With no unsent stops, each sent one keeps what will fit on top of the earlier ones.
+fn sent_alone(tank: Tank, visits: [Visit]) -> List<Liters> {
+  claim result.size == visits.size
+    and every at, visit in visits { result[at] <= sent_liters(visit) }
+  claim if are_in_order(visits) { all_fit(result, tank, visits) }
+
+  var kept = List<Liters>(), coming = 0
+  for done, visit in visits {
+    invariant coming == kept.sum() and kept.size == done
+    invariant if are_in_order(visits) {
+      all_fit(kept, tank, visits[..done])
+        and every later in visits[done..] { coming <= tank.room_at(later.stop.arrives) }
+    }
+
+    room = tank.room_at(visit.stop.arrives) - coming
+
+    // The earlier stops fit, so no report is refused for leaving less than no room.
+    prove if are_in_order(visits) { room >= 0 }
+    prove every later in visits[done..] {
+      if are_in_order(visits) {
+        tank.room_at(visit.stop.arrives) <= tank.room_at(later.stop.arrives)
+      }
+    } by {
+      if are_in_order(visits) {
+        room_only_grows(tank, visit.stop.arrives, later.stop.arrives)
+      }
+    }
+
+    liters = Liters(min(sent_liters(visit), room))
+    kept.push(liters)
+    coming += liters
   }
 
-  var limits = visits.map(visit => Int(tank.room_at(visit.stop.arrives)))
-  for next in reverse 1..visits.size {
-    limits[next - 1] = min(limits[next - 1], limits[next] - sent_liters(visits[next]))
+  kept
+}
+
+// The sent stops all fit, and stay whole. Each unsent one keeps what fits beside them, unless it
+// has lapsed. Once one is cut the tank will be full, so the later ones aren't worth making.
+fn beside_sent(tank: Tank, visits: [Visit], now: Moment) -> List<Liters> {
+  spec sent_fit = all_fit(visits.map(visit => sent_liters(visit)), tank, visits)
+  claim result.size == visits.size and every at, visit in visits { result[at] <= visit.stop.liters }
+  claim keeps_all_sent(result, visits)
+  claim if sent_fit { all_fit(result, tank, visits) }
+
+  spare = spare_beside_sent(tank, visits)
+  var kept = visits.map(visit => sent_liters(visit)), added = 0
+  for at, visit in visits {
+    invariant kept.size == visits.size and keeps_all_sent(kept, visits)
+    invariant every later in at..visits.size { kept[later] == sent_liters(visits[later]) }
+    invariant every end in at..=visits.size {
+      kept[..end].sum() == added + visits[..end].sum(each => sent_liters(each))
+    }
+
+    invariant if sent_fit {
+      all_fit(kept, tank, visits) and every later in at..visits.size { added <= spare[later] }
+    }
+
+    if visit.is_sent or visit.has_lapsed(now) { continue }
+    prove if sent_fit { spare[at] - added >= 0 }
+    kept[at] = min(visit.stop.liters, spare[at] - added)
+    added += kept[at]
+    if kept[at] < visit.stop.liters { break }
   }
 
-  limits
+  kept
+}
+
+// The most that unsent stops may have brought by each visit, if every sent one is to fit whole.
+fn spare_beside_sent(tank: Tank, visits: [Visit]) -> List<Int> {
+  claim result.size == visits.size and every at, spare in result {
+    (every later in at..visits.size {
+      spare <= result[later] <= room_beside_sent(tank, visits, later)
+    }) and any later in at..visits.size { spare == room_beside_sent(tank, visits, later) }
+  }
+
+  var spare = List<Int>(), sent = 0
+  for done, visit in visits {
+    invariant sent == visits[..done].sum(each => sent_liters(each))
+    invariant spare.size == done
+      and every at in 0..done { spare[at] == room_beside_sent(tank, visits, at) }
+
+    sent += sent_liters(visit)
+    spare.push(tank.room_at(visit.stop.arrives) - sent)
+  }
+
+  for next in reverse 1..spare.size { spare[next - 1] = min(spare[next - 1], spare[next]) }
+  spare
 }
 
 fn sent_liters(visit: Visit) -> Liters {
