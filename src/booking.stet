@@ -5,6 +5,7 @@ import time { Date }
 import server/saved_state { Tx }
 import ./calendar
 import ./catchment
+import ./closing
 import ./cuts { Allotment, Cut, Filling, PointShortage, Reason }
 import ./cutting { record_cut }
 import ./fairness { is_well_shared }
@@ -216,7 +217,7 @@ fn is_covered(state: State, building: Str, now: Moment) -> Bool {
   visits = state.awaited_visits(building)
   last = visits.last() else return false
   visits.all(visit => visit.is_sent)
-    and not state.is_left_short(last, calendar.next_start(now), now)
+    and not closing.is_left_short(state, last, calendar.next_start(now), now)
 }
 
 // The figures are stored with the cut, since the water may arrive or be taken back.

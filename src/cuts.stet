@@ -96,13 +96,6 @@ pub fn Allotment.take_back(edit self, most: Size) -> Size {
   most - left
 }
 
-// Whether the tank will still want water once its stops have been made. A cut for lack of room
-// rests on a report, which may have been put right since, so the tank has to bear it out.
-pub fn Allotment.falls_short(self, is_nearly_full: Bool) -> Bool {
-  if is_nearly_full { return @cuts.any(cut => cut.reason is not :less_room) }
-  @may_be_too_small or not @cuts.is_empty()
-}
-
 pub fn Reason.code(self) -> Str {
   match self {
     :rationed(_) => "rationed"

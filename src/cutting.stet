@@ -1,6 +1,7 @@
 // Cuts one stop, and records why. Whatever is left of it keeps its arrival period.
 import time { Date }
-import ./cuts { Allotment, Cut, Reason }
+import ./closing
+import ./cuts { Cut, Reason }
 import ./smallest { least_stop }
 import ./state { State }
 import ./tank { Liters }
@@ -46,9 +47,7 @@ pub fn cut_to(edit state: State, visit: Visit, kept: Liters, reason: Reason, now
   if kept == visit.stop.liters { return }
   left = liters_left(state, visit, kept)
   is_small_on_road = visit.is_sent and kept > 0 and is_too_small(state, visit, kept)
-
-  // A later day's booking took the visit's water to be on its way, and booked only the rest.
-  if state.last_booked_day(visit, now) != visit.day { doubt_last_booking(edit state, visit, now) }
+  closing.note_cut(edit state, visit, now)
   var trip = state.trip(visit.trip)
   trip.cut_stop(visit.stop, left, is_small_on_road)
   record_cut(edit state, trip.day, visit.stop.building, Cut {
@@ -110,19 +109,6 @@ pub fn record_cut(edit state: State, day: Date, building: Str, cut: Cut) {
   if not state.allotments.update((day, building), allotment => allotment.add(cut)) {
     panic("only a building with an allotment is cut")
   }
-}
-
-// Until the visit's building is booked again, only its tank can show that it has had enough.
-pub fn doubt_last_booking(edit state: State, visit: Visit, now: Moment) {
-  claim identical(state, State { ..old state, allotments: state.allotments })
-  claim every day: Date {
-    every id: Text {
-      left_by_cuts(state, day, id) == left_by_cuts(old state, day, id)
-    }
-  }
-
-  (day, id) = (state.last_booked_day(visit, now), visit.stop.building)
-  state.allotments.put((day, id), Allotment { ..state.allotment(day, id), may_be_too_small: true })
 }
 
 spec fn left_by_cut(state: State, visit: Visit, kept: Int) -> Int {

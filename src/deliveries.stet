@@ -1,6 +1,7 @@
 // Records the water that went into a tank, which raises its estimate.
 import time { Date }
-import ./cutting { cut_to, doubt_last_booking, has_same_trips }
+import ./closing
+import ./cutting { cut_to, has_same_trips }
 import ./queue
 import ./reports
 import ./state { Building, State }
@@ -11,8 +12,7 @@ import ./valid {
   is_trimmed, is_valid, is_valid_but, left_by_cuts,
 }
 
-// Records that `liters` went into the tank at `time`. The request is closed by the building's last
-// stop, unless a cut or a report has left it short.
+// Records that `liters` went into the tank at `time`.
 pub fn record_delivery(edit state: State, visit: Visit, liters: Liters, time: Moment, now: Moment) {
   spec is_due = is_valid(old state) and is_current(old state, visit) and visit.is_sent
   claim if is_due { is_revised(state, old state) }
@@ -26,18 +26,14 @@ pub fn record_delivery(edit state: State, visit: Visit, liters: Liters, time: Mo
   id = visit.stop.building
   if liters > 0 {
     queue.restart_wait(edit state, id, now)
-
-    // A report that included this water was taken not to, so the tank seemed fuller than it was.
-    if time < state.building(id).reported_at { doubt_last_booking(edit state, visit, now) }
+    closing.note_water(edit state, visit, time, now)
   }
 
   prove if is_due { is_valid(state) }
   raise_estimate(edit state, id, Inflow { at: time, liters })
   prove if is_due { is_valid_but(state, :tank(id)) }
   reports.fit_to_room(edit state, id, now)
-  if state.awaited_visits(id).is_empty() and not state.is_left_short(visit, time, now) {
-    state.requests.remove(id)
-  }
+  closing.close_if_served(edit state, visit, time, now)
 }
 
 fn raise_estimate(edit state: State, id: Str, inflow: Inflow) {

@@ -1,7 +1,8 @@
 // Takes a caretaker's report of a tank, and cuts the stops that it no longer has room for.
 part proofs/reports
 
-import ./cutting { cut_to, doubt_last_booking, is_too_small }
+import ./closing
+import ./cutting { cut_to }
 import ./state { Building, State }
 import ./tank { Liters, Tank, room_only_grows }
 import ./trip { Visit }
@@ -15,12 +16,7 @@ pub fn report_tank(edit state: State, id: Str, tank: Tank, now: Moment) {
   claim if is_valid(old state) { is_revised(state, old state) }
   claim if is_valid(old state) { cuts_unsent_first(state, old state, id) }
 
-  estimate = state.building(id).tank
-  has_more_room = tank.room_at(now) > estimate.room_at(now) or tank.residents > estimate.residents
-  if has_more_room and state.awaited_visits(id).last() is some(visit) {
-    doubt_last_booking(edit state, visit, now)
-  }
-
+  closing.note_report(edit state, id, tank, now)
   state.buildings.put(id, Building { ..state.building(id), tank, reported_at: now, history: none })
   prove if is_valid(old state) { is_valid_but(state, :tank(id)) }
   fit_to_room(edit state, id, now)
@@ -67,12 +63,7 @@ pub fn fit_to_room(edit state: State, building: Str, now: Moment) {
 
   proof cuts_keep_it_valid(state, old state, :tank(building))
   prove if is_valid_but(old state, :tank(building)) { is_valid(state) }
-
-  // With no room for anything that was booked, the building no longer needs water.
-  was_booked = visits.any(visit => not visit.has_lapsed(now))
-  if was_booked and kept.all(liters => liters == 0) and visits.all(visit => not visit.is_sent) {
-    state.requests.remove(building)
-  }
+  closing.close_if_no_room(edit state, building, visits, kept, now)
 }
 
 // What each of the visits keeps. Those that are on the road come first, so if any of them has to be

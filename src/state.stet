@@ -5,7 +5,6 @@ import server/saved_state { Tx }
 import server/store
 import ./access
 import ./address { Lane, LaneKey, Location, Name }
-import ./calendar
 import ./cuts { Allotment }
 import ./fairness
 import ./rationing { Need }
@@ -397,20 +396,6 @@ pub fn State.need(self, building: Str, time: Moment) -> Need {
   // What is coming only has to fit by the time that it arrives.
   room = max(tank.room_at(time) - coming, 0)
   Need { held: tank.size - room, room, residents: tank.residents }
-}
-
-// The day of the last booking that considered the visit's building. It's the visit's own, unless
-// that water was still on the road when a later day was booked.
-pub fn State.last_booked_day(self, visit: Visit, now: Moment) -> Date {
-  days = visit.day.through(calendar.current_day(now))
-  days.last_where(day => @allotments.has((day, visit.stop.building))) else visit.day
-}
-
-// Whether a cut or a report leaves the visit's building short at `time`, even with all that's on
-// its way.
-pub fn State.is_left_short(self, visit: Visit, time: Moment, now: Moment) -> Bool {
-  id = visit.stop.building
-  @allotment(@last_booked_day(visit, now), id).falls_short(@need(id, time).is_nearly_full())
 }
 
 pub State is saved_state.Stored {
