@@ -1,13 +1,14 @@
 // What a source can bring on the stops that a round of planning has kept, if none may be too small.
 import ./loads { Drop, Load }
+import ./phases { Phase }
 import ./plan { Applicant, Source }
 import ./sharing { Grants }
 import ./smallest { Smallest, least_stop }
 import ./tank { Liters }
 
 // The amounts that a source can bring a building. Its kept stops take from `least` up to `kept`
-// liters. With a new stop as well, they take `more` or any amount above that. If they're pinned,
-// the building should have the `pinned` liters that it takes to make them all.
+// liters. With a new stop as well, they take `more` or any amount above that. In a late round
+// they're pinned, and the building should have the `pinned` liters that it takes to make them all.
 pub data Sizes { least: Liters, kept: Size, more: Size, pinned: Size = 0 }
 
 pub fn Sizes.of_new_stops(smallest: Smallest) -> Sizes {
@@ -27,7 +28,7 @@ pub fn sizes(
   source: Source,
   applicants: [Applicant],
   fullest: [Load],
-  are_pinned: Bool,
+  phase: Phase,
 ) -> Map<Size, Sizes> {
   var all = Map<Size, Sizes>()
   for load in fullest {
@@ -37,7 +38,7 @@ pub fn sizes(
       edit own = all.get_or_insert(drop.order, Sizes { least, kept: 0, more: smallest })
       own.kept += drop.liters
       own.more += least
-      if are_pinned { own.pinned += least }
+      if phase is :late { own.pinned += least }
     }
   }
 
@@ -45,14 +46,14 @@ pub fn sizes(
 }
 
 // Kept stops are filled earliest first. Where that would leave too little for an applicant's next
-// stop, or for a new one, this is what to hold back from them, if they can spare it. Stops that
-// aren't pinned may be left with nothing.
+// stop, or for a new one, this is what to hold back from them, if they can spare it. In an early
+// round, a stop may be left with nothing.
 pub fn to_hold_back(
   source: Source,
   applicants: [Applicant],
   fullest: [Load],
   take due: Grants,
-  are_pinned: Bool,
+  phase: Phase,
 ) -> Map<Size, Size> {
   var can_spare = Map<Size, Int>(), unfilled = Map<Size, Size>(), held_back = Map<Size, Size>()
   for load in fullest {
@@ -60,7 +61,7 @@ pub fn to_hold_back(
       least = least_stop(applicants[order].turn.smallest, source.vehicles[load.vehicle].capacity)
       if least == 0 { continue }
       edit owed = due.get_or_insert(order, 0)
-      if owed == 0 and not are_pinned { continue }
+      if owed == 0 and phase is :early { continue }
 
       can_spare.get_or_insert(order, 0) += liters - least
       unfilled.get_or_insert(order, 0) += max(liters - owed, 0)

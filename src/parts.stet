@@ -8,15 +8,13 @@
 // src/seats.stet decides that first.
 import ./flow { Link, Member }
 import ./kept_stops { Sizes }
+import ./phases { Phase }
 import ./rationing { Need, line_for, top_line }
 import ./seats
 import ./sharing { Grants, are_within }
 import ./tank { Liters, supply_rank }
 import ./turn_sharing
 import ./turns { Claimant, Entry, Turn }
-
-// One source's sharing can upset another's, so this could go in a circle.
-const max_passes = 50
 
 // Returns what each source gives, and whether that's fair. `kept` has the sizes that each source's
 // kept stops allow.
@@ -25,7 +23,7 @@ pub fn share(
   waits: [Turn],
   kept: [Map<Size, Sizes>],
   water: [Size],
-  moves_back: Bool,
+  phase: Phase,
 ) -> (List<Grants>, Bool) {
   proved require are_undrawn(members, water)
   claim are_within(result.0, members, water)
@@ -43,7 +41,7 @@ pub fn share(
     if parts.sits_out(at) { Member { ..members[at], links: [] } } else { parts.members[at] }
   })
 
-  shared = turn_sharing.share(entrants, waits, parts.spare, moves_back)
+  shared = turn_sharing.share(entrants, waits, parts.spare, phase)
   for at, member in shared {
     for place, link in member.links {
       if link.liters > 0 {
@@ -264,24 +262,31 @@ fn Parts.draw_whole(edit self, at: Size, places: [Size], liters: Int) -> Bool {
   true
 }
 
+// `even_out` goes over the sources in passes, from 0. One source's sharing can upset another's, so
+// that could go in a circle, and it asks less as it goes on. An unfair source always shares again.
+// But it may only seem unfair until others have taken their seats, or caught up with their moves.
+// So it overrides the seats as a last resort, well after every source has shared again.
+const all_share_at_pass = 5    // where there are seats
+const turns_matter_until = 10  // a source that's out of turn shares again
+const seats_bind_until = 10    // an unfair source can't override them
+const seats_matter_until = 25  // a source that owes one shares again
+const max_passes = 50
+
 // Shares again each source that's stale, out of turn or unfair, or owes a seat. Returns whether
 // none is left unfair.
-//
-// A source may only seem unfair until others have taken their seats, or caught up with their moves.
-// So it overrides the seats as a last resort, well after every source has shared again.
 fn Parts.even_out(edit self, is_stale: [Bool]) -> Bool {
   for pass in 0..max_passes {
     var has_changed = false
     for source in 0..@spare.size {
       is_due = (pass == 0 and is_stale[source])
-        or (pass == max_passes / 10 and @seats is not none)
-        or (pass < max_passes / 5 and @is_out_of_turn(source))
-        or (pass < max_passes / 2 and @linked[source].any(((at, _)) => @is_owed(at, source)))
+        or (pass == all_share_at_pass and @seats is not none)
+        or (pass < turns_matter_until and @is_out_of_turn(source))
+        or (pass < seats_matter_until and @linked[source].any(((at, _)) => @is_owed(at, source)))
         or @is_unfair(source)
       if not is_due { continue }
 
       @share_again(source, keeps_pins: true)
-      may_override = @seats is none or pass >= max_passes / 5
+      may_override = @seats is none or pass >= seats_bind_until
       if may_override and @is_unfair(source) { @share_again(source, keeps_pins: false) }
       has_changed = true
     }

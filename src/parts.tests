@@ -12,7 +12,7 @@ fn parts_of(water: List<Size>, members: [Member], kept: [(Size, Sizes)] = []) ->
   waits = List.filled(members.size, Turn { smallest: 1_000 })
   var sizes = List.filled(water.size, Map<Size, Sizes>())
   sizes[0] = Map.of_pairs(kept)
-  (grants, is_fair) = share(members, waits, sizes, water, true)
+  (grants, is_fair) = share(members, waits, sizes, water, :early)
   expect is_fair
   List.filled_by(members.size, at => grants.map(each => Int(each.get(at) else 0)))
 }

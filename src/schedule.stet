@@ -9,12 +9,13 @@ part proofs/schedule
 import ./flow { Link, Member }
 import ./kept_stops
 import ./loads {
-  Drop, Load, Order, Site, is_enough, all_fit, are_distinct, carried_for, fits_lane, liters_for,
+  Drop, Load, Order, Site, all_fit, are_distinct, carried_for, fits_lane, is_enough, liters_for,
   pack, take_turns, total_on,
 }
 import ./outcomes
 import ./parts
 import ./passing_over
+import ./phases { Phase, Rounds }
 import ./plan {
   Applicant, Source, Timetable, are_reaches, carried_in_all, cut_in_reach, has_no_turns, has_turns,
   is_cut_near, is_fair, is_safe, sites_of, wastes_nothing,
@@ -40,22 +41,21 @@ pub spec fn Schedule.keeps_rules(
         and (not @has_settled or is_fair(@loads, sources, applicants, reaches))))
 }
 
-const usual_max_rounds = 200
-
 // `reaches` has the sources that may serve each applicant, nearest first.
 //
 // A stop that's rationed to nothing gives its tanker time back, so the rounds could go in a circle.
-// After `max_rounds`, the loads stand as they are, and what's left of the day is planned on top.
+// After the most `rounds`, the loads stand as they are, and what's left of the day is planned on
+// top.
 pub fn schedule(
   sources: [Source],
   applicants: [Applicant],
   reaches: [List<Size>],
-  max_rounds: Int = usual_max_rounds,
+  rounds: Rounds = Rounds {},
 ) -> Schedule {
   proved require are_reaches(reaches, sources, applicants)
   claim result.keeps_rules(sources, applicants, reaches)
 
-  schedule_from(no_loads(sources, applicants), sources, applicants, reaches, max_rounds)
+  schedule_from(no_loads(sources, applicants), sources, applicants, reaches, rounds)
 }
 
 // The same, with the first round keeping the stops of these loads.
@@ -64,18 +64,18 @@ pub fn schedule_from(
   sources: [Source],
   applicants: [Applicant],
   reaches: [List<Size>],
-  max_rounds: Int = usual_max_rounds,
+  rounds: Rounds = Rounds {},
 ) -> Schedule {
   proved require is_safe(kept, sources, applicants) and are_reaches(reaches, sources, applicants)
   claim result.keeps_rules(sources, applicants, reaches)
 
-  first = run_rounds(kept, sources, applicants, reaches, max_rounds)
+  first = run_rounds(kept, sources, applicants, reaches, rounds)
   if first.is_settled { return Schedule { loads: first.loads, has_settled: true } }
 
   var fixed = first.loads
   loop {
     (left, served) = (what_is_left(sources, applicants, fixed), after(applicants, fixed))
-    last = run_rounds(no_loads(left, served), left, served, reaches, max_rounds)
+    last = run_rounds(no_loads(left, served), left, served, reaches, rounds)
     spec earlier = fixed
     fixed = List.filled_by(sources.size, at => fixed[at] + last.loads[at])
     proof days_join(sources, applicants, earlier, left, served, last.loads, fixed)
@@ -102,18 +102,15 @@ fn run_rounds(
   sources: [Source],
   applicants: [Applicant],
   reaches: [List<Size>],
-  max_rounds: Int,
+  rounds: Rounds,
 ) -> Round {
   proved require is_safe(kept, sources, applicants) and are_reaches(reaches, sources, applicants)
   claim result.is_sound(sources, applicants, reaches)
 
   var round = Round { loads: kept, kept, is_settled: false }
-  for number in 0..max_rounds {
-    // Some steps could go in a circle, so only early rounds take them. Two buildings could take
-    // turns at their nearest source's last trip, or a stop could be made, dropped and made again.
-    // Turns make that likelier, so they have fewer early rounds, and then pin the kept stops.
-    is_early = number < max_rounds / if has_turns(applicants) { 40 } else { 4 }
-    round = next_round(sources, applicants, reaches, round.kept, is_early)
+  for number in 0..rounds.most {
+    phase = rounds.phase(number, has_turns(applicants))
+    round = next_round(sources, applicants, reaches, round.kept, phase)
     if round.is_settled { break }
   }
 
@@ -153,7 +150,7 @@ fn next_round(
   applicants: [Applicant],
   reaches: [List<Size>],
   kept: Timetable,
-  is_early: Bool,
+  phase: Phase,
 ) -> Round {
   proved require is_safe(kept, sources, applicants) and are_reaches(reaches, sources, applicants)
   claim result.is_sound(sources, applicants, reaches)
@@ -162,12 +159,10 @@ fn next_round(
   fullest = List.filled_by(sources.size, at => all_topped_up(sources[at], served, kept[at]))
   linked = members(left, applicants, reaches, kept, fullest)
   spec unshared = linked
-  (grants, is_shared_fairly) = share(sources, applicants, fullest, linked, is_early)
+  (grants, is_shared_fairly) = share(sources, applicants, fullest, linked, phase)
 
-  attempts = List.filled_by(
-    sources.size,
-    at => attempt(sources[at], served, fullest[at], grants[at], is_early),
-  )
+  attempts =
+    List.filled_by(sources.size, at => attempt(sources[at], served, fullest[at], grants[at], phase))
   loads = attempts.map(each => each.refilled + each.packed)
   proof attempts_are_safe(sources, applicants, grants, attempts, loads)
   if attempts.all(each => each.stranded.is_empty()) {
@@ -190,7 +185,7 @@ fn next_round(
     }
 
     // A capped stop could be dropped and made again, unless its building's other loads are kept.
-    to_keep = if is_early { refilled } else { loads }
+    to_keep = if phase is :early { refilled } else { loads }
     if is_settled
         and passing_over.capped(to_keep, sources, applicants, reaches, loads) is some(capped) {
       return Round { loads, kept: capped, is_settled: false }
@@ -199,7 +194,7 @@ fn next_round(
     return Round { loads, kept: refilled, is_settled }
   }
 
-  keep_spent(sources, applicants, served, reaches, attempts, loads, is_early)
+  keep_spent(sources, applicants, served, reaches, attempts, loads, phase)
 }
 
 // Returns what each source gives its `members`, and whether that's fair.
@@ -208,7 +203,7 @@ fn share(
   applicants: [Applicant],
   fullest: Timetable,
   take members: List<Member>,
-  is_early: Bool,
+  phase: Phase,
 ) -> (List<Grants>, Bool) {
   proved require every member in members {
     every link in member.links { link.source < sources.size and link.liters == 0 }
@@ -220,14 +215,14 @@ fn share(
   }
 
   water = sources.map(source => source.water)
-  if not has_turns(applicants) { return (sharing.share(members, water, is_early), true) }
+  if not has_turns(applicants) { return (sharing.share(members, water, phase), true) }
 
   waits = applicants.map(each => each.turn)
   kept = List.filled_by(
     sources.size,
-    at => kept_stops.sizes(sources[at], applicants, fullest[at], not is_early),
+    at => kept_stops.sizes(sources[at], applicants, fullest[at], phase),
   )
-  parts.share(members, waits, kept, water, is_early)
+  parts.share(members, waits, kept, water, phase)
 }
 
 // Ends a round in which some were stranded, by keeping the loads of the tankers that ran out of
@@ -239,7 +234,7 @@ fn keep_spent(
   reaches: [List<Size>],
   attempts: [Attempt],
   take loads: Timetable,
-  is_early: Bool,
+  phase: Phase,
 ) -> Round {
   proved require is_safe(loads, sources, applicants)
     and attempts.size == sources.size
@@ -276,7 +271,7 @@ fn keep_spent(
     if not spent.is_empty() and not has_help {
       loads[at] = each.refilled
       others = after(applicants, loads)
-      needs = each.takers(others, one => is_early and reaches[one].has(Size(at)))
+      needs = each.takers(others, one => phase is :early and reaches[one].has(Size(at)))
       spent = each.with_larger_shares(served, others, needs)
       loads[at] = each.refilled + spent
     }
@@ -306,7 +301,7 @@ fn attempt(
   applicants: [Applicant],
   fullest: [Load],
   grants: Grants,
-  is_early: Bool,
+  phase: Phase,
 ) -> Attempt {
   proved require all_fit(fullest, source.vehicles, sites_of(applicants))
   proved require grants.values().sum() <= source.water
@@ -314,7 +309,7 @@ fn attempt(
   claim result.is_sound(source, sites_of(applicants)) and result.carries(grants, applicants.size)
 
   var due = copy grants
-  refilled = refill(source, applicants, fullest, edit due, not is_early)
+  refilled = refill(source, applicants, fullest, edit due, phase)
   left = source.after(refilled)
   var (packed, stranded) = pack_rest(left, applicants, due)
   if source.may_spread and stranded.any(at => not applicants[at].gives_way) {
@@ -515,7 +510,7 @@ fn refill(
   applicants: [Applicant],
   fullest: [Load],
   edit due: Grants,
-  are_pinned: Bool,
+  phase: Phase,
 ) -> List<Load> {
   proved require all_fit(fullest, source.vehicles, sites_of(applicants))
   proved require every at, _ in due { at < applicants.size }
@@ -524,7 +519,7 @@ fn refill(
   claim takes_from(result, old due, due) and every at, _ in due { at < applicants.size }
 
   var refilled = List<Load>()
-  var held_back = kept_stops.to_hold_back(source, applicants, fullest, copy due, are_pinned)
+  var held_back = kept_stops.to_hold_back(source, applicants, fullest, copy due, phase)
   for load in fullest {
     invariant all_fit(refilled, source.vehicles, sites_of(applicants))
 

@@ -6,6 +6,8 @@ import ./turns { Turn }
 
 type Few = Int where 0 <= it <= 8
 
+fn late_rounds(most: Int) -> Rounds { Rounds { most, early: 0, early_with_turns: 0 } }
+
 test "however soon the rounds are cut short, the loads are sound and leave no trip unmade" (
   points: [(Few, Few, Few); 3],
   wanted: List<(Few, Few, Few)>,
@@ -26,9 +28,9 @@ test "however soon the rounds are cut short, the loads are sound and leave no tr
   })
 
   reaches = applicants.map(applicant => catchment.sources_in_reach(sources, applicant))
-  max_rounds = each(1, 2, 200)
-  Schedule { loads: timetable, has_settled } = schedule(sources, applicants, reaches, max_rounds)
-  expect has_settled or max_rounds < 200
+  rounds = each(late_rounds(1), late_rounds(2), Rounds {})
+  Schedule { loads: timetable, has_settled } = schedule(sources, applicants, reaches, rounds)
+  expect has_settled or rounds.most < 200
   carried = outcomes.carried(timetable, applicants.size)
   for at, source in sources {
     var free_at = dawn, water: Int = source.water

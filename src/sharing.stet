@@ -7,9 +7,8 @@
 part proofs/sharing
 
 import ./flow { Group, Link, Member, Network, Short, is_in }
-import ./rationing {
-  Line, Need, highest_line, is_even, line_divides, share_at, shares_rise, top_line,
-}
+import ./phases { Phase }
+import ./rationing { Line, highest_line, is_even, line_divides, share_at, shares_rise, top_line }
 import ./tank { Liters }
 
 // The liters that one source gives, by the member's position, and in that order.
@@ -58,9 +57,9 @@ pub spec fn is_well_shared(grants: [Grants], members: [Member], water: [Size]) -
   }
 }
 
-// Returns what each source gives. `water` is what each has. With `moves_back`, a member gives up
+// Returns what each source gives. `water` is what each has. In an early round, a member gives up
 // what it has booked elsewhere if its first source has water to spare.
-pub fn share(take members: List<Member>, water: [Size], moves_back: Bool = true) -> List<Grants> {
+pub fn share(take members: List<Member>, water: [Size], phase: Phase = :early) -> List<Grants> {
   proved require every member in members {
     every link in member.links { link.source < water.size and link.liters == 0 }
   }
@@ -72,13 +71,14 @@ pub fn share(take members: List<Member>, water: [Size], moves_back: Bool = true)
   var network = Network { members, spare: copy water }
 
   prove every source in 0..water.size { network.water(source) == water[source] }
-  settle(edit network, everyone, 0, top_line, moves_back, proof_only(network.members))
+  settle(edit network, everyone, 0, top_line, phase, proof_only(network.members))
   grants = grants_of(network.members, water.size)
   proof grants_are_well_shared(old members, water, network, everyone, grants)
   grants
 }
 
-// Returns the members, drawing as much of their room as can be had, and who is short of it.
+// Returns the members, drawing as much of their room as can be had, and who is short of it. If it
+// `moves_back`, each then moves all that it can to its first source.
 pub fn draw_all(
   take members: List<Member>,
   water: [Size],
@@ -166,24 +166,24 @@ fn settle(
   group: Group,
   low: Line,
   high: Line,
-  moves_back: Bool,
+  phase: Phase,
   full: ProofOnly<List<Member>>,
 ) {
   proved require can_settle(network, group, low, high, full)
   claim network.is_redrawn(old network, group) and is_settled(network, group, low, high)
 
-  (short, line) = draw_to_one_line(edit network, group, low, high, moves_back, full) else return
+  (short, line) = draw_to_one_line(edit network, group, low, high, phase, full) else return
 
   // A link between the two parts stays as it is, since a short member has drawn all that it may on
   // it, and any other member nothing.
   (lower, higher) = split(group, short)
   spec divided = network
   proof parts_can_settle(old network, network, group, short, lower, higher, low, line, high, full)
-  settle(edit network, lower, low, line, moves_back, proof_only(network.members))
+  settle(edit network, lower, low, line, phase, proof_only(network.members))
 
   spec half_done = network
   proof is_untouched(divided, network, higher, line, high, full)
-  settle(edit network, higher, line, high, moves_back, full)
+  settle(edit network, higher, line, high, phase, full)
   proof parts_join(divided, half_done, network, group, short, lower, higher, low, line, high)
 }
 
@@ -208,7 +208,7 @@ fn draw_to_one_line(
   group: Group,
   low: Line,
   high: Line,
-  moves_back: Bool,
+  phase: Phase,
   full: ProofOnly<List<Member>>,
 ) -> (Short, Line)? {
   proved require can_settle(network, group, low, high, full)
@@ -235,7 +235,7 @@ fn draw_to_one_line(
       }
     }
 
-    if line == top_line and moves_back { move_to_first_sources(edit network, group) }
+    if line == top_line and phase is :early { move_to_first_sources(edit network, group) }
     proof one_line_is_fair(network, group, low, line)
     return none
   }

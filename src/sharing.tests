@@ -1,3 +1,5 @@
+import ./rationing { Need }
+
 // An empty tank of 9,000 liters for 20 residents.
 const dry = Need { held: 0, room: 9_000, residents: 20 }
 

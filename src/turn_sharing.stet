@@ -4,6 +4,7 @@
 // get to some of them. So one that sits out only holds up those who'd come in for the same water.
 // How much a building draws on each source is left to src/parts.stet to put right.
 import ./flow { Link, Member, Short }
+import ./phases { Phase }
 import ./rationing { Need }
 import ./sharing
 import ./tank { Liters }
@@ -11,7 +12,7 @@ import ./turns { Claimant, Entry, Turn }
 
 // Returns the members, drawing what they're due of the `spare` water on top of what they drew. They
 // are in the order of the queue.
-pub fn share(members: [Member], waits: [Turn], spare: [Size], moves_back: Bool) -> List<Member> {
+pub fn share(members: [Member], waits: [Turn], spare: [Size], phase: Phase) -> List<Member> {
   var shared = copy members
   everyone = List.filled_by(members.size, at => {
     Member { need, links } = members[at]
@@ -24,7 +25,7 @@ pub fn share(members: [Member], waits: [Turn], spare: [Size], moves_back: Bool) 
     Entrant.of(at, Claimant.of(need, waits[at], at).after(members[at].drawn()), rest)
   })
 
-  settle(edit shared, everyone, spare, moves_back)
+  settle(edit shared, everyone, spare, phase)
   shared
 }
 
@@ -36,7 +37,7 @@ fn Entrant.of(at: Size, claimant: Claimant, take links: List<Link>) -> Entrant {
 }
 
 // allow(may-not-terminate): one part has fewer sources, and the other fewer members
-fn settle(edit shared: List<Member>, take group: List<Entrant>, water: [Size], moves_back: Bool) {
+fn settle(edit shared: List<Member>, take group: List<Entrant>, water: [Size], phase: Phase) {
   group.retain(each => each.claimant.need.room > 0)
   if group.is_empty() { return }
 
@@ -45,7 +46,7 @@ fn settle(edit shared: List<Member>, take group: List<Entrant>, water: [Size], m
     for link in each.links { own[link.source] = water[link.source] }
   }
 
-  (drawn, short) = draw_by_one_turn(group, own, moves_back)
+  (drawn, short) = draw_by_one_turn(group, own, phase)
   var lower = List<Entrant>(), higher = List<Entrant>()
   is_split = short.members.has(true)
   for at, member in drawn {
@@ -69,22 +70,22 @@ fn settle(edit shared: List<Member>, take group: List<Entrant>, water: [Size], m
     if not links.is_empty() { lower.push(Entrant.of(position, claimant, links)) }
   }
 
-  settle(edit shared, lower, own, moves_back)
-  settle(edit shared, higher, own, moves_back)
+  settle(edit shared, lower, own, phase)
+  settle(edit shared, higher, own, phase)
 }
 
 // Draws the shares that the group would have if its water were all in one place. If any are short
 // of water, that's where the group has to be split, and what they draw is only a trial.
-fn draw_by_one_turn(group: [Entrant], water: [Size], moves_back: Bool) -> (List<Member>, Short) {
+fn draw_by_one_turn(group: [Entrant], water: [Size], phase: Phase) -> (List<Member>, Short) {
   (claimants, pool) = (group.map(each => each.claimant), water.sum())
   shares = turns.ration(claimants, pool)
   is_enough = every at, share in shares { share == claimants[at].need.room }
-  (drawn, short) = draw(group, shares, water, moves_back and is_enough)
+  (drawn, short) = draw(group, shares, water, moves_back: phase is :early and is_enough)
   if short.members.has(true) { return (drawn, short) }
 
   // Some of the sources may have enough for those who come after the first that sits out.
   out = turns.first_out(claimants, pool) else return (drawn, short)
-  (tried, spent) = draw(group, claimants.map(each => each.share_by(out)), water, false)
+  (tried, spent) = draw(group, claimants.map(each => each.share_by(out)), water)
   has_more = any source, liters in water { liters > 0 and not spent.sources[source] }
   if has_more { (tried, spent) } else { (drawn, short) }
 }
@@ -93,7 +94,7 @@ fn draw(
   group: [Entrant],
   shares: [Liters],
   water: [Size],
-  moves_back: Bool,
+  moves_back: Bool = false,
 ) -> (List<Member>, Short) {
   members = List.filled_by(group.size, at => Member {
     need: Need { ..group[at].claimant.need, room: shares[at] },
@@ -133,7 +134,7 @@ fn find_closes(
   // The group has to be split if just some of its sources are short, at the last turn that its
   // water covers or at the first that it doesn't.
   for entry in entries[max(covered - 1, 0)..].first_items(2) {
-    (_, short) = draw(group, group.map(each => each.claimant.share_by(entry)), water, false)
+    (_, short) = draw(group, group.map(each => each.claimant.share_by(entry)), water)
     if not short.sources.has(true) { continue }
     if own.all(source => short.sources[source]) {
       for source in own { closes[source] = entry }
