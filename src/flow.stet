@@ -376,14 +376,14 @@ fn Network.pull(edit self, at: Size, line: Line, group: Group, edit search: Sear
     if want <= 0 { return }
     Link { source, limit, liters, .. } = @members[at].links[place]
     if not search.is_at(source, 0) { continue }
-    @make_spare(source, min(want, limit - liters), line, group, edit search)
+    @move_liters_off(source, min(want, limit - liters), line, group, edit search)
     want -= @draw(at, place, want, line, group)
   }
 }
 
 // Moves members off a source until it has `liters` to spare, or has no exits left.
 // allow(may-not-terminate): each call is for a deeper source
-fn Network.make_spare(
+fn Network.move_liters_off(
   edit self,
   source: Size,
   liters: Int,
@@ -405,7 +405,7 @@ fn Network.make_spare(
       if not search.is_at(next.source, search.depths[source] + 1) { continue }
       movable = @members[at].links[from].movable(search.keeps_booked)
       most = min(min(liters - @spare[source], movable), next.limit - next.liters)
-      @make_spare(next.source, most, line, group, edit search)
+      @move_liters_off(next.source, most, line, group, edit search)
       _ = @move(at, from, to, most, line, group)
     }
 

@@ -195,7 +195,7 @@ fn Parts.make_way(
     part = if liters - least < @waits[at].smallest { liters } else { least }
     var may_try = copy may_make_way
     link = @link(at, place)
-    if @make_spare(link.source, part - link.liters, edit may_try)
+    if @move_parts_off(link.source, part - link.liters, edit may_try)
         and @draw_whole(at, places, liters) {
       return true
     }
@@ -207,7 +207,7 @@ fn Parts.make_way(
 // Moves members off a source until it has `liters` to spare, and returns whether it does. Each
 // keeps all of its water, in parts that aren't too small.
 // allow(may-not-terminate): each call leaves one source fewer to try
-fn Parts.make_spare(edit self, source: Size, liters: Int, edit may_try: List<Bool>) -> Bool {
+fn Parts.move_parts_off(edit self, source: Size, liters: Int, edit may_try: List<Bool>) -> Bool {
   if @spare[source] >= liters or not may_try[source] { return @spare[source] >= liters }
 
   may_try[source] = false
@@ -218,7 +218,7 @@ fn Parts.make_spare(edit self, source: Size, liters: Int, edit may_try: List<Boo
       moved = @least_move(at, from, to, lacking) else continue
 
       // Making way at the next source may move this member too.
-      if @make_spare(@link(at, to).source, moved, edit may_try)
+      if @move_parts_off(@link(at, to).source, moved, edit may_try)
           and @least_move(at, from, to, lacking) == moved {
         @set(at, from, @link(at, from).liters - moved)
         @set(at, to, @link(at, to).liters + moved)

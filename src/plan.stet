@@ -1,4 +1,34 @@
 // A day at every filling point: the water is rationed, and the shares are packed into loads.
+//
+// This is the top of the planner, which sees no stored rows. src/booking.stet gives it each filling
+// point as a source and each building as an applicant, and stores the loads that it returns.
+//
+//   plan               picks the best of up to four plans, which differ in whether loads are
+//                      spread, and whether those who have a choice give way
+//     catchment        finds the sources in each applicant's reach
+//     schedule         plans it one way, by repeating these steps in rounds (see phases)
+//       kept_stops     1. works out the most that the last round's kept stops could bring
+//       sharing        2. with no setting, shares all of the water toward equal days
+//         flow              gets the shares from the sources that each applicant may draw on
+//       parts          2. with a setting, shares it so that no source's part is too small
+//         seats             first decides whose turn has come, until any stops are kept
+//         turn_sharing      then shares by turns, as if parts could be any size, by way of flow
+//       kept_stops     3. refills the kept stops from the shares
+//       loads          4. packs the rest into new loads. If tankers run out of time, their stops
+//                         are kept, and there's another round
+//       passing_over   5. if not, caps any load that breaks rule 10, which takes another round too
+//     moves            moves loads to free trips for dry buildings (rule 15), and schedules again
+//     outcomes         says what each applicant lacks, and why
+//
+// Under all of these, rationing and turns say how one pool of water is shared.
+//
+// Three functions make room at a source by moving others off it, and none can do another's job:
+// - `Network.move_liters_off` may move any number of liters, so it can always find the most room
+//   that there is. The proofs of rules 4 and 8 rest on that.
+// - `Parts.move_parts_off` may leave no part too small, so it can only try some moves, and may
+//   miss.
+// - `Seating.try_moving_seats_off` moves whole seats, and only on trial. Rule 3 needs each source's
+//   offer to be known before the next building comes.
 part proofs/plan
 
 import ./address { Position }

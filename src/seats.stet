@@ -97,7 +97,7 @@ fn Seating.still_offers(self, source: Size) -> Bool {
 fn Seating.best_offer(self, source: Size) -> Offer {
   liters = @offers[source].liters
   var trial = Trial { spare: copy @spare, is_tried: List.filled(@spare.size, false) }
-  _ = @make_room(source, liters, edit trial)
+  _ = @try_moving_seats_off(source, liters, edit trial)
   if trial.spare[source] <= @spare[source] { return Offer { liters: min(liters, @spare[source]) } }
   Offer { liters: min(liters, trial.spare[source]), moves: trial.moves }
 }
@@ -107,7 +107,7 @@ data Trial { spare: List<Size>, is_tried: List<Bool>, moves: List<Move> = [] }
 
 // Moves seats off a source until it has `liters` to spare, and returns whether it does.
 // allow(may-not-terminate): each call leaves one source fewer to try
-fn Seating.make_room(self, source: Size, liters: Int, edit trial: Trial) -> Bool {
+fn Seating.try_moving_seats_off(self, source: Size, liters: Int, edit trial: Trial) -> Bool {
   if trial.spare[source] >= liters { return true }
   if trial.is_tried[source] { return false }
 
@@ -115,7 +115,7 @@ fn Seating.make_room(self, source: Size, liters: Int, edit trial: Trial) -> Bool
   for member in @seated[source] {
     size = @sizes[member]
     for to in @open[member] {
-      if to == source or not @make_room(to, size, edit trial) { continue }
+      if to == source or not @try_moving_seats_off(to, size, edit trial) { continue }
       trial.spare[source] += size
       trial.spare[to] -= size
       trial.moves.push(Move { member, from: source, to })
