@@ -17,9 +17,9 @@ import ./state { LastBooking, State, Tanker }
 import ./tank { Liters, room_only_grows }
 import ./trip { Stop, Trip, total_liters }
 import ./valid {
-  Tally, are_distinct, drawn, fits_but, fits_tanker, has_only_changed, has_sound_trips, is_awaited,
-  is_booked, is_need, is_sound, is_valid, is_wanted, left_by_cuts, load_of, takes_turns, tallied,
-  unexplained, water_left,
+  Tally, are_distinct, drawn, fits_but, fits_tanker, has_no_overlap, has_only_changed,
+  has_sound_trips, is_awaited, is_booked, is_need, is_sound, is_valid, is_wanted, left_by_cuts,
+  load_of, tallied, unexplained, water_left,
 }
 
 // Books the current day afresh, in place of every trip that hasn't been sent.
@@ -91,13 +91,14 @@ spec fn books_no_trickle(state: State, was: State, day: Date) -> Bool {
 }
 
 // What a day is planned from. `buildings` has the id of each applicant, `points` that of each
-// source, and `fleets` each source's tankers. Those that are `too_full` wait, with this room.
+// source, and `fleets` each source's tankers. Those that are `deferred` have too little
+// room to be booked, and are cut by that room, as `nearly_full` or `too_small`.
 pub data Booking {
   day: Date,
   start: Moment,
   buildings: List<Text>,
   applicants: List<Applicant>,
-  too_full: List<(Text, Liters, Reason)>,
+  deferred: List<(Text, Liters, Reason)>,
   points: List<Text>,
   fleets: List<List<(Text, Tanker)>>,
   sources: List<Source>,
@@ -126,7 +127,7 @@ pub fn Booking.of(state: State, now: Moment) -> Booking {
   (day, start) = (calendar.current_day(now), calendar.next_start(now))
   var buildings = List<Text>()
   var applicants = List<Applicant>()
-  var too_full = List<(Text, Liters, Reason)>()
+  var deferred = List<(Text, Liters, Reason)>()
   waiting = queue.in_order(state, start)
   for done, id in waiting {
     invariant buildings.size == applicants.size
@@ -134,7 +135,7 @@ pub fn Booking.of(state: State, now: Moment) -> Booking {
       and every one in buildings { waiting[..done].has(one) }
     invariant if is_valid(state) { are_applicants(state, buildings, applicants, start) }
     invariant if is_valid(state) {
-      every one in waiting[..done] { is_listed(state, one, start, buildings, too_full) }
+      every one in waiting[..done] { is_listed(state, one, start, buildings, deferred) }
     }
 
     if is_covered(state, id, now) { continue }
@@ -146,7 +147,7 @@ pub fn Booking.of(state: State, now: Moment) -> Booking {
         :too_small(turn.smallest)
       }
 
-      too_full.push((id, need.room, reason))
+      deferred.push((id, need.room, reason))
       continue
     }
 
@@ -164,7 +165,7 @@ pub fn Booking.of(state: State, now: Moment) -> Booking {
   points = state.filling_points.all().keys()
   fleets = points.map(point => state.tankers_in_service(point))
   sources = List.filled_by(points.size, at => source_at(state, day, points[at], fleets[at], start))
-  Booking { day, start, buildings, applicants, too_full, points, fleets, sources }
+  Booking { day, start, buildings, applicants, deferred, points, fleets, sources }
 }
 
 pub spec fn Booking.is_whole(self) -> Bool {
@@ -187,7 +188,7 @@ spec fn Booking.describes(self, state: State) -> Bool {
 
 spec fn Booking.leaves_nobody_out(self, state: State) -> Bool {
   every id: Text {
-    state.requests.row(id) is none or is_listed(state, id, @start, @buildings, @too_full)
+    state.requests.row(id) is none or is_listed(state, id, @start, @buildings, @deferred)
   }
 }
 
@@ -198,10 +199,10 @@ spec fn is_listed(
   id: Text,
   start: Moment,
   buildings: [Text],
-  too_full: [(Text, Liters, Reason)],
+  deferred: [(Text, Liters, Reason)],
 ) -> Bool {
   buildings.has(id)
-    or ((any each in too_full { each.0 == id })
+    or ((any each in deferred { each.0 == id })
       and state.buildings.row(id) is some(row)
       and (valid.held(state, id, start) * 10 > row.tank.size * 9
         or row.tank.size - valid.held(state, id, start) < valid.smallest(state, id)))
@@ -301,10 +302,10 @@ fn Booking.open_allotments(self, edit state: State, now: Moment) {
   proved require @is_whole()
   claim identical(state, State { ..old state, allotments: state.allotments })
   claim if has_sound_trips(state) {
-    @has_opened(state, old state, @too_full.size, @buildings.size)
+    @has_opened(state, old state, @deferred.size, @buildings.size)
   }
 
-  for done, (id, room, reason) in @too_full {
+  for done, (id, room, reason) in @deferred {
     invariant if has_sound_trips(state) { @has_opened(state, old state, done, 0) }
 
     open_allotment(edit state, @day, id, room)
@@ -312,7 +313,7 @@ fn Booking.open_allotments(self, edit state: State, now: Moment) {
   }
 
   for at, id in @buildings {
-    invariant if has_sound_trips(state) { @has_opened(state, old state, @too_full.size, at) }
+    invariant if has_sound_trips(state) { @has_opened(state, old state, @deferred.size, at) }
 
     open_allotment(edit state, @day, id, @applicants[at].need.room)
   }

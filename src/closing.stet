@@ -43,7 +43,7 @@ pub fn is_left_short(state: State, visit: Visit, time: Moment, now: Moment) -> B
   if state.need(id, time).is_nearly_full() {
     allotment.cuts.any(cut => cut.reason is not :less_room)
   } else {
-    allotment.may_be_too_small or not allotment.cuts.is_empty()
+    allotment.is_in_doubt or not allotment.cuts.is_empty()
   }
 }
 
@@ -82,7 +82,7 @@ fn doubt_last_booking(edit state: State, visit: Visit, now: Moment) {
   claim has_only_doubted(state, old state)
 
   (day, id) = (last_booked_day(state, visit, now), visit.stop.building)
-  state.allotments.put((day, id), Allotment { ..state.allotment(day, id), may_be_too_small: true })
+  state.allotments.put((day, id), Allotment { ..state.allotment(day, id), is_in_doubt: true })
 }
 
 // The day of the last booking that considered the visit's building. It's the visit's own, unless

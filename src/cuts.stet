@@ -6,11 +6,10 @@ import ./tank { Days, Liters, TankSize }
 import ./turns { Turn }
 
 // `wanted` is what would have filled the tank. What the cuts leave of it is on that day's trips.
-// It `may_be_too_small` if it counted on an earlier day's load that has been cut since, or on an
-// estimate that a report has put in doubt.
-pub data Allotment { wanted: Size = 0, cuts: List<Cut> = [], may_be_too_small: Bool = false }
+// It `is_in_doubt` if it may have been too little, for one of the reasons in src/closing.stet.
+pub data Allotment { wanted: Size = 0, cuts: List<Cut> = [], is_in_doubt: Bool = false }
 
-pub Allotment is store.Row { may_be_too_small as "has_lost_earlier_water" }
+pub Allotment is store.Row { is_in_doubt as "has_lost_earlier_water" }
 
 pub data Cut { at: Moment, liters: Size, reason: Reason }
 
@@ -80,8 +79,8 @@ pub fn Allotment.add(edit self, take cut: Cut) {
   }
 }
 
-// Takes back up to `most` liters of the cuts for lack of room, and returns how many.
-pub fn Allotment.take_back(edit self, most: Size) -> Size {
+// Undoes up to `most` liters of the cuts for lack of room, and returns how many.
+pub fn Allotment.undo_room_cuts(edit self, most: Size) -> Size {
   claim result <= most and @wanted == old @wanted
   claim @cuts.sum(each => each.liters) == (old @cuts).sum(each => each.liters) - result
 

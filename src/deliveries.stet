@@ -21,7 +21,7 @@ pub fn record_delivery(edit state: State, visit: Visit, liters: Liters, time: Mo
   mark_delivered(edit state, visit, liters)
   proof cuts_keep_it_valid(state, old state, :nothing)
   prove if is_due { is_valid(state) }
-  if liters > visit.stop.liters { take_back_cut(edit state, visit, liters - visit.stop.liters) }
+  if liters > visit.stop.liters { credit_extra(edit state, visit, liters - visit.stop.liters) }
 
   id = visit.stop.building
   if liters > 0 {
@@ -55,13 +55,13 @@ fn raise_estimate(edit state: State, id: Str, inflow: Inflow) {
 
 // The tank took `extra` liters more than its stop was left with, so it did have room for those. A
 // report that already includes the delivery makes it look as if it hadn't.
-fn take_back_cut(edit state: State, visit: Visit, extra: Liters) {
+fn credit_extra(edit state: State, visit: Visit, extra: Liters) {
   claim if is_valid(old state) { is_revised(state, old state) }
 
   id = visit.stop.building
   var trip = state.trip(visit.trip), allotment = state.allotment(trip.day, id)
   spec cut = trip
-  liters = allotment.take_back(extra)
+  liters = allotment.undo_room_cuts(extra)
   trip.restore_stop(id, liters)
   spec restored = trip
   state.allotments.put((trip.day, id), allotment)

@@ -160,11 +160,13 @@ fn fall_reasons(
   water = state.water_left(day, point)
   shortage = PointShortage(state.filling_point(point).name, water, days, is_trickle: false)
 
-  waits = buildings.map(id => queue.turn(state, id, day))
-  shown = everyone.map(at => waits[at].line_shown(needs[at], shares[at])).max() else 0
+  own_turns = buildings.map(id => queue.turn(state, id, day))
+  shown = everyone.map(at => own_turns[at].line_shown(needs[at], shares[at])).max() else 0
   line = max(shown, highest_line(needs, water))
   everyone.map(at => {
-    if shares[at] == 0 and waits[at].holds_back(needs[at], line) { return :waiting_turn(waits[at]) }
+    if shares[at] == 0 and own_turns[at].holds_back(needs[at], line) {
+      return :waiting_turn(own_turns[at])
+    }
 
     elsewhere = state.unsent_elsewhere(buildings[at], point)
     shortage.reason(state.need(buildings[at], start), kept[at] + elsewhere, elsewhere)

@@ -79,7 +79,7 @@ pub spec fn all_fit(loads: [Load], vehicles: [Vehicle], sites: [Site]) -> Bool {
 }
 
 // No load starts until its tanker is free, and is back from the earlier ones.
-pub spec fn take_turns(loads: [Load], vehicles: [Vehicle]) -> Bool {
+pub spec fn are_in_sequence(loads: [Load], vehicles: [Vehicle]) -> Bool {
   every at, load in loads {
     load.vehicle < vehicles.size
       and vehicles[load.vehicle].free_at <= load.starts <= load.returns
@@ -113,13 +113,13 @@ pub fn retime(
   position: fn(Size) -> Position,
 ) {
   proved require every load in loads { load.vehicle < vehicles.size }
-  claim take_turns(loads, vehicles)
+  claim are_in_sequence(loads, vehicles)
   claim loads.size == (old loads).size
     and every at, load in loads { load.is_retimed((old loads)[at]) }
 
   var free_at = vehicles.map(vehicle => vehicle.free_at)
   for at in 0..loads.size {
-    invariant take_turns(loads[..at], vehicles) and are_free_at(free_at, vehicles, loads[..at])
+    invariant are_in_sequence(loads[..at], vehicles) and are_free_at(free_at, vehicles, loads[..at])
 
     edit load = loads[at]
     load.time(source, free_at[load.vehicle], position)
@@ -184,7 +184,7 @@ pub fn pack(
     smallest: order.smallest,
   }))
 
-  claim take_turns(result.loads, vehicles)
+  claim are_in_sequence(result.loads, vehicles)
   claim total_on(result.loads) + result.left.sum() == orders.sum(order => order.liters)
   claim result.left.size == orders.size
   claim every i, order in orders {
@@ -196,7 +196,7 @@ pub fn pack(
   var waiting =
     List.filled_by(orders.size, at => waiter(orders, left, at)).filter(each => left[each.order] > 0)
   while waiting.find_min_by(each => each.rank) is some(neediest) {
-    invariant take_turns(loads, vehicles) and are_free_at(free_at, vehicles, loads)
+    invariant are_in_sequence(loads, vehicles) and are_free_at(free_at, vehicles, loads)
     invariant total_on(loads) + left.sum() == orders.sum(order => order.liters)
 
     first = waiting[neediest]
@@ -288,8 +288,9 @@ fn choose_vehicle(
 }
 
 // Fills one tanker for the neediest of `nearby`, once it has been spread among any `peers`. Returns
-// its drops and when it's back at the source. If tankers are short, this may be an order's last
-// load, so it brings all that it can. Otherwise it leaves enough of each for another stop.
+// its drops and when it's back at the source. A load that `spreads` may be an order's last, since
+// tankers are short, so it brings all that it can. Otherwise it leaves enough of each for another
+// stop.
 fn fill(
   source: Position,
   vehicle: Vehicle,
@@ -298,7 +299,7 @@ fn fill(
   peers: [Waiter],
   edit left: List<Liters>,
   closes: Moment,
-  is_short: Bool,
+  spreads: Bool,
 ) -> (List<Drop>, Moment) {
   claim result.0.sum(drop => drop.liters) <= vehicle.capacity
   claim left.size == old left.size
@@ -324,8 +325,8 @@ fn fill(
 
   route.add_stops(orders, peers, edit left, :three_days)
   route.share_spare(orders, edit left)
-  route.add_stops(orders, nearby, edit left, :whole_order, leaves_enough: not is_short)
-  if not is_short { route.leave_enough(orders, edit left) }
+  route.add_stops(orders, nearby, edit left, :whole_order, leaves_enough: not spreads)
+  if not spreads { route.leave_enough(orders, edit left) }
   (route.drops, route.leaves + travel_time(route.here, source))
 }
 

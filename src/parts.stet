@@ -20,7 +20,7 @@ import ./turns { Claimant, Entry, Turn }
 // kept stops allow.
 pub fn share(
   members: [Member],
-  waits: [Turn],
+  member_turns: [Turn],
   kept: [Map<Size, Sizes>],
   water: [Size],
   phase: Phase,
@@ -28,7 +28,7 @@ pub fn share(
   proved require are_undrawn(members, water)
   claim are_within(result.0, members, water)
 
-  var parts = Parts.new(members, waits, kept, water)
+  var parts = Parts.new(members, member_turns, kept, water)
   for source, stops in kept {
     for at, sizes in stops {
       if sizes.pinned > 0 {
@@ -41,7 +41,7 @@ pub fn share(
     if parts.sits_out(at) { Member { ..members[at], links: [] } } else { parts.members[at] }
   })
 
-  shared = turn_sharing.share(entrants, waits, parts.spare, phase)
+  shared = turn_sharing.share(entrants, member_turns, parts.spare, phase)
   for at, member in shared {
     for place, link in member.links {
       if link.liters > 0 {
@@ -89,7 +89,7 @@ type Parts {
   members: List<Member>,
   drawn: List<Int>,
   spare: List<Size>,
-  waits: [Turn],
+  member_turns: [Turn],
   entries: List<Entry>,
   kept: [Map<Size, Sizes>],
   linked: List<List<(Size, Size)>>,
@@ -108,7 +108,12 @@ type Parts {
       spare + @members.sum(member => member.from(source)) == @water[source]
     }
 
-fn Parts.new(members: [Member], waits: [Turn], kept: [Map<Size, Sizes>], water: [Size]) -> Parts {
+fn Parts.new(
+  members: [Member],
+  member_turns: [Turn],
+  kept: [Map<Size, Sizes>],
+  water: [Size],
+) -> Parts {
   proved require are_undrawn(members, water)
   claim result.given == members and result.water == water
 
@@ -117,22 +122,23 @@ fn Parts.new(members: [Member], waits: [Turn], kept: [Map<Size, Sizes>], water: 
     for place, link in member.links { linked[link.source].push((at, place)) }
   }
 
-  setting = waits.map(turn => turn.smallest).max() else 0
+  setting = member_turns.map(turn => turn.smallest).max() else 0
   drawn = members.map(member => member.drawn())
-  entries = List.filled_by(members.size, at => Claimant.of(members[at].need, waits[at], at).entry)
+  entries =
+    List.filled_by(members.size, at => Claimant.of(members[at].need, member_turns[at], at).entry)
   Parts {
     given: members,
     water,
     members: copy members,
     drawn,
     spare: copy water,
-    waits,
+    member_turns,
     entries,
     kept,
     linked,
     setting,
     seats: if kept.all(stops => stops.is_empty()) {
-      some(seats.assign(members, waits, water))
+      some(seats.assign(members, member_turns, water))
     } else {
       none
     },
@@ -149,7 +155,7 @@ fn Parts.is_owed(self, at: Size, source: Size) -> Bool {
 fn Parts.link(self, at: Size, place: Size) -> Link { @members[at].links[place] }
 
 fn Parts.sizes(self, at: Size, place: Size) -> Sizes {
-  @kept[@link(at, place).source].get(at) else Sizes.of_new_stops(@waits[at].smallest)
+  @kept[@link(at, place).source].get(at) else Sizes.of_new_stops(@member_turns[at].smallest)
 }
 
 fn Parts.set(edit self, at: Size, place: Size, liters: Liters) {
@@ -192,7 +198,7 @@ fn Parts.make_way(
   lacking = liters - parts.sum(part => Int(part))
   for place in places {
     least = max(parts[place] + lacking, @sizes(at, place).least)
-    part = if liters - least < @waits[at].smallest { liters } else { least }
+    part = if liters - least < @member_turns[at].smallest { liters } else { least }
     var may_try = copy may_make_way
     link = @link(at, place)
     if @move_parts_off(link.source, part - link.liters, edit may_try)
@@ -247,7 +253,7 @@ fn Parts.least_move(self, at: Size, from: Size, to: Size, liters: Int) -> Int? {
 fn Parts.draw_whole(edit self, at: Size, places: [Size], liters: Int) -> Bool {
   var rest = liters - places.sum(place => @sizes(at, place).pinned), parts = List<Liters>()
   for place in places {
-    (link, sizes, smallest) = (@link(at, place), @sizes(at, place), @waits[at].smallest)
+    (link, sizes, smallest) = (@link(at, place), @sizes(at, place), @member_turns[at].smallest)
     rest += sizes.pinned
     var part = sizes.round_down(min(rest, min(link.limit, link.liters + @spare[link.source])))
     if 0 < rest - part < smallest { part = sizes.round_down(max(rest - smallest, sizes.pinned)) }
@@ -321,7 +327,7 @@ fn Parts.is_unfair(self, source: Size) -> Bool {
   for (at, place) in @linked[source] {
     (need, drawn, link) = (@members[at].need, @drawn[at], @link(at, place))
     if drawn < need.room { cut_count += 1 }
-    if link.limit == need.room and drawn + @waits[at].smallest <= need.room {
+    if link.limit == need.room and drawn + @member_turns[at].smallest <= need.room {
       lowest = min(lowest, supply_rank(need.held + drawn + 2 * @setting + 1, need.residents))
     }
 
@@ -368,7 +374,7 @@ fn Parts.claims(self, at: Size, place: Size, had: Liters, keeps_pins: Bool) -> L
   } else if keeps_pins and @is_owed(at, @link(at, place).source) {
     Claimant { need, least: sizes.least, entry: (0, at) }
   } else if elsewhere == 0 {
-    Claimant.of(need, @waits[at], at)
+    Claimant.of(need, @member_turns[at], at)
   } else {
     Claimant {
       need,

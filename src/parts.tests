@@ -9,10 +9,10 @@ fn on(sources: [Size], room: Liters = 6_000) -> Member {
 // The liters that each gets from each source, with a smallest delivery of 1,000. The first source
 // has these `kept` stops.
 fn parts_of(water: List<Size>, members: [Member], kept: [(Size, Sizes)] = []) -> List<List<Int>> {
-  waits = List.filled(members.size, Turn { smallest: 1_000 })
+  member_turns = List.filled(members.size, Turn { smallest: 1_000 })
   var sizes = List.filled(water.size, Map<Size, Sizes>())
   sizes[0] = Map.of_pairs(kept)
-  (grants, is_fair) = share(members, waits, sizes, water, :early)
+  (grants, is_fair) = share(members, member_turns, sizes, water, :early)
   expect is_fair
   List.filled_by(members.size, at => grants.map(each => Int(each.get(at) else 0)))
 }

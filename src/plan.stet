@@ -34,7 +34,7 @@ part proofs/plan
 import ./address { Position }
 import ./catchment
 import ./loads {
-  Load, Site, Vehicle, all_fit, carried_for, fits_lane, last_start, take_turns, total_on,
+  Load, Site, Vehicle, all_fit, are_in_sequence, carried_for, fits_lane, last_start, total_on,
 }
 import ./moves
 import ./outcomes { Outcome }
@@ -77,7 +77,7 @@ pub data Source {
 
 // What's left of a source's water and of its tankers' time, once they've made these loads.
 pub fn Source.after(self, loads: [Load]) -> Source {
-  proved require total_on(loads) <= @water and take_turns(loads, @vehicles)
+  proved require total_on(loads) <= @water and are_in_sequence(loads, @vehicles)
   claim result.is_after(self, loads)
 
   var left = Source { ..self, water: @water - loads.sum(load => load.liters()) }
@@ -222,7 +222,9 @@ pub spec fn carried_in_all(timetable: [List<Load>], applicant: Int) -> Int {
 
 // The source has the water for these loads, and its tankers can make them.
 pub spec fn Source.can_carry(self, loads: [Load], sites: [Site]) -> Bool {
-  total_on(loads) <= @water and all_fit(loads, @vehicles, sites) and take_turns(loads, @vehicles)
+  total_on(loads) <= @water
+    and all_fit(loads, @vehicles, sites)
+    and are_in_sequence(loads, @vehicles)
 }
 
 // No source is overdrawn, and no tank gets more than its room from all of them.

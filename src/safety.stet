@@ -10,7 +10,7 @@ import ./valid { Tally, is_valid, tallied }
 pub fn guard_bookings(before: State, after: State, edit tx: Tx) {
   kept = check(before, after)
   tx.guard_rule("a trip fits its tanker", kept.loads)
-  tx.guard_rule("a tanker has one trip at a time", kept.turns)
+  tx.guard_rule("a tanker has one trip at a time", kept.times)
   tx.guard_rule("deliveries fit the tank", kept.room)
   tx.guard_rule("a tanker fits the lane", kept.lanes)
   tx.guard_rule("bookings fit the allowance", kept.water)
@@ -46,18 +46,18 @@ fn stops_are_large_enough(state: State, trip: Trip, was: Trip?) -> Bool {
 }
 
 // Whether a change has kept each of the rules.
-data Kept { loads: Bool, turns: Bool, room: Bool, lanes: Bool, water: Bool, cuts: Bool }
+data Kept { loads: Bool, times: Bool, room: Bool, lanes: Bool, water: Bool, cuts: Bool }
 
 fn check(before: State, after: State) -> Kept {
   // So no change that keeps the State valid is refused.
   claim if is_valid(after) {
-    result == Kept { loads: true, turns: true, room: true, lanes: true, water: true, cuts: true }
+    result == Kept { loads: true, times: true, room: true, lanes: true, water: true, cuts: true }
   }
 
   Touched { buildings, building_days, point_days, tankers } = touched_by_change(before, after)
   Kept {
     loads: tankers.all(id => loads_fit(after, id)),
-    turns: tankers.all(id => trips_are_apart(after, id)),
+    times: tankers.all(id => trips_are_apart(after, id)),
     room: buildings.all(id => deliveries_fit(after, id)),
     lanes: buildings.all(id => tankers_fit(after, id)),
     water: point_days.all(((day, id)) => water_suffices(after, day, id)),

@@ -9,8 +9,8 @@ part proofs/schedule
 import ./flow { Link, Member }
 import ./kept_stops
 import ./loads {
-  Drop, Load, Order, Site, all_fit, are_distinct, carried_for, fits_lane, is_enough, liters_for,
-  pack, take_turns, total_on,
+  Drop, Load, Order, Site, all_fit, are_distinct, are_in_sequence, carried_for, fits_lane,
+  is_enough, liters_for, pack, total_on,
 }
 import ./outcomes
 import ./parts
@@ -217,12 +217,12 @@ fn share(
   water = sources.map(source => source.water)
   if not has_turns(applicants) { return (sharing.share(members, water, phase), true) }
 
-  waits = applicants.map(each => each.turn)
+  member_turns = applicants.map(each => each.turn)
   kept = List.filled_by(
     sources.size,
     at => kept_stops.sizes(sources[at], applicants, fullest[at], phase),
   )
-  parts.share(members, waits, kept, water, phase)
+  parts.share(members, member_turns, kept, water, phase)
 }
 
 // Ends a round in which some were stranded, by keeping the loads of the tankers that ran out of
@@ -515,7 +515,7 @@ fn refill(
   proved require all_fit(fullest, source.vehicles, sites_of(applicants))
   proved require every at, _ in due { at < applicants.size }
   claim all_fit(result, source.vehicles, sites_of(applicants))
-    and take_turns(result, source.vehicles)
+    and are_in_sequence(result, source.vehicles)
   claim takes_from(result, old due, due) and every at, _ in due { at < applicants.size }
 
   var refilled = List<Load>()

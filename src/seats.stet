@@ -10,8 +10,9 @@ import ./turn_sharing
 import ./turns { Claimant, Turn }
 
 // Returns the source of each member's seat, which is none if it sits out.
-pub fn assign(members: [Member], waits: [Turn], water: [Size]) -> List<Size?> {
-  claimants = List.filled_by(members.size, at => Claimant.of(members[at].need, waits[at], at))
+pub fn assign(members: [Member], member_turns: [Turn], water: [Size]) -> List<Size?> {
+  claimants =
+    List.filled_by(members.size, at => Claimant.of(members[at].need, member_turns[at], at))
   open = turn_sharing.open_sources(members, claimants, water)
   largest = claimants.map(each => Int(each.least)).max() else 0
   var seating = Seating {

@@ -12,7 +12,7 @@ import ./turns { Claimant, Entry, Turn }
 
 // Returns the members, drawing what they're due of the `spare` water on top of what they drew. They
 // are in the order of the queue.
-pub fn share(members: [Member], waits: [Turn], spare: [Size], phase: Phase) -> List<Member> {
+pub fn share(members: [Member], member_turns: [Turn], spare: [Size], phase: Phase) -> List<Member> {
   var shared = copy members
   everyone = List.filled_by(members.size, at => {
     Member { need, links } = members[at]
@@ -22,7 +22,7 @@ pub fn share(members: [Member], waits: [Turn], spare: [Size], phase: Phase) -> L
       booked: max(link.booked - link.liters, 0),
     })
 
-    Entrant.of(at, Claimant.of(need, waits[at], at).after(members[at].drawn()), rest)
+    Entrant.of(at, Claimant.of(need, member_turns[at], at).after(members[at].drawn()), rest)
   })
 
   settle(edit shared, everyone, spare, phase)

@@ -8,8 +8,8 @@ fn on(sources: [Size], need: Need = dry) -> Member {
 
 // The liters that each gets in all, with a setting of 1,000.
 fn totals(water: List<Size>, members: [Member]) -> List<Int> {
-  waits = members.map(each => Turn { smallest: min(135 * each.need.residents, 1_000) })
-  share(members, waits, water, :early).map(each => each.drawn())
+  member_turns = members.map(each => Turn { smallest: min(135 * each.need.residents, 1_000) })
+  share(members, member_turns, water, :early).map(each => each.drawn())
 }
 
 test "buildings take turns at the water of all of the sources in reach" {

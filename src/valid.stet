@@ -35,7 +35,7 @@ pub spec fn is_valid_but(state: State, edited: Edited) -> Bool {
 
 pub spec fn fits_but(state: State, edited: Edited) -> Bool {
   has_sound_trips(state)
-    and takes_turns(state)
+    and has_no_overlap(state)
     and (every id: Text {
       if state.trips.row(id) is some(trip) {
         is_wanted(state, trip)
@@ -147,7 +147,7 @@ pub spec fn books_no_small_stop(state: State) -> Bool {
 }
 
 // Rule 7: a tanker's unsent trips don't overlap.
-pub spec fn takes_turns(state: State) -> Bool {
+pub spec fn has_no_overlap(state: State) -> Bool {
   every one: Text {
     every other: Text {
       if one != other
@@ -349,6 +349,11 @@ pub spec fn is_cut_from(state: State, was: State) -> Bool {
     }
 }
 
+// Some stops have been cut or made, each cut is explained, and nothing else has changed at all.
+pub spec fn is_trimmed(state: State, was: State) -> Bool {
+  is_cut_from(state, was) and identical(state.requests, was.requests)
+}
+
 // What caretakers and dispatchers have entered is the same.
 pub spec fn has_same_facts(state: State, was: State) -> Bool {
   identical(state, State {
@@ -395,11 +400,6 @@ pub spec fn Tally.on_row(self, row: Trip?) -> Int {
 
 pub spec fn drawn_by_row(row: Trip?, day: Date, point: Text) -> Int {
   if row is some(trip) { drawn_by(trip, day, point) } else { 0 }
-}
-
-// The same, with the requests as they were.
-pub spec fn is_trimmed(state: State, was: State) -> Bool {
-  is_cut_from(state, was) and identical(state.requests, was.requests)
 }
 
 pub spec fn are_distinct(ids: [Text]) -> Bool {

@@ -125,7 +125,7 @@ spec fn Booking.has_stored(
   identical(state, State { ..was, trips: state.trips })
     and 0 <= count <= loads.size == @points.size
     and has_sound_trips(state)
-    and takes_turns(state)
+    and has_no_overlap(state)
     and valid.books_no_small_stop(state)
     and (every id: Text {
       if state.trips.row(id) is some(trip) {
@@ -237,7 +237,7 @@ proof fn stores_one_source(
     }
   }
 
-  prove takes_turns(state)
+  prove has_no_overlap(state)
   prove valid.books_no_small_stop(state)
   prove every tally: Tally {
     trips.sum(trip => tally.on_trip(trip)) == booking.on_loads(tally, source, loads[source])
@@ -589,9 +589,9 @@ proof fn is_stored_as_planned(
   }
 }
 
-// This many of the too full have nothing unexplained, and this many applicants just their room.
-spec fn Booking.has_opened(self, state: State, was: State, full: Int, count: Int) -> Bool {
-  0 <= full <= @too_full.size
+// This many of the deferred have nothing unexplained, and this many applicants just their room.
+spec fn Booking.has_opened(self, state: State, was: State, cut: Int, count: Int) -> Bool {
+  0 <= cut <= @deferred.size
     and 0 <= count <= @buildings.size == @applicants.size
     and (every at in 0..count {
       unexplained(state, @day, @buildings[at]) == @applicants[at].need.room
@@ -600,7 +600,7 @@ spec fn Booking.has_opened(self, state: State, was: State, full: Int, count: Int
       every id: Text {
         (day == @day and @buildings[..count].has(id))
           or unexplained(state, day, id)
-            == if day == @day and (any at in 0..full { @too_full[at].0 == id }) {
+            == if day == @day and (any at in 0..cut { @deferred[at].0 == id }) {
               0
             } else {
               unexplained(was, day, id)
