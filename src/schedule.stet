@@ -8,10 +8,7 @@ part proofs/schedule
 
 import ./flow { Link, Member }
 import ./kept_stops
-import ./loads {
-  Drop, Load, Order, Site, all_fit, are_distinct, are_in_sequence, carried_for, fits_lane,
-  is_enough, liters_for, pack, total_on,
-}
+import ./loads { Drop, Load, Order, Site, all_fit, carried_for, fits_lane, pack, total_on }
 import ./outcomes
 import ./parts
 import ./passing_over
@@ -20,10 +17,8 @@ import ./plan {
   Applicant, Source, Timetable, are_reaches, carried_in_all, cut_in_reach, has_no_turns, has_turns,
   is_cut_near, is_fair, is_safe, sites_of, wastes_nothing,
 }
-import ./rationing { Need, ration }
+import ./rationing { Need }
 import ./sharing { Grants, are_within, granted, granted_in_all, is_left_short, is_well_shared }
-import ./smallest { least_stop }
-import ./state { Capacity }
 import ./tank { Liters }
 import ./turns { Claimant }
 
@@ -156,7 +151,8 @@ fn next_round(
   claim result.is_sound(sources, applicants, reaches)
 
   (left, served) = (what_is_left(sources, applicants, kept), after(applicants, kept))
-  fullest = List.filled_by(sources.size, at => all_topped_up(sources[at], served, kept[at]))
+  fullest =
+    List.filled_by(sources.size, at => kept_stops.all_topped_up(sources[at], served, kept[at]))
   linked = members(left, applicants, reaches, kept, fullest)
   spec unshared = linked
   (grants, is_shared_fairly) = share(sources, applicants, fullest, linked, phase)
@@ -309,7 +305,7 @@ fn attempt(
   claim result.is_sound(source, sites_of(applicants)) and result.carries(grants, applicants.size)
 
   var due = copy grants
-  refilled = refill(source, applicants, fullest, edit due, phase)
+  refilled = kept_stops.refill(source, applicants, fullest, edit due, phase)
   left = source.after(refilled)
   var (packed, stranded) = pack_rest(left, applicants, due)
   if source.may_spread and stranded.any(at => not applicants[at].gives_way) {
@@ -427,33 +423,6 @@ fn must_wait(applicants: [Applicant], reaches: [List<Size>], attempts: [Attempt]
   waits
 }
 
-fn all_topped_up(source: Source, served: [Applicant], kept: [Load]) -> List<Load> {
-  proved require all_fit(kept, source.vehicles, sites_of(served))
-  claim all_fit(result, source.vehicles, sites_of(served))
-
-  kept.filter_map(load => topped_up(source, served, load))
-}
-
-// The most that a kept load could bring to each of its stops, if its spare room is shared fairly.
-// `served` counts the kept loads as delivered. It's none if every stop is capped to nothing.
-fn topped_up(source: Source, served: [Applicant], load: Load) -> Load? {
-  proved require load.fits(source.vehicles, sites_of(served))
-  claim if result is some(full) { full.fits(source.vehicles, sites_of(served)) }
-
-  capped = load.drops.map(drop => min(drop.liters, drop.cap))
-  needs = load.drops.map(drop => {
-    need = served[drop.order].need
-    Need { ..need, room: (drop.cap - drop.liters).clamp(0, need.room) }
-  })
-
-  capacity = source.vehicles[load.vehicle].capacity
-  extras = ration(needs, capacity - capped.sum())
-  drops = List
-    .filled_by(extras.size, at => Drop { ..load.drops[at], liters: capped[at] + extras[at] })
-    .filter(drop => drop.liters >= max(least_stop(served[drop.order].turn.smallest, capacity), 1))
-  if drops.is_empty() { none } else { some(Load { ..load, drops }) }
-}
-
 // An applicant may draw freely on a source that has a tanker with time for it, and on any other
 // only for its kept stops.
 fn members(
@@ -501,93 +470,6 @@ pub fn liters_by_applicant(loads: [Load]) -> Map<Size, Int> {
   }
 
   liters
-}
-
-// Moves as much of what's `due` to each applicant as will fit onto its kept stops. A stop that gets
-// nothing, or too little, is dropped, and the later ones are brought forward.
-fn refill(
-  source: Source,
-  applicants: [Applicant],
-  fullest: [Load],
-  edit due: Grants,
-  phase: Phase,
-) -> List<Load> {
-  proved require all_fit(fullest, source.vehicles, sites_of(applicants))
-  proved require every at, _ in due { at < applicants.size }
-  claim all_fit(result, source.vehicles, sites_of(applicants))
-    and are_in_sequence(result, source.vehicles)
-  claim takes_from(result, old due, due) and every at, _ in due { at < applicants.size }
-
-  var refilled = List<Load>()
-  var held_back = kept_stops.to_hold_back(source, applicants, fullest, copy due, phase)
-  for load in fullest {
-    invariant all_fit(refilled, source.vehicles, sites_of(applicants))
-
-    capacity = source.vehicles[load.vehicle].capacity
-    drops = refill_drops(load.drops, capacity, applicants, edit due, edit held_back)
-    if not drops.is_empty() { refilled.push(Load { ..load, drops }) }
-  }
-
-  spec untimed = refilled
-  loads.retime(source.position, source.vehicles, edit refilled, order => applicants[order].position)
-  proof carry_the_same(untimed, refilled)
-  refilled
-}
-
-fn refill_drops(
-  fullest: [Drop],
-  capacity: Capacity,
-  applicants: [Applicant],
-  edit due: Grants,
-  edit held_back: Map<Size, Size>,
-) -> List<Drop> {
-  proved require are_distinct(fullest)
-  claim (every drop in result { drop.liters > 0 })
-    and are_distinct(result)
-    and every drop in result {
-      any full in fullest { full.order == drop.order }
-    }
-
-  claim every drop in result {
-    drop.order < applicants.size
-      and is_enough(drop.liters, applicants[drop.order].turn.smallest, capacity)
-  }
-
-  claim result.sum(drop => drop.liters) <= fullest.sum(drop => drop.liters)
-  claim result.sum(drop => drop.liters) + due.values().sum() == (old due).values().sum()
-  claim every at: Size {
-    liters_for(result, at) + granted(due, at) == granted(old due, at)
-  }
-
-  claim every at, _ in due {
-    (old due).has(at) or any full in fullest { full.order == at }
-  }
-
-  var drops = List<Drop>()
-  for done, full in fullest {
-    invariant are_distinct(drops) and every drop in drops {
-      any i in 0..done { fullest[i].order == drop.order }
-    }
-
-    invariant drops.sum(drop => drop.liters) <= fullest[..done].sum(drop => drop.liters)
-
-    least = least_stop(applicants[full.order].turn.smallest, capacity)
-    var most = full.liters
-    if edit held_back.get(full.order) is some(lacking) {
-      spared = min(lacking, Size(most - least))
-      lacking -= spared
-      most -= spared
-    }
-
-    edit owed = due.get_or_insert(full.order, 0)
-    liters = min(most, owed)
-    if liters >= max(least, 1) {
-      owed -= liters
-      drops.push(Drop { ..full, liters })
-    }
-  }
-
-  drops
 }
 
 // Returns the new loads, and the applicants for whom no tanker had time to carry all that's `due`.
