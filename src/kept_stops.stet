@@ -9,7 +9,7 @@ import ./phases { Phase }
 import ./plan { Applicant, Source, sites_of }
 import ./rationing { Need, ration }
 import ./sharing { Grants, granted }
-import ./smallest { Smallest, least_stop }
+import ./smallest { Smallest, is_worth_a_stop, least_stop }
 import ./state { Capacity }
 import ./tank { Liters }
 
@@ -36,7 +36,7 @@ fn topped_up(source: Source, served: [Applicant], load: Load) -> Load? {
   extras = ration(needs, capacity - capped.sum())
   drops = List
     .filled_by(extras.size, at => Drop { ..load.drops[at], liters: capped[at] + extras[at] })
-    .filter(drop => drop.liters >= max(least_stop(served[drop.order].turn.smallest, capacity), 1))
+    .filter(drop => is_worth_a_stop(drop.liters, served[drop.order].turn.smallest, capacity))
   if drops.is_empty() { none } else { some(Load { ..load, drops }) }
 }
 
@@ -147,17 +147,17 @@ fn refill_drops(
 
     invariant drops.sum(drop => drop.liters) <= fullest[..done].sum(drop => drop.liters)
 
-    least = least_stop(applicants[full.order].turn.smallest, capacity)
+    smallest = applicants[full.order].turn.smallest
     var most = full.liters
     if edit held_back.get(full.order) is some(lacking) {
-      spared = min(lacking, Size(most - least))
+      spared = min(lacking, Size(most - least_stop(smallest, capacity)))
       lacking -= spared
       most -= spared
     }
 
     edit owed = due.get_or_insert(full.order, 0)
     liters = min(most, owed)
-    if liters >= max(least, 1) {
+    if is_worth_a_stop(liters, smallest, capacity) {
       owed -= liters
       drops.push(Drop { ..full, liters })
     }

@@ -3,7 +3,7 @@ part proofs/loads
 
 import ./address { Position }
 import ./rationing { Need, ration }
-import ./smallest { Smallest, least_stop }
+import ./smallest { Smallest, is_worth_a_stop, least_stop }
 import ./state { Capacity, Width }
 import ./tank { Liters, Residents, max_liters, supply_rank }
 
@@ -45,6 +45,12 @@ pub fn Load.liters(self) -> Int {
 pub spec fn Load.total(self) -> Int { @drops.sum(drop => drop.liters) }
 
 pub spec fn total_on(loads: [Load]) -> Int { loads.sum(load => load.total()) }
+
+pub fn liters_on(loads: [Load]) -> Int {
+  claim result == total_on(loads)
+
+  loads.sum(load => load.liters())
+}
 
 // What every stop at an order's building has to allow for.
 pub data Site { lane_width: Width?, smallest: Smallest }
@@ -163,6 +169,17 @@ pub spec fn liters_for(drops: [Drop], order: Int) -> Int {
 
 pub spec fn carried_for(loads: [Load], order: Int) -> Int {
   loads.sum(load => liters_for(load.drops, order))
+}
+
+pub fn liters_by_order(loads: [Load]) -> Map<Size, Int> {
+  claim every at: Size { (result.get(at) else 0) == carried_for(loads, at) }
+
+  var liters = Map<Size, Int>()
+  for load in loads {
+    for drop in load.drops { liters.get_or_insert(drop.order, 0) += drop.liters }
+  }
+
+  liters
 }
 
 // `left` is the liters of each order that no tanker could carry in time.
@@ -422,7 +439,8 @@ fn Route.leave_enough(edit self, orders: [Order], edit left: List<Liters>) {
     least = least_stop(smallest, @vehicle.capacity)
     enough = if liters + left[order] >= least + smallest { smallest } else { least }
     back = enough - left[order]
-    if left[order] == 0 or back <= 0 or liters - back < max(least, 1) { continue }
+    if left[order] == 0 or back <= 0 { continue }
+    if not is_worth_a_stop(liters - back, smallest, @vehicle.capacity) { continue }
 
     @drops[at].liters -= back
     left[order] += back

@@ -3,10 +3,10 @@
 // Packing gives each load to the first tanker that's free, even one that a later building can't do
 // without. This only proposes the stops. The next rounds ration the water on them afresh, so a
 // building whose turn hasn't come loses its stop again.
-import ./loads { Drop, Load, Vehicle, are_neighbors, fits_lane }
+import ./loads { Drop, Load, Vehicle, are_neighbors, fits_lane, liters_on }
 import ./outcomes
 import ./plan { Applicant, Source, Timetable, is_safe, sites_of }
-import ./smallest { least_stop }
+import ./smallest { is_worth_a_stop }
 import ./tank { Liters }
 
 // How often each applicant has been given a trip from each source. Rationing may keep taking it
@@ -86,10 +86,7 @@ fn Day.new(
     dry,
     carried: outcomes.carried(needed, applicants.size),
     shifts,
-    spare: List.filled_by(
-      sources.size,
-      at => Size(sources[at].water - needed[at].sum(load => load.liters())),
-    ),
+    spare: List.filled_by(sources.size, at => Size(sources[at].water - liters_on(needed[at]))),
     rounding: outcomes.rounding(
       sources.size,
       applicants,
@@ -266,7 +263,7 @@ fn can_take(vehicle: Vehicle, load: Load, applicants: [Applicant]) -> Bool {
   load.liters() <= vehicle.capacity and load.drops.all(drop => {
     drop.order < applicants.size
       and fits_lane(vehicle.width, applicants[drop.order].lane_width)
-      and drop.liters >= max(least_stop(applicants[drop.order].turn.smallest, vehicle.capacity), 1)
+      and is_worth_a_stop(drop.liters, applicants[drop.order].turn.smallest, vehicle.capacity)
   })
 }
 
@@ -294,7 +291,7 @@ fn checked_at(source: Source, applicants: [Applicant], take own: List<Load>) -> 
       and can_take(source.vehicles[load.vehicle], load, applicants)
   })
 
-  if not fits or own.sum(load => load.liters()) > source.water { panic("a move doesn't fit") }
+  if not fits or liters_on(own) > source.water { panic("a move doesn't fit") }
   own
 }
 

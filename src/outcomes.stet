@@ -1,8 +1,7 @@
 // What a day's loads leave each building short of, and why.
-import ./loads { Load, carried_for }
+import ./loads { Load, carried_for, liters_by_order }
 import ./plan { Applicant, Source, has_turns, is_safe }
 import ./rationing { Line, Need, highest_line, share_at }
-import ./schedule
 import ./tank { Liters }
 
 // What became of the room in one tank. `lack` is none if nothing was cut.
@@ -157,7 +156,7 @@ fn lines_at(
   if not has_turns(applicants) { return (0, 0) }
 
   var line: Line = 0, needs = List<Need>()
-  given = schedule.liters_by_applicant(loads)
+  given = liters_by_order(loads)
   for at, applicant in applicants {
     if not reaches[at].has(source) { continue }
     (Need { held, room, residents }, liters) = (applicant.need, given.get(at) else 0)

@@ -34,7 +34,8 @@ part proofs/plan
 import ./address { Position }
 import ./catchment
 import ./loads {
-  Load, Site, Vehicle, all_fit, are_in_sequence, carried_for, fits_lane, last_start, total_on,
+  Load, Site, Vehicle, all_fit, are_in_sequence, carried_for, fits_lane, last_start, liters_on,
+  total_on,
 }
 import ./moves
 import ./outcomes { Outcome }
@@ -80,7 +81,7 @@ pub fn Source.after(self, loads: [Load]) -> Source {
   proved require total_on(loads) <= @water and are_in_sequence(loads, @vehicles)
   claim result.is_after(self, loads)
 
-  var left = Source { ..self, water: @water - loads.sum(load => load.liters()) }
+  var left = Source { ..self, water: @water - liters_on(loads) }
   for done, load in loads {
     invariant left.has_driven(self, loads[..done]) and left.water == @water - total_on(loads)
 

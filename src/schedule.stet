@@ -8,7 +8,10 @@ part proofs/schedule
 
 import ./flow { Link, Member }
 import ./kept_stops
-import ./loads { Drop, Load, Order, Site, all_fit, carried_for, fits_lane, pack, total_on }
+import ./loads {
+  Drop, Load, Order, Site, all_fit, carried_for, fits_lane, liters_by_order, liters_on, pack,
+  total_on,
+}
 import ./outcomes
 import ./parts
 import ./passing_over
@@ -372,16 +375,16 @@ fn Attempt.with_larger_shares(
   for _ in 0..extra_packings {
     invariant every at, need in needs { at < others.size and need.room <= others[at].need.room }
 
-    carried = liters_by_applicant(best)
+    carried = liters_by_order(best)
     for at in stranded {
       needs[at] = Need { ..others[at].need, room: carried.get(at) else 0 }
     }
 
     due = ration_among(needs, others, water)
-    if stranded.is_empty() or due.values().sum(liters => Int(liters)) <= total(best) { break }
+    if stranded.is_empty() or due.values().sum(liters => Int(liters)) <= liters_on(best) { break }
 
     (packed, still_stranded) = pack_rest(@left, served, due, spreads: @left.may_spread)
-    if total(packed) <= total(best) { break }
+    if liters_on(packed) <= liters_on(best) { break }
     best = packed
     stranded = still_stranded
   }
@@ -403,8 +406,6 @@ fn ration_among(needs: Map<Size, Need>, applicants: [Applicant], water: Size) ->
 
   grants
 }
-
-fn total(loads: [Load]) -> Int { loads.sum(load => load.liters()) }
 
 // A source can't keep its new loads yet if someone who was stranded elsewhere may turn to it, and
 // is needier than all whom it stranded itself. The source that stranded the neediest of all never
@@ -435,10 +436,8 @@ fn members(
   proved require are_reaches(reaches, sources_left, applicants)
   claim are_linked(result, sources_left, applicants, reaches)
 
-  (booked, most) = (
-    kept.map(loads => liters_by_applicant(loads)),
-    fullest.map(loads => liters_by_applicant(loads)),
-  )
+  (booked, most) =
+    (kept.map(loads => liters_by_order(loads)), fullest.map(loads => liters_by_order(loads)))
 
   List.filled_by(applicants.size, at => {
     need = applicants[at].need
@@ -459,17 +458,6 @@ fn members(
 
     Member { need, links }
   })
-}
-
-pub fn liters_by_applicant(loads: [Load]) -> Map<Size, Int> {
-  claim every at: Size { (result.get(at) else 0) == carried_for(loads, at) }
-
-  var liters = Map<Size, Int>()
-  for load in loads {
-    for drop in load.drops { liters.get_or_insert(drop.order, 0) += drop.liters }
-  }
-
-  liters
 }
 
 // Returns the new loads, and the applicants for whom no tanker had time to carry all that's `due`.

@@ -19,3 +19,10 @@ pub fn least_stop(smallest: Smallest, capacity: Capacity) -> Smallest {
 
   min(smallest, capacity.ceil_div(2))
 }
+
+// With no smallest delivery, a stop still needs a liter.
+pub fn is_worth_a_stop(liters: Int, smallest: Smallest, capacity: Capacity) -> Bool {
+  claim result == (liters > 0 and (liters >= smallest or 2 * liters >= capacity))
+
+  liters >= max(least_stop(smallest, capacity), 1)
+}
