@@ -1,5 +1,5 @@
 import ./address { Lane }
-import ./samples { add_waiting, book_at, booked, cuts_of, dawn, monday, town }
+import ./samples { add_waiting, book_at, booked, cuts_of, dawn, explanations_of, monday, town }
 import ./state { NarrowLane }
 
 test "a shortage is shared by days of supply, and each cut is explained" {
@@ -9,7 +9,7 @@ test "a shortage is shared by days of supply, and each cut is explained" {
 
   expect booked(state) == ["a=5400 b=2700"]
   expect cuts_of(state, each("a", "b", "c")) == ["600 rationed"]
-  expect state.allotment(monday, "b").cuts[0].reason.explanation()
+  expect explanations_of(state, "b")[0]
     == "Royapettah has 8,100 liters of its allowance to share, which isn't enough for everyone, "
       + "so that water takes no building past 2.00 days of supply. "
       + "This one has 1.00 days, and 2.00 with its share."

@@ -2,7 +2,6 @@
 import error
 import random { Rng }
 import time { Date }
-import server/saved_state
 import ./address { Lane, Location }
 import ./calendar
 import ./dispatch { DeliveryNote }
@@ -10,7 +9,7 @@ import ./falls
 import ./fitting
 import ./queue
 import ./reports
-import ./samples { book_at, dawn }
+import ./samples { book_at, broken_rule, dawn }
 import ./state { Building, FillingPoint, NarrowLane, State, Tanker }
 import ./tank { Tank }
 import ./trip { total_liters }
@@ -244,10 +243,7 @@ fn expect_rules_kept(seed: u64, has_setting: Bool) {
     step = Step.all[rng.below(Step.all.size)]
     take_step(edit state, edit rng, step, now)
     expect_lapses_explained(before, state, now)
-
-    var tx = saved_state.fake_tx("dev", now, role: 1)
-    saved_state.run_rules(before, state, edit tx)
-    expect tx.broken_rule.map(rule => "{rule.text()}") == none
+    expect broken_rule(before, state, now) == none
   }
 }
 

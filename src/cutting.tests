@@ -1,20 +1,13 @@
 import ./fitting
-import ./reports
-import ./samples { booked_town, cuts_of, dawn }
+import ./samples { booked_town, cuts_of, dawn, report }
 import ./state { NarrowLane }
-import ./tank { Tank }
 import ./withdrawals
 
 test "a trip that has lapsed is cut because it wasn't sent, whatever happens that night" {
   var state = booked_town()
   night = dawn + 15h
   match each("report", "tanker", "lane", "withdrawal") {
-    "report" => reports.report_tank(
-      edit state,
-      "a",
-      Tank { ..state.building("a").tank, level: 6_000, as_of: night },
-      night,
-    )
+    "report" => report(edit state, "a", 6_000, night)
     "tanker" => {
       expect state.tankers.update("tanker", tanker => { tanker.in_service = false })
       fitting.fit_to_tanker(edit state, "tanker", night)

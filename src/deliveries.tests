@@ -3,7 +3,7 @@ import ./calendar
 import ./dispatch { DeliveryNote }
 import ./falls
 import ./reports
-import ./samples { add_waiting, book_at, cuts_of, dawn, town }
+import ./samples { add_waiting, book_at, cuts_of, dawn, explanations_of, report, town }
 import ./state { State, Tanker }
 import ./tank { Liters, Tank, TankSize }
 import ./trip
@@ -15,10 +15,6 @@ fn booked_tank(size: TankSize, allowance: Int = 100_000) -> State {
   reports.report_tank(edit state, "a", Tank { ..state.building("a").tank, size }, dawn)
   book_at(edit state, dawn)
   state
-}
-
-fn report(edit state: State, level: Liters, now: Moment) {
-  reports.report_tank(edit state, "a", Tank { ..state.building("a").tank, level, as_of: now }, now)
 }
 
 // Returns the trip's id.
@@ -40,7 +36,7 @@ fn unsent_liters(state: State) -> Int {
 test "a caretaker who reports the first of two loads is still owed the second" {
   var state = booked_tank(18_000)
   first = send_next(edit state, dawn)
-  report(edit state, 9_000, dawn + 30m)
+  report(edit state, "a", 9_000, dawn + 30m)
   record(edit state, first, 9_000, dawn + 25m)
 
   // The report counted the first load twice, which left next to nothing of the second.
@@ -53,8 +49,8 @@ test "a caretaker who reports the first of two loads is still owed the second" {
 test "a mistyped level that's put right doesn't cost a building its water" {
   var state = booked_tank(6_000)
   first = send_next(edit state, dawn)
-  report(edit state, 6_000, dawn + 1m)
-  report(edit state, 600, dawn + 2m)
+  report(edit state, "a", 6_000, dawn + 1m)
+  report(edit state, "a", 600, dawn + 2m)
   if each(true, false) { record(edit state, first, 35, dawn + 20m) }
   book_at(edit state, dawn + 30m)
   expect unsent_liters(state) > 5_000
@@ -87,30 +83,26 @@ test "a request that's told to wait for a later booking is still there for it" {
   expect state.requests.has("a")
 }
 
-fn explanation(state: State) -> Text {
-  state.allotment(samples.monday, "a").cuts[0].reason.explanation()
-}
-
 test "an empty tank that waits is told of the water that was on its way" {
   var state = booked_tank(9_900)
   first = send_next(edit state, dawn)
   book_at(edit state, dawn)
   told = "At the booking, the tank had 0 of its 9,900 liters, with 9,000 then on their way. "
     + "Together that's over nine tenths of it, so the request waits for a later booking."
-  expect cuts_of(state, "a") == ["900 nearly_full"] and explanation(state) == told
+  expect cuts_of(state, "a") == ["900 nearly_full"] and explanations_of(state, "a") == [told]
 
   dispatch.take_back(edit state, first, dawn)
-  expect explanation(state) == told
+  expect explanations_of(state, "a") == [told]
   book_at(edit state, dawn)
   expect unsent_liters(state) == 9_900
 }
 
 test "a tank that's nearly full by itself is told so" {
   var state = booked_tank(9_900)
-  report(edit state, 9_000, dawn)
+  report(edit state, "a", 9_000, dawn)
   book_at(edit state, dawn)
-  expect explanation(state)
-    == "The tank is over nine tenths full, so the request waits for a later booking."
+  expect explanations_of(state, "a")
+    == ["The tank is over nine tenths full, so the request waits for a later booking."]
 }
 
 test "two loads leave the same estimate, whichever is recorded first" {
@@ -128,7 +120,7 @@ test "two loads leave the same estimate, whichever is recorded first" {
 test "a trip that has lapsed takes no room from one that's on the road" {
   var state = booked_tank(18_000)
   dispatch.send(edit state, state.awaited_visits("a")[1].trip, dawn + 13h + 50m)
-  report(edit state, 5_000, dawn + 14h + 5m)
+  report(edit state, "a", 5_000, dawn + 14h + 5m)
   expect state.awaited_visits("a").any(visit => visit.is_sent and visit.stop.liters == 9_000)
 }
 
@@ -143,7 +135,7 @@ fn topping_up() -> (State, Text) {
 
 test "a request outlasts its delivery if the tank turned out to be emptier" {
   var (state, id) = topping_up()
-  report(edit state, 0, dawn + 5m)
+  report(edit state, "a", 0, dawn + 5m)
   record(edit state, id, 2_000, dawn + 25m, now: dawn + 25m)
   expect state.requests.has("a")
   book_at(edit state, dawn + 25m)
@@ -152,21 +144,21 @@ test "a request outlasts its delivery if the tank turned out to be emptier" {
 
 test "a tank that turns out to be emptier is booked more while its water is on the way" {
   var (state, _) = topping_up()
-  report(edit state, 0, dawn + 5m)
+  report(edit state, "a", 0, dawn + 5m)
   book_at(edit state, dawn + 10m)
   expect unsent_liters(state) == 4_000
 }
 
 test "a delivery that leaves the tank over nine tenths full closes the request" {
   var (state, id) = topping_up()
-  if each(false, true) { report(edit state, 3_500, dawn + 5m) }
+  if each(false, true) { report(edit state, "a", 3_500, dawn + 5m) }
   record(edit state, id, 2_000, dawn + 25m)
   expect not state.requests.has("a")
 }
 
 test "a report that includes the delivery can show that it wasn't enough" {
   var (state, id) = topping_up()
-  report(edit state, 4_500, dawn + 30m)
+  report(edit state, "a", 4_500, dawn + 30m)
   record(edit state, id, 2_000, dawn + 25m)
   expect state.requests.has("a")
 }
@@ -174,7 +166,7 @@ test "a report that includes the delivery can show that it wasn't enough" {
 test "a booking that counts a reported load twice doesn't end the request" {
   var state = booked_tank(18_000)
   first = send_next(edit state, dawn)
-  report(edit state, 9_000, dawn + 30m)
+  report(edit state, "a", 9_000, dawn + 30m)
   book_at(edit state, dawn + 30m)
   record(edit state, first, 9_000, dawn + 25m)
   expect state.requests.has("a")

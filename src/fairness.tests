@@ -1,16 +1,9 @@
 // These share water wrongly on purpose, as only a bug could, while keeping every other rule.
-import server/saved_state
 import ./cuts { Cut }
 import ./cutting { record_cut }
-import ./samples { add_waiting, book_at, booked, dawn, monday, town }
+import ./samples { add_waiting, book_at, booked, broken_rule, dawn, monday, town }
 import ./state { LastBooking }
 import ./withdrawals
-
-fn broken_rule(before: State, after: State, now: Moment = dawn) -> Text? {
-  var tx = saved_state.fake_tx("dev", now, role: 1)
-  saved_state.run_rules(before, after, edit tx)
-  tx.broken_rule.map(rule => "{rule.text()}")
-}
 
 // Takes liters off a building's first stop, and explains them.
 fn take_from(edit state: State, id: Str, liters: Int) {

@@ -3,13 +3,12 @@
 // the stored cuts.
 import error
 import random { Rng }
-import server/saved_state
 import ./calendar
 import ./dispatch { DeliveryNote }
 import ./falls
 import ./queue
 import ./reports
-import ./samples { add_waiting, book_at, dawn, town }
+import ./samples { add_waiting, book_at, broken_rule, dawn, town }
 import ./state { State, Tanker }
 import ./tank { History, Inflow, Tank }
 import ./trip { Visit, total_liters }
@@ -55,9 +54,7 @@ fn Story.go_on(edit self) -> Step {
     else => @record() else @send()
   }
 
-  var tx = saved_state.fake_tx("dev", @now, role: 1)
-  saved_state.run_rules(before, @state, edit tx)
-  expect tx.broken_rule.map(rule => "{rule.text()}") == none
+  expect broken_rule(before, @state, @now) == none
   step
 }
 

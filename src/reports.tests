@@ -1,7 +1,6 @@
 import ./dispatch
-import ./samples { book_at, booked, booked_town, cuts_of, dawn }
+import ./samples { book_at, booked, booked_town, cuts_of, dawn, report }
 import ./state { State }
-import ./tank { Liters, Tank }
 import ./towns { add_point, ask, noon }
 
 test "a fuller tank loses its latest stop first, and an emptier one loses nothing" {
@@ -27,10 +26,6 @@ fn two_loads(tankers: Int) -> (State, List<Text>) {
   (state, trips)
 }
 
-fn report(edit state: State, level: Liters, now: Moment = noon) {
-  report_tank(edit state, "x", Tank { ..state.building("x").tank, level, as_of: now }, now)
-}
-
 // Each stop's liters, and the minutes from noon to its period.
 fn stops(state: State, is_sent: Bool) -> List<(Int, Int)> {
   state.awaited_visits("x")
@@ -41,7 +36,7 @@ fn stops(state: State, is_sent: Bool) -> List<(Int, Int)> {
 test "a report cuts the unsent load before the one that's on the road, whichever that is" {
   var (state, trips) = two_loads(tankers: 2)
   dispatch.send(edit state, trips[each(0, 1)], noon)
-  report(edit state, 9_100)
+  report(edit state, "x", 9_100, noon)
   expect stops(state, is_sent: true) == [(8_946, 25)] and state.trips.size() == 1
   expect cuts_of(state, "x") == ["9054 less_room"]
 }
@@ -49,7 +44,7 @@ test "a report cuts the unsent load before the one that's on the road, whichever
 test "the unsent load keeps what fits beside the sent one" {
   var (state, trips) = two_loads(tankers: 2)
   dispatch.send(edit state, trips[each(0, 1)], noon)
-  report(edit state, 4_000)
+  report(edit state, "x", 4_000, noon)
   expect stops(state, is_sent: true) == [(9_000, 25)]
   expect stops(state, is_sent: false) == [(5_046, 25)]
 }
@@ -66,13 +61,13 @@ fn second_sent() -> State {
 
 test "an unsent load goes first even if its period is earlier" {
   var state = second_sent()
-  report(edit state, 9_100, noon + 45m)
+  report(edit state, "x", 9_100, noon + 45m)
   expect stops(state, is_sent: true) == [(8_946, 70)] and state.trips.size() == 1
 }
 
 test "an earlier unsent load leaves room for a later sent one" {
   var state = second_sent()
-  report(edit state, 4_000, noon + 45m)
+  report(edit state, "x", 4_000, noon + 45m)
   expect stops(state, is_sent: true) == [(9_000, 70)]
   expect stops(state, is_sent: false) == [(5_046, 25)]
 }

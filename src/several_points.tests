@@ -4,22 +4,18 @@ import ./dispatch { DeliveryNote }
 import ./falls
 import ./queue
 import ./reports
-import ./samples { book_at, cuts_of, dawn, monday }
+import ./samples { book_at, booked, cuts_of, explanations_of, monday }
 import ./state { State, Tanker }
 import ./tank { Residents }
-import ./towns { add_point, ask, noon, total }
+import ./towns { add_point, ask, evening, noon, total }
 import ./trip
-
-// From now, a tanker has time for just one trip.
-const evening = dawn + 13h
 
 fn liters_from(state: State, building: Str, point: Str) -> Int {
   visits = state.visits_on(monday, building)
   trip.total_liters(visits.filter(visit => state.trip(visit.trip).filling_point == point))
 }
 
-// The liters that are booked from the points A and B.
-fn booked(state: State, building: Str) -> (Int, Int) {
+fn from_a_and_b(state: State, building: Str) -> (Int, Int) {
   (liters_from(state, building, "A"), liters_from(state, building, "B"))
 }
 
@@ -31,16 +27,15 @@ test "an empty building gets the water of both points before a stocked neighbor 
   ask(edit state, "stocked", level: 4_000, residents: 5)
   book_at(edit state, noon)
 
-  expect booked(state, "dry") == (5_000, 5_000) and cuts_of(state, "dry") == ["10000 rationed"]
-  expect booked(state, "stocked") == (0, 0) and cuts_of(state, "stocked") == ["5000 rationed"]
-  expect state.allotment(monday, "dry").cuts[0].reason
-    .explanation()
-    .ends_with(
-      " has 5,000 liters of its allowance to share, which isn't enough for everyone, "
-        + "so that water takes no building past 0.74 days of supply. "
-        + "This one has 0.00 days, and 0.74 with its share. "
-        + "That includes 5,000 liters from other filling points."
-    )
+  expect from_a_and_b(state, "dry") == (5_000, 5_000)
+    and cuts_of(state, "dry") == ["10000 rationed"]
+  expect from_a_and_b(state, "stocked") == (0, 0) and cuts_of(state, "stocked") == ["5000 rationed"]
+  expect explanations_of(state, "dry")[0].ends_with(
+    " has 5,000 liters of its allowance to share, which isn't enough for everyone, "
+      + "so that water takes no building past 0.74 days of supply. "
+      + "This one has 0.00 days, and 0.74 with its share. "
+      + "That includes 5,000 liters from other filling points."
+  )
 }
 
 test "equal neighbors get equal shares of two points' water" {
@@ -67,7 +62,7 @@ fn booked_with_narrow_lane() -> State {
 
 test "a building that both points can serve leaves enough for one that only one can" {
   state = booked_with_narrow_lane()
-  expect booked(state, "x") == (2_000, 4_000) and booked(state, "y") == (6_000, 0)
+  expect from_a_and_b(state, "x") == (2_000, 4_000) and from_a_and_b(state, "y") == (6_000, 0)
 }
 
 fn arrivals(state: State) -> List<Moment> {
@@ -79,7 +74,7 @@ test "a fall counts what other points bring, and leaves their trips alone" {
   var state = copy before
   falls.set_allowance(edit state, monday, "A", 5_000, noon)
 
-  expect booked(state, "x") == (500, 4_000) and booked(state, "y") == (4_500, 0)
+  expect from_a_and_b(state, "x") == (500, 4_000) and from_a_and_b(state, "y") == (4_500, 0)
   expect arrivals(state) == arrivals(before)
   expect cuts_of(state, each("x", "y")) == ["3000 rationed", "1500 rationed"]
 }
@@ -91,15 +86,15 @@ test "a fall can leave the driest with nothing, until booking again gives it ano
   ask(edit state, "dry")
   ask(edit state, "stocked", size: 63_000, level: 54_000)
   book_at(edit state, noon)
-  expect booked(state, "dry") == (9_000, 0) and booked(state, "stocked") == (0, 9_000)
+  expect from_a_and_b(state, "dry") == (9_000, 0) and from_a_and_b(state, "stocked") == (0, 9_000)
 
   falls.set_allowance(edit state, monday, "A", 0, noon)
-  expect booked(state, "dry") == (0, 0) and cuts_of(state, "dry") == ["9000 rationed"]
-  expect booked(state, "stocked") == (0, 9_000) and cuts_of(state, "stocked").is_empty()
+  expect from_a_and_b(state, "dry") == (0, 0) and cuts_of(state, "dry") == ["9000 rationed"]
+  expect from_a_and_b(state, "stocked") == (0, 9_000) and cuts_of(state, "stocked").is_empty()
 
   book_at(edit state, noon)
-  expect booked(state, "dry") == (0, 9_000) and cuts_of(state, "dry").is_empty()
-  expect booked(state, "stocked") == (0, 0) and cuts_of(state, "stocked") == ["9000 rationed"]
+  expect from_a_and_b(state, "dry") == (0, 9_000) and cuts_of(state, "dry").is_empty()
+  expect from_a_and_b(state, "stocked") == (0, 0) and cuts_of(state, "stocked") == ["9000 rationed"]
 }
 
 test "a fall can count more water than the largest tank holds" {
@@ -113,7 +108,7 @@ test "a fall can count more water than the largest tank holds" {
   expect state.buildings.update("x", building => { building.tank.level = 999_000 })
   reports.fit_to_room(edit state, "x", noon)
   falls.set_allowance(edit state, monday, "A", 5_000, noon)
-  expect booked(state, "x") == (5_000, 9_000)
+  expect from_a_and_b(state, "x") == (5_000, 9_000)
 }
 
 test "idle tankers at the next point serve those whom the nearest point's can't" {
@@ -178,8 +173,8 @@ test "where one point lacks tankers and the other water, a cut says so" {
   ask(edit state, "x", size: 200_000)
   book_at(edit state, noon)
 
-  expect booked(state, "x") == (99_000, 4_000) and cuts_of(state, "x") == ["97000 no_tanker"]
-  expect state.allotment(monday, "x").cuts[0].reason.explanation()
+  expect from_a_and_b(state, "x") == (99_000, 4_000) and cuts_of(state, "x") == ["97000 no_tanker"]
+  expect explanations_of(state, "x")[0]
     == "No tanker from A that fits the lane has time to bring it. "
       + "The filling points in reach whose tankers do have time have no water to spare."
 }
@@ -190,7 +185,7 @@ test "with enough water and tankers, a building is served from the nearest point
   add_point(edit state, "B", 13.03, 50_000)
   ask(edit state, "x", size: 6_000, latitude: 13.045)
   book_at(edit state, noon)
-  expect booked(state, "x") == (6_000, 0) and state.visits_on(monday, "x").size == 1
+  expect from_a_and_b(state, "x") == (6_000, 0) and state.visits_on(monday, "x").size == 1
 }
 
 test "water that can't get up a narrow lane brings buildings back to their nearest point" {
@@ -205,7 +200,7 @@ test "water that can't get up a narrow lane brings buildings back to their neare
   ask(edit state, "narrow", size: 500_000, residents: 5_000, lane_width: 200)
   for number in 0..12 { ask(edit state, "{number}") }
   book_at(edit state, noon)
-  for number in 0..12 { expect booked(state, "{number}") == (9_000, 0) }
+  for number in 0..12 { expect from_a_and_b(state, "{number}") == (9_000, 0) }
 }
 
 test "a point that's out of reach doesn't make up a shortage" {
@@ -214,7 +209,7 @@ test "a point that's out of reach doesn't make up a shortage" {
   add_point(edit state, "B", 13.2, 50_000)
   ask(edit state, "x", size: 6_000)
   book_at(edit state, noon)
-  expect booked(state, "x") == (2_000, 0) and cuts_of(state, "x") == ["4000 rationed"]
+  expect from_a_and_b(state, "x") == (2_000, 0) and cuts_of(state, "x") == ["4000 rationed"]
 }
 
 test "a point that's out of reach isn't used, however busy the nearest is" {
@@ -223,7 +218,7 @@ test "a point that's out of reach isn't used, however busy the nearest is" {
   add_point(edit state, "B", 13.10, 500_000)
   for number in 0..12 { ask(edit state, "{number}", residents: 100) }
   book_at(edit state, noon)
-  for number in 0..11 { expect booked(state, "{number}") == (9_000, 0) }
+  for number in 0..11 { expect from_a_and_b(state, "{number}") == (9_000, 0) }
   expect cuts_of(state, "11") == ["9000 no_tanker"] and state.trips_from(monday, "B").is_empty()
 
   expect state.filling_points.update("B", point => { point.location.latitude = 13.09 })
@@ -243,19 +238,19 @@ fn booked_near_trickle(liters: Int, has_b: Bool = true) -> State {
 
 test "a point with under 500 liters doesn't hide a full one" {
   state = booked_near_trickle(each(1, 499))
-  expect booked(state, "x") == (0, 6_000) and state.trips.size() == 1
+  expect from_a_and_b(state, "x") == (0, 6_000) and state.trips.size() == 1
   expect cuts_of(state, "x").is_empty()
 }
 
 test "500 liters are enough for a trip" {
   state = booked_near_trickle(500)
-  expect booked(state, "x") == (500, 0) and cuts_of(state, "x") == ["5500 rationed"]
+  expect from_a_and_b(state, "x") == (500, 0) and cuts_of(state, "x") == ["5500 rationed"]
 }
 
 test "a cut says that a point's last liters are too few for a trip" {
   state = booked_near_trickle(499, has_b: false)
   expect state.trips.size() == 0 and cuts_of(state, "x") == ["6000 rationed"]
-  expect state.allotment(monday, "x").cuts[0].reason.explanation()
+  expect explanations_of(state, "x")[0]
     == "A has 499 liters of its allowance left, which is too few for a trip. "
       + "This building has 0.00 days of supply."
 }
@@ -263,10 +258,8 @@ test "a cut says that a point's last liters are too few for a trip" {
 test "a fall to under 500 liters still shares them" {
   var state = booked_near_trickle(6_000)
   falls.set_allowance(edit state, monday, "A", 499, noon)
-  expect booked(state, "x") == (499, 0)
-  expect state.allotment(monday, "x").cuts[0].reason
-    .explanation()
-    .starts_with("A has 499 liters of its allowance to share")
+  expect from_a_and_b(state, "x") == (499, 0)
+  expect explanations_of(state, "x")[0].starts_with("A has 499 liters of its allowance to share")
 }
 
 test "of two dry buildings, the one that had no water yesterday goes first" {
@@ -277,7 +270,7 @@ test "of two dry buildings, the one that had no water yesterday goes first" {
   }
 
   book_at(edit state, evening)
-  expect samples.booked(state) == ["first=9000"]
+  expect booked(state) == ["first=9000"]
 
   id = state.trips.all().keys()[0]
   dispatch.send(edit state, id, evening)
@@ -289,7 +282,7 @@ test "of two dry buildings, the one that had no water yesterday goes first" {
 
   falls.set_allowance(edit state, calendar.current_day(next_evening), "A", 50_000, next_evening)
   book_at(edit state, next_evening)
-  expect samples.booked(state) == ["first=9000", "second=9000"]
+  expect booked(state) == ["first=9000", "second=9000"]
 }
 
 test "a building that has waited longer wins a tie that an earlier load has made" {
@@ -325,17 +318,17 @@ fn booked_neighbors(flats_residents: Residents, now: Moment) -> State {
 
 test "the last trip brings each neighbor up to three days before it fills a tank" {
   state = booked_neighbors(60, evening)
-  expect samples.booked(state) == ["house=810 flats=8190"]
+  expect booked(state) == ["house=810 flats=8190"]
   expect cuts_of(state, "house") == ["8190 no_tanker"]
     and cuts_of(state, "flats") == ["810 no_tanker"]
 }
 
 test "what's left after three days is shared toward equal days" {
-  expect samples.booked(booked_neighbors(10, evening)) == ["house=1500 flats=7500"]
+  expect booked(booked_neighbors(10, evening)) == ["house=1500 flats=7500"]
 }
 
 test "with enough tankers, each neighbor has a load of its own" {
-  expect samples.booked(booked_neighbors(60, noon)) == ["house=9000", "flats=9000"]
+  expect booked(booked_neighbors(60, noon)) == ["house=9000", "flats=9000"]
 }
 
 test "water that no tanker can take far off is shared with a neighbor that had no share of it" {
@@ -345,7 +338,7 @@ test "water that no tanker can take far off is shared with a neighbor that had n
   ask(edit state, "flats", level: 2_700, now: evening)
   ask(edit state, "far", size: 100_000, residents: 1_000, latitude: 13.06, now: evening)
   book_at(edit state, evening)
-  expect samples.booked(state) == ["house=2700 flats=6300"]
+  expect booked(state) == ["house=2700 flats=6300"]
 }
 
 test "loads stay whole where another point's tanker makes up for the nearest's" {
@@ -355,5 +348,5 @@ test "loads stay whole where another point's tanker makes up for the nearest's" 
   ask(edit state, "house", residents: 2, now: evening)
   ask(edit state, "flats", residents: 60, now: evening)
   book_at(edit state, evening)
-  expect booked(state, "house") == (9_000, 0) and booked(state, "flats") == (0, 9_000)
+  expect from_a_and_b(state, "house") == (9_000, 0) and from_a_and_b(state, "flats") == (0, 9_000)
 }

@@ -1,12 +1,11 @@
 // Books random towns that have several filling points, and judges the stored trips and cuts by the
 // rules for sharing. It works out reach and supply by itself, and not by the code that books.
 import random { Rng }
-import server/saved_state
 import ./address { Lane, Location }
 import ./cuts { Shortage }
 import ./falls
 import ./queue
-import ./samples { book_at, cuts_of, dawn, monday }
+import ./samples { book_at, broken_rule, cuts_of, dawn, monday }
 import ./state { Building, FillingPoint, NarrowLane, State, Tanker }
 import ./tank { Days, Tank }
 import ./trip { Trip }
@@ -147,18 +146,12 @@ fn expect_true_figures(state: State, all: [Served], building: Served, shortage: 
   expect shortage.limit == (most else 0)
 }
 
-fn expect_stored_rules(before: State, after: State, now: Moment) {
-  var tx = saved_state.fake_tx("dev", now, role: 1)
-  saved_state.run_rules(before, after, edit tx)
-  expect tx.broken_rule.map(rule => "{rule.text()}") == none
-}
-
 fn booked_town(edit rng: Rng, fleets: [Int], now: Moment, scale: F64 = 1.0) -> State {
   before = any_town(edit rng, fleets, now, scale)
   var state = copy before
   book_at(edit state, now)
   expect state.last_booking.has_settled
-  expect_stored_rules(before, state, now)
+  expect broken_rule(before, state, now) == none
   for trip in state.trips.all().values() {
     expect state.allowance(monday, trip.filling_point) >= 500
   }
@@ -245,7 +238,7 @@ test "a fall cuts the best-supplied, counting all of their water, at that point 
   water = rng.below(before.sum(each => each.from(point)) + 1)
   var state = copy booked
   falls.set_allowance(edit state, monday, point, water, dawn)
-  expect_stored_rules(booked, state, dawn)
+  expect broken_rule(booked, state, dawn) == none
 
   after = served(state)
   expect water - after.sum(each => each.from(point)) <= before.count(each => each.from(point) > 0)
@@ -378,7 +371,7 @@ fn town_with_setting(edit rng: Rng, fleets: [Int], now: Moment) -> State {
   var state = copy before
   book_at(edit state, now)
   expect state.last_booking.has_settled
-  expect_stored_rules(before, state, now)
+  expect broken_rule(before, state, now) == none
   state
 }
 
@@ -538,7 +531,7 @@ test "with a setting, a fall leaves no stop too small, and its figures are true"
     rng.below(before.sum(each => each.from(point)) + 1),
     dawn,
   )
-  expect_stored_rules(booked, state, dawn)
+  expect broken_rule(booked, state, dawn) == none
 
   after = served(state)
   expect_no_small_stop(state, after)
@@ -663,7 +656,7 @@ fn town_short_of_tankers(edit rng: Rng, now: Moment, setting: Int) -> State {
 
   var state = copy before
   book_at(edit state, now)
-  expect_stored_rules(before, state, now)
+  expect broken_rule(before, state, now) == none
   state
 }
 

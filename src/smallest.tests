@@ -1,31 +1,17 @@
 // Bookings and cuts with a setting of 1,000 liters.
 import time { Date }
-import ./address { Latitude, Location }
+import ./address { Latitude }
 import ./dispatch { DeliveryNote }
 import ./falls
 import ./queue
-import ./reports
-import ./samples { book_at, booked, cuts_of, dawn, monday }
-import ./state { Building, FillingPoint, State, Tanker }
+import ./samples { book_at, booked, cuts_of, dawn, explanations_of, monday, report }
+import ./state { State }
 import ./tank { Liters, Residents, TankSize }
+import ./towns { add_point, ask, evening, noon }
 import ./trip { Departure, Stop }
 import ./withdrawals
 
-const noon = dawn + 6h
-
 fn day(number: Int) -> Date { Date { ..monday, day: number } }
-
-fn add_point(edit state: State, id: Str, latitude: Latitude, liters: Int) {
-  location = Location { latitude, longitude: 80.25 }
-  state.filling_points.insert(id, FillingPoint { name: id, location })
-  state.allowances.insert((monday, id), liters)
-  state.tankers.insert(id, Tanker {
-    plate: id,
-    capacity_liters: 9_000,
-    width_cm: 240,
-    filling_point: id,
-  })
-}
 
 // The point A has these liters, and one tanker.
 fn town(liters: Int = 50_000) -> State {
@@ -34,36 +20,14 @@ fn town(liters: Int = 50_000) -> State {
   state
 }
 
-fn ask(
-  edit state: State,
-  id: Str,
-  size: TankSize = 6_000,
-  level: Liters = 0,
-  residents: Residents = 20,
-  now: Moment = noon,
-) {
-  state.buildings.insert(id, Building {
-    ..samples.building("ann", id),
-    location: Location { latitude: 13.04, longitude: 80.25 },
-    tank: Tank { size, residents, level, as_of: now },
-  })
-
-  queue.ask(edit state, id, now)
-}
-
-fn explanation(state: State, id: Str, day: Date = monday) -> Text {
-  cut = state.allotment(day, id).cuts.last() else panic("it wasn't cut")
-  cut.reason.explanation()
-}
-
 // A building is booked 2,000 liters, and at once reports this level.
 fn after_report(level: Liters, is_sent: Bool = false) -> State {
   var state = town()
-  ask(edit state, "x", level: 4_000)
+  ask(edit state, "x", size: 6_000, level: 4_000)
   book_at(edit state, noon)
   expect booked(state) == ["x=2000"]
   if is_sent { dispatch.send(edit state, state.trips.all().keys()[0], noon) }
-  reports.report_tank(edit state, "x", Tank { ..state.building("x").tank, level }, noon)
+  report(edit state, "x", level, noon)
   state
 }
 
@@ -72,7 +36,7 @@ test "a report that leaves a stop too small drops it, and the request stays open
   state = after_report(5_300)
   expect booked(state).is_empty() and state.requests.has("x")
   expect cuts_of(state, "x") == ["1254 less_room", "746 too_small"]
-  expect explanation(state, "x")
+  expect explanations_of(state, "x")[1]
     == "That's too little for a stop. This building's smallest delivery is 1,000 liters."
   expect booked(after_report(5_046)) == ["x=1000"] and booked(after_report(5_047)).is_empty()
 }
@@ -92,8 +56,7 @@ test "an unsent stop leaves room for a later sent one, and is dropped if the res
   ask(edit state, "x", size: 12_000)
   book_at(edit state, noon)
   dispatch.send(edit state, state.awaited_visits("x")[1].trip, noon + 2h)
-  tank = Tank { ..state.building("x").tank, level, as_of: noon + 2h }
-  reports.report_tank(edit state, "x", tank, noon + 2h)
+  report(edit state, "x", level, noon + 2h)
   expect booked(state) == [sent] and cuts_of(state, "x") == cuts
 }
 
@@ -121,11 +84,11 @@ test "it stays if the setting has fallen since, even when that rises again" {
 // Two stops are sent, and one is cut to 1,000 liters. Then the setting rises above both.
 fn outgrown_stops() -> State {
   var state = town()
-  ask(edit state, "x", level: 4_000)
-  ask(edit state, "y", level: 4_500)
+  ask(edit state, "x", size: 6_000, level: 4_000)
+  ask(edit state, "y", size: 6_000, level: 4_500)
   book_at(edit state, noon)
   dispatch.send(edit state, state.trips.all().keys()[0], noon)
-  reports.report_tank(edit state, "x", Tank { ..state.building("x").tank, level: 5_046 }, noon)
+  report(edit state, "x", 5_046, noon)
   state.smallest_delivery = 2_000
   state
 }
@@ -149,12 +112,12 @@ test "an earlier release's departure drops its small stops, just if it has been 
 
 test "a stop of half a tanker isn't too small" {
   var state = town()
-  expect state.tankers.update("A", tanker => { tanker.capacity_liters = 1_491 })
-  ask(edit state, "x", level: 4_600)
+  expect state.tankers.update("A 0", tanker => { tanker.capacity_liters = 1_491 })
+  ask(edit state, "x", size: 6_000, level: 4_600)
   book_at(edit state, noon)
-  reports.report_tank(edit state, "x", Tank { ..state.building("x").tank, level: 5_300 }, noon)
+  report(edit state, "x", 5_300, noon)
   expect booked(state) == ["x=746"]
-  reports.report_tank(edit state, "x", Tank { ..state.building("x").tank, level: 5_301 }, noon)
+  report(edit state, "x", 5_301, noon)
   expect booked(state).is_empty()
 }
 
@@ -164,8 +127,7 @@ test "a fall that leaves a second stop too small drops it" {
   book_at(edit state, noon)
   falls.set_allowance(edit state, monday, "A", 9_500, noon)
   expect booked(state) == ["x=9000"] and cuts_of(state, "x") == ["2500 rationed", "500 too_small"]
-  expect state.allotment(monday, "x").cuts[0].reason
-    .explanation()
+  expect explanations_of(state, "x")[0]
     .ends_with("past 3.33 days of supply. This one has 0.00 days, and 3.33 with its share.")
 }
 
@@ -184,7 +146,7 @@ test "a fall is shared by turns, and those who are in keep their periods" {
   expect booked(state) == ["c=1200 b=1200"] and ["c", "b"].map(id => arrivals(state, id)) == periods
   expect cuts_of(state, "b") == ["1800 rationed"] and cuts_of(state, "a") == ["3000 waiting_turn"]
   expect state.requests.has("a")
-  expect explanation(state, "a")
+  expect explanations_of(state, "a")[0]
     == "There isn't enough water for everyone, so buildings take turns, and this one's hasn't come. "
       + "This building's smallest delivery is 1,000 liters, and its wait is 1 day."
 
@@ -194,8 +156,8 @@ test "a fall is shared by turns, and those who are in keep their periods" {
 
 test "a building that's above the line in a fall is rationed, and isn't waiting for its turn" {
   var state = town()
-  ask(edit state, "dry")
-  ask(edit state, "stocked", level: 4_000)
+  ask(edit state, "dry", size: 6_000)
+  ask(edit state, "stocked", size: 6_000, level: 4_000)
   book_at(edit state, noon)
   water = each(3_000, 900, 0)
   falls.set_allowance(edit state, monday, "A", water, noon)
@@ -205,7 +167,7 @@ test "a building that's above the line in a fall is rationed, and isn't waiting 
 
 test "a stop that was booked before the setting rose is kept whole or dropped" {
   var state = State { ..town(3_300), smallest_delivery: 0 }
-  for id in ["1", "2", "3", "4", "5"] { ask(edit state, id) }
+  for id in ["1", "2", "3", "4", "5"] { ask(edit state, id, size: 6_000) }
   book_at(edit state, noon)
   state.smallest_delivery = 1_000
   falls.set_allowance(edit state, monday, "A", 3_300, noon)
@@ -217,8 +179,8 @@ test "a stop that was booked before the setting rose is kept whole or dropped" {
 test "a wait counts Chennai dates, from the asking or the last water that was recorded" {
   // That's 23:59 on Monday, and then a minute later.
   var state = town()
-  ask(edit state, "late", now: dawn + 17h + 59m)
-  ask(edit state, "early", now: dawn + 18h)
+  ask(edit state, "late", size: 6_000, now: dawn + 17h + 59m)
+  ask(edit state, "early", size: 6_000, now: dawn + 18h)
   expect ["late", "early"].map(id => queue.turn(state, id, day(4)).wait) == [3, 2]
   expect queue.turn(state, "early", day(each(1, 2, 3))).wait == 1
 
@@ -228,7 +190,7 @@ test "a wait counts Chennai dates, from the asking or the last water that was re
 
 fn booked_alone(level: Liters, residents: Residents = 20) -> State {
   var state = town()
-  ask(edit state, "x", level: level, residents: residents)
+  ask(edit state, "x", size: 6_000, level: level, residents: residents)
   book_at(edit state, noon)
   state
 }
@@ -236,7 +198,7 @@ fn booked_alone(level: Liters, residents: Residents = 20) -> State {
 test "a tank with less room than its smallest delivery waits" {
   state = booked_alone(5_200)
   expect booked(state).is_empty() and cuts_of(state, "x") == ["800 too_small"]
-  expect state.requests.has("x") and explanation(state, "x").contains("1,000 liters")
+  expect state.requests.has("x") and explanations_of(state, "x")[0].contains("1,000 liters")
   expect booked(booked_alone(5_200, residents: 2)) == ["x=800"]
   expect booked(booked_alone(5_000)) == ["x=1000"]
   expect cuts_of(booked_alone(5_500), "x") == ["500 nearly_full"]
@@ -251,7 +213,7 @@ fn stops(state: State, id: Str) -> List<(Text, Int)> {
 fn booked_with_b(at_a: Int, latitude: Latitude) -> State {
   var state = town(at_a)
   add_point(edit state, "B", latitude, 50_000)
-  ask(edit state, "x")
+  ask(edit state, "x", size: 6_000)
   book_at(edit state, noon)
   state
 }
@@ -262,10 +224,10 @@ test "a point with less than the setting has no water" {
   expect stops(state, "x") == [("A", 1_000)] and cuts_of(state, "x") == ["5000 rationed"]
 
   var alone = town(999)
-  ask(edit alone, "x", residents: 2)
+  ask(edit alone, "x", size: 6_000, residents: 2)
   book_at(edit alone, noon)
   expect booked(alone).is_empty() and cuts_of(alone, "x") == ["6000 rationed"]
-  expect explanation(alone, "x")
+  expect explanations_of(alone, "x")[0]
     .starts_with("A has 999 liters of its allowance left, which is too few")
 }
 
@@ -276,9 +238,6 @@ test "with enough water and tankers, every tank is filled on stops that aren't t
   book_at(edit state, noon)
   expect booked(state) == if sizes.size == 1 { ["0=8300", "0=1000"] } else { ["0=8500", "1=3000"] }
 }
-
-// From now, the tanker has time for just one trip.
-const evening = dawn + 13h
 
 test "what's too little for another stop on the last trip goes to the load's own" {
   var state = town()
@@ -294,7 +253,7 @@ test "what's too little for another stop on the last trip goes to the load's own
 
 test "when tankers are short, a building gets its smallest delivery even past three days" {
   var state = town()
-  ask(edit state, "house", level: 1_000, residents: 3, now: evening)
+  ask(edit state, "house", size: 6_000, level: 1_000, residents: 3, now: evening)
   ask(edit state, "flats", size: 40_000, level: 34_000, residents: 100, now: evening)
   ask(edit state, "tower", size: 90_000, level: 70_000, residents: 200, now: evening)
   book_at(edit state, evening)
@@ -328,7 +287,7 @@ fn book_day(edit state: State, number: Int) -> List<Text> {
 
 test "in a shortage, fewer buildings get useful deliveries, and the rest go first the next day" {
   var state = State { ..town(3_300), smallest_delivery: 0 }
-  for id in ["1", "2", "3", "4", "5"] { ask(edit state, id) }
+  for id in ["1", "2", "3", "4", "5"] { ask(edit state, id, size: 6_000) }
   expect book_day(edit state, 1) == ["1=660 2=660 3=660 4=660 5=660"]
 
   state.smallest_delivery = 1_000
@@ -344,7 +303,7 @@ test "in a shortage, fewer buildings get useful deliveries, and the rest go firs
 fn after_three_days(each_day: fn(edit State, Int)) -> State {
   var state = town(3_400)
   ask(edit state, "flats", size: 9_000, residents: 60)
-  ask(edit state, "house", residents: 8)
+  ask(edit state, "house", size: 6_000, residents: 8)
   for number in 1..=3 {
     each_day(edit state, number)
     expect book_day(edit state, number) == ["flats=3400"]
@@ -361,7 +320,7 @@ test "a small household's turn comes as it waits, whether or not it asks again" 
   })
 
   for at, wait in ["1 day", "1 day", "2 days"] {
-    expect explanation(state, "house", day(at + 1))
+    expect explanations_of(state, "house", day(at + 1))[0]
       .ends_with("smallest delivery is 1,000 liters, and its wait is {wait}.")
   }
 
@@ -380,8 +339,8 @@ test "withdrawing and asking again begins the wait again" {
 test "a building waits for its turn only if it would have had water without turns" {
   var state = town(1_500)
   ask(edit state, "small", size: 1_400)
-  ask(edit state, "next", level: 1_400)
-  ask(edit state, "stocked", level: 4_000)
+  ask(edit state, "next", size: 6_000, level: 1_400)
+  ask(edit state, "stocked", size: 6_000, level: 4_000)
   book_at(edit state, noon)
   expect booked(state) == ["small=1400"] and cuts_of(state, "next") == ["4600 waiting_turn"]
   expect cuts_of(state, "stocked") == ["2000 rationed"]
@@ -395,8 +354,8 @@ test "an order is split between points so that no part is too small" {
 test "a part that has to be left out for its size is cut as too small" {
   var state = town(1_200)
   add_point(edit state, "B", 13.06, 1_200)
-  ask(edit state, "x", level: 4_500)
+  ask(edit state, "x", size: 6_000, level: 4_500)
   book_at(edit state, noon)
   expect booked(state) == ["x=1200"] and cuts_of(state, "x") == ["300 too_small"]
-  expect explanation(state, "x").contains("1,000 liters")
+  expect explanations_of(state, "x")[0].contains("1,000 liters")
 }

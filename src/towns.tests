@@ -8,6 +8,9 @@ import ./trip
 
 pub const noon = dawn + 6h
 
+// From now, a tanker has time for just one trip.
+pub const evening = dawn + 13h
+
 pub fn add_point(
   edit state: State,
   id: Str,

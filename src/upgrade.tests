@@ -1,11 +1,8 @@
-import server/saved_state
 import ./address { Lane }
 import ./dispatch
 import ./queue
-import ./reports
-import ./samples { add_waiting, book_at, booked, cuts_of, dawn }
+import ./samples { add_waiting, book_at, booked, broken_rule, cuts_of, dawn, report }
 import ./state { NarrowLane, Tanker, Width }
-import ./tank { Tank }
 
 // Door 12 is in both "Mada St" and "Mada Street", and the first is booked a tanker of 250 cm. The
 // entries are under the keys that an earlier release gave them.
@@ -24,16 +21,10 @@ fn stored_town(entries: [(Str, Width)]) -> State {
   state
 }
 
-fn broken_rule(before: State, after: State, user_id: Str) -> Text? {
-  var tx = saved_state.fake_tx(user_id, dawn)
-  saved_state.run_rules(before, after, edit tx)
-  tx.broken_rule.map(rule => "{rule.text()}")
-}
-
 fn upgraded(before: State) -> State {
   var state = copy before
   merge_lanes(edit state, dawn)
-  expect broken_rule(before, state, "") is none
+  expect broken_rule(before, state, user_id: "") is none
   state
 }
 
@@ -67,11 +58,11 @@ test "buildings that now share an address can both report, ask and be booked" {
   before = upgraded(stored_town([("Mada St", 260), ("Mada Street", 200)]))
   var state = copy before
   for id in ["12", "twin"] {
-    reports.report_tank(edit state, id, Tank { ..state.building(id).tank, level: 3_000 }, dawn)
+    report(edit state, id, 3_000, dawn)
     queue.ask(edit state, id, dawn)
   }
 
-  expect broken_rule(before, state, "ann") is none
+  expect broken_rule(before, state, user_id: "ann") is none
   state.tankers.insert("slim", Tanker { ..state.tanker("tanker"), plate: "TN 2", width_cm: 200 })
   book_at(edit state, dawn)
   expect booked(state) == ["12=3000 twin=3000"]
@@ -81,6 +72,6 @@ test "once the lanes are merged, only dispatchers change them" {
   before = upgraded(stored_town([("Mada St", 260)]))
   var after = copy before
   after.narrow_lanes.clear()
-  expect broken_rule(before, after, each("", "ann"))
+  expect broken_rule(before, after, user_id: each("", "ann"))
     == "only dispatchers change the fleet or an allowance"
 }
