@@ -1,169 +1,23 @@
-// Books random towns that have several filling points, and judges the stored trips and cuts by the
-// rules for sharing. It works out reach and supply by itself, and not by the code that books.
-import random { Rng }
-import ./address { Lane, Location }
-import ./cuts { Shortage }
+// Books random towns that have several filling points and no setting, and checks rules 4, 6 and 8.
+import random
+import ./address { Location }
 import ./falls
+import ./model {
+  Served, expect_no_small_stop, expect_true_figures, favors_another, has_time, has_water,
+  passes_over, reach, served, tankers_that_fit,
+}
 import ./queue
+import ./random_towns {
+  after_booking, ample_fleets, any_town, town_short_of_tankers, town_with_setting,
+}
 import ./samples { book_at, broken_rule, cuts_of, dawn, monday }
-import ./state { Building, FillingPoint, NarrowLane, State, Tanker }
-import ./tank { Days, Tank }
+import ./state { Building, FillingPoint, State, Tanker }
+import ./tank { Tank }
 import ./trip { Trip }
-
-// Somewhere in 13 km by 4 km, times `scale`, so that most buildings can reach some of the points.
-fn any_location(edit rng: Rng, scale: F64) -> Location {
-  Location {
-    latitude: 13.0 + rng.float() * 0.12 * scale,
-    longitude: 80.25 + rng.float() * 0.04 * scale,
-  }
-}
-
-fn lane(number: Int) -> Lane { Lane { pincode: 600_004, name: "Lane {number}" } }
-
-// A point has a number from `fleets` of each width of tanker. The levels are reported at `now`.
-fn any_town(edit rng: Rng, fleets: [Int], now: Moment, scale: F64) -> State {
-  var state = State {}
-  state.narrow_lanes.put(lane(0).key(), NarrowLane { lane: lane(0), width_cm: 200 })
-  (points, buildings) = (1 + rng.below(5), 1 + rng.below(24))
-  for point in 0..points {
-    id = "{point}"
-    state.filling_points.insert(id, FillingPoint {
-      name: id,
-      location: any_location(edit rng, scale),
-    })
-
-    liters = if rng.below(8) == 0 {
-      [1, 499, 500, rng.below(1_000)][rng.below(4)]
-    } else {
-      rng.below(4) * rng.below(6_000 * buildings / points)
-    }
-
-    state.allowances.put((monday, id), liters)
-    for (width_cm, capacity_liters) in [(240, 12_000), (190, 4_000)] {
-      for number in 0..fleets[rng.below(fleets.size)] {
-        plate = "{point} {width_cm} {number}"
-        state.tankers.insert(plate, Tanker { plate, capacity_liters, width_cm, filling_point: id })
-      }
-    }
-  }
-
-  // Buildings that are alike tie, which leaves the most to rounding.
-  are_alike = rng.below(4) == 0
-  for at in 0..buildings {
-    size = 1_000 + rng.below(19_000)
-    tank = if are_alike {
-      Tank { size: 9_000, residents: 20, level: 0, as_of: now }
-    } else {
-      residents = 1 + rng.below([10, 100, 100][rng.below(3)])
-      Tank { size, residents, level: rng.below(size * 8 / 10) / (1 + 9 * rng.below(2)), as_of: now }
-    }
-
-    state.buildings.insert("{at}", Building {
-      ..samples.building("ann", "{at}"),
-      lane: lane(rng.below(3)),
-      location: any_location(edit rng, scale),
-      tank,
-    })
-
-    queue.ask(edit state, "{at}", now)
-  }
-
-  state
-}
-
-fn meters(state: State, point: Str, building: Building) -> Int {
-  state.filling_point(point).location
-    .position()
-    .squared_meters_to(building.location.position())
-    .isqrt()
-}
-
-fn tankers_that_fit(state: State, point: Str, building: Building) -> List<Text> {
-  widest = state.lane_width(building.lane) else 10_000
-  state.tankers_in_service(point)
-    .filter(((_, tanker)) => tanker.width_cm <= widest)
-    .map(((id, _)) => id)
-}
-
-// Nearest first.
-fn reach(state: State, building: Building) -> List<Text> {
-  able = state.filling_points.all().keys().filter(point => {
-    state.allowance(monday, point) >= max(500, state.smallest_delivery)
-      and not tankers_that_fit(state, point, building).is_empty()
-  })
-
-  nearest = able.map(point => meters(state, point, building)).min() else return []
-  able
-    .filter(point => meters(state, point, building) <= nearest + 5_000)
-    .sorted_by(point => meters(state, point, building))
-}
-
-// How a building's day has turned out. `liters` has what it's booked from each point.
-data Served { id: Text, tank: Tank, reach: List<Text>, liters: Map<Text, Int> }
-
-fn served(state: State) -> List<Served> {
-  state.buildings.all().to_list().map(((id, building)) => {
-    var liters = Map<Text, Int>()
-    for visit in state.visits_on(monday, id) {
-      liters.get_or_insert(state.trip(visit.trip).filling_point, 0) += visit.stop.liters
-    }
-
-    Served { id, tank: building.tank, reach: reach(state, building), liters }
-  })
-}
-
-fn Served.from(self, point: Str) -> Int { @liters.get(point) else 0 }
-fn Served.supply(self) -> Int { @tank.level + @liters.values().sum() }
-fn Served.is_cut(self) -> Bool { @supply() < @tank.size }
-fn Served.days(self, liters: Int) -> Days { Days.units(liters * 100 / (@tank.residents * 135)) }
-
-// Whether it would still end with more days than `other` if that had one more liter.
-fn Served.passes(self, other: Served) -> Bool {
-  @supply() * other.tank.residents >= (other.supply() + 1) * @tank.residents
-}
-
-// Rounding may leave a liter for each building that's cut, and had room for its smallest delivery.
-fn has_water(state: State, all: [Served], point: Str) -> Bool {
-  unbooked = state.allowance(monday, point) - all.sum(each => each.from(point))
-  unbooked > all.count(
-    each => each.is_cut()
-      and each.reach.has(point)
-      and each.tank.size - each.tank.level >= each.smallest(state.smallest_delivery)
-  )
-}
-
-fn favors_another(all: [Served], point: Str, cut: Served) -> Bool {
-  all.any(other => other.from(point) > 0 and other.passes(cut))
-}
-
-fn expect_true_figures(state: State, all: [Served], building: Served, shortage: Shortage) {
-  point = shortage.filling_point
-  expect shortage.water == state.allowance(monday, point)
-  expect shortage.before == building.days(building.tank.level)
-  expect shortage.after == building.days(building.supply())
-  expect shortage.elsewhere == building.liters.values().sum() - building.from(point)
-  most = all.filter(each => each.from(point) > 0).map(each => each.days(each.supply())).max()
-  expect shortage.limit == (most else 0)
-}
-
-fn booked_town(edit rng: Rng, fleets: [Int], now: Moment, scale: F64 = 1.0) -> State {
-  before = any_town(edit rng, fleets, now, scale)
-  var state = copy before
-  book_at(edit state, now)
-  expect state.last_booking.has_settled
-  expect broken_rule(before, state, now) == none
-  for trip in state.trips.all().values() {
-    expect state.allowance(monday, trip.filling_point) >= 500
-  }
-
-  state
-}
-
-const ample_fleets = [0, 25, 25, 25]
 
 test "nobody is cut while a point in reach has water left, or takes another further" (seed: u64) {
   var rng = random.new(seed)
-  state = booked_town(edit rng, ample_fleets, dawn)
+  state = after_booking(any_town(edit rng, ample_fleets, dawn), dawn)
   all = served(state)
   for building in all {
     expect building.liters.all((point, _) => building.reach.has(point))
@@ -184,21 +38,10 @@ test "nobody is cut while a point in reach has water left, or takes another furt
   }
 }
 
-// Whether a tanker that fits could fill up and be at the building by 20:00, after its other trips.
-fn has_time(state: State, point: Str, id: Str, now: Moment) -> Bool {
-  building = state.building(id)
-  journey = 20m + meters(state, point, building).ceil_div(250) * 1m
-  tankers_that_fit(state, point, building).any(tanker => {
-    trips = state.trips.all_with_key(it => it.unsent, tanker).values()
-    busy = trips.sum(trip => (trip.returns - trip.starts).seconds()) * 1s
-    now + busy + journey <= dawn + 14h
-  })
-}
-
 test "nobody is cut while a point in reach has a tanker, and water that's due to them" (seed: u64) {
   var rng = random.new(seed)
   now = dawn + 8h + rng.below(360) * 1m
-  state = booked_town(edit rng, [0, 1, 1, 2, 6], now)
+  state = after_booking(any_town(edit rng, [0, 1, 1, 2, 6], now), now)
   all = served(state)
   for building in all {
     expect building.liters.all((point, _) => building.reach.has(point))
@@ -233,7 +76,7 @@ test "nobody is cut while a point in reach has a tanker, and water that's due to
 
 test "a fall cuts the best-supplied, counting all of their water, at that point alone" (seed: u64) {
   var rng = random.new(seed)
-  booked = booked_town(edit rng, ample_fleets, dawn)
+  booked = after_booking(any_town(edit rng, ample_fleets, dawn), dawn)
   (before, point) = (served(booked), "0")
   water = rng.below(before.sum(each => each.from(point)) + 1)
   var state = copy booked
@@ -256,33 +99,10 @@ test "a fall cuts the best-supplied, counting all of their water, at that point 
   }
 }
 
-fn Served.three_days(self) -> Int { @tank.residents * 135 * 3 }
-
-// Whether the trip stops at the building, or could have gone on to it as a neighbor.
-fn could_stop_at(state: State, trip: Trip, id: Str) -> Bool {
-  (building, last) = (state.building(id), trip.stops[trip.stops.size - 1])
-  position = building.location.position()
-  from_first =
-    state.building(trip.stops[0].building).location.position().squared_meters_to(position)
-  from_last = state.building(last.building).location.position().squared_meters_to(position).isqrt()
-  trip.stops.any(stop => stop.building == id)
-    or (from_first <= 1_000 * 1_000
-      and tankers_that_fit(state, trip.filling_point, building).has(trip.tanker)
-      and last.arrives + 15m + from_last.ceil_div(250) * 1m <= dawn + 14h)
-}
-
-// A point is serving those whom it brings water, and those who have no nearer point in reach.
-fn passes_over(state: State, trip: Trip, building: Served) -> Bool {
-  (building.from(trip.filling_point) > 0 or building.reach.first() == trip.filling_point)
-    and building.supply() < building.three_days()
-    and cuts_of(state, building.id).any(cut => cut.ends_with("no_tanker"))
-    and could_stop_at(state, trip, building.id)
-}
-
 fn expect_none_passed_over(seed: u64) {
   var rng = random.new(seed)
   now = dawn + 8h + rng.below(360) * 1m
-  state = booked_town(edit rng, [0, 1, 1, 2], now, [0.1, 0.3, 1.0][rng.below(3)])
+  state = after_booking(any_town(edit rng, [0, 1, 1, 2], now, [0.1, 0.3, 1.0][rng.below(3)]), now)
   all = served(state)
   var to_three_days = Map.of(all, each => (each.id, each.three_days() - each.tank.level))
   for trip in state.trips.all_by(it => it.start).values() {
@@ -347,55 +167,6 @@ test "a last load goes to three days, then toward equal days, and then to the ne
   }
 }
 
-// Its buildings have waited for up to a week, and in some towns the tankers are very small.
-fn town_with_setting(edit rng: Rng, fleets: [Int], now: Moment) -> State {
-  var before = any_town(edit rng, fleets, now, [0.1, 0.3, 1.0][rng.below(3)])
-  before.smallest_delivery = [1, 1_000, 2_000, 1 + rng.below(2_000)][rng.below(4)]
-  for id in before.requests.all().keys() {
-    expect before.requests.update(id, request => { request.asked_at -= rng.below(8) * 24h })
-  }
-
-  (has_small_tankers, divisor) = (rng.below(4) == 0, [1, 1, 3, 8][rng.below(4)])
-  for id in before.tankers.all().keys() {
-    if has_small_tankers and rng.below(2) == 0 {
-      expect before.tankers.update(id, tanker => {
-        tanker.capacity_liters = 500 + rng.below(3_000)
-      })
-    }
-  }
-
-  for (key, liters) in before.allowances.all().to_list() {
-    before.allowances.put(key, liters / divisor)
-  }
-
-  var state = copy before
-  book_at(edit state, now)
-  expect state.last_booking.has_settled
-  expect broken_rule(before, state, now) == none
-  state
-}
-
-fn Served.room(self) -> Int { @tank.size - @supply() }
-
-fn Served.smallest(self, setting: Int) -> Int {
-  [setting, 135 * @tank.residents, (@tank.size + 1) / 2].min() else 0
-}
-
-fn Served.plus(self, liters: Int) -> Served {
-  var changed = copy self
-  changed.liters[""] = liters
-  changed
-}
-
-fn expect_no_small_stop(state: State, all: [Served]) {
-  for building in all {
-    for visit in state.visits_on(monday, building.id) {
-      expect visit.stop.liters >= building.smallest(state.smallest_delivery)
-        or visit.stop.liters * 2 >= state.tanker(visit.tanker).capacity_liters
-    }
-  }
-}
-
 fn expect_true_reason(state: State, all: [Served], building: Served, now: Moment) {
   (smallest, id) = (building.smallest(state.smallest_delivery), building.id)
   due = building.reach.filter(point => {
@@ -428,7 +199,7 @@ fn expect_rules_with_setting(seed: u64) {
     else => (dawn + 8h + rng.below(360) * 1m, [0, 1, 1, 2])
   }
 
-  state = town_with_setting(edit rng, fleets, now)
+  state = after_booking(town_with_setting(edit rng, fleets, now), now)
   (all, setting) = (served(state), state.smallest_delivery)
   expect_no_small_stop(state, all)
   for building in all {
@@ -474,7 +245,7 @@ test "with a setting, and enough water and tankers at each point, every tank is 
   seed: u64,
 ) {
   var rng = random.new(seed)
-  var state = town_with_setting(edit rng, [25], dawn)
+  var state = after_booking(town_with_setting(edit rng, [25], dawn), dawn)
   for point in state.filling_points.all().keys() { state.allowances.put((monday, point), 500_000) }
   book_at(edit state, dawn)
   for building in served(state) {
@@ -521,7 +292,7 @@ test "with a setting, one point in reach with water and tankers to spare fills e
 
 test "with a setting, a fall leaves no stop too small, and its figures are true" (seed: u64) {
   var rng = random.new(seed)
-  booked = town_with_setting(edit rng, ample_fleets, dawn)
+  booked = after_booking(town_with_setting(edit rng, ample_fleets, dawn), dawn)
   (before, point, setting) = (served(booked), "0", booked.smallest_delivery)
   var state = copy booked
   falls.set_allowance(
@@ -641,25 +412,6 @@ fn all_moves(state: State, all: [Served], trips: [Trip], now: Moment) -> List<(T
   moves
 }
 
-// Tankers are few, and some buildings have a large tank with many days in it.
-fn town_short_of_tankers(edit rng: Rng, now: Moment, setting: Int) -> State {
-  var before = any_town(edit rng, [0, 1, 1, 2], now, [0.3, 1.0, 2.0][rng.below(3)])
-  before.smallest_delivery = setting
-  for id in before.buildings.all().keys().filter(_ => rng.below(5) == 0) {
-    tank = Tank { size: 100_000, residents: 20, level: 8_100 + rng.below(2) * 40_000, as_of: now }
-    expect before.buildings.update(id, building => { building.tank = tank })
-  }
-
-  for (key, liters) in before.allowances.all().to_list() {
-    before.allowances.put(key, liters * (1 + rng.below(3)))
-  }
-
-  var state = copy before
-  book_at(edit state, now)
-  expect broken_rule(before, state, now) == none
-  state
-}
-
 // Returns the dry buildings that have nothing for lack of a tanker, although one move would do.
 fn left_without(state: State, now: Moment) -> List<Text> {
   (all, trips) =
@@ -678,7 +430,7 @@ fn left_without(state: State, now: Moment) -> List<Text> {
 fn expect_no_move_left(seed: u64, setting: Int) {
   var rng = random.new(seed)
   now = dawn + 7h + rng.below(400) * 1m
-  state = town_short_of_tankers(edit rng, now, setting)
+  state = after_booking(town_short_of_tankers(edit rng, now, setting), now, must_settle: false)
   expect left_without(state, now).is_empty()
   for trip in state.trips.all().values() {
     expect trip.stops.all(stop => {
