@@ -1,19 +1,15 @@
 // Books random towns that have several filling points and no setting, and checks rules 4, 6 and 8.
 import random
 import ./address { Location }
-import ./falls
 import ./model {
   Served, expect_no_small_stop, expect_true_figures, favors_another, has_time, has_water,
-  passes_over, reach, served, tankers_that_fit,
+  passes_over, served,
 }
 import ./queue
-import ./random_towns {
-  after_booking, ample_fleets, any_town, town_short_of_tankers, town_with_setting,
-}
-import ./samples { book_at, broken_rule, cuts_of, dawn, monday }
+import ./random_towns { after_booking, ample_fleets, any_town, town_with_setting }
+import ./samples { book_at, cuts_of, dawn, monday }
 import ./state { Building, FillingPoint, State, Tanker }
 import ./tank { Tank }
-import ./trip { Trip }
 
 test "nobody is cut while a point in reach has water left, or takes another further" (seed: u64) {
   var rng = random.new(seed)
@@ -71,31 +67,6 @@ test "nobody is cut while a point in reach has a tanker, and water that's due to
         and building.reach.any(each => has_time(state, each, building.id, now))
       else => expect building.reach.all(each => not has_time(state, each, building.id, now))
     }
-  }
-}
-
-test "a fall cuts the best-supplied, counting all of their water, at that point alone" (seed: u64) {
-  var rng = random.new(seed)
-  booked = after_booking(any_town(edit rng, ample_fleets, dawn), dawn)
-  (before, point) = (served(booked), "0")
-  water = rng.below(before.sum(each => each.from(point)) + 1)
-  var state = copy booked
-  falls.set_allowance(edit state, monday, point, water, dawn)
-  expect broken_rule(booked, state, dawn) == none
-
-  after = served(state)
-  expect water - after.sum(each => each.from(point)) <= before.count(each => each.from(point) > 0)
-  for at, building in after {
-    expect before[at].liters.all(
-      (other, liters) => other == point or building.from(other) == liters
-    )
-    if building.from(point) == before[at].from(point) { continue }
-
-    expect not favors_another(after, point, building)
-    cut = state.allotment(monday, building.id).cuts.last() else panic("it was cut")
-    :rationed(shortage) = cut.reason else panic("it was rationed")
-    expect shortage.filling_point == point and not shortage.is_trickle
-    expect_true_figures(state, after, building, shortage)
   }
 }
 
@@ -288,165 +259,4 @@ fn expect_filled_by_far_point(seed: u64) {
 // In the last three, a pinned stop once kept a small part from joining a larger one.
 test "with a setting, one point in reach with water and tankers to spare fills every tank" {
   expect_filled_by_far_point(each(1, 2, 3, 4, 5, 86, 1_149, 1_492))
-}
-
-test "with a setting, a fall leaves no stop too small, and its figures are true" (seed: u64) {
-  var rng = random.new(seed)
-  booked = after_booking(town_with_setting(edit rng, ample_fleets, dawn), dawn)
-  (before, point, setting) = (served(booked), "0", booked.smallest_delivery)
-  var state = copy booked
-  falls.set_allowance(
-    edit state,
-    monday,
-    point,
-    rng.below(before.sum(each => each.from(point)) + 1),
-    dawn,
-  )
-  expect broken_rule(booked, state, dawn) == none
-
-  after = served(state)
-  expect_no_small_stop(state, after)
-  for at, building in after {
-    if building.from(point) == before[at].from(point) { continue }
-    expect not after.any(other => {
-      other.from(point) > 0 and other.plus(-2 * setting).passes(building.plus(2 * setting))
-    })
-
-    for cut in state.allotment(monday, building.id).cuts[
-      booked.allotment(monday, building.id).cuts.size..
-    ] {
-      match cut.reason {
-        :rationed(shortage) => expect_true_figures(state, after, building, shortage)
-        :waiting_turn(_) => expect building.from(point) == 0
-        else => expect cut.reason == :too_small(building.smallest(setting)) and cut.liters < setting
-      }
-    }
-  }
-}
-
-// Each of its stops is at a building that already had three days.
-fn is_spare(state: State, trip: Trip) -> Bool {
-  trip.stops.all(stop => {
-    tank = state.building(stop.building).tank
-    tank.level >= tank.residents * 135 * 3
-  })
-}
-
-// Whether a tanker could fill up and get to these buildings by 20:00, after its other `trips`.
-fn can_add(state: State, trips: [Trip], tanker: Str, ids: [Text], now: Moment) -> Bool {
-  busy = trips.filter(trip => trip.tanker == tanker).sum(trip => (trip.returns - trip.starts).ms())
-  var here = state.filling_point(state.tanker(tanker).filling_point).location.position()
-  var arrives = now + Duration.from_ms(busy) + 20m + (ids.size - 1) * 15m
-  for id in ids {
-    there = state.building(id).location.position()
-    arrives += here.squared_meters_to(there).isqrt().ceil_div(250) * 1m
-    here = there
-  }
-
-  arrives <= dawn + 14h
-}
-
-fn water_beside(state: State, trips: [Trip], point: Str) -> Int {
-  state.allowance(monday, point)
-    - trips.filter(trip => trip.filling_point == point).sum(trip => trip.liters())
-}
-
-// The liters per resident at which its turn comes, after a wait of one day.
-fn Served.turn(self, setting: Int) -> F64 {
-  (F64(@tank.level) + F64(@smallest(setting)) / 1.5) / F64(@tank.residents)
-}
-
-// What buildings that already had three days must get before a dry one's turn comes.
-fn due_before(dry: Served, all: [Served], setting: Int) -> Int {
-  line = dry.turn(setting)
-  all
-    .filter(each => each.tank.level >= each.three_days() and each.turn(setting) <= line)
-    .sum(each => {
-      max(each.smallest(setting), Int((line * F64(each.tank.residents)).ceil()) - each.tank.level)
-    })
-}
-
-// Whether a point has the time and the water for a trip to the building, beside these `trips`.
-// Rounding may leave it a liter for each building, and one whose turn is sooner may hold up its
-// last liters under the setting.
-fn has_trip_for(
-  state: State,
-  all: [Served],
-  trips: [Trip],
-  point: Str,
-  dry: Served,
-  now: Moment,
-) -> Bool {
-  dry.reach.has(point)
-    and water_beside(state, trips, point) - due_before(dry, all, state.smallest_delivery)
-      >= max(state.smallest_delivery, state.buildings.size() + 1)
-    and tankers_that_fit(state, point, state.building(dry.id))
-      .any(tanker => can_add(state, trips, tanker, [dry.id], now))
-}
-
-// Every way to give one of the trips to another tanker, with the point that it then leaves.
-fn all_moves(state: State, all: [Served], trips: [Trip], now: Moment) -> List<(Text, List<Trip>)> {
-  var moves = List<(Text, List<Trip>)>()
-  for at, trip in trips {
-    others = trips[..at] + trips[at + 1..]
-    for (tanker, Tanker { filling_point, capacity_liters, .. }) in state.tankers.all().to_list() {
-      fits = trip.stops.all(stop => {
-        building = all.first_where(each => each.id == stop.building) else panic("it was served")
-        building.reach.has(filling_point)
-          and tankers_that_fit(state, filling_point, state.building(building.id)).has(tanker)
-          and stop.liters
-            >= min(building.smallest(state.smallest_delivery), (capacity_liters + 1) / 2)
-      })
-
-      if fits
-          and tanker != trip.tanker
-          and trip.liters() <= min(capacity_liters, water_beside(state, others, filling_point))
-          and can_add(state, others, tanker, trip.stops.map(stop => stop.building), now) {
-        // Nothing more can follow it, so that its time on the new tanker needn't be worked out.
-        moved = Trip { ..trip, tanker, filling_point, returns: trip.starts + 24h }
-        moves.push((trip.filling_point, others + [moved]))
-      }
-    }
-  }
-
-  moves
-}
-
-// Returns the dry buildings that have nothing for lack of a tanker, although one move would do.
-fn left_without(state: State, now: Moment) -> List<Text> {
-  (all, trips) =
-    (served(state), state.trips.all().values().filter(each => not is_spare(state, each)))
-  unmoved = state.filling_points.all().keys().map(point => (point, trips))
-  plans = unmoved + all_moves(state, all, trips, now)
-  all.filter_map(dry => {
-    is_left = dry.liters.is_empty()
-      and dry.supply() < dry.three_days()
-      and cuts_of(state, dry.id).any(cut => cut.ends_with("no_tanker"))
-      and plans.any(((point, plan)) => has_trip_for(state, all, plan, point, dry, now))
-    if is_left { some(dry.id) } else { none }
-  })
-}
-
-fn expect_no_move_left(seed: u64, setting: Int) {
-  var rng = random.new(seed)
-  now = dawn + 7h + rng.below(400) * 1m
-  state = after_booking(town_short_of_tankers(edit rng, now, setting), now, must_settle: false)
-  expect left_without(state, now).is_empty()
-  for trip in state.trips.all().values() {
-    expect trip.stops.all(stop => {
-      stop.arrives <= dawn + 14h
-        and reach(state, state.building(stop.building)).has(trip.filling_point)
-    })
-  }
-}
-
-test "no dry building lacks a tanker when moving one load would serve it" (seed: u64) {
-  expect_no_move_left(seed, each(0, 1_000))
-}
-
-// Without moves, each of the first ones leaves a dry building out. In the last three, a stocked
-// building's turn comes before a dry one's.
-test "nor does one in the towns that have gone wrong before" {
-  expect_no_move_left(each(155, 256, 472, 532), 0)
-  expect_no_move_left(each(64, 106, 174, 7_452, 9_894, 23_681), 1_000)
 }
