@@ -1,19 +1,53 @@
-// Runs days on which every building is dry, and each tanker has time for one trip. It keeps its own
-// line of who has waited longest.
 import random
 import ./address { Location }
 import ./calendar
 import ./dispatch { DeliveryNote }
-import ./samples { book_at, dawn }
-import ./state { Building, FillingPoint, Tanker }
+import ./falls
+import ./samples { book_at, booked, dawn }
+import ./state { Building, FillingPoint, State, Tanker }
 import ./tank { Tank }
+import ./towns { add_point, evening, total }
 import ./withdrawals
+
+test "of two dry buildings, the one that had no water yesterday goes first" {
+  var state = State {}
+  add_point(edit state, "A", 13.05, 50_000)
+  for id in ["first", "second"] {
+    towns.ask(edit state, id, size: 20_000, residents: 100, now: evening)
+  }
+
+  book_at(edit state, evening)
+  expect booked(state) == ["first=9000"]
+
+  id = state.trips.all().keys()[0]
+  dispatch.send(edit state, id, evening)
+  dispatch.deliver(edit state, id, DeliveryNote { building: "first", liters: 9_000 }, evening + 25m)
+  next_evening = evening + 24h
+  expect in_order(state, next_evening) == ["second", "first"]
+  ask(edit state, "first", next_evening)
+  expect in_order(state, next_evening) == ["second", "first"]
+
+  falls.set_allowance(edit state, calendar.current_day(next_evening), "A", 50_000, next_evening)
+  book_at(edit state, next_evening)
+  expect booked(state) == ["first=9000", "second=9000"]
+}
+
+test "a building that has waited longer wins a tie that an earlier load has made" {
+  var state = State {}
+  add_point(edit state, "A", 13.05, 50_000, tankers: 2)
+  towns.ask(edit state, "early", size: 30_000, level: 9_000, residents: 100, now: evening)
+  towns.ask(edit state, "late", size: 30_000, residents: 100, now: evening)
+  book_at(edit state, evening)
+  expect total(state, each("early", "late")) == 9_000
+}
 
 fn go_to_back(edit line: List<Text>, id: Str) {
   line.retain(each => each != id)
   line.push(id)
 }
 
+// Runs days on which every building is dry, and each tanker has time for one trip. It keeps its own
+// line of who has waited longest.
 test "dry buildings are served in the order of their wait, however they ask" (seed: u64) {
   var rng = random.new(seed), state = State {}, line = List<Text>()
   points = ["0", "1", "2"]

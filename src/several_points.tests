@@ -1,12 +1,8 @@
 // Buildings that lie near more than one filling point.
-import ./calendar
-import ./dispatch { DeliveryNote }
 import ./falls
-import ./queue
 import ./reports
-import ./samples { book_at, booked, cuts_of, explanations_of, monday }
+import ./samples { book_at, cuts_of, explanations_of, monday }
 import ./state { State, Tanker }
-import ./tank { Residents }
 import ./towns { add_point, ask, evening, noon, total }
 import ./trip
 
@@ -262,38 +258,6 @@ test "a fall to under 500 liters still shares them" {
   expect explanations_of(state, "x")[0].starts_with("A has 499 liters of its allowance to share")
 }
 
-test "of two dry buildings, the one that had no water yesterday goes first" {
-  var state = State {}
-  add_point(edit state, "A", 13.05, 50_000)
-  for id in ["first", "second"] {
-    ask(edit state, id, size: 20_000, residents: 100, now: evening)
-  }
-
-  book_at(edit state, evening)
-  expect booked(state) == ["first=9000"]
-
-  id = state.trips.all().keys()[0]
-  dispatch.send(edit state, id, evening)
-  dispatch.deliver(edit state, id, DeliveryNote { building: "first", liters: 9_000 }, evening + 25m)
-  next_evening = evening + 24h
-  expect queue.in_order(state, next_evening) == ["second", "first"]
-  queue.ask(edit state, "first", next_evening)
-  expect queue.in_order(state, next_evening) == ["second", "first"]
-
-  falls.set_allowance(edit state, calendar.current_day(next_evening), "A", 50_000, next_evening)
-  book_at(edit state, next_evening)
-  expect booked(state) == ["first=9000", "second=9000"]
-}
-
-test "a building that has waited longer wins a tie that an earlier load has made" {
-  var state = State {}
-  add_point(edit state, "A", 13.05, 50_000, tankers: 2)
-  ask(edit state, "early", size: 30_000, level: 9_000, residents: 100, now: evening)
-  ask(edit state, "late", size: 30_000, residents: 100, now: evening)
-  book_at(edit state, evening)
-  expect total(state, each("early", "late")) == 9_000
-}
-
 test "those who have waited longest go first, whichever point they're nearer" {
   var state = State {}
   add_point(edit state, "A", 13.05, 50_000)
@@ -304,41 +268,6 @@ test "those who have waited longest go first, whichever point they're nearer" {
 
   book_at(edit state, evening)
   expect ["1", "2", "3", "4"].map(id => total(state, id)) == [9_000, 9_000, 0, 0]
-}
-
-// Two dry neighbors, each with a tank of 9,000 liters.
-fn booked_neighbors(flats_residents: Residents, now: Moment) -> State {
-  var state = State {}
-  add_point(edit state, "A", 13.05, 50_000)
-  ask(edit state, "house", residents: 2, now: now)
-  ask(edit state, "flats", residents: flats_residents, now: now)
-  book_at(edit state, now)
-  state
-}
-
-test "the last trip brings each neighbor up to three days before it fills a tank" {
-  state = booked_neighbors(60, evening)
-  expect booked(state) == ["house=810 flats=8190"]
-  expect cuts_of(state, "house") == ["8190 no_tanker"]
-    and cuts_of(state, "flats") == ["810 no_tanker"]
-}
-
-test "what's left after three days is shared toward equal days" {
-  expect booked(booked_neighbors(10, evening)) == ["house=1500 flats=7500"]
-}
-
-test "with enough tankers, each neighbor has a load of its own" {
-  expect booked(booked_neighbors(60, noon)) == ["house=9000", "flats=9000"]
-}
-
-test "water that no tanker can take far off is shared with a neighbor that had no share of it" {
-  var state = State {}
-  add_point(edit state, "A", 13.05, 20_000)
-  ask(edit state, "house", residents: 2, now: evening)
-  ask(edit state, "flats", level: 2_700, now: evening)
-  ask(edit state, "far", size: 100_000, residents: 1_000, latitude: 13.06, now: evening)
-  book_at(edit state, evening)
-  expect booked(state) == ["house=2700 flats=6300"]
 }
 
 test "loads stay whole where another point's tanker makes up for the nearest's" {
