@@ -65,6 +65,6 @@ test "a building that gets nothing still gets nothing once it has asked again" (
   for town in 0..30 { expect_no_turn_won(seed +% u64(town) *% 1_000_003) }
 }
 
-test "so does one in the towns where that has won a turn before" {
+test "asking again wins no turn in the towns where it once did" {
   expect_no_turn_won(each(84, 197, 361, 444, 486, 500, 673, 710, 768, 938))
 }

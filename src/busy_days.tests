@@ -252,7 +252,7 @@ test "no run of reports, bookings, falls and deliveries breaks a rule" (seed: u6
   expect_rules_kept(seed, false)
 }
 
-test "nor does one with a setting" (seed: u64) {
+test "with a setting, no run of reports, bookings, falls and deliveries breaks a rule" (seed: u64) {
   set_time_limit(120s)
   expect_rules_kept(seed, true)
 }

@@ -61,7 +61,7 @@ test "wide tankers leave the narrow one to a narrow lane, whichever asks first" 
   expect total(state, "stocked") == 0
 }
 
-test "if the narrow tanker is still too few, the first in the queue have it" {
+test "if one narrow tanker is too few for a narrow lane, the first in the queue have it" {
   state = booked_lanes(each(false, true), noon)
   expect totals(state, "wide") == all_filled and total(state, "stocked") == 12_000
   expect totals(state, "narrow") == [6_000, 6_000, 6_000, 6_000, 6_000, 0, 0, 0]
@@ -97,7 +97,7 @@ test "a load doesn't move to a tanker that's too wide for its lane" {
   expect cuts_of(state, "north") == ["6000 no_tanker"]
 }
 
-test "nor to one that's too small for it, or to a point that hasn't the water" {
+test "a load doesn't move to a tanker that's too small, or to a point that hasn't the water" {
   state = each(last_trips(capacity_at_b: 5_000), last_trips(water_at_b: 5_000))
   expect total(state, "between") == 6_000
   expect cuts_of(state, "north") == ["6000 no_tanker"]
@@ -225,7 +225,7 @@ test "no dry building lacks a tanker when moving one load would serve it" (seed:
 
 // Without moves, each of the first ones leaves a dry building out. In the last three, a stocked
 // building's turn comes before a dry one's.
-test "nor does one in the towns that have gone wrong before" {
+test "no move would serve a dry building in the towns that have gone wrong before" {
   expect_no_move_left(each(155, 256, 472, 532), 0)
   expect_no_move_left(each(64, 106, 174, 7_452, 9_894, 23_681), 1_000)
 }

@@ -38,7 +38,7 @@ test "a part that can't be made large enough is left out" {
   expect parts_of([1_200, 1_200], [on([0, 1], 1_500)]) == [[1_200, 0]]
 }
 
-test "one whose turn has come keeps it, although its share lay across two sources" {
+test "a building whose turn has come keeps it, although its share lay across two sources" {
   five = List.filled(5, on([0, 1]))
   expect parts_of([1_650, 1_650], five) == [[1_650, 0], [0, 1_650], [0, 0], [0, 0], [0, 0]]
   expect parts_of([2_050, 1_250], five) == [[1_025, 0], [1_025, 0], [0, 1_250], [0, 0], [0, 0]]

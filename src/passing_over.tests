@@ -108,6 +108,6 @@ test "no load takes a building past three days while it passes over a dry neighb
 }
 
 // In these, water moves between stops or points after the loads are packed, and could for ever.
-test "nor does one in the rare towns where packing alone doesn't see to it" {
+test "no load passes over a dry neighbor in the rare towns where packing alone would let it" {
   expect_none_passed_over(each(1_297, 3_603, 12_934, 24_198, 188_407, 344_267))
 }

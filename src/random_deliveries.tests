@@ -242,7 +242,7 @@ test "a tank that waits as nearly full is told what it had, and what was coming"
   expect_true_filling(seed)
 }
 
-test "so is one that's booked the evening before, and drains until morning" {
+test "a nearly full tank that's booked the evening before is told its level at the booking" {
   expect_true_filling(255)
 }
 

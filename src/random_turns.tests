@@ -77,7 +77,7 @@ test "with a setting, a booking overlooks no more than it may, and its reasons a
 
 // In these, stops were made and dropped for ever, a dry neighbor was passed over, or a point's last
 // liters had a stocked building waiting for its turn.
-test "so does one in the rare towns that have gone wrong before" {
+test "with a setting, a booking keeps the rules in the rare towns that have gone wrong before" {
   expect_rules_with_setting(
     each(1_122, 9_433, 10_626, 10_722, 15_862, 17_031, 18_836, 19_824, 114_725)
   )

@@ -25,7 +25,7 @@ test "equal buildings get equal shares, even if a liter is left" {
   expect ration([need(0), need(0), need(0)], 1_000) == [333, 333, 333]
 }
 
-test "the extremes" {
+test "rationing copes with the extremes" {
   expect ration([], 1_000).is_empty()
   expect ration([need(max_liters, max_liters, 1)], max_liters) == [max_liters]
   expect ration([Need { ..need(0, max_liters, 1), held: 2 * max_liters }], max_liters)

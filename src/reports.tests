@@ -41,7 +41,7 @@ test "a report cuts the unsent load before the one that's on the road, whichever
   expect cuts_of(state, "x") == ["9054 less_room"]
 }
 
-test "the unsent load keeps what fits beside the sent one" {
+test "after a report, an unsent load keeps what fits beside a sent one" {
   var (state, trips) = two_loads(tankers: 2)
   dispatch.send(edit state, trips[each(0, 1)], noon)
   report(edit state, "x", 4_000, noon)
@@ -59,7 +59,7 @@ fn second_sent() -> State {
   state
 }
 
-test "an unsent load goes first even if its period is earlier" {
+test "a report cuts an unsent load first, even if its period is earlier" {
   var state = second_sent()
   report(edit state, "x", 9_100, noon + 45m)
   expect stops(state, is_sent: true) == [(8_946, 70)] and state.trips.size() == 1

@@ -26,12 +26,12 @@ test "seats move along a chain, or several at once, to make room" {
   expect seats_of([1_000, 1_000], [small, small, on([0])]) == [1, 1, 0]
 }
 
-test "one that's refused holds up those after it for the same water, and no others" {
+test "a building that's refused a seat holds up just those after it for the same water" {
   members = List.filled(3, on([0, 1])) + [on([0], 135, residents: 1), on([0, 2], 135, residents: 1)]
   expect seats_of([1_650, 1_650, 500], members) == [0, 1, none, none, 2]
 }
 
-test "one that has no seat has none at any later turn, and the seats fit the water" (seed: u64) {
+test "a building with no seat has none at any later turn, and the seats fit the water" (seed: u64) {
   var rng = random.new(seed)
   water = List.filled_by(2 + rng.below(4), _ => Size(2_000 + rng.below(4_000)))
   members = List.filled_by(2 + rng.below(14), _ => {

@@ -71,7 +71,7 @@ test "a stop that was cut too small on the road is dropped if it's taken back" {
   expect cuts_of(state, "x") == ["1254 less_room", "746 too_small"]
 }
 
-test "it stays if the setting has fallen since, even when that rises again" {
+test "taking back keeps a small stop if the setting has fallen, even once that rises again" {
   var state = after_report(5_300, is_sent: true)
   for setting in [746, 1_000] {
     state.smallest_delivery = setting

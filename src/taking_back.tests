@@ -47,7 +47,7 @@ test "a trip that's taken back is booked as it was, and draws nothing, even afte
   })
 }
 
-test "it can be sent again, from the time of the new sending" {
+test "a trip that's taken back can be sent again, from the time of the new sending" {
   with_server(() => {
     street = sent_street()
     go_to(2)
@@ -63,7 +63,7 @@ test "it can be sent again, from the time of the new sending" {
   })
 }
 
-test "it's replaced by booking again" {
+test "a trip that's taken back is replaced by booking again" {
   with_server(() => {
     street = sent_street()
     go_to(2)

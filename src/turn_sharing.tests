@@ -18,7 +18,7 @@ test "buildings take turns at the water of all of the sources in reach" {
     == [1_000, 1_000, 1_000, 0]
 }
 
-test "one that sits out doesn't hold up those who come in for other water" {
+test "a building that sits out doesn't hold up those who come in for other water" {
   expect totals([1_500, 3_000], [on([0]), on([0]), on([0, 1]), on([1])]) == [1_500, 0, 1_500, 1_500]
 
   // The two sources' last liters wouldn't cover the second in the queue, even in one place.
@@ -27,7 +27,7 @@ test "one that sits out doesn't hold up those who come in for other water" {
     == [1_000, 1_000, 0, 300]
 }
 
-test "what a link can't take goes to the others" {
+test "by turns, what a link can't take goes to the others" {
   limited = Member { need: dry, links: [Link { source: 0, limit: 500 }] }
   expect totals([2_500], [limited, on([0]), on([0]), on([0])]) == [500, 1_000, 1_000, 0]
 }
