@@ -1,6 +1,6 @@
 # Notes
 
-README.md explains "fall", "reach" and "the setting".
+README.md explains "fall", "reach", "the setting" and "nearly full".
 
 ## Rules that must always hold
 1. A trip is never assigned more than its tanker carries.
@@ -74,7 +74,8 @@ same point twice, it's the one exception to rule 15.
 - With enough water and tankers at the nearest point, a building is served from there. Otherwise
   several points in reach may serve it on one day, each by its own tankers.
 - A building's smallest delivery is the least of the setting, a day's use by its residents, and half
-  its tank, rounded up. A stop under that is too small, unless it's at least half of its tanker.
+  its tank, rounded up. It's shown as `smallest_delivery_liters`. A stop under that is too small,
+  unless it's at least half of its tanker.
 - **Turns.** As the line of equal days rises, a building comes in when its share in whole liters,
   times its wait plus a half, reaches its smallest delivery. It then gets that, or its share if that's
   more. The wait is the days from the Chennai date on which it began to the day being booked, and at
@@ -86,7 +87,8 @@ same point twice, it's the one exception to rule 15.
   nothing takes the place of one whose turn is later, at a point in its reach. But if planning then
   takes many rounds, a stop on a tanker's full day may be kept ahead of another building's turn,
   within what rule 4 overlooks.
-- **Reasons.** A booking gives a building one reason, which is the first of these that's true.
+- **Reasons.** A booking gives a building that some tanker fits one reason, which is the first of
+  these that's true. A fall chooses between the last two in the same way.
   - `too_small`: it lacks less than its smallest delivery, and a point in reach has a tanker with
     time, and either has that much left or has a line that would fill the tank.
   - `no_tanker`: a point in reach has water left, or takes another building further, and has no
@@ -146,8 +148,8 @@ same point twice, it's the one exception to rule 15.
   its stops keep their periods, and what it was spared on the road applies, in this order.
   - A stop that a report cut to nothing is dropped, and so is one that it left too small, if it still
     is. If an earlier release sent the trip and it has been cut, every stop that's too small goes.
-  - If its tanker has become too small, is off the road or works from another point, the whole trip
-    is canceled. Otherwise it loses any stop whose lane the tanker no longer fits.
+  - The whole trip is canceled if its tanker has become too small, is off the road or works from
+    another point. Otherwise it loses any stop whose lane the tanker no longer fits.
   - If too little of the allowance is left, it's rationed as in a fall.
 
   A trip with no stops left is removed, but its buildings' requests stay open.
