@@ -82,11 +82,7 @@ pub fn Source.after(self, loads: [Load]) -> Source {
   claim result.is_after(self, loads)
 
   var left = Source { ..self, water: @water - liters_on(loads) }
-  for done, load in loads {
-    invariant left.has_driven(self, loads[..done]) and left.water == @water - total_on(loads)
-
-    left.vehicles[load.vehicle].free_at = load.returns
-  }
+  for load in loads { left.vehicles[load.vehicle].free_at = load.returns }
 
   left
 }

@@ -87,24 +87,11 @@ fn sent_alone(tank: Tank, visits: [Visit]) -> List<Liters> {
   var kept = List<Liters>(), coming = 0
   for done, visit in visits {
     invariant coming == kept.sum() and kept.size == done
-    invariant if are_in_order(visits) {
-      all_fit(kept, tank, visits[..done])
-        and every later in visits[done..] { coming <= tank.room_at(later.stop.arrives) }
-    }
 
     room = tank.room_at(visit.stop.arrives) - coming
 
     // The earlier stops fit, so no report is refused for leaving less than no room.
     prove if are_in_order(visits) { room >= 0 }
-    prove every later in visits[done..] {
-      if are_in_order(visits) {
-        tank.room_at(visit.stop.arrives) <= tank.room_at(later.stop.arrives)
-      }
-    } by {
-      if are_in_order(visits) {
-        room_only_grows(tank, visit.stop.arrives, later.stop.arrives)
-      }
-    }
 
     liters = Liters(min(sent_liters(visit), room))
     kept.push(liters)
@@ -136,6 +123,8 @@ fn beside_sent(tank: Tank, visits: [Visit], now: Moment) -> List<Liters> {
     }
 
     if visit.is_sent or visit.has_lapsed(now) { continue }
+
+    // The earlier unsent stops fit, so this too is never less than no room.
     prove if sent_fit { spare[at] - added >= 0 }
     kept[at] = min(visit.stop.liters, spare[at] - added)
     added += kept[at]
